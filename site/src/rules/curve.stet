@@ -1,0 +1,132 @@
+// A curve of readability against data rate, which is shaped by a few handles.
+import json { Json }
+import ./units { Rate, Score, max_rate, max_score, min_rate }
+
+// Heights are a thousand times finer than scores, so that two curves cross at one clear rate and
+// don't trade the lead back and forth as each is rounded.
+pub const heights_per_score = 1000
+
+pub type Height = Int where 0 <= it <= max_score * heights_per_score
+
+pub data Point is Json { rate: Rate, score: Score }
+
+// Handles run from left to right, and more data never makes the picture worse.
+pub type Curve { pub readonly handles: List<Point> }
+  claim not @handles.is_empty()
+  claim climbs(@handles)
+
+pub Curve is Json
+
+fn climbs(points: [Point]) -> Bool {
+  every i in 1..points.size {
+    points[i - 1].rate < points[i].rate and points[i - 1].score <= points[i].score
+  }
+}
+
+// Makes a curve through points that are given from left to right. A point that would make it
+// double back is skipped, and one that would make it dip is raised.
+pub fn Curve.through(points: [Point]) -> Curve {
+  require not points.is_empty()
+
+  var handles: List<Point> = [points[0]]
+  for point in points[1..] {
+    last = handles[handles.size - 1]
+    if point.rate > last.rate {
+      handles.push(Point { rate: point.rate, score: max(point.score, last.score) })
+    }
+  }
+
+  Curve { handles }
+}
+
+// The setting can't be sent at less than this rate.
+pub fn Curve.start(self) -> Rate { @handles[0].rate }
+
+// There's no height before the first handle, and the curve stays level after the last.
+pub fn Curve.height_at(self, rate: Rate) -> Height? {
+  claim (result is none) == (rate < @start())
+  claim every handle in @handles {
+    if handle.rate == rate { result == some(handle.score * heights_per_score) }
+  }
+
+  at = try @handles.find_last_where(handle => handle.rate <= rate)
+  low = @handles[at].score * heights_per_score
+  if at == @handles.size - 1 or @handles[at].rate == rate { return low }
+  high = @handles[at + 1].score * heights_per_score
+  (@ease(at, rate) * F64(heights_per_score)).round().to_int_clamped(low, high)
+}
+
+// A score is rounded down, so that a picture is never called more readable than its curve says.
+pub fn Curve.score_at(self, rate: Rate) -> Score? { (try @height_at(rate)) / heights_per_score }
+
+// The score between handle `at` and the next, on a cubic that's drawn over the logarithm of the
+// rate.
+fn Curve.ease(self, at: Int, rate: Rate) -> F64 {
+  (from, to) = (@handles[at], @handles[at + 1])
+  width = distance(from.rate, to.rate)
+  t = distance(from.rate, rate) / width
+  rise = F64(to.score - from.score) * t * t * (3.0 - 2.0 * t)
+  bend = width * t * (1.0 - t) * (@tangent(at) * (1.0 - t) - @tangent(at + 1) * t)
+  F64(from.score) + rise + bend
+}
+
+// The harmonic mean of the slopes on either side is gentle enough that the cubic never dips.
+fn Curve.tangent(self, at: Int) -> F64 {
+  if at == 0 { return @slope(0) }
+  if at == @handles.size - 1 { return @slope(at - 1) }
+  (before, after) = (@slope(at - 1), @slope(at))
+  if before + after == 0.0 { 0.0 } else { 2.0 * before * after / (before + after) }
+}
+
+fn Curve.slope(self, at: Int) -> F64 {
+  (from, to) = (@handles[at], @handles[at + 1])
+  F64(to.score - from.score) / distance(from.rate, to.rate)
+}
+
+fn distance(from: Rate, to: Rate) -> F64 { (F64(to) / F64(from)).ln() }
+
+// A handle can't pass its neighbors sideways, but it pushes them up or down.
+pub fn Curve.move_handle(edit self, at: Size, to: Point) {
+  require at < @handles.size
+  claim @handles.size == (old @handles).size and @handles[at].score == to.score
+
+  lowest = if at == 0 { min_rate } else { @handles[at - 1].rate + 1 }
+  highest = if at == @handles.size - 1 { max_rate } else { @handles[at + 1].rate - 1 }
+  moved = Point { rate: to.rate.clamp(lowest, highest), score: to.score }
+  @handles = List.filled_by(@handles.size, i => {
+    handle = @handles[i]
+    if i < at {
+      Point { ..handle, score: min(handle.score, to.score) }
+    } else if i > at {
+      Point { ..handle, score: max(handle.score, to.score) }
+    } else {
+      moved
+    }
+  })
+}
+
+// Puts a handle at this point, or moves the one that's at its rate, and returns its position.
+pub fn Curve.add_handle(edit self, point: Point) -> Size {
+  at = @handles.find_where(handle => handle.rate >= point.rate) else @handles.size
+  if at == @handles.size or @handles[at].rate != point.rate {
+    @handles.insert(at, Point { ..point, score: @handles[max(at - 1, 0)].score })
+  }
+
+  @move_handle(at, point)
+  at
+}
+
+// The last handle can't be removed.
+pub fn Curve.remove_handle(edit self, at: Size) {
+  if at < @handles.size and @handles.size > 1 { _ = @handles.remove(at) }
+}
+
+// Multiplies every rate by `stretch`, as far as the chart allows, and adds `lift` to every score.
+pub fn Curve.shifted(self, stretch: F64, lift: Int) -> Curve {
+  end = @handles[@handles.size - 1].rate
+  factor = stretch.clamp(F64(min_rate) / F64(@start()), F64(max_rate) / F64(end))
+  Curve.through(@handles.map(handle => Point {
+    rate: (F64(handle.rate) * factor).round().to_int_clamped(min_rate, max_rate),
+    score: (handle.score + lift).clamp(0, max_score),
+  }))
+}

@@ -1,0 +1,57 @@
+fn curve_of(points: [(Rate, Score)]) -> Curve {
+  Curve.through(points.map(((rate, score)) => Point { rate, score }))
+}
+
+fn pairs(curve: Curve) -> List<(Int, Int)> {
+  curve.handles.map(handle => (Int(handle.rate), Int(handle.score)))
+}
+
+test "two handles make a straight line on the chart's logarithmic axis" {
+  curve = curve_of([(100, 200), (400, 800)])
+  expect curve.score_at(99) is none
+  expect curve.score_at(100) == 200 and curve.score_at(200) == 500
+  expect curve.score_at(400) == 800 and curve.score_at(max_rate) == 800
+}
+
+test "three handles make a curve that bends" {
+  // The slopes are 300 and 100 for each doubling, so the middle tangent is 150. Halfway along the
+  // first piece, that adds 2 × (300 - 150) / 8 to the straight line's 400.
+  expect curve_of([(100, 100), (400, 700), (1600, 900)]).score_at(200) == 437
+}
+
+test "a curve never falls between its handles" (first: Point, others: List<Point>) {
+  curve = Curve.through(([first] + others).sorted_by(point => point.rate))
+  for rate in curve.start()..max_rate by 3 {
+    expect (curve.height_at(rate) else -1) <= (curve.height_at(rate + 1) else -1)
+  }
+}
+
+test "a handle stops short of its neighbor, and pushes it up or down" {
+  var curve = curve_of([(100, 200), (200, 500), (400, 800)])
+  curve.move_handle(1, Point { rate: 900, score: 900 })
+  expect pairs(curve) == [(100, 200), (399, 900), (400, 900)]
+  curve.move_handle(1, Point { rate: 30, score: 100 })
+  expect pairs(curve) == [(100, 100), (101, 100), (400, 900)]
+}
+
+test "handles are added in order, and the last one stays" {
+  var curve = curve_of([(200, 500)])
+  expect curve.add_handle(Point { rate: 400, score: 700 }) == 1
+  expect curve.add_handle(Point { rate: 100, score: 100 }) == 0
+  expect curve.add_handle(Point { rate: 200, score: 600 }) == 1
+  expect pairs(curve) == [(100, 100), (200, 600), (400, 700)]
+  for _ in 0..3 { curve.remove_handle(0) }
+  expect pairs(curve) == [(400, 700)]
+}
+
+test "a whole curve slides as far as the chart's edge" {
+  curve = curve_of([(100, 200), (400, 950)])
+  expect pairs(curve.shifted(2.0, 100)) == [(200, 300), (800, 1000)]
+  expect pairs(curve.shifted(0.01, -300)) == [(25, 0), (100, 650)]
+}
+
+test "a saved curve that dips isn't read" {
+  saved = json.encode(curve_of([(100, 200), (400, 800)]))
+  expect json.try_decode<Curve>(saved) is not none
+  expect json.try_decode<Curve>(saved.replace("800", "150")) is none
+}
