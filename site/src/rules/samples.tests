@@ -1,6 +1,7 @@
 // Settings whose answers can be worked out by hand. A curve with two handles is a straight line on
 // the chart, which gains the same score each time that the rate doubles.
 import ./curve { Curve, Point }
+import ./edge { Step }
 import ./setting { Format, FrameRate, PictureSize, Setting, SettingId }
 import ./units { Rate, Score }
 
@@ -24,4 +25,8 @@ pub fn three_settings() -> List<Setting> {
     setting_of(1, 240, 15, [(100, 400), (1600, 800)]),
     setting_of(2, 480, 30, [(200, 200), (1600, 950)]),
   ]
+}
+
+pub fn step_of(rate: Rate, score: Score) -> Step {
+  Step { rate, score, setting: 0, format: Format { size: 360, fps: 25 } }
 }
