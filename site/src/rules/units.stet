@@ -10,6 +10,9 @@ pub type Rate = Int where min_rate <= it <= max_rate
 // How readable the hands are, in tenths of a point. People see 725 as "72.5" out of 100.
 pub type Score = Int where 0 <= it <= max_score
 
+// The least score that counts as readable.
+pub type Line = Int where 1 <= it <= max_score
+
 pub fn rate_text(kbps: Int) -> Text { "{kbps.with_commas()} kbps" }
 
 pub fn score_text(tenths: Int) -> Text { "{tenths / 10}.{tenths % 10}" }
