@@ -1,5 +1,6 @@
 // What makes one ladder better than another.
 import ./edge { Step }
+import ./ladder { rises }
 import ./units { Line, Rate }
 
 // Who the ladder is for, what counts as readable, and the rates at which the team wants a step.
@@ -31,6 +32,13 @@ pub spec fn total_score(steps: [Step], speeds: [Int]) -> Int {
 
 // The score of the highest step that this speed carries. A caller who's unserved scores nothing.
 pub spec fn score_for(steps: [Step], speed: Int) -> Int {
+  claim result == 0 or any step in steps { step.rate <= speed and step.score == result }
+  claim if rises(steps) {
+    every step in steps {
+      if step.rate <= speed { step.score <= result }
+    }
+  }
+
   top = steps.last() else return 0
   if top.rate <= speed { top.score } else { score_for(steps[..steps.size - 1], speed) }
 }

@@ -1,0 +1,131 @@
+// Chooses a ladder from the curves, the callers and the team's limits.
+import json { Json }
+import ./edge { Step, first_readable, is_offered, is_unbeaten, step_at }
+import ./ladder { Ladder }
+import ./merit { Goal, merit_of, readable_count, score_for }
+import ./search { best_ladders, is_best_choice, is_choice }
+import ./setting { FrameRate, Setting }
+import ./units { Line, Rate, max_rate, min_rate }
+
+pub const most_steps = 8
+
+pub type StepCount = Int where 1 <= it <= most_steps
+
+// A pin is a rate at which the team wants a step, whatever the search would prefer.
+pub data Limits is Json { steps: StepCount, min_fps: FrameRate, line: Line, pins: List<Rate> = [] }
+
+// Steps go at rates that someone would type into an encoder, which have two significant digits.
+pub fn is_round(rate: Rate) -> Bool {
+  rate < 100 or (rate < 1000 and rate % 10 == 0) or rate % 100 == 0
+}
+
+// The steps to choose from. The exact rate at which the edge becomes readable is one of them, so
+// that rounding never costs a caller a readable picture.
+pub fn options(settings: [Setting], limits: Limits) -> List<Step> {
+  claim every step in result { step_at(settings, limits.min_fps, step.rate) == some(step) }
+  claim if first_readable(settings, limits.min_fps, limits.line) is some(first) {
+    result.has(first)
+  }
+
+  claim every rate in min_rate..max_rate + 1 {
+    if (is_round(rate) or limits.pins.has(rate))
+        and step_at(settings, limits.min_fps, rate) is some(step) {
+      result.has(step)
+    }
+  }
+
+  first = first_readable(settings, limits.min_fps, limits.line)
+  var steps = List<Step>()
+  for rate in min_rate..max_rate + 1 {
+    invariant if first is some(step) and step.rate < rate { steps.has(step) }
+
+    if not (is_round(rate) or limits.pins.has(rate) or first?.rate == rate) { continue }
+    if step_at(settings, limits.min_fps, rate) is some(step) { steps.push(step) }
+  }
+
+  steps
+}
+
+// The best ladder of at most one step, then of at most two, and so on up to `most_steps`.
+pub fn plan(settings: [Setting], speeds: [Int], limits: Limits) -> List<Ladder> {
+  spec goal = Goal { speeds, line: limits.line, pins: limits.pins }
+  claim result.size == most_steps
+  claim every at, ladder in result {
+    ladder.min_fps == limits.min_fps
+      and is_best_choice(ladder.steps, options(settings, limits), at + 1, goal)
+  }
+
+  // Each step is on a curve that's allowed, and no such curve is higher at its rate.
+  claim every ladder in result {
+    every step in ladder.steps {
+      is_offered(step, settings, limits.min_fps)
+        and is_unbeaten(step.score, step.rate, settings, limits.min_fps)
+    }
+  }
+
+  var ladders = List<Ladder>()
+  for steps in best_ladders(
+    options(settings, limits),
+    Goal { speeds, line: limits.line, pins: limits.pins },
+    most_steps,
+  ) {
+    ladders.push(Ladder(steps, limits.min_fps))
+  }
+
+  ladders
+}
+
+// Unless a step is pinned, a caller whose connection could carry a readable picture gets one. That
+// holds for any allowed setting at any whole rate, and even with a single step.
+pub proof fn nobody_is_left_out_needlessly(
+  settings: [Setting],
+  speeds: [Int],
+  limits: Limits,
+  speed: Int,
+  setting: Setting,
+  rate: Rate,
+) {
+  require limits.pins.is_empty() and speeds.has(speed) and rate <= speed
+  require settings.has(setting) and setting.format.fps >= limits.min_fps
+  require (setting.curve.score_at(rate) else 0) >= limits.line
+  claim every ladder in plan(settings, speeds, limits) {
+    ladder.outcome_for(speed, limits.line) == :readable
+  }
+
+  spec goal = Goal { speeds, line: limits.line, pins: limits.pins }
+  if first_readable(settings, limits.min_fps, limits.line) is some(first) {
+    prove first.rate <= rate
+    prove every at, ladder in plan(settings, speeds, limits) {
+      ladder.outcome_for(speed, limits.line) == :readable
+    } by {
+      prove is_choice([first], options(settings, limits), at + 1)
+      prove merit_of([first], goal) <= merit_of(ladder.steps, goal)
+      prove readable_count([first], speeds, limits.line)
+        <= readable_count(ladder.steps, speeds, limits.line)
+      prove every step in ladder.steps {
+        if step.score >= limits.line { step.rate >= first.rate }
+      }
+
+      matches_the_cheapest_step(ladder.steps, first, speeds, limits.line)
+    }
+  }
+}
+
+// A ladder can only be as good as the cheapest readable step by helping the very same callers.
+proof fn matches_the_cheapest_step(steps: [Step], first: Step, speeds: [Int], line: Line) {
+  require first.score >= line
+  require every step in steps {
+    if step.score >= line { step.rate >= first.rate }
+  }
+
+  claim readable_count(steps, speeds, line) <= readable_count([first], speeds, line)
+  claim if readable_count(steps, speeds, line) == readable_count([first], speeds, line) {
+    every speed in speeds {
+      if speed >= first.rate { score_for(steps, speed) >= line }
+    }
+  }
+
+  if speeds.size > 0 {
+    matches_the_cheapest_step(steps, first, speeds[..speeds.size - 1], line)
+  }
+}
