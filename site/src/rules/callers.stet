@@ -1,0 +1,114 @@
+// Reads the callers' connection speeds, as they're pasted from a spreadsheet, a log or a note.
+import json { Json }
+import unicode
+import ./pasted { Problem, Unit, cells_of, is_heading, numbered_lines, read_speed }
+
+// The text is kept as it was pasted, so that it can be corrected later.
+pub data CallerList is Json { text: Text = "", unit: Unit = :kbps, merges_repeats: Bool = true }
+
+// A speed is in kbps.
+pub data Caller { name: Text, speed: Int }
+
+// `repeats` counts the lines that name someone who has already been named.
+pub data Reading { callers: List<Caller> = [], problems: List<Problem> = [], repeats: Int = 0 }
+
+type Unread = no_speed | several_numbers | unclear_comma
+
+table Unread.reason(self) -> Str {
+  :no_speed        => "doesn't end with a speed"
+  :several_numbers => "has more than one number that could be the speed"
+  :unclear_comma   => "could be read two ways, so put a comma and a space after the name"
+}
+
+pub fn CallerList.read(self) -> Reading {
+  var lines = numbered_lines(@text)
+  is_csv = lines.any(((_, line)) => has_dividing_comma(line))
+  has_heading = lines.first() is some((_, first)) and is_heading(first)
+  if has_heading { _ = lines.remove(0) }
+  rows = lines.map(((_, line)) => cells_of(line, is_csv))
+
+  is_table = has_heading or (rows.size > 1 and @text.has('\t'))
+  if not is_table and bare_speeds(rows, @unit) is some(speeds) {
+    return Reading { callers: List.filled_by(speeds.size, at => unnamed(at, speeds[at])) }
+  }
+
+  var reading = Reading {}, positions = Map<Text, Size>()
+  for at, (number, text) in lines {
+    caller = read_row(rows[at], @unit) catch unread {
+      reading.problems.push(Problem { line: number, text, reason: unread.reason() })
+      continue
+    }
+
+    reading.add(caller, edit positions, @merges_repeats)
+  }
+
+  reading
+}
+
+// Someone who's named twice is counted once, at their slowest, unless the team has said otherwise.
+fn Reading.add(edit self, caller: Caller, edit positions: Map<Text, Size>, merges_repeats: Bool) {
+  if caller.name.is_empty() { return @callers.push(unnamed(@callers.size, caller.speed)) }
+  name_key = unicode.name_key(caller.name)
+  if positions.get(name_key) is some(at) {
+    @repeats += 1
+    if merges_repeats {
+      @callers[at].speed = min(@callers[at].speed, caller.speed)
+      return
+    }
+  }
+
+  positions[name_key] = @callers.size
+  @callers.push(caller)
+}
+
+fn unnamed(at: Int, speed: Int) -> Caller { Caller { name: "Caller {at + 1}", speed } }
+
+// Whether the line has a comma that can't be part of a number, as in "Ana,300" or "12,1500".
+fn has_dividing_comma(line: Str) -> Bool {
+  if line.has('\t') or line.has(';') or line.contains(", ") { return false }
+  line.words().any(word => word.has(',') and read_speed(word, :kbps) is none)
+}
+
+// Reads a paste such as "300, 450, 800" that has nothing but speeds. Two columns of numbers don't
+// count, since those are ids and their speeds.
+fn bare_speeds(rows: [List<Text>], unit: Unit) -> List<Int>? {
+  var speeds = List<Int>(), widths = List<Int>()
+  for cells in rows {
+    before = speeds.size
+    for cell in cells { speeds.append(try speeds_in(cell, unit)) }
+    widths.push(speeds.size - before)
+  }
+
+  if rows.size > 1 and widths.all(width => width <= 2) { none } else { speeds }
+}
+
+fn speeds_in(cell: Str, unit: Unit) -> List<Int>? {
+  if read_speed(cell, unit) is some(speed) { return [speed] }
+  var speeds = List<Int>()
+  for word in cell.words() { speeds.push(try read_speed(word, unit)) }
+  speeds
+}
+
+// The speed comes last, and whatever is before it is the name.
+fn read_row(cells: [Text], unit: Unit) -> Caller fails Unread {
+  last = cells.last() else fail Unread.no_speed
+  if cells.size == 1 { return read_words(last, unit) }
+  speed = read_speed(last, unit) else fail Unread.no_speed
+  names = cells[..cells.size - 1]
+  if names[1..].any(cell => read_speed(cell, unit) is not none) { fail Unread.several_numbers }
+  Caller { name: names.join(", "), speed }
+}
+
+// Reads a line that has only spaces between its parts, such as "Ana Lopez 1.5 Mbps".
+fn read_words(line: Str, unit: Unit) -> Caller fails Unread {
+  words = line.words().list()
+  for at in max(words.size - 2, 0)..words.size {
+    ending = words[at..].join(" ")
+    speed = read_speed(ending, unit) else continue
+    if at > 0 and ending.has(',') { fail Unread.unclear_comma }
+    if at > 0 and read_speed(words[at - 1], unit) is not none { fail Unread.several_numbers }
+    return Caller { name: words[..at].join(" "), speed }
+  }
+
+  fail Unread.no_speed
+}

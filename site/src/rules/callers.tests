@@ -1,0 +1,59 @@
+fn read(text: Str) -> List<Text> {
+  CallerList { text }.read().callers.map(caller => "{caller.name}={caller.speed}")
+}
+
+fn problems(text: Str) -> List<Text> {
+  CallerList { text }.read().problems.map(problem => "{problem.line} {problem.reason}")
+}
+
+test "a name and a speed can be divided in any of the usual ways" {
+  expect read(
+    "Ana, 300\r\nBo Li\t1,200\n\nCy;0,5 Mbps\nDee Ray 1.5 Mbps\nEd,700\n\"Fox, Jo\",\"1,100\""
+  ) == ["Ana=300", "Bo Li=1200", "Cy=500", "Dee Ray=1500", "Ed=700", "Fox, Jo=1100"]
+}
+
+test "speeds need no names, and equal ones are different callers" {
+  for text in ["300\n300\n1,200", "300, 300, 1200", "300,300,1200", "300 300 1200"] {
+    expect read(text) == ["Caller 1=300", "Caller 2=300", "Caller 3=1200"]
+  }
+}
+
+test "a list of speeds can run over several lines" {
+  expect read("100, 200, 300,\n400, 500").size == 5
+}
+
+test "two columns of numbers are ids and speeds" {
+  expect read("17\t450\n18\t900") == ["17=450", "18=900"]
+  expect read("id,speed\n17,450\n18,900") == ["17=450", "18=900"]
+  expect read("id,speed\n17,450") == ["17=450"]
+  expect read("17\t450\n18\t900\n300") == ["17=450", "18=900", "Caller 3=300"]
+}
+
+test "a heading is skipped, but a first caller with no speed is reported" {
+  expect read("Name\tSpeed (kbps)\nAna\t300") == ["Ana=300"]
+  expect problems("Name\tSpeed (kbps)\nAna\t300") == []
+  expect problems("Ana, unknown\nBo, 300") == ["1 doesn't end with a speed"]
+}
+
+test "a line that isn't clear is reported and not guessed at" {
+  expect problems("Ana, 300\n\nBo, -5\nCy, 300, 2000\nRoom 12,450\n1 200") == [
+    "3 doesn't end with a speed",
+    "4 has more than one number that could be the speed",
+    "5 could be read two ways, so put a comma and a space after the name",
+    "6 has more than one number that could be the speed",
+  ]
+}
+
+test "someone who's named twice is counted once, at their slowest" {
+  text = "Ana, 900\nBo, 500\nANA, 300\nana, 600"
+  expect read(text) == ["Ana=300", "Bo=500"]
+  expect CallerList { text }.read().repeats == 2
+  expect CallerList { text, merges_repeats: false }.read().callers.map(it => it.speed)
+    == [900, 500, 300, 600]
+}
+
+test "no line goes missing" (lines: List<Text>) {
+  text = (["Ana, 300"] + lines).join("\n")
+  reading = CallerList { text }.read()
+  expect reading.callers.size + reading.repeats + reading.problems.size == numbered_lines(text).size
+}

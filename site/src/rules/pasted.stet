@@ -1,0 +1,100 @@
+// What the readers of pasted callers and pasted ratings have in common.
+import csv
+import unicode
+
+// A line that couldn't be read. Lines are numbered from 1.
+pub data Problem { key line: Int, text: Text, reason: Text }
+
+pub table Unit | label: Str | digits: Int {
+  kbps         | "kbps"     | 0
+  mbps         | "Mbps"     | 3
+}
+
+// Nothing is faster than 10 Gbps, so a larger number is more likely a phone number or a date.
+const fastest_speed = 10_000_000
+
+const spellings: List<(Text, Unit)> = [
+  ("kbps", :kbps), ("kbit/s", :kbps), ("kbit", :kbps), ("kb/s", :kbps), ("k", :kbps),
+  ("mbps", :mbps), ("mbit/s", :mbps), ("mbit", :mbps), ("mb/s", :mbps), ("m", :mbps),
+]
+
+// Reads a speed such as "450", "1,200 kbps" or "1.5M" as whole kbps, rounded down.
+pub fn read_speed(text: Str, usual: Unit) -> Int? {
+  // With a capital B, these are bytes, and reading them as bits would be wrong by eight times.
+  if text.ends_with("B/s") or text.ends_with("Bps") { return none }
+  lower = text.lower_ascii()
+  for (spelling, unit) in spellings {
+    if lower.strip_suffix(spelling) is some(number) { return speed_in(unicode.trim(number), unit) }
+  }
+
+  speed_in(lower, usual)
+}
+
+fn speed_in(number: Str, unit: Unit) -> Int? {
+  kbps = try read_scaled(number, unit.digits)
+  if kbps <= fastest_speed { kbps } else { none }
+}
+
+// Reads a number that isn't negative, and moves its point right by `places`. Working on the digits
+// keeps 1.15 Mbps from becoming 1,149 kbps.
+pub fn read_scaled(number: Str, places: Int) -> Int? {
+  plain = if has_thousands(number) { number.replace(",", "") } else { number.replace(",", ".") }
+  (whole, after) = plain.cut('.')
+  fraction = after else ""
+  if not are_digits("{whole}{fraction}") { return none }
+  "0{whole}{fraction.pad_end(places, fill: '0').first_bytes(places)}".to_int()
+}
+
+// The comma in "1,200" marks thousands, and those in "1,5" and "0,750" are decimal points.
+fn has_thousands(number: Str) -> Bool {
+  groups = number.cut('.').0.split(',').list()
+  1 <= groups[0].size <= 3
+    and not groups[0].starts_with("0")
+    and groups[1..].all(it => it.size == 3)
+}
+
+fn are_digits(text: Str) -> Bool {
+  not text.is_empty() and text.bytes.all(byte => byte.is_digit())
+}
+
+// Splits a line at its tabs, or else its semicolons, or else its commas. A comma that has no space
+// after it may be part of a number, so it only divides cells if `is_csv`. Blank cells are dropped.
+pub fn cells_of(line: Str, is_csv: Bool) -> List<Text> {
+  cells = if line.has('\t') {
+    csv_cells(line, '\t')
+  } else if line.has(';') {
+    csv_cells(line, ';')
+  } else if line.contains(", ") and not line.has('"') {
+    line.split_text(", ").map(cell => Text(cell))
+  } else if is_csv or line.has('"') {
+    csv_cells(line, ',')
+  } else {
+    [Text(line)]
+  }
+
+  cells.map(cell => Text(unicode.trim(cell))).filter(cell => not cell.is_empty())
+}
+
+// A stray quote is kept as it is.
+fn csv_cells(line: Str, separator: csv.Separator) -> List<Text> {
+  rows = csv.rows(line, separator) catch _ { return line.split(separator).map(cell => Text(cell)) }
+  rows.first() else []
+}
+
+// The lines that have something on them, with their numbers.
+pub fn numbered_lines(text: Str) -> List<(Int, Text)> {
+  var lines = List<(Int, Text)>()
+  for at, line in text.replace("\u{feff}", "").replace("\r\n", "\n").replace("\r", "\n").lines() {
+    trimmed = unicode.trim(line)
+    if not trimmed.is_empty() { lines.push((at + 1, trimmed)) }
+  }
+
+  lines
+}
+
+// Whether this looks like a spreadsheet's row of column names.
+pub fn is_heading(line: Str) -> Bool {
+  lower = line.lower_ascii()
+  not line.bytes.any(byte => byte.is_digit())
+    and ["speed", "rate", "rating", "bps", "bit", "bandwidth"].any(word => lower.contains(word))
+}
