@@ -1,0 +1,33 @@
+// The chart's bands, which all share one axis of data rate.
+import ../rules/units { max_rate, rate_text }
+import ../state/results
+import ./plot { Plot }
+import ./scale { rate_ticks, x_of }
+
+pub view Chart() {
+  <div class="chart">
+    <span class="caption">"Best"</span>
+    <Leaders/>
+    <span class="caption">"Readability"</span>
+    <Plot/>
+    <span></span>
+    <div class="axis" aria-hidden="true">
+      for rate in rate_ticks { <span style.left="{x_of(rate)}%">{rate.with_commas()}</span> }
+      <small>"Data rate in kbps"</small>
+    </div>
+  </div>
+}
+
+// Which setting is on top, from each crossing to the next.
+view Leaders() {
+  <ol class="leaders" aria-label="The most readable setting at each data rate">
+    for at, takeover in results.takeovers key at {
+      step = takeover.step
+      end = results.takeovers.get(at + 1)?.step.rate else max_rate
+      <li class="tone-{step.setting}" style.left="{x_of(step.rate)}%" style.right="{100.0 - x_of(end)}%">
+        <b>"{step.format.label()} "</b>
+        <span>"from {rate_text(step.rate)}"</span>
+      </li>
+    }
+  </ol>
+}

@@ -1,0 +1,41 @@
+// The upper part of the chart: the curves, their ratings and their upper edge.
+import ../rules/setting { Setting }
+import ../rules/units { score_text }
+import ../state/results
+import ./scale { rate_ticks, x_of, y_of }
+import ./shapes
+
+pub view Plot() {
+  <div class="plot">
+    <Grid/>
+    <svg viewBox="0 0 100 100" preserveAspectRatio="none" role="img" aria-label="Readability against data rate, for each setting">
+      <path class="edge" d={shapes.edge_path(results.settings, results.takeovers)}/>
+      for setting in results.settings { <SettingCurve setting={setting}/> }
+    </svg>
+    for takeover in results.takeovers key takeover.step.rate {
+      if takeover.overtaken is none { continue }
+      <span class="crossing" style.left="{x_of(takeover.step.rate)}%" style.top="{y_of(takeover.step.score)}%"></span>
+    }
+  </div>
+}
+
+view Grid() {
+  <div class="grid" aria-hidden="true">
+    for score in 0..=1000 by 200 {
+      <div class="level" style.top="{y_of(score)}%"><span>"{score / 10}"</span></div>
+    }
+    for rate in rate_ticks { <div class="upright" style.left="{x_of(rate)}%"></div> }
+    <div class="too-low" style.top="{y_of(results.limits.line)}%">
+      <span>"Unreadable below {score_text(results.limits.line)}"</span>
+    </div>
+  </div>
+}
+
+view SettingCurve(setting: Setting) {
+  live path = shapes.curve_path(setting.curve)
+
+  <g class="setting tone-{setting.id}" class.barred={setting.format.fps < results.min_fps}>
+    <path class="ratings" d={shapes.ratings_path(setting.ratings)}/>
+    <path class="curve" d={@path}/>
+  </g>
+}
