@@ -24,7 +24,11 @@
 .tone-10 { --tone: light-dark(#8f2438, #f0a3ae) }
 .tone-11 { --tone: light-dark(#56626e, #aab6c2) }
 
-body { background: light-dark(#f6f4ef, var(--sidebar)) }
+.readable { --tone: var(--readable) }
+.unreadable { --tone: var(--unreadable) }
+.unserved { --tone: var(--unserved) }
+
+html, body { background: light-dark(#f6f4ef, var(--sidebar)) }
 
 .page { display: grid; grid-template-columns: minmax(0, 1fr); gap: 1rem; max-width: 90rem; margin: 0 auto; padding: 1.25rem 1.5rem 3rem }
 .masthead { display: flex; flex-wrap: wrap; align-items: center; justify-content: space-between; gap: 0.75rem }

@@ -1,4 +1,5 @@
 import ./chart/chart { Chart }
+import ./panels/verdict { Verdict }
 
 view Page() {
   <main class="page">
@@ -9,7 +10,10 @@ view Page() {
       </hgroup>
     </header>
     <div class="bench">
-      <section class="panel" aria-label="Chart"><Chart/></section>
+      <section class="panel" aria-label="Chart">
+        <Verdict/>
+        <Chart/>
+      </section>
     </div>
   </main>
 }

@@ -1,5 +1,5 @@
 import test_tabs { css, open_tab }
-import ./driver { open_project }
+import ./driver { open_project, outcomes }
 
 with test_tabs
 
@@ -21,4 +21,21 @@ test "the curves and their edge are drawn from the right data" {
   expect edge.starts_with("M24.03 60.00L")
     and edge.contains("L60.10 30.00L")
     and edge.ends_with("L100.00 5.00")
+}
+
+// The steps are at 100, 400 and 1,600 kbps, and score 40, 60 and 95.
+test "each caller is counted once" {
+  tab = open_project()
+  expect tab.texts(css(".verdict h2")) == ["5 of 8 callers would get readable signing"]
+  expect tab.texts(css(".verdict li")) == ["5 readable", "2 unreadable", "1 unserved"]
+  expect tab.attribute(css(".stairs"), "d")
+    == "M24.03 100.00H24.03V60.00H48.07V40.00H72.10V5.00H100"
+}
+
+test "each caller is one dot, at their speed and in their outcome's color" {
+  tab = open_project()
+  expect tab.attribute(css(".dots.unserved"), "d") == "M15.18 88.00h0"
+  expect tab.attribute(css(".dots.unreadable"), "d") == "M24.03 88.00h0M31.06 88.00h0"
+  expect tab.attribute(css(".dots.readable"), "d")
+    == "M48.07 88.00h0M50.11 88.00h0M62.12 88.00h0M72.10 88.00h0M100.00 88.00h0"
 }

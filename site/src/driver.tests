@@ -1,6 +1,6 @@
 // Opens the page on a project that's small enough to work out by hand.
 import json
-import test_tabs { BrowserTab, open_tab }
+import test_tabs { BrowserTab, css, open_tab }
 import ./rules/callers { CallerList }
 import ./rules/planner { Limits }
 import ./rules/project { Project }
@@ -19,3 +19,6 @@ pub fn open_project(project: Project = small_project()) -> BrowserTab {
   tab.store(:local, "project", json.encode(project))
   tab
 }
+
+// The callers who are readable, unreadable and unserved.
+pub fn outcomes(tab: BrowserTab) -> Text { tab.texts(css(".verdict li b")).join(" ") }

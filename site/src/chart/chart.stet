@@ -1,7 +1,9 @@
 // The chart's bands, which all share one axis of data rate.
 import ../rules/units { max_rate, rate_text }
 import ../state/results
+import ./crowd { Crowd }
 import ./plot { Plot }
+import ./rail { Rail }
 import ./scale { rate_ticks, x_of }
 
 pub view Chart() {
@@ -10,6 +12,10 @@ pub view Chart() {
     <Leaders/>
     <span class="caption">"Readability"</span>
     <Plot/>
+    <span class="caption">"Steps"</span>
+    <Rail/>
+    <span class="caption">"Callers"</span>
+    <Crowd/>
     <span></span>
     <div class="axis" aria-hidden="true">
       for rate in rate_ticks { <span style.left="{x_of(rate)}%">{rate.with_commas()}</span> }

@@ -14,6 +14,8 @@ path { fill: none; vector-effect: non-scaling-stroke; stroke-linecap: round; str
 }
 .too-low span { position: absolute; right: 0.5rem; top: 0.25rem; font-size: 0.75rem; font-weight: 600; color: var(--warning) }
 
+.stairs { stroke: var(--foreground); stroke-width: 1.5px; opacity: 0.8 }
+.under-stairs { fill: var(--foreground); opacity: 0.04 }
 .edge { stroke: var(--highlight); stroke-width: 11px }
 .curve { stroke: var(--tone); stroke-width: 2px }
 .ratings { stroke: var(--tone); stroke-width: 4px; opacity: 0.3 }

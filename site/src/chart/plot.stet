@@ -9,6 +9,11 @@ pub view Plot() {
   <div class="plot">
     <Grid/>
     <svg viewBox="0 0 100 100" preserveAspectRatio="none" role="img" aria-label="Readability against data rate, for each setting">
+      if not results.ladder.steps.is_empty() {
+        stairs = shapes.staircase_path(results.ladder.steps)
+        <path class="under-stairs" d="{stairs}V100Z"/>
+        <path class="stairs" d={stairs}/>
+      }
       <path class="edge" d={shapes.edge_path(results.settings, results.takeovers)}/>
       for setting in results.settings { <SettingCurve setting={setting}/> }
     </svg>

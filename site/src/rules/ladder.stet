@@ -38,6 +38,8 @@ pub fn Ladder.position_for(self, speed: Int) -> Size? {
   @steps.find_last_where(step => step.rate <= speed)
 }
 
+pub fn Ladder.step_for(self, speed: Int) -> Step? { @steps[try @position_for(speed)] }
+
 pub table Outcome | label: Str {
   readable        | "Readable"
   unreadable      | "Unreadable"
@@ -82,4 +84,11 @@ pub fn Ladder.tally(self, speeds: [Int], line: Score) -> Tally {
   }
 
   tally
+}
+
+// The callers' average score, to the nearest tenth of a point. One who's unserved scores nothing.
+pub fn Ladder.average_score(self, speeds: [Int]) -> Int {
+  if speeds.is_empty() { return 0 }
+  total = speeds.sum(speed => @step_for(speed)?.score else 0)
+  (total + speeds.size / 2) / speeds.size
 }

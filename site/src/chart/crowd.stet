@@ -1,0 +1,27 @@
+// The callers, each as a dot at their connection's speed, colored by the picture that they'd get.
+import ../rules/ladder { Outcome }
+import ../state/results
+import ./scale { x_of }
+import ./shapes
+
+pub view Crowd() {
+  live dots = shapes.caller_dots(results.speeds)
+
+  <div class="crowd" class.dense={@dots.size > 800}>
+    for step in results.ladder.steps { <div class="divide" style.left="{x_of(step.rate)}%"></div> }
+    <svg viewBox="0 0 100 100" preserveAspectRatio="none" role="img" aria-label="A dot for each caller, at their connection's speed">
+      for outcome in Outcome.all {
+        <path class="dots {outcome.name}" d={dots_with(outcome, @dots)}/>
+      }
+    </svg>
+  </div>
+}
+
+fn dots_with(outcome: Outcome, dots: [Text]) -> Text {
+  var path = ""
+  for at, speed in results.speeds {
+    if results.ladder.outcome_for(speed, results.line) == outcome { path.add(dots[at]) }
+  }
+
+  path
+}

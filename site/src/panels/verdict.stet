@@ -1,0 +1,33 @@
+// The answer in one line: how many callers can read the picture that they'd get.
+import ../rules/ladder { Outcome }
+import ../state/results
+
+pub view Verdict() {
+  live total = results.speeds.size
+  live counts: List<(Outcome, Int)> = [
+    (:readable, results.tally.readable),
+    (:unreadable, results.tally.unreadable),
+    (:unserved, results.tally.unserved),
+  ]
+
+  <header class="verdict">
+    <h2 aria-live="polite">
+      if @total == 0 {
+        "No callers yet"
+      } else {
+        <b>"{results.tally.readable.with_commas()} of {@total.with_noun("caller", "callers")}"</b>
+        " would get readable signing"
+      }
+    </h2>
+    <ul>
+      for (outcome, count) in @counts key outcome {
+        <li class={outcome.name}><b>{count.with_commas()}</b>" {outcome.name}"</li>
+      }
+    </ul>
+    <div class="shares" aria-hidden="true">
+      for (outcome, count) in @counts key outcome {
+        if count > 0 { <span class={outcome.name} style.flex-grow={count}></span> }
+      }
+    </div>
+  </header>
+}
