@@ -35,6 +35,8 @@ html, body { background: light-dark(#f6f4ef, var(--sidebar)) }
 .masthead h1 { font-size: 1.35rem; letter-spacing: -0.01em }
 
 .bench { display: grid; grid-template-columns: minmax(0, 1fr) 21rem; gap: 1rem }
+.controls { display: grid; grid-template: auto 1fr / minmax(0, 1fr); gap: 1rem }
+.toolbar { --gap: 0.4rem }
 .panel {
   display: grid; grid-template-columns: minmax(0, 1fr); align-content: start; gap: 0.9rem; padding: 1.1rem 1.25rem;
   background: var(--card); border: 1px solid var(--border); border-radius: 0.9rem;

@@ -1,19 +1,45 @@
+import widgets/shortcuts { Command }
+import widgets/tooltips
 import ./chart/chart { Chart }
+import ./panels/limits { LimitsPanel }
+import ./panels/toolbar { Toolbar }
 import ./panels/verdict { Verdict }
+import ./state/workspace
+
+type Shortcut = undo | redo
+
+const commands: List<Command<Shortcut>> = [
+  Command { id: :undo, label: "Undo", keys: "mod+z" },
+  Command { id: :redo, label: "Redo", keys: "mod+shift+z" },
+]
+
+fn run(shortcut: Shortcut) {
+  match shortcut {
+    :undo => workspace.step_back()
+    :redo => workspace.step_forward()
+  }
+}
 
 view Page() {
-  <main class="page">
+  var listener = shortcuts.Listener()
+
+  <main class="page" on.keydown={if @listener.press(event, commands) is some(shortcut) { run(shortcut) }}>
     <header class="masthead">
       <hgroup>
         <h1>"Video Quality Ladder"</h1>
         <p>"Place the few streaming steps that keep signing readable for the most callers."</p>
       </hgroup>
+      <Toolbar/>
     </header>
     <div class="bench">
       <section class="panel" aria-label="Chart">
         <Verdict/>
         <Chart/>
       </section>
+      <div class="controls">
+        <LimitsPanel/>
+      </div>
     </div>
+    <tooltips.Tooltips/>
   </main>
 }

@@ -22,3 +22,6 @@ pub fn open_project(project: Project = small_project()) -> BrowserTab {
 
 // The callers who are readable, unreadable and unserved.
 pub fn outcomes(tab: BrowserTab) -> Text { tab.texts(css(".verdict li b")).join(" ") }
+
+// Moves a slider and lets go of it.
+pub fn slide(tab: BrowserTab, slider: Str, to: Int) { tab.type(slider, "{to}") }

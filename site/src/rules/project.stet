@@ -23,3 +23,5 @@ pub fn Project.empty() -> Project {
 }
 
 pub fn Project.setting(self, id: SettingId) -> Setting? { @settings.first_where(it => it.id == id) }
+
+pub fn Project.with_limits(self, limits: Limits) -> Project { Project { ..self, limits } }
