@@ -1,22 +1,27 @@
 import widgets/shortcuts { Command }
 import widgets/tooltips
 import ./chart/chart { Chart }
+import ./chart/drag
 import ./panels/limits { LimitsPanel }
 import ./panels/toolbar { Toolbar }
 import ./panels/verdict { Verdict }
 import ./state/workspace
 
-type Shortcut = undo | redo
+type Shortcut = undo | redo | abandon_drag
 
 const commands: List<Command<Shortcut>> = [
   Command { id: :undo, label: "Undo", keys: "mod+z" },
   Command { id: :redo, label: "Redo", keys: "mod+shift+z" },
+  Command { id: :abandon_drag, label: "Cancel the drag", keys: "escape" },
 ]
 
 fn run(shortcut: Shortcut) {
+  // In the middle of a drag, any of these only cancels it.
+  if drag.is_active { return drag.abandon() }
   match shortcut {
     :undo => workspace.step_back()
     :redo => workspace.step_forward()
+    :abandon_drag => {}
   }
 }
 

@@ -25,3 +25,17 @@ pub fn outcomes(tab: BrowserTab) -> Text { tab.texts(css(".verdict li b")).join(
 
 // Moves a slider and lets go of it.
 pub fn slide(tab: BrowserTab, slider: Str, to: Int) { tab.type(slider, "{to}") }
+
+// Points at a rate and a score on the chart, with sums that don't share the page's code.
+pub fn point_at(tab: BrowserTab, kbps: F64, score: F64, band: Str = css(".plot")) {
+  box = tab.bounding_box(band)
+  tab.point_at(band, box.width * (kbps / 25.0).log2() / (320.0).log2(), box.height * (1.0 - score / 100.0))
+}
+
+// The chosen curve's saved handles, to the nearest 10 kbps and the nearest point, since a pointer
+// only lands to the nearest pixel.
+pub fn handles(tab: BrowserTab) -> List<(Int, Int)> {
+  saved = json.try_decode<Project>(tab.stored(:local, "project") else "") else panic("it's saved")
+  setting = saved.settings.first_where(it => tab.count(css(".setting.chosen.tone-{it.id}")) == 1) else panic("one is chosen")
+  setting.curve.handles.map(it => ((it.rate + 5) / 10 * 10, (it.score + 5) / 10))
+}

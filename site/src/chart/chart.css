@@ -17,3 +17,12 @@
 .axis { position: relative; height: 2.5rem; font-size: 0.75rem; color: var(--muted-foreground) }
 .axis span { position: absolute; top: 0.3rem; translate: -50% }
 .axis small { position: absolute; inset: auto 0 0; text-align: center; font-size: inherit }
+
+.notes { display: grid; gap: 0.3rem; font-size: 0.8rem; color: var(--muted-foreground) }
+.key { display: flex; flex-wrap: wrap; gap: 0.25rem 1.1rem; margin: 0; padding: 0; list-style: none; color: var(--foreground) }
+.key li { display: flex; align-items: center; gap: 0.4rem; margin: 0 }
+.key li::before { content: "" }
+.key-rating::before { width: 7px; height: 7px; border-radius: 50%; background: var(--input) }
+.key-edge::before { width: 1.3rem; height: 9px; border-radius: 5px; background: var(--highlight) }
+.key-crossing::before { width: 9px; height: 9px; box-sizing: border-box; rotate: 45deg; border: 2px solid }
+.key-stairs::before { width: 1.1rem; height: 9px; border: solid; border-width: 1.5px 0 0 1.5px }

@@ -22,6 +22,17 @@ pub view Chart() {
       <small>"Data rate in kbps"</small>
     </div>
   </div>
+  <footer class="notes">
+    <ul class="key">
+      <li class="key-rating">"Viewer rating"</li>
+      <li class="key-edge">"Upper edge"</li>
+      <li class="key-crossing">"Overtakes"</li>
+      <li class="key-stairs">"What callers get"</li>
+    </ul>
+    <p id="chart-help">
+      "Drag a curve or a handle, or use the arrow keys. Double-click to add a handle."
+    </p>
+  </footer>
 }
 
 // Which setting is on top, from each crossing to the next.

@@ -1,6 +1,6 @@
-.plot { position: relative; height: clamp(17rem, 42vh, 28rem); user-select: none }
+.plot { position: relative; height: clamp(17rem, 42vh, 28rem); user-select: none; touch-action: pan-y pinch-zoom }
 svg, .grid { position: absolute; inset: 0; width: 100%; height: 100%; max-width: none; overflow: visible }
-path { fill: none; vector-effect: non-scaling-stroke; stroke-linecap: round; stroke-linejoin: round }
+path { fill: none; vector-effect: non-scaling-stroke; stroke-linecap: round; stroke-linejoin: round; pointer-events: none }
 
 .level, .upright, .too-low, .crossing { position: absolute }
 .level { inset-inline: 0; border-top: 1px solid var(--gridline) }
@@ -19,7 +19,10 @@ path { fill: none; vector-effect: non-scaling-stroke; stroke-linecap: round; str
 .edge { stroke: var(--highlight); stroke-width: 11px }
 .curve { stroke: var(--tone); stroke-width: 2px }
 .ratings { stroke: var(--tone); stroke-width: 4px; opacity: 0.3 }
-.barred .curve { stroke-dasharray: 2 5; opacity: 0.75 }
+.reach { stroke: transparent; stroke-width: 14px; pointer-events: stroke; cursor: move }
+.setting:hover .curve, .chosen .curve { stroke-width: 3.25px }
+.chosen .ratings { stroke-width: 7px; opacity: 0.6 }
+.barred .curve { stroke-dasharray: 2 6; opacity: 0.75 }
 
 .crossing {
   width: 9px; height: 9px; translate: -50% -50%; rotate: 45deg;

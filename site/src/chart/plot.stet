@@ -1,12 +1,22 @@
 // The upper part of the chart: the curves, their ratings and their upper edge.
+import ../rules/curve { Point }
 import ../rules/setting { Setting }
 import ../rules/units { score_text }
+import ../state/editor
 import ../state/results
-import ./scale { rate_ticks, x_of, y_of }
+import ./drag
+import ./handles { Handles }
+import ./scale { rate_at, rate_ticks, score_at, x_of, y_of }
 import ./shapes
 
 pub view Plot() {
-  <div class="plot">
+  <div
+    class="plot"
+    on.pointermove={drag.follow(event)}
+    on.pointerup={drag.finish(event)}
+    on.pointercancel={drag.abandon()}
+    on.dblclick={editor.add_handle(point_under(event))}
+  >
     <Grid/>
     <svg viewBox="0 0 100 100" preserveAspectRatio="none" role="img" aria-label="Readability against data rate, for each setting">
       if not results.ladder.steps.is_empty() {
@@ -21,7 +31,12 @@ pub view Plot() {
       if takeover.overtaken is none { continue }
       <span class="crossing" style.left="{x_of(takeover.step.rate)}%" style.top="{y_of(takeover.step.score)}%"></span>
     }
+    if editor.setting is some(setting) { <Handles setting={setting}/> }
   </div>
+}
+
+fn point_under(event: PointerEvent) -> Point {
+  Point { rate: rate_at(100.0 * event.x / event.width), score: score_at(100.0 * event.y / event.height) }
 }
 
 view Grid() {
@@ -39,8 +54,17 @@ view Grid() {
 view SettingCurve(setting: Setting) {
   live path = shapes.curve_path(setting.curve)
 
-  <g class="setting tone-{setting.id}" class.barred={setting.format.fps < results.min_fps}>
+  <g class="setting tone-{setting.id}" class.barred={setting.format.fps < results.min_fps} class.chosen={editor.setting?.id == setting.id}>
     <path class="ratings" d={shapes.ratings_path(setting.ratings)}/>
     <path class="curve" d={@path}/>
+    <path
+      class="reach"
+      d={@path}
+      on.pointerdown={
+        editor.choose(setting.id)
+        drag.begin(:curve(setting), event)
+      }
+      on.pointermove={}
+    />
   </g>
 }

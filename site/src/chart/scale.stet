@@ -1,5 +1,6 @@
 // Where things go on the chart. Positions are percentages, from its left and from its top, so the
 // same drawing fits any screen. Rates are on a logarithmic axis.
+import ../rules/planner { is_round }
 import ../rules/units { Rate, Score, max_rate, max_score, min_rate }
 
 pub const rate_ticks: List<Int> = [25, 50, 100, 200, 500, 1000, 2000, 5000]
@@ -14,13 +15,34 @@ pub fn x_of(kbps: Int) -> F64 {
 pub fn y_of(score: Int) -> F64 { 100.0 - 100.0 * F64(score) / F64(max_score) }
 
 pub fn rate_at(x: F64) -> Rate {
-  (F64(min_rate) * (x / 100.0 * axis_span).exp()).round().to_int_clamped(min_rate, max_rate)
+  (F64(min_rate) * stretch_by(x)).round().to_int_clamped(min_rate, max_rate)
 }
 
 pub fn score_at(y: F64) -> Score {
   ((100.0 - y) / 100.0 * F64(max_score)).round().to_int_clamped(0, max_score)
 }
 
+// What a move to the right multiplies a rate by.
+pub fn stretch_by(right: F64) -> F64 { (right / 100.0 * axis_span).exp() }
+
+pub fn score_change(down: F64) -> Int {
+  (-down / 100.0 * F64(max_score)).round().to_int_clamped(-max_score, max_score)
+}
+
+// The round rate that's this many to the right, or to the left if `count` is negative.
+pub fn next_rate(from: Rate, count: Int) -> Rate {
+  var rate: Int = from, left = count.abs()
+  while left > 0 {
+    next = Rate.of(rate + count.clamp(-1, 1)) else break
+    rate = next
+    if is_round(next) { left -= 1 }
+  }
+
+  rate
+}
+
+expect next_rate(99, 2) == 110 and next_rate(1000, -1) == 990 and next_rate(437, 1) == 440
+expect next_rate(26, -5) == 25 and next_rate(8000, 1) == 8000
 expect x_of(0) == 0.0 and x_of(8000) == 100.0 and y_of(750) == 25.0
 
 test "a position reads back as the same point" (rate: Rate, score: Score) {

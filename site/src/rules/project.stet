@@ -1,6 +1,7 @@
 // Everything that the team has entered. The rest of the page is worked out from this.
 import json { Json }
 import ./callers { CallerList }
+import ./curve { Curve }
 import ./planner { Limits }
 import ./setting { Setting, SettingId }
 
@@ -25,3 +26,7 @@ pub fn Project.empty() -> Project {
 pub fn Project.setting(self, id: SettingId) -> Setting? { @settings.first_where(it => it.id == id) }
 
 pub fn Project.with_limits(self, limits: Limits) -> Project { Project { ..self, limits } }
+
+pub fn Project.with_curve(self, id: SettingId, curve: Curve) -> Project {
+  Project { ..self, settings: @settings.map(it => if it.id == id { Setting { ..it, curve } } else { it }) }
+}
