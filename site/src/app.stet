@@ -3,6 +3,7 @@ import widgets/tooltips
 import ./chart/chart { Chart }
 import ./chart/drag
 import ./panels/limits { LimitsPanel }
+import ./panels/settings { SettingsPanel }
 import ./panels/toolbar { Toolbar }
 import ./panels/verdict { Verdict }
 import ./state/workspace
@@ -43,6 +44,7 @@ view Page() {
       </section>
       <div class="controls">
         <LimitsPanel/>
+        <SettingsPanel/>
       </div>
     </div>
     <tooltips.Tooltips/>

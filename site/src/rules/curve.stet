@@ -116,6 +116,19 @@ pub fn Curve.add_handle(edit self, point: Point) -> Size {
   at
 }
 
+// The point on the curve that's in the middle of the widest stretch with no handle.
+pub fn Curve.widest_gap(self) -> Point {
+  rates = @handles.map(handle => handle.rate) + if @handles.size == 1 { [max_rate] } else { [] }
+  var widest = 0
+  for at in 1..rates.size - 1 {
+    if distance(rates[at], rates[at + 1]) > distance(rates[widest], rates[widest + 1]) { widest = at }
+  }
+
+  (from, to) = (rates[widest], rates[widest + 1])
+  rate = (F64(from) * F64(to)).sqrt().round().to_int_clamped(from, to)
+  Point { rate, score: @score_at(rate) else panic("the rate is past the curve's start") }
+}
+
 // The last handle can't be removed.
 pub fn Curve.remove_handle(edit self, at: Size) {
   if at < @handles.size and @handles.size > 1 { _ = @handles.remove(at) }

@@ -1,9 +1,10 @@
 // Everything that the team has entered. The rest of the page is worked out from this.
 import json { Json }
 import ./callers { CallerList }
-import ./curve { Curve }
+import ./curve { Curve, Point }
+import ./fit { fit }
 import ./planner { Limits }
-import ./setting { Setting, SettingId }
+import ./setting { Format, Setting, SettingId, max_settings }
 
 pub data Project is Json {
   settings: List<Setting> = [],
@@ -29,4 +30,32 @@ pub fn Project.with_limits(self, limits: Limits) -> Project { Project { ..self, 
 
 pub fn Project.with_curve(self, id: SettingId, curve: Curve) -> Project {
   Project { ..self, settings: @settings.map(it => if it.id == id { Setting { ..it, curve } } else { it }) }
+}
+
+pub fn Project.without_setting(self, id: SettingId) -> Project {
+  Project { ..self, settings: @settings.filter(it => it.id != id) }
+}
+
+pub type Refusal = already_there | too_many
+
+// Adds a setting, in order of size and then frame rate, and returns its id.
+pub fn Project.add_setting(edit self, format: Format, ratings: List<Point>) -> SettingId {
+  if @settings.any(it => it.format == format) { fail Refusal.already_there }
+  id = @unused_id() else fail Refusal.too_many
+  added = Setting { id, format, ratings, curve: fit(ratings) else sketch() }
+  @settings = (@settings + [added]).sorted_by(it => (it.format.size, it.format.fps))
+  id
+}
+
+fn Project.unused_id(self) -> SettingId? {
+  for id in 0..max_settings {
+    if @setting(id) is none { return id }
+  }
+
+  none
+}
+
+// A curve to start from when there are no ratings. It stays low, so that it makes no promises.
+fn sketch() -> Curve {
+  Curve.through([Point { rate: 100, score: 50 }, Point { rate: 400, score: 250 }, Point { rate: 1600, score: 350 }])
 }

@@ -1,5 +1,6 @@
 // The curve and the handle that are being worked on, and the changes to them that aren't drags.
 import ../rules/curve { Curve, Point }
+import ../rules/fit { fit }
 import ../rules/setting { Setting, SettingId }
 import ./results
 import ./workspace
@@ -33,6 +34,10 @@ pub fn remove_handle(at: Size) {
   var curve = copy (@setting else return).curve
   curve.remove_handle(at)
   reshape(curve, min(at, curve.handles.size - 1))
+}
+
+pub fn fit_to_ratings() {
+  if fit((@setting else return).ratings) is some(curve) { reshape(curve, none) }
 }
 
 fn reshape(curve: Curve, at: Size?) {
