@@ -44,6 +44,10 @@ html, body { background: light-dark(#f6f4ef, var(--sidebar)) }
 .panel > header { display: flex; flex-wrap: wrap; align-items: center; justify-content: space-between; gap: 0.5rem 1rem }
 .panel h2 { font-size: 1rem }
 
+dialog.paste { width: min(40rem, 100vw - 2rem); max-width: none }
+.paste textarea { field-sizing: fixed; height: 12rem; font-family: var(--font-mono); white-space: pre }
+.paste .problems p { overflow-wrap: anywhere }
+
 @media (width < 62rem) {
   .bench { grid-template-columns: minmax(0, 1fr) }
 }

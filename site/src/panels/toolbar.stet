@@ -1,8 +1,11 @@
 // The buttons at the top of the page.
 import icons { Icon }
+import ../dialogs/callers { CallersDialog }
 import ../state/workspace
 
 pub view Toolbar() {
+  var is_pasting_callers = false
+
   <div class="row toolbar">
     <button class="ghost icon" aria-label="Undo" data-tip="Undo" disabled={not workspace.can_undo} on.click={workspace.step_back()}>
       <Icon name={icons.undo_2}/>
@@ -10,5 +13,7 @@ pub view Toolbar() {
     <button class="ghost icon" aria-label="Redo" data-tip="Redo" disabled={not workspace.can_redo} on.click={workspace.step_forward()}>
       <Icon name={icons.redo_2}/>
     </button>
+    <button class="primary" on.click={@is_pasting_callers = true}><Icon name={icons.users}/>"Paste callers"</button>
   </div>
+  if @is_pasting_callers { <CallersDialog on.close={@is_pasting_callers = false}/> }
 }

@@ -30,4 +30,9 @@ pub view Verdict() {
       }
     </div>
   </header>
+  if not results.reading.problems.is_empty() {
+    <p class="alert warning uncounted">
+      "This leaves out {results.reading.problems.size.with_noun("pasted line", "pasted lines")} that couldn't be read. Open “Paste callers” to see why."
+    </p>
+  }
 }

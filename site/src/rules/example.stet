@@ -56,3 +56,5 @@ fn caller_lines() -> Text {
   rng.shuffle(edit lines)
   lines.join("\n")
 }
+
+pub fn has_its_callers(project: Project) -> Bool { project.callers == example.callers }

@@ -1,0 +1,74 @@
+// Takes the callers' speeds, and shows how they were read before they're used.
+import widgets/dialog
+import ../rules/callers { CallerList, Reading }
+import ../rules/example
+import ../rules/pasted { Unit }
+import ../rules/project { Project }
+import ../rules/units { min_rate, rate_text }
+import ../state/workspace
+import ./problems { Problems }
+
+pub view CallersDialog(on.close) {
+  // Nobody wants to add their own callers to the made-up ones.
+  var list = if example.has_its_callers(workspace.project) {
+    CallerList {}
+  } else {
+    workspace.project.callers
+  }
+
+  live reading = @list.read()
+
+  fn use_callers() {
+    workspace.change(Project { ..workspace.project, callers: @list })
+    on.close()
+  }
+
+  <dialog.AlertDialog class="paste" aria-label="Paste callers" on.close={on.close()}>
+    <form on.submit={use_callers()}>
+      <h2>"Callers' connection speeds"</h2>
+      <label>
+        "One caller to a line, with the speed last. Names are optional."
+        <textarea
+          aria-label="Callers"
+          autofocus
+          spellcheck="false"
+          placeholder="Ana, 450\nBo, 1.2 Mbps\n780"
+          value={edit @list.text}
+        ></textarea>
+      </label>
+      <label>
+        "Speeds with no unit are in"
+        <select value={edit @list.unit}>
+          for unit in Unit.all { <option value={unit.name}>{unit.label}</option> }
+        </select>
+      </label>
+      if @reading.repeats > 0 {
+        <label>
+          <input type="checkbox" checked={edit @list.merges_repeats}/>
+          "Count a repeated name once, at its slowest"
+        </label>
+      }
+      <Summary reading={@reading}/>
+      <Problems problems={@reading.problems}/>
+      <footer>
+        <button type="button" on.click={on.close()}>"Cancel"</button>
+        <button class="primary" disabled={@reading.callers.is_empty()}>
+          "Use {@reading.callers.size.with_noun("caller", "callers")}"
+        </button>
+      </footer>
+    </form>
+  </dialog.AlertDialog>
+}
+
+view Summary(reading: Reading) {
+  slowest = reading.callers.min_by(caller => caller.speed) else return
+  fastest = reading.callers.max_by(caller => caller.speed) else return
+
+  <p class="summary">
+    "The slowest is {slowest.name} at {rate_text(slowest.speed)}, "
+    "and the fastest is {fastest.name} at {rate_text(fastest.speed)}."
+  </p>
+  if reading.callers.count(caller => caller.speed < min_rate) * 2 > reading.callers.size {
+    <p class="alert warning">"Most of these are too slow for any video. Are they in Mbps?"</p>
+  }
+}

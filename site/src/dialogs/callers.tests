@@ -1,0 +1,61 @@
+import test_tabs { BrowserTab, css, open_tab }
+import ../driver { open_project, outcomes }
+
+with test_tabs
+
+fn paste(tab: BrowserTab, text: Str) {
+  tab.click("Paste callers")
+  tab.type("Callers", text)
+}
+
+test "pasted callers are summed up first, and then replace the old ones" {
+  tab = open_project()
+  paste(tab, "Name\tSpeed\nIda\t1.7 Mbps\nJon\t20\nKim\t120")
+  expect tab.texts(css(".summary"))
+    == ["The slowest is Jon at 20 kbps, and the fastest is Ida at 1,700 kbps."]
+  expect outcomes(tab) == "5 2 1"
+  tab.click("Use 3 callers")
+  expect outcomes(tab) == "1 1 1" and tab.count(css("dialog")) == 0
+}
+
+test "a line that can't be read is named, stays flagged, and can be corrected" {
+  tab = open_project()
+  paste(tab, "Ida, 500\nJon, fast")
+  expect tab.texts(css(".problems p")) == ["Line 2, “Jon, fast”, doesn't end with a speed."]
+  tab.click("Use 1 caller")
+  expect tab.has_text(css(".uncounted"), "leaves out 1 pasted line")
+  tab.click("Paste callers")
+  expect tab.value("Callers") == "Ida, 500\nJon, fast"
+  tab.type("Callers", "Ida, 500\nJon, 900")
+  tab.click("Use 2 callers")
+  expect tab.count(css(".uncounted")) == 0 and outcomes(tab) == "2 0 0"
+}
+
+test "speeds that look like Mbps are queried" {
+  warning = "Most of these are too slow for any video. Are they in Mbps?"
+  tab = open_project()
+  paste(tab, "0.15\n2.5\n40")
+  expect tab.is_visible(warning)
+  tab.type("Speeds with no unit are in", "Mbps")
+  expect not tab.is_visible(warning)
+  tab.click("Use 3 callers")
+  expect outcomes(tab) == "2 1 0"
+}
+
+test "a repeated name is one caller, unless the team says otherwise" {
+  tab = open_project()
+  paste(tab, "Ida, 900\nIda, 120")
+  expect tab.is_visible("Use 1 caller")
+  tab.click("Count a repeated name once, at its slowest")
+  tab.click("Use 2 callers")
+  expect outcomes(tab) == "1 1 0"
+}
+
+test "canceling changes nothing, and an empty list can't be used" {
+  tab = open_tab("/")
+  tab.click("Paste callers")
+  expect tab.value("Callers") == "" and tab.is_disabled("Use 0 callers")
+  tab.type("Callers", "500")
+  tab.press("escape")
+  expect tab.count(css("dialog")) == 0 and tab.is_disabled("Undo")
+}
