@@ -58,3 +58,7 @@ fn caller_lines() -> Text {
 }
 
 pub fn has_its_callers(project: Project) -> Bool { project.callers == example.callers }
+
+pub fn has_its_ratings(project: Project) -> Bool {
+  project.settings.any(setting => example.settings.any(it => it.ratings == setting.ratings))
+}

@@ -47,6 +47,35 @@ pub fn Project.add_setting(edit self, format: Format, ratings: List<Point>) -> S
   id
 }
 
+// A setting that had ratings goes when they do. One that was only ever sketched stays.
+pub fn loses_ratings(setting: Setting, ratings: Map<Format, List<Point>>) -> Bool {
+  not setting.ratings.is_empty() and not ratings.has(setting.format)
+}
+
+// Replaces all the ratings. A curve whose ratings haven't changed keeps its shape.
+pub fn Project.with_ratings(self, ratings: Map<Format, List<Point>>, refits: Bool) -> Project {
+  kept = @settings.filter(it => not loses_ratings(it, ratings))
+  var project = Project {
+    ..self,
+    settings: kept.map(it => rerated(it, ratings.get(it.format) else [], refits)),
+  }
+  for format, points in ratings {
+    if not kept.any(it => it.format == format) { _ = project.add_setting(format, points) }
+  }
+
+  project
+}
+
+fn rerated(setting: Setting, ratings: List<Point>, refits: Bool) -> Setting {
+  if refits and in_order(ratings) != in_order(setting.ratings) and fit(ratings) is some(curve) {
+    return Setting { ..setting, ratings, curve }
+  }
+
+  Setting { ..setting, ratings }
+}
+
+fn in_order(ratings: [Point]) -> List<Point> { ratings.sorted_by(it => (it.rate, it.score)) }
+
 fn Project.unused_id(self) -> SettingId? {
   for id in 0..max_settings {
     if @setting(id) is none { return id }

@@ -1,0 +1,52 @@
+import test_tabs { BrowserTab, css, open_tab }
+import ../driver { handles, open_project, outcomes }
+
+with test_tabs
+
+fn paste(tab: BrowserTab, text: Str) {
+  tab.click("Paste ratings")
+  tab.type("Ratings", text)
+}
+
+test "a team's own ratings replace the example's, and get curves" {
+  tab = open_tab("/")
+  paste(tab, "360p, 20, 100, 40\n360p, 20, 400, 80\n540p, 25, 900, 90\nbad")
+  expect tab.texts(css(".summary .success"))
+    == ["360p · 20 fps: 2 ratings", "540p · 25 fps: 1 rating"]
+  expect tab.count(css(".summary .danger")) == 4 and tab.is_visible("1 line will be left out")
+  tab.click("Use 3 ratings")
+  expect tab.texts(css(".leaders li"))
+    == ["360p · 20 fps from 100 kbps", "540p · 25 fps from 900 kbps"]
+  expect tab.attribute(css(".chosen .ratings"), "d") == "M24.03 60.00h0M48.07 20.00h0"
+}
+
+test "a curve that was shaped by hand is only refitted if its ratings change, and if that's wanted" {
+  tab = open_project()
+  paste(tab, "240p, 15, 100, 60\n240p, 15, 400, 70")
+  tab.click("Refit the curves whose ratings change")
+  tab.click("Use 2 ratings")
+  expect handles(tab) == [(100, 40), (1600, 80)] and tab.count(css(".curve")) == 3
+
+  tab.click("Paste ratings")
+  expect tab.value("Ratings") == "240p, 15, 100, 60.0\n240p, 15, 400, 70.0\n"
+  tab.type("Ratings", "240p, 15, 400, 70\n240p, 15, 100, 60")
+  tab.click("Use 2 ratings")
+  expect handles(tab) == [(100, 40), (1600, 80)]
+
+  paste(tab, "240p, 15, 100, 60\n240p, 15, 400, 75")
+  tab.click("Use 2 ratings")
+  expect handles(tab) == [(100, 60), (400, 75)] and outcomes(tab) == "7 0 1"
+}
+
+test "too many settings are refused, and nothing is changed" {
+  tab = open_project()
+  paste(tab, List.filled_by(10, at => "720p, {at + 1}, 500, 50").join("\n"))
+  tab.click("Use 10 ratings")
+  expect tab.is_visible("The chart has room for 12 settings.") and tab.count(css(".curve")) == 3
+}
+
+test "ratings that look as if they're out of 5 are queried" {
+  tab = open_project()
+  paste(tab, "360p, 25, 400, 4.5")
+  expect tab.is_visible("No rating is above 10. Are they out of 100?")
+}
