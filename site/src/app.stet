@@ -4,6 +4,7 @@ import ./chart/chart { Chart }
 import ./chart/drag
 import ./panels/limits { LimitsPanel }
 import ./panels/settings { SettingsPanel }
+import ./panels/steps { StepsPanel }
 import ./panels/toolbar { Toolbar }
 import ./panels/verdict { Verdict }
 import ./state/workspace
@@ -47,6 +48,7 @@ view Page() {
         <SettingsPanel/>
       </div>
     </div>
+    <StepsPanel/>
     <tooltips.Tooltips/>
   </main>
 }

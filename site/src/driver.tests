@@ -39,3 +39,5 @@ pub fn handles(tab: BrowserTab) -> List<(Int, Int)> {
   setting = saved.settings.first_where(it => tab.count(css(".setting.chosen.tone-{it.id}")) == 1) else panic("one is chosen")
   setting.curve.handles.map(it => ((it.rate + 5) / 10 * 10, (it.score + 5) / 10))
 }
+
+pub fn step_rates(tab: BrowserTab) -> List<Text> { tab.texts(css(".step h3")) }
