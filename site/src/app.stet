@@ -3,10 +3,12 @@ import widgets/tooltips
 import ./chart/chart { Chart }
 import ./chart/drag
 import ./panels/limits { LimitsPanel }
+import ./panels/pins { PinNotice }
 import ./panels/settings { SettingsPanel }
 import ./panels/steps { StepsPanel }
 import ./panels/toolbar { Toolbar }
 import ./panels/verdict { Verdict }
+import ./state/results
 import ./state/workspace
 
 type Shortcut = undo | redo | abandon_drag
@@ -42,6 +44,7 @@ view Page() {
       <section class="panel" aria-label="Chart">
         <Verdict/>
         <Chart/>
+        if not results.limits.pins.is_empty() { <PinNotice/> }
       </section>
       <div class="controls">
         <LimitsPanel/>

@@ -30,7 +30,7 @@ pub view Chart() {
       <li class="key-stairs">"What callers get"</li>
     </ul>
     <p id="chart-help">
-      "Drag a curve or a handle, or use the arrow keys. Double-click to add a handle."
+      "Drag a curve or its handles, and double-click to add one. Drag a step to pin it. Arrow keys move handles and steps too."
     </p>
   </footer>
 }

@@ -1,12 +1,15 @@
 // A drag on the chart. Each move is worked out afresh from how things stood when it began, so a
 // handle that was pushed aside springs back, and a drag that's abandoned leaves no trace.
 import ../rules/curve { Curve, Point }
+import ../rules/planner { Limits }
 import ../rules/project { Project }
 import ../rules/setting { Setting }
+import ../rules/units { Rate }
+import ../state/results
 import ../state/workspace
-import ./scale { rate_at, score_at, score_change, stretch_by, x_of, y_of }
+import ./scale { rate_at, round_rate_at, score_at, score_change, stretch_by, x_of, y_of }
 
-pub type Grip = handle(Setting, Size) | curve(Setting)
+pub type Grip = handle(Setting, Size) | curve(Setting) | step(Rate, Limits)
 
 data Drag { grip: Grip, pointer: Int, from_x: F64, from_y: F64, has_moved: Bool = false }
 
@@ -51,6 +54,10 @@ fn moved(project: Project, grip: Grip, right: F64, down: F64) -> Project {
       project.with_curve(setting.id, with_handle_moved(setting.curve, at, right, down))
     :curve(setting) =>
       project.with_curve(setting.id, setting.curve.shifted(stretch_by(right), score_change(down)))
+    :step(from, limits) => {
+      to = max(round_rate_at(x_of(from) + right), results.lowest_rate)
+      project.with_limits(limits).with_pin_moved(from, to)
+    }
   }
 }
 

@@ -22,6 +22,13 @@ pub fn score_at(y: F64) -> Score {
   ((100.0 - y) / 100.0 * F64(max_score)).round().to_int_clamped(0, max_score)
 }
 
+pub fn round_rate_at(x: F64) -> Rate {
+  rate = rate_at(x)
+  if is_round(rate) { return rate }
+  (below, above) = (next_rate(rate, -1), next_rate(rate, 1))
+  if rate - below < above - rate { below } else { above }
+}
+
 // What a move to the right multiplies a rate by.
 pub fn stretch_by(right: F64) -> F64 { (right / 100.0 * axis_span).exp() }
 

@@ -15,3 +15,6 @@ li > p { color: var(--muted-foreground) }
 .track { display: block; height: 5px; margin: 0.5rem 0 0.25rem; overflow: hidden; border-radius: 3px; background: var(--secondary) }
 .track span { display: block; height: 100%; background: var(--tone); transition: width 0.2s }
 .share { font-weight: 600 }
+
+.pin { float: right; margin-top: -1.6rem }
+.pin[aria-pressed="true"] { background: var(--primary); color: var(--primary-foreground) }

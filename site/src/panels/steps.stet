@@ -3,6 +3,7 @@ import icons { Icon }
 import ../rules/edge { Step }
 import ../rules/units { rate_text, score_text }
 import ../state/results
+import ../state/workspace
 import ./signer { Signer }
 
 pub view StepsPanel() {
@@ -11,7 +12,7 @@ pub view StepsPanel() {
       <hgroup>
         <h2>"The ladder"</h2>
         <p>
-          "Chosen for the most readable callers, and then for the best average. The pictures are only impressions."
+          "Chosen for the most readable callers, and then for the best average, around any steps that you pin. The pictures are only impressions."
         </p>
       </hgroup>
     </header>
@@ -53,6 +54,11 @@ view Unserved(below: Step) {
 
 view StepCard(at: Size, step: Step) {
   live is_readable = step.score >= results.line
+  live is_pinned = results.limits.pins.has(step.rate)
+
+  fn toggle_pin() {
+    workspace.change(workspace.project.with_pin_moved(step.rate, if @is_pinned { none } else { step.rate }))
+  }
 
   <li class="step">
     <div class="picture tone-{step.setting}">
@@ -63,6 +69,9 @@ view StepCard(at: Size, step: Step) {
       </span>
     </div>
     <h3>{rate_text(step.rate)}</h3>
+    <button class="ghost icon small pin" aria-label="Pin step {at + 1}" aria-pressed={@is_pinned} data-tip="Keep a step at this rate" on.click={toggle_pin()}>
+      <Icon name={icons.pin}/>
+    </button>
     <p>{step.format.label()}</p>
     <Share
       callers={results.tally.on_step[at]}

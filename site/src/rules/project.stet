@@ -5,6 +5,7 @@ import ./curve { Curve, Point }
 import ./fit { fit }
 import ./planner { Limits }
 import ./setting { Format, Setting, SettingId, max_settings }
+import ./units { Rate }
 
 pub data Project is Json {
   settings: List<Setting> = [],
@@ -87,4 +88,11 @@ fn Project.unused_id(self) -> SettingId? {
 // A curve to start from when there are no ratings. It stays low, so that it makes no promises.
 fn sketch() -> Curve {
   Curve.through([Point { rate: 100, score: 50 }, Point { rate: 400, score: 250 }, Point { rate: 1600, score: 350 }])
+}
+
+// Takes away the pin at `from` if there is one, and puts one at `to` if that's given.
+pub fn Project.with_pin_moved(self, from: Rate, to: Rate?) -> Project {
+  var pins = @limits.pins.filter(pin => pin != from and to != pin)
+  if to is some(pin) { pins.push(pin) }
+  @with_limits(Limits { ..@limits, pins: pins.sorted() })
 }

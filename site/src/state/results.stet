@@ -1,6 +1,7 @@
 // What follows from the project. Each value is only worked out again when what it reads changes.
 import ../rules/edge
 import ../rules/planner
+import ../rules/units { Rate, min_rate }
 import ./workspace
 
 pub live settings = workspace.project.settings
@@ -18,3 +19,6 @@ pub live speeds: List<Int> = @reading.callers.map(caller => caller.speed)
 pub live ladders = planner.plan(@settings, @speeds, @limits)
 pub live ladder = @ladders[@limits.steps - 1]
 pub live tally = @ladder.tally(@speeds, @line)
+
+// No setting can be sent at less than this, so no step can go there.
+pub live lowest_rate: Rate = @takeovers.first()?.step.rate else min_rate

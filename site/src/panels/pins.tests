@@ -1,0 +1,55 @@
+import test_tabs { BrowserTab, css }
+import ../driver { open_project, outcomes, point_at, slide, step_rates }
+
+with test_tabs
+
+fn notice(tab: BrowserTab) -> Text { tab.texts(css(".pins p")).join("") }
+
+test "a step that's dragged is pinned, and the others are placed round it" {
+  tab = open_project()
+  point_at(tab, 100.0, 60.0, band: css(".rail"))
+  tab.pointer_down()
+  for kbps in [400.0, 1600.0, 3000.0] { point_at(tab, kbps, 60.0, band: css(".rail")) }
+  tab.pointer_up()
+  expect step_rates(tab) == ["100 kbps", "400 kbps", "3,000 kbps"]
+
+  // Gus drops from 95 to 60, so the total goes from 450 to 415.
+  expect notice(tab)
+    == "Your pins keep the same callers readable, and lower the average from 56.3 to 51.9."
+  tab.click("Undo")
+  expect notice(tab) == "" and tab.is_disabled("Undo")
+}
+
+test "a step can't be moved to where nothing can be sent" {
+  tab = open_project()
+  tab.press_in("Step 1", "shift+left")
+  expect step_rates(tab)[0] == "100 kbps" and notice(tab) == "Your pins cost nothing."
+}
+
+test "a pin that leaves callers out says so" {
+  tab = open_project()
+  tab.click("At most 1 step")
+  tab.press_in("Step 1", "right")
+  expect step_rates(tab) == ["410 kbps"] and outcomes(tab) == "4 0 4"
+  expect notice(tab) == "Your pins cost 1 caller a readable picture."
+  tab.click("Unpin all")
+  expect step_rates(tab) == ["400 kbps"] and notice(tab) == ""
+}
+
+test "the focus stays with a step whose number changes" {
+  tab = open_project()
+  tab.focus("Step 2")
+  tab.press("right")
+  expect step_rates(tab)[1..] == ["400 kbps", "410 kbps"] and tab.is_focused("Step 3")
+}
+
+test "a pin never breaks the rules, and is reported if it can't be kept" {
+  tab = open_project()
+  tab.click("Pin step 1")
+  slide(tab, "Minimum frame rate", 30)
+  expect tab.texts(css(".step > p")).all(label => label == "480p · 30 fps")
+  expect notice(tab) == "Your pins cost nothing. No step fits at 100 kbps."
+  slide(tab, "Minimum frame rate", 15)
+  tab.click("Pin step 1")
+  expect notice(tab) == ""
+}
