@@ -3,6 +3,7 @@ import widgets/tooltips
 import ./chart/chart { Chart }
 import ./chart/drag
 import ./panels/limits { LimitsPanel }
+import ./panels/people { PeoplePanel }
 import ./panels/pins { PinNotice }
 import ./panels/settings { SettingsPanel }
 import ./panels/steps { StepsPanel }
@@ -52,6 +53,7 @@ view Page() {
       </div>
     </div>
     <StepsPanel/>
+    <PeoplePanel/>
     <tooltips.Tooltips/>
   </main>
 }

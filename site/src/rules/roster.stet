@@ -1,0 +1,45 @@
+// What each caller would get, by name.
+import fields
+import ./callers { Caller }
+import ./edge { Step }
+import ./ladder { Ladder, Outcome }
+import ./units { Line }
+
+// `id` is the caller's place in the pasted list. Steps are numbered from 1, and `short_by` is how
+// much faster the connection would have to be to reach a readable step.
+pub data Entry {
+  id: Int,
+  name: Text,
+  speed: Int,
+  outcome: Outcome,
+  step: Int?,
+  score: Int?,
+  short_by: Int?,
+}
+
+pub Entry is fields.Fields
+
+pub fn lowest_readable(ladder: Ladder, line: Line) -> Step? { ladder.steps.first_where(step => step.score >= line) }
+
+pub fn roster(ladder: Ladder, callers: [Caller], line: Line) -> List<Entry> {
+  // Every caller is listed once, with the outcome that the totals give them.
+  claim result.size == callers.size
+  claim every at, entry in result {
+    entry.id == at and entry.name == callers[at].name and entry.speed == callers[at].speed
+      and entry.outcome == ladder.outcome_for(entry.speed, line)
+  }
+
+  target = lowest_readable(ladder, line)
+  List.filled_by(callers.size, id => {
+    (name, speed) = (callers[id].name, callers[id].speed)
+    Entry {
+      id,
+      name,
+      speed,
+      outcome: ladder.outcome_for(speed, line),
+      step: ladder.position_for(speed).map(at => at + 1),
+      score: ladder.step_for(speed).map(step => Int(step.score)),
+      short_by: if target is some(step) and speed < step.rate { step.rate - speed } else { none },
+    }
+  })
+}
