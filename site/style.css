@@ -34,6 +34,8 @@ html, body { background: light-dark(#f6f4ef, var(--sidebar)) }
 .masthead { display: flex; flex-wrap: wrap; align-items: center; justify-content: space-between; gap: 0.75rem }
 .masthead h1 { font-size: 1.35rem; letter-spacing: -0.01em }
 
+.masthead .badge { vertical-align: middle; letter-spacing: normal }
+
 .bench { display: grid; grid-template-columns: minmax(0, 1fr) 21rem; gap: 1rem }
 .controls { display: grid; grid-template: auto 1fr / minmax(0, 1fr); gap: 1rem }
 .toolbar { --gap: 0.4rem }

@@ -1,4 +1,5 @@
 import widgets/shortcuts { Command }
+import widgets/toasts
 import widgets/tooltips
 import ./chart/chart { Chart }
 import ./chart/drag
@@ -9,6 +10,7 @@ import ./panels/settings { SettingsPanel }
 import ./panels/steps { StepsPanel }
 import ./panels/toolbar { Toolbar }
 import ./panels/verdict { Verdict }
+import ./rules/example
 import ./state/results
 import ./state/workspace
 
@@ -30,13 +32,26 @@ fn run(shortcut: Shortcut) {
   }
 }
 
+// What's left of the example, which mustn't be mistaken for the team's own data.
+fn made_up() -> Str? {
+  match (example.has_its_ratings(workspace.project), example.has_its_callers(workspace.project)) {
+    (true, true) => "ratings and callers"
+    (true, false) => "ratings"
+    (false, true) => "callers"
+    (false, false) => none
+  }
+}
+
 view Page() {
   var listener = shortcuts.Listener()
 
   <main class="page" on.keydown={if @listener.press(event, commands) is some(shortcut) { run(shortcut) }}>
     <header class="masthead">
       <hgroup>
-        <h1>"Video Quality Ladder"</h1>
+        <h1>
+          "Video Quality Ladder "
+          if made_up() is some(what) { <span class="badge warning example">"Made-up {what}"</span> }
+        </h1>
         <p>"Place the few streaming steps that keep signing readable for the most callers."</p>
       </hgroup>
       <Toolbar/>
@@ -54,6 +69,7 @@ view Page() {
     </div>
     <StepsPanel/>
     <PeoplePanel/>
+    <toasts.ToastList/>
     <tooltips.Tooltips/>
   </main>
 }

@@ -3,6 +3,7 @@ import icons { Icon }
 import ../dialogs/callers { CallersDialog }
 import ../dialogs/ratings { RatingsDialog }
 import ../state/workspace
+import ./files { FileControls }
 
 pub view Toolbar() {
   var is_pasting_ratings = false
@@ -15,6 +16,7 @@ pub view Toolbar() {
     <button class="ghost icon" aria-label="Redo" data-tip="Redo" disabled={not workspace.can_redo} on.click={workspace.step_forward()}>
       <Icon name={icons.redo_2}/>
     </button>
+    <FileControls/>
     <button on.click={@is_pasting_ratings = true}><Icon name={icons.hand}/>"Paste ratings"</button>
     <button class="primary" on.click={@is_pasting_callers = true}><Icon name={icons.users}/>"Paste callers"</button>
   </div>

@@ -1,0 +1,72 @@
+import csv
+import test_tabs { BrowserTab, css, open_tab }
+import ../driver { open_project, outcomes, small_project }
+import ../rules/callers { CallerList }
+
+with test_tabs
+
+fn pick(tab: BrowserTab, item: Str) {
+  tab.click("Project")
+  tab.click(item)
+}
+
+fn downloaded(tab: BrowserTab) -> Text {
+  (tab.downloads().last() else panic("something was downloaded")).text()
+}
+
+fn sheet(tab: BrowserTab) -> List<Text> { csv.rows(downloaded(tab), ',').map(row => row.join("|")) }
+
+fn open_file(tab: BrowserTab, text: Str) {
+  tab.add_file("team.json", "application/json", text.bytes)
+  tab.type(css("input[type=file]"), "team.json")
+}
+
+test "the ladder's sheet accounts for every caller" {
+  tab = open_project()
+  pick(tab, "Download the ladder as CSV")
+  expect sheet(tab)[1..]
+    == ["1|100|240|15|40.0|2", "2|400|240|15|60.0|3", "3|1600|480|30|95.0|2", "Unserved|||||1"]
+}
+
+test "the callers' sheet has each outcome, and no name in it can run as a formula" {
+  tab = open_project(Project {
+    ..small_project(),
+    callers: CallerList { text: "=A1, 60\nDee, 400" },
+  })
+
+  pick(tab, "Download the callers as CSV")
+  expect sheet(tab)[1..] == ["'=A1|60|Unserved||", "Dee|400|Readable|1|60.0"]
+}
+
+test "a saved project opens as it was, and clearing can be undone" {
+  tab = open_project()
+  pick(tab, "Save to a file")
+  pick(tab, "Start empty")
+  expect tab.is_visible("No callers yet")
+  open_file(tab, downloaded(tab))
+  expect outcomes(tab) == "5 2 1"
+  pick(tab, "Load the example")
+  tab.click("Undo")
+  expect outcomes(tab) == "5 2 1"
+}
+
+test "a file that's damaged or breaks the rules is refused" {
+  good = json.encode(small_project())
+  for text in ["hello", good.replace(`"id":2`, `"id":1`), good.replace(`"steps":3`, `"steps":99`)] {
+    tab = open_project()
+    open_file(tab, text)
+    expect tab.is_visible("team.json isn't a project that this page saved.")
+    expect outcomes(tab) == "5 2 1" and tab.is_disabled("Undo")
+  }
+}
+
+test "the page says which of its data is made up" {
+  tab = open_tab("/")
+  expect tab.texts(css(".example")) == ["Made-up ratings and callers"]
+  tab.click("Paste callers")
+  tab.type("Callers", "500")
+  tab.click("Use 1 caller")
+  expect tab.texts(css(".example")) == ["Made-up ratings"]
+  pick(tab, "Start empty")
+  expect tab.texts(css(".example")) == []
+}

@@ -1,0 +1,33 @@
+// The ladder and the callers as CSV files, for a spreadsheet.
+import csv
+import ./ladder { Ladder, Tally }
+import ./roster { Entry }
+import ./units { score_text }
+
+// Excel needs this mark to read a file as UTF-8.
+const byte_order_mark = "\u{feff}"
+
+pub fn ladder_sheet(ladder: Ladder, tally: Tally) -> Text {
+  var sheet = csv.Writer.for_people(',')
+  sheet.write_row(["Step", "Data rate (kbps)", "Height", "Frame rate", "Readability", "Callers"])
+  for at, step in ladder.steps {
+    sheet.write_row([
+      "{at + 1}", "{step.rate}", "{step.format.size}", "{step.format.fps}", score_text(step.score), "{tally.on_step[at]}",
+    ])
+  }
+
+  sheet.write_row(["Unserved", "", "", "", "", "{tally.unserved}"])
+  "{byte_order_mark}{sheet.take_text()}"
+}
+
+pub fn callers_sheet(entries: [Entry]) -> Text {
+  var sheet = csv.Writer.for_people(',', [:words])
+  sheet.write_row(["Caller", "Connection (kbps)", "Picture", "Step", "Readability"])
+  for entry in entries {
+    step = entry.step.map(number => "{number}") else ""
+    score = entry.score.map(tenths => score_text(tenths)) else ""
+    sheet.write_row([entry.name, "{entry.speed}", entry.outcome.label, step, score])
+  }
+
+  "{byte_order_mark}{sheet.take_text()}"
+}
