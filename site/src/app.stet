@@ -45,7 +45,10 @@ fn made_up() -> Str? {
 view Page() {
   var listener = shortcuts.Listener()
 
-  <main class="page" on.keydown={if @listener.press(event, commands) is some(shortcut) { run(shortcut) }}>
+  <main
+    class="page"
+    on.keydown={if @listener.press(event, commands) is some(shortcut) { run(shortcut) }}
+  >
     <header class="masthead">
       <hgroup>
         <h1>

@@ -18,9 +18,11 @@ pub view Crowd() {
 }
 
 fn dots_with(outcome: Outcome, dots: [Text]) -> Text {
+  // These are read once, since there may be thousands of callers.
+  (ladder, line) = (results.ladder, results.line)
   var path = ""
   for at, speed in results.speeds {
-    if results.ladder.outcome_for(speed, results.line) == outcome { path.add(dots[at]) }
+    if ladder.outcome_for(speed, line) == outcome { path.add(dots[at]) }
   }
 
   path
