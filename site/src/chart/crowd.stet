@@ -1,13 +1,15 @@
 // The callers, each as a dot at their connection's speed, colored by the picture that they'd get.
 import ../rules/ladder { Outcome }
 import ../state/results
+import ./probe
 import ./scale { x_of }
 import ./shapes
 
 pub view Crowd() {
   live dots = shapes.caller_dots(results.speeds)
 
-  <div class="crowd" class.dense={@dots.size > 800}>
+  <div class="crowd" class.dense={@dots.size > 800} on.pointermove={probe.follow(event)} on.pointerleave={probe.leave()}>
+    <probe.Hairline/>
     for step in results.ladder.steps { <div class="divide" style.left="{x_of(step.rate)}%"></div> }
     <svg viewBox="0 0 100 100" preserveAspectRatio="none" role="img" aria-label="A dot for each caller, at their connection's speed">
       for outcome in Outcome.all {

@@ -6,18 +6,24 @@ import ../state/editor
 import ../state/results
 import ./drag
 import ./handles { Handles }
+import ./probe
 import ./scale { rate_at, rate_ticks, score_at, x_of, y_of }
 import ./shapes
 
 pub view Plot() {
   <div
     class="plot"
-    on.pointermove={drag.follow(event)}
+    on.pointermove={
+      drag.follow(event)
+      probe.follow(event)
+    }
+    on.pointerleave={probe.leave()}
     on.pointerup={drag.finish(event)}
     on.pointercancel={drag.abandon()}
     on.dblclick={editor.add_handle(point_under(event))}
   >
     <Grid/>
+    <probe.Hairline/>
     <svg viewBox="0 0 100 100" preserveAspectRatio="none" role="img" aria-label="Readability against data rate, for each setting">
       if not results.ladder.steps.is_empty() {
         stairs = shapes.staircase_path(results.ladder.steps)
@@ -32,6 +38,7 @@ pub view Plot() {
       <span class="crossing" style.left="{x_of(takeover.step.rate)}%" style.top="{y_of(takeover.step.score)}%"></span>
     }
     if editor.setting is some(setting) { <Handles setting={setting}/> }
+    <probe.Readout/>
   </div>
 }
 

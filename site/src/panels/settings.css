@@ -9,6 +9,7 @@ li b { font-weight: 500 }
 li small { margin-left: auto; color: var(--muted-foreground) }
 
 .tools { display: grid; gap: 0.5rem; padding-top: 0.6rem; border-top: 1px solid var(--border) }
+.lead { margin-bottom: -0.3rem; font-size: 0.8rem }
 .fit { font-size: 0.8rem; color: var(--muted-foreground) }
 .fit b { color: var(--foreground) }
 .buttons { display: grid; grid-template-columns: 1fr 1fr; gap: 0.4rem }

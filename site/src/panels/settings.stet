@@ -3,7 +3,7 @@ import icons { Icon }
 import ../dialogs/new_setting { NewSettingDialog }
 import ../rules/fit { average_miss }
 import ../rules/setting { Setting, max_settings }
-import ../rules/units { score_text }
+import ../rules/units { rate_text, score_text }
 import ../state/editor
 import ../state/results
 import ../state/workspace
@@ -67,8 +67,29 @@ fn role_of(setting: Setting) -> Text {
   }
 }
 
+// The rates at which this setting is the upper edge.
+fn lead_of(setting: Setting) -> Text {
+  if setting.format.fps < results.min_fps { return "Its frame rate is below the minimum." }
+  var spans = List<Text>()
+  for at, takeover in results.takeovers {
+    if takeover.step.setting != setting.id { continue }
+    from = takeover.step.rate
+    spans.push(match results.takeovers.get(at + 1) {
+      some(next) => "from {from.with_commas()} to {rate_text(next.step.rate - 1)}"
+      none => "from {rate_text(from)} up"
+    })
+  }
+
+  if spans.is_empty() {
+    "It never overtakes the others."
+  } else {
+    "It's the best {spans.join(", and ")}."
+  }
+}
+
 view Tools(setting: Setting) {
   <div class="tools" role="group" aria-label="Tools for {setting.format.label()}">
+    <p class="lead">{lead_of(setting)}</p>
     <p class="fit">
       if average_miss(setting.curve, setting.ratings) is some(miss) {
         "This curve misses its {setting.ratings.size.with_noun("rating", "ratings")} by "

@@ -18,6 +18,15 @@ test "each setting says what the ladder makes of it" {
   expect tab.texts(css(".settings small")) == ["step 1", "never the best", "no step"]
 }
 
+test "the chosen setting says where it's the best" {
+  tab = open_project()
+  expect tab.texts(css(".lead")) == ["It's the best from 100 to 800 kbps."]
+  tab.click("480p · 30 fps")
+  expect tab.texts(css(".lead")) == ["It's the best from 801 kbps up."]
+  tab.click("180p · 10 fps")
+  expect tab.texts(css(".lead")) == ["Its frame rate is below the minimum."]
+}
+
 test "a curve says how far it is from its ratings, and can be fitted to them" {
   var project = small_project()
   project.settings[1].ratings = [Point { rate: 100, score: 600 }, Point { rate: 400, score: 700 }]
