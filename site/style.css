@@ -32,9 +32,9 @@ html, body { background: light-dark(#f6f4ef, var(--sidebar)) }
 
 .page { display: grid; grid-template-columns: minmax(0, 1fr); gap: 1rem; max-width: 90rem; margin: 0 auto; padding: 1.25rem 1.5rem 3rem }
 .masthead { display: flex; flex-wrap: wrap; align-items: center; justify-content: space-between; gap: 0.75rem }
-.masthead h1 { font-size: 1.35rem; letter-spacing: -0.01em }
+.masthead h1 { display: flex; flex-wrap: wrap; align-items: center; gap: 0.2rem 0.6rem; font-size: 1.35rem; letter-spacing: -0.01em }
 
-.masthead .badge { vertical-align: middle; letter-spacing: normal }
+.masthead .badge { letter-spacing: normal }
 
 .bench { display: grid; grid-template-columns: minmax(0, 1fr) 21rem; gap: 1rem }
 .controls { display: grid; grid-template: auto 1fr / minmax(0, 1fr); gap: 1rem }
@@ -57,5 +57,6 @@ dialog.paste { width: min(40rem, 100vw - 2rem); max-width: none }
 @media (width < 40rem) {
   .page { padding: 1rem 0.5rem 2rem }
   .masthead { padding-inline: 0.5rem }
+  .toolbar > .paste-button { flex: 1 1 40% }
   .panel { padding: 0.9rem 0.75rem }
 }

@@ -39,3 +39,10 @@ test "each caller is one dot, at their speed and in their outcome's color" {
   expect tab.attribute(css(".dots.readable"), "d")
     == "M48.07 88.00h0M50.11 88.00h0M62.12 88.00h0M72.10 88.00h0M100.00 88.00h0"
 }
+
+test "the page fits a phone" {
+  tab = open_tab("/")
+  tab.resize(360, 740)
+  tab.click("At most 8 steps")
+  expect not tab.overflows_horizontally(css("html"))
+}

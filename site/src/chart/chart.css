@@ -12,11 +12,18 @@
 }
 .leaders li > * { padding-left: 0.4rem }
 .leaders span { color: var(--muted-foreground) }
-@container (width < 5.5rem) { .leaders li > * { opacity: 0 } }
+
+/* A narrow stretch only has room for the picture size, and a very narrow one for nothing. */
+@container (width < 5.75rem) { .leaders li > * { opacity: 0 } }
+@container (2rem < width < 5.75rem) {
+  .leaders li::after { content: attr(data-size); position: absolute; inset: 0; display: grid; place-items: center; font-weight: 600 }
+}
 
 .axis { position: relative; height: 2.5rem; font-size: 0.75rem; color: var(--muted-foreground) }
 .axis span { position: absolute; top: 0.3rem; translate: -50% }
 .axis small { position: absolute; inset: auto 0 0; text-align: center; font-size: inherit }
+
+@media (width < 40rem) { .axis span:nth-child(odd) { display: none } }
 
 .notes { display: grid; gap: 0.3rem; font-size: 0.8rem; color: var(--muted-foreground) }
 .key { display: flex; flex-wrap: wrap; gap: 0.25rem 1.1rem; margin: 0; padding: 0; list-style: none; color: var(--foreground) }

@@ -41,7 +41,7 @@ view Leaders() {
     for at, takeover in results.takeovers key at {
       step = takeover.step
       end = results.takeovers.get(at + 1)?.step.rate else max_rate
-      <li class="tone-{step.setting}" style.left="{x_of(step.rate)}%" style.right="{100.0 - x_of(end)}%">
+      <li class="tone-{step.setting}" data-size="{step.format.size}p" style.left="{x_of(step.rate)}%" style.right="{100.0 - x_of(end)}%">
         <b>"{step.format.label()} "</b>
         <span>"from {rate_text(step.rate)}"</span>
       </li>

@@ -21,8 +21,10 @@ path { fill: none; vector-effect: non-scaling-stroke; stroke-linecap: round; str
 .ratings { stroke: var(--tone); stroke-width: 4px; opacity: 0.3 }
 .reach { stroke: transparent; stroke-width: 14px; pointer-events: stroke; cursor: move }
 .setting:hover .curve, .chosen .curve { stroke-width: 3.25px }
-.chosen .ratings { stroke-width: 7px; opacity: 0.6 }
+.chosen .ratings { stroke-width: 6.5px; opacity: 0.75 }
 .barred .curve { stroke-dasharray: 2 6; opacity: 0.75 }
+
+.prompt { position: absolute; inset: 45% 1rem auto; text-align: center; color: var(--muted-foreground) }
 
 .crossing {
   width: 9px; height: 9px; translate: -50% -50%; rotate: 45deg;

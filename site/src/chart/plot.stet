@@ -37,8 +37,12 @@ pub view Plot() {
       if takeover.overtaken is none { continue }
       <span class="crossing" style.left="{x_of(takeover.step.rate)}%" style.top="{y_of(takeover.step.score)}%"></span>
     }
-    if editor.setting is some(setting) { <Handles setting={setting}/> }
     <probe.Readout/>
+    if editor.setting is some(setting) {
+      <Handles setting={setting}/>
+    } else {
+      <p class="prompt">"Paste ratings or add a setting, and its curve appears here."</p>
+    }
   </div>
 }
 

@@ -57,6 +57,8 @@ pub view PeoplePanel() {
       <data_table.Table
         table={@table}
         label="Callers"
+        cards={false}
+        class="pin-first"
         empty={
           if @everyone.is_empty() { "No callers have been pasted." } else { "Nobody is left out." }
         }

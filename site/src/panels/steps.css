@@ -1,5 +1,5 @@
 hgroup p { font-size: 0.85rem }
-ol { display: grid; grid-template-columns: repeat(auto-fit, minmax(8.5rem, 1fr)); gap: 1.25rem 1rem; margin: 0; padding: 0; list-style: none }
+ol { display: grid; grid-template-columns: repeat(auto-fit, minmax(7.75rem, 1fr)); gap: 1.25rem 1rem; margin: 0; padding: 0; list-style: none }
 ol:hover { --waving: running }
 li { position: relative; max-width: 18rem; margin: 0; font-variant-numeric: tabular-nums }
 h3 { margin-top: 0.6rem; font-size: 1.15rem }

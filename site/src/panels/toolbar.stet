@@ -17,8 +17,8 @@ pub view Toolbar() {
       <Icon name={icons.redo_2}/>
     </button>
     <FileControls/>
-    <button on.click={@is_pasting_ratings = true}><Icon name={icons.hand}/>"Paste ratings"</button>
-    <button class="primary" on.click={@is_pasting_callers = true}><Icon name={icons.users}/>"Paste callers"</button>
+    <button class="paste-button" on.click={@is_pasting_ratings = true}><Icon name={icons.hand}/>"Paste ratings"</button>
+    <button class="primary paste-button" on.click={@is_pasting_callers = true}><Icon name={icons.users}/>"Paste callers"</button>
   </div>
   if @is_pasting_ratings { <RatingsDialog on.close={@is_pasting_ratings = false}/> }
   if @is_pasting_callers { <CallersDialog on.close={@is_pasting_callers = false}/> }

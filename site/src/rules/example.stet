@@ -33,7 +33,7 @@ fn rate_setting(id: SettingId, study: Study) -> Setting {
   for rate in study.rates {
     typical = study.ceiling / (1.0 + (study.halfway / F64(rate)).pow(2.4))
     for _ in 0..3 {
-      score = (typical / 10.0 + (rng.float() - 0.5) * 7.0).round().to_int_clamped(0, max_score / 10)
+      score = (typical / 10.0 + (rng.float() - 0.5) * 10.0).round().to_int_clamped(0, max_score / 10)
       ratings.push(Point { rate, score: score * 10 })
     }
   }
