@@ -59,6 +59,11 @@ view Page() {
       </hgroup>
       <Toolbar/>
     </header>
+    if workspace.is_save_damaged {
+      <p class="alert danger" role="alert">
+        "The project saved in this browser couldn't be read. Your next change will replace it."
+      </p>
+    }
     <div class="bench">
       <section class="panel" aria-label="Chart">
         <Verdict/>

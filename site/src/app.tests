@@ -1,5 +1,7 @@
 import test_tabs { css, open_tab }
-import ./driver { open_project, outcomes }
+import ./driver { open_project, outcomes, small_project }
+import ./rules/callers { CallerList }
+import ./rules/project { Project }
 
 with test_tabs
 
@@ -45,4 +47,58 @@ test "the page fits a phone" {
   tab.resize(360, 740)
   tab.click("At most 8 steps")
   expect not tab.overflows_horizontally(css("html"))
+}
+
+test "a saved project that can't be read is reported" {
+  tab = open_project()
+  expect tab.count(css(".alert.danger")) == 0
+  tab.store(:local, "project", "damaged")
+  expect tab.has_text(css(".alert.danger"), "couldn't be read") and outcomes(tab) == "5 2 1"
+  tab.reload()
+  expect tab.has_text(css(".alert.danger"), "couldn't be read") and tab.count(css(".curve")) == 5
+  tab.click("At most 1 step")
+  expect tab.count(css(".alert.danger")) == 0
+}
+
+test "the page goes on working when the browser's storage is full" {
+  tab = open_project()
+  tab.set_storage_full(true)
+  tab.click("At most 1 step")
+  expect outcomes(tab) == "5 0 3"
+  tab.click("Undo")
+  expect outcomes(tab) == "5 2 1"
+}
+
+// There's one caller at each speed from 0 to 9,999 kbps, and the one step is at 400.
+test "ten thousand callers are all counted" {
+  set_time_limit(120s)
+  text = List.filled_by(10_000, speed => "{speed}").join("\n")
+  tab = open_project(Project { ..small_project(), callers: CallerList { text } })
+  tab.click("At most 1 step")
+  expect outcomes(tab) == "9,600 0 400"
+}
+
+test "whatever is clicked, the cards rise and account for every caller" {
+  set_time_limit(120s)
+  tab = open_project()
+  for _ in 0..12 {
+    tab.run_random_steps(10)
+    rates = numbers(tab.texts(css(".step h3")))
+    scores = numbers(tab.texts(css(".step .score")))
+    for at in 1..rates.size {
+      expect rates[at - 1] < rates[at] and scores[at - 1] < scores[at]
+    }
+
+    if not rates.is_empty() {
+      expect numbers(tab.texts(css(".share"))).sum() == numbers(tab.texts(css(".verdict li"))).sum()
+    }
+  }
+}
+
+// The digits of each text, as one number.
+fn numbers(texts: [Text]) -> List<Int> {
+  texts.map(
+    text => text.bytes.filter(byte => byte.is_digit()).utf8_lossy().to_int()
+      else panic("it has digits")
+  )
 }

@@ -13,6 +13,7 @@ var history = History<Project>.new(max_steps: 100)
 var draft: Project? = none
 
 pub live project: Project = @draft else @store.value
+pub live is_save_damaged = @store.is_unreadable
 pub live can_undo = @history.can_undo()
 pub live can_redo = @history.can_redo()
 
