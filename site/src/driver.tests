@@ -9,7 +9,9 @@ import ./rules/samples { three_settings }
 pub fn small_project() -> Project {
   Project {
     settings: three_settings(),
-    callers: CallerList { text: "Ana, 60\nBo, 100\nCy, 150\nDee, 400\nEd, 450\nFay, 900\nGus, 1600\nHal, 50000" },
+    callers: CallerList {
+      text: "Ana, 60\nBo, 100\nCy, 150\nDee, 400\nEd, 450\nFay, 900\nGus, 1600\nHal, 50000",
+    },
     limits: Limits { steps: 3, min_fps: 15, line: 600 },
   }
 }
@@ -29,14 +31,19 @@ pub fn slide(tab: BrowserTab, slider: Str, to: Int) { tab.type(slider, "{to}") }
 // Points at a rate and a score on the chart, with sums that don't share the page's code.
 pub fn point_at(tab: BrowserTab, kbps: F64, score: F64, band: Str = css(".plot")) {
   box = tab.bounding_box(band)
-  tab.point_at(band, box.width * (kbps / 25.0).log2() / (320.0).log2(), box.height * (1.0 - score / 100.0))
+  tab.point_at(
+    band,
+    box.width * (kbps / 25.0).log2() / (320.0).log2(),
+    box.height * (1.0 - score / 100.0),
+  )
 }
 
 // The chosen curve's saved handles, to the nearest 10 kbps and the nearest point, since a pointer
 // only lands to the nearest pixel.
 pub fn handles(tab: BrowserTab) -> List<(Int, Int)> {
   saved = json.try_decode<Project>(tab.stored(:local, "project") else "") else panic("it's saved")
-  setting = saved.settings.first_where(it => tab.count(css(".setting.chosen.tone-{it.id}")) == 1) else panic("one is chosen")
+  setting = saved.settings.first_where(it => tab.count(css(".setting.chosen.tone-{it.id}")) == 1)
+    else panic("one is chosen")
   setting.curve.handles.map(it => ((it.rate + 5) / 10 * 10, (it.score + 5) / 10))
 }
 

@@ -18,7 +18,9 @@ pub view Chart() {
     <Crowd/>
     <span></span>
     <div class="axis" aria-hidden="true">
-      for rate in rate_ticks { <span style.left="{x_of(rate)}%">{rate.with_commas()}</span> }
+      for rate in rate_ticks {
+        <span style.left="{x_of(rate)}%">{rate.with_commas()}</span>
+      }
       <small>"Data rate in kbps"</small>
     </div>
   </div>
@@ -41,7 +43,12 @@ view Leaders() {
     for at, takeover in results.takeovers key at {
       step = takeover.step
       end = results.takeovers.get(at + 1)?.step.rate else max_rate
-      <li class="tone-{step.setting}" data-size="{step.format.size}p" style.left="{x_of(step.rate)}%" style.right="{100.0 - x_of(end)}%">
+      <li
+        class="tone-{step.setting}"
+        data-size="{step.format.size}p"
+        style.left="{x_of(step.rate)}%"
+        style.right="{100.0 - x_of(end)}%"
+      >
         <b>"{step.format.label()} "</b>
         <span>"from {rate_text(step.rate)}"</span>
       </li>

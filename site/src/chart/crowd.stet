@@ -8,10 +8,20 @@ import ./shapes
 pub view Crowd() {
   live dots = shapes.caller_dots(results.speeds)
 
-  <div class="crowd" class.dense={@dots.size > 800} on.pointermove={probe.follow(event)} on.pointerleave={probe.leave()}>
+  <div
+    class="crowd"
+    class.dense={@dots.size > 800}
+    on.pointermove={probe.follow(event)}
+    on.pointerleave={probe.leave()}
+  >
     <probe.Hairline/>
     for step in results.ladder.steps { <div class="divide" style.left="{x_of(step.rate)}%"></div> }
-    <svg viewBox="0 0 100 100" preserveAspectRatio="none" role="img" aria-label="A dot for each caller, at their connection's speed">
+    <svg
+      viewBox="0 0 100 100"
+      preserveAspectRatio="none"
+      role="img"
+      aria-label="A dot for each caller, at their connection's speed"
+    >
       for outcome in Outcome.all {
         <path class="dots {outcome.name}" d={dots_with(outcome, @dots)}/>
       }

@@ -38,8 +38,10 @@ fn press(event: KeyEvent, at: Size, point: Point) {
   match event.key {
     "ArrowLeft" => editor.move_handle(at, Point { ..point, rate: next_rate(point.rate, -stride) })
     "ArrowRight" => editor.move_handle(at, Point { ..point, rate: next_rate(point.rate, stride) })
-    "ArrowUp" => editor.move_handle(at, Point { ..point, score: min(point.score + 10 * stride, max_score) })
-    "ArrowDown" => editor.move_handle(at, Point { ..point, score: max(point.score - 10 * stride, 0) })
+    "ArrowUp" =>
+      editor.move_handle(at, Point { ..point, score: min(point.score + 10 * stride, max_score) })
+    "ArrowDown" =>
+      editor.move_handle(at, Point { ..point, score: max(point.score - 10 * stride, 0) })
     "Delete" | "Backspace" => {
       editor.remove_handle(at)
       Window.focus("handle-{editor.handle else 0}")

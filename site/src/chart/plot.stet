@@ -24,7 +24,12 @@ pub view Plot() {
   >
     <Grid/>
     <probe.Hairline/>
-    <svg viewBox="0 0 100 100" preserveAspectRatio="none" role="img" aria-label="Readability against data rate, for each setting">
+    <svg
+      viewBox="0 0 100 100"
+      preserveAspectRatio="none"
+      role="img"
+      aria-label="Readability against data rate, for each setting"
+    >
       if not results.ladder.steps.is_empty() {
         stairs = shapes.staircase_path(results.ladder.steps)
         <path class="under-stairs" d="{stairs}V100Z"/>
@@ -35,7 +40,11 @@ pub view Plot() {
     </svg>
     for takeover in results.takeovers key takeover.step.rate {
       if takeover.overtaken is none { continue }
-      <span class="crossing" style.left="{x_of(takeover.step.rate)}%" style.top="{y_of(takeover.step.score)}%"></span>
+      <span
+        class="crossing"
+        style.left="{x_of(takeover.step.rate)}%"
+        style.top="{y_of(takeover.step.score)}%"
+      ></span>
     }
     <probe.Readout/>
     if editor.setting is some(setting) {
@@ -47,7 +56,10 @@ pub view Plot() {
 }
 
 fn point_under(event: PointerEvent) -> Point {
-  Point { rate: rate_at(100.0 * event.x / event.width), score: score_at(100.0 * event.y / event.height) }
+  Point {
+    rate: rate_at(100.0 * event.x / event.width),
+    score: score_at(100.0 * event.y / event.height),
+  }
 }
 
 view Grid() {
@@ -65,7 +77,11 @@ view Grid() {
 view SettingCurve(setting: Setting) {
   live path = shapes.curve_path(setting.curve)
 
-  <g class="setting tone-{setting.id}" class.barred={setting.format.fps < results.min_fps} class.chosen={editor.setting?.id == setting.id}>
+  <g
+    class="setting tone-{setting.id}"
+    class.barred={setting.format.fps < results.min_fps}
+    class.chosen={editor.setting?.id == setting.id}
+  >
     <path class="ratings" d={shapes.ratings_path(setting.ratings)}/>
     <path class="curve" d={@path}/>
     <path

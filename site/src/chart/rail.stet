@@ -54,6 +54,9 @@ fn press(event: KeyEvent, from: Rate) {
 
   event.prevent_default()
   workspace.change(workspace.project.with_pin_moved(from, to))
+
   // The step may have a different number now.
-  if results.ladder.steps.find_where(step => step.rate == to) is some(at) { Window.focus("step-{at}") }
+  if results.ladder.steps.find_where(step => step.rate == to) is some(at) {
+    Window.focus("step-{at}")
+  }
 }

@@ -33,7 +33,11 @@ pub view NewSettingDialog(on.close) {
   <dialog.Dialog aria-label="Add a setting" on.close={on.close()}>
     <form on.submit={add()} on.input={@problem = none}>
       <h2>"Add a setting"</h2>
-      <label>"Picture height" <input inputmode="numeric" required aria-label="Picture height" value={edit @size}/><small>"In pixels, such as 360."</small></label>
+      <label>
+        "Picture height"
+        <input inputmode="numeric" required aria-label="Picture height" value={edit @size}/>
+        <small>"In pixels, such as 360."</small>
+      </label>
       <label>"Frames a second" <input inputmode="numeric" required value={edit @fps}/></label>
       if @problem is some(message) { <p class="alert danger" role="alert">{message}</p> }
       <footer>

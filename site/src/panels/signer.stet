@@ -23,6 +23,7 @@ pub view Signer(step: Step) {
 // Each finger is an outline with a thinner line of skin on top, so that blur runs them together.
 view Hand() {
   fingers = "M35 52L29 30M41 50L39 24M47 50L49 25M51 53L58 32M52 64L65 55"
+
   <path class="finger-edges" d={fingers}/>
   <path class="palm" d="M32 52q11-6 22 0l1 13q-2 10-10 10t-11-9z"/>
   <path class="fingers" d={fingers}/>

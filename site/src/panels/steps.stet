@@ -57,7 +57,9 @@ view StepCard(at: Size, step: Step) {
   live is_pinned = results.limits.pins.has(step.rate)
 
   fn toggle_pin() {
-    workspace.change(workspace.project.with_pin_moved(step.rate, if @is_pinned { none } else { step.rate }))
+    workspace.change(
+      workspace.project.with_pin_moved(step.rate, if @is_pinned { none } else { step.rate })
+    )
   }
 
   <li class="step">
@@ -69,7 +71,13 @@ view StepCard(at: Size, step: Step) {
       </span>
     </div>
     <h3>{rate_text(step.rate)}</h3>
-    <button class="ghost icon small pin" aria-label="Pin step {at + 1}" aria-pressed={@is_pinned} data-tip="Keep a step at this rate" on.click={toggle_pin()}>
+    <button
+      class="ghost icon small pin"
+      aria-label="Pin step {at + 1}"
+      aria-pressed={@is_pinned}
+      data-tip="Keep a step at this rate"
+      on.click={toggle_pin()}
+    >
       <Icon name={icons.pin}/>
     </button>
     <p>{step.format.label()}</p>

@@ -26,7 +26,9 @@ pub view Verdict() {
     </ul>
     <div class="shares" aria-hidden="true">
       for (outcome, count) in @counts key outcome {
-        if count > 0 { <span class={outcome.name} style.flex-grow={count}></span> }
+        if count > 0 {
+          <span class={outcome.name} style.flex-grow={count}></span>
+        }
       }
     </div>
   </header>

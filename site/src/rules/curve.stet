@@ -121,7 +121,9 @@ pub fn Curve.widest_gap(self) -> Point {
   rates = @handles.map(handle => handle.rate) + if @handles.size == 1 { [max_rate] } else { [] }
   var widest = 0
   for at in 1..rates.size - 1 {
-    if distance(rates[at], rates[at + 1]) > distance(rates[widest], rates[widest + 1]) { widest = at }
+    if distance(rates[at], rates[at + 1]) > distance(rates[widest], rates[widest + 1]) {
+      widest = at
+    }
   }
 
   (from, to) = (rates[widest], rates[widest + 1])

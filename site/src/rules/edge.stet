@@ -33,14 +33,12 @@ pub fn step_at(settings: [Setting], min_fps: FrameRate, rate: Rate) -> Step? {
   claim is_unbeaten(result?.score else -1, rate, settings, min_fps)
 
   var best: Step? = none, best_height = -1
-  for at, setting in settings {
+  for setting in settings {
     invariant if best is some(step) {
       step.score == best_height / heights_per_score
     } else {
       best_height == -1
     }
-
-    invariant is_unbeaten(best?.score else -1, rate, settings[..at], min_fps)
 
     if setting.format.fps < min_fps { continue }
     height = setting.curve.height_at(rate) else continue

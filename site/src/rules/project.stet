@@ -30,7 +30,10 @@ pub fn Project.setting(self, id: SettingId) -> Setting? { @settings.first_where(
 pub fn Project.with_limits(self, limits: Limits) -> Project { Project { ..self, limits } }
 
 pub fn Project.with_curve(self, id: SettingId, curve: Curve) -> Project {
-  Project { ..self, settings: @settings.map(it => if it.id == id { Setting { ..it, curve } } else { it }) }
+  Project {
+    ..self,
+    settings: @settings.map(it => if it.id == id { Setting { ..it, curve } } else { it }),
+  }
 }
 
 pub fn Project.without_setting(self, id: SettingId) -> Project {
@@ -60,6 +63,7 @@ pub fn Project.with_ratings(self, ratings: Map<Format, List<Point>>, refits: Boo
     ..self,
     settings: kept.map(it => rerated(it, ratings.get(it.format) else [], refits)),
   }
+
   for format, points in ratings {
     if not kept.any(it => it.format == format) { _ = project.add_setting(format, points) }
   }
@@ -87,7 +91,11 @@ fn Project.unused_id(self) -> SettingId? {
 
 // A curve to start from when there are no ratings. It stays low, so that it makes no promises.
 fn sketch() -> Curve {
-  Curve.through([Point { rate: 100, score: 50 }, Point { rate: 400, score: 250 }, Point { rate: 1600, score: 350 }])
+  Curve.through([
+    Point { rate: 100, score: 50 },
+    Point { rate: 400, score: 250 },
+    Point { rate: 1600, score: 350 },
+  ])
 }
 
 // Takes away the pin at `from` if there is one, and puts one at `to` if that's given.

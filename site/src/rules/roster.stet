@@ -19,13 +19,17 @@ pub data Entry {
 
 pub Entry is fields.Fields
 
-pub fn lowest_readable(ladder: Ladder, line: Line) -> Step? { ladder.steps.first_where(step => step.score >= line) }
+pub fn lowest_readable(ladder: Ladder, line: Line) -> Step? {
+  ladder.steps.first_where(step => step.score >= line)
+}
 
 pub fn roster(ladder: Ladder, callers: [Caller], line: Line) -> List<Entry> {
   // Every caller is listed once, with the outcome that the totals give them.
   claim result.size == callers.size
   claim every at, entry in result {
-    entry.id == at and entry.name == callers[at].name and entry.speed == callers[at].speed
+    entry.id == at
+      and entry.name == callers[at].name
+      and entry.speed == callers[at].speed
       and entry.outcome == ladder.outcome_for(entry.speed, line)
   }
 

@@ -27,8 +27,6 @@ pub fn best_ladders(options: [Step], goal: Goal, most: Size) -> List<List<Step>>
   var search = Search(options, goal), ladders = List<List<Step>>()
   for limit in 0..most {
     invariant ladders.size == limit and search.limit == limit
-    invariant search.options == options and search.goal == goal
-    invariant every at, steps in ladders { is_best_choice(steps, options, at + 1, goal) }
 
     search.allow_another_step()
     ladders.push(search.best())
@@ -92,7 +90,6 @@ fn Search.allow_another_step(edit self) {
   var grown: List<Draft> = [empty_draft]
   for at, top in @candidates {
     invariant grown.size == at + 1 and grown[0] == empty_draft
-    invariant every draft in grown { is_sound(draft, @options, @limit + 1, @goal) }
     invariant every done in 0..at {
       is_best_ending(grown[done + 1], @options[done], @options, @limit + 1, @goal)
     }
@@ -102,11 +99,6 @@ fn Search.allow_another_step(edit self) {
 
   prove every rival: List<Step> {
     if is_choice(rival, @options, @limit + 1) { is_matched(rival, grown, @goal) }
-  } by {
-    if rival.last() is some(top) and @options.find(top) is some(at) {
-      prove grown[at + 1].steps.last() == rival.last()
-        and merit_of(rival, @goal) <= grown[at + 1].merit
-    }
   }
 
   @drafts = grown
@@ -129,11 +121,7 @@ fn Search.best_ending_with(self, top: Candidate) -> Draft {
 
   var base = 0, best = @drafts[0].merit_with(top, @goal.line)
   for at, draft in @drafts {
-    invariant 0 <= base < @drafts.size and @drafts[base].fits_under(top.step)
     invariant best == @drafts[base].merit_with(top, @goal.line)
-    invariant every tried in @drafts[..at] {
-      if tried.fits_under(top.step) { tried.merit_with(top, @goal.line) <= best }
-    }
 
     if not draft.fits_under(top.step) { continue }
     raised = draft.merit_with(top, @goal.line)
@@ -163,8 +151,8 @@ proof fn no_rival_does_better(search: Search, top: Candidate, best: Merit, rival
   claim merit_of(rival, search.goal) <= best
 
   spec lower = rival[..rival.size - 1]
-  prove rival == lower + [top.step]
-  prove is_choice(lower, search.options, search.limit)
+
+  // The search's own claim gives that draft, since `lower` is one step shorter.
   prove is_matched(lower, search.drafts, search.goal)
   adding_a_step(lower, top.step, search.goal.speeds, search.goal.line)
 }

@@ -12,7 +12,12 @@ pub fn ladder_sheet(ladder: Ladder, tally: Tally) -> Text {
   sheet.write_row(["Step", "Data rate (kbps)", "Height", "Frame rate", "Readability", "Callers"])
   for at, step in ladder.steps {
     sheet.write_row([
-      "{at + 1}", "{step.rate}", "{step.format.size}", "{step.format.fps}", score_text(step.score), "{tally.on_step[at]}",
+      "{at + 1}",
+      "{step.rate}",
+      "{step.format.size}",
+      "{step.format.fps}",
+      score_text(step.score),
+      "{tally.on_step[at]}",
     ])
   }
 

@@ -14,7 +14,14 @@ pub live setting: Setting? = results.settings.first_where(it => @chosen_id == it
   else results.settings.first()
 
 // An undo may have taken the chosen handle away.
-pub live handle: Size? = if @setting is some(current) and @chosen_id == current.id and @chosen_handle is some(at) and at < current.curve.handles.size { at } else { none }
+pub live handle: Size? = if @setting is some(current)
+    and @chosen_id == current.id
+    and @chosen_handle is some(at)
+    and at < current.curve.handles.size {
+  at
+} else {
+  none
+}
 
 pub fn choose(id: SettingId, at: Size? = none) { (@chosen_id, @chosen_handle) = (id, at) }
 
