@@ -36,12 +36,16 @@ pub view CallersDialog(on.close) {
           value={edit @list.text}
         ></textarea>
       </label>
-      <label>
-        "Speeds with no unit are in"
-        <select value={edit @list.unit}>
-          for unit in Unit.all { <option value={unit.name}>{unit.label}</option> }
-        </select>
-      </label>
+      if @reading.heading_unit is some(unit) {
+        <p>"The heading says that speeds are in {unit.label}."</p>
+      } else {
+        <label>
+          "Speeds with no unit are in"
+          <select value={edit @list.unit}>
+            for unit in Unit.all { <option value={unit.name}>{unit.label}</option> }
+          </select>
+        </label>
+      }
       if @reading.repeats > 0 {
         <label>
           <input type="checkbox" checked={edit @list.merges_repeats}/>

@@ -42,6 +42,14 @@ test "speeds that look like Mbps are queried" {
   expect outcomes(tab) == "2 1 0"
 }
 
+test "a heading's unit is believed" {
+  tab = open_project()
+  paste(tab, "caller,speed_mbps\nIda,50\nJon,0.12")
+  expect tab.is_visible("The heading says that speeds are in Mbps.")
+  tab.click("Use 2 callers")
+  expect outcomes(tab) == "1 1 0"
+}
+
 test "a repeated name is one caller, unless the team says otherwise" {
   tab = open_project()
   paste(tab, "Ida, 900\nIda, 120")

@@ -1,7 +1,7 @@
 // Reads the callers' connection speeds, as they're pasted from a spreadsheet, a log or a note.
 import json { Json }
 import unicode
-import ./pasted { Problem, Unit, cells_of, is_heading, numbered_lines, read_speed }
+import ./pasted { Problem, Unit, cells_of, is_heading, numbered_lines, read_speed, unit_in }
 
 // The text is kept as it was pasted, so that it can be corrected later.
 pub data CallerList is Json { text: Text = "", unit: Unit = :kbps, merges_repeats: Bool = true }
@@ -9,8 +9,14 @@ pub data CallerList is Json { text: Text = "", unit: Unit = :kbps, merges_repeat
 // A speed is in kbps.
 pub data Caller { name: Text, speed: Int }
 
-// `repeats` counts the lines that name someone who has already been named.
-pub data Reading { callers: List<Caller> = [], problems: List<Problem> = [], repeats: Int = 0 }
+// `repeats` counts the lines that name someone who has already been named. A heading's unit is
+// used in place of the one that the team chose.
+pub data Reading {
+  callers: List<Caller> = [],
+  problems: List<Problem> = [],
+  repeats: Int = 0,
+  heading_unit: Unit? = none,
+}
 
 type Unread = no_speed | several_numbers | unclear_comma
 
@@ -24,17 +30,18 @@ pub fn CallerList.read(self) -> Reading {
   var lines = numbered_lines(@text)
   is_csv = lines.any(((_, line)) => has_dividing_comma(line))
   has_heading = lines.first() is some((_, first)) and is_heading(first)
-  if has_heading { _ = lines.remove(0) }
+  heading_unit = if has_heading { unit_in(lines.remove(0).1) } else { none }
+  unit = heading_unit else @unit
   rows = lines.map(((_, line)) => cells_of(line, is_csv))
 
   is_table = has_heading or (rows.size > 1 and @text.has('\t'))
-  if not is_table and bare_speeds(rows, @unit) is some(speeds) {
+  if not is_table and bare_speeds(rows, unit) is some(speeds) {
     return Reading { callers: List.filled_by(speeds.size, at => unnamed(at, speeds[at])) }
   }
 
-  var reading = Reading {}, positions = Map<Text, Size>()
+  var reading = Reading { heading_unit }, positions = Map<Text, Size>()
   for at, (number, text) in lines {
-    caller = read_row(rows[at], @unit) catch unread {
+    caller = read_row(rows[at], unit) catch unread {
       reading.problems.push(Problem { line: number, text, reason: unread.reason() })
       continue
     }

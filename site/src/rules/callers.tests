@@ -33,6 +33,7 @@ test "a heading is skipped, but a first caller with no speed is reported" {
   expect read("Name\tSpeed (kbps)\nAna\t300") == ["Ana=300"]
   expect problems("Name\tSpeed (kbps)\nAna\t300") == []
   expect problems("Ana, unknown\nBo, 300") == ["1 doesn't end with a speed"]
+  expect problems("Tabitha, unknown\nBo, 300") == ["1 doesn't end with a speed"]
 }
 
 test "a line that isn't clear is reported and not guessed at" {

@@ -92,9 +92,24 @@ pub fn numbered_lines(text: Str) -> List<(Int, Text)> {
   lines
 }
 
+const column_words: List<Text> = [
+  "speed", "speeds", "connection", "bandwidth", "rate", "bitrate", "rating", "kbps", "mbps", "kbit", "mbit",
+]
+
 // Whether this looks like a spreadsheet's row of column names.
 pub fn is_heading(line: Str) -> Bool {
-  lower = line.lower_ascii()
-  not line.bytes.any(byte => byte.is_digit())
-    and ["speed", "rate", "rating", "bps", "bit", "bandwidth"].any(word => lower.contains(word))
+  not line.bytes.any(byte => byte.is_digit()) and words_of(line).any(word => column_words.has(word))
+}
+
+// The unit that a heading such as "Speed (Mbps)" gives its column.
+pub fn unit_in(heading: Str) -> Unit? {
+  words = words_of(heading)
+  if words.has("mbps") or words.has("mbit") { return Unit.mbps }
+  if words.has("kbps") or words.has("kbit") { return Unit.kbps }
+  none
+}
+
+fn words_of(line: Str) -> List<Text> {
+  letters = line.lower_ascii().bytes.map(byte => if byte is 'a'..='z' { byte } else { ' ' })
+  letters.utf8_lossy().words().map(word => Text(word))
 }
