@@ -1,5 +1,5 @@
-import test_tabs { css, open_tab }
-import ./driver { open_project, outcomes, small_project }
+import test_tabs { BrowserTab, css, open_tab }
+import ./driver { open_project, outcomes, slide, small_project }
 import ./rules/callers { CallerList }
 import ./rules/project { Project }
 
@@ -40,6 +40,35 @@ test "each caller is one dot, at their speed and in their outcome's color" {
   expect tab.attribute(css(".dots.unreadable"), "d") == "M24.03 88.00h0M31.06 88.00h0"
   expect tab.attribute(css(".dots.readable"), "d")
     == "M48.07 88.00h0M50.11 88.00h0M62.12 88.00h0M72.10 88.00h0M100.00 88.00h0"
+}
+
+// One number from an element's style, such as the 24 of "left: 24.03%", to the nearest whole one.
+fn style_of(tab: BrowserTab, selector: Str, property: Str) -> Int? {
+  for rule in (try tab.attribute(css(selector), "style")).split(';') {
+    (name, value) = rule.cut(':')
+    if name.trim() == property {
+      return (try (try value).replace("%", "").trim().to_float()).round().to_int()
+    }
+  }
+
+  none
+}
+
+test "the marks on the chart are where their numbers say" {
+  tab = open_project()
+  expect style_of(tab, ".crossing", "left") == 60 and style_of(tab, ".crossing", "top") == 30
+  expect style_of(tab, ".leaders .tone-1", "left") == 24
+  expect style_of(tab, ".leaders .tone-1", "right") == 40
+  expect style_of(tab, "#step-2", "left") == 72 and style_of(tab, "#handle-1", "top") == 20
+  slide(tab, "Readable from", 85)
+  expect style_of(tab, ".too-low", "top") == 15
+}
+
+test "the bars are as long as their shares of the callers" {
+  tab = open_project()
+  expect style_of(tab, ".shares .readable", "flex-grow") == 5
+  expect style_of(tab, ".shares .unreadable", "flex-grow") == 2
+  expect style_of(tab, ".step .unreadable .track span", "width") == 25
 }
 
 test "the page fits a phone" {
