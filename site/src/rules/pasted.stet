@@ -93,7 +93,8 @@ pub fn numbered_lines(text: Str) -> List<(Int, Text)> {
 }
 
 const column_words: List<Text> = [
-  "speed", "speeds", "connection", "bandwidth", "rate", "bitrate", "rating", "kbps", "mbps", "kbit", "mbit",
+  "speed", "speeds", "connection", "bandwidth", "rate", "bitrate", "rating", "kbps", "mbps", "kbit",
+  "mbit",
 ]
 
 // Whether this looks like a spreadsheet's row of column names.
