@@ -1,5 +1,5 @@
 import test_tabs { BrowserTab, css, open_tab }
-import ../driver { open_project, outcomes }
+import ../driver { open_project, outcomes, step_rates }
 
 with test_tabs
 
@@ -29,6 +29,16 @@ test "a line that can't be read is named, stays flagged, and can be corrected" {
   tab.type("Callers", "Ida, 500\nJon, 900")
   tab.click("Use 2 callers")
   expect tab.count(css(".uncounted")) == 0 and outcomes(tab) == "2 0 0"
+}
+
+test "a caller with no speed is flagged, and gets no step" {
+  tab = open_tab("/")
+  paste(tab, "ID\tSpeed (kbps)\n1041\t450\n1042\t\n1043\t120")
+  expect tab.texts(css(".problems p")) == ["Line 3, “1042”, doesn't end with a speed."]
+  tab.click("Use 2 callers")
+  expect tab.texts(css(".verdict h2")) == ["1 of 2 callers would get readable signing"]
+  expect step_rates(tab) == ["120 kbps", "450 kbps"]
+  expect tab.has_text(css(".uncounted"), "leaves out 1 pasted line")
 }
 
 test "speeds that look like Mbps are queried" {

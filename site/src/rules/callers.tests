@@ -45,6 +45,58 @@ test "a line that isn't clear is reported and not guessed at" {
   ]
 }
 
+test "a caller with a blank speed is reported, and their number isn't taken for it" {
+  for divider in ["\t", ",", ", ", ";"] {
+    for blank in ["1042\t", "1042"] {
+      text = "ID\tSpeed (kbps)\n1041\t450\n{blank}\n1043\t120".replace("\t", divider)
+      expect read(text) == ["1041=450", "1043=120"]
+      expect problems(text) == ["3 doesn't end with a speed"]
+    }
+  }
+}
+
+test "a blank speed needs no heading to be noticed" {
+  for divider in ["\t", ", ", ";"] {
+    text = "1041\t450\n1043\t120\n1042\t".replace("\t", divider)
+    expect read(text) == ["1041=450", "1043=120"]
+    expect problems(text) == ["3 doesn't end with a speed"]
+  }
+
+  for text in ["\t450\n1042\t", "Ana, 450\n1042\t ", "Ana\t450\nLee, 1042\t"] {
+    expect problems(text) == ["2 doesn't end with a speed"]
+  }
+}
+
+test "another column doesn't stand in for a speed that's blank or cut off" {
+  for ana in ["Ana\t67\t", "Ana\t67"] {
+    text = "Name\tAge\tSpeed\n{ana}\nBo\t\t300\n\t\t450"
+    expect read(text) == ["Bo=300", "Caller 2=450"]
+    expect problems(text) == ["2 doesn't end with a speed"]
+  }
+}
+
+test "spare dividers and uneven lines lose no callers" {
+  cases: List<(Text, Text)> = [
+    ("Ana\t450\t\nBo\t300\t", "Ana=450 Bo=300"),
+    ("300,\n450,\n800", "Caller 1=300 Caller 2=450 Caller 3=800"),
+    ("Ana, 450\nBo, 1.2 Mbps\n780", "Ana=450 Bo=1200 Caller 3=780"),
+    ("Ana, 450\t\n\tBo, 300", "Ana=450 Bo=300"),
+    ("Speed\t\n450\t\n300", "Caller 1=450 Caller 2=300"),
+    ("\tSpeed\n\t450\n\t1,200", "Caller 1=450 Caller 2=1200"),
+    ("Name, Speed\nFox, Jo, 450\nBo, 300", "Fox, Jo=450 Bo=300"),
+    ("Name\tSpeed\nAna 450\n1.2 Mbps", "Ana=450 Caller 2=1200"),
+    ("Name\tSpeed\tNotes\nAna\t450", "Ana=450"),
+    (
+      "100, 200,\n300, 400, 500",
+      "Caller 1=100 Caller 2=200 Caller 3=300 Caller 4=400 Caller 5=500",
+    ),
+  ]
+
+  for (text, callers) in cases {
+    expect read(text).join(" ") == callers and problems(text) == []
+  }
+}
+
 test "someone who's named twice is counted once, at their slowest" {
   text = "Ana, 900\nBo, 500\nANA, 300\nana, 600"
   expect read(text) == ["Ana=300", "Bo=500"]
