@@ -110,3 +110,64 @@ test "no line goes missing" (lines: List<Text>) {
   reading = CallerList { text }.read()
   expect reading.callers.size + reading.repeats + reading.problems.size == numbered_lines(text).size
 }
+
+// The tests below draw a table of callers, write it out, and expect to get the same table back.
+table Divider | mark: Str {
+  tab         | "\t"
+  semicolon   | ";"
+  comma       | ","
+  comma_space | ", "
+}
+
+table Name | cell: Str {
+  blank    | ""
+  word     | "Ana"
+  short_id | "17"
+  long_id  | "1042"
+  room     | "Room 12"
+}
+
+type Speed = Int where 0 <= it <= 50_000
+data Record { name: Name, age: u8?, speed: Speed?, is_cut_short: Bool }
+data Layout { divider: Divider, has_heading: Bool, has_ages: Bool, has_spare_column: Bool }
+
+fn write_row(layout: Layout, name: Str, age: Str, speed: Str, is_cut_short: Bool = false) -> Text {
+  var cells: List<Text> = if layout.has_ages { [name, age, speed] } else { [name, speed] }
+  if layout.has_spare_column { cells.push("") }
+  while is_cut_short and cells.last() == "" { _ = cells.pop() }
+  cells.join(layout.divider.mark)
+}
+
+test "each row of a table gives the speed in its last column, or is reported" (
+  layout: Layout,
+  records: List<Record>,
+) {
+  var lines = List<Text>(), callers: List<Text> = ["Zed=500"], reported = List<Int>()
+  if layout.has_heading { lines.push(write_row(layout, "Name", "Age", "Speed")) }
+  lines.push(write_row(layout, "Zed", "", "500"))
+
+  for record in records {
+    name = record.name.cell
+    age = if layout.has_ages { record.age.map(it => "{it}") else "" } else { "" }
+    speed = record.speed.map(it => "{it}") else ""
+    if "{name}{age}{speed}".is_empty() { continue }
+
+    // Only a heading shows that a row is short, and "Room 12" alone is a name and a speed.
+    can_be_short = not speed.is_empty() or (layout.has_heading and record.name != :room)
+    lines.push(
+      write_row(layout, name, age, speed, is_cut_short: record.is_cut_short and can_be_short)
+    )
+
+    if speed.is_empty() or not (name.is_empty() or age.is_empty()) {
+      reported.push(lines.size)  // It has no speed, or two numbers after its name.
+    } else if "{name}{age}".is_empty() {
+      callers.push("Caller {callers.size + 1}={speed}")
+    } else {
+      callers.push("{name}{age}={speed}")
+    }
+  }
+
+  reading = CallerList { text: lines.join("\n"), merges_repeats: false }.read()
+  expect reading.callers.map(caller => "{caller.name}={caller.speed}") == callers
+  expect reading.problems.map(problem => problem.line) == reported
+}
