@@ -1,7 +1,8 @@
 // Reads the callers' connection speeds, as they're pasted from a spreadsheet, a log or a note.
 import json { Json }
 import unicode
-import ./pasted { Problem, Unit, cells_of, is_heading, numbered_lines, read_speed, unit_in }
+import ./grid { Grid, Row }
+import ./pasted { Problem, Unit, read_scaled, read_speed, unit_in }
 
 // The text is kept as it was pasted, so that it can be corrected later.
 pub data CallerList is Json { text: Text = "", unit: Unit = :kbps, merges_repeats: Bool = true }
@@ -27,22 +28,24 @@ table Unread.reason(self) -> Str {
 }
 
 pub fn CallerList.read(self) -> Reading {
-  var lines = numbered_lines(@text)
-  is_csv = lines.any(((_, line)) => has_dividing_comma(line))
-  has_heading = lines.first() is some((_, first)) and is_heading(first)
-  heading_unit = if has_heading { unit_in(lines.remove(0).1) } else { none }
+  grid = Grid.of(@text)
+  heading_unit = if grid.heading is some(heading) { unit_in(heading.text) } else { none }
   unit = heading_unit else @unit
-  rows = lines.map(((_, line)) => cells_of(line, is_csv))
 
-  is_table = has_heading or (rows.size > 1 and @text.has('\t'))
-  if not is_table and bare_speeds(rows, unit) is some(speeds) {
+  is_table = grid.heading is not none or (grid.rows.size > 1 and @text.has('\t'))
+  if not is_table and bare_speeds(grid.rows, unit) is some(speeds) {
     return Reading { callers: List.filled_by(speeds.size, at => unnamed(at, speeds[at])) }
   }
 
   var reading = Reading { heading_unit }, positions = Map<Text, Size>()
-  for at, (number, text) in lines {
-    caller = read_row(rows[at], unit) catch unread {
-      reading.problems.push(Problem { line: number, text, reason: unread.reason() })
+  for row in grid.rows {
+    caller = read_row(grid, row, unit) catch unread {
+      reading.problems.push(Problem {
+        line: row.line.number,
+        text: row.line.text,
+        reason: unread.reason(),
+      })
+
       continue
     }
 
@@ -70,19 +73,13 @@ fn Reading.add(edit self, caller: Caller, edit positions: Map<Text, Size>, merge
 
 fn unnamed(at: Int, speed: Int) -> Caller { Caller { name: "Caller {at + 1}", speed } }
 
-// Whether the line has a comma that can't be part of a number, as in "Ana,300" or "12,1500".
-fn has_dividing_comma(line: Str) -> Bool {
-  if line.has('\t') or line.has(';') or line.contains(", ") { return false }
-  line.words().any(word => word.has(',') and read_speed(word, :kbps) is none)
-}
-
 // Reads a paste such as "300, 450, 800" that has nothing but speeds. Two columns of numbers don't
 // count, since those are ids and their speeds.
-fn bare_speeds(rows: [List<Text>], unit: Unit) -> List<Int>? {
+fn bare_speeds(rows: [Row], unit: Unit) -> List<Int>? {
   var speeds = List<Int>(), widths = List<Int>()
-  for cells in rows {
+  for row in rows {
     before = speeds.size
-    for cell in cells { speeds.append(try speeds_in(cell, unit)) }
+    for cell in row.cells { speeds.append(try speeds_in(cell, unit)) }
     widths.push(speeds.size - before)
   }
 
@@ -97,7 +94,15 @@ fn speeds_in(cell: Str, unit: Unit) -> List<Int>? {
 }
 
 // The speed comes last, and whatever is before it is the name.
-fn read_row(cells: [Text], unit: Unit) -> Caller fails Unread {
+fn read_row(grid: Grid, row: Row, unit: Unit) -> Caller fails Unread {
+  if grid.lacks_speed(row) { fail Unread.no_speed }
+
+  // Under "ID, Speed", a number with no divider and no unit may be just an id.
+  if grid.has_column_headings() and row.columns is [only] and read_scaled(only, 0) is not none {
+    fail if only.has(',') { Unread.unclear_comma } else { Unread.no_speed }
+  }
+
+  cells = row.cells
   last = cells.last() else fail Unread.no_speed
   if cells.size == 1 { return read_words(last, unit) }
   speed = read_speed(last, unit) else fail Unread.no_speed

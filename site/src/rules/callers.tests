@@ -1,3 +1,5 @@
+import ./pasted { numbered_lines }
+
 fn read(text: Str) -> List<Text> {
   CallerList { text }.read().callers.map(caller => "{caller.name}={caller.speed}")
 }
@@ -73,6 +75,15 @@ test "another column doesn't stand in for a speed that's blank or cut off" {
     expect read(text) == ["Bo=300", "Caller 2=450"]
     expect problems(text) == ["2 doesn't end with a speed"]
   }
+}
+
+test "a comma that may not divide the heading's columns is queried" {
+  expect problems("ID, Speed\n1041,450\n1042, 90")
+    == ["2 could be read two ways, so put a comma and a space after the name"]
+}
+
+test "a column that's blank on every line is ignored, even after a unit" {
+  expect read("Ana, 1.2 Mbps,\nBo, 300,") == ["Ana=1200", "Bo=300"]
 }
 
 test "spare dividers and uneven lines lose no callers" {

@@ -58,8 +58,8 @@ fn are_digits(text: Str) -> Bool {
 }
 
 // Splits a line at its tabs, or else its semicolons, or else its commas. A comma that has no space
-// after it may be part of a number, so it only divides cells if `is_csv`. Blank cells are dropped.
-pub fn cells_of(line: Str, is_csv: Bool) -> List<Text> {
+// after it may be part of a number, so it only divides cells if `is_csv`.
+pub fn columns_of(line: Str, is_csv: Bool) -> List<Text> {
   cells = if line.has('\t') {
     csv_cells(line, '\t')
   } else if line.has(';') {
@@ -72,8 +72,10 @@ pub fn cells_of(line: Str, is_csv: Bool) -> List<Text> {
     [Text(line)]
   }
 
-  cells.map(cell => Text(unicode.trim(cell))).filter(cell => not cell.is_empty())
+  cells.map(cell => Text(unicode.trim(cell)))
 }
+
+pub fn without_blanks(columns: [Text]) -> List<Text> { columns.filter(cell => not cell.is_empty()) }
 
 // A stray quote is kept as it is.
 fn csv_cells(line: Str, separator: csv.Separator) -> List<Text> {
@@ -81,16 +83,24 @@ fn csv_cells(line: Str, separator: csv.Separator) -> List<Text> {
   rows.first() else []
 }
 
+// `text` is trimmed. `with_end_tabs` keeps the tabs at its ends, which may stand for blank cells.
+pub data Line { number: Int, text: Text, with_end_tabs: Text }
+
 // The lines that have something on them, with their numbers.
-pub fn numbered_lines(text: Str) -> List<(Int, Text)> {
-  var lines = List<(Int, Text)>()
+pub fn numbered_lines(text: Str) -> List<Line> {
+  var lines = List<Line>()
   for at, line in text.replace("\u{feff}", "").replace("\r\n", "\n").replace("\r", "\n").lines() {
     trimmed = unicode.trim(line)
-    if not trimmed.is_empty() { lines.push((at + 1, trimmed)) }
+    if trimmed.is_empty() { continue }
+    (before, after) = line.cut_text(trimmed)
+    with_end_tabs = "{tabs_in(before)}{trimmed}{tabs_in(after else "")}"
+    lines.push(Line { number: at + 1, text: trimmed, with_end_tabs })
   }
 
   lines
 }
+
+fn tabs_in(margin: Str) -> Text { "\t".repeat(margin.bytes.count(byte => byte == '\t')) }
 
 const column_words: List<Text> = [
   "speed", "speeds", "connection", "bandwidth", "rate", "bitrate", "rating", "kbps", "mbps", "kbit",

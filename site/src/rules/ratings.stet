@@ -1,7 +1,9 @@
 // Reads pasted viewer ratings. Each line has a picture size, a frame rate, a data rate and a
 // rating.
 import ./curve { Point }
-import ./pasted { Problem, cells_of, is_heading, numbered_lines, read_scaled, read_speed }
+import ./pasted {
+  Problem, columns_of, is_heading, numbered_lines, read_scaled, read_speed, without_blanks,
+}
 import ./setting { Format, FrameRate, PictureSize, Setting }
 import ./units { Rate, Score, max_rate, min_rate, rate_text, score_text }
 
@@ -21,10 +23,10 @@ fn Unread.reason(self) -> Text {
 
 pub fn read_ratings(text: Str) -> Ratings {
   var ratings = Ratings {}
-  for at, (number, line) in numbered_lines(text) {
-    if at == 0 and is_heading(line) { continue }
-    (format, point) = read_line(line) catch unread {
-      ratings.problems.push(Problem { line: number, text: line, reason: unread.reason() })
+  for at, line in numbered_lines(text) {
+    if at == 0 and is_heading(line.text) { continue }
+    (format, point) = read_line(line.text) catch unread {
+      ratings.problems.push(Problem { line: line.number, text: line.text, reason: unread.reason() })
       continue
     }
 
@@ -35,7 +37,7 @@ pub fn read_ratings(text: Str) -> Ratings {
 }
 
 fn read_line(line: Str) -> (Format, Point) fails Unread {
-  var cells = cells_of(line, true)
+  var cells = without_blanks(columns_of(line, true))
   if cells.size == 1 { cells = line.words().map(word => Text(word)) }
   [size, fps, rate, score] = cells else fail Unread.columns
   format = Format {
