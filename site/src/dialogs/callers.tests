@@ -41,6 +41,22 @@ test "a caller with no speed is flagged, and gets no step" {
   expect tab.has_text(css(".uncounted"), "leaves out 1 pasted line")
 }
 
+test "ids and speeds that run together can't be used until they have a heading" {
+  lines = "1041,450\n1042,1200\n1043,90"
+  advice = "needs a heading such as “ID,Speed”, or Mbps if the commas are decimal points"
+  tab = open_tab("/")
+  paste(tab, lines)
+  expect tab.texts(css(".problems p")) == [
+    "Line 1, “1041,450”, {advice}.",
+    "Line 2, “1042,1200”, {advice}.",
+    "Line 3, “1043,90”, {advice}.",
+  ]
+  expect tab.is_disabled("Use 0 callers")
+  tab.type("Callers", "ID,Speed\n{lines}")
+  tab.click("Use 3 callers")
+  expect tab.texts(css(".verdict h2")) == ["2 of 3 callers would get readable signing"]
+}
+
 test "speeds that look like Mbps are queried" {
   warning = "Most of these are too slow for any video. Are they in Mbps?"
   tab = open_project()

@@ -108,6 +108,43 @@ test "spare dividers and uneven lines lose no callers" {
   }
 }
 
+fn reported_lines(text: Str) -> List<Int> {
+  CallerList { text }.read().problems.map(problem => problem.line)
+}
+
+test "ids and speeds with only a comma between them need a heading" {
+  for text in [
+    "1041,450\n1042,1200\n1043,90", "101,450\n102,90\n103,1200", "1041,450\n1042,\n,120",
+  ] {
+    expect read(text) == [] and reported_lines(text) == [1, 2, 3]
+  }
+
+  expect read("1041,450") == [] and reported_lines("1041,450") == [1]
+  expect problems("1041,450\n1042,")[1] == "2 doesn't end with a speed"
+  expect read("ID,Speed\n1041,450\n1042,1200\n1043,90") == ["1041=450", "1042=1200", "1043=90"]
+}
+
+test "other lines are still read beside those that need a heading" {
+  cases: List<(Text, Text)> = [
+    ("1041,450\nAna, 1,200\n800\n1,5 Mbps", "Ana=1200 Caller 2=800 Caller 3=1500"),
+    ("1041,450\n100 200 300", "Caller 1=100 Caller 2=200 Caller 3=300"),
+    ("1041,450\nAna\t300\n\t1,200", "Ana=300 Caller 2=1200"),
+  ]
+
+  for (text, callers) in cases {
+    expect read(text).join(" ") == callers and reported_lines(text) == [1]
+  }
+}
+
+test "commas that have one likely meaning need no heading" {
+  expect read("1,200\n2,500\n800") == ["Caller 1=1200", "Caller 2=2500", "Caller 3=800"]
+  expect read("101,450") == ["Caller 1=101450"]
+  expect read("Ana,300\n1041,450") == ["Ana=300", "1041=450"]
+  expect read("Speed\n450,5") == ["Caller 1=450"]
+  expect CallerList { text: "0,75\n1,5", unit: :mbps }.read().callers.map(it => it.speed)
+    == [750, 1500]
+}
+
 test "someone who's named twice is counted once, at their slowest" {
   text = "Ana, 900\nBo, 500\nANA, 300\nana, 600"
   expect read(text) == ["Ana=300", "Bo=500"]
