@@ -219,3 +219,29 @@ test "each row of a table gives the speed in its last column, or is reported" (
   expect reading.callers.map(caller => "{caller.name}={caller.speed}") == callers
   expect reading.problems.map(problem => problem.line) == reported
 }
+
+// A pair could also be one speed, with its thousands marked, only if both halves are this size.
+type Thousands = Int where 1 <= it <= 999
+type Hundreds = Int where 100 <= it <= 999
+type Pair = like_one_speed(Thousands, Hundreds) | anything(u16, Speed)
+
+test "pairs of numbers are all single speeds, or else all need a heading" (
+  first: Pair,
+  others: List<Pair>,
+) {
+  pairs = ([first] + others).map(pair => match pair {
+    :like_one_speed(id, speed) => (Int(id), Int(speed))
+    :anything(id, speed) => (Int(id), Int(speed))
+  })
+
+  text = pairs.map(((id, speed)) => "{id},{speed}").join("\n")
+  speeds = CallerList { text }.read().callers.map(caller => caller.speed)
+  if pairs.all(((id, speed)) => 1 <= id <= 999 and 100 <= speed <= 999) {
+    expect speeds == pairs.map(((id, speed)) => id * 1000 + speed) and reported_lines(text) == []
+  } else {
+    expect speeds == [] and reported_lines(text) == List.filled_by(pairs.size, at => at + 1)
+  }
+
+  headed = CallerList { text: "ID,Speed\n{text}", merges_repeats: false }.read()
+  expect headed.callers == pairs.map(((id, speed)) => Caller { name: "{id}", speed })
+}
