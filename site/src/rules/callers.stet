@@ -2,7 +2,7 @@
 import json { Json }
 import unicode
 import ./grid { Grid, Row }
-import ./pasted { Problem, Unit, read_scaled, read_speed, unit_in }
+import ./pasted { Problem, Unit, are_digits, has_thousands, read_scaled, read_speed, unit_in }
 
 // The text is kept as it was pasted, so that it can be corrected later.
 pub data CallerList is Json { text: Text = "", unit: Unit = :kbps, merges_repeats: Bool = true }
@@ -19,12 +19,13 @@ pub data Reading {
   heading_unit: Unit? = none,
 }
 
-type Unread = no_speed | several_numbers | unclear_comma
+type Unread = no_speed | several_numbers | unclear_comma | needs_heading
 
 table Unread.reason(self) -> Str {
   :no_speed        => "doesn't end with a speed"
   :several_numbers => "has more than one number that could be the speed"
   :unclear_comma   => "could be read two ways, so put a comma and a space after the name"
+  :needs_heading   => "needs a heading such as “ID,Speed”, or Mbps if the commas are decimal points"
 }
 
 pub fn CallerList.read(self) -> Reading {
@@ -33,31 +34,35 @@ pub fn CallerList.read(self) -> Reading {
   unit = heading_unit else @unit
 
   is_table = grid.heading is not none or (grid.rows.size > 1 and @text.has('\t'))
-  if not is_table and bare_speeds(grid.rows, unit) is some(speeds) {
-    return Reading { callers: List.filled_by(speeds.size, at => unnamed(at, speeds[at])) }
-  }
+  is_list = not is_table and is_list_of_speeds(grid.rows, unit)
+  needs_heading = grid.heading is none and unit == :kbps and grid.rows.any(is_unclear_pair)
 
   var reading = Reading { heading_unit }, positions = Map<Text, Size>()
   for row in grid.rows {
-    caller = read_row(grid, row, unit) catch unread {
-      reading.problems.push(Problem {
-        line: row.line.number,
-        text: row.line.text,
-        reason: unread.reason(),
-      })
+    if needs_heading and is_pair(row) {
+      reading.report(row, if row.ends_blank() { :no_speed } else { :needs_heading })
+    } else if is_list and speeds_in(row, unit) is some(speeds) {
+      for speed in speeds { reading.add_unnamed(speed) }
+    } else {
+      caller = read_row(grid, row, unit) catch unread {
+        reading.report(row, unread)
+        continue
+      }
 
-      continue
+      reading.add(caller, edit positions, @merges_repeats)
     }
-
-    reading.add(caller, edit positions, @merges_repeats)
   }
 
   reading
 }
 
+fn Reading.report(edit self, row: Row, unread: Unread) {
+  @problems.push(Problem { line: row.line.number, text: row.line.text, reason: unread.reason() })
+}
+
 // Someone who's named twice is counted once, at their slowest, unless the team has said otherwise.
 fn Reading.add(edit self, caller: Caller, edit positions: Map<Text, Size>, merges_repeats: Bool) {
-  if caller.name.is_empty() { return @callers.push(unnamed(@callers.size, caller.speed)) }
+  if caller.name.is_empty() { return @add_unnamed(caller.speed) }
   name_key = unicode.name_key(caller.name)
   if positions.get(name_key) is some(at) {
     @repeats += 1
@@ -71,25 +76,46 @@ fn Reading.add(edit self, caller: Caller, edit positions: Map<Text, Size>, merge
   @callers.push(caller)
 }
 
-fn unnamed(at: Int, speed: Int) -> Caller { Caller { name: "Caller {at + 1}", speed } }
-
-// Reads a paste such as "300, 450, 800" that has nothing but speeds. Two columns of numbers don't
-// count, since those are ids and their speeds.
-fn bare_speeds(rows: [Row], unit: Unit) -> List<Int>? {
-  var speeds = List<Int>(), widths = List<Int>()
-  for row in rows {
-    before = speeds.size
-    for cell in row.cells { speeds.append(try speeds_in(cell, unit)) }
-    widths.push(speeds.size - before)
-  }
-
-  if rows.size > 1 and widths.all(width => width <= 2) { none } else { speeds }
+fn Reading.add_unnamed(edit self, speed: Int) {
+  @callers.push(Caller { name: "Caller {@callers.size + 1}", speed })
 }
 
-fn speeds_in(cell: Str, unit: Unit) -> List<Int>? {
-  if read_speed(cell, unit) is some(speed) { return [speed] }
+// Whether the row is only digits and one comma, and hasn't been divided into two cells there.
+fn is_pair(row: Row) -> Bool {
+  (before, some(after)) = row.text.cut(',') else return false
+  row.cells.size == 1 and are_digits("{before}{after}")
+}
+
+// "1043,90" may be an id and a speed, or a decimal. That casts doubt on a "101,450" beside it too.
+fn is_unclear_pair(row: Row) -> Bool {
+  is_pair(row)
+    and not row.text.starts_with(",")
+    and not row.ends_blank()
+    and not has_thousands(row.text)
+}
+
+// Whether this is a paste such as "300, 450, 800" that has nothing but speeds. Two columns of
+// numbers don't count, since those are ids and their speeds.
+fn is_list_of_speeds(rows: [Row], unit: Unit) -> Bool {
+  var widest = 0
+  for row in rows {
+    speeds = speeds_in(row, unit) else return false
+    widest = max(widest, speeds.size)
+  }
+
+  rows.size == 1 or widest > 2
+}
+
+fn speeds_in(row: Row, unit: Unit) -> List<Int>? {
   var speeds = List<Int>()
-  for word in cell.words() { speeds.push(try read_speed(word, unit)) }
+  for cell in row.cells {
+    if read_speed(cell, unit) is some(speed) {
+      speeds.push(speed)
+    } else {
+      for word in cell.words() { speeds.push(try read_speed(word, unit)) }
+    }
+  }
+
   speeds
 }
 

@@ -46,14 +46,14 @@ pub fn read_scaled(number: Str, places: Int) -> Int? {
 }
 
 // The comma in "1,200" marks thousands, and those in "1,5" and "0,750" are decimal points.
-fn has_thousands(number: Str) -> Bool {
+pub fn has_thousands(number: Str) -> Bool {
   groups = number.cut('.').0.split(',').list()
   1 <= groups[0].size <= 3
     and not groups[0].starts_with("0")
     and groups[1..].all(it => it.size == 3)
 }
 
-fn are_digits(text: Str) -> Bool {
+pub fn are_digits(text: Str) -> Bool {
   not text.is_empty() and text.bytes.all(byte => byte.is_digit())
 }
 
