@@ -76,6 +76,14 @@ test "a heading's unit is believed" {
   expect outcomes(tab) == "1 1 0"
 }
 
+test "a heading in Mb/s is believed too" {
+  tab = open_tab("/")
+  paste(tab, "Name,Speed (Mb/s)\nAna,0.8\nBo,30\nCy,50")
+  expect tab.is_visible("The heading says that speeds are in Mbps.")
+  expect tab.texts(css(".summary"))
+    == ["The slowest is Ana at 800 kbps, and the fastest is Cy at 50,000 kbps."]
+}
+
 test "a repeated name is one caller, unless the team says otherwise" {
   tab = open_project()
   paste(tab, "Ida, 900\nIda, 120")

@@ -145,6 +145,19 @@ test "commas that have one likely meaning need no heading" {
     == [750, 1500]
 }
 
+test "a heading can give its unit as Mb/s or kb/s" {
+  expect read("Name,Speed (Mb/s)\nAna,0.8\nBo,30\nCy,50") == ["Ana=800", "Bo=30000", "Cy=50000"]
+  expect CallerList { text: "Name,Speed (kb/s)\nAna,450", unit: :mbps }.read().callers
+    == [Caller { name: "Ana", speed: 450 }]
+}
+
+test "bytes, and words that only end like a unit, give a heading no unit" {
+  for heading in ["Speed (MB/s)", "Speed (kB/s)", "Speed of climb/s", "Speed (Mb/session)"] {
+    reading = CallerList { text: "Name,{heading}\nAna,450" }.read()
+    expect reading.heading_unit is none and reading.callers.size == 1 and reading.problems == []
+  }
+}
+
 test "someone who's named twice is counted once, at their slowest" {
   text = "Ana, 900\nBo, 500\nANA, 300\nana, 600"
   expect read(text) == ["Ana=300", "Bo=500"]
