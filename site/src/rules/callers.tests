@@ -1,4 +1,4 @@
-import ./pasted { numbered_lines }
+import ./pasted { numbered_lines, spellings }
 
 fn read(text: Str) -> List<Text> {
   CallerList { text }.read().callers.map(caller => "{caller.name}={caller.speed}")
@@ -257,4 +257,26 @@ test "pairs of numbers are all single speeds, or else all need a heading" (
 
   headed = CallerList { text: "ID,Speed\n{text}", merges_repeats: false }.read()
   expect headed.callers == pairs.map(((id, speed)) => Caller { name: "{id}", speed })
+}
+
+test "a unit means the same in the speed's heading as it does after a number" {
+  // A lone "k" or "m" is too short to be told from the rest of a heading.
+  for (spelling, _) in spellings.filter(it => it.0.size > 1) {
+    for unit in [spelling, spelling[..1].upper_ascii() + spelling[1..]] {
+      expected = CallerList { text: "Ana, 12.5 {unit}" }.read().callers
+      expect expected.size == 1
+      for heading in [
+        "Name,Speed ({unit})",
+        "Name,speed_{unit}",
+        "Name,{unit}",
+        "Plan (Mbps),Speed ({unit})",
+        "Plan (kb/s),Speed ({unit})",
+      ] {
+        for chosen in Unit.all {
+          reading = CallerList { text: "{heading}\nAna,12.5", unit: chosen }.read()
+          expect reading.callers == expected and reading.problems == []
+        }
+      }
+    }
+  }
 }

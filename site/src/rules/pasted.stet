@@ -13,7 +13,7 @@ pub table Unit | label: Str | digits: Int {
 // Nothing is faster than 10 Gbps, so a larger number is more likely a phone number or a date.
 const fastest_speed = 10_000_000
 
-const spellings: List<(Text, Unit)> = [
+pub const spellings: List<(Text, Unit)> = [
   ("kbps", :kbps), ("kbit/s", :kbps), ("kbit", :kbps), ("kb/s", :kbps), ("k", :kbps),
   ("mbps", :mbps), ("mbit/s", :mbps), ("mbit", :mbps), ("mb/s", :mbps), ("m", :mbps),
 ]
