@@ -30,7 +30,9 @@ table Unread.reason(self) -> Str {
 
 pub fn CallerList.read(self) -> Reading {
   grid = Grid.of(@text)
-  heading_unit = if grid.heading is some(heading) { unit_in(heading.text) } else { none }
+
+  // The speed comes last, so its unit outranks one in an earlier column.
+  heading_unit = (grid.heading?.cells else []).filter_map(cell => unit_in(cell)).last()
   unit = heading_unit else @unit
 
   is_table = grid.heading is not none or (grid.rows.size > 1 and @text.has('\t'))

@@ -1,6 +1,6 @@
 // Divides pasted callers into rows and columns. Blank cells keep their places, since they show
 // which column a number is in.
-import ./pasted { Line, columns_of, is_heading, numbered_lines, read_speed, without_blanks }
+import ./pasted { Line, columns_of, names_speed, numbered_lines, read_speed, without_blanks }
 
 // `text` is the line as it was divided. `cells` has just the columns that aren't blank.
 pub data Row { line: Line, text: Text, columns: List<Text>, cells: List<Text> }
@@ -18,7 +18,7 @@ pub fn Grid.of(text: Str) -> Grid {
   var rows = List.filled_by(lines.size, at => divide(lines[at], texts[at], is_csv))
 
   width = rows.map(row => row.width()).max() else 0
-  has_heading = lines.first() is some(first) and is_heading(first.text)
+  has_heading = lines.first() is some(first) and names_speed(first.text)
   heading: Row? = if has_heading { rows.remove(0) } else { none }
   Grid { heading, rows, width }
 }
@@ -58,7 +58,8 @@ pub fn Row.ends_blank(self) -> Bool { @width() < @columns.size }
 pub fn Grid.lacks_speed(self, row: Row) -> Bool {
   if row.ends_blank() and row.width() < @width { return true }
   heading = @heading else return false
-  row.columns.size > 1 and heading.columns[min(row.width(), heading.columns.size)..].any(is_heading)
+  row.columns.size > 1
+    and heading.columns[min(row.width(), heading.columns.size)..].any(names_speed)
 }
 
 pub fn Grid.has_column_headings(self) -> Bool {

@@ -112,12 +112,20 @@ pub fn is_heading(line: Str) -> Bool {
   not line.bytes.any(byte => byte.is_digit()) and words_of(line).any(word => column_words.has(word))
 }
 
+// In a list of callers, a unit such as "Mb/s" is enough to make a heading too.
+pub fn names_speed(heading: Str) -> Bool { is_heading(with_units_as_words(heading)) }
+
 // The unit that a heading such as "Speed (Mbps)" gives its column.
 pub fn unit_in(heading: Str) -> Unit? {
-  words = words_of(heading)
+  words = words_of(with_units_as_words(heading))
   if words.has("mbps") or words.has("mbit") { return Unit.mbps }
   if words.has("kbps") or words.has("kbit") { return Unit.kbps }
   none
+}
+
+// Turns "Mb/s" into "mbps". As in `read_speed`, a capital B means bytes, so "MB/s" is no unit.
+fn with_units_as_words(heading: Str) -> Text {
+  heading.replace("B/s", " ").lower_ascii().replace("b/s", "bps")
 }
 
 fn words_of(line: Str) -> List<Text> {
