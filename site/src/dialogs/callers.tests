@@ -41,6 +41,17 @@ test "a caller with no speed is flagged, and gets no step" {
   expect tab.has_text(css(".uncounted"), "leaves out 1 pasted line")
 }
 
+test "every line that's left out is given by its number, however many there are" {
+  tab = open_tab("/")
+  tab.click("Paste callers")
+  for count in [1, 4, 5, 6, 300] {
+    tab.type("Callers", "Ida\t500\nJon\t\n".repeat(count))
+    words = tab.texts(css(".problems p")).join(" ").replace(",", " ").replace(".", " ")
+    expect words.words().list().filter_map(word => word.to_int())
+      == List.filled_by(count, at => 2 * at + 2)
+  }
+}
+
 test "ids and speeds that run together can't be used until they have a heading" {
   lines = "1041,450\n1042,1200\n1043,90"
   advice = "needs a heading such as “ID,Speed”, or Mbps if the commas are decimal points"
