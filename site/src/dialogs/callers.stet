@@ -53,7 +53,7 @@ pub view CallersDialog(on.close) {
         </label>
       }
       <Summary reading={@reading}/>
-      <Problems problems={@reading.problems}/>
+      <Problems problems={@reading.problems} numbers_all={true}/>
       <footer>
         <button type="button" on.click={on.close()}>"Cancel"</button>
         <button class="primary" disabled={@reading.callers.is_empty()}>
