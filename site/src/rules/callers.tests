@@ -172,7 +172,7 @@ test "no line goes missing" (lines: List<Text>) {
   expect reading.callers.size + reading.repeats + reading.problems.size == numbered_lines(text).size
 }
 
-// The tests below draw a table of callers, write it out, and expect to get the same table back.
+// The next test draws a table of callers, writes it out, and expects to get the same table back.
 table Divider | mark: Str {
   tab         | "\t"
   semicolon   | ";"

@@ -30,16 +30,16 @@ fn has_dividing_comma(line: Text) -> Bool {
 }
 
 fn divide(line: Line, text: Str, is_csv: Bool) -> Row {
+  commas_can_divide = not text.has('\t') and not text.has(';')
+
   // A comma with nothing after it isn't part of a number, so it begins a blank column.
-  var columns = if not text.has('\t')
-      and not text.has(';')
-      and text.strip_suffix(",") is some(rest) {
+  var columns = if commas_can_divide and text.strip_suffix(",") is some(rest) {
     columns_of(rest, is_csv) + [""]
   } else {
     columns_of(text, is_csv)
   }
 
-  // Tabs are the only dividers that a line such as "1042" can have.
+  // If nothing else divides the line, the tabs at its ends do, as after an id with no speed.
   if columns.size == 1 and line.with_end_tabs != text {
     columns = columns_of(line.with_end_tabs, is_csv)
   }
@@ -62,6 +62,7 @@ pub fn Grid.lacks_speed(self, row: Row) -> Bool {
     and heading.columns[min(row.width(), heading.columns.size)..].any(names_speed)
 }
 
+// Whether there's a heading of two or more columns.
 pub fn Grid.has_column_headings(self) -> Bool {
   @heading is some(heading) and min(heading.columns.size, @width) > 1
 }
