@@ -41,6 +41,15 @@ test "a caller with no speed is flagged, and gets no step" {
   expect tab.has_text(css(".uncounted"), "leaves out 1 pasted line")
 }
 
+test "a caller's number isn't taken for a speed that comes before it" {
+  tab = open_project()
+  paste(tab, "Speed\tID\n450\t1041\n120\t1042")
+  expect tab.texts(css(".summary"))
+    == ["The slowest is 1042 at 120 kbps, and the fastest is 1041 at 450 kbps."]
+  tab.click("Use 2 callers")
+  expect outcomes(tab) == "1 1 0" and step_rates(tab) == ["120 kbps", "450 kbps"]
+}
+
 test "every line that's left out is given by its number, however many there are" {
   tab = open_tab("/")
   tab.click("Paste callers")

@@ -1,8 +1,10 @@
 // Reads the callers' connection speeds, as they're pasted from a spreadsheet, a log or a note.
 import json { Json }
 import unicode
-import ./grid { Grid, Row }
-import ./pasted { Problem, Unit, are_digits, has_thousands, read_scaled, read_speed, unit_in }
+import ./grid { Grid, Heading, Row }
+import ./pasted {
+  Problem, Unit, are_digits, has_thousands, read_scaled, read_speed, without_blanks,
+}
 
 // The text is kept as it was pasted, so that it can be corrected later.
 pub data CallerList is Json { text: Text = "", unit: Unit = :kbps, merges_repeats: Bool = true }
@@ -19,20 +21,26 @@ pub data Reading {
   heading_unit: Unit? = none,
 }
 
-type Unread = no_speed | several_numbers | unclear_comma | needs_heading
+type Unread =
+  | no_speed
+  | several_numbers
+  | unclear_comma
+  | needs_heading
+  | no_speed_column
+  | after_speed
 
 table Unread.reason(self) -> Str {
   :no_speed        => "doesn't end with a speed"
   :several_numbers => "has more than one number that could be the speed"
   :unclear_comma   => "could be read two ways, so put a comma and a space after the name"
   :needs_heading   => "needs a heading such as “ID,Speed”, or Mbps if the commas are decimal points"
+  :no_speed_column => "has no speed in a column headed “Speed”"
+  :after_speed     => "has something after its speed that isn't headed “Name” or “ID”"
 }
 
 pub fn CallerList.read(self) -> Reading {
   grid = Grid.of(@text)
-
-  // The speed comes last, so its unit outranks one in an earlier column.
-  heading_unit = (grid.heading?.cells else []).filter_map(cell => unit_in(cell)).last()
+  heading_unit = grid.heading?.unit()
   unit = heading_unit else @unit
 
   is_table = grid.heading is not none or (grid.rows.size > 1 and @text.has('\t'))
@@ -121,15 +129,18 @@ fn speeds_in(row: Row, unit: Unit) -> List<Int>? {
   speeds
 }
 
-// The speed comes last, and whatever is before it is the name.
+// Unless the heading says otherwise, the speed comes last, and whatever is before it is the name.
 fn read_row(grid: Grid, row: Row, unit: Unit) -> Caller fails Unread {
-  if grid.lacks_speed(row) { fail Unread.no_speed }
-
   // Under "ID, Speed", a number with no divider and no unit may be just an id.
   if grid.has_column_headings() and row.columns is [only] and read_scaled(only, 0) is not none {
     fail if only.has(',') { Unread.unclear_comma } else { Unread.no_speed }
   }
 
+  if grid.heading is some(heading) and not heading.ends_with_speed() {
+    return read_by_heading(heading, row, unit)
+  }
+
+  if grid.lacks_speed(row) { fail Unread.no_speed }
   cells = row.cells
   last = cells.last() else fail Unread.no_speed
   if cells.size == 1 { return read_words(last, unit) }
@@ -137,6 +148,21 @@ fn read_row(grid: Grid, row: Row, unit: Unit) -> Caller fails Unread {
   names = cells[..cells.size - 1]
   if names[1..].any(cell => read_speed(cell, unit) is not none) { fail Unread.several_numbers }
   Caller { name: names.join(", "), speed }
+}
+
+// Only a name or an id may follow the speed. Anything else could be the speed that was meant, or
+// the rest of one that a comma has cut in two.
+fn read_by_heading(heading: Heading, row: Row, unit: Unit) -> Caller fails Unread {
+  at = heading.speed_column else fail Unread.no_speed_column
+  cell = row.columns.get(at) else fail Unread.no_speed_column
+  speed = read_speed(cell, unit) else fail Unread.no_speed_column
+  for later in at + 1..row.columns.size {
+    if not row.columns[later].is_empty() and heading.titles.get(later) != :label {
+      fail Unread.after_speed
+    }
+  }
+
+  Caller { name: without_blanks(row.columns[..at] + row.columns[at + 1..]).join(", "), speed }
 }
 
 // Reads a line that has only spaces between its parts, such as "Ana Lopez 1.5 Mbps".

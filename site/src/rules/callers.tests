@@ -77,6 +77,49 @@ test "another column doesn't stand in for a speed that's blank or cut off" {
   }
 }
 
+test "a speed is read from the column that the heading gives it, and not from an id after it" {
+  for divider in Divider.all {
+    for heading in [
+      "Speed\tID", "Speed (kbps)\tCaller", "kb/s\tPhone number", "Connection\tcaller_id",
+      "Speed\tSpeed test ID", "Result\tConnection ID",
+    ] {
+      text = "{heading}\n450\t1041\n\t1042\n120\t".replace("\t", divider.mark)
+      expect read(text) == ["1041=450", "Caller 2=120"]
+      expect problems(text) == ["3 has no speed in a column headed “Speed”"]
+    }
+  }
+
+  expect read("Name\tSpeed\tID\nAna\t450\t1041\nBo\t\t1042") == ["Ana, 1041=450"]
+  expect read("Speed (Mbps)\tName\n1.2\tRoom 12") == ["Room 12=1200"]
+}
+
+test "a row is reported if something after its speed isn't known to be a name or an id" {
+  for text in [
+    "Speed\tRef\n450\t1041", "Connection\tAge\n450\t67", "Speed\tRating\n450\t4",
+    "Plan (Mbps),Measured\n50,12", "Name\tSpeed\tNotes\nAna\t450\tgood", "Speed,Name\n1,200,Ana",
+  ] {
+    expect read(text) == []
+    expect problems(text) == ["2 has something after its speed that isn't headed “Name” or “ID”"]
+  }
+}
+
+test "no other number stands in for a speed that doesn't come last" {
+  for text in [
+    "Name\tSpeed\tAge\nAna\t\t67", "Speed\tID\nunknown\t1041", "Speed\tName\nRoom 12",
+    "Speed\tID\n1041", "Speed ID\n450\t1041", "Name\tConnection ID\nAna\t1041",
+    "Connection ID\tAge\tResult\n1041\t67",
+  ] {
+    expect read(text) == [] and reported_lines(text) == [2]
+  }
+}
+
+test "the speed stays last under a title, or beside a column that only hints at one" {
+  expect read("Connection speeds\t\nAna\t450") == ["Ana=450"]
+  expect read("Speeds by caller\nAna, 450") == ["Ana=450"]
+  expect read("Name,Connection,Download\nAna,wifi,450") == ["Ana, wifi=450"]
+  expect read("Connection ID,Result\n1041,450") == ["1041=450"]
+}
+
 test "a comma that may not divide the heading's columns is queried" {
   expect problems("ID, Speed\n1041,450\n1042, 90")
     == ["2 could be read two ways, so put a comma and a space after the name"]
@@ -231,6 +274,43 @@ test "each row of a table gives the speed in its last column, or is reported" (
   reading = CallerList { text: lines.join("\n"), merges_repeats: false }.read()
   expect reading.callers.map(caller => "{caller.name}={caller.speed}") == callers
   expect reading.problems.map(problem => problem.line) == reported
+}
+
+table Column | title: Str {
+  name       | "Name"
+  id         | "ID"
+  speed      | "Speed"
+}
+
+const orders: List<List<Column>> = [
+  [:speed, :id], [:speed, :name], [:id, :speed], [:speed, :name, :id], [:speed, :id, :name],
+  [:name, :speed, :id], [:id, :speed, :name], [:id, :name, :speed],
+]
+
+// Ids are beyond any speed that's drawn, so one that's taken for a speed can't go unnoticed.
+test "in any order of columns, each row gives its own speed, or is reported" (
+  divider: Divider,
+  speeds: List<Speed?>,
+) {
+  for order in orders {
+    var lines: List<Text> = [order.map(column => column.title).join(divider.mark)]
+    var reported = List<Int>()
+    for at, speed in speeds {
+      cells = order.map(column => match column {
+        :name => "Room {at}"
+        :id => "{60_000 + at}"
+        :speed => speed.map(it => "{it}") else ""
+      })
+
+      lines.push(cells.join(divider.mark))
+      if speed is none { reported.push(lines.size) }
+    }
+
+    text = lines.join("\n")
+    expect CallerList { text }.read().callers.map(it => it.speed)
+      == speeds.filter_map(speed => speed.map(it => Int(it)))
+    expect reported_lines(text) == reported
+  }
 }
 
 // A pair could also be one speed, with its thousands marked, only if both halves are this size.

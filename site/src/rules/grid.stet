@@ -1,12 +1,15 @@
 // Divides pasted callers into rows and columns. Blank cells keep their places, since they show
 // which column a number is in.
-import ./pasted { Line, columns_of, names_speed, numbered_lines, read_speed, without_blanks }
+import ./pasted { Line, Title, Unit, columns_of, names_speed, numbered_lines, read_speed, title_of, unit_in, without_blanks }
 
 // `text` is the line as it was divided. `cells` has just the columns that aren't blank.
 pub data Row { line: Line, text: Text, columns: List<Text>, cells: List<Text> }
 
+// `speed_column` is none if every column is a name or an id.
+pub data Heading { columns: List<Text>, titles: List<Title>, speed_column: Size? }
+
 // `width` leaves out any columns at the end that are blank or missing on every line.
-pub data Grid { heading: Row?, rows: List<Row>, width: Int }
+pub data Grid { heading: Heading?, rows: List<Row>, width: Int }
 
 pub fn Grid.of(text: Str) -> Grid {
   lines = numbered_lines(text)
@@ -19,9 +22,29 @@ pub fn Grid.of(text: Str) -> Grid {
 
   width = rows.map(row => row.width()).max() else 0
   has_heading = lines.first() is some(first) and names_speed(first.text)
-  heading: Row? = if has_heading { rows.remove(0) } else { none }
+  heading: Heading? = if has_heading { Heading.of(rows.remove(0)) } else { none }
   Grid { heading, rows, width }
 }
+
+fn Heading.of(row: Row) -> Heading {
+  titles = row.columns[..row.width()].map(cell => title_of(cell))
+  Heading { columns: row.columns, speed_column: likeliest_speed(titles), titles }
+}
+
+// Of several columns that are as likely to be the speed, the last is.
+fn likeliest_speed(titles: [Title]) -> Size? {
+  titles.find_last_where(title => title == :speed)
+    else titles.find_last_where(title => title == :hint)
+    else titles.find_last_where(title => title == :other)
+}
+
+// The speed's own unit outranks one in another column.
+pub fn Heading.unit(self) -> Unit? {
+  if @speed_column is some(at) and unit_in(@columns[at]) is some(unit) { return unit }
+  @columns.filter_map(cell => unit_in(cell)).last()
+}
+
+pub fn Heading.ends_with_speed(self) -> Bool { @speed_column == @titles.size - 1 }
 
 // Whether the line has a comma that can't be part of a number, as in "Ana,300" or "300,450,800".
 fn has_dividing_comma(line: Text) -> Bool {
@@ -48,7 +71,7 @@ fn divide(line: Line, text: Str, is_csv: Bool) -> Row {
 }
 
 // The number of columns up to the last that isn't blank.
-fn Row.width(self) -> Int {
+fn Row.width(self) -> Size {
   (@columns.find_last_where(cell => not cell.is_empty()) else -1) + 1
 }
 
@@ -58,8 +81,7 @@ pub fn Row.ends_blank(self) -> Bool { @width() < @columns.size }
 pub fn Grid.lacks_speed(self, row: Row) -> Bool {
   if row.ends_blank() and row.width() < @width { return true }
   heading = @heading else return false
-  row.columns.size > 1
-    and heading.columns[min(row.width(), heading.columns.size)..].any(names_speed)
+  row.columns.size > 1 and row.width() < heading.titles.size
 }
 
 // Whether there's a heading of two or more columns.

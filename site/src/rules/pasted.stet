@@ -123,6 +123,22 @@ pub fn unit_in(heading: Str) -> Unit? {
   none
 }
 
+// What a heading says of one column, from the least likely to be the speed to the most. A label
+// says who the caller is, and a hint such as "Connection" may be a speed or a kind of line.
+pub type Title = label | other | hint | speed
+
+const label_words: List<Text> = ["id", "name", "number"]
+const hint_words: List<Text> = ["connection", "rate"]
+const speed_words: List<Text> = ["speed", "speeds", "bandwidth", "bitrate", "download"]
+
+// The last word decides first, since a "Speed test ID" is an id.
+pub fn title_of(cell: Str) -> Title {
+  words = words_of(cell)
+  if words is ["caller"] or label_words.has(words.last() else "") { return :label }
+  if words.any(word => speed_words.has(word)) or unit_in(cell) is not none { return :speed }
+  if words.any(word => hint_words.has(word)) { :hint } else { :other }
+}
+
 // Turns "Mb/s" into "mbps". As in `read_speed`, a capital B means bytes, so "MB/s" is no unit.
 fn with_units_as_words(heading: Str) -> Text {
   heading.replace("B/s", " ").lower_ascii().replace("b/s", "bps")
