@@ -51,7 +51,7 @@ pub fn CallerList.read(self) -> Reading {
   for row in grid.rows {
     if needs_heading and is_pair(row) {
       reading.report(row, if row.ends_blank() { :no_speed } else { :needs_heading })
-    } else if is_list and speeds_in(row, unit) is some(speeds) {
+    } else if is_list and speeds_in(row, unit) is some(speeds) and not speeds.is_empty() {
       for speed in speeds { reading.add_unnamed(speed) }
     } else {
       caller = read_row(grid, row, unit) catch unread {

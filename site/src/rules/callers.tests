@@ -24,6 +24,13 @@ test "a list of speeds can run over several lines" {
   expect read("100, 200, 300,\n400, 500").size == 5
 }
 
+test "a row of only dividers is reported in a list of speeds, as it is anywhere else" {
+  for row in [",", ";;", ", ,", `""`] {
+    expect reported_lines("100, 200, 300\n{row}\n400") == [2] and reported_lines(row) == [1]
+    expect read("100, 200, 300\n{row}\n400").size == 4
+  }
+}
+
 test "two columns of numbers are ids and speeds" {
   expect read("17\t450\n18\t900") == ["17=450", "18=900"]
   expect read("id,speed\n17,450\n18,900") == ["17=450", "18=900"]
