@@ -1,7 +1,7 @@
 // Reads the callers' connection speeds, as they're pasted from a spreadsheet, a log or a note.
 import json { Json }
-import unicode
 import ./grid { Grid, Heading, Row }
+import ./headcount { Caller, Headcount, Mention }
 import ./pasted {
   Problem, Unit, are_digits, has_thousands, read_scaled, read_speed, without_blanks,
 }
@@ -9,17 +9,17 @@ import ./pasted {
 // The text is kept as it was pasted, so that it can be corrected later.
 pub data CallerList is Json { text: Text = "", unit: Unit = :kbps, merges_repeats: Bool = true }
 
-// A speed is in kbps.
-pub data Caller { name: Text, speed: Int }
-
 // `repeats` counts the lines that name someone who has already been named. A heading's unit is
 // used in place of the one that the team chose.
 pub data Reading {
-  callers: List<Caller> = [],
-  problems: List<Problem> = [],
-  repeats: Int = 0,
-  heading_unit: Unit? = none,
+  callers: List<Caller>,
+  problems: List<Problem>,
+  repeats: Int,
+  heading_unit: Unit?,
 }
+
+// What the rows say, before any repeats are merged.
+pub data Listing { mentions: List<Mention> = [], problems: List<Problem> = [], heading_unit: Unit? }
 
 type Unread =
   | no_speed
@@ -39,6 +39,18 @@ table Unread.reason(self) -> Str {
 }
 
 pub fn CallerList.read(self) -> Reading {
+  spec listed = @listing()
+  claim result.problems == listed.problems
+  claim any count: Headcount {
+    count.callers == result.callers and count.counts_each_once(listed.mentions, @merges_repeats)
+  }
+
+  Listing { mentions, problems, heading_unit } = take @listing()
+  Headcount { callers, repeats, .. } = take Headcount.of(mentions, @merges_repeats)
+  Reading { callers, problems, repeats, heading_unit }
+}
+
+pub fn CallerList.listing(self) -> Listing {
   grid = Grid.of(@text)
   heading_unit = grid.heading?.unit()
   unit = heading_unit else @unit
@@ -47,47 +59,35 @@ pub fn CallerList.read(self) -> Reading {
   is_list = not is_table and is_list_of_speeds(grid.rows, unit)
   needs_heading = grid.heading is none and unit == :kbps and grid.rows.any(is_unclear_pair)
 
-  var reading = Reading { heading_unit }, positions = Map<Text, Size>()
+  var listing = Listing { heading_unit }
   for row in grid.rows {
     if needs_heading and is_pair(row) {
-      reading.report(row, if row.ends_blank() { :no_speed } else { :needs_heading })
+      listing.report(row, if row.ends_blank() { :no_speed } else { :needs_heading })
     } else if is_list and speeds_in(row, unit) is some(speeds) and not speeds.is_empty() {
-      for speed in speeds { reading.add_unnamed(speed) }
+      listing.mentions.append(speeds.map(speed => Mention {
+        line: row.line.number,
+        name: "",
+        speed,
+      }))
     } else {
       caller = read_row(grid, row, unit) catch unread {
-        reading.report(row, unread)
+        listing.report(row, unread)
         continue
       }
 
-      reading.add(caller, edit positions, @merges_repeats)
+      listing.mentions.push(Mention {
+        line: row.line.number,
+        name: caller.name,
+        speed: caller.speed,
+      })
     }
   }
 
-  reading
+  listing
 }
 
-fn Reading.report(edit self, row: Row, unread: Unread) {
+fn Listing.report(edit self, row: Row, unread: Unread) {
   @problems.push(Problem { line: row.line.number, text: row.line.text, reason: unread.reason() })
-}
-
-// Someone who's named twice is counted once, at their slowest, unless the team has said otherwise.
-fn Reading.add(edit self, caller: Caller, edit positions: Map<Text, Size>, merges_repeats: Bool) {
-  if caller.name.is_empty() { return @add_unnamed(caller.speed) }
-  name_key = unicode.name_key(caller.name)
-  if positions.get(name_key) is some(at) {
-    @repeats += 1
-    if merges_repeats {
-      @callers[at].speed = min(@callers[at].speed, caller.speed)
-      return
-    }
-  }
-
-  positions[name_key] = @callers.size
-  @callers.push(caller)
-}
-
-fn Reading.add_unnamed(edit self, speed: Int) {
-  @callers.push(Caller { name: "Caller {@callers.size + 1}", speed })
 }
 
 // Whether the row is only digits and one comma, and hasn't been divided into two cells there.

@@ -1,7 +1,7 @@
 // What each caller would get, by name.
 import fields
-import ./callers { Caller }
 import ./edge { Step }
+import ./headcount { Caller }
 import ./ladder { Ladder, Outcome }
 import ./units { Line }
 
