@@ -1,6 +1,6 @@
 // Reads the callers' connection speeds, as they're pasted from a spreadsheet, a log or a note.
 import json { Json }
-import ./grid { Grid, Heading, Row }
+import ./grid { Grid, Heading, Row, body_of }
 import ./headcount { Caller, Headcount, Mention }
 import ./pasted {
   Problem, Unit, are_digits, has_thousands, read_scaled, read_speed, without_blanks,
@@ -50,44 +50,118 @@ pub fn CallerList.read(self) -> Reading {
   Reading { callers, problems, repeats, heading_unit }
 }
 
+pub spec fn Listing.counts(self, line: Int) -> Bool {
+  any it in @mentions { it.line == line }
+}
+
+pub spec fn Listing.reports(self, line: Int) -> Bool {
+  any it in @problems { it.line == line }
+}
+
 pub fn CallerList.listing(self) -> Listing {
+  spec body = body_of(@text)
+
+  // Each row gives a speed or is reported, and never both. No other line does either.
+  claim every line in body { result.counts(line.number) != result.reports(line.number) }
+  claim every mention in result.mentions {
+    any line in body { line.number == mention.line }
+  }
+
+  claim every problem in result.problems {
+    any line in body { line.number == problem.line }
+  }
+
+  // No line is reported twice, and only one of bare speeds gives several callers.
+  claim every at in 1..result.problems.size {
+    result.problems[at - 1].line < result.problems[at].line
+  }
+
+  claim every at in 1..result.mentions.size {
+    can_follow(result.mentions[at - 1], result.mentions[at])
+  }
+
   grid = Grid.of(@text)
   heading_unit = grid.heading?.unit()
   unit = heading_unit else @unit
 
   is_table = grid.heading is not none or (grid.rows.size > 1 and @text.has('\t'))
-  is_list = not is_table and is_list_of_speeds(grid.rows, unit)
-  needs_heading = grid.heading is none and unit == :kbps and grid.rows.any(is_unclear_pair)
+  style = Style {
+    unit,
+    is_list: not is_table and is_list_of_speeds(grid.rows, unit),
+    needs_heading: grid.heading is none and unit == :kbps and grid.rows.any(is_unclear_pair),
+  }
 
   var listing = Listing { heading_unit }
-  for row in grid.rows {
-    if needs_heading and is_pair(row) {
-      listing.report(row, if row.ends_blank() { :no_speed } else { :needs_heading })
-    } else if is_list and speeds_in(row, unit) is some(speeds) and not speeds.is_empty() {
-      listing.mentions.append(speeds.map(speed => Mention {
-        line: row.line.number,
-        name: "",
-        speed,
-      }))
-    } else {
-      caller = read_row(grid, row, unit) catch unread {
-        listing.report(row, unread)
-        continue
-      }
-
-      listing.mentions.push(Mention {
-        line: row.line.number,
-        name: caller.name,
-        speed: caller.speed,
-      })
+  for at, row in grid.rows {
+    invariant every line in body[..at] {
+      listing.counts(line.number) or listing.reports(line.number)
     }
+
+    invariant every mention in listing.mentions {
+      every problem in listing.problems { mention.line != problem.line }
+    }
+
+    invariant every mention in listing.mentions {
+      any line in body[..at] { line.number == mention.line }
+    }
+
+    invariant every problem in listing.problems {
+      any line in body[..at] { line.number == problem.line }
+    }
+
+    invariant every i in 1..listing.problems.size {
+      listing.problems[i - 1].line < listing.problems[i].line
+    }
+
+    invariant every i in 1..listing.mentions.size {
+      can_follow(listing.mentions[i - 1], listing.mentions[i])
+    }
+
+    prove every mention in listing.mentions { mention.line < row.line.number }
+    prove every problem in listing.problems { problem.line < row.line.number }
+    mentions = mentions_in(grid, row, style) catch unread {
+      listing.problems.push(Problem {
+        line: row.line.number,
+        text: row.line.text,
+        reason: unread.reason(),
+      })
+
+      continue
+    }
+
+    spec before = listing.mentions.size
+    listing.mentions.append(mentions)
+    prove listing.mentions[before].line == row.line.number
   }
 
   listing
 }
 
-fn Listing.report(edit self, row: Row, unread: Unread) {
-  @problems.push(Problem { line: row.line.number, text: row.line.text, reason: unread.reason() })
+spec fn can_follow(first: Mention, next: Mention) -> Bool {
+  first.line < next.line or (first.line == next.line and first.name == "" and next.name == "")
+}
+
+// What the paste as a whole says about how to read each row.
+data Style { unit: Unit, is_list: Bool, needs_heading: Bool }
+
+fn mentions_in(grid: Grid, row: Row, style: Style) -> List<Mention> fails Unread {
+  claim if succeeds {
+    result.size > 0 and every mention in result {
+      mention.line == row.line.number and (result.size == 1 or mention.name == "")
+    }
+  }
+
+  if style.needs_heading and is_pair(row) {
+    fail if row.ends_blank() { Unread.no_speed } else { Unread.needs_heading }
+  }
+
+  line = row.line.number
+  if style.is_list and speeds_in(row, style.unit) is some(speeds) and not speeds.is_empty() {
+    return speeds.map(speed => Mention { line, name: "", speed })
+  }
+
+  caller = read_row(grid, row, style.unit)
+  [Mention { line, name: caller.name, speed: caller.speed }]
 }
 
 // Whether the row is only digits and one comma, and hasn't been divided into two cells there.

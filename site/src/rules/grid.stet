@@ -1,6 +1,9 @@
 // Divides pasted callers into rows and columns. Blank cells keep their places, since they show
 // which column a number is in.
-import ./pasted { Line, Title, Unit, columns_of, names_speed, numbered_lines, read_speed, title_of, unit_in, without_blanks }
+import ./pasted {
+  Line, Title, Unit, columns_of, names_speed, numbered_lines, read_speed, title_of, unit_in,
+  without_blanks,
+}
 
 // `text` is the line as it was divided. `cells` has just the columns that aren't blank.
 pub data Row { line: Line, text: Text, columns: List<Text>, cells: List<Text> }
@@ -11,7 +14,16 @@ pub data Heading { columns: List<Text>, titles: List<Title>, speed_column: Size?
 // `width` leaves out any columns at the end that are blank or missing on every line.
 pub data Grid { heading: Heading?, rows: List<Row>, width: Int }
 
+// The lines that should each be a caller, which are all but a heading.
+pub spec fn body_of(text: Str) -> [Line] {
+  lines = numbered_lines(text)
+  if lines.size > 0 and names_speed(lines[0].text) { lines[1..] } else { lines }
+}
+
 pub fn Grid.of(text: Str) -> Grid {
+  claim result.rows.size == body_of(text).size
+  claim every at, row in result.rows { row.line == body_of(text)[at] }
+
   lines = numbered_lines(text)
 
   // Unless tabs divide some line, those around one such as "Ana, 450" are only a margin.

@@ -88,8 +88,20 @@ pub data Line { number: Int, text: Text, with_end_tabs: Text }
 
 // The lines that have something on them, with their numbers.
 pub fn numbered_lines(text: Str) -> List<Line> {
+  spec pasted = with_plain_breaks(text).lines()
+  claim are_in_order(result)
+  claim every line in result {
+    1 <= line.number <= pasted.size
+      and not line.text.is_empty()
+      and line.text == unicode.trim(pasted[line.number - 1])
+  }
+
+  claim every at, line in pasted {
+    unicode.trim(line).is_empty() or any kept in result { kept.number == at + 1 }
+  }
+
   var lines = List<Line>()
-  for at, line in text.replace("\u{feff}", "").replace("\r\n", "\n").replace("\r", "\n").lines() {
+  for at, line in with_plain_breaks(text).lines() {
     trimmed = unicode.trim(line)
     if trimmed.is_empty() { continue }
     (before, after) = line.cut_text(trimmed)
@@ -98,6 +110,16 @@ pub fn numbered_lines(text: Str) -> List<Line> {
   }
 
   lines
+}
+
+pub spec fn are_in_order(lines: [Line]) -> Bool {
+  every later in 0..lines.size {
+    every earlier in 0..later { lines[earlier].number < lines[later].number }
+  }
+}
+
+pub fn with_plain_breaks(text: Str) -> Text {
+  text.replace("\u{feff}", "").replace("\r\n", "\n").replace("\r", "\n")
 }
 
 fn tabs_in(margin: Str) -> Text { "\t".repeat(margin.bytes.count(byte => byte == '\t')) }
