@@ -80,6 +80,16 @@ pub fn CallerList.listing(self) -> Listing {
     can_follow(result.mentions[at - 1], result.mentions[at])
   }
 
+  // Under a heading, each speed is from the speed's column of its own row.
+  claim if Grid.of(@text).heading is some(heading) {
+    every mention in result.mentions {
+      any row in Grid.of(@text).rows {
+        row.line.number == mention.line
+          and is_from_its_column(mention.speed, row, heading, result.heading_unit else @unit)
+      }
+    }
+  }
+
   grid = Grid.of(@text)
   heading_unit = grid.heading?.unit()
   unit = heading_unit else @unit
@@ -117,6 +127,16 @@ pub fn CallerList.listing(self) -> Listing {
       can_follow(listing.mentions[i - 1], listing.mentions[i])
     }
 
+    invariant listing.heading_unit == heading_unit
+    invariant if grid.heading is some(heading) {
+      every mention in listing.mentions {
+        any done in grid.rows {
+          done.line.number == mention.line
+            and is_from_its_column(mention.speed, done, heading, unit)
+        }
+      }
+    }
+
     prove every mention in listing.mentions { mention.line < row.line.number }
     prove every problem in listing.problems { problem.line < row.line.number }
     mentions = mentions_in(grid, row, style) catch unread {
@@ -141,6 +161,18 @@ spec fn can_follow(first: Mention, next: Mention) -> Bool {
   first.line < next.line or (first.line == next.line and first.name == "" and next.name == "")
 }
 
+// If the heading ends with the speed, a row that's undivided or is wider than the heading is read
+// from its end, as "Ana 450" and "Fox, Jo, 450" have to be.
+spec fn is_from_its_column(speed: Int, row: Row, heading: Heading, unit: Unit) -> Bool {
+  at = heading.speed_column else return false
+  is_uneven = row.columns.size == 1 or row.width() > heading.titles.size
+  cell = row.columns.get(
+    if at == heading.titles.size - 1 and is_uneven { row.width() - 1 } else { at }
+  ) else return false
+  read_speed(cell, unit) == some(speed)
+    or (read_words(cell, unit) returns caller and caller.speed == speed)
+}
+
 // What the paste as a whole says about how to read each row.
 data Style { unit: Unit, is_list: Bool, needs_heading: Bool }
 
@@ -149,6 +181,10 @@ fn mentions_in(grid: Grid, row: Row, style: Style) -> List<Mention> fails Unread
     result.size > 0 and every mention in result {
       mention.line == row.line.number and (result.size == 1 or mention.name == "")
     }
+  }
+
+  claim if succeeds and not style.is_list and grid.heading is some(heading) {
+    result.size == 1 and is_from_its_column(result[0].speed, row, heading, style.unit)
   }
 
   if style.needs_heading and is_pair(row) {
@@ -205,6 +241,10 @@ fn speeds_in(row: Row, unit: Unit) -> List<Int>? {
 
 // Unless the heading says otherwise, the speed comes last, and whatever is before it is the name.
 fn read_row(grid: Grid, row: Row, unit: Unit) -> Caller fails Unread {
+  claim if succeeds and grid.heading is some(heading) {
+    is_from_its_column(result.speed, row, heading, unit)
+  }
+
   // Under "ID, Speed", a number with no divider and no unit may be just an id.
   if grid.has_column_headings() and row.columns is [only] and read_scaled(only, 0) is not none {
     fail if only.has(',') { Unread.unclear_comma } else { Unread.no_speed }

@@ -6,10 +6,29 @@ import ./pasted {
 }
 
 // `text` is the line as it was divided. `cells` has just the columns that aren't blank.
-pub data Row { line: Line, text: Text, columns: List<Text>, cells: List<Text> }
+pub type Row {
+  pub readonly line: Line,
+  pub readonly text: Text,
+  pub readonly columns: List<Text>,
+  pub readonly cells: List<Text>,
+}
+  claim @cells == @columns.filter(cell => not cell.is_empty())
 
-// `speed_column` is none if every column is a name or an id.
-pub data Heading { columns: List<Text>, titles: List<Title>, speed_column: Size? }
+// `titles` leaves out any blank columns at the end.
+pub type Heading {
+  columns: List<Text>,
+  pub readonly titles: List<Title>,
+  pub readonly speed_column: Size?,
+}
+  claim @titles.size <= @columns.size
+  // A name or an id is never the speed, and no column is likelier to be than the one that's chosen.
+  claim if @speed_column is some(at) {
+    at < @titles.size
+      and @titles[at] != :label
+      and every title in @titles { Int(title) <= Int(@titles[at]) }
+  } else {
+    every title in @titles { title == :label }
+  }
 
 // `width` leaves out any columns at the end that are blank or missing on every line.
 pub data Grid { heading: Heading?, rows: List<Row>, width: Int }
@@ -21,6 +40,7 @@ pub spec fn body_of(text: Str) -> [Line] {
 }
 
 pub fn Grid.of(text: Str) -> Grid {
+  claim (result.heading is none) == (body_of(text) == numbered_lines(text))
   claim result.rows.size == body_of(text).size
   claim every at, row in result.rows { row.line == body_of(text)[at] }
 
@@ -39,6 +59,9 @@ pub fn Grid.of(text: Str) -> Grid {
 }
 
 fn Heading.of(row: Row) -> Heading {
+  claim result.titles.size == row.width()
+    and every at, title in result.titles { title == title_of(row.columns[at]) }
+
   titles = row.columns[..row.width()].map(cell => title_of(cell))
   Heading { columns: row.columns, speed_column: likeliest_speed(titles), titles }
 }
@@ -83,7 +106,10 @@ fn divide(line: Line, text: Str, is_csv: Bool) -> Row {
 }
 
 // The number of columns up to the last that isn't blank.
-fn Row.width(self) -> Size {
+pub fn Row.width(self) -> Size {
+  claim result <= @columns.size and every cell in @columns[result..] { cell.is_empty() }
+  claim result == 0 or not @columns[result - 1].is_empty()
+
   (@columns.find_last_where(cell => not cell.is_empty()) else -1) + 1
 }
 
