@@ -49,6 +49,11 @@ pub fn options(settings: [Setting], limits: Limits) -> List<Step> {
 // The best ladder of at most one step, then of at most two, and so on up to `most_steps`.
 pub fn plan(settings: [Setting], speeds: [Int], limits: Limits) -> List<Ladder> {
   spec goal = Goal { speeds, line: limits.line, pins: limits.pins }
+
+  // There's always a plan, which `nobody_is_left_out_needlessly` would otherwise have to assume.
+  claim never panics
+  claim terminates
+
   claim result.size == most_steps
   claim every at, ladder in result {
     ladder.min_fps == limits.min_fps
