@@ -26,6 +26,23 @@ test "the minimum frame rate bars settings, and lets them back in" {
   expect outcomes(tab) == "0 0 8" and tab.count(css(".tag")) == 0
 }
 
+// With no limit, the eight callers would be on six steps.
+test "the cards keep to each limit on steps, and to a frame rate that's just at the minimum" {
+  tab = open_project()
+  for steps in 1..=8 {
+    tab.click("At most {steps.with_noun("step", "steps")}")
+    expect tab.count(css(".step")) == min(steps, 6)
+  }
+
+  for (min_fps, slowest) in [
+    (10, "180p · 10 fps"), (11, "240p · 15 fps"), (15, "240p · 15 fps"), (16, "480p · 30 fps"),
+    (30, "480p · 30 fps"),
+  ] {
+    slide(tab, "Minimum frame rate", min_fps)
+    expect tab.texts(css(".step > p")).min() == slowest
+  }
+}
+
 test "raising the line leaves more callers out" {
   tab = open_project()
   slide(tab, "Readable from", 90)

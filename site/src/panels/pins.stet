@@ -1,14 +1,13 @@
 // Says what the team's pins cost, against the ladder that the page would choose by itself.
 import icons { Icon }
-import ../rules/ladder { Ladder }
-import ../rules/planner { Limits, plan }
+import ../rules/answer { Answer }
 import ../rules/units { rate_text, score_text }
 import ../state/results
 import ../state/workspace
 
 pub view PinNotice() {
-  live unpinned = Limits { ..results.limits, pins: [] }
-  live free = plan(results.settings, results.speeds, @unpinned)[@unpinned.steps - 1]
+  live unpinned = workspace.project.without_pins()
+  live free = Answer.of(@unpinned, results.speeds)
   live unkept =
     results.limits.pins.filter(pin => not results.ladder.steps.any(it => it.rate == pin))
 
@@ -20,20 +19,18 @@ pub view PinNotice() {
         " No step fits at {@unkept.map(pin => rate_text(pin)).join(" or ")}."
       }
     </p>
-    <button class="small" on.click={workspace.change(workspace.project.with_limits(@unpinned))}>
-      "Unpin all"
-    </button>
+    <button class="small" on.click={workspace.change(@unpinned)}>"Unpin all"</button>
   </div>
 }
 
-fn cost_against(free: Ladder) -> Text {
-  left_out = free.tally(results.speeds, results.line).readable - results.tally.readable
+fn cost_against(free: Answer) -> Text {
+  left_out = free.tally.readable - results.tally.readable
   if left_out > 0 {
     return "Your pins cost {left_out.with_noun("caller", "callers")} a readable picture."
   }
 
   (best, pinned) =
-    (free.average_score(results.speeds), results.ladder.average_score(results.speeds))
+    (free.ladder.average_score(results.speeds), results.ladder.average_score(results.speeds))
   if pinned >= best { return "Your pins cost nothing." }
   "Your pins keep the same callers readable, and lower the average from {score_text(best)} to {score_text(pinned)}."
 }

@@ -104,3 +104,5 @@ pub fn Project.with_pin_moved(self, from: Rate, to: Rate?) -> Project {
   if to is some(pin) { pins.push(pin) }
   @with_limits(Limits { ..@limits, pins: pins.sorted() })
 }
+
+pub fn Project.without_pins(self) -> Project { @with_limits(Limits { ..@limits, pins: [] }) }

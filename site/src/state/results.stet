@@ -1,6 +1,6 @@
 // What follows from the project. Each value is only worked out again when what it reads changes.
+import ../rules/answer { Answer }
 import ../rules/edge
-import ../rules/planner
 import ../rules/units { Rate, min_rate }
 import ./workspace
 
@@ -16,9 +16,16 @@ pub live reading = @caller_list.read()
 pub live speeds: List<Int> = @reading.callers.map(caller => caller.speed)
 
 // The best ladder of each size, and the one that the team has asked for.
-pub live ladders = planner.plan(@settings, @speeds, @limits)
-pub live ladder = @ladders[@limits.steps - 1]
-pub live tally = @ladder.tally(@speeds, @line)
+live answer = Answer.of(workspace.project, @speeds)
+pub live ladders = @answer.by_size
+pub live ladder = @answer.ladder
+pub live tally = @answer.tally
+
+// A proof can't follow live values, so these are checked after each event of every page test.
+tested claim @ladder.steps.size <= workspace.project.limits.steps
+tested claim @ladder.min_fps == workspace.project.limits.min_fps
+tested claim @speeds == workspace.project.callers.read().callers.map(caller => caller.speed)
+tested claim @tally == @ladder.tally(@speeds, workspace.project.limits.line)
 
 // No setting can be sent at less than this, so no step can go there.
 pub live lowest_rate: Rate = @takeovers.first()?.step.rate else min_rate
