@@ -27,9 +27,20 @@ pub fn Project.empty() -> Project {
 
 pub fn Project.setting(self, id: SettingId) -> Setting? { @settings.first_where(it => it.id == id) }
 
-pub fn Project.with_limits(self, limits: Limits) -> Project { Project { ..self, limits } }
+pub fn Project.with_limits(self, limits: Limits) -> Project {
+  claim result.limits == limits and result.settings == @settings and result.callers == @callers
+
+  Project { ..self, limits }
+}
+
+// Only the team changes its limits and its callers, so work on the curves has to leave them alone.
+spec fn Project.differs_only_in_settings(self, other: Project) -> Bool {
+  @limits == other.limits and @callers == other.callers
+}
 
 pub fn Project.with_curve(self, id: SettingId, curve: Curve) -> Project {
+  claim result.differs_only_in_settings(self)
+
   Project {
     ..self,
     settings: @settings.map(it => if it.id == id { Setting { ..it, curve } } else { it }),
@@ -37,6 +48,8 @@ pub fn Project.with_curve(self, id: SettingId, curve: Curve) -> Project {
 }
 
 pub fn Project.without_setting(self, id: SettingId) -> Project {
+  claim result.differs_only_in_settings(self)
+
   Project { ..self, settings: @settings.filter(it => it.id != id) }
 }
 
@@ -44,6 +57,8 @@ pub type Refusal = already_there | too_many
 
 // Adds a setting, in order of size and then frame rate, and returns its id.
 pub fn Project.add_setting(edit self, format: Format, ratings: List<Point>) -> SettingId {
+  claim @differs_only_in_settings(old self)
+
   if @settings.any(it => it.format == format) { fail Refusal.already_there }
   id = @unused_id() else fail Refusal.too_many
   added = Setting { id, format, ratings, curve: fit(ratings) else sketch() }
@@ -58,6 +73,8 @@ pub fn loses_ratings(setting: Setting, ratings: Map<Format, List<Point>>) -> Boo
 
 // Replaces all the ratings. A curve whose ratings haven't changed keeps its shape.
 pub fn Project.with_ratings(self, ratings: Map<Format, List<Point>>, refits: Bool) -> Project {
+  claim if succeeds { result.differs_only_in_settings(self) }
+
   kept = @settings.filter(it => not loses_ratings(it, ratings))
   var project = Project {
     ..self,
@@ -100,9 +117,24 @@ fn sketch() -> Curve {
 
 // Takes away the pin at `from` if there is one, and puts one at `to` if that's given.
 pub fn Project.with_pin_moved(self, from: Rate, to: Rate?) -> Project {
+  claim result.differs_only_in_pins(self)
+  claim every rate: Rate {
+    result.limits.pins.has(rate) == (to == some(rate) or (rate != from and @limits.pins.has(rate)))
+  }
+
   var pins = @limits.pins.filter(pin => pin != from and to != pin)
   if to is some(pin) { pins.push(pin) }
   @with_limits(Limits { ..@limits, pins: pins.sorted() })
 }
 
-pub fn Project.without_pins(self) -> Project { @with_limits(Limits { ..@limits, pins: [] }) }
+pub fn Project.without_pins(self) -> Project {
+  claim result.differs_only_in_pins(self) and result.limits.pins.is_empty()
+
+  @with_limits(Limits { ..@limits, pins: [] })
+}
+
+spec fn Project.differs_only_in_pins(self, other: Project) -> Bool {
+  @settings == other.settings
+    and @callers == other.callers
+    and Limits { ..@limits, pins: other.limits.pins } == other.limits
+}
