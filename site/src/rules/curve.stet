@@ -1,5 +1,6 @@
 // A curve of readability against data rate, which is shaped by a few handles.
 import json { Json }
+import ./easing { Piece, log_of, logs_rise, piece_rises, slope, tangent }
 import ./units { Rate, Score, max_rate, max_score, min_rate }
 
 // Heights are a thousand times finer than scores, so that two curves cross at one clear rate and
@@ -53,34 +54,83 @@ pub fn Curve.height_at(self, rate: Rate) -> Height? {
   low = @handles[at].score * heights_per_score
   if at == @handles.size - 1 or @handles[at].rate == rate { return low }
   high = @handles[at + 1].score * heights_per_score
-  (@ease(at, rate) * F64(heights_per_score)).round().to_int_clamped(low, high)
+  if high == low { return low }
+  @piece(at).height_at(log_of(rate)).round().to_int_clamped(low, high)
 }
 
 // A score is rounded down, so that a picture is never called more readable than its curve says.
 pub fn Curve.score_at(self, rate: Rate) -> Score? { (try @height_at(rate)) / heights_per_score }
 
-// The score between handle `at` and the next, on a cubic that's drawn over the logarithm of the
-// rate.
-fn Curve.ease(self, at: Int, rate: Rate) -> F64 {
+// The piece after handle `at`. At the curve's two ends, its slope is a straight line's.
+fn Curve.piece(self, at: Size) -> Piece {
+  proved require at + 1 < @handles.size and @handles[at].score < @handles[at + 1].score
+  claim result.left == log_of(@handles[at].rate) and result.right == log_of(@handles[at + 1].rate)
+  claim result.is_gentle()
+
   (from, to) = (@handles[at], @handles[at + 1])
-  width = distance(from.rate, to.rate)
-  t = distance(from.rate, rate) / width
-  rise = F64(to.score - from.score) * t * t * (3.0 - 2.0 * t)
-  bend = width * t * (1.0 - t) * (@tangent(at) * (1.0 - t) - @tangent(at + 1) * t)
-  F64(from.score) + rise + bend
+  (left, right) = (log_of(from.rate), log_of(to.rate))
+  proof logs_rise(from.rate, to.rate)
+  own = slope(to.score - from.score, left, right)
+  var leaving = 1.0, arriving = 1.0
+  if at > 0 {
+    before = @handles[at - 1]
+    proof logs_rise(before.rate, from.rate)
+    leaving = tangent(slope(from.score - before.score, log_of(before.rate), left), own)
+  }
+
+  if @handles.get(at + 2) is some(after) {
+    proof logs_rise(to.rate, after.rate)
+    arriving = tangent(slope(after.score - to.score, right, log_of(after.rate)), own)
+  }
+
+  low = F64(from.score * heights_per_score)
+  Piece {
+    left,
+    right,
+    low,
+    rise: F64((to.score - from.score) * heights_per_score),
+    leaving,
+    arriving,
+  }
 }
 
-// The harmonic mean of the slopes on either side is gentle enough that the cubic never dips.
-fn Curve.tangent(self, at: Int) -> F64 {
-  if at == 0 { return @slope(0) }
-  if at == @handles.size - 1 { return @slope(at - 1) }
-  (before, after) = (@slope(at - 1), @slope(at))
-  if before + after == 0.0 { 0.0 } else { 2.0 * before * after / (before + after) }
+// More data never makes the picture worse, at any two rates.
+pub proof fn never_dips(curve: Curve, lower: Rate, higher: Rate) {
+  require curve.start() <= lower <= higher
+  claim curve.height_at(lower) is some(low)
+    and curve.height_at(higher) is some(high)
+    and low <= high
+  claim curve.score_at(lower) is some(low) and curve.score_at(higher) is some(high) and low <= high
+
+  if lower < higher {
+    never_dips(curve, lower, higher - 1)
+    rises_by_the_next_rate(curve, higher - 1)
+  }
 }
 
-fn Curve.slope(self, at: Int) -> F64 {
-  (from, to) = (@handles[at], @handles[at + 1])
-  F64(to.score - from.score) / distance(from.rate, to.rate)
+proof fn rises_by_the_next_rate(curve: Curve, rate: Rate) {
+  require curve.start() <= rate < max_rate
+  claim curve.height_at(rate) is some(low)
+    and curve.height_at(rate + 1) is some(high)
+    and low <= high
+
+  if curve.handles.find_last_where(handle => handle.rate <= rate) is some(at)
+      and at + 1 < curve.handles.size {
+    spec from = curve.handles[at]
+    spec to = curve.handles[at + 1]
+    if from.rate < rate and rate + 1 < to.rate and from.score < to.score {
+      logs_rise(from.rate, rate)
+      logs_rise(rate, rate + 1)
+      logs_rise(rate + 1, to.rate)
+      piece_rises(
+        curve.piece(at),
+        log_of(rate),
+        log_of(rate + 1),
+        from.score * heights_per_score,
+        to.score * heights_per_score,
+      )
+    }
+  }
 }
 
 fn distance(from: Rate, to: Rate) -> F64 { (F64(to) / F64(from)).ln() }

@@ -26,6 +26,38 @@ test "a curve never falls between its handles" (first: Point, others: List<Point
   }
 }
 
+// A cubic Hermite spline as a textbook gives it, which shares nothing with the curve's own code.
+fn textbook_height(points: [Point], rate: Rate) -> F64 {
+  (xs, ys) = (points.map(it => F64(it.rate).log2()), points.map(it => F64(it.score) * 1000.0))
+  at = points.count(it => it.rate <= rate) - 1
+  if at == points.size - 1 { return ys[at] }
+  slopes = List.filled_by(points.size - 1, i => (ys[i + 1] - ys[i]) / (xs[i + 1] - xs[i]))
+  tangents = List.filled_by(points.size, i => {
+    (before, after) = (slopes[max(i - 1, 0)], slopes[min(i, slopes.size - 1)])
+    if before == 0.0 or after == 0.0 { 0.0 } else { 2.0 / (1.0 / before + 1.0 / after) }
+  })
+
+  width = xs[at + 1] - xs[at]
+  t = (F64(rate).log2() - xs[at]) / width
+  (squared, cubed) = (t * t, t * t * t)
+  (2.0 * cubed - 3.0 * squared + 1.0) * ys[at]
+    + (cubed - 2.0 * squared + t) * width * tangents[at]
+    + (3.0 * squared - 2.0 * cubed) * ys[at + 1]
+    + (cubed - squared) * width * tangents[at + 1]
+}
+
+// A staircase would never dip either, so this says which curve it is.
+test "a curve is the textbook spline, to the nearest height" (
+  rates: [Rate; 5],
+  scores: [Score; 5],
+) {
+  (across, up) = (rates.sorted(), scores.sorted())
+  curve = Curve.through(List.filled_by(5, at => Point { rate: across[at], score: up[at] }))
+  for rate in curve.start()..max_rate by 7 {
+    expect (F64(curve.height_at(rate) else -1) - textbook_height(curve.handles, rate)).abs() < 0.501
+  }
+}
+
 test "a handle stops short of its neighbor, and pushes it up or down" {
   var curve = curve_of([(100, 200), (200, 500), (400, 800)])
   curve.move_handle(1, Point { rate: 900, score: 900 })

@@ -34,6 +34,14 @@ test "curves that are nearly parallel cross just once" {
   expect leads(settings, 15).map(it => it.1) == [240, 360]
 }
 
+test "a curve never overtakes one of the same shape, though their handles differ" {
+  settings = [
+    setting_of(0, 240, 15, [(100, 100), (200, 300), (800, 700), (1600, 900)]),
+    setting_of(1, 360, 15, [(100, 100), (1600, 900)]),
+  ]
+  expect leads(settings, 15) == [(100, 240)]
+}
+
 test "a picture that's exactly on the line is readable" {
   expect first_readable(three_settings(), 15, 600)?.rate == 400
   expect first_readable(three_settings(), 15, 951) is none
