@@ -41,6 +41,7 @@ table Unread.reason(self) -> Str {
 pub fn CallerList.read(self) -> Reading {
   spec listed = @listing()
   claim result.problems == listed.problems
+  claim never panics
   claim any count: Headcount {
     count.callers == result.callers and count.counts_each_once(listed.mentions, @merges_repeats)
   }

@@ -59,7 +59,14 @@ pub fn Curve.height_at(self, rate: Rate) -> Height? {
 }
 
 // A score is rounded down, so that a picture is never called more readable than its curve says.
-pub fn Curve.score_at(self, rate: Rate) -> Score? { (try @height_at(rate)) / heights_per_score }
+pub fn Curve.score_at(self, rate: Rate) -> Score? {
+  claim (result is none) == (rate < @start())
+  claim if result is some(score) and @height_at(rate) is some(height) {
+    score * heights_per_score <= height < (score + 1) * heights_per_score
+  }
+
+  (try @height_at(rate)) / heights_per_score
+}
 
 // The piece after handle `at`. At the curve's two ends, its slope is a straight line's.
 fn Curve.piece(self, at: Size) -> Piece {

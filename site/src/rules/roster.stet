@@ -33,6 +33,28 @@ pub fn roster(ladder: Ladder, callers: [Caller], line: Line) -> List<Entry> {
       and entry.outcome == ladder.outcome_for(entry.speed, line)
   }
 
+  // The step that's named is the one that the totals put them on, and the score is that step's.
+  claim every entry in result {
+    if ladder.position_for(entry.speed) is some(at) {
+      entry.step == some(at + 1) and entry.score == some(Int(ladder.steps[at].score))
+    } else {
+      entry.step is none and entry.score is none
+    }
+  }
+
+  // A caller who's left out is told the least that would get them a readable step, if there is one.
+  claim every entry in result {
+    if entry.short_by is some(gap) {
+      gap > 0
+        and (every step in ladder.steps {
+          (step.score >= line) == (step.rate >= entry.speed + gap)
+        })
+        and any step in ladder.steps { step.rate == entry.speed + gap }
+    } else {
+      entry.outcome == :readable or every step in ladder.steps { step.score < line }
+    }
+  }
+
   target = lowest_readable(ladder, line)
   List.filled_by(callers.size, id => {
     (name, speed) = (callers[id].name, callers[id].speed)
