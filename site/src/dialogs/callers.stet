@@ -36,6 +36,11 @@ pub view CallersDialog(on.close) {
           value={edit @list.text}
         ></textarea>
       </label>
+      if @reading.heading is some(heading) {
+        <p class="heading">
+          "Line {heading.number}, “{heading.text.first_bytes(40)}”, is taken as the heading."
+        </p>
+      }
       if @reading.heading_unit is some(unit) {
         <p>"The heading says that speeds are in {unit.label}."</p>
       } else {

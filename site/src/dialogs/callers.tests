@@ -77,6 +77,17 @@ test "ids and speeds that run together can't be used until they have a heading" 
   expect tab.texts(css(".verdict h2")) == ["2 of 3 callers would get readable signing"]
 }
 
+test "a caller who's taken for the heading doesn't go unmentioned" {
+  tab = open_project()
+  paste(tab, "\nAna, no connection\nBo, 300")
+  expect tab.texts(css(".heading")) == ["Line 2, “Ana, no connection”, is taken as the heading."]
+  tab.type("Callers", "Name, Speed\nAna, no connection\nBo, 300")
+  expect tab.texts(css(".problems p"))
+    == ["Line 2, “Ana, no connection”, doesn't end with a speed."]
+  tab.type("Callers", "Bo, 300")
+  expect tab.count(css(".heading")) == 0
+}
+
 test "speeds that look like Mbps are queried" {
   warning = "Most of these are too slow for any video. Are they in Mbps?"
   tab = open_project()

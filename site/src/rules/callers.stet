@@ -1,9 +1,9 @@
 // Reads the callers' connection speeds, as they're pasted from a spreadsheet, a log or a note.
 import json { Json }
-import ./grid { Grid, Heading, Row, body_of }
+import ./grid { Grid, Heading, Row, body_of, heading_of }
 import ./headcount { Caller, Headcount, Mention }
 import ./pasted {
-  Problem, Unit, are_digits, has_thousands, read_scaled, read_speed, without_blanks,
+  Line, Problem, Unit, are_digits, has_thousands, read_scaled, read_speed, without_blanks,
 }
 
 // The text is kept as it was pasted, so that it can be corrected later.
@@ -15,11 +15,17 @@ pub data Reading {
   callers: List<Caller>,
   problems: List<Problem>,
   repeats: Int,
+  heading: Line?,
   heading_unit: Unit?,
 }
 
 // What the rows say, before any repeats are merged.
-pub data Listing { mentions: List<Mention> = [], problems: List<Problem> = [], heading_unit: Unit? }
+pub data Listing {
+  mentions: List<Mention> = [],
+  problems: List<Problem> = [],
+  heading: Line?,
+  heading_unit: Unit?,
+}
 
 type Unread =
   | no_speed
@@ -40,15 +46,15 @@ table Unread.reason(self) -> Str {
 
 pub fn CallerList.read(self) -> Reading {
   spec listed = @listing()
-  claim result.problems == listed.problems
   claim never panics
+  claim result.problems == listed.problems and result.heading == heading_of(@text)
   claim any count: Headcount {
     count.callers == result.callers and count.counts_each_once(listed.mentions, @merges_repeats)
   }
 
-  Listing { mentions, problems, heading_unit } = take @listing()
+  Listing { mentions, problems, heading, heading_unit } = take @listing()
   Headcount { callers, repeats, .. } = take Headcount.of(mentions, @merges_repeats)
-  Reading { callers, problems, repeats, heading_unit }
+  Reading { callers, problems, repeats, heading, heading_unit }
 }
 
 pub spec fn Listing.counts(self, line: Int) -> Bool {
@@ -61,6 +67,7 @@ pub spec fn Listing.reports(self, line: Int) -> Bool {
 
 pub fn CallerList.listing(self) -> Listing {
   spec body = body_of(@text)
+  claim result.heading == heading_of(@text)
 
   // Each row gives a speed or is reported, and never both. No other line does either.
   claim every line in body { result.counts(line.number) != result.reports(line.number) }
@@ -102,7 +109,7 @@ pub fn CallerList.listing(self) -> Listing {
     needs_heading: grid.heading is none and unit == :kbps and grid.rows.any(is_unclear_pair),
   }
 
-  var listing = Listing { heading_unit }
+  var listing = Listing { heading: grid.heading?.line, heading_unit }
   for at, row in grid.rows {
     invariant every line in body[..at] {
       listing.counts(line.number) or listing.reports(line.number)
@@ -128,7 +135,7 @@ pub fn CallerList.listing(self) -> Listing {
       can_follow(listing.mentions[i - 1], listing.mentions[i])
     }
 
-    invariant listing.heading_unit == heading_unit
+    invariant listing.heading == grid.heading?.line and listing.heading_unit == heading_unit
     invariant if grid.heading is some(heading) {
       every mention in listing.mentions {
         any done in grid.rows {

@@ -16,6 +16,7 @@ pub type Row {
 
 // `titles` leaves out any blank columns at the end.
 pub type Heading {
+  pub readonly line: Line,
   columns: List<Text>,
   pub readonly titles: List<Title>,
   pub readonly speed_column: Size?,
@@ -33,14 +34,18 @@ pub type Heading {
 // `width` leaves out any columns at the end that are blank or missing on every line.
 pub data Grid { heading: Heading?, rows: List<Row>, width: Int }
 
+pub spec fn heading_of(text: Str) -> Line? {
+  first = numbered_lines(text).first() else return none
+  if names_speed(first.text) { some(first) } else { none }
+}
+
 // The lines that should each be a caller, which are all but a heading.
 pub spec fn body_of(text: Str) -> [Line] {
-  lines = numbered_lines(text)
-  if lines.size > 0 and names_speed(lines[0].text) { lines[1..] } else { lines }
+  if heading_of(text) is none { numbered_lines(text) } else { numbered_lines(text)[1..] }
 }
 
 pub fn Grid.of(text: Str) -> Grid {
-  claim (result.heading is none) == (body_of(text) == numbered_lines(text))
+  claim result.heading?.line == heading_of(text)
   claim result.rows.size == body_of(text).size
   claim every at, row in result.rows { row.line == body_of(text)[at] }
 
@@ -63,7 +68,7 @@ fn Heading.of(row: Row) -> Heading {
     and every at, title in result.titles { title == title_of(row.columns[at]) }
 
   titles = row.columns[..row.width()].map(cell => title_of(cell))
-  Heading { columns: row.columns, speed_column: likeliest_speed(titles), titles }
+  Heading { line: row.line, columns: row.columns, speed_column: likeliest_speed(titles), titles }
 }
 
 // Of several columns that are as likely to be the speed, the last is.
