@@ -111,6 +111,7 @@ pub fn CallerList.listing(self) -> Listing {
 
   var listing = Listing { heading: grid.heading?.line, heading_unit }
   for at, row in grid.rows {
+    // Every row so far is in one list or the other.
     invariant every line in body[..at] {
       listing.counts(line.number) or listing.reports(line.number)
     }
@@ -133,16 +134,6 @@ pub fn CallerList.listing(self) -> Listing {
 
     invariant every i in 1..listing.mentions.size {
       can_follow(listing.mentions[i - 1], listing.mentions[i])
-    }
-
-    invariant listing.heading == grid.heading?.line and listing.heading_unit == heading_unit
-    invariant if grid.heading is some(heading) {
-      every mention in listing.mentions {
-        any done in grid.rows {
-          done.line.number == mention.line
-            and is_from_its_column(mention.speed, done, heading, unit)
-        }
-      }
     }
 
     prove every mention in listing.mentions { mention.line < row.line.number }

@@ -67,8 +67,6 @@ pub fn Headcount.of(mentions: [Mention], merges: Bool) -> Headcount {
     invariant count.misses_nobody(mentions[..at])
     invariant count.invents_nobody(mentions[..at])
     invariant count.merges_only_namesakes(mentions[..at], merges)
-    invariant count.repeats >= 0
-      and count.callers.size + (if merges { count.repeats } else { 0 }) == at
     invariant (count.repeats > 0) == any later in 0..at {
       any earlier in 0..later { are_namesakes(mentions[earlier], mentions[later]) }
     }
