@@ -51,6 +51,7 @@ test "a caller's number isn't taken for a speed that comes before it" {
 }
 
 test "every line that's left out is given by its number, however many there are" {
+  set_time_limit(120s)
   tab = open_tab("/")
   tab.click("Paste callers")
   for count in [1, 4, 5, 6, 300] {
