@@ -125,6 +125,34 @@ test "a repeated name is one caller, unless the team says otherwise" {
   expect outcomes(tab) == "1 1 0"
 }
 
+fn verdict(tab: BrowserTab) -> Text { tab.texts(css(".verdict h2")).join(" ") }
+
+test "a log with a row for each call counts each caller once" {
+  for log in [
+    "Name,Date,Speed\nAna,2027-01-04,900\nAna,2027-01-05,120\nBo,2027-01-05,450\nAna,2027-01-06,800",
+    "Date,Name,Speed\n2027-01-04,Ana,900\n2027-01-05,Ana,120\n2027-01-05,Bo,450\n2027-01-06,Ana,800",
+  ] {
+    tab = open_tab("/", browser: log)
+    paste(tab, log)
+    expect tab.texts(css(".summary"))
+      == ["The slowest is Ana at 120 kbps, and the fastest is Bo at 450 kbps."]
+    tab.click("Use 2 callers")
+    expect verdict(tab) == "1 of 2 callers would get readable signing"
+    expect step_rates(tab) == ["120 kbps", "450 kbps"]
+    tab.click("Paste callers")
+    tab.click("Count a repeated name once, at its slowest")
+    tab.click("Use 4 callers")
+    expect verdict(tab) == "3 of 4 callers would get readable signing"
+  }
+}
+
+test "unnamed callers on the same date are each counted" {
+  tab = open_tab("/")
+  paste(tab, "Name,Date,Speed\n,2027-01-04,450\n,2027-01-04,300\nBo,2027-01-04,120")
+  tab.click("Use 3 callers")
+  expect verdict(tab) == "2 of 3 callers would get readable signing"
+}
+
 test "canceling changes nothing, and an empty list can't be used" {
   tab = open_tab("/")
   tab.click("Paste callers")

@@ -216,6 +216,63 @@ test "someone who's named twice is counted once, at their slowest" {
     == [900, 500, 300, 600]
 }
 
+test "a date or a kind of connection doesn't make someone a new caller" {
+  for text in [
+    "Name,Date,Speed\nAna,2027-01-04,900\nAna,2027-01-05,120\nBo,2027-01-05,450\nAna,2027-01-06,800",
+    "Date,Name,Speed\n2027-01-04,Ana,900\n2027-01-05,Ana,120\n2027-01-05,Bo,450\n2027-01-06,Ana,800",
+  ] {
+    expect read(text) == ["Ana=120", "Bo=450"]
+  }
+
+  expect read("ID\tConnection\tSpeed\n1041\t4G\t450\n1041\tWi-Fi\t1200\n1042\t4G\t300")
+    == ["1041=450", "1042=300"]
+}
+
+test "a date isn't a name for a caller who has none" {
+  expect read("Name,Date,Speed\n,2027-01-04,450\n,2027-01-04,300\nBo,2027-01-04,120")
+    == ["Caller 1=450", "Caller 2=300", "Bo=120"]
+}
+
+test "rows are repeats only if each of their names and ids matches" {
+  expect read(
+    "First name,Last name,Date,Speed\nAna,Li,2027-01-04,450\nAna,Fox,2027-01-04,300\nana,li,2027-01-05,200"
+  ) == ["Ana, Li=200", "Ana, Fox=300"]
+  expect read("Call ID,Name,Speed\n1,Ana,450\n2,Ana,300") == ["1, Ana=450", "2, Ana=300"]
+  expect read("First name,Last name,Speed\nLee,,450\n,Lee,300") == ["Lee=450", "Lee=300"]
+  expect read("Name,Speed,ID\nAna,450\nAna,300,") == ["Ana=300"]
+}
+
+test "a wide row is reported if its name can't be told from another column" {
+  for heading in ["Name, Date, Speed", "Date, Name, Speed", "Name, , Speed"] {
+    expect problems("{heading}\nFox, Jo, 2027-01-04, 450\nBo, 2027-01-04, 300")
+      == ["2 has more columns than the heading, so its name isn't clear"]
+  }
+
+  expect read("Name, Date, Speed\nFox, Jo, 2027-01-04, 450\nBo, 2027-01-04, 300") == ["Bo=300"]
+  expect read("Name,Date,Speed\nBo,2027-01-04,300,,") == ["Bo=300"]
+}
+
+test "under only names and a speed, all that's before a wide row's speed is its name" {
+  expect read("Name, Speed\nFox, Jo, 450\nFox, Al, 300") == ["Fox, Jo=450", "Fox, Al=300"]
+  expect read("Name,Speed\nFox,Jo,450\n\"Fox, Jo\",300\nFox,,Jo,400") == ["Fox, Jo=300"]
+  expect read("ID,Name,Speed\n7,Fox,Jo,450\n7,Fox,Al,200\n7,\"Fox, Jo\",300")
+    == ["7, Fox, Jo=300", "7, Fox, Al=200"]
+}
+
+test "a row with no divider is a name and a speed, whatever the heading's other columns" {
+  expect read("Date,Name,Speed\n2027-01-04,Ana,450\nAna 300\n780 kbps")
+    == ["Ana=300", "Caller 2=780"]
+  expect read("Name,ID,Speed\nAna,,450\nAna 300\nAna,A7,200") == ["Ana=300", "Ana, A7=200"]
+}
+
+test "with no heading, or only a title, all that's before the speed is the name" {
+  for title in ["", "Connection speeds\n", "Connection speeds,\n", ",Speed\n"] {
+    expect read("{title}Ana,450\nAna,300") == ["Ana=300"]
+    expect read("{title}Ana,2027-01-04,450\nAna,2027-01-05,300")
+      == ["Ana, 2027-01-04=450", "Ana, 2027-01-05=300"]
+  }
+}
+
 test "no line goes missing" (lines: List<Text>) {
   text = (["Ana, 300"] + lines).join("\n")
   reading = CallerList { text }.read()
