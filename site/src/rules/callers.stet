@@ -1,7 +1,8 @@
 // Reads the callers' connection speeds, as they're pasted from a spreadsheet, a log or a note.
 import json { Json }
+import unicode
 import ./grid { Grid, Heading, Row, body_of, heading_of }
-import ./headcount { Caller, Headcount, Mention }
+import ./headcount { Caller, Headcount, Mention, are_namesakes }
 import ./pasted {
   Line, Problem, Unit, are_digits, has_thousands, read_scaled, read_speed, without_blanks,
 }
@@ -98,6 +99,23 @@ pub fn CallerList.listing(self) -> Listing {
     }
   }
 
+  // Under a heading with a name or an id, no other column says which rows are the same caller.
+  claim if Grid.of(@text).heading is some(heading)
+      and heading.has_several_titles()
+      and heading.titles.has(:label) {
+    every a in result.mentions {
+      every b in result.mentions {
+        every row_a in Grid.of(@text).rows {
+          every row_b in Grid.of(@text).rows {
+            if comes_from(a, row_a, heading) and comes_from(b, row_b, heading) {
+              are_namesakes(a, b) == have_same_labels(row_a, row_b, heading)
+            }
+          }
+        }
+      }
+    }
+  }
+
   grid = Grid.of(@text)
   heading_unit = grid.heading?.unit()
   unit = heading_unit else @unit
@@ -170,6 +188,23 @@ spec fn is_from_its_column(speed: Int, row: Row, heading: Heading, unit: Unit) -
   ) else return false
   read_speed(cell, unit) == some(speed)
     or (read_words(cell, unit) returns caller and caller.speed == speed)
+}
+
+// Whether this is the mention's row, and its columns line up with the heading's.
+spec fn comes_from(mention: Mention, row: Row, heading: Heading) -> Bool {
+  row.line.number == mention.line and row.columns.size > 1 and row.width() <= heading.titles.size
+}
+
+// Whether neither row is unnamed, and they match in each column that's a name or an id.
+spec fn have_same_labels(a: Row, b: Row, heading: Heading) -> Bool {
+  is_named(a, heading) and is_named(b, heading) and every at, title in heading.titles {
+    title != :label
+      or unicode.name_key(a.columns.get(at) else "") == unicode.name_key(b.columns.get(at) else "")
+  }
+}
+
+spec fn is_named(row: Row, heading: Heading) -> Bool {
+  any at, title in heading.titles { title == :label and (row.columns.get(at) else "") != "" }
 }
 
 // What the paste as a whole says about how to read each row.

@@ -377,6 +377,71 @@ test "in any order of columns, each row gives its own speed, or is reported" (
   }
 }
 
+// The next test draws a log with a row for each call. It has few names, so that they often recur.
+table Word | cell: Str {
+  blank    | ""
+  ana      | "Ana"
+  shouted  | "ANA"
+  li       | "Li"
+  both     | "Ana,Li"
+}
+
+table Detail | title: Str   | is_label: Bool {
+  name       | "Last name"  | true
+  id         | "Call ID"    | true
+  date       | "Date"       | false
+  connection | "Connection" | false
+  untitled   | ""           | false
+}
+
+data Call { words: (Word, Word, Word, Word), speed: Speed }
+data Log { divider: Divider, before_speed: (Detail, Detail?, Detail?), has_caller_last: Bool }
+
+fn Log.details(self) -> List<Detail> {
+  [some(@before_speed.0), @before_speed.1, @before_speed.2].filter_map(detail => detail)
+}
+
+fn Log.line(self, cells: [Text], speed: Str, caller: Str) -> Text {
+  var row = cells[..@details().size] + [Text(speed)]
+  if @has_caller_last { row.push(caller) }
+  row
+    .map(cell => if @divider == :comma and cell.has(',') { "\"{cell}\"" } else { cell })
+    .join(@divider.mark)
+}
+
+test "a log's names and ids alone say who each caller is" (log: Log, calls: List<Call>) {
+  details = log.details()
+  if not log.has_caller_last and not details.any(it => it.is_label) { return }
+
+  var lines: List<Text> = [log.line(details.map(it => Text(it.title)), "Speed", "Caller")]
+  var callers = List<Caller>(), seen = List<List<Text>>()
+  for call in calls {
+    (a, b, c, d) = call.words
+    cells = [a, b, c, d].map(word => Text(word.cell))
+    lines.push(log.line(cells, "{call.speed}", cells[3]))
+
+    var labels = List<Text>()
+    for at, detail in details {
+      if detail.is_label { labels.push(cells[at]) }
+    }
+
+    if log.has_caller_last { labels.push(cells[3]) }
+    name = labels.filter(label => label != "").join(", ")
+    who = labels.map(label => label.lower_ascii())
+    if name != "" and seen.find(who) is some(at) {
+      callers[at].speed = min(callers[at].speed, call.speed)
+    } else {
+      shown = if name == "" { "Caller {callers.size + 1}" } else { name }
+      callers.push(Caller { name: shown, speed: call.speed })
+      seen.push(who)
+    }
+  }
+
+  reading = CallerList { text: lines.join("\n") }.read()
+  expect reading.callers == callers and reading.problems == []
+  expect reading.repeats == calls.size - callers.size
+}
+
 // A pair could also be one speed, with its thousands marked, only if both halves are this size.
 type Thousands = Int where 1 <= it <= 999
 type Hundreds = Int where 100 <= it <= 999

@@ -84,6 +84,11 @@ pub fn Heading.unit(self) -> Unit? {
   @columns.filter_map(cell => unit_in(cell)).last()
 }
 
+// Whether two or more of its columns aren't blank, unlike a title such as "Connection speeds".
+pub spec fn Heading.has_several_titles(self) -> Bool {
+  @columns.count(cell => not cell.is_empty()) > 1
+}
+
 pub fn Heading.ends_with_speed(self) -> Bool { @speed_column == @titles.size - 1 }
 
 // Whether the line has a comma that can't be part of a number, as in "Ana,300" or "300,450,800".
