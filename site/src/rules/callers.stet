@@ -35,6 +35,7 @@ type Unread =
   | needs_heading
   | no_speed_column
   | after_speed
+  | too_wide
 
 table Unread.reason(self) -> Str {
   :no_speed        => "doesn't end with a speed"
@@ -43,6 +44,7 @@ table Unread.reason(self) -> Str {
   :needs_heading   => "needs a heading such as “ID,Speed”, or Mbps if the commas are decimal points"
   :no_speed_column => "has no speed in a column headed “Speed”"
   :after_speed     => "has something after its speed that isn't headed “Name” or “ID”"
+  :too_wide        => "has more columns than the heading, so its name isn't clear"
 }
 
 pub fn CallerList.read(self) -> Reading {
@@ -99,19 +101,11 @@ pub fn CallerList.listing(self) -> Listing {
     }
   }
 
-  // Under a heading with a name or an id, no other column says which rows are the same caller.
-  claim if Grid.of(@text).heading is some(heading)
-      and heading.has_several_titles()
-      and heading.titles.has(:label) {
-    every a in result.mentions {
-      every b in result.mentions {
-        every row_a in Grid.of(@text).rows {
-          every row_b in Grid.of(@text).rows {
-            if comes_from(a, row_a, heading) and comes_from(b, row_b, heading) {
-              are_namesakes(a, b) == have_same_labels(row_a, row_b, heading)
-            }
-          }
-        }
+  // Under a heading with a name or an id, each caller is named by those columns of their own row.
+  claim if Grid.of(@text).heading is some(heading) {
+    every mention in result.mentions {
+      any row in Grid.of(@text).rows {
+        row.line.number == mention.line and is_named_by_its_columns(mention, row, heading)
       }
     }
   }
@@ -174,8 +168,10 @@ pub fn CallerList.listing(self) -> Listing {
   listing
 }
 
+spec fn is_bare(mention: Mention) -> Bool { mention.name == "" and mention.labels.is_empty() }
+
 spec fn can_follow(first: Mention, next: Mention) -> Bool {
-  first.line < next.line or (first.line == next.line and first.name == "" and next.name == "")
+  first.line < next.line or (first.line == next.line and is_bare(first) and is_bare(next))
 }
 
 // If the heading ends with the speed, a row that's undivided or is wider than the heading is read
@@ -188,6 +184,63 @@ spec fn is_from_its_column(speed: Int, row: Row, heading: Heading, unit: Unit) -
   ) else return false
   read_speed(cell, unit) == some(speed)
     or (read_words(cell, unit) returns caller and caller.speed == speed)
+}
+
+// A row that's wider than the heading is only counted if it has no column but names and a speed.
+spec fn is_named_by_its_columns(mention: Mention, row: Row, heading: Heading) -> Bool {
+  columns = heading.label_columns else return true
+  if columns.is_empty() { return true }
+  mention.name == name_from(mention.labels)
+    and if row.width() > heading.titles.size {
+      heading.titles.count(title => title == :label) >= heading.titles.size - 1
+    } else {
+      row.columns.size == 1 or mention.labels == columns.map(at => row.columns.get(at) else "")
+    }
+}
+
+// Under a heading with a name or an id, no other column says which rows are the same caller.
+pub proof fn only_labels_match_rows(
+  list: CallerList,
+  a: Mention,
+  b: Mention,
+  row_a: Row,
+  row_b: Row,
+  heading: Heading,
+) {
+  spec grid = Grid.of(list.text)
+
+  require grid.heading == some(heading)
+    and heading.has_several_titles()
+    and heading.titles.has(:label)
+  require list.listing().mentions.has(a) and grid.rows.has(row_a) and comes_from(a, row_a, heading)
+  require list.listing().mentions.has(b) and grid.rows.has(row_b) and comes_from(b, row_b, heading)
+
+  claim are_namesakes(a, b) == have_same_labels(row_a, row_b, heading)
+
+  prove is_named_by_its_columns(a, row_a, heading)
+  prove is_named_by_its_columns(b, row_b, heading)
+  spec columns = heading.label_columns else []
+  prove columns.size > 0
+  prove every at, title in heading.titles {
+    title != :label or any column in columns { column == at }
+  }
+
+  prove a.labels.size == columns.size and b.labels.size == columns.size
+  prove every i, at in columns { a.labels[i] == (row_a.columns.get(at) else "") }
+  prove every i, at in columns { b.labels[i] == (row_b.columns.get(at) else "") }
+  prove a.is_anonymous() != is_named(row_a, heading)
+  prove b.is_anonymous() != is_named(row_b, heading)
+  prove (a.identity() == b.identity())
+    == every i in 0..columns.size { a.identity()[i] == b.identity()[i] }
+  prove every i in 0..columns.size {
+    a.identity()[i] == unicode.name_key(a.labels[i])
+      and b.identity()[i] == unicode.name_key(b.labels[i])
+  }
+
+  prove (a.identity() == b.identity()) == every at in columns {
+    unicode.name_key(row_a.columns.get(at) else "")
+      == unicode.name_key(row_b.columns.get(at) else "")
+  }
 }
 
 // Whether this is the mention's row, and its columns line up with the heading's.
@@ -213,12 +266,14 @@ data Style { unit: Unit, is_list: Bool, needs_heading: Bool }
 fn mentions_in(grid: Grid, row: Row, style: Style) -> List<Mention> fails Unread {
   claim if succeeds {
     result.size > 0 and every mention in result {
-      mention.line == row.line.number and (result.size == 1 or mention.name == "")
+      mention.line == row.line.number and (result.size == 1 or is_bare(mention))
     }
   }
 
   claim if succeeds and not style.is_list and grid.heading is some(heading) {
-    result.size == 1 and is_from_its_column(result[0].speed, row, heading, style.unit)
+    result.size == 1
+      and is_from_its_column(result[0].speed, row, heading, style.unit)
+      and is_named_by_its_columns(result[0], row, heading)
   }
 
   if style.needs_heading and is_pair(row) {
@@ -227,12 +282,36 @@ fn mentions_in(grid: Grid, row: Row, style: Style) -> List<Mention> fails Unread
 
   line = row.line.number
   if style.is_list and speeds_in(row, style.unit) is some(speeds) and not speeds.is_empty() {
-    return speeds.map(speed => Mention { line, name: "", speed })
+    return speeds.map(speed => Mention { line, name: "", labels: [], speed })
   }
 
-  caller = read_row(grid, row, style.unit)
-  [Mention { line, name: caller.name, speed: caller.speed }]
+  Caller { name, speed } = take read_row(grid, row, style.unit)
+  if grid.heading is some(heading) and heading.label_columns is some(columns) and columns.size > 0 {
+    labels = labels_in(row, heading, columns, name)
+    return [Mention { line, name: name_from(labels), labels, speed }]
+  }
+
+  [Mention { line, labels: [name], name, speed }]
 }
+
+// What the row has for each of the heading's names and ids, which are in `columns`. `rest` is all
+// of the row but its speed.
+fn labels_in(row: Row, heading: Heading, columns: [Size], rest: Str) -> List<Text> fails Unread {
+  require columns.size > 0
+
+  if row.columns.size == 1 {
+    return [Text(rest)] + List.filled(columns.size - 1, Text(""))
+  }
+
+  if row.width() <= heading.titles.size { return columns.map(at => row.columns.get(at) else "") }
+
+  // Under only names and a speed, as with "Fox, Jo, 450", the last name takes the extra columns.
+  if columns.size < heading.titles.size - 1 { fail Unread.too_wide }
+  last = columns.size - 1
+  row.columns[..last] + [name_from(row.columns[last..row.width() - 1])]
+}
+
+fn name_from(cells: [Text]) -> Text { without_blanks(cells).join(", ") }
 
 // Whether the row is only digits and one comma, and hasn't been divided into two cells there.
 fn is_pair(row: Row) -> Bool {
@@ -310,7 +389,7 @@ fn read_by_heading(heading: Heading, row: Row, unit: Unit) -> Caller fails Unrea
     }
   }
 
-  Caller { name: without_blanks(row.columns[..at] + row.columns[at + 1..]).join(", "), speed }
+  Caller { name: name_from(row.columns[..at] + row.columns[at + 1..]), speed }
 }
 
 // Reads a line that has only spaces between its parts, such as "Ana Lopez 1.5 Mbps".

@@ -123,7 +123,7 @@ test "no other number stands in for a speed that doesn't come last" {
 test "the speed stays last under a title, or beside a column that only hints at one" {
   expect read("Connection speeds\t\nAna\t450") == ["Ana=450"]
   expect read("Speeds by caller\nAna, 450") == ["Ana=450"]
-  expect read("Name,Connection,Download\nAna,wifi,450") == ["Ana, wifi=450"]
+  expect read("Name,Connection,Download\nAna,wifi,450") == ["Ana=450"]
   expect read("Connection ID,Result\n1041,450") == ["1041=450"]
 }
 
@@ -328,7 +328,7 @@ test "each row of a table gives the speed in its last column, or is reported" (
 
     if speed.is_empty() or not (name.is_empty() or age.is_empty()) {
       reported.push(lines.size)  // It has no speed, or two numbers after its name.
-    } else if "{name}{age}".is_empty() {
+    } else if name.is_empty() and (age.is_empty() or layout.has_heading) {
       callers.push("Caller {callers.size + 1}={speed}")
     } else {
       callers.push("{name}{age}={speed}")

@@ -14,12 +14,14 @@ pub type Row {
 }
   claim @cells == @columns.filter(cell => not cell.is_empty())
 
-// `titles` leaves out any blank columns at the end.
+// `titles` leaves out any blank columns at the end. `label_columns` has the names and ids, and is
+// none for a heading such as "Connection speeds", which doesn't say what the columns are.
 pub type Heading {
   pub readonly line: Line,
   columns: List<Text>,
   pub readonly titles: List<Title>,
   pub readonly speed_column: Size?,
+  pub readonly label_columns: List<Size>?,
 }
   claim @titles.size <= @columns.size
   // A name or an id is never the speed, and no column is likelier to be than the one that's chosen.
@@ -29,6 +31,11 @@ pub type Heading {
       and every title in @titles { Int(title) <= Int(@titles[at]) }
   } else {
     every title in @titles { title == :label }
+  }
+  claim if @label_columns is some(columns) {
+    @has_several_titles() and are_labels(columns, @titles)
+  } else {
+    not @has_several_titles()
   }
 
 // `width` leaves out any columns at the end that are blank or missing on every line.
@@ -68,7 +75,33 @@ fn Heading.of(row: Row) -> Heading {
     and every at, title in result.titles { title == title_of(row.columns[at]) }
 
   titles = row.columns[..row.width()].map(cell => title_of(cell))
-  Heading { line: row.line, columns: row.columns, speed_column: likeliest_speed(titles), titles }
+  Heading {
+    line: row.line,
+    columns: row.columns,
+    speed_column: likeliest_speed(titles),
+    label_columns: if row.cells.size > 1 { some(find_labels(titles)) } else { none },
+    titles,
+  }
+}
+
+// Whether `columns` has the position of each name and id, and nothing else.
+spec fn are_labels(columns: [Size], titles: [Title]) -> Bool {
+  columns.size == titles.count(title => title == :label)
+    and (every at in columns { at < titles.size and titles[at] == :label })
+    and every at, title in titles { title != :label or columns.has(at) }
+}
+
+fn find_labels(titles: [Title]) -> List<Size> {
+  claim are_labels(result, titles)
+
+  var columns = List<Size>()
+  for at, title in titles {
+    invariant are_labels(columns, titles[..at])
+
+    if title == :label { columns.push(at) }
+  }
+
+  columns
 }
 
 // Of several columns that are as likely to be the speed, the last is.

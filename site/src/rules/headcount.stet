@@ -1,8 +1,13 @@
 // Turns the speeds that were pasted into callers, each of whom is counted once.
 import unicode
 
-// A speed in kbps, with the line that gave it. The name is blank if the line has none.
-pub data Mention { line: Int, name: Text, speed: Int }
+// A speed in kbps, with the line that gave it. `name` is what's shown, and is blank if the line has
+// none. `labels` are the cells that say who the caller is, such as a first name and a last name.
+pub data Mention { line: Int, name: Text, labels: List<Text>, speed: Int }
+
+pub fn Mention.is_anonymous(self) -> Bool { @labels.all(label => label.is_empty()) }
+
+pub fn Mention.identity(self) -> List<Text> { @labels.map(label => unicode.name_key(label)) }
 
 pub data Caller { name: Text, speed: Int }
 
@@ -10,20 +15,20 @@ pub data Caller { name: Text, speed: Int }
 // someone who has already been named, whether or not they were merged.
 pub data Headcount { callers: List<Caller> = [], places: List<Size> = [], repeats: Int = 0 }
 
-// Names match whatever their case. A mention with no name is always of someone new.
+// Each label has to match, whatever its case. If they're all blank, the mention is of someone new.
 pub spec fn are_namesakes(a: Mention, b: Mention) -> Bool {
-  not a.name.is_empty()
-    and not b.name.is_empty()
-    and unicode.name_key(a.name) == unicode.name_key(b.name)
+  not a.is_anonymous() and not b.is_anonymous() and a.identity() == b.identity()
 }
 
-// Every mention has a caller, who has any name that it gives, and is no faster than it says.
+// Every mention has a caller, who is no faster than it says, and has any name that the first of
+// their mentions gives.
 pub spec fn Headcount.misses_nobody(self, mentions: [Mention]) -> Bool {
   @places.size == mentions.size and every at, place in @places {
     place < @callers.size
       and @callers[place].speed <= mentions[at].speed
       and (mentions[at].name.is_empty()
-        or unicode.name_key(@callers[place].name) == unicode.name_key(mentions[at].name))
+        or @callers[place].name == mentions[at].name
+        or any earlier in 0..at { @places[earlier] == place })
   }
 }
 
@@ -61,7 +66,7 @@ pub fn Headcount.of(mentions: [Mention], merges: Bool) -> Headcount {
     any earlier in 0..later { are_namesakes(mentions[earlier], mentions[later]) }
   }
 
-  var count = Headcount {}, first_mentions = Map<Text, Size>()
+  var count = Headcount {}, first_mentions = Map<List<Text>, Size>()
   for at, mention in mentions {
     invariant count.places.size == at
     invariant count.misses_nobody(mentions[..at])
@@ -71,20 +76,18 @@ pub fn Headcount.of(mentions: [Mention], merges: Bool) -> Headcount {
       any earlier in 0..later { are_namesakes(mentions[earlier], mentions[later]) }
     }
 
-    invariant every name_key, first in first_mentions {
-      first < at
-        and not mentions[first].name.is_empty()
-        and unicode.name_key(mentions[first].name) == name_key
+    invariant every identity, first in first_mentions {
+      first < at and not mentions[first].is_anonymous() and mentions[first].identity() == identity
     }
 
     invariant every done in mentions[..at] {
-      done.name.is_empty() or first_mentions.has(unicode.name_key(done.name))
+      done.is_anonymous() or first_mentions.has(done.identity())
     }
 
-    first: Size = if mention.name.is_empty() {
+    first: Size = if mention.is_anonymous() {
       at
     } else {
-      first_mentions.get_or_insert(unicode.name_key(mention.name), at)
+      first_mentions.get_or_insert(mention.identity(), at)
     }
 
     if first < at { count.repeats += 1 }

@@ -1,6 +1,11 @@
 fn counted(names: [Text]) -> List<Text> {
-  mentions =
-    List.filled_by(names.size, at => Mention { line: at + 1, name: names[at], speed: 100 - at })
+  mentions = List.filled_by(names.size, at => Mention {
+    line: at + 1,
+    name: names[at],
+    labels: [names[at]],
+    speed: 100 - at,
+  })
+
   Headcount.of(mentions, true).callers.map(caller => "{caller.name}={caller.speed}")
 }
 
