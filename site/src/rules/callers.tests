@@ -265,6 +265,13 @@ test "a row with no divider is a name and a speed, whatever the heading's other 
   expect read("Name,ID,Speed\nAna,,450\nAna 300\nAna,A7,200") == ["Ana=300", "Ana, A7=200"]
 }
 
+test "under a heading with no name or id, each row is a caller of its own" {
+  expect read("Connection,Speed\n4G,450\n4G,300\nWi-Fi,1200") == ["4G=450", "4G=300", "Wi-Fi=1200"]
+  expect read("Customer,Speed\nAna,450\nAna,300") == ["Ana=450", "Ana=300"]
+  expect read("Customer,Speed\nFox,Jo,450\nFox,Jo,300\nAna 200\nAna 100")
+    == ["Fox, Jo=450", "Fox, Jo=300", "Ana=200", "Ana=100"]
+}
+
 test "with no heading, or only a title, all that's before the speed is the name" {
   for title in ["", "Connection speeds\n", "Connection speeds,\n", ",Speed\n"] {
     expect read("{title}Ana,450\nAna,300") == ["Ana=300"]
