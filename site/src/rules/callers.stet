@@ -55,6 +55,13 @@ pub fn CallerList.read(self) -> Reading {
     count.callers == result.callers and count.counts_each_once(listed.mentions, @merges_repeats)
   }
 
+  // If none of the heading's columns says who a caller is, nobody is lost as a repeat.
+  claim if Grid.of(@text).heading is some(heading)
+      and heading.has_several_titles()
+      and not heading.titles.has(:label) {
+    result.callers.size == listed.mentions.size
+  }
+
   Listing { mentions, problems, heading, heading_unit } = take @listing()
   Headcount { callers, repeats, .. } = take Headcount.of(mentions, @merges_repeats)
   Reading { callers, problems, repeats, heading, heading_unit }

@@ -418,7 +418,8 @@ fn Log.line(self, cells: [Text], speed: Str, caller: Str) -> Text {
 
 test "a log's names and ids alone say who each caller is" (log: Log, calls: List<Call>) {
   details = log.details()
-  if not log.has_caller_last and not details.any(it => it.is_label) { return }
+  has_labels = log.has_caller_last or details.any(it => it.is_label)
+  if not has_labels and details.all(it => it == :untitled) { return }  // "Speed" is only a title.
 
   var lines: List<Text> = [log.line(details.map(it => Text(it.title)), "Speed", "Caller")]
   var callers = List<Caller>(), seen = List<List<Text>>()
@@ -433,9 +434,10 @@ test "a log's names and ids alone say who each caller is" (log: Log, calls: List
     }
 
     if log.has_caller_last { labels.push(cells[3]) }
-    name = labels.filter(label => label != "").join(", ")
+    parts = if has_labels { labels[..] } else { cells[..details.size] }
+    name = parts.filter(part => part != "").join(", ")
     who = labels.map(label => label.lower_ascii())
-    if name != "" and seen.find(who) is some(at) {
+    if has_labels and name != "" and seen.find(who) is some(at) {
       callers[at].speed = min(callers[at].speed, call.speed)
     } else {
       shown = if name == "" { "Caller {callers.size + 1}" } else { name }
