@@ -108,7 +108,7 @@ pub fn CallerList.listing(self) -> Listing {
     }
   }
 
-  // Under a heading with a name or an id, each caller is named by those columns of their own row.
+  // Under a heading of several columns, only the names and ids in a row say who its caller is.
   claim if Grid.of(@text).heading is some(heading) {
     every mention in result.mentions {
       any row in Grid.of(@text).rows {
@@ -196,7 +196,7 @@ spec fn is_from_its_column(speed: Int, row: Row, heading: Heading, unit: Unit) -
 // A row that's wider than the heading is only counted if it has no column but names and a speed.
 spec fn is_named_by_its_columns(mention: Mention, row: Row, heading: Heading) -> Bool {
   columns = heading.label_columns else return true
-  if columns.is_empty() { return true }
+  if columns.is_empty() { return mention.labels.is_empty() }
   mention.name == name_from(mention.labels)
     and if row.width() > heading.titles.size {
       heading.titles.count(title => title == :label) >= heading.titles.size - 1
@@ -293,7 +293,9 @@ fn mentions_in(grid: Grid, row: Row, style: Style) -> List<Mention> fails Unread
   }
 
   Caller { name, speed } = take read_row(grid, row, style.unit)
-  if grid.heading is some(heading) and heading.label_columns is some(columns) and columns.size > 0 {
+  if grid.heading is some(heading) and heading.label_columns is some(columns) {
+    // With no name or id to go by, the rest of the row is shown, but matches no other row.
+    if columns.is_empty() { return [Mention { line, name, labels: [], speed }] }
     labels = labels_in(row, heading, columns, name)
     return [Mention { line, name: name_from(labels), labels, speed }]
   }
