@@ -41,6 +41,9 @@ pub view CallersDialog(on.close) {
           "Line {heading.number}, “{heading.text.first_bytes(40)}”, is taken as the heading."
         </p>
       }
+      if @reading.told_apart_by is some(columns) {
+        <p class="told-apart">{how_callers_are_told_apart(columns)}</p>
+      }
       if @reading.heading_unit is some(unit) {
         <p>"The heading says that speeds are in {unit.label}."</p>
       } else {
@@ -67,6 +70,15 @@ pub view CallersDialog(on.close) {
       </footer>
     </form>
   </dialog.AlertDialog>
+}
+
+fn how_callers_are_told_apart(columns: [Text]) -> Text {
+  last = columns.last()
+    else return "No column tells callers apart, so every row is counted separately. "
+      + "A column headed “Name” or “ID” would have repeats counted once."
+
+  if columns.size == 1 { return "{last} tells callers apart." }
+  "{columns[..columns.size - 1].join(", ")} and {last} tell callers apart."
 }
 
 view Summary(reading: Reading) {

@@ -134,6 +134,7 @@ test "a log with a row for each call counts each caller once" {
   ] {
     tab = open_tab("/", browser: log)
     paste(tab, log)
+    expect tab.texts(css(".told-apart")) == ["Name tells callers apart."]
     expect tab.texts(css(".summary"))
       == ["The slowest is Ana at 120 kbps, and the fastest is Bo at 450 kbps."]
     tab.click("Use 2 callers")
@@ -151,6 +152,35 @@ test "unnamed callers on the same date are each counted" {
   paste(tab, "Name,Date,Speed\n,2027-01-04,450\n,2027-01-04,300\nBo,2027-01-04,120")
   tab.click("Use 3 callers")
   expect verdict(tab) == "2 of 3 callers would get readable signing"
+}
+
+test "each column that tells callers apart is named, if the heading has several columns" {
+  tab = open_project()
+  paste(tab, "Call ID,Name,Speed\n1,Ana,450\n2,Ana,300")
+  expect tab.texts(css(".told-apart")) == ["Call ID and Name tell callers apart."]
+  expect tab.is_visible("Use 2 callers")
+  tab.type("Callers", "First name,Date,Last name,Speed,Phone number")
+  expect tab.texts(css(".told-apart"))
+    == ["First name, Last name and Phone number tell callers apart."]
+  for text in ["Ana,450", "Connection speeds\nAna,450", "\tSpeed\t\nAna\t450"] {
+    tab.type("Callers", text)
+    expect tab.count(css(".told-apart")) == 0
+  }
+}
+
+test "with no name or id, the page says that every row is counted separately" {
+  advice = "No column tells callers apart, so every row is counted separately. "
+    + "A column headed “Name” or “ID” would have repeats counted once."
+  tab = open_project()
+  paste(tab, "Customer,Speed\nAna,450\nAna,300")
+  expect tab.texts(css(".told-apart")) == [advice] and tab.is_visible("Use 2 callers")
+  tab.type("Callers", "Connection,Speed\n4G,450\n4G,300\nWi-Fi,1200")
+  expect tab.texts(css(".told-apart")) == [advice]
+  expect not tab.is_visible("Count a repeated name once, at its slowest")
+  tab.click("Use 3 callers")
+  tab.click("Everyone (3)")
+  expect tab.texts(css("tbody td")).chunks(6).map(cells => "{cells[0]} at {cells[1]}")
+    == ["4G at 300 kbps", "4G at 450 kbps", "Wi-Fi at 1,200 kbps"]
 }
 
 test "canceling changes nothing, and an empty list can't be used" {

@@ -11,13 +11,15 @@ import ./pasted {
 pub data CallerList is Json { text: Text = "", unit: Unit = :kbps, merges_repeats: Bool = true }
 
 // `repeats` counts the lines that name someone who has already been named. A heading's unit is
-// used in place of the one that the team chose.
+// used in place of the one that the team chose. `told_apart_by` has the headings of the names and
+// ids, and is none unless there's a heading of several columns.
 pub data Reading {
   callers: List<Caller>,
   problems: List<Problem>,
   repeats: Int,
   heading: Line?,
   heading_unit: Unit?,
+  told_apart_by: List<Text>?,
 }
 
 // What the rows say, before any repeats are merged.
@@ -26,6 +28,7 @@ pub data Listing {
   problems: List<Problem> = [],
   heading: Line?,
   heading_unit: Unit?,
+  told_apart_by: List<Text>?,
 }
 
 type Unread =
@@ -62,9 +65,9 @@ pub fn CallerList.read(self) -> Reading {
     result.callers.size == listed.mentions.size
   }
 
-  Listing { mentions, problems, heading, heading_unit } = take @listing()
+  Listing { mentions, problems, heading, heading_unit, told_apart_by } = take @listing()
   Headcount { callers, repeats, .. } = take Headcount.of(mentions, @merges_repeats)
-  Reading { callers, problems, repeats, heading, heading_unit }
+  Reading { callers, problems, repeats, heading, heading_unit, told_apart_by }
 }
 
 pub spec fn Listing.counts(self, line: Int) -> Bool {
@@ -128,7 +131,7 @@ pub fn CallerList.listing(self) -> Listing {
     needs_heading: grid.heading is none and unit == :kbps and grid.rows.any(is_unclear_pair),
   }
 
-  var listing = Listing { heading: grid.heading?.line, heading_unit }
+  var listing = Listing { heading: grid.heading?.line, heading_unit, told_apart_by: grid.heading?.label_headings() }
   for at, row in grid.rows {
     // Every row so far is in one list or the other.
     invariant every line in body[..at] {

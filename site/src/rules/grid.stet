@@ -122,6 +122,10 @@ pub spec fn Heading.has_several_titles(self) -> Bool {
   @columns.count(cell => not cell.is_empty()) > 1
 }
 
+pub fn Heading.label_headings(self) -> List<Text>? {
+  (try @label_columns).map(at => @columns[at])
+}
+
 pub fn Heading.ends_with_speed(self) -> Bool { @speed_column == @titles.size - 1 }
 
 // Whether the line has a comma that can't be part of a number, as in "Ana,300" or "300,450,800".
