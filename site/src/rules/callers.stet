@@ -131,7 +131,12 @@ pub fn CallerList.listing(self) -> Listing {
     needs_heading: grid.heading is none and unit == :kbps and grid.rows.any(is_unclear_pair),
   }
 
-  var listing = Listing { heading: grid.heading?.line, heading_unit, told_apart_by: grid.heading?.label_headings() }
+  var listing = Listing {
+    heading: grid.heading?.line,
+    heading_unit,
+    told_apart_by: grid.heading?.label_headings(),
+  }
+
   for at, row in grid.rows {
     // Every row so far is in one list or the other.
     invariant every line in body[..at] {

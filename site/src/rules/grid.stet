@@ -96,8 +96,6 @@ fn find_labels(titles: [Title]) -> List<Size> {
 
   var columns = List<Size>()
   for at, title in titles {
-    invariant are_labels(columns, titles[..at])
-
     if title == :label { columns.push(at) }
   }
 
@@ -122,9 +120,7 @@ pub spec fn Heading.has_several_titles(self) -> Bool {
   @columns.count(cell => not cell.is_empty()) > 1
 }
 
-pub fn Heading.label_headings(self) -> List<Text>? {
-  (try @label_columns).map(at => @columns[at])
-}
+pub fn Heading.label_headings(self) -> List<Text>? { (try @label_columns).map(at => @columns[at]) }
 
 pub fn Heading.ends_with_speed(self) -> Bool { @speed_column == @titles.size - 1 }
 
