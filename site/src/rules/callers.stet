@@ -120,6 +120,11 @@ pub fn CallerList.listing(self) -> Listing {
     }
   }
 
+  // In any other paste, the name that's shown does.
+  claim if Grid.of(@text).heading?.label_columns is none {
+    every mention in result.mentions { is_bare(mention) or mention.labels == [mention.name] }
+  }
+
   grid = Grid.of(@text)
   heading_unit = grid.heading?.unit()
   unit = heading_unit else @unit
@@ -213,7 +218,8 @@ spec fn is_named_by_its_columns(mention: Mention, row: Row, heading: Heading) ->
     }
 }
 
-// Under a heading with a name or an id, no other column says which rows are the same caller.
+// Under a heading with a name or an id, no other column says which rows are the same caller. The
+// steps match each of a mention's labels with its column.
 pub proof fn only_labels_match_rows(
   list: CallerList,
   a: Mention,
@@ -289,6 +295,10 @@ fn mentions_in(grid: Grid, row: Row, style: Style) -> List<Mention> fails Unread
     result.size == 1
       and is_from_its_column(result[0].speed, row, heading, style.unit)
       and is_named_by_its_columns(result[0], row, heading)
+  }
+
+  claim if succeeds and grid.heading?.label_columns is none {
+    every mention in result { is_bare(mention) or mention.labels == [mention.name] }
   }
 
   if style.needs_heading and is_pair(row) {
