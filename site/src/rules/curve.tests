@@ -82,6 +82,11 @@ test "a whole curve slides as far as the chart's edge" {
   expect pairs(curve.shifted(0.01, -300)) == [(25, 0), (100, 650)]
 }
 
+test "handles that slide onto the same rate are both kept" {
+  curve = curve_of([(100, 200), (399, 300), (400, 900)])
+  expect pairs(curve.shifted(0.3, 0)) == [(30, 200), (120, 300), (121, 900)]
+}
+
 test "a saved curve that dips isn't read" {
   saved = json.encode(curve_of([(100, 200), (400, 800)]))
   expect json.try_decode<Curve>(saved) is not none
