@@ -146,6 +146,7 @@ fn distance(from: Rate, to: Rate) -> F64 { (F64(to) / F64(from)).ln() }
 pub fn Curve.move_handle(edit self, at: Size, to: Point) {
   require at < @handles.size
   claim @handles.size == (old @handles).size and @handles[at].score == to.score
+  claim every other, before in old @handles { other == at or @handles[other].rate == before.rate }
 
   lowest = if at == 0 { min_rate } else { @handles[at - 1].rate + 1 }
   highest = if at == @handles.size - 1 { max_rate } else { @handles[at + 1].rate - 1 }
@@ -164,6 +165,11 @@ pub fn Curve.move_handle(edit self, at: Size, to: Point) {
 
 // Puts a handle at this point, or moves the one that's at its rate, and returns its position.
 pub fn Curve.add_handle(edit self, point: Point) -> Size {
+  claim result < @handles.size and @handles[result] == point
+  claim every before in old @handles {
+    any handle in @handles { handle.rate == before.rate }
+  }
+
   at = @handles.find_where(handle => handle.rate >= point.rate) else @handles.size
   if at == @handles.size or @handles[at].rate != point.rate {
     @handles.insert(at, Point { ..point, score: @handles[max(at - 1, 0)].score })
@@ -195,6 +201,12 @@ pub fn Curve.remove_handle(edit self, at: Size) {
 
 // Multiplies every rate by `stretch`, as far as the chart allows, and adds `lift` to every score.
 pub fn Curve.shifted(self, stretch: F64, lift: Int) -> Curve {
+  // No handle is lost on the way.
+  claim result.handles.size == @handles.size
+  claim every at, handle in @handles {
+    result.handles[at].score == (handle.score + lift).clamp(0, max_score)
+  }
+
   end = @handles[@handles.size - 1].rate
   factor = stretch.clamp(F64(min_rate) / F64(@start()), F64(max_rate) / F64(end))
   Curve.through(@handles.map(handle => Point {
