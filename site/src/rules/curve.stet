@@ -209,8 +209,15 @@ pub fn Curve.shifted(self, stretch: F64, lift: Int) -> Curve {
 
   end = @handles[@handles.size - 1].rate
   factor = stretch.clamp(F64(min_rate) / F64(@start()), F64(max_rate) / F64(end))
-  Curve.through(@handles.map(handle => Point {
-    rate: (F64(handle.rate) * factor).round().to_int_clamped(min_rate, max_rate),
-    score: (handle.score + lift).clamp(0, max_score),
-  }))
+  var handles = List<Point>()
+  for handle in @handles {
+    // Handles that would round to the same rate stay 1 kbps apart.
+    lowest = (handles.last()?.rate else min_rate - 1) + 1
+    handles.push(Point {
+      rate: (F64(handle.rate) * factor).round().to_int_clamped(lowest, max_rate),
+      score: (handle.score + lift).clamp(0, max_score),
+    })
+  }
+
+  Curve { handles }
 }

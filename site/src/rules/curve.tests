@@ -87,6 +87,14 @@ test "handles that slide onto the same rate are both kept" {
   expect pairs(curve.shifted(0.3, 0)) == [(30, 200), (120, 300), (121, 900)]
 }
 
+test "a crowded curve can slide to either end of the chart" (start: Rate, stretch: u8) {
+  curve =
+    Curve.through(List.filled_by(5, at => Point { rate: min(start + at, max_rate), score: at }))
+  for factor in [0.0, F64(stretch) / 100.0, 1000.0] {
+    expect curve.shifted(factor, 0).handles.size == curve.handles.size
+  }
+}
+
 test "a saved curve that dips isn't read" {
   saved = json.encode(curve_of([(100, 200), (400, 800)]))
   expect json.try_decode<Curve>(saved) is not none
