@@ -5,6 +5,10 @@ with test_tabs
 
 fn notice(tab: BrowserTab) -> Text { tab.texts(css(".pins p")).join("") }
 
+fn pins(tab: BrowserTab) -> List<Int> {
+  tab.texts(css(".step:has([aria-pressed=true]) h3")).filter_map(text => text.cut(' ').0.to_int())
+}
+
 test "a step that's dragged is pinned, and the others are placed round it" {
   tab = open_project()
   point_at(tab, 100.0, 60.0, band: css(".rail"))
@@ -41,6 +45,26 @@ test "the focus stays with a step whose number changes" {
   tab.focus("Step 2")
   tab.press("right")
   expect step_rates(tab)[1..] == ["400 kbps", "410 kbps"] and tab.is_focused("Step 3")
+}
+
+test "a pinned step that's moved past another with the keys leaves it pinned" {
+  tab = open_project()
+  tab.click("Pin step 2")
+  tab.focus("Step 1")
+  for _ in 0..6 { tab.press("shift+right") }
+  expect pins(tab) == [400, 410]
+  tab.press("left")
+  expect pins(tab) == [390, 400] and tab.is_focused("Step 1")
+}
+
+test "a pinned step that's dropped on another goes beside it" {
+  tab = open_project()
+  tab.click("Pin step 2")
+  point_at(tab, 100.0, 60.0, band: css(".rail"))
+  tab.pointer_down()
+  point_at(tab, 400.0, 60.0, band: css(".rail"))
+  tab.pointer_up()
+  expect pins(tab) == [400, 410]
 }
 
 test "a pin never breaks the rules, and is reported if it can't be kept" {
