@@ -117,6 +117,8 @@ fn sketch() -> Curve {
 
 // Takes away the pin at `from` if there is one, and puts one at `to` if that's given.
 pub fn Project.with_pin_moved(self, from: Rate, to: Rate?) -> Project {
+  // Two pins at one rate would become one.
+  proved require if to is some(rate) { rate == from or not @limits.pins.has(rate) }
   claim result.differs_only_in_pins(self)
   claim every rate: Rate {
     result.limits.pins.has(rate) == (to == some(rate) or (rate != from and @limits.pins.has(rate)))
