@@ -7,7 +7,7 @@ import ../rules/setting { Setting }
 import ../rules/units { Rate }
 import ../state/results
 import ../state/workspace
-import ./scale { rate_at, round_rate_at, score_at, score_change, stretch_by, x_of, y_of }
+import ./scale { landing_rate, rate_at, round_rate_at, score_at, score_change, stretch_by, x_of, y_of }
 
 pub type Grip = handle(Setting, Size) | curve(Setting) | step(Rate, Limits)
 
@@ -55,7 +55,7 @@ fn moved(project: Project, grip: Grip, right: F64, down: F64) -> Project {
     :curve(setting) =>
       project.with_curve(setting.id, setting.curve.shifted(stretch_by(right), score_change(down)))
     :step(from, limits) => {
-      to = max(round_rate_at(x_of(from) + right), results.lowest_rate)
+      to = landing_rate(from, round_rate_at(x_of(from) + right), results.lowest_rate, limits.pins)
       project.with_limits(limits).with_pin_moved(from, to)
     }
   }

@@ -5,7 +5,7 @@ import ../rules/units { Rate, max_rate, rate_text }
 import ../state/results
 import ../state/workspace
 import ./drag
-import ./scale { next_rate, x_of }
+import ./scale { landing_rate, next_rate, x_of }
 
 pub view Rail() {
   // The rail holds on to the pointer, since a tag may go while the steps are rearranged.
@@ -46,14 +46,16 @@ view Tag(at: Size, step: Step) {
 fn press(event: KeyEvent, from: Rate) {
   if drag.is_active or event.ctrl or event.meta or event.alt { return }
   stride = if event.shift { 5 } else { 1 }
-  to = match event.key {
-    "ArrowLeft" | "ArrowDown" => max(next_rate(from, -stride), results.lowest_rate)
+  wanted = match event.key {
+    "ArrowLeft" | "ArrowDown" => next_rate(from, -stride)
     "ArrowRight" | "ArrowUp" => next_rate(from, stride)
     else => return
   }
 
   event.prevent_default()
-  workspace.change(workspace.project.with_pin_moved(from, to))
+  project = copy workspace.project
+  to = landing_rate(from, wanted, results.lowest_rate, project.limits.pins)
+  workspace.change(project.with_pin_moved(from, to))
 
   // The step may have a different number now.
   if results.ladder.steps.find_where(step => step.rate == to) is some(at) {

@@ -48,6 +48,23 @@ pub fn next_rate(from: Rate, count: Int) -> Rate {
   rate
 }
 
+// Where a step that's moved toward `wanted` stops. It goes on past any rate that's pinned, and
+// stays where it was if there's no room there.
+pub fn landing_rate(from: Rate, wanted: Rate, lowest: Rate, pins: [Rate]) -> Rate {
+  claim result == from or not pins.has(result)
+
+  var rate = max(wanted, lowest)
+  while rate != from and pins.has(rate) {
+    next = next_rate(rate, if rate < from { -1 } else { 1 })
+    if next == rate or next < lowest { return from }
+    rate = next
+  }
+
+  rate
+}
+
+expect landing_rate(500, 400, 100, [390, 400, 500]) == 380 and landing_rate(500, 30, 100, []) == 100
+expect landing_rate(500, 30, 100, [100]) == 500 and landing_rate(500, 8000, 100, [8000]) == 500
 expect next_rate(99, 2) == 110 and next_rate(1000, -1) == 990 and next_rate(437, 1) == 440
 expect next_rate(26, -5) == 25 and next_rate(8000, 1) == 8000
 expect x_of(0) == 0.0 and x_of(8000) == 100.0 and y_of(750) == 25.0

@@ -54,7 +54,7 @@ test "a pinned step that's moved past another with the keys leaves it pinned" {
   for _ in 0..6 { tab.press("shift+right") }
   expect pins(tab) == [400, 410]
   tab.press("left")
-  expect pins(tab) == [390, 400] and tab.is_focused("Step 1")
+  expect pins(tab) == [390, 400] and step_rates(tab)[1] == "390 kbps" and tab.is_focused("Step 2")
 }
 
 test "a pinned step that's dropped on another goes beside it" {

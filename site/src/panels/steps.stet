@@ -57,9 +57,8 @@ view StepCard(at: Size, step: Step) {
   live is_pinned = results.limits.pins.has(step.rate)
 
   fn toggle_pin() {
-    workspace.change(
-      workspace.project.with_pin_moved(step.rate, if @is_pinned { none } else { step.rate })
-    )
+    rate = step.rate
+    workspace.change(workspace.project.with_pin_moved(rate, if @is_pinned { none } else { rate }))
   }
 
   <li class="step">
