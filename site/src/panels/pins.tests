@@ -1,5 +1,7 @@
 import test_tabs { BrowserTab, css }
-import ../driver { open_project, outcomes, point_at, slide, step_rates }
+import ../driver { open_project, outcomes, point_at, slide, small_project, step_rates }
+import ../rules/callers { CallerList }
+import ../rules/project { Project }
 
 with test_tabs
 
@@ -38,6 +40,18 @@ test "a pin that leaves callers out says so" {
   expect notice(tab) == "Your pins cost 1 caller a readable picture."
   tab.click("Unpin all")
   expect step_rates(tab) == ["400 kbps"] and notice(tab) == ""
+}
+
+// The pin takes Bo's 40 points from a total of 95,040, among 1,001 callers.
+test "a cost that's too small to show in the average is still a cost" {
+  text = "Bo, 100" + "\n1600".repeat(1000)
+  tab = open_project(Project { ..small_project(), callers: CallerList { text } })
+  expect outcomes(tab) == "1,000 1 0"
+  tab.press_in("Step 1", "right")
+  tab.click("At most 2 steps")
+  expect outcomes(tab) == "1,000 0 1"
+  expect notice(tab)
+    == "Your pins keep the same callers readable, and lower the average by less than 0.1."
 }
 
 test "the focus stays with a step whose number changes" {
