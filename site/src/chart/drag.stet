@@ -7,7 +7,9 @@ import ../rules/setting { Setting }
 import ../rules/units { Rate }
 import ../state/results
 import ../state/workspace
-import ./scale { landing_rate, rate_at, round_rate_at, score_at, score_change, stretch_by, x_of, y_of }
+import ./scale {
+  landing_rate, rate_at, round_rate_at, score_at, score_change, stretch_by, x_of, y_of,
+}
 
 pub type Grip = handle(Setting, Size) | curve(Setting) | step(Rate, Limits)
 

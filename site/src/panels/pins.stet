@@ -24,13 +24,16 @@ pub view PinNotice() {
 }
 
 fn cost_against(free: Answer) -> Text {
-  left_out = free.tally.readable - results.tally.readable
-  if left_out > 0 {
-    return "Your pins cost {left_out.with_noun("caller", "callers")} a readable picture."
+  match results.answer.cost_against(free, results.speeds) {
+    :nothing => "Your pins cost nothing."
+    :readable(callers) =>
+      "Your pins cost {callers.with_noun("caller", "callers")} a readable picture."
+    :score => "Your pins keep the same callers readable, and lower the average {fall_from(free)}."
   }
+}
 
-  (best, pinned) =
-    (free.ladder.average_score(results.speeds), results.ladder.average_score(results.speeds))
-  if pinned >= best { return "Your pins cost nothing." }
-  "Your pins keep the same callers readable, and lower the average from {score_text(best)} to {score_text(pinned)}."
+fn fall_from(free: Answer) -> Text {
+  best = free.ladder.average_score(results.speeds)
+  pinned = results.ladder.average_score(results.speeds)
+  "from {score_text(best)} to {score_text(pinned)}"
 }

@@ -1,7 +1,7 @@
 // The ladder that the page shows, which takes its settings and limits straight from the project.
 import ./edge { is_offered, is_unbeaten }
 import ./ladder { Ladder, Tally }
-import ./merit { Goal }
+import ./merit { Goal, total_score }
 import ./planner { options, plan }
 import ./project { Project }
 import ./search { is_best_choice }
@@ -43,4 +43,18 @@ pub fn Answer.of(project: Project, speeds: [Int]) -> Answer {
   by_size = plan(project.settings, speeds, project.limits)
   ladder = by_size[project.limits.steps - 1]
   Answer { ladder, tally: ladder.tally(speeds, project.limits.line), by_size }
+}
+
+// What pins take away: some callers' readable pictures, or else only some of the total score.
+pub type PinCost = nothing | readable(callers: Int) | score
+
+pub fn Answer.cost_against(self, free: Answer, speeds: [Int]) -> PinCost {
+  // However small a loss is, it's never called nothing.
+  claim (result == :nothing)
+    == (@tally.readable >= free.tally.readable
+      and total_score(@ladder.steps, speeds) >= total_score(free.ladder.steps, speeds))
+
+  left_out = free.tally.readable - @tally.readable
+  if left_out > 0 { return :readable(left_out) }
+  if @ladder.average_score(speeds) < free.ladder.average_score(speeds) { :score } else { :nothing }
 }

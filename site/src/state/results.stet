@@ -16,7 +16,7 @@ pub live reading = @caller_list.read()
 pub live speeds: List<Int> = @reading.callers.map(caller => caller.speed)
 
 // The best ladder of each size, and the one that the team has asked for.
-live answer = Answer.of(workspace.project, @speeds)
+pub live answer = Answer.of(workspace.project, @speeds)
 pub live ladders = @answer.by_size
 pub live ladder = @answer.ladder
 pub live tally = @answer.tally
