@@ -35,5 +35,6 @@ fn cost_against(free: Answer) -> Text {
 fn fall_from(free: Answer) -> Text {
   best = free.ladder.average_score(results.speeds)
   pinned = results.ladder.average_score(results.speeds)
+  if pinned == best { return "by less than 0.1" }
   "from {score_text(best)} to {score_text(pinned)}"
 }

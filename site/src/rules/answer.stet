@@ -56,5 +56,5 @@ pub fn Answer.cost_against(self, free: Answer, speeds: [Int]) -> PinCost {
 
   left_out = free.tally.readable - @tally.readable
   if left_out > 0 { return :readable(left_out) }
-  if @ladder.average_score(speeds) < free.ladder.average_score(speeds) { :score } else { :nothing }
+  if @ladder.score_sum(speeds) < free.ladder.score_sum(speeds) { :score } else { :nothing }
 }

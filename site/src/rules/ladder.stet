@@ -1,5 +1,6 @@
 // A ladder of streaming steps, and what each caller gets from it.
 import ./edge { Step }
+import ./merit { total_score }
 import ./setting { FrameRate }
 import ./units { Score }
 
@@ -86,9 +87,15 @@ pub fn Ladder.tally(self, speeds: [Int], line: Score) -> Tally {
   tally
 }
 
-// The callers' average score, to the nearest tenth of a point. One who's unserved scores nothing.
+// The callers' scores, added up. One who's unserved scores nothing.
+pub fn Ladder.score_sum(self, speeds: [Int]) -> Int {
+  claim result == total_score(@steps, speeds)
+
+  speeds.sum(speed => @step_for(speed)?.score else 0)
+}
+
+// The callers' average score, to the nearest tenth of a point.
 pub fn Ladder.average_score(self, speeds: [Int]) -> Int {
   if speeds.is_empty() { return 0 }
-  total = speeds.sum(speed => @step_for(speed)?.score else 0)
-  (total + speeds.size / 2) / speeds.size
+  (@score_sum(speeds) + speeds.size / 2) / speeds.size
 }
