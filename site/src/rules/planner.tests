@@ -1,4 +1,4 @@
-import ./samples { three_settings }
+import ./samples { setting_of, three_settings }
 
 const limits = Limits { steps: 3, min_fps: 15, line: 600 }
 
@@ -17,6 +17,13 @@ test "each extra step goes where it adds the most" {
 test "a lower minimum frame rate lets slower callers in" {
   ladders = plan(three_settings(), [100, 1600], Limits { ..limits, min_fps: 10 })
   expect steps_of(ladders[1]) == [(100, 180, 600), (1600, 480, 950)]
+}
+
+test "a caller at the very rate where the first curve starts gets a picture" {
+  settings = [setting_of(0, 240, 15, [(128, 400), (512, 800)])]
+  expect steps_of(plan(settings, [128, 900], limits)[1]) == [(128, 240, 400), (520, 240, 800)]
+  expect steps_of(plan(settings, [129], limits)[0]) == [(128, 240, 400)]
+  expect steps_of(plan(settings, [135], limits)[0]) == [(130, 240, 404)]
 }
 
 test "a rate is only left unrounded when that keeps a caller readable" {
