@@ -2,7 +2,7 @@
 import json { Json }
 import ./edge { Step, first_readable, is_offered, is_unbeaten, step_at }
 import ./ladder { Ladder }
-import ./merit { Goal, merit_of, readable_count, score_for }
+import ./merit { Goal, merit_of, readable_count, score_for, total_score }
 import ./search { best_ladders, is_best_choice, is_choice }
 import ./setting { FrameRate, Setting }
 import ./units { Line, Rate, max_rate, min_rate }
@@ -132,5 +132,63 @@ proof fn matches_the_cheapest_step(steps: [Step], first: Step, speeds: [Int], li
 
   if speeds.size > 0 {
     matches_the_cheapest_step(steps, first, speeds[..speeds.size - 1], line)
+  }
+}
+
+// Unless a step is pinned, nobody whose connection could carry a picture that scores anything is
+// unserved while there's a step to spare.
+pub proof fn nobody_is_unserved_needlessly(
+  settings: [Setting],
+  speeds: [Int],
+  limits: Limits,
+  speed: Int,
+  setting: Setting,
+  rate: Rate,
+) {
+  require limits.pins.is_empty() and speeds.has(speed) and rate <= speed
+  require settings.has(setting) and setting.format.fps >= limits.min_fps
+  require (setting.curve.score_at(rate) else 0) > 0
+  claim every at, ladder in plan(settings, speeds, limits) {
+    ladder.steps.size > at or ladder.outcome_for(speed, limits.line) != :unserved
+  }
+
+  spec goal = Goal { speeds, line: limits.line, pins: limits.pins }
+  if first_readable(settings, limits.min_fps, 1) is some(first) {
+    prove first.rate <= rate and options(settings, limits).has(first)
+    prove every at, ladder in plan(settings, speeds, limits) {
+      ladder.steps.size > at or any step in ladder.steps { step.rate <= speed }
+    } by {
+      if ladder.steps.size <= at {
+        a_spare_step_is_used(ladder.steps, options(settings, limits), at + 1, goal, first, speed)
+      }
+    }
+  }
+}
+
+// If this speed had no step, a ladder that began with `first` would be better.
+proof fn a_spare_step_is_used(
+  steps: [Step],
+  choices: [Step],
+  limit: StepCount,
+  goal: Goal,
+  first: Step,
+  speed: Int,
+) {
+  require is_best_choice(steps, choices, limit, goal)
+    and steps.size < limit
+    and goal.pins.is_empty()
+  require choices.has(first) and first.score > 0 and first.rate <= speed and goal.speeds.has(speed)
+  claim any step in steps { step.rate <= speed }
+
+  if every step in steps { step.rate > speed } {
+    spec from = steps.find_where(step => step.score > first.score) else steps.size
+    spec rival = [first] + steps[from..]
+    prove is_choice(rival, choices, limit)
+    prove every other in goal.speeds { score_for(steps, other) <= score_for(rival, other) }
+    prove score_for(steps, speed) < score_for(rival, speed)
+    prove readable_count(steps, goal.speeds, goal.line)
+      <= readable_count(rival, goal.speeds, goal.line)
+    prove total_score(steps, goal.speeds) < total_score(rival, goal.speeds)
+    prove merit_of(rival, goal) <= merit_of(steps, goal)
   }
 }
