@@ -19,10 +19,11 @@ pub fn is_round(rate: Rate) -> Bool {
   rate < 100 or (rate < 1000 and rate % 10 == 0) or rate % 100 == 0
 }
 
-// The steps to choose from. The exact rate at which the edge becomes readable is one of them, so
-// that rounding never costs a caller a readable picture.
+// The steps to choose from. They include the exact rates at which the edge first scores anything
+// and becomes readable, so that rounding never costs a caller a picture, or a readable one.
 pub fn options(settings: [Setting], limits: Limits) -> List<Step> {
   claim every step in result { step_at(settings, limits.min_fps, step.rate) == some(step) }
+  claim if first_readable(settings, limits.min_fps, 1) is some(first) { result.has(first) }
   claim if first_readable(settings, limits.min_fps, limits.line) is some(first) {
     result.has(first)
   }
@@ -34,12 +35,15 @@ pub fn options(settings: [Setting], limits: Limits) -> List<Step> {
     }
   }
 
+  cheapest = first_readable(settings, limits.min_fps, 1)
   first = first_readable(settings, limits.min_fps, limits.line)
   var steps = List<Step>()
   for rate in min_rate..max_rate + 1 {
+    invariant if cheapest is some(step) and step.rate < rate { steps.has(step) }
     invariant if first is some(step) and step.rate < rate { steps.has(step) }
 
-    if not (is_round(rate) or limits.pins.has(rate) or first?.rate == rate) { continue }
+    is_threshold = cheapest?.rate == rate or first?.rate == rate
+    if not (is_round(rate) or limits.pins.has(rate) or is_threshold) { continue }
     if step_at(settings, limits.min_fps, rate) is some(step) { steps.push(step) }
   }
 
