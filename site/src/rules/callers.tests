@@ -228,6 +228,28 @@ test "a date or a kind of connection doesn't make someone a new caller" {
     == ["1041=450", "1042=300"]
 }
 
+test "a number in a name's or an id's column doesn't cast doubt on the speed" {
+  for divider in Divider.all {
+    log = "Date\tID\tSpeed\n2027-01-04\t1041\t450\n2027-01-05\t1041\t120\n2027-01-05\t1042\t900\t"
+    expect read(log.replace("\t", divider.mark)) == ["1041=120", "1042=900"]
+    expect read("Name\tID\tSpeed\nAna\t1041\t450".replace("\t", divider.mark)) == ["Ana, 1041=450"]
+  }
+}
+
+test "a number in any other column does, and so does one in a row that's too wide" {
+  for text in [
+    "Name,Measured,Plan (Mbps)\nAna,12,50",
+    "Name,Download speed,Upload speed\nAna,900,200",
+    "Name,ID,Speed\nAna,,1,200",
+    "Name,ID,Speed\nAna,A7,1,200",
+    "Name,ID,Speed\nAna,450,,7",
+    "Name,ID,Age,Speed\nAna,1041,67,450",
+    "\tSpeed\nAna\t1041\t450",
+  ] {
+    expect problems(text) == ["2 has more than one number that could be the speed"]
+  }
+}
+
 test "a date isn't a name for a caller who has none" {
   expect read("Name,Date,Speed\n,2027-01-04,450\n,2027-01-04,300\nBo,2027-01-04,120")
     == ["Caller 1=450", "Caller 2=300", "Bo=120"]
