@@ -111,6 +111,13 @@ pub fn CallerList.listing(self) -> Listing {
     }
   }
 
+  // A row that can only mean one thing is counted, and isn't reported.
+  claim if Grid.of(@text).heading is some(heading) {
+    every row in Grid.of(@text).rows {
+      if is_clear(row, heading, result.heading_unit else @unit) { result.counts(row.line.number) }
+    }
+  }
+
   // Under a heading of several columns, only the names and ids in a row say who its caller is.
   claim if Grid.of(@text).heading is some(heading) {
     every mention in result.mentions {
@@ -206,6 +213,21 @@ spec fn is_from_its_column(speed: Int, row: Row, heading: Heading, unit: Unit) -
     or (read_words(cell, unit) returns caller and caller.speed == speed)
 }
 
+// The row has the heading's columns, and a speed in the speed's. Apart from its names and ids, it
+// has nothing after that, and no number before it.
+spec fn is_clear(row: Row, heading: Heading, unit: Unit) -> Bool {
+  speed_at = heading.speed_column else return false
+  heading.has_several_titles()
+    and 1 < row.columns.size == heading.titles.size
+    and read_speed(row.columns[speed_at], unit) is not none
+    and every at, cell in row.columns {
+      at == speed_at
+        or cell == ""
+        or heading.titles.get(at) == :label
+        or (at < speed_at and read_speed(cell, unit) is none)
+    }
+}
+
 // A row that's wider than the heading is only counted if it has no column but names and a speed.
 spec fn is_named_by_its_columns(mention: Mention, row: Row, heading: Heading) -> Bool {
   columns = heading.label_columns else return true
@@ -297,6 +319,12 @@ fn mentions_in(grid: Grid, row: Row, style: Style) -> List<Mention> fails Unread
       and is_named_by_its_columns(result[0], row, heading)
   }
 
+  claim if not style.needs_heading
+      and grid.heading is some(heading)
+      and is_clear(row, heading, style.unit) {
+    succeeds
+  }
+
   claim if succeeds and grid.heading?.label_columns is none {
     every mention in result { is_bare(mention) or mention.labels == [mention.name] }
   }
@@ -384,6 +412,8 @@ fn read_row(grid: Grid, row: Row, unit: Unit) -> Caller fails Unread {
   claim if succeeds and grid.heading is some(heading) {
     is_from_its_column(result.speed, row, heading, unit)
   }
+
+  claim if grid.heading is some(heading) and is_clear(row, heading, unit) { succeeds }
 
   // Under "ID, Speed", a number with no divider and no unit may be just an id.
   if grid.has_column_headings() and row.columns is [only] and read_scaled(only, 0) is not none {

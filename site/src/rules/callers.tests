@@ -377,7 +377,7 @@ table Column | title: Str {
 
 const orders: List<List<Column>> = [
   [:speed, :id], [:speed, :name], [:id, :speed], [:speed, :name, :id], [:speed, :id, :name],
-  [:name, :speed, :id], [:id, :speed, :name], [:id, :name, :speed],
+  [:name, :speed, :id], [:id, :speed, :name], [:id, :name, :speed], [:name, :id, :speed],
 ]
 
 // Ids are beyond any speed that's drawn, so one that's taken for a speed can't go unnoticed.
