@@ -427,11 +427,23 @@ fn read_row(grid: Grid, row: Row, unit: Unit) -> Caller fails Unread {
   if grid.lacks_speed(row) { fail Unread.no_speed }
   cells = row.cells
   last = cells.last() else fail Unread.no_speed
-  if cells.size == 1 { return read_words(last, unit) }
-  speed = read_speed(last, unit) else fail Unread.no_speed
-  names = cells[..cells.size - 1]
-  if names[1..].any(cell => read_speed(cell, unit) is not none) { fail Unread.several_numbers }
-  Caller { name: names.join(", "), speed }
+  speed = read_speed(last, unit) else {
+    if cells.size > 1 { fail Unread.no_speed }
+    return read_words(last, unit)
+  }
+
+  if has_another_speed(grid, row, unit) { fail Unread.several_numbers }
+  Caller { name: cells[..cells.size - 1].join(", "), speed }
+}
+
+// Whether a cell between the row's first and its last could be the speed too.
+fn has_another_speed(grid: Grid, row: Row, unit: Unit) -> Bool {
+  first = row.columns.find_where(cell => not cell.is_empty()) else return false
+  for at in first + 1..row.width() - 1 {
+    if read_speed(row.columns[at], unit) is not none and not grid.is_label(row, at) { return true }
+  }
+
+  false
 }
 
 // Only a name or an id may follow the speed. Anything else could be the speed that was meant, or

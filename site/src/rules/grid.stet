@@ -165,6 +165,12 @@ pub fn Grid.lacks_speed(self, row: Row) -> Bool {
   row.columns.size > 1 and row.width() < heading.titles.size
 }
 
+// Whether this cell is known to be a name or an id. In a row that's too wide, none is.
+pub fn Grid.is_label(self, row: Row, at: Int) -> Bool {
+  heading = @heading else return false
+  row.width() <= heading.titles.size and heading.titles.get(at) == :label
+}
+
 // Whether there's a heading of two or more columns.
 pub fn Grid.has_column_headings(self) -> Bool {
   @heading is some(heading) and min(heading.columns.size, @width) > 1
