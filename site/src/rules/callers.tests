@@ -110,6 +110,16 @@ test "a row is reported if something after its speed isn't known to be a name or
   }
 }
 
+test "a note in a column with no heading costs only its own row, and is never the speed" {
+  for divider in Divider.all {
+    text = "Name\tSpeed\t\nAna\t450\t\nBo\t300\tcall back\nCy\t\t1042\nDee\t800\t".replace(
+      "\t",
+      divider.mark,
+    )
+    expect read(text) == ["Ana=450", "Dee=800"] and reported_lines(text) == [3, 4]
+  }
+}
+
 test "no other number stands in for a speed that doesn't come last" {
   for text in [
     "Name\tSpeed\tAge\nAna\t\t67", "Speed\tID\nunknown\t1041", "Speed\tName\nRoom 12",
