@@ -202,10 +202,12 @@ spec fn can_follow(first: Mention, next: Mention) -> Bool {
 }
 
 // If the heading ends with the speed, a row that's undivided or is wider than the heading is read
-// from its end, as "Ana 450" and "Fox, Jo, 450" have to be.
+// from its end, as "Ana 450" and "Fox, Jo, 450" have to be. A column with a blank heading is still
+// one of the heading's.
 spec fn is_from_its_column(speed: Int, row: Row, heading: Heading, unit: Unit) -> Bool {
   at = heading.speed_column else return false
-  is_uneven = row.columns.size == 1 or row.width() > heading.titles.size
+  is_within = heading.has_several_titles() and row.columns.size <= heading.columns.size
+  is_uneven = row.columns.size == 1 or (row.width() > heading.titles.size and not is_within)
   cell = row.columns.get(
     if at == heading.titles.size - 1 and is_uneven { row.width() - 1 } else { at }
   ) else return false
@@ -213,12 +215,13 @@ spec fn is_from_its_column(speed: Int, row: Row, heading: Heading, unit: Unit) -
     or (read_words(cell, unit) returns caller and caller.speed == speed)
 }
 
-// The row has the heading's columns, and a speed in the speed's. Apart from its names and ids, it
-// has nothing after that, and no number before it.
+// The row has no more columns than the heading, and a speed in the speed's. Apart from its names
+// and ids, it has nothing after that, and no number before it.
 spec fn is_clear(row: Row, heading: Heading, unit: Unit) -> Bool {
   speed_at = heading.speed_column else return false
   heading.has_several_titles()
-    and 1 < row.columns.size == heading.titles.size
+    and 1 < row.columns.size <= heading.columns.size
+    and speed_at < row.columns.size
     and read_speed(row.columns[speed_at], unit) is not none
     and every at, cell in row.columns {
       at == speed_at

@@ -18,7 +18,7 @@ pub type Row {
 // none for a heading such as "Connection speeds", which doesn't say what the columns are.
 pub type Heading {
   pub readonly line: Line,
-  columns: List<Text>,
+  pub readonly columns: List<Text>,
   pub readonly titles: List<Title>,
   pub readonly speed_column: Size?,
   pub readonly label_columns: List<Size>?,
