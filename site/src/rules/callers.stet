@@ -423,8 +423,9 @@ fn read_row(grid: Grid, row: Row, unit: Unit) -> Caller fails Unread {
     fail if only.has(',') { Unread.unclear_comma } else { Unread.no_speed }
   }
 
-  if grid.heading is some(heading) and not heading.ends_with_speed() {
-    return read_by_heading(heading, row, unit)
+  if grid.heading is some(heading) {
+    has_note = heading.covers(row) and row.width() > heading.titles.size
+    if has_note or not heading.ends_with_speed() { return read_by_heading(heading, row, unit) }
   }
 
   if grid.lacks_speed(row) { fail Unread.no_speed }

@@ -122,6 +122,11 @@ pub spec fn Heading.has_several_titles(self) -> Bool {
 
 pub fn Heading.label_headings(self) -> List<Text>? { (try @label_columns).map(at => @columns[at]) }
 
+// Whether it has several columns, and one for each of the row's, even if that's blank.
+pub fn Heading.covers(self, row: Row) -> Bool {
+  @label_columns is not none and row.columns.size <= @columns.size
+}
+
 pub fn Heading.ends_with_speed(self) -> Bool { @speed_column == @titles.size - 1 }
 
 // Whether the line has a comma that can't be part of a number, as in "Ana,300" or "300,450,800".
@@ -160,8 +165,9 @@ pub fn Row.ends_blank(self) -> Bool { @width() < @columns.size }
 
 // Whether the row's last cell is in a column before the speed's, as an id or an age would be.
 pub fn Grid.lacks_speed(self, row: Row) -> Bool {
-  if row.ends_blank() and row.width() < @width { return true }
-  heading = @heading else return false
+  stops_early = row.ends_blank() and row.width() < @width
+  heading = @heading else return stops_early
+  if stops_early and not heading.covers(row) { return true }
   row.columns.size > 1 and row.width() < heading.titles.size
 }
 
