@@ -218,6 +218,12 @@ test "bytes, and words that only end like a unit, give a heading no unit" {
   }
 }
 
+test "a heading in MBps or KBps isn't taken for bits" {
+  for heading in ["Speed (MBps)", "Speed (KBps)"] {
+    expect CallerList { text: "Name,{heading}\nAna,50" }.read().heading_unit is none
+  }
+}
+
 test "someone who's named twice is counted once, at their slowest" {
   text = "Ana, 900\nBo, 500\nANA, 300\nana, 600"
   expect read(text) == ["Ana=300", "Bo=500"]
