@@ -536,3 +536,20 @@ test "a unit means the same in the speed's heading as it does after a number" {
     }
   }
 }
+
+test "however it's capitalized, a heading gives a unit just if it's one after a number" (
+  capitals: [Bool; 6],
+) {
+  for (spelling, unit) in spellings.filter(it => it.0.size > 1) {
+    written = List
+      .filled_by(spelling.size, at => {
+        letter = spelling[at..at + 1]
+        if capitals[at] { letter.upper_ascii() } else { Text(letter) }
+      })
+      .join("")
+
+    is_unit = read("Ana, 12 {written}").size == 1
+    expect CallerList { text: "Name,Speed ({written})" }.read().heading_unit
+      == if is_unit { some(unit) } else { none }
+  }
+}
