@@ -163,7 +163,7 @@ pub fn title_of(cell: Str) -> Title {
 
 // Turns "Mb/s" into "mbps". As in `read_speed`, a capital B means bytes, so "MB/s" is no unit.
 fn with_units_as_words(heading: Str) -> Text {
-  heading.replace("B/s", " ").lower_ascii().replace("b/s", "bps")
+  heading.replace("B/s", " ").replace("Bps", " ").lower_ascii().replace("b/s", "bps")
 }
 
 fn words_of(line: Str) -> List<Text> {
