@@ -130,6 +130,11 @@ test "no other number stands in for a speed that doesn't come last" {
   }
 }
 
+test "“Download” is enough to make a heading" {
+  expect read("Download,ID\n450,1041\n120,1042") == ["1041=450", "1042=120"]
+  expect read("Name,Date,Download\nAna,2027-01-04,450\nAna,2027-01-05,120") == ["Ana=120"]
+}
+
 test "the speed stays last under a title, or beside a column that only hints at one" {
   expect read("Connection speeds\t\nAna\t450") == ["Ana=450"]
   expect read("Speeds by caller\nAna, 450") == ["Ana=450"]
