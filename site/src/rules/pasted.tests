@@ -10,6 +10,12 @@ test "a speed can be written in the usual ways" {
   expect read_speed("0", :kbps) == 0
 }
 
+test "any word that marks a column as the speed also marks its line as a heading" {
+  for word in speed_words + hint_words + spellings.map(it => it.0) {
+    if title_of(word) is :speed | :hint { expect names_speed("{word},ID") }
+  }
+}
+
 test "anything else isn't a speed" {
   for text in [
     "",
