@@ -54,6 +54,12 @@ test "a line that isn't clear is reported and not guessed at" {
   ]
 }
 
+test "a number after a speed and its unit isn't taken for the speed" {
+  for text in ["Ana 450 kbps 1041", "450 kbps 300 kbps 800 kbps"] {
+    expect problems(text) == ["1 has more than one number that could be the speed"]
+  }
+}
+
 test "a caller with a blank speed is reported, and their number isn't taken for it" {
   for divider in ["\t", ",", ", ", ";"] {
     for blank in ["1042\t", "1042"] {
