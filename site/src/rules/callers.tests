@@ -564,3 +564,15 @@ test "however it's capitalized, a heading gives a unit just if it's one after a 
       == if is_unit { some(unit) } else { none }
   }
 }
+
+test "a line with no divider gives its one speed, and is reported if it ends with two" (
+  first: Speed,
+  second: Speed,
+) {
+  units: List<Text> = [""] + spellings.flat_map(it => [it.0, " {it.0}"])
+  for unit in units {
+    one = "Ana Li {first % 10_000}{unit}"
+    expect CallerList { text: one }.read().callers.map(caller => caller.name) == ["Ana Li"]
+    for other in ["", "k", " kbps"] { expect reported_lines("{one} {second}{other}") == [1] }
+  }
+}
