@@ -472,7 +472,10 @@ fn read_words(line: Str, unit: Unit) -> Caller fails Unread {
     ending = words[at..].join(" ")
     speed = read_speed(ending, unit) else continue
     if at > 0 and ending.has(',') { fail Unread.unclear_comma }
-    if at > 0 and read_speed(words[at - 1], unit) is not none { fail Unread.several_numbers }
+    for before in max(at - 2, 0)..at {
+      if read_speed(words[before..at].join(" "), unit) is not none { fail Unread.several_numbers }
+    }
+
     return Caller { name: words[..at].join(" "), speed }
   }
 
