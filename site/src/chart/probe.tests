@@ -13,3 +13,17 @@ test "pointing at a speed compares the upper edge with what the ladder gives" {
   tab.hover(css("h1"))
   expect tab.count(css(".readout")) == 0
 }
+
+test "the keys read the chart at any speed, as the pointer does" {
+  tab = open_project()
+  tab.focus("Connection speed to look at")
+  expect tab.texts(css(".readout dd"))
+    == ["100 kbps", "40.0 with 240p · 15 fps", "40.0 with 240p · 15 fps", "1 of 8"]
+  for _ in 0..16 { tab.press("shift+right") }
+  expect tab.texts(css(".readout dd"))
+    == ["900 kbps", "74.2 with 480p · 30 fps", "60.0 with 240p · 15 fps", "5 of 8"]
+  tab.press("left")
+  expect tab.attribute("Connection speed to look at", "aria-valuetext") == "890 kbps"
+  tab.press("tab")
+  expect tab.count(css(".readout")) == 0 and tab.is_disabled("Undo")
+}
