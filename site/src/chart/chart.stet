@@ -32,7 +32,7 @@ pub view Chart() {
       <li class="key-stairs">"What callers get"</li>
     </ul>
     <p id="chart-help">
-      "Drag a curve or its handles, and double-click to add one. Drag a step to pin it. Arrow keys move handles and steps too."
+      "Drag a curve or its handles, and double-click to add one. Drag a step to pin it. Arrow keys move handles and steps too, and read the chart from the callers' band."
     </p>
   </footer>
 }

@@ -1,5 +1,6 @@
 // The callers, each as a dot at their connection's speed, colored by the picture that they'd get.
 import ../rules/ladder { Outcome }
+import ../rules/units { max_rate, min_rate, rate_text }
 import ../state/results
 import ./probe
 import ./scale { x_of }
@@ -11,6 +12,16 @@ pub view Crowd() {
   <div
     class="crowd"
     class.dense={@dots.size > 800}
+    role="slider"
+    tabindex="0"
+    aria-label="Connection speed to look at"
+    aria-valuemin={min_rate}
+    aria-valuemax={max_rate}
+    aria-valuenow={probe.position}
+    aria-valuetext={rate_text(probe.position)}
+    on.focus={probe.show()}
+    on.blur={probe.leave()}
+    on.keydown={probe.press(event)}
     on.pointermove={probe.follow(event)}
     on.pointerleave={probe.leave()}
   >

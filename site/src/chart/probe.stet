@@ -1,9 +1,9 @@
-// What happens at the speed that the pointer is on.
+// What happens at the speed that the pointer is on, or that the arrow keys have reached.
 import ../rules/edge { Step, step_at }
 import ../rules/units { Rate, rate_text, score_text }
 import ../state/results
 import ./drag
-import ./scale { round_rate_at, x_of }
+import ./scale { next_rate, round_rate_at, x_of }
 
 var hovered: Rate? = none
 
@@ -11,6 +11,23 @@ var hovered: Rate? = none
 pub fn follow(event: PointerEvent) { @hovered = round_rate_at(100.0 * event.x / event.width) }
 
 pub fn leave() { @hovered = none }
+
+// The keys go on from the pointer, or else from where the upper edge begins.
+pub live position: Rate = @hovered else results.lowest_rate
+
+pub fn show() { @hovered = @position }
+
+pub fn press(event: KeyEvent) {
+  if event.ctrl or event.meta or event.alt { return }
+  stride = if event.shift { 5 } else { 1 }
+  @hovered = match event.key {
+    "ArrowLeft" | "ArrowDown" => next_rate(@position, -stride)
+    "ArrowRight" | "ArrowUp" => next_rate(@position, stride)
+    else => return
+  }
+
+  event.prevent_default()
+}
 
 pub view Hairline() {
   if @hovered is some(rate) and not drag.is_active {
