@@ -66,6 +66,14 @@ pub fn CallerList.read(self) -> Reading {
   }
 
   Listing { mentions, problems, heading, heading_unit, told_apart_by } = take @listing()
+  prove if Grid.of(@text).heading is some(it)
+      and it.has_several_titles()
+      and not it.titles.has(:label) {
+    it.label_columns is some(columns)
+      and columns.is_empty()
+      and every mention in mentions { mention.is_anonymous() }
+  }
+
   Headcount { callers, repeats, .. } = take Headcount.of(mentions, @merges_repeats)
   Reading { callers, problems, repeats, heading, heading_unit, told_apart_by }
 }

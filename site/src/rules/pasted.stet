@@ -124,7 +124,8 @@ pub fn with_plain_breaks(text: Str) -> Text {
 
 fn tabs_in(margin: Str) -> Text { "\t".repeat(margin.bytes.count(byte => byte == '\t')) }
 
-const column_words: List<Text> = speed_words + hint_words + ["rating", "kbps", "mbps", "kbit", "mbit"]
+const column_words: List<Text> =
+  speed_words + hint_words + ["rating", "kbps", "mbps", "kbit", "mbit"]
 
 // Whether this looks like a spreadsheet's row of column names.
 pub fn is_heading(line: Str) -> Bool {
