@@ -158,7 +158,6 @@ pub proof fn nobody_is_unserved_needlessly(
 
   spec goal = Goal { speeds, line: limits.line, pins: limits.pins }
   if first_readable(settings, limits.min_fps, 1) is some(first) {
-    prove first.rate <= rate and options(settings, limits).has(first)
     prove every at, ladder in plan(settings, speeds, limits) {
       ladder.steps.size > at or any step in ladder.steps { step.rate <= speed }
     } by {
@@ -188,6 +187,8 @@ proof fn a_spare_step_is_used(
     spec from = steps.find_where(step => step.score > first.score) else steps.size
     spec rival = [first] + steps[from..]
     prove is_choice(rival, choices, limit)
+
+    // Nobody is worse off on the rival, and this caller is better off.
     prove every other in goal.speeds { score_for(steps, other) <= score_for(rival, other) }
     prove score_for(steps, speed) < score_for(rival, speed)
     prove readable_count(steps, goal.speeds, goal.line)
