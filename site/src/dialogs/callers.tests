@@ -154,6 +154,13 @@ test "unnamed callers on the same date are each counted" {
   expect verdict(tab) == "2 of 3 callers would get readable signing"
 }
 
+test "withheld callers are each counted" {
+  tab = open_tab("/")
+  paste(tab, "Name,Speed\nWithheld,900\nwithheld,120\nWithheld,450\nAna,800\nAna,300")
+  tab.click("Use 4 callers")
+  expect verdict(tab) == "3 of 4 callers would get readable signing"
+}
+
 test "each column that tells callers apart is named, if the heading has several columns" {
   tab = open_project()
   paste(tab, "Call ID,Name,Speed\n1,Ana,450\n2,Ana,300")

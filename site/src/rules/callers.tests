@@ -243,6 +243,26 @@ test "someone who's named twice is counted once, at their slowest" {
     == [900, 500, 300, 600]
 }
 
+test "a withheld name or id counts as blank" {
+  expect read("Name,Speed\nWithheld,900\nwithheld,120\nWithheld,450\nAna,800\nAna,300")
+    == ["Caller 1=900", "Caller 2=120", "Caller 3=450", "Ana=300"]
+  expect read("Name,ID,Speed\n,1041,450\nUnknown,1041,300\nUnknown,N/A,120\nUnknown,N/A,800")
+    == ["1041=300", "Caller 2=120", "Caller 3=800"]
+  expect read("Anonymous, 450\nAnonymous, 300\nPrivate Ryan, 200\nPrivate Ryan, 100")
+    == ["Caller 1=450", "Caller 2=300", "Private Ryan=100"]
+}
+
+test "a name of several cells is only blank if they're all withheld" {
+  for heading in ["", "Name,Speed\n"] {
+    expect read("{heading}Unknown,N/A,450\nUnknown,N/A,300\nPrivate,Jo,200\nPrivate,Jo,100")
+      == ["Caller 1=450", "Caller 2=300", "Private, Jo=100"]
+  }
+}
+
+test "a column that isn't a name or an id may say “Unknown”" {
+  expect read("Connection,Speed\nUnknown,450\nUnknown,300") == ["Unknown=450", "Unknown=300"]
+}
+
 test "a date or a kind of connection doesn't make someone a new caller" {
   for text in [
     "Name,Date,Speed\nAna,2027-01-04,900\nAna,2027-01-05,120\nBo,2027-01-05,450\nAna,2027-01-06,800",
