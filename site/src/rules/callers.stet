@@ -140,6 +140,9 @@ pub fn CallerList.listing(self) -> Listing {
     every mention in result.mentions { is_bare(mention) or mention.labels == [mention.name] }
   }
 
+  // A caller whose names and ids are all blank or withheld is anonymous, and so is never merged.
+  claim every mention in result.mentions { is_anonymous_if_withheld(mention) }
+
   grid = Grid.of(@text)
   heading_unit = grid.heading?.unit()
   unit = heading_unit else @unit
@@ -204,6 +207,10 @@ pub fn CallerList.listing(self) -> Listing {
 }
 
 spec fn is_bare(mention: Mention) -> Bool { mention.name == "" and mention.labels.is_empty() }
+
+spec fn is_anonymous_if_withheld(mention: Mention) -> Bool {
+  mention.is_anonymous() == mention.labels.all(label => label == "" or is_withheld(label))
+}
 
 spec fn can_follow(first: Mention, next: Mention) -> Bool {
   first.line < next.line or (first.line == next.line and is_bare(first) and is_bare(next))
@@ -378,6 +385,19 @@ fn labels_in(row: Row, heading: Heading, columns: [Size], rest: Str) -> List<Tex
 }
 
 fn name_from(cells: [Text]) -> Text { without_blanks(cells).join(", ") }
+
+const withheld_words: List<Text> = [
+  "withheld", "unknown", "anonymous", "private", "unavailable", "n/a",
+]
+
+// A name that was joined from several cells, such as "Unknown, N/A", is withheld if they all are.
+fn is_withheld(name: Str) -> Bool {
+  for part in name.lower_ascii().split(',') {
+    if not withheld_words.has(part.trim()) { return false }
+  }
+
+  true
+}
 
 // Whether the row is only digits and one comma, and hasn't been divided into two cells there.
 fn is_pair(row: Row) -> Bool {

@@ -454,12 +454,14 @@ test "in any order of columns, each row gives its own speed, or is reported" (
 }
 
 // The next test draws a log with a row for each call. It has few names, so that they often recur.
-table Word | cell: Str {
-  blank    | ""
-  ana      | "Ana"
-  shouted  | "ANA"
-  li       | "Li"
-  both     | "Ana,Li"
+table Word  | cell: Str | is_withheld: Bool {
+  blank     | ""        | false
+  ana       | "Ana"     | false
+  shouted   | "ANA"     | false
+  li        | "Li"      | false
+  both      | "Ana,Li"  | false
+  unknown   | "Unknown" | true
+  not_given | "n/a"     | true
 }
 
 table Detail | title: Str   | is_label: Bool {
@@ -497,12 +499,13 @@ test "a log's names and ids alone say who each caller is" (log: Log, calls: List
     cells = [a, b, c, d].map(word => Text(word.cell))
     lines.push(log.line(cells, "{call.speed}", cells[3]))
 
+    given = [a, b, c, d].map(word => Text(if word.is_withheld { "" } else { word.cell }))
     var labels = List<Text>()
     for at, detail in details {
-      if detail.is_label { labels.push(cells[at]) }
+      if detail.is_label { labels.push(given[at]) }
     }
 
-    if log.has_caller_last { labels.push(cells[3]) }
+    if log.has_caller_last { labels.push(given[3]) }
     parts = if has_labels { labels[..] } else { cells[..details.size] }
     name = parts.filter(part => part != "").join(", ")
     who = labels.map(label => label.lower_ascii())
@@ -518,6 +521,27 @@ test "a log's names and ids alone say who each caller is" (log: Log, calls: List
   reading = CallerList { text: lines.join("\n") }.read()
   expect reading.callers == callers and reading.problems == []
   expect reading.repeats == calls.size - callers.size
+}
+
+test "each word for a withheld name, in any capitals, reads as a blank one does" (
+  divider: Divider,
+  capitals: [Bool; 11],
+) {
+  for word in ["withheld", "unknown", "anonymous", "private", "unavailable", "n/a"] {
+    for layout in ["?\t450\n?\t300", "Name\tSpeed\n?\t450\n?\t300", "Speed\tID\n450\t?\n300\t?"] {
+      text = layout.replace("\t", divider.mark).replace("?", capitalized(word, capitals))
+      expect read(text) == ["Caller 1=450", "Caller 2=300"]
+    }
+  }
+}
+
+fn capitalized(word: Str, capitals: [Bool]) -> Text {
+  List
+    .filled_by(word.size, at => {
+      letter = word[at..at + 1]
+      if capitals[at] { letter.upper_ascii() } else { Text(letter) }
+    })
+    .join("")
 }
 
 // A pair could also be one speed, with its thousands marked, only if both halves are this size.
@@ -572,13 +596,7 @@ test "however it's capitalized, a heading gives a unit just if it's one after a 
   capitals: [Bool; 6],
 ) {
   for (spelling, unit) in spellings.filter(it => it.0.size > 1) {
-    written = List
-      .filled_by(spelling.size, at => {
-        letter = spelling[at..at + 1]
-        if capitals[at] { letter.upper_ascii() } else { Text(letter) }
-      })
-      .join("")
-
+    written = capitalized(spelling, capitals)
     is_unit = read("Ana, 12 {written}").size == 1
     expect CallerList { text: "Name,Speed ({written})" }.read().heading_unit
       == if is_unit { some(unit) } else { none }
