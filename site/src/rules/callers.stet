@@ -254,9 +254,11 @@ spec fn is_named_by_its_columns(mention: Mention, row: Row, heading: Heading) ->
     and if row.width() > heading.titles.size {
       heading.titles.count(title => title == :label) >= heading.titles.size - 1
     } else {
-      row.columns.size == 1 or mention.labels == columns.map(at => row.columns.get(at) else "")
+      row.columns.size == 1 or mention.labels == columns.map(at => label_at(row, at))
     }
 }
+
+spec fn label_at(row: Row, at: Int) -> Text { unless_withheld(row.columns.get(at) else "") }
 
 // Under a heading with a name or an id, no other column says which rows are the same caller. The
 // steps match each of a mention's labels with its column.
@@ -287,8 +289,8 @@ pub proof fn only_labels_match_rows(
   }
 
   prove a.labels.size == columns.size and b.labels.size == columns.size
-  prove every i, at in columns { a.labels[i] == (row_a.columns.get(at) else "") }
-  prove every i, at in columns { b.labels[i] == (row_b.columns.get(at) else "") }
+  prove every i, at in columns { a.labels[i] == label_at(row_a, at) }
+  prove every i, at in columns { b.labels[i] == label_at(row_b, at) }
   prove a.is_anonymous() != is_named(row_a, heading)
   prove b.is_anonymous() != is_named(row_b, heading)
   prove (a.identity() == b.identity())
@@ -299,8 +301,7 @@ pub proof fn only_labels_match_rows(
   }
 
   prove (a.identity() == b.identity()) == every at in columns {
-    unicode.name_key(row_a.columns.get(at) else "")
-      == unicode.name_key(row_b.columns.get(at) else "")
+    unicode.name_key(label_at(row_a, at)) == unicode.name_key(label_at(row_b, at))
   }
 }
 
@@ -312,13 +313,12 @@ spec fn comes_from(mention: Mention, row: Row, heading: Heading) -> Bool {
 // Whether neither row is unnamed, and they match in each column that's a name or an id.
 spec fn have_same_labels(a: Row, b: Row, heading: Heading) -> Bool {
   is_named(a, heading) and is_named(b, heading) and every at, title in heading.titles {
-    title != :label
-      or unicode.name_key(a.columns.get(at) else "") == unicode.name_key(b.columns.get(at) else "")
+    title != :label or unicode.name_key(label_at(a, at)) == unicode.name_key(label_at(b, at))
   }
 }
 
 spec fn is_named(row: Row, heading: Heading) -> Bool {
-  any at, title in heading.titles { title == :label and (row.columns.get(at) else "") != "" }
+  any at, title in heading.titles { title == :label and label_at(row, at) != "" }
 }
 
 // What the paste as a whole says about how to read each row.
@@ -347,6 +347,10 @@ fn mentions_in(grid: Grid, row: Row, style: Style) -> List<Mention> fails Unread
     every mention in result { is_bare(mention) or mention.labels == [mention.name] }
   }
 
+  claim if succeeds {
+    every mention in result { is_anonymous_if_withheld(mention) }
+  }
+
   if style.needs_heading and is_pair(row) {
     fail if row.ends_blank() { Unread.no_speed } else { Unread.needs_heading }
   }
@@ -360,11 +364,12 @@ fn mentions_in(grid: Grid, row: Row, style: Style) -> List<Mention> fails Unread
   if grid.heading is some(heading) and heading.label_columns is some(columns) {
     // With no name or id to go by, the rest of the row is shown, but matches no other row.
     if columns.is_empty() { return [Mention { line, name, labels: [], speed }] }
-    labels = labels_in(row, heading, columns, name)
+    labels = labels_in(row, heading, columns, name).map(label => unless_withheld(label))
     return [Mention { line, name: name_from(labels), labels, speed }]
   }
 
-  [Mention { line, labels: [name], name, speed }]
+  label = unless_withheld(name)
+  [Mention { line, name: label, labels: [label], speed }]
 }
 
 // What the row has for each of the heading's names and ids, which are in `columns`. `rest` is all
@@ -397,6 +402,10 @@ fn is_withheld(name: Str) -> Bool {
   }
 
   true
+}
+
+fn unless_withheld(name: Str) -> Text {
+  if is_withheld(name) { "" } else { name }
 }
 
 // Whether the row is only digits and one comma, and hasn't been divided into two cells there.
