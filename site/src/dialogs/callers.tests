@@ -161,6 +161,32 @@ test "withheld callers are each counted" {
   expect verdict(tab) == "3 of 4 callers would get readable signing"
 }
 
+test "a heading in bps is believed, though bps can't be chosen" {
+  tab = open_tab("/")
+  tab.click("Paste callers")
+  expect tab.texts(css("dialog option")) == ["kbps", "Mbps"]
+  tab.type("Callers", "Name,Speed (bps)\nAna,90000\nBo,450500\nCy,25000000")
+  expect tab.is_visible("The heading says that speeds are in bps.")
+  tab.click("Use 3 callers")
+  expect verdict(tab) == "2 of 3 callers would get readable signing"
+  expect step_rates(tab) == ["90 kbps", "450 kbps", "6,000 kbps"]
+}
+
+test "speeds in Gbps or bytes can't be used until they're converted" {
+  advice = "is under a heading in Gbps or bytes, so convert the speeds to kbps or Mbps"
+  tab = open_tab("/")
+  tab.click("Paste callers")
+  for unit in ["Gbps", "MB/s", "KBps"] {
+    tab.type("Callers", "Name,Speed ({unit})\nAna,90000\nBo,450500\nCy,25000000")
+    expect tab.texts(css(".problems p")) == [
+      "Line 2, “Ana,90000”, {advice}.",
+      "Line 3, “Bo,450500”, {advice}.",
+      "Line 4, “Cy,25000000”, {advice}.",
+    ]
+    expect tab.is_disabled("Use 0 callers")
+  }
+}
+
 test "each column that tells callers apart is named, if the heading has several columns" {
   tab = open_project()
   paste(tab, "Call ID,Name,Speed\n1,Ana,450\n2,Ana,300")

@@ -229,6 +229,37 @@ test "bytes, and words that only end like a unit, give a heading no unit" {
   }
 }
 
+test "speeds under a heading in bps are rounded down to whole kbps" {
+  for heading in ["Speed (bps)", "Speed (bit/s)", "bps", "speed_BPS"] {
+    expect read("Name,{heading}\nAna,90000\nBo,450500\nCy,25000000\nDee,999\nEd,1.5 Mbps")
+      == ["Ana=90", "Bo=450", "Cy=25000", "Dee=0", "Ed=1500"]
+  }
+}
+
+test "commas mark thousands in a speed in bps, though it would be too fast in kbps" {
+  expect read("Speed (bps)\n90,000\n25,000,000") == ["Caller 1=90", "Caller 2=25000"]
+}
+
+test "bps is only a unit in a heading, and a bit rate isn't in bps" {
+  expect reported_lines("Ana, 90000 bps") == [1]
+  expect read("Name,Bit rate\nAna,450") == ["Ana=450"]
+  expect read("Name,Speed (Mbit/sec)\nAna,2") == ["Ana=2000"]
+}
+
+const convert = "is under a heading in Gbps or bytes, so convert the speeds to kbps or Mbps"
+
+test "every row is reported if the speed's heading is in Gbps or bytes" {
+  for unit in ["Gbps", "MB/s", "KBps"] {
+    text = "Name,Speed ({unit})\nAna,90000\nBo,450500\nCy,25000000"
+    expect read(text) == [] and problems(text) == ["2 {convert}", "3 {convert}", "4 {convert}"]
+  }
+}
+
+test "another column's heading may be in Gbps or bytes" {
+  expect read("Plan (Gbps),Speed\n1,450") == ["1=450"]
+  expect read("Bytes sent,Rate\n1,450") == ["1=450"]
+}
+
 test "a heading in MBps or KBps isn't taken for bits" {
   for heading in ["Speed (MBps)", "Speed (KBps)"] {
     expect CallerList { text: "Name,{heading}\nAna,50" }.read().heading_unit is none
