@@ -623,6 +623,33 @@ test "a unit means the same in the speed's heading as it does after a number" {
   }
 }
 
+// Each unit has the bits a second that it stands for, or none if it has to be converted by hand.
+const heading_units: List<(Text, Int?)> = [
+  ("bps", 1), ("bit/s", 1), ("b/s", 1), ("kbps", 1000), ("kbit/s", 1000), ("Mbps", 1_000_000),
+  ("Gbps", none), ("gbps", none), ("Gbit/s", none), ("Gb/s", none), ("Gbit", none), ("Bps", none),
+  ("B/s", none), ("kB/s", none), ("KiB/s", none), ("MBps", none), ("MB/sec", none), ("GB/s", none),
+  ("bytes/s", none), ("Mbyte/s", none), ("kilobytes per second", none),
+]
+
+test "a speed is read in its heading's unit or is reported, whichever unit was chosen" (
+  divider: Divider,
+  numbers: List<u32>,
+) {
+  lines = numbers.map(number => "Ana\t{number}").join("\n")
+  for (unit, bits) in heading_units {
+    expected = numbers.filter_map(number => bits.map(it => it * number / 1000))
+    speeds = expected.filter(kbps => kbps <= 10_000_000)
+    for heading in ["Name\tSpeed ({unit})", "Name\t{unit}", "Plan (Mbps)\tSpeed in {unit}"] {
+      text = "{heading}\n{lines}".replace("\t", divider.mark)
+      for chosen in [Unit.kbps, :mbps] {
+        reading = CallerList { text, unit: chosen, merges_repeats: false }.read()
+        expect reading.callers.map(caller => caller.speed) == speeds
+        expect reading.problems.size == numbers.size - speeds.size
+      }
+    }
+  }
+}
+
 test "however it's capitalized, a heading gives a unit just if it's one after a number" (
   capitals: [Bool; 6],
 ) {
