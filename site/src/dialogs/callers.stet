@@ -2,7 +2,7 @@
 import widgets/dialog
 import ../rules/callers { CallerList, Reading }
 import ../rules/example
-import ../rules/pasted { Unit }
+import ../rules/pasted { ChosenUnit, Unit }
 import ../rules/project { Project }
 import ../rules/units { min_rate, rate_text }
 import ../state/workspace
@@ -50,7 +50,7 @@ pub view CallersDialog(on.close) {
         <label>
           "Speeds with no unit are in"
           <select value={edit @list.unit}>
-            for unit in Unit.all { <option value={unit.name}>{unit.label}</option> }
+            for unit in Unit.all.filter_map(it => ChosenUnit.of(it)) { <option value={unit.name}>{unit.label}</option> }
           </select>
         </label>
       }

@@ -4,11 +4,16 @@ import unicode
 import ./grid { Grid, Heading, Row, body_of, heading_of }
 import ./headcount { Caller, Headcount, Mention, are_namesakes }
 import ./pasted {
-  Line, Problem, Unit, are_digits, has_thousands, read_scaled, read_speed, without_blanks,
+  ChosenUnit, Line, Problem, Unit, are_digits, has_thousands, read_scaled, read_speed,
+  without_blanks,
 }
 
 // The text is kept as it was pasted, so that it can be corrected later.
-pub data CallerList is Json { text: Text = "", unit: Unit = :kbps, merges_repeats: Bool = true }
+pub data CallerList is Json {
+  text: Text = "",
+  unit: ChosenUnit = :kbps,
+  merges_repeats: Bool = true,
+}
 
 // `repeats` counts the lines that name someone who has already been named. A heading's unit is
 // used in place of the one that the team chose. `told_apart_by` has the headings of the names and
@@ -39,6 +44,7 @@ type Unread =
   | no_speed_column
   | after_speed
   | too_wide
+  | unconverted
 
 table Unread.reason(self) -> Str {
   :no_speed        => "doesn't end with a speed"
@@ -48,6 +54,7 @@ table Unread.reason(self) -> Str {
   :no_speed_column => "has no speed in a column headed “Speed”"
   :after_speed     => "has something after its speed that isn't headed “Name” or “ID”"
   :too_wide        => "has more columns than the heading, so its name isn't clear"
+  :unconverted     => "is under a heading in Gbps or bytes, so convert the speeds to kbps or Mbps"
 }
 
 pub fn CallerList.read(self) -> Reading {
@@ -119,8 +126,13 @@ pub fn CallerList.listing(self) -> Listing {
     }
   }
 
-  // A row that can only mean one thing is counted, and isn't reported.
-  claim if Grid.of(@text).heading is some(heading) {
+  // No speed in Gbps or bytes is counted.
+  claim if Grid.of(@text).heading is some(heading) and heading.speed_needs_converting() {
+    result.mentions.is_empty()
+  }
+
+  // Any other row that can only mean one thing is counted, and isn't reported.
+  claim if Grid.of(@text).heading is some(heading) and not heading.speed_needs_converting() {
     every row in Grid.of(@text).rows {
       if is_clear(row, heading, result.heading_unit else @unit) { result.counts(row.line.number) }
     }
@@ -152,6 +164,7 @@ pub fn CallerList.listing(self) -> Listing {
     unit,
     is_list: not is_table and is_list_of_speeds(grid.rows, unit),
     needs_heading: grid.heading is none and unit == :kbps and grid.rows.any(is_unclear_pair),
+    needs_converting: grid.heading?.speed_needs_converting() else false,
   }
 
   var listing = Listing {
@@ -322,7 +335,7 @@ spec fn is_named(row: Row, heading: Heading) -> Bool {
 }
 
 // What the paste as a whole says about how to read each row.
-data Style { unit: Unit, is_list: Bool, needs_heading: Bool }
+data Style { unit: Unit, is_list: Bool, needs_heading: Bool, needs_converting: Bool }
 
 fn mentions_in(grid: Grid, row: Row, style: Style) -> List<Mention> fails Unread {
   claim if succeeds {
@@ -337,7 +350,9 @@ fn mentions_in(grid: Grid, row: Row, style: Style) -> List<Mention> fails Unread
       and is_named_by_its_columns(result[0], row, heading)
   }
 
+  claim if style.needs_converting { fails }
   claim if not style.needs_heading
+      and not style.needs_converting
       and grid.heading is some(heading)
       and is_clear(row, heading, style.unit) {
     succeeds
@@ -351,6 +366,7 @@ fn mentions_in(grid: Grid, row: Row, style: Style) -> List<Mention> fails Unread
     every mention in result { is_anonymous_if_withheld(mention) }
   }
 
+  if style.needs_converting { fail Unread.unconverted }
   if style.needs_heading and is_pair(row) {
     fail if row.ends_blank() { Unread.no_speed } else { Unread.needs_heading }
   }

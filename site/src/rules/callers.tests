@@ -222,8 +222,8 @@ test "a heading can give its unit as Mb/s or kb/s" {
     == [Caller { name: "Ana", speed: 450 }]
 }
 
-test "bytes, and words that only end like a unit, give a heading no unit" {
-  for heading in ["Speed (MB/s)", "Speed (kB/s)", "Speed of climb/s", "Speed (Mb/session)"] {
+test "words that only end like a unit give a heading no unit" {
+  for heading in ["Speed of climb/s", "Speed (Mb/session)", "Speed of orbit/s"] {
     reading = CallerList { text: "Name,{heading}\nAna,450" }.read()
     expect reading.heading_unit is none and reading.callers.size == 1 and reading.problems == []
   }
@@ -260,8 +260,8 @@ test "another column's heading may be in Gbps or bytes" {
   expect read("Bytes sent,Rate\n1,450") == ["1=450"]
 }
 
-test "a heading in MBps or KBps isn't taken for bits" {
-  for heading in ["Speed (MBps)", "Speed (KBps)"] {
+test "a heading in bytes isn't taken for bits" {
+  for heading in ["Speed (MBps)", "Speed (KBps)", "Speed (MB/s)", "Speed (kB/s)"] {
     expect CallerList { text: "Name,{heading}\nAna,50" }.read().heading_unit is none
   }
 }
@@ -614,7 +614,7 @@ test "a unit means the same in the speed's heading as it does after a number" {
         "Plan (Mbps),Speed ({unit})",
         "Plan (kb/s),Speed ({unit})",
       ] {
-        for chosen in Unit.all {
+        for chosen in [Unit.kbps, :mbps] {
           reading = CallerList { text: "{heading}\nAna,12.5", unit: chosen }.read()
           expect reading.callers == expected and reading.problems == []
         }

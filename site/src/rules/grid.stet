@@ -1,7 +1,7 @@
 // Divides pasted callers into rows and columns. Blank cells keep their places, since they show
 // which column a number is in.
 import ./pasted {
-  Line, Title, Unit, columns_of, names_speed, numbered_lines, read_speed, title_of, unit_in,
+  Line, Title, Unit, columns_of, names_speed, needs_converting, numbered_lines, read_speed, title_of, unit_in,
   without_blanks,
 }
 
@@ -61,12 +61,16 @@ pub fn Grid.of(text: Str) -> Grid {
   // Unless tabs divide some line, those around one such as "Ana, 450" are only a margin.
   is_tabbed = lines.any(line => line.text.has('\t'))
   texts = lines.map(line => if is_tabbed { line.with_end_tabs } else { line.text })
-  is_csv = texts.any(has_dividing_comma)
+  has_heading = lines.first() is some(first) and names_speed(first.text)
+  heading: Heading? = if has_heading { Heading.of(divide_alone(lines[0], texts[0])) } else { none }
+
+  // "25,000,000" is too fast to be one speed, unless it's in bps.
+  unit = if heading?.unit() == :bps { Unit.bps } else { Unit.kbps }
+  is_csv = texts.any(it => has_dividing_comma(it, unit))
   var rows = List.filled_by(lines.size, at => divide(lines[at], texts[at], is_csv))
 
   width = rows.map(row => row.width()).max() else 0
-  has_heading = lines.first() is some(first) and names_speed(first.text)
-  heading: Heading? = if has_heading { Heading.of(rows.remove(0)) } else { none }
+  if has_heading { _ = rows.remove(0) }
   Grid { heading, rows, width }
 }
 
@@ -111,8 +115,13 @@ fn likeliest_speed(titles: [Title]) -> Size? {
 
 // The speed's own unit outranks one in another column.
 pub fn Heading.unit(self) -> Unit? {
+  if @speed_needs_converting() { return none }
   if @speed_column is some(at) and unit_in(@columns[at]) is some(unit) { return unit }
   @columns.filter_map(cell => unit_in(cell)).last()
+}
+
+pub fn Heading.speed_needs_converting(self) -> Bool {
+  @speed_column is some(at) and needs_converting(@columns[at])
 }
 
 // Whether two or more of its columns aren't blank, unlike a title such as "Connection speeds".
@@ -130,10 +139,13 @@ pub fn Heading.covers(self, row: Row) -> Bool {
 pub fn Heading.ends_with_speed(self) -> Bool { @speed_column == @titles.size - 1 }
 
 // Whether the line has a comma that can't be part of a number, as in "Ana,300" or "300,450,800".
-fn has_dividing_comma(line: Text) -> Bool {
+fn has_dividing_comma(line: Str, unit: Unit) -> Bool {
   if line.has('\t') or line.has(';') or line.contains(", ") { return false }
-  line.words().any(word => word.has(',') and read_speed(word, :kbps) is none)
+  line.words().any(word => word.has(',') and read_speed(word, unit) is none)
 }
+
+// Divides a line by what it alone shows, since a heading has to be read before its rows are.
+fn divide_alone(line: Line, text: Str) -> Row { divide(line, text, has_dividing_comma(text, :kbps)) }
 
 fn divide(line: Line, text: Str, is_csv: Bool) -> Row {
   commas_can_divide = not text.has('\t') and not text.has(';')

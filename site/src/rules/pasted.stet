@@ -8,7 +8,11 @@ pub data Problem { key line: Int, text: Text, reason: Text }
 pub table Unit | label: Str | digits: Int {
   kbps         | "kbps"     | 0
   mbps         | "Mbps"     | 3
+  bps          | "bps"      | -3
 }
+
+// Only a heading can give bps.
+pub type ChosenUnit = Unit where it != :bps
 
 // Nothing is faster than 10 Gbps, so a larger number is more likely a phone number or a date.
 const fastest_speed = 10_000_000
@@ -35,13 +39,17 @@ fn speed_in(number: Str, unit: Unit) -> Int? {
   if kbps <= fastest_speed { kbps } else { none }
 }
 
-// Reads a number that isn't negative, and moves its point right by `places`. Working on the digits
-// keeps 1.15 Mbps from becoming 1,149 kbps.
+// Reads a number that isn't negative, and moves its point right by `places`, or left if that's
+// negative. Working on the digits keeps 1.15 Mbps from becoming 1,149 kbps.
 pub fn read_scaled(number: Str, places: Int) -> Int? {
   plain = if has_thousands(number) { number.replace(",", "") } else { number.replace(",", ".") }
   (whole, after) = plain.cut('.')
   fraction = after else ""
   if not are_digits("{whole}{fraction}") { return none }
+  if places < 0 {
+    return "0{whole.first_bytes(max(whole.size + places, 0))}".to_int()
+  }
+
   "0{whole}{fraction.pad_end(places, fill: '0').first_bytes(places)}".to_int()
 }
 
@@ -129,18 +137,35 @@ const column_words: List<Text> =
 
 // Whether this looks like a spreadsheet's row of column names.
 pub fn is_heading(line: Str) -> Bool {
-  not line.bytes.any(byte => byte.is_digit()) and words_of(line).any(word => column_words.has(word))
+  not has_digit(line) and words_of(line).any(word => column_words.has(word))
 }
 
+fn has_digit(text: Str) -> Bool { text.bytes.any(byte => byte.is_digit()) }
+
 // In a list of callers, a unit such as "Mb/s" is enough to make a heading too.
-pub fn names_speed(heading: Str) -> Bool { is_heading(with_units_as_words(heading)) }
+pub fn names_speed(heading: Str) -> Bool {
+  is_heading(heading) or (not has_digit(heading) and has_unit(heading))
+}
+
+fn has_unit(heading: Str) -> Bool { unit_in(heading) is not none or needs_converting(heading) }
 
 // The unit that a heading such as "Speed (Mbps)" gives its column.
 pub fn unit_in(heading: Str) -> Unit? {
-  words = words_of(with_units_as_words(heading))
+  plain = with_units_as_words(heading)
+  words = words_of(plain)
   if words.has("mbps") or words.has("mbit") { return Unit.mbps }
   if words.has("kbps") or words.has("kbit") { return Unit.kbps }
+
+  // "bit" alone is no unit, since a "Bit rate" may be in any.
+  if words_of(plain.replace("bit/s", "bps")).has("bps") { return Unit.bps }
   none
+}
+
+// Whether the heading gives its column in Gbps or bytes, which aren't read.
+pub fn needs_converting(heading: Str) -> Bool {
+  unit_in(heading) is none and words_of(with_units_as_words(heading)).any(word => {
+    word is "gbps" | "gbit" or word.ends_with("byte") or word.ends_with("bytes")
+  })
 }
 
 // What a heading says of one column, from the least likely to be the speed to the most. A label
@@ -156,12 +181,12 @@ pub fn title_of(cell: Str) -> Title {
   words = words_of(cell)
   if words is ["caller"] or label_words.has(words.last() else "") { return :label }
   if words.any(word => speed_words.has(word)) or unit_in(cell) is not none { return :speed }
-  if words.any(word => hint_words.has(word)) { :hint } else { :other }
+  if words.any(word => hint_words.has(word)) or needs_converting(cell) { :hint } else { :other }
 }
 
-// Turns "Mb/s" into "mbps". As in `read_speed`, a capital B means bytes, so "MB/s" is no unit.
+// Turns "Mb/s" into "mbps". As in `read_speed`, a capital B means bytes.
 fn with_units_as_words(heading: Str) -> Text {
-  heading.replace("B/s", " ").replace("Bps", " ").lower_ascii().replace("b/s", "bps")
+  heading.replace("B/s", " bytes ").replace("Bps", " bytes ").lower_ascii().replace("b/s", "bps")
 }
 
 fn words_of(line: Str) -> List<Text> {
