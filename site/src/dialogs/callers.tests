@@ -187,6 +187,18 @@ test "speeds in Gbps or bytes can't be used until they're converted" {
   }
 }
 
+test "a speed with two readings is explained, and is read again if the unit changes" {
+  tab = open_tab("/")
+  paste(tab, "Name;Speed\nAna;1.200\nBo;450")
+  expect tab.texts(css(".problems p")) == [
+    "Line 2, “Ana;1.200”, has a speed whose comma or point could mark thousands or decimals, "
+      + "so write it as 1200 or 1.2."
+  ]
+  expect tab.is_visible("Use 1 caller")
+  tab.type("Speeds with no unit are in", "Mbps")
+  expect tab.count(css(".problems")) == 0 and tab.is_visible("Use 2 callers")
+}
+
 test "each column that tells callers apart is named, if the heading has several columns" {
   tab = open_project()
   paste(tab, "Call ID,Name,Speed\n1,Ana,450\n2,Ana,300")

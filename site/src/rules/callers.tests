@@ -266,6 +266,46 @@ test "a heading in bytes isn't taken for bits" {
   }
 }
 
+const two_readings = "has a speed whose comma or point could mark thousands or decimals, "
+  + "so write it as 1200 or 1.2"
+
+test "a speed with two readings is reported" {
+  for (text, callers) in [
+    ("Name;Speed\nAna;1.200\nBo;450", "Bo=450"),
+    ("Name;Speed (Mbps)\nAna;1,250\nBo;2", "Bo=2000"),
+    ("Name;Speed (Mbps)\nAna;12,500\nBo;0.75", "Bo=750"),
+    ("Name;Speed (bps)\nAna;90.000\nBo;450,000", "Bo=450"),
+    ("Bo 450\nAna 1.200 kbps", "Bo=450"),
+    ("Speed;Name\n1,250 Mbps;Ana\n450;Bo", "Bo=450"),
+    ("300 400 500\n600 1.200", "Caller 1=300 Caller 2=400 Caller 3=500"),
+  ] {
+    expect read(text).join(" ") == callers and problems(text) == ["2 {two_readings}"]
+  }
+}
+
+test "another row's speed can show that a mark is a decimal point" {
+  expect read("Name;Speed\nAna;450.125\nBo;300.5") == ["Ana=450", "Bo=300"]
+  expect read("Name;Speed (Mbps)\nAna;1,250\nBo;0,750") == ["Ana=1250", "Bo=750"]
+  expect read("Name;Speed (Mbps)\nBo;0,750\nAna;12,500") == ["Bo=750", "Ana=12500"]
+  expect read("Ana 450.125\nBo 1.5 Mbps") == ["Ana=450", "Bo=1500"]
+}
+
+test "nothing but another row's speed can" {
+  for text in [
+    "Name;Speed\nAna;1.200\n3.5;450", "Name;Speed\nAna;1.200\nBo;1.250 Mbps",
+    "Name;Speed\nAna;1.200\nBo;300,5", "300 400 500\n1.200 300.5",
+  ] {
+    expect reported_lines(text) == [2]
+  }
+
+  expect reported_lines("Name;Speed\nAna;1.200\nBo;2.400") == [2, 3]
+}
+
+test "a comma in kbps and a point in Mbps have one reading" {
+  expect read("Ana;1,200\nBo;300,5") == ["Ana=1200", "Bo=300"]
+  expect read("Name;Speed (Mbps)\nAna;1.250") == ["Ana=1250"]
+}
+
 test "someone who's named twice is counted once, at their slowest" {
   text = "Ana, 900\nBo, 500\nANA, 300\nana, 600"
   expect read(text) == ["Ana=300", "Bo=500"]
