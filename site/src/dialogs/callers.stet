@@ -50,7 +50,9 @@ pub view CallersDialog(on.close) {
         <label>
           "Speeds with no unit are in"
           <select value={edit @list.unit}>
-            for unit in Unit.all.filter_map(it => ChosenUnit.of(it)) { <option value={unit.name}>{unit.label}</option> }
+            for unit in Unit.all.filter_map(it => ChosenUnit.of(it)) {
+              <option value={unit.name}>{unit.label}</option>
+            }
           </select>
         </label>
       }

@@ -663,6 +663,53 @@ test "a unit means the same in the speed's heading as it does after a number" {
   }
 }
 
+// The next test draws speeds with a mark in them. `digits` is how many follow it.
+type Whole = Int where 0 <= it <= 2000
+type Thousandths = Int where 0 <= it <= 999
+type Digits = Int where 1 <= it <= 4
+data Marked { whole: Whole, is_comma: Bool, part: Thousandths, digits: Digits, own_unit: Unit? }
+
+fn Marked.fraction(self) -> Text { "{@part.zero_pad(3)}0".first_bytes(@digits) }
+
+fn Marked.could_mark_thousands(self) -> Bool { 1 <= @whole <= 999 and @digits == 3 }
+
+test "a mark is only read as a decimal point if that's usual, or is shown by another row" (
+  usual: Unit,
+  speeds: List<Marked>,
+) {
+  var lines: List<Text> = ["Name;Speed ({usual.label})"]
+  var expected = List<Int>(), reported = List<Int>()
+  for speed in speeds {
+    own_unit = if speed.own_unit == :bps { none } else { speed.own_unit }
+    mark = if speed.is_comma { "," } else { "." }
+    lines.push("v1.5,2;{speed.whole}{mark}{speed.fraction()}{own_unit?.label else ""}")
+
+    unit = own_unit else usual
+    bits = match unit {
+      :bps => 1
+      :kbps => 1000
+      :mbps => 1_000_000
+    }
+
+    fraction = speed.fraction().pad_end(4, fill: '0').to_int() else panic("it's digits")
+    as_decimal = (speed.whole * 10_000 + fraction) * bits / 10_000_000
+    is_shown = speeds.any(it => it.is_comma == speed.is_comma and not it.could_mark_thousands())
+    if not speed.could_mark_thousands() or (unit == :mbps and not speed.is_comma) {
+      expected.push(as_decimal)
+    } else if unit != :mbps and speed.is_comma {
+      expected.push((speed.whole * 1000 + speed.part) * bits / 1000)
+    } else if is_shown {
+      expected.push(as_decimal)
+    } else {
+      reported.push(lines.size)
+    }
+  }
+
+  reading = CallerList { text: lines.join("\n"), merges_repeats: false }.read()
+  expect reading.callers.map(caller => caller.speed) == expected
+  expect reading.problems.map(problem => problem.line) == reported
+}
+
 // Each unit has the bits a second that it stands for, or none if it has to be converted by hand.
 const heading_units: List<(Text, Int?)> = [
   ("bps", 1), ("bit/s", 1), ("b/s", 1), ("kbps", 1000), ("kbit/s", 1000), ("Mbps", 1_000_000),

@@ -1,8 +1,8 @@
 // Divides pasted callers into rows and columns. Blank cells keep their places, since they show
 // which column a number is in.
 import ./pasted {
-  Line, Title, Unit, columns_of, names_speed, needs_converting, numbered_lines, read_speed, title_of, unit_in,
-  without_blanks,
+  Line, Title, Unit, columns_of, names_speed, needs_converting, numbered_lines, read_speed,
+  title_of, unit_in, without_blanks,
 }
 
 // `text` is the line as it was divided. `cells` has just the columns that aren't blank.
@@ -145,7 +145,9 @@ fn has_dividing_comma(line: Str, unit: Unit) -> Bool {
 }
 
 // Divides a line by what it alone shows, since a heading has to be read before its rows are.
-fn divide_alone(line: Line, text: Str) -> Row { divide(line, text, has_dividing_comma(text, :kbps)) }
+fn divide_alone(line: Line, text: Str) -> Row {
+  divide(line, text, has_dividing_comma(text, :kbps))
+}
 
 fn divide(line: Line, text: Str, is_csv: Bool) -> Row {
   commas_can_divide = not text.has('\t') and not text.has(';')
