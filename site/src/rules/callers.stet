@@ -4,8 +4,8 @@ import unicode
 import ./grid { Grid, Heading, Row, body_of, heading_of }
 import ./headcount { Caller, Headcount, Mention, are_namesakes }
 import ./pasted {
-  ChosenUnit, Line, Problem, Unit, are_digits, has_thousands, read_scaled, read_speed,
-  without_blanks,
+  ChosenUnit, Line, Mark, Problem, Sign, Speed, Unit, are_digits, has_thousands, read_callers_speed,
+  read_scaled, read_speed, without_blanks,
 }
 
 // The text is kept as it was pasted, so that it can be corrected later.
@@ -45,6 +45,7 @@ type Unread =
   | after_speed
   | too_wide
   | unconverted
+  | two_readings
 
 table Unread.reason(self) -> Str {
   :no_speed        => "doesn't end with a speed"
@@ -55,6 +56,7 @@ table Unread.reason(self) -> Str {
   :after_speed     => "has something after its speed that isn't headed “Name” or “ID”"
   :too_wide        => "has more columns than the heading, so its name isn't clear"
   :unconverted     => "is under a heading in Gbps or bytes, so convert the speeds to kbps or Mbps"
+  :two_readings    => "has a speed whose comma or point could mark thousands or decimals, so write it as 1200 or 1.2"
 }
 
 pub fn CallerList.read(self) -> Reading {
@@ -93,6 +95,12 @@ pub spec fn Listing.reports(self, line: Int) -> Bool {
   any it in @problems { it.line == line }
 }
 
+// Whether the mark on this line is clear, or another line's speed has it as a decimal point.
+spec fn Listing.settles(self, mark: Mark, line: Int) -> Bool {
+  :unclear(sign) = mark else return true
+  any it in @mentions { it.line != line and it.mark == :decimal(sign) }
+}
+
 pub fn CallerList.listing(self) -> Listing {
   spec body = body_of(@text)
   claim result.heading == heading_of(@text)
@@ -121,9 +129,15 @@ pub fn CallerList.listing(self) -> Listing {
     every mention in result.mentions {
       any row in Grid.of(@text).rows {
         row.line.number == mention.line
-          and is_from_its_column(mention.speed, row, heading, result.heading_unit else @unit)
+          and is_from_its_column(speed_of(mention), row, heading, result.heading_unit else @unit)
       }
     }
+  }
+
+  // Under a heading, a speed with two readings is only counted if another that's counted settles
+  // it.
+  claim if Grid.of(@text).heading is not none {
+    every mention in result.mentions { result.settles(mention.mark, mention.line) }
   }
 
   // No speed in Gbps or bytes is counted.
@@ -134,7 +148,10 @@ pub fn CallerList.listing(self) -> Listing {
   // Any other row that can only mean one thing is counted, and isn't reported.
   claim if Grid.of(@text).heading is some(heading) and not heading.speed_needs_converting() {
     every row in Grid.of(@text).rows {
-      if is_clear(row, heading, result.heading_unit else @unit) { result.counts(row.line.number) }
+      if clear_speed(row, heading, result.heading_unit else @unit) is some(speed)
+          and result.settles(speed.mark, row.line.number) {
+        result.counts(row.line.number)
+      }
     }
   }
 
@@ -165,6 +182,12 @@ pub fn CallerList.listing(self) -> Listing {
     is_list: not is_table and is_list_of_speeds(grid.rows, unit),
     needs_heading: grid.heading is none and unit == :kbps and grid.rows.any(is_unclear_pair),
     needs_converting: grid.heading?.speed_needs_converting() else false,
+  }
+
+  outcomes = grid.rows.map(row => outcome_of(grid, row, style))
+  decimals = Decimals {
+    commas: rows_with(outcomes, :decimal(:comma)),
+    points: rows_with(outcomes, :decimal(:point)),
   }
 
   var listing = Listing {
@@ -201,7 +224,7 @@ pub fn CallerList.listing(self) -> Listing {
 
     prove every mention in listing.mentions { mention.line < row.line.number }
     prove every problem in listing.problems { problem.line < row.line.number }
-    mentions = mentions_in(grid, row, style) catch unread {
+    mentions = settled(outcomes[at], at, decimals) catch unread {
       listing.problems.push(Problem {
         line: row.line.number,
         text: row.line.text,
@@ -219,6 +242,8 @@ pub fn CallerList.listing(self) -> Listing {
   listing
 }
 
+spec fn speed_of(mention: Mention) -> Speed { Speed { kbps: mention.speed, mark: mention.mark } }
+
 spec fn is_bare(mention: Mention) -> Bool { mention.name == "" and mention.labels.is_empty() }
 
 spec fn is_anonymous_if_withheld(mention: Mention) -> Bool {
@@ -232,31 +257,32 @@ spec fn can_follow(first: Mention, next: Mention) -> Bool {
 // If the heading ends with the speed, a row that's undivided or is wider than the heading is read
 // from its end, as "Ana 450" and "Fox, Jo, 450" have to be. A column with a blank heading is still
 // one of the heading's.
-spec fn is_from_its_column(speed: Int, row: Row, heading: Heading, unit: Unit) -> Bool {
+spec fn is_from_its_column(speed: Speed, row: Row, heading: Heading, unit: Unit) -> Bool {
   at = heading.speed_column else return false
   is_within = heading.has_several_titles() and row.columns.size <= heading.columns.size
   is_uneven = row.columns.size == 1 or (row.width() > heading.titles.size and not is_within)
   cell = row.columns.get(
     if at == heading.titles.size - 1 and is_uneven { row.width() - 1 } else { at }
   ) else return false
-  read_speed(cell, unit) == some(speed)
-    or (read_words(cell, unit) returns caller and caller.speed == speed)
+  read_callers_speed(cell, unit) == some(speed)
+    or (read_words(cell, unit) returns entry and entry.speed == speed)
 }
 
-// The row has no more columns than the heading, and a speed in the speed's. Apart from its names
-// and ids, it has nothing after that, and no number before it.
-spec fn is_clear(row: Row, heading: Heading, unit: Unit) -> Bool {
-  speed_at = heading.speed_column else return false
-  heading.has_several_titles()
+// What's in the speed's column, if the row has no more columns than the heading. Apart from its
+// names and ids, it has to have nothing after that, and no number before it.
+spec fn clear_speed(row: Row, heading: Heading, unit: Unit) -> Speed? {
+  speed_at = heading.speed_column else return none
+  is_clear = heading.has_several_titles()
     and 1 < row.columns.size <= heading.columns.size
     and speed_at < row.columns.size
-    and read_speed(row.columns[speed_at], unit) is not none
     and every at, cell in row.columns {
       at == speed_at
         or cell == ""
         or heading.titles.get(at) == :label
         or (at < speed_at and read_speed(cell, unit) is none)
     }
+
+  if is_clear { read_callers_speed(row.columns[speed_at], unit) } else { none }
 }
 
 // A row that's wider than the heading is only counted if it has no column but names and a speed.
@@ -337,6 +363,40 @@ spec fn is_named(row: Row, heading: Heading) -> Bool {
 // What the paste as a whole says about how to read each row.
 data Style { unit: Unit, is_list: Bool, needs_heading: Bool, needs_converting: Bool }
 
+// What a row says by itself, before the other rows settle any mark that's unclear.
+type Outcome = read(List<Mention>) | unread(Unread)
+
+fn outcome_of(grid: Grid, row: Row, style: Style) -> Outcome {
+  :read(mentions_in(grid, row, style) catch unread { return :unread(unread) })
+}
+
+// The positions of the rows whose speeds have a comma, or a point, that can't mark thousands.
+data Decimals { commas: List<Size>, points: List<Size> }
+
+fn rows_with(outcomes: [Outcome], mark: Mark) -> List<Size> {
+  var rows = List<Size>()
+  for at, outcome in outcomes {
+    if outcome is :read(mentions) and mentions.any(it => it.mark == mark) { rows.push(at) }
+  }
+
+  rows
+}
+
+fn settled(outcome: Outcome, at: Size, decimals: Decimals) -> List<Mention> fails Unread {
+  mentions = match outcome {
+    :read(mentions) => mentions
+    :unread(unread) => fail unread
+  }
+
+  for mention in mentions {
+    :unclear(sign) = mention.mark else continue
+    rows = if sign == :comma { decimals.commas[..] } else { decimals.points[..] }
+    if rows.all(other => other == at) { fail Unread.two_readings }
+  }
+
+  mentions
+}
+
 fn mentions_in(grid: Grid, row: Row, style: Style) -> List<Mention> fails Unread {
   claim if succeeds {
     result.size > 0 and every mention in result {
@@ -346,7 +406,7 @@ fn mentions_in(grid: Grid, row: Row, style: Style) -> List<Mention> fails Unread
 
   claim if succeeds and not style.is_list and grid.heading is some(heading) {
     result.size == 1
-      and is_from_its_column(result[0].speed, row, heading, style.unit)
+      and is_from_its_column(speed_of(result[0]), row, heading, style.unit)
       and is_named_by_its_columns(result[0], row, heading)
   }
 
@@ -354,7 +414,7 @@ fn mentions_in(grid: Grid, row: Row, style: Style) -> List<Mention> fails Unread
   claim if not style.needs_heading
       and not style.needs_converting
       and grid.heading is some(heading)
-      and is_clear(row, heading, style.unit) {
+      and clear_speed(row, heading, style.unit) is not none {
     succeeds
   }
 
@@ -373,19 +433,19 @@ fn mentions_in(grid: Grid, row: Row, style: Style) -> List<Mention> fails Unread
 
   line = row.line.number
   if style.is_list and speeds_in(row, style.unit) is some(speeds) and not speeds.is_empty() {
-    return speeds.map(speed => Mention { line, name: "", labels: [], speed })
+    return speeds.map(it => Mention { line, name: "", labels: [], speed: it.kbps, mark: it.mark })
   }
 
-  Caller { name, speed } = take read_row(grid, row, style.unit)
+  Entry { name, speed: Speed { kbps: speed, mark } } = take read_row(grid, row, style.unit)
   if grid.heading is some(heading) and heading.label_columns is some(columns) {
     // With no name or id to go by, the rest of the row is shown, but matches no other row.
-    if columns.is_empty() { return [Mention { line, name, labels: [], speed }] }
+    if columns.is_empty() { return [Mention { line, name, labels: [], speed, mark }] }
     labels = labels_in(row, heading, columns, name).map(label => unless_withheld(label))
-    return [Mention { line, name: name_from(labels), labels, speed }]
+    return [Mention { line, name: name_from(labels), labels, speed, mark }]
   }
 
   label = unless_withheld(name)
-  [Mention { line, name: label, labels: [label], speed }]
+  [Mention { line, name: label, labels: [label], speed, mark }]
 }
 
 // What the row has for each of the heading's names and ids, which are in `columns`. `rest` is all
@@ -450,26 +510,31 @@ fn is_list_of_speeds(rows: [Row], unit: Unit) -> Bool {
   rows.size == 1 or widest > 2
 }
 
-fn speeds_in(row: Row, unit: Unit) -> List<Int>? {
-  var speeds = List<Int>()
+fn speeds_in(row: Row, unit: Unit) -> List<Speed>? {
+  var speeds = List<Speed>()
   for cell in row.cells {
-    if read_speed(cell, unit) is some(speed) {
+    if read_callers_speed(cell, unit) is some(speed) {
       speeds.push(speed)
     } else {
-      for word in cell.words() { speeds.push(try read_speed(word, unit)) }
+      for word in cell.words() { speeds.push(try read_callers_speed(word, unit)) }
     }
   }
 
   speeds
 }
 
+// A row's speed, and the rest of it as a name.
+data Entry { name: Text, speed: Speed }
+
 // Unless the heading says otherwise, the speed comes last, and whatever is before it is the name.
-fn read_row(grid: Grid, row: Row, unit: Unit) -> Caller fails Unread {
+fn read_row(grid: Grid, row: Row, unit: Unit) -> Entry fails Unread {
   claim if succeeds and grid.heading is some(heading) {
     is_from_its_column(result.speed, row, heading, unit)
   }
 
-  claim if grid.heading is some(heading) and is_clear(row, heading, unit) { succeeds }
+  claim if grid.heading is some(heading) and clear_speed(row, heading, unit) is not none {
+    succeeds
+  }
 
   // Under "ID, Speed", a number with no divider and no unit may be just an id.
   if grid.has_column_headings() and row.columns is [only] and read_scaled(only, 0) is not none {
@@ -484,13 +549,13 @@ fn read_row(grid: Grid, row: Row, unit: Unit) -> Caller fails Unread {
   if grid.lacks_speed(row) { fail Unread.no_speed }
   cells = row.cells
   last = cells.last() else fail Unread.no_speed
-  speed = read_speed(last, unit) else {
+  speed = read_callers_speed(last, unit) else {
     if cells.size > 1 { fail Unread.no_speed }
     return read_words(last, unit)
   }
 
   if has_another_speed(grid, row, unit) { fail Unread.several_numbers }
-  Caller { name: cells[..cells.size - 1].join(", "), speed }
+  Entry { name: cells[..cells.size - 1].join(", "), speed }
 }
 
 // Whether a cell between the row's first and its last could be the speed too.
@@ -505,31 +570,31 @@ fn has_another_speed(grid: Grid, row: Row, unit: Unit) -> Bool {
 
 // Only a name or an id may follow the speed. Anything else could be the speed that was meant, or
 // the rest of one that a comma has cut in two.
-fn read_by_heading(heading: Heading, row: Row, unit: Unit) -> Caller fails Unread {
+fn read_by_heading(heading: Heading, row: Row, unit: Unit) -> Entry fails Unread {
   at = heading.speed_column else fail Unread.no_speed_column
   cell = row.columns.get(at) else fail Unread.no_speed_column
-  speed = read_speed(cell, unit) else fail Unread.no_speed_column
+  speed = read_callers_speed(cell, unit) else fail Unread.no_speed_column
   for later in at + 1..row.columns.size {
     if not row.columns[later].is_empty() and heading.titles.get(later) != :label {
       fail Unread.after_speed
     }
   }
 
-  Caller { name: name_from(row.columns[..at] + row.columns[at + 1..]), speed }
+  Entry { name: name_from(row.columns[..at] + row.columns[at + 1..]), speed }
 }
 
 // Reads a line that has only spaces between its parts, such as "Ana Lopez 1.5 Mbps".
-fn read_words(line: Str, unit: Unit) -> Caller fails Unread {
+fn read_words(line: Str, unit: Unit) -> Entry fails Unread {
   words = line.words().list()
   for at in max(words.size - 2, 0)..words.size {
     ending = words[at..].join(" ")
-    speed = read_speed(ending, unit) else continue
+    speed = read_callers_speed(ending, unit) else continue
     if at > 0 and ending.has(',') { fail Unread.unclear_comma }
     for before in max(at - 2, 0)..at {
       if read_speed(words[before..at].join(" "), unit) is not none { fail Unread.several_numbers }
     }
 
-    return Caller { name: words[..at].join(" "), speed }
+    return Entry { name: words[..at].join(" "), speed }
   }
 
   fail Unread.no_speed

@@ -442,8 +442,8 @@ table Name | cell: Str {
   room     | "Room 12"
 }
 
-type Speed = Int where 0 <= it <= 50_000
-data Record { name: Name, age: u8?, speed: Speed?, is_cut_short: Bool }
+type Kbps = Int where 0 <= it <= 50_000
+data Record { name: Name, age: u8?, speed: Kbps?, is_cut_short: Bool }
 data Layout { divider: Divider, has_heading: Bool, has_ages: Bool, has_spare_column: Bool }
 
 fn write_row(layout: Layout, name: Str, age: Str, speed: Str, is_cut_short: Bool = false) -> Text {
@@ -501,7 +501,7 @@ const orders: List<List<Column>> = [
 // Ids are beyond any speed that's drawn, so one that's taken for a speed can't go unnoticed.
 test "in any order of columns, each row gives its own speed, or is reported" (
   divider: Divider,
-  speeds: List<Speed?>,
+  speeds: List<Kbps?>,
 ) {
   for order in orders {
     var lines: List<Text> = [order.map(column => column.title).join(divider.mark)]
@@ -543,7 +543,7 @@ table Detail | title: Str   | is_label: Bool {
   untitled   | ""           | false
 }
 
-data Call { words: (Word, Word, Word, Word), speed: Speed }
+data Call { words: (Word, Word, Word, Word), speed: Kbps }
 data Log { divider: Divider, before_speed: (Detail, Detail?, Detail?), has_caller_last: Bool }
 
 fn Log.details(self) -> List<Detail> {
@@ -618,7 +618,7 @@ fn capitalized(word: Str, capitals: [Bool]) -> Text {
 // A pair could also be one speed, with its thousands marked, only if both halves are this size.
 type Thousands = Int where 1 <= it <= 999
 type Hundreds = Int where 100 <= it <= 999
-type Pair = like_one_speed(Thousands, Hundreds) | anything(u16, Speed)
+type Pair = like_one_speed(Thousands, Hundreds) | anything(u16, Kbps)
 
 test "pairs of numbers are all single speeds, or else all need a heading" (
   first: Pair,
@@ -749,8 +749,8 @@ test "however it's capitalized, a heading gives a unit just if it's one after a 
 }
 
 test "a line with no divider gives its one speed, and is reported if it ends with two" (
-  first: Speed,
-  second: Speed,
+  first: Kbps,
+  second: Kbps,
 ) {
   units: List<Text> = [""] + spellings.flat_map(it => [it.0, " {it.0}"])
   for unit in units {

@@ -1,7 +1,7 @@
 // Divides pasted callers into rows and columns. Blank cells keep their places, since they show
 // which column a number is in.
 import ./pasted {
-  Line, Title, Unit, columns_of, names_speed, needs_converting, numbered_lines, read_speed,
+  Line, Title, Unit, columns_of, names_speed, needs_converting, numbered_lines, read_callers_speed,
   title_of, unit_in, without_blanks,
 }
 
@@ -141,7 +141,7 @@ pub fn Heading.ends_with_speed(self) -> Bool { @speed_column == @titles.size - 1
 // Whether the line has a comma that can't be part of a number, as in "Ana,300" or "300,450,800".
 fn has_dividing_comma(line: Str, unit: Unit) -> Bool {
   if line.has('\t') or line.has(';') or line.contains(", ") { return false }
-  line.words().any(word => word.has(',') and read_speed(word, unit) is none)
+  line.words().any(word => word.has(',') and read_callers_speed(word, unit) is none)
 }
 
 // Divides a line by what it alone shows, since a heading has to be read before its rows are.

@@ -24,14 +24,42 @@ pub const spellings: List<(Text, Unit)> = [
 
 // Reads a speed such as "450", "1,200 kbps" or "1.5M" as whole kbps, rounded down.
 pub fn read_speed(text: Str, usual: Unit) -> Int? {
+  (number, unit) = try number_and_unit(text, usual)
+  speed_in(number, unit)
+}
+
+// What a number shows of its comma or point. It's `decimal` where it can't mark thousands, as in
+// "0,750", and `unclear` where either reading is likely, as in "1,250" Mbps or "1.200" kbps.
+pub type Mark = plain | decimal(Sign) | unclear(Sign)
+pub type Sign = comma | point
+
+pub data Speed { kbps: Int, mark: Mark }
+
+// Reads an unclear mark as a decimal point, which only the rest of the paste can confirm.
+pub fn read_callers_speed(text: Str, usual: Unit) -> Speed? {
+  (number, unit) = try number_and_unit(text, usual)
+  mark = mark_in(number, unit)
+  kbps = try speed_in(if mark is :unclear(_) { number.replace(",", ".") } else { number }, unit)
+  Speed { kbps, mark }
+}
+
+fn mark_in(number: Str, unit: Unit) -> Mark {
+  sign = if number.has('.') { Sign.point } else { Sign.comma }
+  (whole, some(rest)) = number.cut(if sign == :point { '.' } else { ',' }) else return :plain
+  if rest.has(',') { return :plain }
+  if whole.has(',') or not has_thousands("{whole},{rest}") { return :decimal(sign) }
+  if (sign == :comma) == (unit == :mbps) { :unclear(sign) } else { :plain }
+}
+
+fn number_and_unit(text: Str, usual: Unit) -> (Text, Unit)? {
   // With a capital B, these are bytes, and reading them as bits would be wrong by eight times.
   if text.ends_with("B/s") or text.ends_with("Bps") { return none }
   lower = text.lower_ascii()
   for (spelling, unit) in spellings {
-    if lower.strip_suffix(spelling) is some(number) { return speed_in(unicode.trim(number), unit) }
+    if lower.strip_suffix(spelling) is some(number) { return (unicode.trim(number), unit) }
   }
 
-  speed_in(lower, usual)
+  (lower, usual)
 }
 
 fn speed_in(number: Str, unit: Unit) -> Int? {
