@@ -199,6 +199,15 @@ test "a speed with two readings is explained, and is read again if the unit chan
   expect tab.count(css(".problems")) == 0 and tab.is_visible("Use 2 callers")
 }
 
+test "a heading under a title is named, and the title is left out" {
+  tab = open_tab("/")
+  paste(tab, "Callers, January 2027\nSpeed,ID\n450,1041\n120,1042")
+  expect tab.texts(css(".heading")) == ["Line 2, “Speed,ID”, is taken as the heading."]
+  expect tab.texts(css(".problems p")) == ["Line 1, “Callers, January 2027”, is above the heading."]
+  expect tab.texts(css(".summary"))
+    == ["The slowest is 1042 at 120 kbps, and the fastest is 1041 at 450 kbps."]
+}
+
 test "each column that tells callers apart is named, if the heading has several columns" {
   tab = open_project()
   paste(tab, "Call ID,Name,Speed\n1,Ana,450\n2,Ana,300")

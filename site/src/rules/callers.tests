@@ -148,6 +148,44 @@ test "the speed stays last under a title, or beside a column that only hints at 
   expect read("Connection ID,Result\n1041,450") == ["1041=450"]
 }
 
+test "a heading is found under a title, which is reported" {
+  for title in [
+    "Callers, January 2027",
+    "Connection speeds",
+    "Calls, by speed, in 2027",
+    "Ana,300",
+  ] {
+    text = "{title}\nSpeed,ID\n450,1041\n120,1042"
+    expect read(text) == ["1041=450", "1042=120"]
+    expect problems(text) == ["1 is above the heading"]
+    expect CallerList { text }.read().heading?.number == 2
+  }
+
+  // A spreadsheet's title is one cell, even if it has a comma.
+  expect read("Speeds, January\t\nRate\tID\n450\t1041") == ["1041=450"]
+}
+
+test "a heading with a name or an id and a speed may have digits" {
+  expect read("Name,P10 speed (Mbps)\nAna,0.8") == ["Ana=800"]
+  expect problems("Name,P10 speed (Mbps)\nAna,0.8") == []
+}
+
+test "a line with a speed in it isn't a heading" {
+  expect read("Withheld number, 450 kbps\nBo, 300") == ["Withheld number=450", "Bo=300"]
+  for speed in ["90000 bps", "1 Gbps", "2 MB/s", ">10 Mbps"] {
+    text = "Withheld number, {speed}\nBo, 300"
+    expect read(text) == ["Bo=300"] and reported_lines(text) == [1]
+  }
+}
+
+test "a heading is only looked for in five lines, and not under one of several columns" {
+  expect read("a\n\nb\nc\nd\nSpeed,ID\n450,1041") == ["1041=450"]
+  expect read("a\nb\nc\nd\ne\nSpeed,ID\n450,1041") == ["450=1041"]
+  expect read("Name,Speed\nAna,450\nName,Speed\nBo,300") == ["Ana=450", "Bo=300"]
+  expect read("Customer,Speed\nAna,450\nName,Speed\nBo,300") == ["Ana=450", "Bo=300"]
+  expect reported_lines("January 2027\nCustomer,Speed\nAna,450") == [1, 2]
+}
+
 test "a comma that may not divide the heading's columns is queried" {
   expect problems("ID, Speed\n1041,450\n1042, 90")
     == ["2 could be read two ways, so put a comma and a space after the name"]
