@@ -562,6 +562,46 @@ test "in any order of columns, each row gives its own speed, or is reported" (
   }
 }
 
+// Each of these has something that could change how other lines are divided or read.
+table Preamble | line: Str {
+  dated        | "Callers, January 2027"
+  speeds       | "Connection speeds"
+  wide         | "Report;1;of;3;pages"
+  tight        | "Week 1,2027"
+  tabbed       | "Exported\t2027-01-09"
+  number       | "300.5"
+}
+
+type Preambles = List<Preamble> where it.size <= 4
+
+table Cell | text: Str {
+  blank    | ""
+  word     | "Ana"
+  whole    | "450"
+  grouped  | "1,200"
+  doubtful | "1.200"
+}
+
+test "the lines above a heading are reported, and change nothing below it" (
+  preambles: Preambles,
+  dividers: (Divider, Divider),
+  rows: List<List<Cell>>,
+) {
+  body = rows.map(cells => cells.map(it => Text(it.text)).join(dividers.1.mark))
+  for order in orders {
+    heading = order.map(column => column.title).join(dividers.0.mark)
+    plain = CallerList { text: ([heading] + body).join("\n") }.read()
+    for speed_title in ["Speed", "P10 speed"] {
+      lines = preambles.map(it => Text(it.line)) + [heading.replace("Speed", speed_title)] + body
+      text = lines.join("\n")
+      expect CallerList { text }.read().callers == plain.callers
+      expect reported_lines(text)
+        == List.filled_by(preambles.size, at => at + 1)
+          + plain.problems.map(problem => problem.line + preambles.size)
+    }
+  }
+}
+
 // The next test draws a log with a row for each call. It has few names, so that they often recur.
 table Word  | cell: Str | is_withheld: Bool {
   blank     | ""        | false
