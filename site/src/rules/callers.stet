@@ -46,6 +46,7 @@ type Unread =
   | too_wide
   | unconverted
   | two_readings
+  | above_heading
 
 table Unread.reason(self) -> Str {
   :no_speed        => "doesn't end with a speed"
@@ -57,6 +58,7 @@ table Unread.reason(self) -> Str {
   :too_wide        => "has more columns than the heading, so its name isn't clear"
   :unconverted     => "is under a heading in Gbps or bytes, so convert the speeds to kbps or Mbps"
   :two_readings    => "has a speed whose comma or point could mark thousands or decimals, so write it as 1200 or 1.2"
+  :above_heading   => "is above the heading"
 }
 
 pub fn CallerList.read(self) -> Reading {
@@ -140,6 +142,11 @@ pub fn CallerList.listing(self) -> Listing {
     every mention in result.mentions { result.settles(mention.mark, mention.line) }
   }
 
+  // No line above the heading is counted.
+  claim if result.heading is some(heading) {
+    every mention in result.mentions { mention.line >= heading.number }
+  }
+
   // No speed in Gbps or bytes is counted.
   claim if Grid.of(@text).heading is some(heading) and heading.speed_needs_converting() {
     result.mentions.is_empty()
@@ -148,7 +155,8 @@ pub fn CallerList.listing(self) -> Listing {
   // Any other row that can only mean one thing is counted, and isn't reported.
   claim if Grid.of(@text).heading is some(heading) and not heading.speed_needs_converting() {
     every row in Grid.of(@text).rows {
-      if clear_speed(row, heading, result.heading_unit else @unit) is some(speed)
+      if row.line.number > heading.line.number
+          and clear_speed(row, heading, result.heading_unit else @unit) is some(speed)
           and result.settles(speed.mark, row.line.number) {
         result.counts(row.line.number)
       }
@@ -410,9 +418,10 @@ fn mentions_in(grid: Grid, row: Row, style: Style) -> List<Mention> fails Unread
       and is_named_by_its_columns(result[0], row, heading)
   }
 
-  claim if style.needs_converting { fails }
+  claim if style.needs_converting or grid.is_above_heading(row) { fails }
   claim if not style.needs_heading
       and not style.needs_converting
+      and not grid.is_above_heading(row)
       and grid.heading is some(heading)
       and clear_speed(row, heading, style.unit) is not none {
     succeeds
@@ -426,6 +435,7 @@ fn mentions_in(grid: Grid, row: Row, style: Style) -> List<Mention> fails Unread
     every mention in result { is_anonymous_if_withheld(mention) }
   }
 
+  if grid.is_above_heading(row) { fail Unread.above_heading }
   if style.needs_converting { fail Unread.unconverted }
   if style.needs_heading and is_pair(row) {
     fail if row.ends_blank() { Unread.no_speed } else { Unread.needs_heading }

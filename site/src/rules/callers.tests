@@ -183,7 +183,7 @@ test "a heading is only looked for in five lines, and not under one of several c
   expect read("a\nb\nc\nd\ne\nSpeed,ID\n450,1041") == ["450=1041"]
   expect read("Name,Speed\nAna,450\nName,Speed\nBo,300") == ["Ana=450", "Bo=300"]
   expect read("Customer,Speed\nAna,450\nName,Speed\nBo,300") == ["Ana=450", "Bo=300"]
-  expect reported_lines("January 2027\nCustomer,Speed\nAna,450") == [1, 2]
+  expect reported_lines("Callers, January 2027\nCustomer,Speed\nAna,450") == [1, 2]
 }
 
 test "a comma that may not divide the heading's columns is queried" {
@@ -461,7 +461,8 @@ test "with no heading, or only a title, all that's before the speed is the name"
 test "no line goes missing" (lines: List<Text>) {
   text = (["Ana, 300"] + lines).join("\n")
   reading = CallerList { text }.read()
-  expect reading.callers.size + reading.repeats + reading.problems.size == numbered_lines(text).size
+  rows = numbered_lines(text).filter(line => reading.heading != line)
+  expect reading.callers.size + reading.repeats + reading.problems.size == rows.size
 }
 
 // The next test draws a table of callers, writes it out, and expects to get the same table back.

@@ -1,8 +1,8 @@
 // Divides pasted callers into rows and columns. Blank cells keep their places, since they show
 // which column a number is in.
 import ./pasted {
-  Line, Title, Unit, columns_of, names_speed, needs_converting, numbered_lines, read_callers_speed,
-  title_of, unit_in, without_blanks,
+  Line, Title, Unit, columns_of, looks_like_speed, names_speed, needs_converting, numbered_lines,
+  read_callers_speed, title_of, unit_in, without_blanks,
 }
 
 // `text` is the line as it was divided. `cells` has just the columns that aren't blank.
@@ -38,17 +38,21 @@ pub type Heading {
     not @has_several_titles()
   }
 
-// `width` leaves out any columns at the end that are blank or missing on every line.
+// `rows` has every line but the heading, even those above it. `width` leaves out any columns at the
+// end that are blank or missing on every line from the heading down.
 pub data Grid { heading: Heading?, rows: List<Row>, width: Int }
 
 pub spec fn heading_of(text: Str) -> Line? {
-  first = numbered_lines(text).first() else return none
-  if names_speed(first.text) { some(first) } else { none }
+  lines = numbered_lines(text)
+  at = heading_position(lines) else return none
+  some(lines[at])
 }
 
-// The lines that should each be a caller, which are all but a heading.
+// The lines that should each be counted or reported, which are all but a heading.
 pub spec fn body_of(text: Str) -> [Line] {
-  if heading_of(text) is none { numbered_lines(text) } else { numbered_lines(text)[1..] }
+  lines = numbered_lines(text)
+  at = heading_position(lines) else return lines
+  lines[..at] + lines[at + 1..]
 }
 
 pub fn Grid.of(text: Str) -> Grid {
@@ -57,21 +61,52 @@ pub fn Grid.of(text: Str) -> Grid {
   claim every at, row in result.rows { row.line == body_of(text)[at] }
 
   lines = numbered_lines(text)
+  position = heading_position(lines)
 
-  // Unless tabs divide some line, those around one such as "Ana, 450" are only a margin.
-  is_tabbed = lines.any(line => line.text.has('\t'))
-  texts = lines.map(line => if is_tabbed { line.with_end_tabs } else { line.text })
-  has_heading = lines.first() is some(first) and names_speed(first.text)
-  heading: Heading? = if has_heading { Heading.of(divide_alone(lines[0], texts[0])) } else { none }
+  // The lines above the heading have no say in how the rest are divided.
+  top = position else 0
+  is_tabbed = has_tabs(lines[top..])
+  heading = position.map(at => Heading.of(divide_alone(lines[at], is_tabbed)))
 
   // "25,000,000" is too fast to be one speed, unless it's in bps.
   unit = if heading?.unit() == :bps { Unit.bps } else { Unit.kbps }
-  is_csv = texts.any(it => has_dividing_comma(it, unit))
+  texts = lines.map(line => text_to_divide(line, is_tabbed))
+  is_csv = texts[top..].any(it => has_dividing_comma(it, unit))
   var rows = List.filled_by(lines.size, at => divide(lines[at], texts[at], is_csv))
 
-  width = rows.map(row => row.width()).max() else 0
-  if has_heading { _ = rows.remove(0) }
+  width = rows[top..].map(row => row.width()).max() else 0
+  if position is some(at) { _ = rows.remove(at) }
   Grid { heading, rows, width }
+}
+
+const lines_searched_for_heading = 5
+
+// A first line such as "Connection speeds" is only the heading if there's no fuller one below it.
+fn heading_position(lines: [Line]) -> Size? {
+  claim if result is some(at) { at < lines.size }
+
+  is_tabbed = has_tabs(lines)
+  rows = lines[..min(lines.size, lines_searched_for_heading)].map(it => divide_alone(it, is_tabbed))
+  first = try rows.first()
+  could_be_first = names_speed(first.line.text)
+  if could_be_first and first.cells.size > 1 { return 0 }
+  if rows.find_where(is_full_heading) is some(at) { return at }
+  if could_be_first { 0 } else { none }
+}
+
+// Whether the row heads a name or an id, and a speed, unlike "Withheld number, 450 kbps".
+fn is_full_heading(row: Row) -> Bool {
+  titles = row.cells.map(cell => title_of(cell))
+  titles.has(:label)
+    and (titles.has(:speed) or titles.has(:hint))
+    and not row.cells.any(cell => looks_like_speed(cell))
+}
+
+fn has_tabs(lines: [Line]) -> Bool { lines.any(line => line.text.has('\t')) }
+
+// Unless tabs divide some line, those around one such as "Ana, 450" are only a margin.
+fn text_to_divide(line: Line, is_tabbed: Bool) -> Text {
+  if is_tabbed { line.with_end_tabs } else { line.text }
 }
 
 fn Heading.of(row: Row) -> Heading {
@@ -145,7 +180,8 @@ fn has_dividing_comma(line: Str, unit: Unit) -> Bool {
 }
 
 // Divides a line by what it alone shows, since a heading has to be read before its rows are.
-fn divide_alone(line: Line, text: Str) -> Row {
+fn divide_alone(line: Line, is_tabbed: Bool) -> Row {
+  text = text_to_divide(line, is_tabbed)
   divide(line, text, has_dividing_comma(text, :kbps))
 }
 
@@ -176,6 +212,10 @@ pub fn Row.width(self) -> Size {
 }
 
 pub fn Row.ends_blank(self) -> Bool { @width() < @columns.size }
+
+pub fn Grid.is_above_heading(self, row: Row) -> Bool {
+  @heading is some(heading) and row.line.number < heading.line.number
+}
 
 // Whether the row's last cell is in a column before the speed's, as an id or an age would be.
 pub fn Grid.lacks_speed(self, row: Row) -> Bool {

@@ -177,6 +177,13 @@ pub fn names_speed(heading: Str) -> Bool {
 
 fn has_unit(heading: Str) -> Bool { unit_in(heading) is not none or needs_converting(heading) }
 
+// Whether the cell is a speed, even one that can't be read, such as "2 MB/s" or ">10 Mbps".
+pub fn looks_like_speed(cell: Str) -> Bool {
+  if read_speed(cell, :kbps) is not none { return true }
+  letter = cell.bytes.find_where(byte => byte is 'a'..='z' | 'A'..='Z') else return false
+  has_digit(cell[..letter]) and has_unit(cell) and words_of(cell) is [_] | [_, "s"]
+}
+
 // The unit that a heading such as "Speed (Mbps)" gives its column.
 pub fn unit_in(heading: Str) -> Unit? {
   plain = with_units_as_words(heading)
