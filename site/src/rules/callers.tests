@@ -443,6 +443,31 @@ test "a row with no divider is a name and a speed, whatever the heading's other 
   expect read("Name,ID,Speed\nAna,,450\nAna 300\nAna,A7,200") == ["Ana=300", "Ana, A7=200"]
 }
 
+test "a row that's blank in the speed's column, or has no divider, is reported" {
+  text = "Name,Speed\nBo,,1042\nCaller 1043\nFox, Jo, 450\n780 kbps"
+  expect read(text) == ["Fox, Jo=450", "Caller 2=780"]
+  expect problems(text) == [
+    "2 has no speed in a column headed “Speed”",
+    "3 has nothing to divide it into the heading's columns",
+  ]
+
+  expect reported_lines("Name,Date,Speed\nAna 2027-01-04 450") == [2]
+  expect reported_lines("Customer,Speed\nBo,,1042\nAna 450 kbps") == [2, 3]
+}
+
+test "a row needs no divider unless the heading has several columns" {
+  for title in ["", "Connection speeds\n", "\tSpeed\n"] {
+    expect read("{title}Ana 450") == ["Ana=450"]
+  }
+}
+
+test "a call's minutes still cast doubt on its speed" {
+  expect problems("Name,Minutes,Speed\nAna,12,450\nWithheld,12,450") == [
+    "2 has more than one number that could be the speed",
+    "3 has more than one number that could be the speed",
+  ]
+}
+
 test "under a heading with no name or id, each row is a caller of its own" {
   expect read("Connection,Speed\n4G,450\n4G,300\nWi-Fi,1200") == ["4G=450", "4G=300", "Wi-Fi=1200"]
   expect read("Customer,Speed\nAna,450\nAna,300") == ["Ana=450", "Ana=300"]
