@@ -136,6 +136,15 @@ pub fn CallerList.listing(self) -> Listing {
     }
   }
 
+  // Under a heading of several columns, only a row that fits it is counted.
+  claim if Grid.of(@text).heading is some(heading) and heading.has_several_titles() {
+    every mention in result.mentions {
+      any row in Grid.of(@text).rows {
+        row.line.number == mention.line and fits(row, heading, result.heading_unit else @unit)
+      }
+    }
+  }
+
   // Under a heading, a speed with two readings is only counted if another that's counted settles
   // it.
   claim if Grid.of(@text).heading is not none {
@@ -274,6 +283,12 @@ spec fn is_from_its_column(speed: Speed, row: Row, heading: Heading, unit: Unit)
   ) else return false
   read_callers_speed(cell, unit) == some(speed)
     or (read_words(cell, unit) returns entry and entry.speed == speed)
+}
+
+// The row has something in the speed's column, or else is nothing but a speed.
+spec fn fits(row: Row, heading: Heading, unit: Unit) -> Bool {
+  if row.columns is [only] { return read_callers_speed(only, unit) is not none }
+  heading.speed_column is some(at) and (row.columns.get(at) else "") != ""
 }
 
 // What's in the speed's column, if the row has no more columns than the heading. Apart from its

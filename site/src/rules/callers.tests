@@ -628,6 +628,21 @@ test "the lines above a heading are reported, and change nothing below it" (
   }
 }
 
+test "under a heading of several columns, a row with no speed in its column is never counted" (
+  divider: Divider,
+  cells: List<Cell>,
+) {
+  for order in orders {
+    heading = order.map(column => column.title).join(divider.mark)
+    row = order.map(column => Text(if column == :speed { "" } else { "Bo" }))
+      + cells.map(cell => Text(cell.text))
+      + ["1042"]
+    for line in [row.join(divider.mark), row.join(" ").replace(",", "")] {
+      expect read("{heading}\n{line}") == [] and reported_lines("{heading}\n{line}") == [2]
+    }
+  }
+}
+
 // The next test draws a log with a row for each call. It has few names, so that they often recur.
 table Word  | cell: Str | is_withheld: Bool {
   blank     | ""        | false
