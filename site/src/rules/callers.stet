@@ -47,6 +47,7 @@ type Unread =
   | unconverted
   | two_readings
   | above_heading
+  | undivided
 
 table Unread.reason(self) -> Str {
   :no_speed        => "doesn't end with a speed"
@@ -59,6 +60,7 @@ table Unread.reason(self) -> Str {
   :unconverted     => "is under a heading in Gbps or bytes, so convert the speeds to kbps or Mbps"
   :two_readings    => "has a speed whose comma or point could mark thousands or decimals, so write it as 1200 or 1.2"
   :above_heading   => "is above the heading"
+  :undivided       => "has nothing to divide it into the heading's columns"
 }
 
 pub fn CallerList.read(self) -> Reading {
@@ -315,8 +317,10 @@ spec fn is_named_by_its_columns(mention: Mention, row: Row, heading: Heading) ->
   mention.name == name_from(mention.labels)
     and if row.width() > heading.titles.size {
       heading.titles.count(title => title == :label) >= heading.titles.size - 1
+    } else if row.columns.size == 1 {
+      mention.is_anonymous()
     } else {
-      row.columns.size == 1 or mention.labels == columns.map(at => label_at(row, at))
+      mention.labels == columns.map(at => label_at(row, at))
     }
 }
 
@@ -433,6 +437,13 @@ fn mentions_in(grid: Grid, row: Row, style: Style) -> List<Mention> fails Unread
       and is_named_by_its_columns(result[0], row, heading)
   }
 
+  claim if succeeds
+      and not style.is_list
+      and grid.heading is some(heading)
+      and heading.has_several_titles() {
+    fits(row, heading, style.unit)
+  }
+
   claim if style.needs_converting or grid.is_above_heading(row) { fails }
   claim if not style.needs_heading
       and not style.needs_converting
@@ -463,9 +474,18 @@ fn mentions_in(grid: Grid, row: Row, style: Style) -> List<Mention> fails Unread
 
   Entry { name, speed: Speed { kbps: speed, mark } } = take read_row(grid, row, style.unit)
   if grid.heading is some(heading) and heading.label_columns is some(columns) {
+    // Only a speed by itself, such as "780 kbps", needs no divider.
+    if row.columns is [only] and read_callers_speed(only, style.unit) is none {
+      fail Unread.undivided
+    }
+
+    if heading.speed_column is some(at) and row.columns.get(at) == "" {
+      fail Unread.no_speed_column
+    }
+
     // With no name or id to go by, the rest of the row is shown, but matches no other row.
     if columns.is_empty() { return [Mention { line, name, labels: [], speed, mark }] }
-    labels = labels_in(row, heading, columns, name).map(label => unless_withheld(label))
+    labels = labels_in(row, heading, columns).map(label => unless_withheld(label))
     return [Mention { line, name: name_from(labels), labels, speed, mark }]
   }
 
@@ -473,15 +493,11 @@ fn mentions_in(grid: Grid, row: Row, style: Style) -> List<Mention> fails Unread
   [Mention { line, name: label, labels: [label], speed, mark }]
 }
 
-// What the row has for each of the heading's names and ids, which are in `columns`. `rest` is all
-// of the row but its speed.
-fn labels_in(row: Row, heading: Heading, columns: [Size], rest: Str) -> List<Text> fails Unread {
+// What the row has for each of the heading's names and ids, which are in `columns`.
+fn labels_in(row: Row, heading: Heading, columns: [Size]) -> List<Text> fails Unread {
   require columns.size > 0
 
-  if row.columns.size == 1 {
-    return [Text(rest)] + List.filled(columns.size - 1, Text(""))
-  }
-
+  if row.columns.size == 1 { return List.filled(columns.size, Text("")) }
   if row.width() <= heading.titles.size { return columns.map(at => row.columns.get(at) else "") }
 
   // Under only names and a speed, as with "Fox, Jo, 450", the last name takes the extra columns.

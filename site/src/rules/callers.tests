@@ -204,7 +204,7 @@ test "spare dividers and uneven lines lose no callers" {
     ("Speed\t\n450\t\n300", "Caller 1=450 Caller 2=300"),
     ("\tSpeed\n\t450\n\t1,200", "Caller 1=450 Caller 2=1200"),
     ("Name, Speed\nFox, Jo, 450\nBo, 300", "Fox, Jo=450 Bo=300"),
-    ("Name\tSpeed\nAna 450\n1.2 Mbps", "Ana=450 Caller 2=1200"),
+    ("Name\tSpeed\nAna\t450\n1.2 Mbps", "Ana=450 Caller 2=1200"),
     ("Name\tSpeed\tNotes\nAna\t450", "Ana=450"),
     (
       "100, 200,\n300, 400, 500",
@@ -432,15 +432,20 @@ test "a wide row is reported if its name can't be told from another column" {
 
 test "under only names and a speed, all that's before a wide row's speed is its name" {
   expect read("Name, Speed\nFox, Jo, 450\nFox, Al, 300") == ["Fox, Jo=450", "Fox, Al=300"]
-  expect read("Name,Speed\nFox,Jo,450\n\"Fox, Jo\",300\nFox,,Jo,400") == ["Fox, Jo=300"]
+  text = "Name,Speed\nFox,Jo,450\n\"Fox, Jo\",300\nFox,,Jo,400\nFox,Jo,,200"
+  expect read(text) == ["Fox, Jo=200"] and reported_lines(text) == [4]
   expect read("ID,Name,Speed\n7,Fox,Jo,450\n7,Fox,Al,200\n7,\"Fox, Jo\",300")
     == ["7, Fox, Jo=300", "7, Fox, Al=200"]
 }
 
-test "a row with no divider is a name and a speed, whatever the heading's other columns" {
-  expect read("Date,Name,Speed\n2027-01-04,Ana,450\nAna 300\n780 kbps")
-    == ["Ana=300", "Caller 2=780"]
-  expect read("Name,ID,Speed\nAna,,450\nAna 300\nAna,A7,200") == ["Ana=300", "Ana, A7=200"]
+test "a row with no divider is only counted if it's just a speed, whatever the heading's columns" {
+  for (text, callers) in [
+    ("Date,Name,Speed\n2027-01-04,Ana,450\nAna 300\n780 kbps", "Ana=450 Caller 2=780"),
+    ("Name,ID,Speed\nAna,,450\nAna 300\nAna,A7,200", "Ana=450 Ana, A7=200"),
+    ("Speed,Name\n450,Ana\nAna 300\n780 kbps", "Ana=450 Caller 2=780"),
+  ] {
+    expect read(text).join(" ") == callers and reported_lines(text) == [3]
+  }
 }
 
 test "a row that's blank in the speed's column, or has no divider, is reported" {
@@ -471,8 +476,8 @@ test "a call's minutes still cast doubt on its speed" {
 test "under a heading with no name or id, each row is a caller of its own" {
   expect read("Connection,Speed\n4G,450\n4G,300\nWi-Fi,1200") == ["4G=450", "4G=300", "Wi-Fi=1200"]
   expect read("Customer,Speed\nAna,450\nAna,300") == ["Ana=450", "Ana=300"]
-  expect read("Customer,Speed\nFox,Jo,450\nFox,Jo,300\nAna 200\nAna 100")
-    == ["Fox, Jo=450", "Fox, Jo=300", "Ana=200", "Ana=100"]
+  text = "Customer,Speed\nFox,Jo,450\nFox,Jo,300\nAna 200\nAna 100"
+  expect read(text) == ["Fox, Jo=450", "Fox, Jo=300"] and reported_lines(text) == [4, 5]
 }
 
 test "with no heading, or only a title, all that's before the speed is the name" {
