@@ -38,6 +38,34 @@ test "a curve that was shaped by hand is only refitted if its ratings change, an
   expect handles(tab) == [(100, 60), (400, 75)] and outcomes(tab) == "7 0 1"
 }
 
+test "ratings are placed by their headings" {
+  tab = open_project()
+  paste(tab, "Size,kbps,FPS,Rating\n360p,100,30,78")
+  expect tab.texts(css(".summary .success")) == ["360p · 30 fps: 1 rating"]
+}
+
+test "a heading that doesn't name each column once can't be used, and the page says why" {
+  tab = open_project()
+  paste(tab, "Size,FPS,kbps,Viewer\n360p,25,400,7")
+  expect tab.texts(css(".refusal p")) == ["No column is the rating. Head one “Rating” or “Score”."]
+  expect tab.is_disabled("Use 0 ratings")
+
+  tab.type("Ratings", "Frame size,FPS,Speed,Rating,Score\n360p,25,400,7,78")
+  expect tab.texts(css(".refusal p")) == [
+    "More than one column is the frame rate: “Frame size”, “FPS”.",
+    "No column is the data rate. Head one “Bitrate”, “kbps” or “Mbps”.",
+    "More than one column is the rating: “Rating”, “Score”.",
+  ]
+
+  // One column can't be two of the four.
+  tab.type("Ratings", "Frame size,kbps,Rating\n120,400,78")
+  expect tab.texts(css(".refusal p"))
+    == ["No column is the frame rate. Head one “FPS” or “Frame rate”."]
+
+  tab.type("Ratings", "Size,FPS,kbps,Rating\n360p,25,400,7")
+  expect tab.count(css(".refusal")) == 0 and not tab.is_disabled("Use 1 rating")
+}
+
 test "too many settings are refused, and nothing is changed" {
   tab = open_project()
   paste(tab, List.filled_by(10, at => "720p, {at + 1}, 500, 50").join("\n"))

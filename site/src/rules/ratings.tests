@@ -16,6 +16,65 @@ test "each bad line says which column is wrong" {
     == [Unread.columns, :size, :fps, :rate, :score].map(unread => unread.reason())
 }
 
+fn read(text: Str) -> List<Text> {
+  var ratings = List<Text>()
+  for format, points in read_ratings(text).by_format {
+    for it in points {
+      ratings.push("{format.size}p {format.fps} {it.rate} {score_text(it.score)}")
+    }
+  }
+
+  ratings
+}
+
+fn reported_lines(text: Str) -> List<Int> { read_ratings(text).problems.map(it => it.line) }
+
+test "the four columns are found by their headings, and others are ignored" {
+  for (text, rating) in [
+    ("Size,kbps,FPS,Rating\n360p,100,30,78", "360p 30 100 78.0"),
+    (
+      "Viewer\tResolution\tFrame rate\tBitrate (Mbps)\tScore (0-100)\n7\t640x360\t25\t0.4\t78",
+      "360p 25 400 78.0",
+    ),
+    ("Viewer\tSize\tFPS\tRate\tRating\n\t360p\t25\t400\t78", "360p 25 400 78.0"),
+    ("size kbps fps rating\n360p 100 30 78", "360p 30 100 78.0"),
+    ("Size,FPS,Mbps,Rating\n360p,25,400 kbps,78", "360p 25 400 78.0"),
+    ("Size,FPS,Rate (bps),Rating\n360p,25,400000,78", "360p 25 400 78.0"),
+  ] {
+    expect read(text) == [rating] and reported_lines(text) == []
+  }
+}
+
+test "a viewer's number doesn't stand in for a blank rating" {
+  headed = "Size,FPS,kbps,Rating,Viewer\n360p,25,400,78,7\n360p,25,400,,8"
+  expect read(headed) == ["360p 25 400 78.0"] and reported_lines(headed) == [3]
+  bare = "360p,25,400,,8\n360p,25,400,78"
+  expect read(bare) == ["360p 25 400 78.0"] and reported_lines(bare) == [1]
+  expect reported_lines("\t360\t25\t400\t78") == [1]
+}
+
+test "a row that's wider than its heading is reported" {
+  expect read_ratings("Size,FPS,kbps,Rating\n360p,25,400,78,5").problems.map(it => it.reason)
+    == ["has more columns than the heading"]
+}
+
+test "margins and spare dividers lose no ratings" {
+  for heading in ["", "Size,FPS,kbps,Rating\n"] {
+    for row in ["360p,25,400,78,,", "\t360p, 25, 400, 78\t", "360p\t25\t400\t78\t"] {
+      expect read("{heading}{row}") == ["360p 25 400 78.0"]
+    }
+  }
+}
+
+test "data rates in Gbps or bytes are reported" {
+  expect read_ratings("Size,FPS,Rate (kB/s),Rating\n360p,25,50,78").problems.map(it => it.reason)
+    == ["is under a heading in Gbps or bytes, so convert the data rates to kbps or Mbps"]
+}
+
+test "a data rate's comma or point is read as usual, whatever the other rows have" {
+  expect reported_lines("Size;FPS;Mbps;Rating\n360p;25;1,250;78\n360p;25;0,750;70") == [2]
+}
+
 test "ratings read back as they were written" (format: Format, first: Point, others: List<Point>) {
   setting = Setting { id: 0, format, ratings: [first] + others, curve: Curve.through([first]) }
   expect read_ratings(ratings_text([setting])).by_format.get(format) == setting.ratings
