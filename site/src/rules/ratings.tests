@@ -79,3 +79,55 @@ test "ratings read back as they were written" (format: Format, first: Point, oth
   setting = Setting { id: 0, format, ratings: [first] + others, curve: Curve.through([first]) }
   expect read_ratings(ratings_text([setting])).by_format.get(format) == setting.ratings
 }
+
+// The next test draws a sheet whose columns are in any order. Each cell could be read as any of the
+// four, so one that's taken from the wrong column can't go unnoticed.
+type Value = Int where 48 <= it <= 100
+
+table Header | first: Str | second: Str {
+  size       | "Size"     | "Resolution"
+  fps        | "FPS"      | "Frame rate"
+  rate       | "Bit rate" | "video_kbps"
+  score      | "Rating"   | "Score (0-100)"
+  viewer     | "Viewer"   | ""
+}
+
+const dividers: List<Text> = ["\t", ";", ",", ", "]
+
+test "each rating comes from the columns that its heading names, or its row is reported" (
+  places: [u8; 5],
+  is_reworded: [Bool; 5],
+  rows: List<[Value?; 5]>,
+) {
+  order = Header.all.sorted_by(it => places[Int(it)])
+  titles = order.map(it => Text(if is_reworded[Int(it)] { it.second } else { it.first }))
+  for divider in dividers {
+    var lines: List<Text> = [titles.join(divider)]
+    var expected = List<Text>(), reported = List<Int>()
+    for row in rows {
+      if row.all(value => value is none) { continue }
+      lines.push(order.map(it => row[Int(it)].map(value => "{value}") else "").join(divider))
+      if row is [some(size), some(fps), some(rate), some(score), _] {
+        expected.push("{size}p {fps} {rate} {score}.0")
+      } else {
+        reported.push(lines.size)
+      }
+    }
+
+    text = lines.join("\n")
+    expect read(text).sorted() == expected.sorted() and reported_lines(text) == reported
+  }
+}
+
+test "with no heading, a row is only a rating if it has just its first four cells" (
+  row: [Value?; 6],
+) {
+  for divider in dividers {
+    text = row.map(cell => cell.map(value => "{value}") else "").join(divider)
+    if row is [some(size), some(fps), some(rate), some(score), none, none] {
+      expect read(text) == ["{size}p {fps} {rate} {score}.0"]
+    } else {
+      expect read(text) == []
+    }
+  }
+}
