@@ -460,6 +460,11 @@ test "a row that's blank in the speed's column, or has no divider, is reported" 
   expect reported_lines("Customer,Speed\nBo,,1042\nAna 450 kbps") == [2, 3]
 }
 
+test "a blank cell is seen between two commas, though the line's other commas have spaces" {
+  expect reported_lines("Name,Speed\nBo,, 1042") == [2]
+  expect read(",, 450\n,, 300\nWithheld,, 200") == ["Caller 1=450", "Caller 2=300", "Caller 3=200"]
+}
+
 test "a row needs no divider unless the heading has several columns" {
   for title in ["", "Connection speeds\n", "\tSpeed\n"] {
     expect read("{title}Ana 450") == ["Ana=450"]
