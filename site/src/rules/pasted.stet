@@ -101,7 +101,7 @@ pub fn columns_of(line: Str, is_csv: Bool) -> List<Text> {
   } else if line.has(';') {
     csv_cells(line, ';')
   } else if line.contains(", ") and not line.has('"') {
-    line.split_text(", ").map(cell => Text(cell))
+    line.split_text(", ").flat_map(cell => with_blanks_after(cell))
   } else if is_csv or line.has('"') {
     csv_cells(line, ',')
   } else {
@@ -109,6 +109,17 @@ pub fn columns_of(line: Str, is_csv: Bool) -> List<Text> {
   }
 
   cells.map(cell => Text(unicode.trim(cell)))
+}
+
+// A comma at the end of a cell isn't part of a number, so "Bo,, 450" has a blank after "Bo".
+fn with_blanks_after(cell: Str) -> List<Text> {
+  var rest = cell, blanks = List<Text>()
+  while rest.strip_suffix(",") is some(shorter) {
+    rest = shorter
+    blanks.push("")
+  }
+
+  [Text(rest)] + blanks
 }
 
 pub fn without_blanks(columns: [Text]) -> List<Text> { columns.filter(cell => not cell.is_empty()) }
