@@ -48,7 +48,7 @@ html, body { background: light-dark(#f6f4ef, var(--sidebar)) }
 
 dialog.paste { width: min(40rem, 100vw - 2rem); max-width: none }
 .paste textarea { field-sizing: fixed; height: 12rem; font-family: var(--font-mono); white-space: pre }
-.paste .problems p, .paste .told-apart { overflow-wrap: anywhere }
+.paste .problems p, .paste .refusal p, .paste .told-apart { overflow-wrap: anywhere }
 .paste .problems .others { max-height: 3lh; overflow-y: auto }
 
 @media (width < 62rem) {

@@ -34,7 +34,8 @@ pub view RatingsDialog(on.close) {
     <form on.submit={use_ratings()} on.input={@problem = none}>
       <h2>"Viewers' ratings"</h2>
       <label>
-        "One rating to a line: picture size, frame rate, data rate in kbps, and a rating out of 100."
+        "One rating to a line: picture size, frame rate, data rate in kbps, and a rating out of 100. "
+        "A heading can give another order."
         <textarea
           aria-label="Ratings"
           autofocus
@@ -47,6 +48,14 @@ pub view RatingsDialog(on.close) {
         <input type="checkbox" checked={edit @refits}/>"Refit the curves whose ratings change"
       </label>
       if @count > 0 { <Summary ratings={@ratings}/> }
+      if not @ratings.refusals.is_empty() {
+        <div class="alert danger refusal" role="alert">
+          <div>
+            <b>"These can't be used with this heading"</b>
+            for reason in @ratings.refusals { <p>{reason}</p> }
+          </div>
+        </div>
+      }
       <Problems problems={@ratings.problems}/>
       if @problem is some(message) { <p class="alert danger" role="alert">{message}</p> }
       <footer>

@@ -235,7 +235,7 @@ fn with_units_as_words(heading: Str) -> Text {
   heading.replace("B/s", " bytes ").replace("Bps", " bytes ").lower_ascii().replace("b/s", "bps")
 }
 
-fn words_of(line: Str) -> List<Text> {
+pub fn words_of(line: Str) -> List<Text> {
   letters = line.lower_ascii().bytes.map(byte => if byte is 'a'..='z' { byte } else { ' ' })
   letters.utf8_lossy().words().map(word => Text(word))
 }

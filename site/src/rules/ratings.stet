@@ -1,19 +1,59 @@
 // Reads pasted viewer ratings. Each line has a picture size, a frame rate, a data rate and a
-// rating.
+// rating, in that order unless a heading gives another.
 import ./curve { Point }
 import ./pasted {
-  Problem, columns_of, is_heading, numbered_lines, read_scaled, read_speed, without_blanks,
+  Line, Problem, Unit, columns_of, is_heading, needs_converting, numbered_lines, read_scaled,
+  read_speed, unit_in, without_blanks, words_of,
 }
 import ./setting { Format, FrameRate, PictureSize, Setting }
 import ./units { Rate, Score, max_rate, min_rate, rate_text, score_text }
 
-pub data Ratings { by_format: Map<Format, List<Point>> = Map(), problems: List<Problem> = [] }
+// `refusals` says what's wrong with the heading. If anything is, no row is read.
+pub data Ratings {
+  by_format: Map<Format, List<Point>> = Map(),
+  problems: List<Problem> = [],
+  refusals: List<Text> = [],
+}
 
-type Unread = columns | size | fps | rate | score
+table Column | meaning: Str   | usual_headings: Str {
+  size       | "picture size" | "“Size” or “Resolution”"
+  fps        | "frame rate"   | "“FPS” or “Frame rate”"
+  rate       | "data rate"    | "“Bitrate”, “kbps” or “Mbps”"
+  score      | "rating"       | "“Rating” or “Score”"
+}
+
+fn Column.is_named_by(self, cell: Str) -> Bool {
+  words = words_of(cell)
+  is_size = words.has("size") or words.has("resolution")
+  is_fps = words.has("fps") or words.has("frame")
+  is_score = words.has("rating") or words.has("score")
+  is_rate = words.has("rate") or words.has("bitrate") or unit_in(cell) is not none
+  match self {
+    :size => is_size
+    :fps => is_fps
+    :score => is_score
+    :rate => is_rate and not (is_size or is_fps or is_score)
+  }
+}
+
+// `places` has the position of each of the four columns, in the order of `Column.all`.
+data Layout {
+  places: List<Size> = [0, 1, 2, 3],
+  heading: List<Text>?,
+  unit: Unit = :kbps,
+  needs_converting: Bool = false,
+}
+
+type Refused { reasons: List<Text> }
+
+type Unread = columns | too_wide | undivided | unconverted | size | fps | rate | score
 
 fn Unread.reason(self) -> Text {
   match self {
     :columns => "needs four columns: size, frame rate, data rate and rating"
+    :too_wide => "has more columns than the heading"
+    :undivided => "needs commas or tabs to show which of the heading's columns it has"
+    :unconverted => "is under a heading in Gbps or bytes, so convert the data rates to kbps or Mbps"
     :size => "needs a picture size such as 360p or 640x360"
     :fps => "needs a whole frame rate from 1 to 120"
     :rate => "needs a data rate from {min_rate} to {rate_text(max_rate)}"
@@ -22,10 +62,17 @@ fn Unread.reason(self) -> Text {
 }
 
 pub fn read_ratings(text: Str) -> Ratings {
-  var ratings = Ratings {}
+  var ratings = Ratings {}, layout = Layout { heading: none }
   for at, line in numbered_lines(text) {
-    if at == 0 and is_heading(line.text) { continue }
-    (format, point) = read_line(line.text) catch unread {
+    if at == 0 and (is_heading(line.text) or Column.score.is_named_by(line.text)) {
+      layout = Layout.of(divide(line).cells) catch refused {
+        return Ratings { refusals: refused.reasons }
+      }
+
+      continue
+    }
+
+    (format, point) = read_row(divide(line), layout) catch unread {
       ratings.problems.push(Problem { line: line.number, text: line.text, reason: unread.reason() })
       continue
     }
@@ -36,18 +83,65 @@ pub fn read_ratings(text: Str) -> Ratings {
   ratings
 }
 
-fn read_line(line: Str) -> (Format, Point) fails Unread {
-  var cells = without_blanks(columns_of(line, true))
-  if cells.size == 1 { cells = line.words().map(word => Text(word)) }
-  [size, fps, rate, score] = cells else fail Unread.columns
-  format = Format {
-    size: read_size(size) else fail Unread.size,
-    fps: read_fps(fps) else fail Unread.fps,
+// Blank cells keep their places, unless the row has only spaces between its cells.
+data Row { cells: List<Text>, is_spaced: Bool }
+
+fn divide(line: Line) -> Row {
+  // Unless tabs divide the line, those around it are only a margin.
+  cells = columns_of(if line.text.has('\t') { line.with_end_tabs } else { line.text }, true)
+  if without_blanks(cells).size != 1 { return Row { cells, is_spaced: false } }
+  Row { cells: line.text.words().map(word => Text(word)), is_spaced: true }
+}
+
+fn Layout.of(heading: [Text]) -> Layout fails Refused {
+  var places = List<Size>(), reasons = List<Text>()
+  for column in Column.all {
+    named = heading.filter(cell => column.is_named_by(cell))
+    if named.size > 1 {
+      reasons.push("More than one column is the {column.meaning}: “{named.join("”, “")}”.")
+    } else if heading.find_where(cell => column.is_named_by(cell)) is some(at)
+        and not places.has(at) {
+      places.push(at)
+    } else {
+      reasons.push("No column is the {column.meaning}. Head one {column.usual_headings}.")
+    }
   }
 
+  if not reasons.is_empty() { fail Refused { reasons } }
+  rate = heading[places[Int(Column.rate)]]
+  Layout {
+    places,
+    heading,
+    unit: unit_in(rate) else :kbps,
+    needs_converting: needs_converting(rate),
+  }
+}
+
+fn Layout.cell(self, row: Row, column: Column) -> Text {
+  row.cells.get(@places[Int(column)]) else ""
+}
+
+fn read_row(row: Row, layout: Layout) -> (Format, Point) fails Unread {
+  if layout.needs_converting { fail Unread.unconverted }
+
+  width = (row.cells.find_last_where(cell => not cell.is_empty()) else -1) + 1
+  if layout.heading is some(heading) {
+    if width > heading.size { fail Unread.too_wide }
+    if row.is_spaced and width < without_blanks(heading).size { fail Unread.undivided }
+  } else if width != Column.all.size {
+    fail Unread.columns
+  }
+
+  format = Format {
+    size: read_size(layout.cell(row, :size)) else fail Unread.size,
+    fps: read_fps(layout.cell(row, :fps)) else fail Unread.fps,
+  }
+
+  kbps = read_speed(layout.cell(row, :rate), layout.unit)
+  tenths = read_scaled(without(layout.cell(row, :score), "%"), 1)
   point = Point {
-    rate: Rate.of(read_speed(rate, :kbps) else 0) else fail Unread.rate,
-    score: Score.of(read_scaled(without(score, "%"), 1) else -1) else fail Unread.score,
+    rate: Rate.of(kbps else 0) else fail Unread.rate,
+    score: Score.of(tenths else -1) else fail Unread.score,
   }
 
   (format, point)

@@ -51,6 +51,7 @@ test "a viewer's number doesn't stand in for a blank rating" {
   bare = "360p,25,400,,8\n360p,25,400,78"
   expect read(bare) == ["360p 25 400 78.0"] and reported_lines(bare) == [1]
   expect reported_lines("\t360\t25\t400\t78") == [1]
+  expect reported_lines("Size FPS kbps Rating Viewer\n360p 25 400 78 7\n360p 25 400 8") == [3]
 }
 
 test "a row that's wider than its heading is reported" {
