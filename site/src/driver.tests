@@ -38,11 +38,15 @@ pub fn point_at(tab: BrowserTab, kbps: F64, score: F64, band: Str = css(".plot")
   )
 }
 
+pub fn saved_project(tab: BrowserTab) -> Project {
+  json.try_decode<Project>(tab.stored(:local, "project") else "") else panic("it's saved")
+}
+
 // The chosen curve's saved handles, to the nearest 10 kbps and the nearest point, since a pointer
 // only lands to the nearest pixel.
 pub fn handles(tab: BrowserTab) -> List<(Int, Int)> {
-  saved = json.try_decode<Project>(tab.stored(:local, "project") else "") else panic("it's saved")
-  setting = saved.settings.first_where(it => tab.count(css(".setting.chosen.tone-{it.id}")) == 1)
+  setting = saved_project(tab).settings
+      .first_where(it => tab.count(css(".setting.chosen.tone-{it.id}")) == 1)
     else panic("one is chosen")
   setting.curve.handles.map(it => ((it.rate + 5) / 10 * 10, (it.score + 5) / 10))
 }

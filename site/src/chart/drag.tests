@@ -1,5 +1,6 @@
-import test_tabs { BrowserTab, css }
-import ../driver { handles, open_project, outcomes, point_at }
+import test_tabs { BrowserTab, css, open_tab }
+import ../driver { handles, open_project, outcomes, point_at, saved_project }
+import ../rules/example { example }
 
 with test_tabs
 
@@ -19,6 +20,29 @@ test "the verdict follows a handle as it's dragged, and the drag is undone in on
   expect handles(tab) == [(80, 65), (1600, 80)]
   tab.click("Undo")
   expect outcomes(tab) == "5 2 1" and tab.is_disabled("Undo")
+}
+
+// Which of the example's curves are as they began. All of its ratings have to be.
+fn unchanged_curves(tab: BrowserTab) -> List<Bool> {
+  settings = saved_project(tab).settings
+  expect settings.map(it => it.ratings) == example.settings.map(it => it.ratings)
+  List.filled_by(settings.size, at => settings[at].curve == example.settings[at].curve)
+}
+
+test "shaping the example's 240p curve changes no other curve, and no rating" {
+  tab = open_tab("/")
+  handle = example.settings[1].curve.handles[1]
+  point_at(tab, F64(handle.rate), F64(handle.score) / 10.0)
+  tab.pointer_down()
+  point_at(tab, F64(handle.rate), F64(handle.score) / 10.0 + 8.0)
+  tab.pointer_up()
+  expect unchanged_curves(tab) == [true, false, true, true, true]
+
+  tab.focus(css("#handle-0"))
+  for name in ["up", "delete"] {
+    tab.press(name)
+    expect unchanged_curves(tab) == [true, false, true, true, true]
+  }
 }
 
 test "escape or undo abandons a drag, even if the pointer goes on moving" {

@@ -41,6 +41,11 @@ spec fn Project.differs_only_in_settings(self, other: Project) -> Bool {
 pub fn Project.with_curve(self, id: SettingId, curve: Curve) -> Project {
   claim result.differs_only_in_settings(self)
 
+  // That setting gets the curve. No other curve changes, and no rating does.
+  claim result.settings.size == @settings.size and every at, before in @settings {
+    result.settings[at] == if before.id == id { Setting { ..before, curve } } else { before }
+  }
+
   Project {
     ..self,
     settings: @settings.map(it => if it.id == id { Setting { ..it, curve } } else { it }),
