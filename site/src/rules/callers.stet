@@ -205,8 +205,16 @@ pub fn CallerList.listing(self) -> Listing {
 
   outcomes = grid.rows.map(row => outcome_of(grid, row, style))
   decimals = Decimals {
-    commas: rows_with(outcomes, :decimal(:comma)),
-    points: rows_with(outcomes, :decimal(:point)),
+    commas: lines_with(outcomes, :decimal(:comma)),
+    points: lines_with(outcomes, :decimal(:point)),
+  }
+
+  prove if grid.heading is not none {
+    every at, outcome in outcomes {
+      if outcome is :read(found) {
+        found.size == 1 and found[0].line == grid.rows[at].line.number
+      }
+    }
   }
 
   var listing = Listing {
@@ -241,9 +249,21 @@ pub fn CallerList.listing(self) -> Listing {
       can_follow(listing.mentions[i - 1], listing.mentions[i])
     }
 
+    // Under a heading, each row has one speed, so a row that settles another's mark is counted.
+    invariant if grid.heading is not none {
+      every outcome in outcomes[..at] {
+        if outcome is :read(found) and decimals.settle(found[0]) { listing.mentions.has(found[0]) }
+      }
+    }
+
+    invariant every mention in listing.mentions {
+      decimals.settle(mention)
+        and any outcome in outcomes { outcome is :read(found) and found.has(mention) }
+    }
+
     prove every mention in listing.mentions { mention.line < row.line.number }
     prove every problem in listing.problems { problem.line < row.line.number }
-    mentions = settled(outcomes[at], at, decimals) catch unread {
+    mentions = settled(outcomes[at], decimals) catch unread {
       listing.problems.push(Problem {
         line: row.line.number,
         text: row.line.text,
@@ -256,6 +276,36 @@ pub fn CallerList.listing(self) -> Listing {
     spec before = listing.mentions.size
     listing.mentions.append(mentions)
     prove listing.mentions[before].line == row.line.number
+  }
+
+  prove if grid.heading is not none {
+    every line in decimals.commas {
+      any it in listing.mentions { it.line == line and it.mark == :decimal(:comma) }
+    }
+  }
+
+  prove if grid.heading is not none {
+    every line in decimals.points {
+      any it in listing.mentions { it.line == line and it.mark == :decimal(:point) }
+    }
+  }
+
+  prove every it in listing.mentions { it.mark != :decimal(:comma) or decimals.commas.has(it.line) }
+  prove every it in listing.mentions { it.mark != :decimal(:point) or decimals.points.has(it.line) }
+  prove if grid.heading is not none {
+    every outcome in outcomes {
+      if outcome is :read(found) and listing.settles(found[0].mark, found[0].line) {
+        decimals.settle(found[0])
+      }
+    }
+  }
+
+  prove if grid.heading is some(heading) and not heading.speed_needs_converting() {
+    every at, row in grid.rows {
+      if row.line.number > heading.line.number and clear_speed(row, heading, unit) is some(speed) {
+        outcomes[at] is :read(found) and found[0].mark == speed.mark
+      }
+    }
   }
 
   listing
@@ -274,7 +324,7 @@ spec fn can_follow(first: Mention, next: Mention) -> Bool {
 }
 
 // If the heading ends with the speed, a row that's undivided or is wider than the heading is read
-// from its end, as "Ana 450" and "Fox, Jo, 450" have to be. A column with a blank heading is still
+// from its end, as "780 kbps" and "Fox, Jo, 450" have to be. A column with a blank heading is still
 // one of the heading's.
 spec fn is_from_its_column(speed: Speed, row: Row, heading: Heading, unit: Unit) -> Bool {
   at = heading.speed_column else return false
@@ -324,7 +374,10 @@ spec fn is_named_by_its_columns(mention: Mention, row: Row, heading: Heading) ->
     }
 }
 
-spec fn label_at(row: Row, at: Int) -> Text { unless_withheld(row.columns.get(at) else "") }
+spec fn label_at(row: Row, at: Int) -> Text {
+  cell = row.columns.get(at) else ""
+  if is_withheld(cell) { "" } else { cell }
+}
 
 // Under a heading with a name or an id, no other column says which rows are the same caller. The
 // steps match each of a mention's labels with its column.
@@ -354,6 +407,8 @@ pub proof fn only_labels_match_rows(
     title != :label or any column in columns { column == at }
   }
 
+  prove a.labels == columns.map(at => label_at(row_a, at))
+  prove b.labels == columns.map(at => label_at(row_b, at))
   prove a.labels.size == columns.size and b.labels.size == columns.size
   prove every i, at in columns { a.labels[i] == label_at(row_a, at) }
   prove every i, at in columns { b.labels[i] == label_at(row_b, at) }
@@ -397,31 +452,48 @@ fn outcome_of(grid: Grid, row: Row, style: Style) -> Outcome {
   :read(mentions_in(grid, row, style) catch unread { return :unread(unread) })
 }
 
-// The positions of the rows whose speeds have a comma, or a point, that can't mark thousands.
-data Decimals { commas: List<Size>, points: List<Size> }
+// The lines whose speeds have a comma, or a point, that can't mark thousands.
+data Decimals { commas: List<Int>, points: List<Int> }
 
-fn rows_with(outcomes: [Outcome], mark: Mark) -> List<Size> {
-  var rows = List<Size>()
-  for at, outcome in outcomes {
-    if outcome is :read(mentions) and mentions.any(it => it.mark == mark) { rows.push(at) }
+fn lines_with(outcomes: [Outcome], mark: Mark) -> List<Int> {
+  claim every line in result {
+    any outcome in outcomes {
+      outcome is :read(found) and any it in found { it.line == line and it.mark == mark }
+    }
   }
 
-  rows
+  claim every outcome in outcomes {
+    if outcome is :read(found) {
+      every it in found { it.mark != mark or result.has(it.line) }
+    }
+  }
+
+  var lines = List<Int>()
+  for outcome in outcomes {
+    :read(mentions) = outcome else continue
+    for it in mentions {
+      if it.mark == mark and lines.last() != it.line { lines.push(it.line) }
+    }
+  }
+
+  lines
 }
 
-fn settled(outcome: Outcome, at: Size, decimals: Decimals) -> List<Mention> fails Unread {
-  mentions = match outcome {
-    :read(mentions) => mentions
+// Whether the mention's mark is clear, or another line has it as a decimal point.
+fn Decimals.settle(self, mention: Mention) -> Bool {
+  match mention.mark {
+    :unclear(:comma) => @commas.any(line => line != mention.line)
+    :unclear(:point) => @points.any(line => line != mention.line)
+    else => true
+  }
+}
+
+fn settled(outcome: Outcome, decimals: Decimals) -> List<Mention> fails Unread {
+  match outcome {
+    :read(mentions) if mentions.all(it => decimals.settle(it)) => mentions
+    :read(_) => fail Unread.two_readings
     :unread(unread) => fail unread
   }
-
-  for mention in mentions {
-    :unclear(sign) = mention.mark else continue
-    rows = if sign == :comma { decimals.commas[..] } else { decimals.points[..] }
-    if rows.all(other => other == at) { fail Unread.two_readings }
-  }
-
-  mentions
 }
 
 fn mentions_in(grid: Grid, row: Row, style: Style) -> List<Mention> fails Unread {
@@ -449,8 +521,9 @@ fn mentions_in(grid: Grid, row: Row, style: Style) -> List<Mention> fails Unread
       and not style.needs_converting
       and not grid.is_above_heading(row)
       and grid.heading is some(heading)
-      and clear_speed(row, heading, style.unit) is not none {
-    succeeds
+      and not style.is_list
+      and clear_speed(row, heading, style.unit) is some(speed) {
+    succeeds and speed_of(result[0]) == speed
   }
 
   claim if succeeds and grid.heading?.label_columns is none {
@@ -573,8 +646,8 @@ fn read_row(grid: Grid, row: Row, unit: Unit) -> Entry fails Unread {
     is_from_its_column(result.speed, row, heading, unit)
   }
 
-  claim if grid.heading is some(heading) and clear_speed(row, heading, unit) is not none {
-    succeeds
+  claim if grid.heading is some(heading) and clear_speed(row, heading, unit) is some(speed) {
+    succeeds and result.speed == speed
   }
 
   // Under "ID, Speed", a number with no divider and no unit may be just an id.
