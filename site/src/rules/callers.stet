@@ -147,8 +147,7 @@ pub fn CallerList.listing(self) -> Listing {
     }
   }
 
-  // Under a heading, a speed with two readings is only counted if another that's counted settles
-  // it.
+  // Under a heading, a speed with two readings is only counted if a counted row settles it.
   claim if Grid.of(@text).heading is not none {
     every mention in result.mentions { result.settles(mention.mark, mention.line) }
   }
@@ -209,6 +208,7 @@ pub fn CallerList.listing(self) -> Listing {
     points: lines_with(outcomes, :decimal(:point)),
   }
 
+  // Under a heading, each row that's read has one speed.
   prove if grid.heading is not none {
     every at, outcome in outcomes {
       if outcome is :read(found) {
@@ -249,7 +249,7 @@ pub fn CallerList.listing(self) -> Listing {
       can_follow(listing.mentions[i - 1], listing.mentions[i])
     }
 
-    // Under a heading, each row has one speed, so a row that settles another's mark is counted.
+    // So a row that settles another's mark has no unclear one itself, and is counted.
     invariant if grid.heading is not none {
       every outcome in outcomes[..at] {
         if outcome is :read(found) and decimals.settle(found[0]) { listing.mentions.has(found[0]) }
@@ -278,6 +278,7 @@ pub fn CallerList.listing(self) -> Listing {
     prove listing.mentions[before].line == row.line.number
   }
 
+  // So under a heading, `decimals` has just the counted lines that show each mark.
   prove if grid.heading is not none {
     every line in decimals.commas {
       any it in listing.mentions { it.line == line and it.mark == :decimal(:comma) }
@@ -300,6 +301,7 @@ pub fn CallerList.listing(self) -> Listing {
     }
   }
 
+  // A clear row is read, so only its mark could keep it from being counted.
   prove if grid.heading is some(heading) and not heading.speed_needs_converting() {
     every at, row in grid.rows {
       if row.line.number > heading.line.number and clear_speed(row, heading, unit) is some(speed) {
@@ -399,8 +401,6 @@ pub proof fn only_labels_match_rows(
 
   claim are_namesakes(a, b) == have_same_labels(row_a, row_b, heading)
 
-  prove is_named_by_its_columns(a, row_a, heading)
-  prove is_named_by_its_columns(b, row_b, heading)
   spec columns = heading.label_columns else []
   prove columns.size > 0
   prove every at, title in heading.titles {
@@ -658,6 +658,11 @@ fn read_row(grid: Grid, row: Row, unit: Unit) -> Entry fails Unread {
   if grid.heading is some(heading) {
     has_note = heading.covers(row) and row.width() > heading.titles.size
     if has_note or not heading.ends_with_speed() { return read_by_heading(heading, row, unit) }
+  }
+
+  // A clear row that gets this far ends with its speed.
+  prove if grid.heading is some(heading) and clear_speed(row, heading, unit) is not none {
+    heading.speed_column == row.width() - 1 and row.cells.last() == row.columns[row.width() - 1]
   }
 
   if grid.lacks_speed(row) { fail Unread.no_speed }
