@@ -192,7 +192,7 @@ test "a speed with two readings is explained, and is read again if the unit chan
   paste(tab, "Name;Speed\nAna;1.200\nBo;450")
   expect tab.texts(css(".problems p")) == [
     "Line 2, “Ana;1.200”, has a speed whose comma or point could mark thousands or decimals, "
-      + "so write it as 1200 or 1.2.",
+      + "so write it in whole kbps, as in “1250 kbps”.",
   ]
   expect tab.is_visible("Use 1 caller")
   tab.type("Speeds with no unit are in", "Mbps")

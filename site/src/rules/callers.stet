@@ -58,7 +58,7 @@ table Unread.reason(self) -> Str {
   :after_speed     => "has something after its speed that isn't headed “Name” or “ID”"
   :too_wide        => "has more columns than the heading, so its name isn't clear"
   :unconverted     => "is under a heading in Gbps or bytes, so convert the speeds to kbps or Mbps"
-  :two_readings    => "has a speed whose comma or point could mark thousands or decimals, so write it as 1200 or 1.2"
+  :two_readings    => "has a speed whose comma or point could mark thousands or decimals, so write it in whole kbps, as in “1250 kbps”"
   :above_heading   => "is above the heading"
   :undivided       => "has nothing to divide it into the heading's columns"
 }

@@ -305,7 +305,7 @@ test "a heading in bytes isn't taken for bits" {
 }
 
 const two_readings = "has a speed whose comma or point could mark thousands or decimals, "
-  + "so write it as 1200 or 1.2"
+  + "so write it in whole kbps, as in “1250 kbps”"
 
 test "a speed with two readings is reported" {
   for (text, callers) in [
