@@ -2,6 +2,7 @@
 import json
 import test_tabs { BrowserTab, css, open_tab }
 import ./rules/callers { CallerList }
+import ./rules/example { example }
 import ./rules/planner { Limits }
 import ./rules/project { Project }
 import ./rules/samples { three_settings }
@@ -22,11 +23,21 @@ pub fn open_project(project: Project = small_project()) -> BrowserTab {
   tab
 }
 
+// The example's curves and limits, with these callers.
+pub fn open_example_with(text: Str) -> BrowserTab {
+  open_project(Project { ..example, callers: CallerList { text } })
+}
+
 // The callers who are readable, unreadable and unserved.
 pub fn outcomes(tab: BrowserTab) -> Text { tab.texts(css(".verdict li b")).join(" ") }
 
 // Moves a slider and lets go of it.
 pub fn slide(tab: BrowserTab, slider: Str, to: Int) { tab.type(slider, "{to}") }
+
+pub fn set_aside(tab: BrowserTab, headroom: Int, sound: Int) {
+  slide(tab, "Headroom", headroom)
+  slide(tab, "Sound", sound)
+}
 
 // Points at a rate and a score on the chart, with sums that don't share the page's code.
 pub fn point_at(tab: BrowserTab, kbps: F64, score: F64, band: Str = css(".plot")) {

@@ -29,7 +29,9 @@ pub view FileControls() {
     <menus.MenuItem
       on.click={download(
         "callers.csv",
-        callers_sheet(roster(results.ladder, results.reading.callers, results.line)),
+        callers_sheet(
+          roster(results.ladder, results.reading.callers, results.line, results.reserve)
+        ),
       )}
     >
       "Download the callers as CSV"

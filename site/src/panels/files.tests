@@ -60,6 +60,25 @@ test "a file that's damaged or breaks the rules is refused" {
   }
 }
 
+test "a file opens with the most headroom and sound, and is refused with more, or less than none" {
+  tab = open_project()
+  good = json.encode(small_project())
+  for (headroom, sound) in [("51", "0"), ("0", "257"), ("-1", "0"), ("0", "-1"), ("20.5", "0")] {
+    open_file(tab, with_reserve(good, headroom, sound))
+    expect tab.is_visible("team.json isn't a project that this page saved.")
+    expect outcomes(tab) == "5 2 1" and tab.is_disabled("Undo")
+  }
+
+  open_file(tab, with_reserve(good, "50", "256"))
+  expect tab.value("Headroom") == "50" and tab.value("Sound") == "256" and outcomes(tab) == "2 1 5"
+  pick(tab, "Start empty")
+  expect tab.value("Headroom") == "0" and tab.value("Sound") == "0"
+}
+
+fn with_reserve(file: Str, headroom: Str, sound: Str) -> Text {
+  file.replace(`"headroom":0,"sound":0`, "\"headroom\":{headroom},\"sound\":{sound}")
+}
+
 test "the page says which of its data is made up" {
   tab = open_tab("/")
   expect tab.texts(css(".example")) == ["Made-up ratings and callers"]

@@ -1,7 +1,8 @@
-// The team's three limits: how many steps, how smooth, and how readable.
+// The team's limits: how many steps, how smooth, how readable, and how much is set aside.
 import ../rules/planner { Limits, StepCount, most_steps }
+import ../rules/reserve { Headroom, Sound, max_headroom, max_sound }
 import ../rules/setting { FrameRate }
-import ../rules/units { Line, score_text }
+import ../rules/units { Line, rate_text, score_text }
 import ../state/results
 import ../state/workspace
 
@@ -33,6 +34,32 @@ pub view LimitsPanel() {
         on.input={
           if Line.of(value * 10) is some(line) { preview(Limits { ..results.limits, line }) }
         }
+        on.change={workspace.keep_preview()}
+      />
+    </label>
+    <label>
+      <span>"Headroom" <output>"{results.limits.headroom}%"</output></span>
+      <input
+        type="range"
+        aria-label="Headroom"
+        min="0"
+        max={max_headroom}
+        value={Int(results.limits.headroom)}
+        on.input={
+          if Headroom.of(value) is some(headroom) { preview(Limits { ..results.limits, headroom }) }
+        }
+        on.change={workspace.keep_preview()}
+      />
+    </label>
+    <label>
+      <span>"Sound" <output>{rate_text(results.limits.sound)}</output></span>
+      <input
+        type="range"
+        aria-label="Sound"
+        min="0"
+        max={max_sound}
+        value={Int(results.limits.sound)}
+        on.input={if Sound.of(value) is some(sound) { preview(Limits { ..results.limits, sound }) }}
         on.change={workspace.keep_preview()}
       />
     </label>

@@ -1,5 +1,7 @@
-import test_tabs { css, open_tab }
-import ../driver { open_project, outcomes, slide }
+import json
+import test_tabs { BrowserTab, css, open_tab }
+import ../driver { open_project, outcomes, set_aside, slide, step_rates }
+import ../rules/example { example }
 
 with test_tabs
 
@@ -69,4 +71,47 @@ test "undo can't erase another tab's work" {
   other = open_tab("/")
   other.click("At most 2 steps")
   expect tab.is_checked("At most 2 steps") and tab.is_disabled("Undo")
+}
+
+fn expect_nothing_set_aside(tab: BrowserTab) {
+  expect tab.texts(css("output"))[2..] == ["0%", "0 kbps"] and outcomes(tab) == "207 26 7"
+  expect step_rates(tab) == ["83 kbps", "183 kbps", "430 kbps", "860 kbps", "1,700 kbps"]
+}
+
+fn expect_usual_set_aside(tab: BrowserTab) {
+  expect tab.texts(css("output"))[2..] == ["20%", "32 kbps"] and outcomes(tab) == "195 25 20"
+  expect tab.value("Headroom") == "20" and tab.value("Sound") == "32"
+  expect step_rates(tab) == ["69 kbps", "130 kbps", "183 kbps", "450 kbps", "900 kbps"]
+  expect tab.texts(css(".step .share"))
+    == ["14 callers", "11 callers", "40 callers", "56 callers", "99 callers"]
+  expect tab.texts(css(".average"))[4] == "72.8"
+}
+
+test "the ladder is planned for what headroom and sound leave, and a reload keeps them" {
+  tab = open_tab("/")
+  expect_nothing_set_aside(tab)
+  set_aside(tab, 20, 32)
+  expect_usual_set_aside(tab)
+  tab.reload()
+  expect_usual_set_aside(tab)
+}
+
+test "headroom and sound are undone one at a time" {
+  tab = open_tab("/")
+  set_aside(tab, 20, 32)
+  tab.click("Undo")
+  expect tab.value("Headroom") == "20" and tab.value("Sound") == "0"
+  tab.click("Undo")
+  expect_nothing_set_aside(tab)
+  expect tab.is_disabled("Undo")
+}
+
+test "a project that was saved before there was headroom or sound has neither" {
+  saved = json.encode(example).replace(`,"headroom":0,"sound":0`, "")
+  expect not saved.contains("headroom") and not saved.contains("sound")
+  tab = open_project()
+  tab.store(:local, "project", saved)
+  tab.reload()
+  expect_nothing_set_aside(tab)
+  expect tab.count(css(".alert.danger")) == 0
 }

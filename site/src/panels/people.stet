@@ -12,11 +12,11 @@ pub view PeoplePanel() {
   var group = Group.left_out
   var query = Query { page_size: 10 }
 
-  live everyone = roster(results.ladder, results.reading.callers, results.line)
+  live everyone = roster(results.ladder, results.reading.callers, results.line, results.reserve)
   live left_out = @everyone.filter(entry => entry.outcome != :readable)
   live columns = [
     column("name", "Caller"),
-    column("speed", "Connection", numeric: true, searchable: false),
+    column("connection", "Connection", numeric: true, searchable: false),
     column("outcome", "Picture", searchable: false),
     column("step", "Step", searchable: false),
     column("score", "Readability", numeric: true, searchable: false),
@@ -27,7 +27,7 @@ pub view PeoplePanel() {
     entry => "{entry.id}",
     @columns,
     @query,
-    default_sort: "speed",
+    default_sort: "connection",
     on.query: @query = value,
   )
 
@@ -89,8 +89,8 @@ view Cell(entry: Entry, field: Str) {
 fn cell_text(entry: Entry, field: Str) -> Text? {
   match field {
     "name" => entry.name
-    "speed" => rate_text(entry.speed)
-    "step" => "{try entry.step}: {(try results.ladder.step_for(entry.speed)).format.label()}"
+    "connection" => rate_text(entry.connection)
+    "step" => "{try entry.step}: {(try results.ladder.step_for(entry.for_video)).format.label()}"
     "score" => score_text(try entry.score)
     else => rate_text(try entry.short_by)
   }

@@ -7,7 +7,7 @@ import ../state/workspace
 
 pub view PinNotice() {
   live unpinned = workspace.project.without_pins()
-  live free = Answer.of(@unpinned, results.speeds)
+  live free = Answer.of(@unpinned, results.connections)
   live unkept =
     results.limits.pins.filter(pin => not results.ladder.steps.any(it => it.rate == pin))
 

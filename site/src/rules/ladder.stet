@@ -1,4 +1,4 @@
-// A ladder of streaming steps, and what each caller gets from it.
+// A ladder of streaming steps, and what each caller gets from it. Every speed here is for video.
 import ./edge { Step }
 import ./merit { total_score }
 import ./setting { FrameRate }
@@ -24,7 +24,7 @@ pub spec fn rises(steps: [Step]) -> Bool {
   }
 }
 
-// The position of the best step that a connection of this speed can carry.
+// The position of the best step that this speed can carry.
 pub fn Ladder.position_for(self, speed: Int) -> Size? {
   // Nobody is sent more than their connection carries, or a worse picture than they could have.
   claim if result is some(at) {

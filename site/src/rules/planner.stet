@@ -3,6 +3,7 @@ import json { Json }
 import ./edge { Step, first_readable, is_offered, is_unbeaten, step_at }
 import ./ladder { Ladder }
 import ./merit { Goal, merit_of, readable_count, score_for, total_score }
+import ./reserve { Headroom, Reserve, Sound }
 import ./search { best_ladders, is_best_choice, is_choice }
 import ./setting { FrameRate, Setting }
 import ./units { Line, Rate, max_rate, min_rate }
@@ -12,7 +13,20 @@ pub const most_steps = 8
 pub type StepCount = Int where 1 <= it <= most_steps
 
 // A pin is a rate at which the team wants a step, whatever the search would prefer.
-pub data Limits is Json { steps: StepCount, min_fps: FrameRate, line: Line, pins: List<Rate> = [] }
+pub data Limits is Json {
+  steps: StepCount,
+  min_fps: FrameRate,
+  line: Line,
+  pins: List<Rate> = [],
+  headroom: Headroom = 0,
+  sound: Sound = 0,
+}
+
+pub fn Limits.reserve(self) -> Reserve {
+  claim result.headroom == @headroom and result.sound == @sound
+
+  Reserve { headroom: @headroom, sound: @sound }
+}
 
 // Steps go at rates that someone would type into an encoder, which have two significant digits.
 pub fn is_round(rate: Rate) -> Bool {
@@ -51,6 +65,7 @@ pub fn options(settings: [Setting], limits: Limits) -> List<Step> {
 }
 
 // The best ladder of at most one step, then of at most two, and so on up to `most_steps`.
+// `speeds` are what the callers have for video.
 pub fn plan(settings: [Setting], speeds: [Int], limits: Limits) -> List<Ladder> {
   spec goal = Goal { speeds, line: limits.line, pins: limits.pins }
 

@@ -31,6 +31,10 @@ pub fn Reserve.for_video(self, connection: Int) -> Int {
   Int(max(i128(connection) * (100 - @headroom) / 100 - @sound, 0))
 }
 
+pub fn Reserve.speeds_for_video(self, connections: [Int]) -> List<Int> {
+  connections.map(connection => @for_video(connection))
+}
+
 // The slowest whole connection that carries this rate of video.
 pub fn Reserve.needs(self, rate: Rate) -> Int {
   claim every connection: Int { (connection >= result) == @carries(connection, rate) }

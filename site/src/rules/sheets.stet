@@ -31,7 +31,7 @@ pub fn callers_sheet(entries: [Entry]) -> Text {
   for entry in entries {
     step = entry.step.map(number => "{number}") else ""
     score = entry.score.map(tenths => score_text(tenths)) else ""
-    sheet.write_row([entry.name, "{entry.speed}", entry.outcome.label, step, score])
+    sheet.write_row([entry.name, "{entry.connection}", entry.outcome.label, step, score])
   }
 
   "{byte_order_mark}{sheet.take_text()}"

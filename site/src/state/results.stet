@@ -8,15 +8,19 @@ pub live settings = workspace.project.settings
 pub live limits = workspace.project.limits
 pub live min_fps = @limits.min_fps
 pub live line = @limits.line
+pub live reserve = @limits.reserve()
 
 pub live takeovers = edge.takeovers(@settings, @min_fps)
 
 live caller_list = workspace.project.callers
 pub live reading = @caller_list.read()
-pub live speeds: List<Int> = @reading.callers.map(caller => caller.speed)
+pub live connections: List<Int> = @reading.callers.map(caller => caller.speed)
+
+// What each connection has for video, which is what steps are compared with.
+pub live speeds = @reserve.speeds_for_video(@connections)
 
 // The best ladder of each size, and the one that the team has asked for.
-pub live answer = Answer.of(workspace.project, @speeds)
+pub live answer = Answer.of(workspace.project, @connections)
 pub live ladders = @answer.by_size
 pub live ladder = @answer.ladder
 pub live tally = @answer.tally
@@ -24,7 +28,8 @@ pub live tally = @answer.tally
 // A proof can't follow live values, so these are checked after each event of every page test.
 tested claim @ladder.steps.size <= workspace.project.limits.steps
 tested claim @ladder.min_fps == workspace.project.limits.min_fps
-tested claim @speeds == workspace.project.callers.read().callers.map(caller => caller.speed)
+tested claim @connections == workspace.project.callers.read().callers.map(caller => caller.speed)
+tested claim @speeds == workspace.project.limits.reserve().speeds_for_video(@connections)
 tested claim @tally == @ladder.tally(@speeds, workspace.project.limits.line)
 
 // No setting can be sent at less than this, so no step can go there.
