@@ -17,11 +17,12 @@ pub view PeoplePanel() {
   live columns = [
     column("name", "Caller"),
     column("connection", "Connection", numeric: true, searchable: false),
+    column("for_video", "For video", numeric: true, searchable: false),
     column("outcome", "Picture", searchable: false),
     column("step", "Step", searchable: false),
     column("score", "Readability", numeric: true, searchable: false),
     column("short_by", "Short of readable by", numeric: true, searchable: false),
-  ]
+  ].filter(it => it.field != "for_video" or results.has_reserve)
   live table = data_table.table(
     if @group == :left_out { @left_out } else { @everyone },
     entry => "{entry.id}",
@@ -90,6 +91,7 @@ fn cell_text(entry: Entry, field: Str) -> Text? {
   match field {
     "name" => entry.name
     "connection" => rate_text(entry.connection)
+    "for_video" => rate_text(entry.for_video)
     "step" => "{try entry.step}: {(try results.ladder.step_for(entry.for_video)).format.label()}"
     "score" => score_text(try entry.score)
     else => rate_text(try entry.short_by)

@@ -47,7 +47,11 @@ view Unserved(below: Step) {
   <li class="no-step">
     <div class="picture"><Icon name={icons.video_off}/></div>
     <h3>"Unserved"</h3>
-    <p>"Below {rate_text(below.rate)}"</p>
+    if results.has_reserve {
+      <p>"Connection below {rate_text(results.reserve.needs(below.rate))}"</p>
+    } else {
+      <p>"Below {rate_text(below.rate)}"</p>
+    }
     <Share callers={results.tally.unserved} class="unserved"/>
   </li>
 }
@@ -80,6 +84,9 @@ view StepCard(at: Size, step: Step) {
       <Icon name={icons.pin}/>
     </button>
     <p>{step.format.label()}</p>
+    if results.has_reserve {
+      <p class="needs">"Needs a connection of {rate_text(results.reserve.needs(step.rate))}"</p>
+    }
     <Share
       callers={results.tally.on_step[at]}
       class={if @is_readable { "readable" } else { "unreadable" }}

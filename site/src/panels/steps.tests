@@ -1,5 +1,5 @@
-import test_tabs { css }
-import ../driver { open_project, slide, small_project, step_rates }
+import test_tabs { css, open_tab }
+import ../driver { open_project, set_aside, slide, small_project, step_rates }
 import ../rules/callers { CallerList }
 import ../rules/project { Project }
 
@@ -23,4 +23,24 @@ test "a ladder with no steps says why" {
     project = Project { ..small_project(), callers: CallerList { text } }
     expect open_project(project).has_text(css(".ladder"), reason)
   }
+}
+
+test "once something is set aside, each card says what connection its step needs" {
+  tab = open_tab("/")
+  expect tab.count(css(".needs")) == 0
+  set_aside(tab, 20, 32)
+  expect tab.texts(css(".needs"))
+    == ["127", "203", "269", "603", "1,165"].map(kbps => "Needs a connection of {kbps} kbps")
+  expect tab.texts(css(".no-step p")) == ["Connection below 127 kbps", "20 callers"]
+}
+
+test "either limit alone changes what a step needs" {
+  tab = open_project(Project { ..small_project(), callers: CallerList { text: "Ana, 1000" } })
+  tab.click("At most 1 step")
+  set_aside(tab, 1, 0)
+  expect step_rates(tab) == ["990 kbps"]
+  expect tab.texts(css(".needs")) == ["Needs a connection of 1,000 kbps"]
+  set_aside(tab, 0, 1)
+  expect step_rates(tab) == ["990 kbps"]
+  expect tab.texts(css(".needs")) == ["Needs a connection of 991 kbps"]
 }

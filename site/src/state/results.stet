@@ -10,6 +10,9 @@ pub live min_fps = @limits.min_fps
 pub live line = @limits.line
 pub live reserve = @limits.reserve()
 
+// Until something is set aside, a connection is all for video, and the page needn't tell them apart.
+pub live has_reserve = not @reserve.is_nothing()
+
 pub live takeovers = edge.takeovers(@settings, @min_fps)
 
 live caller_list = workspace.project.callers
