@@ -1,5 +1,5 @@
 import test_tabs { BrowserTab, css, open_tab }
-import ./driver { open_project, outcomes, slide, small_project }
+import ./driver { open_project, outcomes, set_aside, slide, small_project }
 import ./rules/callers { CallerList }
 import ./rules/project { Project }
 
@@ -40,6 +40,39 @@ test "each caller is one dot, at their speed and in their outcome's color" {
   expect tab.attribute(css(".dots.unreadable"), "d") == "M24.03 88.00h0M31.06 88.00h0"
   expect tab.attribute(css(".dots.readable"), "d")
     == "M48.07 88.00h0M50.11 88.00h0M62.12 88.00h0M72.10 88.00h0M100.00 88.00h0"
+}
+
+// Half of each connection, less 25 kbps, is 0, 50, 100 and 400.
+test "once something is set aside, the dots stand at the speeds for video, and the chart says so" {
+  callers = CallerList { text: "Ana, 40\nBo, 150\nCy, 250\nDee, 850" }
+  tab = open_project(Project { ..small_project(), callers })
+  expect tab.count(css(".key-caller")) == 0 and tab.is_visible("Data rate in kbps")
+  set_aside(tab, 50, 25)
+  expect tab.attribute(css(".dots.unserved"), "d") == "M0.00 88.00h0M12.02 88.00h0"
+  expect tab.attribute(css(".dots.unreadable"), "d") == "M24.03 88.00h0"
+  expect tab.attribute(css(".dots.readable"), "d") == "M48.07 88.00h0"
+  expect tab.texts(css(".key-caller")) == ["Caller, at their speed for video"]
+  expect tab.is_visible("Video rate in kbps")
+}
+
+test "once something is set aside, each sentence says which kind of rate it gives" {
+  tab = open_project()
+  tab.click("Pin step 1")
+  set_aside(tab, 20, 32)
+  expect tab.texts(css(".lead")) == ["It's the best from 100 to 800 kbps of video."]
+  expect tab.attribute("Step 1", "aria-valuetext") == "100 kbps of video, pinned"
+  expect tab.texts(css(".why")) == [
+    "No allowed setting is readable below 400 kbps of video, and the first readable step is at "
+      + "680 kbps of video, which needs a connection of 890 kbps.",
+  ]
+
+  slide(tab, "Minimum frame rate", 30)
+  expect tab.texts(css(".pins p")) == ["Your pins cost nothing. No step fits at 100 kbps of video."]
+  tab.click("Paste callers")
+  expect tab.texts(css(".summary")) == [
+    "The slowest is Ana with a connection of 60 kbps, "
+      + "and the fastest is Hal with a connection of 50,000 kbps.",
+  ]
 }
 
 // One number from an element's style, such as the 24 of "left: 24.03%", to the nearest whole one.

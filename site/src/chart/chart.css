@@ -30,6 +30,7 @@
 .key li { display: flex; align-items: center; gap: 0.4rem; margin: 0 }
 .key li::before { content: "" }
 .key-rating::before { width: 7px; height: 7px; border-radius: 50%; background: var(--input) }
+.key-caller::before { width: 7px; height: 7px; border-radius: 50%; background: var(--readable) }
 .key-edge::before { width: 1.3rem; height: 9px; border-radius: 5px; background: var(--highlight) }
 .key-crossing::before { width: 9px; height: 9px; box-sizing: border-box; rotate: 45deg; border: 2px solid }
 .key-stairs::before { width: 1.1rem; height: 9px; border: solid; border-width: 1.5px 0 0 1.5px }

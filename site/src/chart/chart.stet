@@ -21,7 +21,7 @@ pub view Chart() {
       for rate in rate_ticks {
         <span style.left="{x_of(rate)}%">{rate.with_commas()}</span>
       }
-      <small>"Data rate in kbps"</small>
+      <small>"{if results.has_reserve { "Video" } else { "Data" }} rate in kbps"</small>
     </div>
   </div>
   <footer class="notes">
@@ -30,6 +30,9 @@ pub view Chart() {
       <li class="key-edge">"Upper edge"</li>
       <li class="key-crossing">"Overtakes"</li>
       <li class="key-stairs">"What callers get"</li>
+      if results.has_reserve {
+        <li class="key-caller">"Caller, at their speed for video"</li>
+      }
     </ul>
     <p id="chart-help">
       "Drag a curve or its handles, and double-click to add one. Drag a step to pin it. Arrow keys move handles and steps too, and read the chart from the callers' band."

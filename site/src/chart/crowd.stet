@@ -1,4 +1,4 @@
-// The callers, each as a dot at their connection's speed, colored by the picture that they'd get.
+// The callers, each as a dot at their speed for video, colored by the picture that they'd get.
 import ../rules/ladder { Outcome }
 import ../rules/units { max_rate, min_rate, rate_text }
 import ../state/results
@@ -8,13 +8,14 @@ import ./shapes
 
 pub view Crowd() {
   live dots = shapes.caller_dots(results.speeds)
+  live place = if results.has_reserve { "speed for video" } else { "connection's speed" }
 
   <div
     class="crowd"
     class.dense={@dots.size > 800}
     role="slider"
     tabindex="0"
-    aria-label="Connection speed to look at"
+    aria-label="{if results.has_reserve { "Video rate" } else { "Connection speed" }} to look at"
     aria-valuemin={min_rate}
     aria-valuemax={max_rate}
     aria-valuenow={probe.position}
@@ -31,7 +32,7 @@ pub view Crowd() {
       viewBox="0 0 100 100"
       preserveAspectRatio="none"
       role="img"
-      aria-label="A dot for each caller, at their connection's speed"
+      aria-label="A dot for each caller, at their {@place}"
     >
       for outcome in Outcome.all {
         <path class="dots {outcome.name}" d={dots_with(outcome, @dots)}/>

@@ -1,4 +1,4 @@
-// What happens at the speed that the pointer is on, or that the arrow keys have reached.
+// What happens at the video rate that the pointer is on, or that the arrow keys have reached.
 import ../rules/edge { Step, step_at }
 import ../rules/units { Rate, rate_text, score_text }
 import ../state/results
@@ -39,13 +39,22 @@ pub view Readout() {
   if @hovered is some(rate) and not drag.is_active {
     slower = results.speeds.count(speed => speed < rate)
     <dl class="readout">
-      <dt>"Connection"</dt>
-      <dd>{rate_text(rate)}</dd>
+      if results.has_reserve {
+        <dt>"Video rate"</dt>
+        <dd>{rate_text(rate)}</dd>
+        <dt>"Connection needed"</dt>
+        <dd>{rate_text(results.reserve.needs(rate))}</dd>
+      } else {
+        <dt>"Connection"</dt>
+        <dd>{rate_text(rate)}</dd>
+      }
       <dt>"Upper edge"</dt>
       <dd>{describe(step_at(results.settings, results.min_fps, rate))}</dd>
       <dt>"On the ladder"</dt>
       <dd>{describe(results.ladder.step_for(rate))}</dd>
-      <dt>"Slower callers"</dt>
+      <dt>
+        {if results.has_reserve { "Can't carry it" } else { "Slower callers" }}
+      </dt>
       <dd>"{slower.with_commas()} of {results.speeds.size.with_commas()}"</dd>
     </dl>
   }

@@ -1,5 +1,5 @@
-import test_tabs { css }
-import ../driver { open_project, point_at }
+import test_tabs { css, open_tab }
+import ../driver { open_project, point_at, set_aside }
 
 with test_tabs
 
@@ -26,4 +26,18 @@ test "the keys read the chart at any speed, as the pointer does" {
   expect tab.attribute("Connection speed to look at", "aria-valuetext") == "890 kbps"
   tab.press("tab")
   expect tab.count(css(".readout")) == 0 and tab.is_disabled("Undo")
+}
+
+test "once something is set aside, the readout gives the connection that a video rate needs" {
+  tab = open_tab("/")
+  tab.focus("Connection speed to look at")
+  expect tab.texts(css(".readout dt"))
+    == ["Connection", "Upper edge", "On the ladder", "Slower callers"]
+  set_aside(tab, 20, 32)
+  tab.focus("Video rate to look at")
+  for _ in 0..18 { tab.press("shift+right") }
+  expect tab.texts(css(".readout dt"))
+    == ["Video rate", "Connection needed", "Upper edge", "On the ladder", "Can't carry it"]
+  figures = tab.texts(css(".readout dd"))
+  expect figures[..2] == ["500 kbps", "665 kbps"] and figures[4] == "91 of 240"
 }

@@ -1,7 +1,7 @@
 // The ladder's steps, as numbered tags between the curves and the callers. Moving one pins it.
 import icons { Icon }
 import ../rules/edge { Step }
-import ../rules/units { Rate, max_rate, rate_text }
+import ../rules/units { Rate, max_rate }
 import ../state/results
 import ../state/workspace
 import ./drag
@@ -32,7 +32,7 @@ view Tag(at: Size, step: Step) {
     aria-valuemin={results.lowest_rate}
     aria-valuemax={max_rate}
     aria-valuenow={step.rate}
-    aria-valuetext="{rate_text(step.rate)}{if @is_pinned { ", pinned" } else { "" }}"
+    aria-valuetext="{results.video_text(step.rate)}{if @is_pinned { ", pinned" } else { "" }}"
     style.left="{x_of(step.rate)}%"
     on.pointerdown={drag.begin(:step(step.rate, results.limits), event)}
     on.keydown={press(event, step.rate)}

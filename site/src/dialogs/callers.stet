@@ -5,6 +5,7 @@ import ../rules/example
 import ../rules/pasted { ChosenUnit, Unit }
 import ../rules/project { Project }
 import ../rules/units { min_rate, rate_text }
+import ../state/results
 import ../state/workspace
 import ./problems { Problems }
 
@@ -86,10 +87,11 @@ fn how_callers_are_told_apart(columns: [Text]) -> Text {
 view Summary(reading: Reading) {
   slowest = reading.callers.min_by(caller => caller.speed) else return
   fastest = reading.callers.max_by(caller => caller.speed) else return
+  at = if results.has_reserve { "with a connection of" } else { "at" }
 
   <p class="summary">
-    "The slowest is {slowest.name} at {rate_text(slowest.speed)}, "
-    "and the fastest is {fastest.name} at {rate_text(fastest.speed)}."
+    "The slowest is {slowest.name} {at} {rate_text(slowest.speed)}, "
+    "and the fastest is {fastest.name} {at} {rate_text(fastest.speed)}."
   </p>
   if reading.callers.count(caller => caller.speed < min_rate) * 2 > reading.callers.size {
     <p class="alert warning">"Most of these are too slow for any video. Are they in Mbps?"</p>

@@ -74,9 +74,11 @@ pub view PeoplePanel() {
 fn where_readable_starts() -> Text {
   cheapest = first_readable(results.settings, results.min_fps, results.line)
     else return "No allowed setting is readable at any data rate."
-  limit = "No allowed setting is readable below {rate_text(cheapest.rate)}"
+  limit = "No allowed setting is readable below {results.video_text(cheapest.rate)}"
   step = lowest_readable(results.ladder, results.line) else return "{limit}."
-  "{limit}, and the first readable step is at {rate_text(step.rate)}."
+  first = "{limit}, and the first readable step is at {results.video_text(step.rate)}"
+  if not results.has_reserve { return "{first}." }
+  "{first}, which needs a connection of {rate_text(results.reserve.needs(step.rate))}."
 }
 
 view Cell(entry: Entry, field: Str) {

@@ -1,7 +1,7 @@
 // Says what the team's pins cost, against the ladder that the page would choose by itself.
 import icons { Icon }
 import ../rules/answer { Answer }
-import ../rules/units { rate_text, score_text }
+import ../rules/units { score_text }
 import ../state/results
 import ../state/workspace
 
@@ -16,7 +16,7 @@ pub view PinNotice() {
     <p role="status">
       {cost_against(@free)}
       if not @unkept.is_empty() {
-        " No step fits at {@unkept.map(pin => rate_text(pin)).join(" or ")}."
+        " No step fits at {@unkept.map(pin => results.video_text(pin)).join(" or ")}."
       }
     </p>
     <button class="small" on.click={workspace.change(@unpinned)}>"Unpin all"</button>

@@ -3,7 +3,7 @@ import icons { Icon }
 import ../dialogs/new_setting { NewSettingDialog }
 import ../rules/fit { average_miss }
 import ../rules/setting { Setting, max_settings }
-import ../rules/units { rate_text, score_text }
+import ../rules/units { score_text }
 import ../state/editor
 import ../state/results
 import ../state/workspace
@@ -75,8 +75,8 @@ fn lead_of(setting: Setting) -> Text {
     if takeover.step.setting != setting.id { continue }
     from = takeover.step.rate
     spans.push(match results.takeovers.get(at + 1) {
-      some(next) => "from {from.with_commas()} to {rate_text(next.step.rate - 1)}"
-      none => "from {rate_text(from)} up"
+      some(next) => "from {from.with_commas()} to {results.video_text(next.step.rate - 1)}"
+      none => "from {results.video_text(from)} up"
     })
   }
 

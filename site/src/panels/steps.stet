@@ -13,6 +13,7 @@ pub view StepsPanel() {
         <h2>"The ladder"</h2>
         <p>
           "Chosen for the most readable callers, and then for the best average, around any steps that you pin. The pictures are only impressions."
+          if results.has_reserve { " Each step is named by its video rate." }
         </p>
       </hgroup>
     </header>

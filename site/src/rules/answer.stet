@@ -60,8 +60,9 @@ pub fn Answer.of(project: Project, connections: [Int]) -> Answer {
 
 spec fn is_best_carried(at: Int, steps: [Step], reserve: Reserve, connection: Int) -> Bool {
   best = steps.get(at) else return false
-  reserve.carries(connection, best.rate)
-    and every step in steps { step.score <= best.score or not reserve.carries(connection, step.rate) }
+  reserve.carries(connection, best.rate) and every step in steps {
+    step.score <= best.score or not reserve.carries(connection, step.rate)
+  }
 }
 
 spec fn carries_none(steps: [Step], reserve: Reserve, connection: Int) -> Bool {

@@ -72,7 +72,11 @@ pub fn roster(ladder: Ladder, callers: [Caller], line: Line, reserve: Reserve) -
       outcome: ladder.outcome_for(for_video, line),
       step: ladder.position_for(for_video).map(at => at + 1),
       score: ladder.step_for(for_video).map(step => Int(step.score)),
-      short_by: if target is some(needed) and connection < needed { needed - connection } else { none },
+      short_by: if target is some(needed) and connection < needed {
+        needed - connection
+      } else {
+        none
+      },
     }
   })
 }

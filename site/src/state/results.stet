@@ -1,7 +1,7 @@
 // What follows from the project. Each value is only worked out again when what it reads changes.
 import ../rules/answer { Answer }
 import ../rules/edge
-import ../rules/units { Rate, min_rate }
+import ../rules/units { Rate, min_rate, rate_text }
 import ./workspace
 
 pub live settings = workspace.project.settings
@@ -10,8 +10,14 @@ pub live min_fps = @limits.min_fps
 pub live line = @limits.line
 pub live reserve = @limits.reserve()
 
-// Until something is set aside, a connection is all for video, and the page needn't tell them apart.
+// Until something is set aside, a connection is all for video, and the page needn't tell them
+// apart.
 pub live has_reserve = not @reserve.is_nothing()
+
+// A video rate, in words that can't be taken for a connection.
+pub fn video_text(kbps: Int) -> Text {
+  if @has_reserve { "{rate_text(kbps)} of video" } else { rate_text(kbps) }
+}
 
 pub live takeovers = edge.takeovers(@settings, @min_fps)
 
