@@ -28,6 +28,14 @@ pub fn open_example_with(text: Str) -> BrowserTab {
   open_project(Project { ..example, callers: CallerList { text } })
 }
 
+// The example's one step is at 183 kbps, and each press moves it on by five round rates.
+pub fn open_pinned_at_430() -> BrowserTab {
+  tab = open_tab("/")
+  tab.click("At most 1 step")
+  for _ in 0..5 { tab.press_in("Step 1", "shift+right") }
+  tab
+}
+
 // The callers who are readable, unreadable and unserved.
 pub fn outcomes(tab: BrowserTab) -> Text { tab.texts(css(".verdict li b")).join(" ") }
 

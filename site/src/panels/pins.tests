@@ -1,5 +1,7 @@
-import test_tabs { BrowserTab, css, open_tab }
-import ../driver { open_project, outcomes, point_at, set_aside, slide, small_project, step_rates }
+import test_tabs { BrowserTab, css }
+import ../driver {
+  open_pinned_at_430, open_project, outcomes, point_at, set_aside, slide, small_project, step_rates,
+}
 import ../rules/callers { CallerList }
 import ../rules/project { Project }
 
@@ -90,14 +92,6 @@ test "a pin never breaks the rules, and is reported if it can't be kept" {
   slide(tab, "Minimum frame rate", 15)
   tab.click("Pin step 1")
   expect notice(tab) == ""
-}
-
-// The step is at 183 kbps, and each press moves it on by five round rates.
-fn open_pinned_at_430() -> BrowserTab {
-  tab = open_tab("/")
-  tab.click("At most 1 step")
-  for _ in 0..5 { tab.press_in("Step 1", "shift+right") }
-  tab
 }
 
 test "a pin stays at its video rate, and its cost goes by the speeds for video" {

@@ -6,3 +6,4 @@ li::before { content: ""; display: inline-block; width: 0.6rem; height: 0.6rem; 
 
 .shares { display: flex; gap: 2px; width: 100%; height: 0.5rem; overflow: hidden; border-radius: 1rem; background: var(--muted) }
 .shares span { min-width: 3px; background: var(--tone); transition: flex-grow 0.2s }
+.reserve-cost { width: 100%; font-size: 0.85rem; color: var(--muted-foreground) }

@@ -1,6 +1,8 @@
 // The answer in one line: how many callers can read the picture that they'd get.
+import ../rules/answer { Answer }
 import ../rules/ladder { Outcome }
 import ../state/results
+import ../state/workspace
 
 pub view Verdict() {
   live total = results.speeds.size
@@ -31,10 +33,23 @@ pub view Verdict() {
         }
       }
     </div>
+    if results.has_reserve { <ReserveCost/> }
   </header>
   if not results.reading.problems.is_empty() {
     <p class="alert warning uncounted">
       "This leaves out {results.reading.problems.size.with_noun("pasted line", "pasted lines")} that couldn't be read. Open “Paste callers” to see why."
     </p>
   }
+}
+
+// What headroom and sound cost, against a ladder that's planned afresh without them.
+view ReserveCost() {
+  live unreserved = workspace.project.without_reserve()
+  live free = Answer.of(@unreserved, results.connections)
+  live more = @free.tally.readable - results.tally.readable
+
+  <p class="reserve-cost">
+    {if @more == 0 { "No more callers" } else { @more.with_noun("more caller", "more callers") }}
+    " would be readable with nothing set aside for headroom or sound."
+  </p>
 }

@@ -33,6 +33,16 @@ pub fn Project.with_limits(self, limits: Limits) -> Project {
   Project { ..self, limits }
 }
 
+pub fn Project.without_reserve(self) -> Project {
+  claim result.limits.reserve().is_nothing()
+
+  // The pins stay, and so does everything else.
+  claim result.settings == @settings and result.callers == @callers
+  claim Limits { ..result.limits, headroom: @limits.headroom, sound: @limits.sound } == @limits
+
+  @with_limits(Limits { ..@limits, headroom: 0, sound: 0 })
+}
+
 // Only the team changes its limits and its callers, so work on the curves has to leave them alone.
 spec fn Project.differs_only_in_settings(self, other: Project) -> Bool {
   @limits == other.limits and @callers == other.callers
