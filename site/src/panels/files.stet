@@ -23,7 +23,12 @@ pub view FileControls() {
   </uploads.FileButton>
   <menus.Menu class="ghost">
     view label() { "Project" <Icon name={icons.chevron_down}/> }
-    <menus.MenuItem on.click={download("ladder.csv", ladder_sheet(results.ladder, results.tally))}>
+    <menus.MenuItem
+      on.click={download(
+        "ladder.csv",
+        ladder_sheet(results.ladder, results.tally, results.reserve),
+      )}
+    >
       "Download the ladder as CSV"
     </menus.MenuItem>
     <menus.MenuItem

@@ -1,6 +1,6 @@
 import csv
 import test_tabs { BrowserTab, css, open_tab }
-import ../driver { open_project, outcomes, small_project }
+import ../driver { open_example_with, open_project, outcomes, set_aside, small_project }
 import ../rules/callers { CallerList }
 
 with test_tabs
@@ -24,8 +24,10 @@ fn open_file(tab: BrowserTab, text: Str) {
 test "the ladder's sheet accounts for every caller" {
   tab = open_project()
   pick(tab, "Download the ladder as CSV")
-  expect sheet(tab)[1..]
-    == ["1|100|240|15|40.0|2", "2|400|240|15|60.0|3", "3|1600|480|30|95.0|2", "Unserved|||||1"]
+  expect sheet(tab)[1..] == [
+    "1|100|240|15|40.0|2|100", "2|400|240|15|60.0|3|400", "3|1600|480|30|95.0|2|1600",
+    "Unserved|||||1|",
+  ]
 }
 
 test "the callers' sheet has each outcome, and no name in it can run as a formula" {
@@ -35,7 +37,28 @@ test "the callers' sheet has each outcome, and no name in it can run as a formul
   })
 
   pick(tab, "Download the callers as CSV")
-  expect sheet(tab)[1..] == ["'=A1|60|Unserved||", "Dee|400|Readable|1|60.0"]
+  expect sheet(tab)[1..] == ["'=A1|60|Unserved|||60", "Dee|400|Readable|1|60.0|400"]
+}
+
+test "the sheets end with what each step needs, and what each caller has for video" {
+  tab = open_example_with("Ana, 269\nBo, 268\nCy, 30\nDee, 1000")
+  tab.click("At most 1 step")
+  set_aside(tab, 20, 32)
+  pick(tab, "Download the ladder as CSV")
+  expect sheet(tab) == [
+    "Step|Data rate (kbps)|Height|Frame rate|Readability|Callers|Needs (kbps)",
+    "1|183|240|15|70.0|2|269",
+    "Unserved|||||2|",
+  ]
+
+  pick(tab, "Download the callers as CSV")
+  expect sheet(tab) == [
+    "Caller|Connection (kbps)|Picture|Step|Readability|For video (kbps)",
+    "Ana|269|Readable|1|70.0|183",
+    "Bo|268|Unserved|||182",
+    "Cy|30|Unserved|||0",
+    "Dee|1000|Readable|1|70.0|768",
+  ]
 }
 
 test "a saved project opens as it was, and clearing can be undone" {
