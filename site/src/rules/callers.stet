@@ -1,7 +1,8 @@
 // Reads the callers' connection speeds, as they're pasted from a spreadsheet, a log or a note.
 import json { Json }
 import unicode
-import ./grid { Grid, Heading, Row, body_of, heading_of }
+import ./both_ways
+import ./grid { Directions, Grid, Heading, Row, body_of, heading_of }
 import ./headcount { Caller, Headcount, Mention, are_namesakes }
 import ./pasted {
   ChosenUnit, Line, Mark, Problem, Sign, Speed, Unit, are_digits, has_thousands, read_callers_speed,
@@ -17,7 +18,8 @@ pub data CallerList is Json {
 
 // `repeats` counts the lines that name someone who has already been named. A heading's unit is
 // used in place of the one that the team chose. `told_apart_by` has the headings of the names and
-// ids, and is none unless there's a heading of several columns.
+// ids, and is none unless there's a heading of several columns. With both `directions`,
+// `heading_unit` is the download's.
 pub data Reading {
   callers: List<Caller>,
   problems: List<Problem>,
@@ -25,6 +27,7 @@ pub data Reading {
   heading: Line?,
   heading_unit: Unit?,
   told_apart_by: List<Text>?,
+  directions: Directions?,
 }
 
 // What the rows say, before any repeats are merged.
@@ -34,9 +37,10 @@ pub data Listing {
   heading: Line?,
   heading_unit: Unit?,
   told_apart_by: List<Text>?,
+  directions: Directions? = none,
 }
 
-type Unread =
+pub type Unread =
   | no_speed
   | several_numbers
   | unclear_comma
@@ -48,19 +52,31 @@ type Unread =
   | two_readings
   | above_heading
   | undivided
+  | no_download
+  | no_upload
+  | shifted_speeds
+  | repeated_direction
 
 table Unread.reason(self) -> Str {
-  :no_speed        => "doesn't end with a speed"
-  :several_numbers => "has more than one number that could be the speed"
-  :unclear_comma   => "could be read two ways, so put a comma and a space after the name"
-  :needs_heading   => "needs a heading such as “ID,Speed”, or Mbps if the commas are decimal points"
-  :no_speed_column => "has no speed in a column headed “Speed”"
-  :after_speed     => "has something after its speed that isn't headed “Name” or “ID”"
-  :too_wide        => "has more columns than the heading, so its name isn't clear"
-  :unconverted     => "is under a heading in Gbps or bytes, so convert the speeds to kbps or Mbps"
-  :two_readings    => "has a speed whose comma or point could mark thousands or decimals, so write it in whole kbps, as in “1250 kbps”"
-  :above_heading   => "is above the heading"
-  :undivided       => "has nothing to divide it into the heading's columns"
+  :no_speed           => "doesn't end with a speed"
+  :several_numbers    => "has more than one number that could be the speed"
+  :unclear_comma      => "could be read two ways, so put a comma and a space after the name"
+  :needs_heading      => "needs a heading such as “ID,Speed”, or Mbps if the commas are decimal points"
+  :no_speed_column    => "has no speed in a column headed “Speed”"
+  :after_speed        => "has something after its speed that isn't headed “Name” or “ID”"
+  :too_wide           => "has more columns than the heading, so its name isn't clear"
+  :unconverted        => "is under a heading in Gbps or bytes, so convert the speeds to kbps or Mbps"
+  :two_readings       => "has a speed whose comma or point could mark thousands or decimals, so write it in whole kbps, as in “1250 kbps”"
+  :above_heading      => "is above the heading"
+  :undivided          => "has nothing to divide it into the heading's columns"
+  :no_download        => "has no download speed that can be read"
+  :no_upload          => "has no upload speed that can be read"
+  :shifted_speeds     => "has more columns than the heading, so its speeds aren't clear"
+  :repeated_direction => "is under a heading with “download” or “upload” in several columns, so keep one of each"
+}
+
+pub fn Unread.problem(self, line: Line) -> Problem {
+  Problem { line: line.number, text: line.text, reason: @reason() }
 }
 
 pub fn CallerList.read(self) -> Reading {
@@ -78,7 +94,7 @@ pub fn CallerList.read(self) -> Reading {
     result.callers.size == listed.mentions.size
   }
 
-  Listing { mentions, problems, heading, heading_unit, told_apart_by } = take @listing()
+  Listing { mentions, problems, heading, heading_unit, told_apart_by, directions } = take @listing()
   prove if Grid.of(@text).heading is some(it)
       and it.has_several_titles()
       and not it.titles.has(:label) {
@@ -88,7 +104,7 @@ pub fn CallerList.read(self) -> Reading {
   }
 
   Headcount { callers, repeats, .. } = take Headcount.of(mentions, @merges_repeats)
-  Reading { callers, problems, repeats, heading, heading_unit, told_apart_by }
+  Reading { callers, problems, repeats, heading, heading_unit, told_apart_by, directions }
 }
 
 pub spec fn Listing.counts(self, line: Int) -> Bool {
@@ -128,8 +144,8 @@ pub fn CallerList.listing(self) -> Listing {
     can_follow(result.mentions[at - 1], result.mentions[at])
   }
 
-  // Under a heading, each speed is from the speed's column of its own row.
-  claim if Grid.of(@text).heading is some(heading) {
+  // Under a heading of one speed, each is from the speed's column of its own row.
+  claim if Grid.of(@text).one_way_heading() is some(heading) {
     every mention in result.mentions {
       any row in Grid.of(@text).rows {
         row.line.number == mention.line
@@ -138,8 +154,8 @@ pub fn CallerList.listing(self) -> Listing {
     }
   }
 
-  // Under a heading of several columns, only a row that fits it is counted.
-  claim if Grid.of(@text).heading is some(heading) and heading.has_several_titles() {
+  // If it has several columns, only a row that fits it is counted.
+  claim if Grid.of(@text).one_way_heading() is some(heading) and heading.has_several_titles() {
     every mention in result.mentions {
       any row in Grid.of(@text).rows {
         row.line.number == mention.line and fits(row, heading, result.heading_unit else @unit)
@@ -158,12 +174,13 @@ pub fn CallerList.listing(self) -> Listing {
   }
 
   // No speed in Gbps or bytes is counted.
-  claim if Grid.of(@text).heading is some(heading) and heading.speed_needs_converting() {
+  claim if Grid.of(@text).one_way_heading() is some(heading) and heading.speed_needs_converting() {
     result.mentions.is_empty()
   }
 
   // Any other row that can only mean one thing is counted, and isn't reported.
-  claim if Grid.of(@text).heading is some(heading) and not heading.speed_needs_converting() {
+  claim if Grid.of(@text).one_way_heading() is some(heading)
+      and not heading.speed_needs_converting() {
     every row in Grid.of(@text).rows {
       if row.line.number > heading.line.number
           and clear_speed(row, heading, result.heading_unit else @unit) is some(speed)
@@ -191,6 +208,10 @@ pub fn CallerList.listing(self) -> Listing {
   claim every mention in result.mentions { is_anonymous_if_withheld(mention) }
 
   grid = Grid.of(@text)
+  if grid.heading is some(heading) and heading.directions is some(directions) {
+    return both_ways.listing_of(grid.rows, heading, directions, @unit)
+  }
+
   heading_unit = grid.heading?.unit()
   unit = heading_unit else @unit
 
@@ -264,12 +285,7 @@ pub fn CallerList.listing(self) -> Listing {
     prove every mention in listing.mentions { mention.line < row.line.number }
     prove every problem in listing.problems { problem.line < row.line.number }
     mentions = settled(outcomes[at], decimals) catch unread {
-      listing.problems.push(Problem {
-        line: row.line.number,
-        text: row.line.text,
-        reason: unread.reason(),
-      })
-
+      listing.problems.push(unread.problem(row.line))
       continue
     }
 
@@ -362,12 +378,12 @@ spec fn clear_speed(row: Row, heading: Heading, unit: Unit) -> Speed? {
   if is_clear { read_callers_speed(row.columns[speed_at], unit) } else { none }
 }
 
-// A row that's wider than the heading is only counted if it has no column but names and a speed.
-spec fn is_named_by_its_columns(mention: Mention, row: Row, heading: Heading) -> Bool {
+// Under a heading of one speed, a wider row is only counted if it has no column but names and that.
+pub spec fn is_named_by_its_columns(mention: Mention, row: Row, heading: Heading) -> Bool {
   columns = heading.label_columns else return true
   if columns.is_empty() { return mention.labels.is_empty() }
   mention.name == name_from(mention.labels)
-    and if row.width() > heading.titles.size {
+    and if row.width() > heading.titles.size and heading.directions is none {
       heading.titles.count(title => title == :label) >= heading.titles.size - 1
     } else if row.columns.size == 1 {
       mention.is_anonymous()
@@ -579,7 +595,7 @@ fn labels_in(row: Row, heading: Heading, columns: [Size]) -> List<Text> fails Un
   row.columns[..last] + [name_from(row.columns[last..row.width() - 1])]
 }
 
-fn name_from(cells: [Text]) -> Text { without_blanks(cells).join(", ") }
+pub fn name_from(cells: [Text]) -> Text { without_blanks(cells).join(", ") }
 
 const withheld_words: List<Text> = [
   "withheld", "unknown", "anonymous", "private", "unavailable", "n/a",
@@ -594,7 +610,7 @@ fn is_withheld(name: Str) -> Bool {
   true
 }
 
-fn unless_withheld(name: Str) -> Text {
+pub fn unless_withheld(name: Str) -> Text {
   if is_withheld(name) { "" } else { name }
 }
 

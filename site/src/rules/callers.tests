@@ -395,7 +395,7 @@ test "a number in a name's or an id's column doesn't cast doubt on the speed" {
 test "a number in any other column does, and so does one in a row that's too wide" {
   for text in [
     "Name,Measured,Plan (Mbps)\nAna,12,50",
-    "Name,Download speed,Upload speed\nAna,900,200",
+    "Name,Download speed,Top speed\nAna,900,200",
     "Name,ID,Speed\nAna,,1,200",
     "Name,ID,Speed\nAna,A7,1,200",
     "Name,ID,Speed\nAna,450,,7",

@@ -2,7 +2,7 @@
 // which column a number is in.
 import ./pasted {
   Line, Title, Unit, columns_of, looks_like_speed, names_speed, needs_converting, numbered_lines,
-  read_callers_speed, title_of, unit_in, without_blanks,
+  read_callers_speed, title_of, unit_in, without_blanks, words_of,
 }
 
 // `text` is the line as it was divided. `cells` has just the columns that aren't blank.
@@ -14,14 +14,22 @@ pub type Row {
 }
   claim @cells == @columns.filter(cell => not cell.is_empty())
 
+// What a heading with "download" in one column and "upload" in another says of them. It's
+// `repeated` if either word heads several, and `unconverted` if either is in Gbps or bytes.
+pub type Directions = found(download: SpeedColumn, upload: SpeedColumn) | repeated | unconverted
+
+pub data SpeedColumn { at: Size, unit: Unit? }
+
 // `titles` leaves out any blank columns at the end. `label_columns` has the names and ids, and is
-// none for a heading such as "Connection speeds", which doesn't say what the columns are.
+// none for a heading such as "Connection speeds", which doesn't say what the columns are. With
+// `directions`, those are read in place of `speed_column`.
 pub type Heading {
   pub readonly line: Line,
   pub readonly columns: List<Text>,
   pub readonly titles: List<Title>,
   pub readonly speed_column: Size?,
   pub readonly label_columns: List<Size>?,
+  pub readonly directions: Directions?,
 }
   claim @titles.size <= @columns.size
   // A name or an id is never the speed, and no column is likelier to be than the one that's chosen.
@@ -35,7 +43,13 @@ pub type Heading {
   claim if @label_columns is some(columns) {
     @has_several_titles() and are_labels(columns, @titles)
   } else {
-    not @has_several_titles()
+    not @has_several_titles() and @directions is none
+  }
+  // Nor is a name or an id ever the download or the upload.
+  claim if @directions is some(:found(download, upload)) {
+    download.at != upload.at and every at in [download.at, upload.at] {
+      at < @titles.size and @titles[at] != :label
+    }
   }
 
 // `rows` has every line but the heading, even those above it. `width` leaves out any columns at the
@@ -119,8 +133,37 @@ fn Heading.of(row: Row) -> Heading {
     columns: row.columns,
     speed_column: likeliest_speed(titles),
     label_columns: if row.cells.size > 1 { some(find_labels(titles)) } else { none },
+    directions: if row.cells.size > 1 { find_directions(row.columns, titles) } else { none },
     titles,
   }
+}
+
+fn find_directions(columns: [Text], titles: [Title]) -> Directions? {
+  downloads = columns_headed("download", columns, titles)
+  uploads = columns_headed("upload", columns, titles)
+  if not downloads.any(down => uploads.any(up => up != down)) { return none }
+  if downloads.size > 1 or uploads.size > 1 { return Directions.repeated }
+
+  (down, up) = (downloads[0], uploads[0])
+  if needs_converting(columns[down]) or needs_converting(columns[up]) {
+    return Directions.unconverted
+  }
+
+  (down_unit, up_unit) = (unit_in(columns[down]), unit_in(columns[up]))
+  Directions.found(
+    SpeedColumn { at: down, unit: down_unit else up_unit },
+    SpeedColumn { at: up, unit: up_unit else down_unit },
+  )
+}
+
+// The columns with this word, apart from names and ids.
+fn columns_headed(word: Str, columns: [Text], titles: [Title]) -> List<Size> {
+  var found = List<Size>()
+  for at, title in titles {
+    if title != :label and words_of(columns[at]).has(word) { found.push(at) }
+  }
+
+  found
 }
 
 // Whether `columns` has the position of each name and id, and nothing else.
@@ -171,6 +214,10 @@ pub fn Heading.covers(self, row: Row) -> Bool {
   @label_columns is not none and row.columns.size <= @columns.size
 }
 
+pub fn Heading.is_direction(self, at: Int) -> Bool {
+  @directions is some(:found(download, upload)) and (at == download.at or at == upload.at)
+}
+
 pub fn Heading.ends_with_speed(self) -> Bool { @speed_column == @titles.size - 1 }
 
 // Whether the line has a comma that can't be part of a number, as in "Ana,300" or "300,450,800".
@@ -212,6 +259,11 @@ pub fn Row.width(self) -> Size {
 }
 
 pub fn Row.ends_blank(self) -> Bool { @width() < @columns.size }
+
+// The heading, unless it has both directions.
+pub spec fn Grid.one_way_heading(self) -> Heading? {
+  if @heading?.directions is none { @heading } else { none }
+}
 
 pub fn Grid.is_above_heading(self, row: Row) -> Bool {
   @heading is some(heading) and row.line.number < heading.line.number

@@ -4,7 +4,7 @@ import ./pasted { Mark }
 
 // A speed in kbps, with the line that gave it. `name` is what's shown, and is blank if the line has
 // none. `labels` are the cells that say who the caller is, such as a first name and a last name.
-// `mark` is that of the speed as it was written.
+// `mark` is that of the speed as it was written, unless it's the slower of two.
 pub data Mention { line: Int, name: Text, labels: List<Text>, speed: Int, mark: Mark = :plain }
 
 pub fn Mention.is_anonymous(self) -> Bool { @labels.all(label => label.is_empty()) }

@@ -1,0 +1,117 @@
+import ./callers { CallerList }
+import ./pasted { ChosenUnit }
+
+fn read(text: Str, unit: ChosenUnit = :kbps) -> Text {
+  CallerList { text, unit }.read().callers.map(it => "{it.name}={it.speed}").join(" ")
+}
+
+fn problems(text: Str) -> List<Text> {
+  CallerList { text }.read().problems.map(problem => "{problem.line} {problem.reason}")
+}
+
+fn reported_lines(text: Str) -> List<Int> {
+  CallerList { text }.read().problems.map(problem => problem.line)
+}
+
+const no_download = "has no download speed that can be read"
+const no_upload = "has no upload speed that can be read"
+
+test "a row's connection is the slower of its download and its upload" {
+  text = "Name,Download (Mbps),Upload (Mbps),Ping (ms)\n"
+    + "Ana,20,0.15,35\nBo,0.9,5,20\nCy,0.4,0.4,80\nDee,,0.09,50\nana,3,2,30"
+  expect read(text) == "Ana=150 Bo=900 Cy=400" and problems(text) == ["5 {no_download}"]
+  expect CallerList { text }.read().repeats == 1
+  expect read("Name,Download speed,Upload speed\nAna,900,200") == "Ana=200"
+}
+
+test "other columns are ignored wherever they stand, but a row can't be wider than the heading" {
+  text = "Ping,Upload (kbps),ID,Download (Mbps)\n35,300,1041,20\n40,900,1042,0.5\n40,900,1043,5,7"
+  expect read(text) == "1041=300 1042=500"
+  expect problems(text) == ["4 has more columns than the heading, so its speeds aren't clear"]
+  expect reported_lines("Name, Download, Upload\nFox, Jo, 900, 300") == [2]
+  expect read("Name,Download,Upload,Plan (Mbps),Speed cap (Gbps)\nAna,900,300,50,1") == "Ana=300"
+}
+
+test "blank cells, and a note under a blank heading, don't make a row wider" {
+  expect read("Name,Download,Upload\nAna,900,300,,") == "Ana=300"
+  expect read("Name\tDownload\tUpload\t\nAna\t900\t300\tcall back") == "Ana=300"
+  expect reported_lines("Name,Download,Upload,\nAna,1,200,300,") == [2]
+}
+
+test "each speed is in its own heading's unit, or else the other's, or else the chosen one" {
+  expect read("Name,Download (Mbps),Upload\nAna,20,0.3") == "Ana=300"
+  expect read("Name,Download,Upload (kbps)\nAna,200,300", unit: :mbps) == "Ana=200"
+  expect read("Name,download_bps,UPLOAD_MBPS\nAna,450500,2\nBo,9000000,2") == "Ana=450 Bo=2000"
+  expect read("Name,Download,Upload\nAna,20,0.3", unit: :mbps) == "Ana=300"
+  expect read("Name,Download (Mbps),Upload (Mbps)\nAna,20,300 kbps") == "Ana=300"
+}
+
+test "a row is reported if either speed is missing or can't be read" {
+  heading = "Name,Download (kbps),Upload (kbps)"
+  for row in ["Bo,,90", "Bo,fast,90", "Bo,-5,90", "Bo 900 90", "780 kbps", "Bo"] {
+    expect problems("{heading}\n{row}") == ["2 {no_download}"]
+  }
+
+  for row in ["Bo,900,", "Bo,900", "Bo,900,2 MB/s", "Bo,900,n/a"] {
+    expect problems("{heading}\n{row}") == ["2 {no_upload}"]
+  }
+}
+
+test "every row is reported if either word heads several columns" {
+  for heading in [
+    "Name,Download speed,Download size,Upload speed",
+    "Name,Upload,Download,Upload size",
+    "Name,Download,Upload,Download/upload ratio",
+    "Name,Download and upload,Ping,Upload",
+  ] {
+    expect problems("{heading}\nAna,900,25,300") == [
+      "2 is under a heading with “download” or “upload” in several columns, so keep one of each",
+    ]
+  }
+}
+
+test "every row is reported if either column is in Gbps or bytes" {
+  for heading in [
+    "Download (Mbps),Upload (MB/s)",
+    "Download (Gbps),Upload",
+    "Download,Upload bytes",
+  ] {
+    expect problems("Name,{heading}\nAna,20,1")
+      == ["2 is under a heading in Gbps or bytes, so convert the speeds to kbps or Mbps"]
+  }
+}
+
+test "it takes both words, in different columns that aren't names or ids" {
+  expect read("Name,Download speed\nAna,450") == "Ana=450"
+  expect read("Name,Download/upload\nAna,450") == "Ana=450"
+  expect read("Upload ID,Download\n17,450") == "17=450"
+  expect read("Download ID,Download,Upload\n17,450,300") == "17=300"
+}
+
+test "a speed with two readings is settled only by a counted row's speed in the same column" {
+  cases: List<(Text, Text, List<Int>)> = [
+    ("Ana;1.200;900\nBo;800;300.5", "Bo=300", [2]),
+    ("Ana;450.200;900\nBo;800.5;300", "Ana=450 Bo=300", []),
+    ("Ana;450.200;900\nBo;800,5;300", "Bo=300", [2]),
+    ("Ana;450.200;900.5", "", [2]),
+    ("Ana;450.200;900\nBo;800.5;", "", [2, 3]),
+    ("Ana;450.200;900\nBo;800.5;1.200", "", [2, 3]),
+    ("Ana;450.200;900.5\nBo;800.5;300.200", "", [2, 3]),
+    ("Ana;450.200;900\nBo;800.5;300.200\nCy;700;200.5", "Ana=450 Bo=300 Cy=200", []),
+  ]
+
+  for (rows, callers, reported) in cases {
+    text = "Name;Download;Upload\n{rows}"
+    expect read(text) == callers and reported_lines(text) == reported
+  }
+}
+
+test "titles, names, ids and repeats work as they do with one speed" {
+  text = "Tests in 2027\nName,Date,Download,Upload,ID\n"
+    + "Ana,2027-01-04,900,300,7\nANA,2027-01-05,200,800,7\nAna,2027-01-05,900,800\n"
+    + "Withheld,2027-01-05,500,600,N/A\n,2027-01-05,400,600,"
+  expect read(text) == "Ana, 7=200 Ana=800 Caller 3=500 Caller 4=400"
+  expect problems(text) == ["1 is above the heading"]
+  expect read("Customer,Download,Upload\nAna,900,300\nAna,200,800") == "Ana=300 Ana=200"
+  expect read("Download,Upload\n900,300\n200,800") == "Caller 1=300 Caller 2=200"
+}
