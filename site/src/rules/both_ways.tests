@@ -115,3 +115,74 @@ test "titles, names, ids and repeats work as they do with one speed" {
   expect read("Customer,Download,Upload\nAna,900,300\nAna,200,800") == "Ana=300 Ana=200"
   expect read("Download,Upload\n900,300\n200,800") == "Caller 1=300 Caller 2=200"
 }
+
+// The next test draws a sheet of speed tests, and works out its callers from the numbers that were
+// drawn. Each cell is in kbps, with a mark that's decimal, unclear or neither.
+type Whole = Int where 1 <= it <= 999
+type Cell = blank | word | whole(Whole) | decimal(Whole) | unclear(Whole) | in_mbps(Whole)
+
+fn Cell.text(self) -> Text {
+  match self {
+    :blank => ""
+    :word => "failed"
+    :whole(kbps) => "{kbps}"
+    :decimal(kbps) => "{kbps}.5"
+    :unclear(kbps) => "{kbps}.250"
+    :in_mbps(mbps) => "{mbps} Mbps"
+  }
+}
+
+fn Cell.kbps(self) -> Int? {
+  match self {
+    :blank | :word => none
+    :whole(kbps) | :decimal(kbps) | :unclear(kbps) => kbps
+    :in_mbps(mbps) => 1000 * mbps
+  }
+}
+
+data Test { download: Cell, upload: Cell, ping: Cell, is_wide: Bool }
+
+// Whether a row can be counted, once those in `counted` have been.
+fn Test.is_settled_by(self, counted: [Test]) -> Bool {
+  (@download is not :unclear(_) or counted.any(it => it.download is :decimal(_)))
+    and (@upload is not :unclear(_) or counted.any(it => it.upload is :decimal(_)))
+    and @download.kbps() is not none
+    and @upload.kbps() is not none
+    and not @is_wide
+}
+
+test "in any order of columns, each row is counted at its slower speed, or is reported" (
+  places: [u8; 4],
+  tests: List<Test>,
+) {
+  var counted = List<Test>()
+  for _ in tests { counted = tests.filter(it => it.is_settled_by(counted)) }
+
+  order = [0, 1, 2, 3].sorted_by(column => places[column])
+  var lines: List<List<Text>> = [order.map(at => Text(["ID", "Download", "Upload", "Ping"][at]))]
+  var callers = List<Text>(), reported = List<Int>()
+  for id, row in tests {
+    cells: List<Text> = ["{id}", row.download.text(), row.upload.text(), row.ping.text()]
+    lines.push(order.map(at => cells[at]) + List.filled(Int(row.is_wide), Text("7")))
+    if counted.has(row) and (row.download.kbps(), row.upload.kbps()) is (some(down), some(up)) {
+      callers.push("{id}={min(down, up)}")
+    } else {
+      reported.push(lines.size)
+    }
+  }
+
+  for divider in ["\t", ";", ",", ", "] {
+    text = lines.map(cells => cells.join(divider)).join("\n")
+    expect read(text) == callers.join(" ") and reported_lines(text) == reported
+  }
+}
+
+test "settling passes back and forth between the columns, for both marks" {
+  rows: List<Text> = [
+    "a;100,5;900", "b;1,250 Mbps;200,5", "c;300.5;1,250 Mbps", "d;400.250;900.5", "e;900;500.250",
+  ]
+
+  expect read("Name;Download;Upload\n{rows.reversed().join("\n")}")
+    == "e=500 d=400 c=300 b=200 a=100"
+  expect reported_lines("Name;Download;Upload\n{rows[1..].join("\n")}") == [2, 3, 4, 5]
+}
