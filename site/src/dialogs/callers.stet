@@ -42,11 +42,16 @@ pub view CallersDialog(on.close) {
           "Line {heading.number}, “{heading.text.first_bytes(40)}”, is taken as the heading."
         </p>
       }
+      if @reading.directions is not none {
+        <p class="directions">
+          "Each row's connection is the slower of its download and its upload."
+        </p>
+      }
       if @reading.told_apart_by is some(columns) {
         <p class="told-apart">{how_callers_are_told_apart(columns)}</p>
       }
       if @reading.heading_unit is some(unit) {
-        <p>"The heading says that speeds are in {unit.label}."</p>
+        <p class="units">"The heading says that {units_of(@reading, unit)}."</p>
       } else {
         <label>
           "Speeds with no unit are in"
@@ -73,6 +78,16 @@ pub view CallersDialog(on.close) {
       </footer>
     </form>
   </dialog.AlertDialog>
+}
+
+fn units_of(reading: Reading, unit: Unit) -> Text {
+  if reading.directions is some(:found(_, upload))
+      and upload.unit is some(other)
+      and other != unit {
+    return "downloads are in {unit.label}, and uploads in {other.label}"
+  }
+
+  "speeds are in {unit.label}"
 }
 
 fn how_callers_are_told_apart(columns: [Text]) -> Text {

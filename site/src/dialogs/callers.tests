@@ -1,5 +1,5 @@
 import test_tabs { BrowserTab, css, open_tab }
-import ../driver { open_project, outcomes, step_rates }
+import ../driver { open_project, outcomes, set_aside, step_rates }
 
 with test_tabs
 
@@ -244,4 +244,41 @@ test "canceling changes nothing, and an empty list can't be used" {
   tab.type("Callers", "500")
   tab.press("escape")
   expect tab.count(css("dialog")) == 0 and tab.is_disabled("Undo")
+}
+
+const slower = "Each row's connection is the slower of its download and its upload."
+
+test "speed tests are planned for at the slower of their two directions" {
+  tab = open_tab("/")
+  paste(
+    tab,
+    "Name,Download (Mbps),Upload (Mbps),Ping (ms)\n"
+      + "Ana,20,0.15,35\nBo,0.9,5,20\nCy,0.4,0.4,80\nDee,,0.09,50\nana,3,2,30",
+  )
+
+  expect tab.texts(css(".directions")) == [slower]
+  expect tab.texts(css(".units")) == ["The heading says that speeds are in Mbps."]
+  expect tab.texts(css(".told-apart")) == ["Name tells callers apart."]
+  expect tab.texts(css(".problems p"))
+    == ["Line 5, “Dee,,0.09,50”, has no download speed that can be read."]
+  tab.click("Use 3 callers")
+  expect step_rates(tab) == ["150 kbps", "400 kbps", "900 kbps"] and outcomes(tab) == "2 1 0"
+
+  set_aside(tab, 20, 32)
+  expect step_rates(tab) == ["88 kbps", "280 kbps", "680 kbps"] and outcomes(tab) == "2 1 0"
+  tab.click("Everyone (3)")
+  expect tab.texts(css("tbody td")).chunks(7).map(cells => cells[..3].join(", "))
+    == ["Ana, 150 kbps, 88 kbps", "Cy, 400 kbps, 288 kbps", "Bo, 900 kbps, 688 kbps"]
+}
+
+test "each direction's unit is named, or can be chosen if the heading gives neither" {
+  tab = open_project()
+  paste(tab, "Upload (kbps),ID,Download (Mbps)\n300,1041,20")
+  expect tab.texts(css(".units"))
+    == ["The heading says that downloads are in Mbps, and uploads in kbps."]
+  tab.type("Callers", "Name,Download,Upload,Plan (kbps)\nAna,20,0.3,500")
+  tab.type("Speeds with no unit are in", "Mbps")
+  expect tab.has_text(css(".summary"), "Ana at 300 kbps") and tab.count(css(".units")) == 0
+  tab.type("Callers", "Name,Download speed\nAna,450")
+  expect tab.count(css(".directions")) == 0
 }
