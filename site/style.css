@@ -48,6 +48,7 @@ html, body { background: light-dark(#f6f4ef, var(--sidebar)) }
 
 dialog.paste { width: min(40rem, 100vw - 2rem); max-width: none }
 .paste textarea { field-sizing: fixed; height: 12rem; font-family: var(--font-mono); white-space: pre }
+.paste form > p { margin: 0 }
 .paste .problems p, .paste .refusal p, .paste .told-apart { overflow-wrap: anywhere }
 .paste .problems .others { max-height: 3lh; overflow-y: auto }
 
@@ -60,4 +61,5 @@ dialog.paste { width: min(40rem, 100vw - 2rem); max-width: none }
   .masthead { padding-inline: 0.5rem }
   .toolbar > .paste-button { flex: 1 1 40% }
   .panel { padding: 0.9rem 0.75rem }
+  .people :is(th, td) { padding-inline: 0.3rem }
 }

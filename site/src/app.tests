@@ -111,6 +111,18 @@ test "the page fits a phone" {
   expect not tab.overflows_horizontally(css("html"))
 }
 
+test "the page fits a phone with the most set aside, and so does the readout" {
+  tab = open_tab("/")
+  tab.resize(320, 640)
+  tab.click("At most 8 steps")
+  set_aside(tab, 50, 256)
+  tab.focus("Video rate to look at")
+  expect not tab.overflows_horizontally(css("html")) and tab.bounding_box(css(".readout")).x >= 0.0
+  tab.click("Paste callers")
+  tab.type("Callers", "Name,Download (Mbps),Upload (kbps)\nAna,20,300\nBo,,90")
+  expect not tab.overflows_horizontally(css("dialog"))
+}
+
 test "a saved project that can't be read is reported" {
   tab = open_project()
   expect tab.count(css(".alert.danger")) == 0

@@ -42,8 +42,8 @@ pub view Readout() {
       if results.has_reserve {
         <dt>"Video rate"</dt>
         <dd>{rate_text(rate)}</dd>
-        <dt>"Connection needed"</dt>
-        <dd>{rate_text(results.reserve.needs(rate))}</dd>
+        <dt>"Connection"</dt>
+        <dd>"needs {rate_text(results.reserve.needs(rate))}"</dd>
       } else {
         <dt>"Connection"</dt>
         <dd>{rate_text(rate)}</dd>

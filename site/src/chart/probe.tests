@@ -37,7 +37,7 @@ test "once something is set aside, the readout gives the connection that a video
   tab.focus("Video rate to look at")
   for _ in 0..18 { tab.press("shift+right") }
   expect tab.texts(css(".readout dt"))
-    == ["Video rate", "Connection needed", "Upper edge", "On the ladder", "Can't carry it"]
+    == ["Video rate", "Connection", "Upper edge", "On the ladder", "Can't carry it"]
   figures = tab.texts(css(".readout dd"))
-  expect figures[..2] == ["500 kbps", "665 kbps"] and figures[4] == "91 of 240"
+  expect figures[..2] == ["500 kbps", "needs 665 kbps"] and figures[4] == "91 of 240"
 }

@@ -38,7 +38,7 @@ pub view LimitsPanel() {
       />
     </label>
     <label>
-      <span>"Headroom" <output>"{results.limits.headroom}%"</output></span>
+      <span>"Headroom" <output>"{results.limits.headroom}% of a connection"</output></span>
       <input
         type="range"
         aria-label="Headroom"
@@ -52,7 +52,7 @@ pub view LimitsPanel() {
       />
     </label>
     <label>
-      <span>"Sound" <output>{rate_text(results.limits.sound)}</output></span>
+      <span>"Sound" <output>"{rate_text(results.limits.sound)} of a connection"</output></span>
       <input
         type="range"
         aria-label="Sound"

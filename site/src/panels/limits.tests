@@ -74,12 +74,14 @@ test "undo can't erase another tab's work" {
 }
 
 fn expect_nothing_set_aside(tab: BrowserTab) {
-  expect tab.texts(css("output"))[2..] == ["0%", "0 kbps"] and outcomes(tab) == "207 26 7"
+  expect tab.texts(css("output"))[2..] == ["0% of a connection", "0 kbps of a connection"]
+    and outcomes(tab) == "207 26 7"
   expect step_rates(tab) == ["83 kbps", "183 kbps", "430 kbps", "860 kbps", "1,700 kbps"]
 }
 
 fn expect_usual_set_aside(tab: BrowserTab) {
-  expect tab.texts(css("output"))[2..] == ["20%", "32 kbps"] and outcomes(tab) == "195 25 20"
+  expect tab.texts(css("output"))[2..] == ["20% of a connection", "32 kbps of a connection"]
+    and outcomes(tab) == "195 25 20"
   expect tab.value("Headroom") == "20" and tab.value("Sound") == "32"
   expect step_rates(tab) == ["69 kbps", "130 kbps", "183 kbps", "450 kbps", "900 kbps"]
   expect tab.texts(css(".step .share"))

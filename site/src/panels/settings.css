@@ -1,5 +1,5 @@
 .panel { gap: 0.5rem }
-.settings { display: grid; gap: 1px; max-height: 13rem; overflow-y: auto; margin: -3px -0.6rem; padding: 3px; list-style: none }
+.settings { display: grid; gap: 1px; margin: -3px -0.6rem; padding: 3px; list-style: none }
 li { margin: 0 }
 li button { display: flex; align-items: center; gap: 0.6rem; width: 100%; min-height: 1.9rem; padding: 0 0.5rem; border-radius: 0.45rem }
 li button::before { content: ""; width: 1.1rem; height: 4px; border-radius: 2px; background: var(--tone) }
@@ -13,3 +13,6 @@ li small { margin-left: auto; color: var(--muted-foreground) }
 .fit { font-size: 0.8rem; color: var(--muted-foreground) }
 .fit b { color: var(--foreground) }
 .buttons { display: grid; grid-template-columns: 1fr 1fr; gap: 0.4rem }
+
+/* Beside the chart there's room for every setting. Under it, a long list scrolls. */
+@media (width < 62rem) { .settings { max-height: 13rem; overflow-y: auto } }

@@ -1,6 +1,8 @@
 import test_tabs { BrowserTab, css }
 import ../driver { handles, open_project, outcomes, slide, small_project }
 import ../rules/curve { Point }
+import ../rules/project { Project }
+import ../rules/samples { setting_of }
 
 with test_tabs
 
@@ -70,4 +72,15 @@ test "removing every setting leaves every caller unserved" {
   tab.click("Remove setting")
   tab.click("Remove setting")
   expect outcomes(tab) == "0 0 8" and tab.count(css(".handle")) == 0
+}
+
+test "on a desktop, no setting in a long list is cut off" {
+  for count in [8, 12] {
+    settings = List.filled_by(count, id => setting_of(id, 240, 15 + id, [(100, 400), (1600, 800)]))
+    tab = open_project(Project { ..small_project(), settings })
+    tab.resize(1440, 900)
+    list = tab.bounding_box(css(".settings"))
+    last = tab.bounding_box(css(".settings li:last-child"))
+    expect last.y + last.height <= list.y + list.height
+  }
 }

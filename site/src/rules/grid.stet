@@ -47,9 +47,8 @@ pub type Heading {
   }
   // Nor is a name or an id ever the download or the upload.
   claim if @directions is some(:found(download, upload)) {
-    download.at != upload.at and every at in [download.at, upload.at] {
-      at < @titles.size and @titles[at] != :label
-    }
+    download.at != upload.at
+      and every at in [download.at, upload.at] { at < @titles.size and @titles[at] != :label }
   }
 
 // `rows` has every line but the heading, even those above it. `width` leaves out any columns at the
