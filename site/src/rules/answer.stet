@@ -1,11 +1,12 @@
 // The ladder that the page shows, which takes its settings and limits straight from the project.
 import ./edge { Step, is_offered, is_unbeaten }
 import ./ladder { Ladder, Tally }
-import ./merit { Goal, total_score }
+import ./merit { Goal, merit_of, readable_count, total_score }
 import ./planner { options, plan }
 import ./project { Project }
 import ./reserve { Reserve }
-import ./search { is_best_choice }
+import ./search { is_best_choice, is_choice }
+import ./units { Line }
 
 // `by_size` has the best ladder for each limit on steps, and `ladder` is the one for the team's.
 // Only `Answer.of` can make one.
@@ -82,4 +83,39 @@ pub fn Answer.cost_against(self, free: Answer, speeds: [Int]) -> PinCost {
   left_out = free.tally.readable - @tally.readable
   if left_out > 0 { return :readable(left_out) }
   if @ladder.score_sum(speeds) < free.ladder.score_sum(speeds) { :score } else { :nothing }
+}
+
+// So the cost of headroom and sound is never less than nothing, whatever is pinned.
+pub proof fn setting_aside_helps_nobody(project: Project, connections: [Int]) {
+  claim Answer.of(project, connections).tally.readable
+    <= Answer.of(project.without_reserve(), connections).tally.readable
+
+  spec free = project.without_reserve()
+  spec (kept, best) = (Answer.of(project, connections).ladder, Answer.of(free, connections).ladder)
+  spec slow = project.limits.reserve().speeds_for_video(connections)
+  spec fast = free.limits.reserve().speeds_for_video(connections)
+  spec (line, pins) = (project.limits.line, project.limits.pins)
+
+  // Each ladder could have been chosen in the other's place, so they keep as many pins.
+  prove is_choice(kept.steps, options(free.settings, free.limits), free.limits.steps)
+  prove is_choice(best.steps, options(project.settings, project.limits), project.limits.steps)
+  prove merit_of(best.steps, Goal { speeds: slow, line, pins })
+    <= merit_of(kept.steps, Goal { speeds: slow, line, pins })
+  prove merit_of(kept.steps, Goal { speeds: fast, line, pins })
+    <= merit_of(best.steps, Goal { speeds: fast, line, pins })
+  prove readable_count(kept.steps, fast, line) <= readable_count(best.steps, fast, line)
+  faster_is_no_worse(kept, slow, fast, line)
+  faster_is_no_worse(best, fast, fast, line)
+}
+
+proof fn faster_is_no_worse(ladder: Ladder, slow: [Int], fast: [Int], line: Line) {
+  require slow.size == fast.size and every at, speed in slow { speed <= fast[at] }
+  claim slow.count(it => ladder.outcome_for(it, line) == :readable)
+    <= readable_count(ladder.steps, fast, line)
+  claim fast.count(it => ladder.outcome_for(it, line) == :readable)
+    == readable_count(ladder.steps, fast, line)
+
+  if slow.size > 0 {
+    faster_is_no_worse(ladder, slow[..slow.size - 1], fast[..fast.size - 1], line)
+  }
 }

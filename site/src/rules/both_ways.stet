@@ -1,13 +1,46 @@
 // Reads callers under a heading with a download and an upload. Signing goes both ways, so a row's
 // connection is the slower of the two.
-import ./callers { Listing, Unread, name_from, unless_withheld }
-import ./grid { Directions, Grid, Heading, Row, SpeedColumn }
+import ./callers {
+  Listing, Unread, is_anonymous_if_withheld, is_named_by_its_columns, name_from, unless_withheld,
+}
+import ./grid { Directions, Heading, Row, SpeedColumn }
 import ./headcount { Mention }
-import ./pasted { Mark, Problem, Speed, Unit, read_callers_speed }
+import ./pasted { Mark, Sign, Speed, Unit, read_callers_speed }
 
 pub data Pair { download: Speed, upload: Speed }
 
 pub fn listing_of(rows: [Row], heading: Heading, directions: Directions, chosen: Unit) -> Listing {
+  proved require heading.directions == some(directions)
+  proved require every later in 0..rows.size {
+    every earlier in 0..later { rows[earlier].line.number < rows[later].line.number }
+  }
+
+  claim never panics
+  claim result.heading == some(heading.line)
+  claim takes_the_slower(result, rows, heading, chosen)
+  claim counts_just_the_clear(result, rows, heading, chosen)
+  claim every row in rows {
+    result.counts(row.line.number) != result.reports(row.line.number)
+  }
+
+  claim every problem in result.problems {
+    any row in rows { row.line.number == problem.line }
+  }
+
+  claim every at in 1..result.problems.size {
+    result.problems[at - 1].line < result.problems[at].line
+  }
+
+  claim every at in 1..result.mentions.size {
+    result.mentions[at - 1].line < result.mentions[at].line
+  }
+
+  claim every mention in result.mentions {
+    mention.mark == :plain and is_anonymous_if_withheld(mention) and any row in rows {
+      row.line.number == mention.line and is_named_by_its_columns(mention, row, heading)
+    }
+  }
+
   outcomes = rows.map(row => outcome_of(row, heading, directions, chosen))
   decimals = Decimals.shown_by(outcomes)
 
@@ -19,6 +52,31 @@ pub fn listing_of(rows: [Row], heading: Heading, directions: Directions, chosen:
   }
 
   for at, row in rows {
+    invariant every done in 0..at {
+      listing.counts(rows[done].line.number) == decimals.accept(outcomes[done])
+        and listing.reports(rows[done].line.number) != decimals.accept(outcomes[done])
+    }
+
+    invariant every mention in listing.mentions {
+      any done in rows[..at] { done.line.number == mention.line }
+    }
+
+    invariant every problem in listing.problems {
+      any done in rows[..at] { done.line.number == problem.line }
+    }
+
+    invariant every i in 1..listing.problems.size {
+      listing.problems[i - 1].line < listing.problems[i].line
+    }
+
+    invariant every i in 1..listing.mentions.size {
+      listing.mentions[i - 1].line < listing.mentions[i].line
+    }
+
+    invariant takes_the_slower(listing, rows, heading, chosen)
+
+    prove every mention in listing.mentions { mention.line < row.line.number }
+    prove every problem in listing.problems { problem.line < row.line.number }
     pair = settled(outcomes[at], decimals) catch unread {
       listing.problems.push(unread.problem(row.line))
       continue
@@ -27,13 +85,95 @@ pub fn listing_of(rows: [Row], heading: Heading, directions: Directions, chosen:
     listing.mentions.push(mention_of(row, heading, min(pair.download.kbps, pair.upload.kbps)))
   }
 
+  prove every at, row in rows {
+    listing.counts(row.line.number) == decimals.accept(outcomes[at])
+      and outcomes[at].pair() == pair_in(row, heading, chosen)
+  }
+
+  prove every sign: Sign {
+    decimals.download.settle(:unclear(sign)) == any at in 0..rows.size {
+      listing.counts(rows[at].line.number)
+        and pair_in(rows[at], heading, chosen)?.download.mark == :decimal(sign)
+    }
+  }
+
+  prove every sign: Sign {
+    decimals.upload.settle(:unclear(sign)) == any at in 0..rows.size {
+      listing.counts(rows[at].line.number)
+        and pair_in(rows[at], heading, chosen)?.upload.mark == :decimal(sign)
+    }
+  }
+
   listing
+}
+
+// A row's two speeds, if it's below a heading that has one column for each, and isn't wider than
+// it.
+pub spec fn pair_in(row: Row, heading: Heading, chosen: Unit) -> Pair? {
+  some(:found(down, up)) = heading.directions else return none
+  fits = row.width() <= heading.titles.size or row.columns.size <= heading.columns.size
+  if not fits or row.line.number < heading.line.number { return none }
+  some(Pair {
+    download: try read_callers_speed(try row.columns.get(down.at), down.unit else chosen),
+    upload: try read_callers_speed(try row.columns.get(up.at), up.unit else chosen),
+  })
+}
+
+// Each speed is one of its own row's two, and is no faster than either.
+pub spec fn takes_the_slower(
+  listing: Listing,
+  rows: [Row],
+  heading: Heading,
+  chosen: Unit,
+) -> Bool {
+  every mention in listing.mentions {
+    any row in rows {
+      row.line.number == mention.line
+        and pair_in(row, heading, chosen) is some(pair)
+        and mention.speed <= pair.download.kbps
+        and mention.speed <= pair.upload.kbps
+        and (mention.speed == pair.download.kbps or mention.speed == pair.upload.kbps)
+    }
+  }
+}
+
+// A row is counted just if it has both speeds, and a counted row settles each in its own column.
+pub spec fn counts_just_the_clear(
+  listing: Listing,
+  rows: [Row],
+  heading: Heading,
+  chosen: Unit,
+) -> Bool {
+  every row in rows {
+    listing.counts(row.line.number)
+      == (pair_in(row, heading, chosen) is some(pair)
+        and (if pair.download.mark is :unclear(sign) {
+          any other in rows {
+            listing.counts(other.line.number)
+              and pair_in(other, heading, chosen)?.download.mark == :decimal(sign)
+          }
+        })
+        and (if pair.upload.mark is :unclear(sign) {
+          any other in rows {
+            listing.counts(other.line.number)
+              and pair_in(other, heading, chosen)?.upload.mark == :decimal(sign)
+          }
+        }))
+  }
 }
 
 // What a row says by itself, before the other rows settle any mark that's unclear.
 type Outcome = read(Pair) | unread(Unread)
 
+spec fn Outcome.pair(self) -> Pair? {
+  if self is :read(pair) { some(pair) } else { none }
+}
+
 fn outcome_of(row: Row, heading: Heading, directions: Directions, chosen: Unit) -> Outcome {
+  proved require heading.directions == some(directions)
+  claim result.pair() == pair_in(row, heading, chosen)
+  claim if result is :read(_) { row.columns.size > 1 }
+
   if row.line.number < heading.line.number { return :unread(:above_heading) }
   match directions {
     :repeated => :unread(:repeated_direction)
@@ -65,17 +205,53 @@ fn Signs.settle(self, mark: Mark) -> Bool {
   }
 }
 
+spec fn Signs.unknown(self) -> Int { Int(not @comma) + Int(not @point) }
+
 data Decimals { download: Signs = Signs {}, upload: Signs = Signs {} }
 
 fn Decimals.settle(self, pair: Pair) -> Bool {
   @download.settle(pair.download.mark) and @upload.settle(pair.upload.mark)
 }
 
+spec fn Decimals.accept(self, outcome: Outcome) -> Bool { outcome is :read(pair) and @settle(pair) }
+
 // A row that's settled in one column is counted, and may then settle others in the other column. So
 // this goes round until it learns nothing new, which is five times at most.
 fn Decimals.shown_by(outcomes: [Outcome]) -> Decimals {
+  claim terminates
+  claim every sign: Sign {
+    result.download.settle(:unclear(sign)) == any outcome in outcomes {
+      result.accept(outcome) and outcome.pair()?.download.mark == :decimal(sign)
+    }
+  }
+
+  claim every sign: Sign {
+    result.upload.settle(:unclear(sign)) == any outcome in outcomes {
+      result.accept(outcome) and outcome.pair()?.upload.mark == :decimal(sign)
+    }
+  }
+
   var known = Decimals {}
   loop {
+    // What's known stays known, since the row that showed it is still counted.
+    invariant every sign: Sign {
+      if known.download.settle(:unclear(sign)) {
+        any outcome in outcomes {
+          known.accept(outcome) and outcome.pair()?.download.mark == :decimal(sign)
+        }
+      }
+    }
+
+    invariant every sign: Sign {
+      if known.upload.settle(:unclear(sign)) {
+        any outcome in outcomes {
+          known.accept(outcome) and outcome.pair()?.upload.mark == :decimal(sign)
+        }
+      }
+    }
+
+    decreases known.download.unknown() + known.upload.unknown()
+
     shown = Decimals {
       download: Signs {
         comma: known.counts_any(outcomes, it => it.download.mark == :decimal(:comma)),
@@ -105,6 +281,10 @@ fn settled(outcome: Outcome, decimals: Decimals) -> Pair fails Unread {
 }
 
 fn mention_of(row: Row, heading: Heading, speed: Int) -> Mention {
+  proved require heading.directions is not none and row.columns.size > 1
+  claim result.line == row.line.number and result.speed == speed and result.mark == :plain
+  claim is_named_by_its_columns(result, row, heading) and is_anonymous_if_withheld(result)
+
   line = row.line.number
   if heading.label_columns is some(columns) and not columns.is_empty() {
     labels = columns.map(at => unless_withheld(row.columns.get(at) else ""))

@@ -103,7 +103,10 @@ pub fn CallerList.read(self) -> Reading {
       and every mention in mentions { mention.is_anonymous() }
   }
 
+  spec are_anonymous = every mention in mentions { mention.is_anonymous() }
   Headcount { callers, repeats, .. } = take Headcount.of(mentions, @merges_repeats)
+  prove if are_anonymous { repeats <= 0 }
+  prove if are_anonymous { callers.size == mentions.size }
   Reading { callers, problems, repeats, heading, heading_unit, told_apart_by, directions }
 }
 
@@ -142,6 +145,12 @@ pub fn CallerList.listing(self) -> Listing {
 
   claim every at in 1..result.mentions.size {
     can_follow(result.mentions[at - 1], result.mentions[at])
+  }
+
+  // With both directions, a row's connection is the slower, and only a clear row is counted.
+  claim if Grid.of(@text).heading is some(heading) and heading.directions is not none {
+    both_ways.takes_the_slower(result, Grid.of(@text).rows, heading, @unit)
+      and both_ways.counts_just_the_clear(result, Grid.of(@text).rows, heading, @unit)
   }
 
   // Under a heading of one speed, each is from the speed's column of its own row.
@@ -326,6 +335,19 @@ pub fn CallerList.listing(self) -> Listing {
     }
   }
 
+  prove if grid.heading is some(heading) and not heading.speed_needs_converting() {
+    every at, row in grid.rows {
+      if row.line.number > heading.line.number
+          and clear_speed(row, heading, unit) is some(speed)
+          and listing.settles(speed.mark, row.line.number) {
+        outcomes[at] is :read(found)
+          and decimals.settle(found[0])
+          and listing.mentions.has(found[0])
+          and listing.counts(row.line.number)
+      }
+    }
+  }
+
   listing
 }
 
@@ -333,7 +355,7 @@ spec fn speed_of(mention: Mention) -> Speed { Speed { kbps: mention.speed, mark:
 
 spec fn is_bare(mention: Mention) -> Bool { mention.name == "" and mention.labels.is_empty() }
 
-spec fn is_anonymous_if_withheld(mention: Mention) -> Bool {
+pub spec fn is_anonymous_if_withheld(mention: Mention) -> Bool {
   mention.is_anonymous() == mention.labels.all(label => label == "" or is_withheld(label))
 }
 
@@ -465,6 +487,8 @@ data Style { unit: Unit, is_list: Bool, needs_heading: Bool, needs_converting: B
 type Outcome = read(List<Mention>) | unread(Unread)
 
 fn outcome_of(grid: Grid, row: Row, style: Style) -> Outcome {
+  proved require grid.heading?.directions is none
+
   :read(mentions_in(grid, row, style) catch unread { return :unread(unread) })
 }
 
@@ -513,6 +537,7 @@ fn settled(outcome: Outcome, decimals: Decimals) -> List<Mention> fails Unread {
 }
 
 fn mentions_in(grid: Grid, row: Row, style: Style) -> List<Mention> fails Unread {
+  proved require grid.heading?.directions is none
   claim if succeeds {
     result.size > 0 and every mention in result {
       mention.line == row.line.number and (result.size == 1 or is_bare(mention))

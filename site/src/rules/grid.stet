@@ -138,6 +138,12 @@ fn Heading.of(row: Row) -> Heading {
 }
 
 fn find_directions(columns: [Text], titles: [Title]) -> Directions? {
+  proved require titles.size <= columns.size
+  claim if result is some(:found(download, upload)) {
+    download.at != upload.at
+      and every at in [download.at, upload.at] { at < titles.size and titles[at] != :label }
+  }
+
   downloads = columns_headed("download", columns, titles)
   uploads = columns_headed("upload", columns, titles)
   if not downloads.any(down => uploads.any(up => up != down)) { return none }
@@ -157,6 +163,9 @@ fn find_directions(columns: [Text], titles: [Title]) -> Directions? {
 
 // The columns with this word, apart from names and ids.
 fn columns_headed(word: Str, columns: [Text], titles: [Title]) -> List<Size> {
+  proved require titles.size <= columns.size
+  claim every at in result { at < titles.size and titles[at] != :label }
+
   var found = List<Size>()
   for at, title in titles {
     if title != :label and words_of(columns[at]).has(word) { found.push(at) }

@@ -49,6 +49,14 @@ pub fn options(settings: [Setting], limits: Limits) -> List<Step> {
     }
   }
 
+  // No other rate is offered, so headroom and sound don't change the choice.
+  claim every step in result {
+    is_round(step.rate)
+      or limits.pins.has(step.rate)
+      or first_readable(settings, limits.min_fps, 1) == some(step)
+      or first_readable(settings, limits.min_fps, limits.line) == some(step)
+  }
+
   cheapest = first_readable(settings, limits.min_fps, 1)
   first = first_readable(settings, limits.min_fps, limits.line)
   var steps = List<Step>()
