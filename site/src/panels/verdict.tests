@@ -20,7 +20,7 @@ test "the cost is worked out with the same pins" {
   expect cost(tab) == ["14 more callers {ending}"]
 }
 
-// The one step is at Ana's 990 or so for video, so only a new plan would reach Bo's 183.
+// Sound leaves Bo short of a readable step, so the one step is placed for Ana, far above his speed.
 test "the cost is against a ladder that's planned afresh, and may be nobody" {
   tab = open_example_with("Ana, 1000\nBo, 183")
   tab.click("At most 1 step")

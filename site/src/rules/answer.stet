@@ -103,6 +103,8 @@ pub proof fn setting_aside_helps_nobody(project: Project, connections: [Int]) {
     <= merit_of(kept.steps, Goal { speeds: slow, line, pins })
   prove merit_of(kept.steps, Goal { speeds: fast, line, pins })
     <= merit_of(best.steps, Goal { speeds: fast, line, pins })
+
+  // So the free one does as well with the faster speeds as the other would, which is no worse.
   prove readable_count(kept.steps, fast, line) <= readable_count(best.steps, fast, line)
   faster_is_no_worse(kept, slow, fast, line)
   faster_is_no_worse(best, fast, fast, line)

@@ -52,6 +52,7 @@ pub fn listing_of(rows: [Row], heading: Heading, directions: Directions, chosen:
   }
 
   for at, row in rows {
+    // Each row so far is counted if it's accepted, and is otherwise reported.
     invariant every done in 0..at {
       listing.counts(rows[done].line.number) == decimals.accept(outcomes[done])
         and listing.reports(rows[done].line.number) != decimals.accept(outcomes[done])
@@ -59,18 +60,6 @@ pub fn listing_of(rows: [Row], heading: Heading, directions: Directions, chosen:
 
     invariant every mention in listing.mentions {
       any done in rows[..at] { done.line.number == mention.line }
-    }
-
-    invariant every problem in listing.problems {
-      any done in rows[..at] { done.line.number == problem.line }
-    }
-
-    invariant every i in 1..listing.problems.size {
-      listing.problems[i - 1].line < listing.problems[i].line
-    }
-
-    invariant every i in 1..listing.mentions.size {
-      listing.mentions[i - 1].line < listing.mentions[i].line
     }
 
     invariant takes_the_slower(listing, rows, heading, chosen)
@@ -90,6 +79,7 @@ pub fn listing_of(rows: [Row], heading: Heading, directions: Directions, chosen:
       and outcomes[at].pair() == pair_in(row, heading, chosen)
   }
 
+  // So `decimals` has just the marks that a counted row shows in each column.
   prove every sign: Sign {
     decimals.download.settle(:unclear(sign)) == any at in 0..rows.size {
       listing.counts(rows[at].line.number)

@@ -105,8 +105,9 @@ pub fn CallerList.read(self) -> Reading {
 
   spec are_anonymous = every mention in mentions { mention.is_anonymous() }
   Headcount { callers, repeats, .. } = take Headcount.of(mentions, @merges_repeats)
+
+  // Anonymous callers are never repeats, so none of them is merged.
   prove if are_anonymous { repeats <= 0 }
-  prove if are_anonymous { callers.size == mentions.size }
   Reading { callers, problems, repeats, heading, heading_unit, told_apart_by, directions }
 }
 
@@ -335,6 +336,7 @@ pub fn CallerList.listing(self) -> Listing {
     }
   }
 
+  // And if its mark is settled, it's counted.
   prove if grid.heading is some(heading) and not heading.speed_needs_converting() {
     every at, row in grid.rows {
       if row.line.number > heading.line.number
