@@ -1,8 +1,8 @@
 // The ladder that the page shows, which takes its settings and limits straight from the project.
-import ./edge { Step, is_offered, is_unbeaten }
+import ./edge { Step, is_offered }
 import ./ladder { Ladder, Tally }
 import ./merit { Goal, merit_of, readable_count, total_score }
-import ./planner { options, plan }
+import ./planner { has_the_right_setting, options, plan }
 import ./project { Project }
 import ./reserve { Reserve }
 import ./search { is_best_choice, is_choice }
@@ -31,7 +31,7 @@ pub fn Answer.of(project: Project, connections: [Int]) -> Answer {
   claim every step in result.ladder.steps {
     step.format.fps >= limits.min_fps
       and is_offered(step, settings, limits.min_fps)
-      and is_unbeaten(step.score, step.rate, settings, limits.min_fps)
+      and has_the_right_setting(step, settings, limits)
   }
 
   // And they're no tighter than the team set them.

@@ -5,14 +5,15 @@ import ./ladder { Ladder }
 import ./merit { Goal, merit_of, readable_count, score_for, total_score }
 import ./reserve { Headroom, Reserve, Sound }
 import ./search { best_ladders, is_best_choice, is_choice }
-import ./setting { FrameRate, Setting }
+import ./setting { FrameRate, Setting, SettingId }
 import ./units { Line, Rate, max_rate, min_rate }
 
 pub const most_steps = 8
 
 pub type StepCount = Int where 1 <= it <= most_steps
 
-// A pin is a rate at which the team wants a step, whatever the search would prefer.
+// A pin is a rate at which the team wants a step, whatever the search would prefer. `pin_settings`
+// has the setting that the team chose for each pin that isn't on "Best".
 pub data Limits is Json {
   steps: StepCount,
   min_fps: FrameRate,
@@ -20,12 +21,30 @@ pub data Limits is Json {
   pins: List<Rate> = [],
   headroom: Headroom = 0,
   sound: Sound = 0,
-}
+  pin_settings: Map<Rate, SettingId> = Map(),
+} where pin_settings.all((rate, _) => pins.has(rate))
 
 pub fn Limits.reserve(self) -> Reserve {
   claim result.headroom == @headroom and result.sound == @sound
 
   Reserve { headroom: @headroom, sound: @sound }
+}
+
+// The setting that the team chose for a pin at this rate, whether or not it can be sent.
+pub fn chosen_setting(settings: [Setting], limits: Limits, rate: Rate) -> read Setting? {
+  id = try limits.pin_settings.get(rate)
+  settings.first_where(it => it.id == id)
+}
+
+// What a step at this rate would send: the chosen setting if that can be sent, or else the best.
+pub fn option_at(settings: [Setting], limits: Limits, rate: Rate) -> Step? {
+  if chosen_setting(settings, limits, rate) is some(setting)
+      and setting.format.fps >= limits.min_fps
+      and setting.curve.score_at(rate) is some(score) {
+    return Step { rate, score, setting: setting.id, format: setting.format }
+  }
+
+  step_at(settings, limits.min_fps, rate)
 }
 
 // Steps go at rates that someone would type into an encoder, which have two significant digits.
@@ -36,40 +55,45 @@ pub fn is_round(rate: Rate) -> Bool {
 // The steps to choose from. They include the exact rates at which the edge first scores anything
 // and becomes readable, so that rounding never costs a caller a picture, or a readable one.
 pub fn options(settings: [Setting], limits: Limits) -> List<Step> {
-  claim every step in result { step_at(settings, limits.min_fps, step.rate) == some(step) }
-  claim if first_readable(settings, limits.min_fps, 1) is some(first) { result.has(first) }
-  claim if first_readable(settings, limits.min_fps, limits.line) is some(first) {
-    result.has(first)
-  }
-
+  claim every step in result { option_at(settings, limits, step.rate) == some(step) }
   claim every rate in min_rate..max_rate + 1 {
-    if (is_round(rate) or limits.pins.has(rate))
-        and step_at(settings, limits.min_fps, rate) is some(step) {
+    if is_considered(rate, settings, limits) and option_at(settings, limits, rate) is some(step) {
       result.has(step)
     }
   }
 
   // No other rate is offered, so headroom and sound don't change the choice.
-  claim every step in result {
-    is_round(step.rate)
-      or limits.pins.has(step.rate)
-      or first_readable(settings, limits.min_fps, 1) == some(step)
-      or first_readable(settings, limits.min_fps, limits.line) == some(step)
-  }
+  claim every step in result { is_considered(step.rate, settings, limits) }
 
   cheapest = first_readable(settings, limits.min_fps, 1)
   first = first_readable(settings, limits.min_fps, limits.line)
   var steps = List<Step>()
   for rate in min_rate..max_rate + 1 {
-    invariant if cheapest is some(step) and step.rate < rate { steps.has(step) }
-    invariant if first is some(step) and step.rate < rate { steps.has(step) }
-
     is_threshold = cheapest?.rate == rate or first?.rate == rate
     if not (is_round(rate) or limits.pins.has(rate) or is_threshold) { continue }
-    if step_at(settings, limits.min_fps, rate) is some(step) { steps.push(step) }
+    if option_at(settings, limits, rate) is some(step) { steps.push(step) }
   }
 
   steps
+}
+
+spec fn is_considered(rate: Rate, settings: [Setting], limits: Limits) -> Bool {
+  is_round(rate)
+    or limits.pins.has(rate)
+    or first_readable(settings, limits.min_fps, 1)?.rate == rate
+    or first_readable(settings, limits.min_fps, limits.line)?.rate == rate
+}
+
+// The step uses the setting that was chosen for its pin. If there's none, or it can't be sent, no
+// curve that's allowed is higher at its rate.
+pub spec fn has_the_right_setting(step: Step, settings: [Setting], limits: Limits) -> Bool {
+  if chosen_setting(settings, limits, step.rate) is some(chosen)
+      and chosen.format.fps >= limits.min_fps
+      and chosen.curve.start() <= step.rate {
+    step.setting == chosen.id and step.format == chosen.format
+  } else {
+    is_unbeaten(step.score, step.rate, settings, limits.min_fps)
+  }
 }
 
 // The best ladder of at most one step, then of at most two, and so on up to `most_steps`.
@@ -87,11 +111,10 @@ pub fn plan(settings: [Setting], speeds: [Int], limits: Limits) -> List<Ladder> 
       and is_best_choice(ladder.steps, options(settings, limits), at + 1, goal)
   }
 
-  // Each step is on a curve that's allowed, and no such curve is higher at its rate.
+  // Each step is on a curve that's allowed, which is the chosen one or else the highest.
   claim every ladder in result {
     every step in ladder.steps {
-      is_offered(step, settings, limits.min_fps)
-        and is_unbeaten(step.score, step.rate, settings, limits.min_fps)
+      is_offered(step, settings, limits.min_fps) and has_the_right_setting(step, settings, limits)
     }
   }
 

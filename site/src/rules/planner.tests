@@ -43,6 +43,40 @@ test "there are no steps if every frame rate is too low" {
   expect ladders.all(ladder => ladder.steps.is_empty())
 }
 
+fn pinned(pins: List<(Rate, SettingId)>) -> Limits {
+  Limits { ..limits, pins: pins.map(pin => pin.0), pin_settings: Map.of_pairs(pins) }
+}
+
+test "a pin scores what its chosen curve does, and the other steps go round it" {
+  // The best at 400 kbps is 240p at 60, which is readable. So now the next round rate is needed.
+  ladders = plan(three_settings(), [100, 400, 410, 1600], pinned([(400, 2)]))
+  expect steps_of(ladders[0]) == [(400, 480, 450)]
+  expect steps_of(ladders[1]) == [(400, 480, 450), (410, 240, 603)]
+  expect steps_of(ladders[3])
+    == [(100, 240, 400), (400, 480, 450), (410, 240, 603), (1600, 480, 950)]
+}
+
+test "a cheaper step that would score more than a pin's choice is left out" {
+  ladders = plan(three_settings(), [100, 1600], pinned([(200, 2)]))
+  expect steps_of(ladders[7]) == [(200, 480, 200), (1600, 480, 950)]
+}
+
+test "a pin takes the best setting while its own is too slow, or starts at a higher rate" {
+  expect steps_of(plan(three_settings(), [], pinned([(400, 0)]))[0]) == [(400, 240, 600)]
+  expect steps_of(plan(three_settings(), [], Limits { ..pinned([(400, 0)]), min_fps: 10 })[0])
+    == [(400, 180, 700)]
+  expect steps_of(plan(three_settings(), [], pinned([(199, 2)]))[0]) == [(199, 240, 499)]
+  expect steps_of(plan(three_settings(), [], pinned([(200, 2)]))[0]) == [(200, 480, 200)]
+  expect steps_of(plan(three_settings(), [], pinned([(99, 2)]))[0]) == []
+}
+
+test "of two pins whose choices wouldn't rise, the better one is kept" {
+  ladders = plan(three_settings(), [200, 400], pinned([(200, 1), (400, 2)]))
+
+  // The second caller gets the best step just short of the pin that was left out.
+  expect steps_of(ladders[7]) == [(200, 240, 500), (390, 240, 596)]
+}
+
 type Hundreds = Int where 0 <= it <= 20
 
 // This shares nothing with the search. It tries every pair of rates, and counts the callers.
