@@ -58,7 +58,9 @@ fn moved(project: Project, grip: Grip, right: F64, down: F64) -> Project {
       project.with_curve(setting.id, setting.curve.shifted(stretch_by(right), score_change(down)))
     :step(from, limits) => {
       to = landing_rate(from, round_rate_at(x_of(from) + right), results.lowest_rate, limits.pins)
-      project.with_limits(limits).with_pin_moved(from, to)
+
+      // Another tab may have removed a setting since the drag began.
+      project.with_limits(limits.for_settings(project.settings)).with_pin_moved(from, to)
     }
   }
 }

@@ -30,6 +30,11 @@ pub fn Limits.reserve(self) -> Reserve {
   Reserve { headroom: @headroom, sound: @sound }
 }
 
+// Puts a pin back on "Best" if its setting isn't one of these.
+pub fn Limits.for_settings(self, settings: [Setting]) -> Limits {
+  Limits { ..self, pin_settings: @pin_settings.filter((_, id) => settings.any(it => it.id == id)) }
+}
+
 // The setting that the team chose for a pin at this rate, whether or not it can be sent.
 pub fn chosen_setting(settings: [Setting], limits: Limits, rate: Rate) -> read Setting? {
   id = try limits.pin_settings.get(rate)

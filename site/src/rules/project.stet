@@ -11,7 +11,7 @@ pub data Project is Json {
   settings: List<Setting> = [],
   callers: CallerList = CallerList {},
   limits: Limits,
-} where are_distinct(settings)
+} where are_distinct(settings) and has_each_choice(settings, limits)
 
 fn are_distinct(settings: [Setting]) -> Bool {
   every later in 0..settings.size {
@@ -19,6 +19,11 @@ fn are_distinct(settings: [Setting]) -> Bool {
       earlier.id != settings[later].id and earlier.format != settings[later].format
     })
   }
+}
+
+// Ids are used again, so a choice that outlived its setting would pass to the next that's added.
+fn has_each_choice(settings: [Setting], limits: Limits) -> Bool {
+  limits.pin_settings.all((_, id) => settings.any(it => it.id == id))
 }
 
 pub fn Project.empty() -> Project {
@@ -48,6 +53,14 @@ spec fn Project.differs_only_in_settings(self, other: Project) -> Bool {
   @limits == other.limits and @callers == other.callers
 }
 
+spec fn Project.differs_only_in_settings_and_choices(self, other: Project) -> Bool {
+  Limits { ..@limits, pin_settings: Map() } == Limits { ..other.limits, pin_settings: Map() }
+    and @callers == other.callers
+}
+
+// This is none for a pin that's on "Best", and for a rate that isn't pinned.
+spec fn Project.choice_at(self, rate: Rate) -> SettingId? { @limits.pin_settings.get(rate) }
+
 pub fn Project.with_curve(self, id: SettingId, curve: Curve) -> Project {
   claim result.differs_only_in_settings(self)
 
@@ -63,9 +76,13 @@ pub fn Project.with_curve(self, id: SettingId, curve: Curve) -> Project {
 }
 
 pub fn Project.without_setting(self, id: SettingId) -> Project {
-  claim result.differs_only_in_settings(self)
+  claim result.differs_only_in_settings_and_choices(self)
+  claim every rate: Rate {
+    result.choice_at(rate) == if @choice_at(rate) == id { none } else { @choice_at(rate) }
+  }
 
-  Project { ..self, settings: @settings.filter(it => it.id != id) }
+  settings = @settings.filter(it => it.id != id)
+  Project { ..self, settings, limits: @limits.for_settings(settings) }
 }
 
 pub type Refusal = already_there | too_many
@@ -88,11 +105,24 @@ pub fn loses_ratings(setting: Setting, ratings: Map<Format, List<Point>>) -> Boo
 
 // Replaces all the ratings. A curve whose ratings haven't changed keeps its shape.
 pub fn Project.with_ratings(self, ratings: Map<Format, List<Point>>, refits: Bool) -> Project {
-  claim if succeeds { result.differs_only_in_settings(self) }
+  claim if succeeds { result.differs_only_in_settings_and_choices(self) }
+
+  // A choice lasts just if its setting does, even when a new setting is given the same id.
+  claim if succeeds {
+    every rate: Rate {
+      result.choice_at(rate)
+        == if @settings.any(it => @choice_at(rate) == it.id and not loses_ratings(it, ratings)) {
+          @choice_at(rate)
+        } else {
+          none
+        }
+    }
+  }
 
   kept = @settings.filter(it => not loses_ratings(it, ratings))
   var project = Project {
     ..self,
+    limits: @limits.for_settings(kept),
     settings: kept.map(it => rerated(it, ratings.get(it.format) else [], refits)),
   }
 
@@ -139,19 +169,46 @@ pub fn Project.with_pin_moved(self, from: Rate, to: Rate?) -> Project {
     result.limits.pins.has(rate) == (to == some(rate) or (rate != from and @limits.pins.has(rate)))
   }
 
+  // The choice goes with the pin, so a new pin has none. The other pins keep theirs.
+  claim every rate: Rate {
+    result.choice_at(rate)
+      == if to == rate { @choice_at(from) } else if rate == from { none } else { @choice_at(rate) }
+  }
+
   var pins = @limits.pins.filter(pin => pin != from and to != pin)
-  if to is some(pin) { pins.push(pin) }
-  @with_limits(Limits { ..@limits, pins: pins.sorted() })
+  var pin_settings = @limits.pin_settings
+  choice = pin_settings.swap_remove(from)
+  if to is some(pin) {
+    pins.push(pin)
+    if choice is some(id) { pin_settings[pin] = id }
+  }
+
+  @with_limits(Limits { ..@limits, pins: pins.sorted(), pin_settings })
+}
+
+// Chooses the setting of the pin at this rate, or puts it back on "Best".
+pub fn Project.with_pin_setting(self, pin: Rate, choice: SettingId?) -> Project {
+  require @limits.pins.has(pin)
+  require if choice is some(id) { @settings.any(it => it.id == id) }
+  claim result.differs_only_in_pins(self) and result.limits.pins == @limits.pins
+  claim every rate: Rate {
+    result.choice_at(rate) == if rate == pin { choice } else { @choice_at(rate) }
+  }
+
+  var pin_settings = @limits.pin_settings
+  if choice is some(id) { pin_settings[pin] = id } else { pin_settings.swap_remove(pin) }
+  @with_limits(Limits { ..@limits, pin_settings })
 }
 
 pub fn Project.without_pins(self) -> Project {
   claim result.differs_only_in_pins(self) and result.limits.pins.is_empty()
 
-  @with_limits(Limits { ..@limits, pins: [] })
+  @with_limits(Limits { ..@limits, pins: [], pin_settings: Map() })
 }
 
 spec fn Project.differs_only_in_pins(self, other: Project) -> Bool {
   @settings == other.settings
     and @callers == other.callers
-    and Limits { ..@limits, pins: other.limits.pins } == other.limits
+    and Limits { ..@limits, pins: other.limits.pins, pin_settings: other.limits.pin_settings }
+      == other.limits
 }
