@@ -3,9 +3,10 @@ import json
 import test_tabs { BrowserTab, css, open_tab }
 import ./rules/callers { CallerList }
 import ./rules/example { example }
-import ./rules/planner { Limits }
+import ./rules/planner { Limits, StepCount }
 import ./rules/project { Project }
 import ./rules/samples { three_settings }
+import ./rules/units { Rate }
 
 pub fn small_project() -> Project {
   Project {
@@ -34,6 +35,16 @@ pub fn open_pinned_at_430() -> BrowserTab {
   tab.click("At most 1 step")
   for _ in 0..5 { tab.press_in("Step 1", "shift+right") }
   tab
+}
+
+// The example, with at most this many steps, and these pins on "Best".
+pub fn example_pinned(steps: StepCount, pins: List<Rate>) -> Project {
+  example.with_limits(Limits { ..example.limits, steps, pins })
+}
+
+// Picks the setting of the pin at a rate such as "1,700 kbps".
+pub fn choose_setting(tab: BrowserTab, rate: Str, setting: Str) {
+  tab.type("Setting at {rate}", setting)
 }
 
 // The callers who are readable, unreadable and unserved.

@@ -1,13 +1,13 @@
 hgroup p { font-size: 0.85rem }
 ol { display: grid; grid-template-columns: repeat(auto-fit, minmax(7.75rem, 1fr)); gap: 1.25rem 1rem; margin: 0; padding: 0; list-style: none }
 ol:hover { --waving: running }
-li { position: relative; display: grid; grid-template: auto auto auto 1fr auto / minmax(0, 1fr); max-width: 18rem; margin: 0; font-variant-numeric: tabular-nums }
+li { position: relative; display: grid; grid-template: auto auto auto auto 1fr auto / minmax(0, 1fr); max-width: 18rem; margin: 0; font-variant-numeric: tabular-nums }
 h3 { grid-area: 2 / 1; margin-top: 0.6rem; font-size: 1.15rem }
 li > p { margin: 0; color: var(--muted-foreground) }
 .needs { font-size: 0.85rem }
 
 /* The shares line up, however many lines are above them. */
-li > :last-child { grid-row: 5 }
+li > :last-child { grid-row: 6 }
 
 .picture { position: relative; aspect-ratio: 8 / 5; overflow: hidden; border-radius: 0.6rem }
 .no-step .picture { display: grid; place-items: center; background: var(--secondary); color: var(--muted-foreground); font-size: 1.6rem }

@@ -4,6 +4,7 @@ import ../rules/edge { Step }
 import ../rules/units { rate_text, score_text }
 import ../state/results
 import ../state/workspace
+import ./pin_setting { PinSetting }
 import ./signer { Signer }
 
 pub view StepsPanel() {
@@ -88,6 +89,7 @@ view StepCard(at: Size, step: Step) {
     if results.has_reserve {
       <p class="needs">"Needs a connection of {rate_text(results.reserve.needs(step.rate))}"</p>
     }
+    if @is_pinned { <PinSetting key={step.rate} pin={step.rate}/> }
     <Share
       callers={results.tally.on_step[at]}
       class={if @is_readable { "readable" } else { "unreadable" }}
