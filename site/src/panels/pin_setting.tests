@@ -173,3 +173,56 @@ test "a pin that was saved before there was a choice is on Best" {
   expect choices(tab) == ["Best"] and formats(tab) == ["360p · 20 fps"]
   expect scores(tab) == ["81.4"] and outcomes(tab) == "171 0 69"
 }
+
+// At 860 kbps, 240p scores 74.8, which is less than the pin at 430 has.
+test "a pin that its choice leaves with no step says so, and can be chosen for again" {
+  tab = open_project(example_pinned(2, [430, 860]))
+  choose_setting(tab, "860 kbps", "240p · 15 fps")
+  expect step_rates(tab).has("430 kbps") and not step_rates(tab).has("860 kbps")
+  expect tab.texts(css(".unkept b")) == ["No step fits at 860 kbps."]
+  expect choices(tab) == ["Best", "240p · 15 fps"]
+  choose_setting(tab, "860 kbps", "360p · 20 fps")
+  expect scores(tab) == ["81.4", "84.2"] and tab.count(css(".unkept")) == 0
+
+  // A pin on Best is only reported under the chart, as ever.
+  choose_setting(tab, "860 kbps", "Best")
+  tab.click("At most 1 step")
+  expect notice(tab).ends_with("No step fits at 860 kbps.") and tab.count(css(".unkept")) == 0
+}
+
+test "the arrow keys go through every setting, though the pin changes cards or has none" {
+  pin_lists: List<List<Rate>> = [[860], [430, 860]]
+  for pins in pin_lists {
+    tab = open_project(example_pinned(5, pins))
+    tab.focus(css(".step:has(#setting-at-860) .pin"))
+    tab.press("tab")
+    for id in 0..5 {
+      tab.press("down")
+      expect saved_project(tab).limits.pin_settings.size == 1
+      expect tab.value("Setting at 860 kbps") == "{id}" and tab.is_focused("Setting at 860 kbps")
+    }
+
+    for _ in 0..5 { tab.press("up") }
+    expect choices(tab) == List<Text>.filled(pins.size, "Best")
+      and tab.is_focused("Setting at 860 kbps")
+  }
+}
+
+test "the choices fit a phone, with their reasons" {
+  tab = open_project(example_pinned(8, [320, 430, 860]))
+  tab.resize(320, 640)
+  set_aside(tab, 20, 32)
+  choose_setting(tab, "320 kbps of video", "720p · 30 fps")
+  choose_setting(tab, "860 kbps of video", "240p · 15 fps")
+  expect tab.count(css(".unkept")) == 1 and reason(tab).ends_with("starts at 330 kbps of video.")
+  expect not tab.overflows_horizontally(css("html"))
+  expect not tab.overflows_horizontally(css(".step:has(#setting-at-320)"))
+}
+
+test "a choice that's made with the keys is undone with them" {
+  tab = open_project(example_pinned(1, [430]))
+  tab.press_in("Setting at 430 kbps", "end")
+  expect choices(tab) == ["720p · 30 fps"] and scores(tab) == ["36.1"]
+  tab.press("ctrl+z")
+  expect choices(tab) == ["Best"] and scores(tab) == ["81.4"]
+}

@@ -8,15 +8,13 @@ import ../state/workspace
 pub view PinNotice() {
   live unpinned = workspace.project.without_pins()
   live free = Answer.of(@unpinned, results.connections)
-  live unkept =
-    results.limits.pins.filter(pin => not results.ladder.steps.any(it => it.rate == pin))
 
   <div class="alert pins">
     <Icon name={icons.pin}/>
     <p role="status">
       {cost_against(@free)}
-      if not @unkept.is_empty() {
-        " No step fits at {@unkept.map(pin => results.video_text(pin)).join(" or ")}."
+      if not results.unkept_pins.is_empty() {
+        " No step fits at {results.unkept_pins.map(pin => results.video_text(pin)).join(" or ")}."
       }
     </p>
     <button class="small" on.click={workspace.change(@unpinned)}>"Unpin all"</button>

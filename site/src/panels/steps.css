@@ -22,3 +22,6 @@ li > :last-child { grid-row: 6 }
 
 .pin { grid-area: 2 / 1; place-self: end }
 .pin[aria-pressed="true"] { background: var(--primary); color: var(--primary-foreground) }
+
+.unkept { display: grid; grid-template-columns: minmax(0, 1fr); gap: 0 }
+.unkept > p { margin: 0 }

@@ -1,7 +1,7 @@
 // The ladder itself, as a card for each step.
 import icons { Icon }
 import ../rules/edge { Step }
-import ../rules/units { rate_text, score_text }
+import ../rules/units { Rate, rate_text, score_text }
 import ../state/results
 import ../state/workspace
 import ./pin_setting { PinSetting }
@@ -25,6 +25,9 @@ pub view StepsPanel() {
       </ol>
     } else {
       <p class="empty">{why_no_steps()}</p>
+    }
+    for pin in results.unkept_pins {
+      if results.limits.pin_settings.has(pin) { <UnkeptPin pin={pin}/> }
     }
   </section>
 }
@@ -95,6 +98,17 @@ view StepCard(at: Size, step: Step) {
       class={if @is_readable { "readable" } else { "unreadable" }}
     />
   </li>
+}
+
+// A choice can cost a pin its card, and there has to be a way to choose again.
+view UnkeptPin(pin: Rate) {
+  <div class="alert warning unkept">
+    <p>
+      <b>"No step fits at {results.video_text(pin)}."</b>
+      " Steps have to rise in readability, and keep to your limits."
+    </p>
+    <PinSetting pin={pin}/>
+  </div>
 }
 
 view Share(callers: Int, ...div) {

@@ -33,6 +33,7 @@ pub live answer = Answer.of(workspace.project, @connections)
 pub live ladders = @answer.by_size
 pub live ladder = @answer.ladder
 pub live tally = @answer.tally
+pub live unkept_pins = @limits.pins.filter(pin => not @ladder.steps.any(it => it.rate == pin))
 
 // A proof can't follow live values, so these are checked after each event of every page test.
 tested claim @ladder.steps.size <= workspace.project.limits.steps
