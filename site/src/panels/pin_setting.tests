@@ -1,7 +1,7 @@
 import json
 import test_tabs { BrowserTab, css, open_tab }
 import ../driver {
-  choose_setting, example_pinned, open_project, outcomes, saved_project, set_aside, slide,
+  choose_setting, example_pinned, open_project, outcomes, point_at, saved_project, set_aside, slide,
   step_rates,
 }
 import ../rules/curve { Point }
@@ -225,4 +225,54 @@ test "a choice that's made with the keys is undone with them" {
   expect choices(tab) == ["720p · 30 fps"] and scores(tab) == ["36.1"]
   tab.press("ctrl+z")
   expect choices(tab) == ["Best"] and scores(tab) == ["81.4"]
+}
+
+// The small project's one step is pinned at 400 kbps, where 240p scores 60 and 480p scores 45.
+fn open_with_480p_at_400() -> BrowserTab {
+  tab = open_project()
+  tab.click("At most 1 step")
+  tab.click("Pin step 1")
+  choose_setting(tab, "400 kbps", "480p · 30 fps")
+  tab
+}
+
+test "the chart's steps and the callers follow a choice, and the upper edge doesn't" {
+  edge = open_project().attribute(css(".edge"), "d")
+  tab = open_with_480p_at_400()
+  expect tab.attribute(css(".stairs"), "d") == "M48.07 100.00H48.07V55.00H100"
+  expect tab.count(css(".tag.tone-2")) == 1 and tab.attribute(css(".edge"), "d") == edge
+  tab.focus("Connection speed to look at")
+  for _ in 0..6 { tab.press("shift+right") }
+  expect tab.texts(css(".readout dd"))[..3]
+    == ["400 kbps", "60.0 with 240p · 15 fps", "45.0 with 480p · 30 fps"]
+  expect tab.texts(css(".people tbody tr:nth-child(4) :is(th, td)"))
+    == ["Dee", "400 kbps", "Unreadable", "1: 480p · 30 fps", "45.0", "–"]
+  tab.click("Project")
+  tab.click("Download the callers as CSV")
+  expect tab.downloads()[0].text().lines()[4] == "Dee,400,Unreadable,1,45.0,400"
+}
+
+fn pick_up_the_step(tab: BrowserTab) {
+  point_at(tab, 400.0, 60.0, band: css(".rail"))
+  tab.pointer_down()
+  point_at(tab, 100.0, 60.0, band: css(".rail"))
+}
+
+test "a choice is dragged with its pin, even through rates where it can't be sent" {
+  tab = open_with_480p_at_400()
+  pick_up_the_step(tab)
+  expect formats(tab) == ["240p · 15 fps"] and choices(tab) == ["480p · 30 fps"]
+  point_at(tab, 1600.0, 60.0, band: css(".rail"))
+  tab.pointer_up()
+  expect scores(tab) == ["95.0"] and choices(tab) == ["480p · 30 fps"]
+  expect saved_project(tab).limits.pin_settings.keys() == [1600]
+}
+
+test "a drag doesn't bring back a choice whose setting another tab has removed" {
+  tab = open_with_480p_at_400()
+  pick_up_the_step(tab)
+  tab.store(:local, "project", json.encode(saved_project(tab).without_setting(2)))
+  point_at(tab, 1600.0, 60.0, band: css(".rail"))
+  tab.pointer_up()
+  expect scores(tab) == ["80.0"] and choices(tab) == ["Best"]
 }
