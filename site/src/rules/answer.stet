@@ -1,5 +1,5 @@
 // The ladder that the page shows, which takes its settings and limits straight from the project.
-import ./edge { Step, is_offered }
+import ./edge { Step, is_offered, step_at }
 import ./ladder { Ladder, Tally }
 import ./merit { Goal, merit_of, readable_count, total_score }
 import ./planner { has_the_right_setting, options, plan }
@@ -32,6 +32,11 @@ pub fn Answer.of(project: Project, connections: [Int]) -> Answer {
     step.format.fps >= limits.min_fps
       and is_offered(step, settings, limits.min_fps)
       and has_the_right_setting(step, settings, limits)
+  }
+
+  // Only a pin's own choice takes a step off the upper edge.
+  claim every step in result.ladder.steps {
+    limits.pin_settings.has(step.rate) or step_at(settings, limits.min_fps, step.rate) == some(step)
   }
 
   // And they're no tighter than the team set them.

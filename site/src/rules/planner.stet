@@ -37,12 +37,31 @@ pub fn Limits.for_settings(self, settings: [Setting]) -> Limits {
 
 // The setting that the team chose for a pin at this rate, whether or not it can be sent.
 pub fn chosen_setting(settings: [Setting], limits: Limits, rate: Rate) -> read Setting? {
+  claim if result is some(chosen) {
+    settings.has(chosen) and limits.pin_settings.get(rate) == chosen.id
+  } else {
+    every setting in settings { limits.pin_settings.get(rate) != setting.id }
+  }
+
   id = try limits.pin_settings.get(rate)
   settings.first_where(it => it.id == id)
 }
 
 // What a step at this rate would send: the chosen setting if that can be sent, or else the best.
 pub fn option_at(settings: [Setting], limits: Limits, rate: Rate) -> Step? {
+  spec best = step_at(settings, limits.min_fps, rate)
+  claim if result is some(step) {
+    step.rate == rate
+      and is_offered(step, settings, limits.min_fps)
+      and has_the_right_setting(step, settings, limits)
+  }
+
+  // A choice changes nothing at any other rate, and "Best" changes nothing at all.
+  claim if not limits.pin_settings.has(rate) { result == best }
+
+  // No choice leaves a rate with nothing to send, or promises more than the upper edge does.
+  claim (result is none) == (best is none) and (result?.score else 0) <= (best?.score else 0)
+
   if chosen_setting(settings, limits, rate) is some(setting)
       and setting.format.fps >= limits.min_fps
       and setting.curve.score_at(rate) is some(score) {
