@@ -1,0 +1,75 @@
+# Reviews
+
+## 2027-01-09, at 35cf3d8
+
+In Chromium, I tried pins and their settings by keyboard, adding and removing settings, two tabs, full
+storage, replacing a project and getting it back, a file cut short, 300 random steps, 50,000 callers,
+12,000 ratings, and pictures at 1280 and 320 px. On 100 random projects of one or two steps, with pins,
+choices, headroom and sound, the ladder and its counts matched a search of every ladder that the page
+considers. I also gave the two readers some 60 odd pastes. There are two bugs.
+
+### Bug 1: a semicolon in a CSV's notes loses the row, or gives the caller a wrong speed
+
+Give this to Paste callers, with the example's curves:
+
+    Name,Download,Upload,Notes
+    Ana,3000,100,"wifi; upstairs"
+    Bo,3000,100,wifi; upstairs
+    Cy,500,400,ok
+    Dee,3000,100,retested; 2800; 950
+
+**Right:** four callers, with Ana, Bo and Dee at 100 kbps, so 1 of 4 is readable. This is ordinary CSV, and
+README.md says that other columns "are ignored wherever they stand", and that a heading of this kind makes a
+row's connection the slower of its two speeds.
+
+**Seen:** "2 of 2 callers would get readable signing". Ana and Bo are left out, each as "has no download
+speed that can be read", which is false. With no warning, Dee becomes a caller named
+`Dee,3000,100,retested`, at 950 kbps, and is listed as readable.
+
+Such rows are left out in other pastes too:
+
+- `Ana,"wifi; upstairs",300` under `Name,Notes,Speed` "doesn't end with a speed".
+- A speed test whose browser column has `"Mozilla/5.0 (Windows NT 10.0; Win64; x64)"` "has no
+  download speed".
+- In Paste ratings, `360p,25,200,30,"hands blur; face ok"` under `Size,FPS,kbps,Rating,Comment` "needs a
+  picture size", so the curve is fitted without that rating.
+
+### Bug 2: the arrow keys go on to move a different pin
+
+Enter the ticket's case 4: at most three steps, with pins at 200 kbps (360p), 500 (480p) and 1,200 (720p).
+Focus step 3 on the chart, and press the left arrow 15 times, as holding it down would.
+
+**Right:** only the 720p pin moves, or else it stops where it would no longer fit. The pin at 500 was never
+chosen, so it stays there.
+
+**Seen:** the 13th press takes the 720p pin to 890, where no step fits. The focus is then on the 480p pin,
+and the next two presses move that to 480 kbps. The saved pins are 200, 480 and 890, and the page has no
+warning left on it. The right arrow then moves the 480p pin too, and doesn't bring the 720p one back.
+
+If the focus falls on a step that isn't pinned, the keys add a pin. That needs no choice of setting. With
+at most two steps, pinned at 5,000 and 6,000 on "Best", press Shift and the right arrow three times on
+step 1. The pins are then 230, 6,000 and 6,100, and five callers lose a readable picture.
+
+### For the owner to decide
+
+I saw each of these. They follow README.md or the ticket, or neither rules them out, but they could hurt.
+
+1. **Should an unpinned step take a lower setting, when the best would outscore a pin above it?** Paste the
+   ratings `480p,30,200,50`, `480p,30,600,72`, `480p,30,1000,80`, `720p,30,400,85` and `720p,30,1000,95`,
+   and callers at 700, 800 and 1,200. With two steps, pin 1,000 on 480p. The other step goes at 390, and
+   two callers are unreadable. A step of 480p at 700 would make all three readable, but has to be pinned by
+   hand. So the page overstates what sending 480p has to cost.
+2. **Should a pin with no step have its own Unpin?** It has no tag to move and no pin button, so only Undo,
+   making it fit again, or "Unpin all" gets rid of it. The last forgets every other pin and choice.
+3. **Should a pin take any rate?** A drag or a key gives only two significant digits, as from 1,200 to
+   1,300, so a ladder that runs at 1,250 or 365 kbps can't be entered.
+4. **Should a second heading be obeyed, or stop the paste?** Paste callers opens on the old text, so it's
+   natural to add an export to it. After `Name,Speed (Mbps)` and `Ana,2`, the lines `Name,Speed (kbps)` and
+   `Bo,90` give Bo 90,000 kbps. Only the second heading is reported.
+5. **Should these be reported, since each makes a slow caller look fast?**
+   - `Ana,3,90` under `Name,Download (Mbps),Upload (Kbits/s)` is 3,000 kbps, as that unit isn't known.
+   - `0.1,5` under `Up (Mbps),Down (Mbps)` is a caller named "0.1", at 5,000 kbps.
+   - `90,25` under `Speed (kbps),Plan speed (Mbps)` is a caller named "90", at 25,000 kbps.
+   - `Ana,3000,250` under `Name,Download,Upload,Ping`, having lost its upload, is 250 kbps.
+6. **Should these rows be kept apart?** All those named `-` or `No caller ID` are one caller. So are all the
+   tests against one server, under `Server Name,Download,Upload`. Rows named `Total` or `Average` are callers.
