@@ -73,3 +73,82 @@ I saw each of these. They follow README.md or the ticket, or neither rules them 
    - `Ana,3000,250` under `Name,Download,Upload,Ping`, having lost its upload, is 250 kbps.
 6. **Should these rows be kept apart?** All those named `-` or `No caller ID` are one caller. So are all the
    tests against one server, under `Server Name,Download,Upload`. Rows named `Total` or `Average` are callers.
+
+## 2027-01-09, at c6326b0
+
+A second review of the same code, which looks where the first didn't. In Chromium, on the released site, I
+tried dragging by mouse and by touch, cancelled drags, the sliders, the ends of Undo, blocked storage,
+sorting and searching the callers, the downloads, opening a file twice, fitting awkward ratings, and some 20
+more pastes. On 60 random projects of 3 to 8 steps and up to 12 settings, with pins on "Best", headroom and
+sound, the ladder did as well as a search of my own. There are three more bugs. The two above are still open.
+
+### Bug 3: under a "Surname" column, everyone with the same first name is one caller
+
+Give this to Paste callers, with the example's curves:
+
+    First name,Surname,Speed
+    Ana,Lopez,100
+    Ana,Smith,3000
+    Ana,Chen,900
+    Bo,Lee,900
+
+**Right:** four callers, of whom three are readable, as with "Last name" in place of "Surname". SPEC.md counts
+each caller once, and README.md says that a name is any column "whose heading ends in 'name'".
+
+**Seen:** "1 of 2 callers would get readable signing". The three Anas are one caller, "Ana", at 100 kbps, and
+the ladder has lost its 720p step. The dialog does say "First name tells callers apart", but no line is
+reported, and the page has no warning.
+
+`Name,Surname,Download,Upload` merges people too. "Username" and "CallerID" go wrong the other way: under
+`Username,Speed`, the rows `ana,100`, `ana,900` and `ana,800` are three callers, of whom two are readable.
+They should be one, who's unreadable.
+
+### Bug 4: a line break in a quoted cell loses callers, and makes up others
+
+A spreadsheet writes this for addresses of two lines:
+
+    Name,Address,Speed
+    Ana,"1 High St
+    Leeds, UK",100
+    Bo,"9 Mill Rd
+    Leeds, UK",3000
+    Cy,York,400
+
+**Right:** Ana at 100, Bo at 3,000 and Cy at 400, so 2 of 3 are readable. If a caller has to be on one line,
+both halves of each row should be reported. Either way there's no caller named Leeds, since README.md says
+that only the names and IDs say who a caller is, and that nobody is made up.
+
+**Seen:** "1 of 2 callers would get readable signing". They're Cy and "Leeds", at 100 kbps, who is Ana and Bo
+merged. Only lines 2 and 4 are reported, each as "doesn't end with a speed".
+
+Below, ⏎ is the line break. Under `Name,Download,Upload,Notes`, the row
+`Ana,3000,100,"Retested⏎Monday,2800,950⏎Tuesday,2900,900"` adds a readable caller named Monday, at 950 kbps.
+In Paste ratings, `360p,25,"blurry⏎hands",200,30` under `Size,FPS,Comment,kbps,Rating` is left out, as "needs
+a data rate". None of these has a semicolon, so this isn't bug 1.
+
+### Bug 5: a slider whose touch is interrupted shows a limit that isn't saved
+
+This one is small. On a touch screen of 390 px, with the example, drag Headroom to 34%, and have the touch
+cancelled before the finger lifts, as a phone does when something interrupts it. I sent the cancel with
+DevTools' `Input.dispatchTouchEvent`, and had no real phone.
+
+**Right:** either the slider goes back to 0, or 34% is saved and can be undone. README.md says that headroom
+is "saved and undone like the other limits".
+
+**Seen:** the page goes on showing 34% and "193 of 240", but Undo is disabled and nothing is stored. A reload
+gives 0% and "207 of 240", with no warning.
+
+### More for the owner to decide
+
+I saw each of these too. README.md doesn't rule them out, but they could hurt.
+
+7. **Should replacing a project ask first, or keep a copy?** "Start empty" and "Load the example" overwrite
+   the only saved project at one click, and say "Undo brings back what you had". It doesn't after a reload, a
+   change in another tab, or 100 more changes. Each press of an arrow key is a change, so taking Sound to 128
+   by keyboard is enough to lose the project for good.
+8. **Should a step be able to go back to the first readable rate?** With at most one step, the example's is at
+   183 kbps. Drag it away and back, or just 4 px downward, and it's pinned at 180, where "0 of 240" are
+   readable in place of 207. The right arrow skips to 190. The page does give the cost, and Undo mends it.
+9. **Should a fitted curve follow a sudden rise?** It has at most five handles. Rate one setting 10, 12, 15,
+   20, 85, 88, 90, 92 and 93 at 100, 150, 200, 300, 400, 600, 800, 1,200 and 2,000 kbps. The curve gives 68.8
+   at 400, which is unreadable, though viewers gave it 85. The page only says that it misses by 6.0 on average.
