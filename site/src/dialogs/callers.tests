@@ -282,3 +282,36 @@ test "each direction's unit is named, or can be chosen if the heading gives neit
   tab.type("Callers", "Name,Download speed\nAna,450")
   expect tab.count(css(".directions")) == 0
 }
+
+test "a note doesn't make a slow caller readable, or leave them out" {
+  for note in ["retested; 2800; 950", "\"Retested\nMonday,2800,950\nTuesday,2900,900\""] {
+    tab = open_tab("/", browser: note)
+    paste(
+      tab,
+      "Name,Download,Upload,Notes\nAna,3000,100,\"wifi; upstairs\"\nBo,3000,100,wifi; upstairs\n"
+        + "Cy,500,400,ok\nDee,3000,100,{note}",
+    )
+
+    expect tab.count(css(".problems")) == 0
+    tab.click("Use 4 callers")
+    expect verdict(tab) == "1 of 4 callers would get readable signing"
+    expect step_rates(tab) == ["100 kbps", "400 kbps"]
+  }
+}
+
+test "an address of two lines is part of its caller's row" {
+  tab = open_tab("/")
+  paste(
+    tab,
+    "Name,Address,Speed\nAna,\"1 High St\nLeeds, UK\",100\nBo,\"9 Mill Rd\nLeeds, UK\",3000\n"
+      + "Cy,York,400\nDee,\"2 Park Rd\nHull\",\nEd,York,",
+  )
+
+  expect tab.texts(css(".problems p")) == [
+    "Line 7, “Dee,\"2 Park Rd Hull\",”, doesn't end with a speed.",
+    "Line 9, “Ed,York,”, doesn't end with a speed.",
+  ]
+
+  tab.click("Use 3 callers")
+  expect verdict(tab) == "2 of 3 callers would get readable signing"
+}

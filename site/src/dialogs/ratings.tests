@@ -78,3 +78,17 @@ test "ratings that look as if they're out of 5 are queried" {
   paste(tab, "360p, 25, 400, 4.5")
   expect tab.is_visible("No rating is above 10. Are they out of 100?")
 }
+
+test "a comment loses no rating" {
+  tab = open_project()
+  paste(
+    tab,
+    "Size,FPS,Comment,kbps,Rating\n360p,25,\"blurry\nhands\",200,30\n"
+      + "360p,25,hands blur; face ok,400,70\n360p,25,\"ok; sharp\",800,85",
+  )
+
+  expect tab.count(css(".problems")) == 0
+  tab.click("Use 3 ratings")
+  tab.click("Paste ratings")
+  expect tab.value("Ratings") == "360p, 25, 200, 30.0\n360p, 25, 400, 70.0\n360p, 25, 800, 85.0\n"
+}
