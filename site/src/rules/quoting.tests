@@ -1,6 +1,7 @@
 // Notes and addresses in both kinds of paste, whose punctuation mustn't be taken for dividers.
 import ./callers { CallerList }
 import ./ratings { read_ratings }
+import ./units { Rate }
 
 // The callers, and then the number of each row that's reported.
 fn callers(text: Str) -> Text {
@@ -77,5 +78,79 @@ test "semicolons still divide a row with no comma outside quotes, or under any o
   expect callers("Name,Speed (Mbps)\n\"Fox, Jo\";2\nDee;\"0,5\"") == "Fox, Jo=2000 Dee=500"
   for heading in ["", "Name;Speed\n", "Name\tSpeed\n", "Connection speeds,\n"] {
     expect callers("{heading}Dee;0,5 Mbps") == "Dee=500"
+  }
+}
+
+// The next test draws a sheet, writes it out as a spreadsheet would, and expects to get back the
+// numbers that were drawn. Some of these pieces would pass for a row, if they got out of their
+// cell.
+table Piece   | text: Str {
+  word        | "ok"
+  space       | " "
+  comma       | ","
+  comma_space | ", "
+  semicolon   | ";"
+  tab         | "\t"
+  line_break  | "\n"
+  quote       | "\""
+  caller      | "Mo,2800,950"
+  rating      | " 360p 25 400 78 "
+}
+
+// A row with no `kbps` has to be reported. Its `note` is quoted, and its `remark` isn't.
+data Record { kbps: Rate?, note: List<Piece>, remark: List<Piece> }
+
+fn Record.quoted_note(self) -> Text {
+  "\"{@note.map(it => Text(it.text)).join("").replace("\"", "\"\"")}\""
+}
+
+// A remark keeps what needs no quotes beside this divider. Any quote is in the middle of it.
+fn Record.plain_remark(self, divider: Str) -> Text {
+  kept = @remark.filter(piece => match piece {
+    :word | :space | :quote | :rating => true
+    :comma | :comma_space | :caller => not divider.has(',')
+    :semicolon => divider != ";"
+    :tab | :line_break => false
+  })
+
+  "so{kept.map(it => Text(it.text)).join("")}"
+}
+
+// Each has a heading, and a row in which # stands for its number, and $ for its kbps.
+const sheets: List<(Text, Text)> = [
+  ("Name|Note|Remark|Speed", "c#|NOTE|REMARK|$"),
+  ("Note|Name|Remark|Speed", "NOTE|c#|REMARK|$"),
+  ("Name|Remark|Download|Upload|Note", "c#|REMARK|9000|$|NOTE"),
+  ("Name|Note|Download|Upload|Remark", "c#|NOTE|$|9000|REMARK"),
+  ("Note|Size|FPS|kbps|Rating|Remark", "NOTE|360p|25|$|70|REMARK"),
+  ("Size|Remark|FPS|kbps|Rating|Note", "360p|REMARK|25|$|70|NOTE"),
+]
+
+test "whatever a sheet's notes say, each row gives its own numbers, or is reported" (
+  records: List<Record>,
+) {
+  for (heading, pattern) in sheets {
+    is_ratings = heading.contains("Rating")
+    for divider in ["\t", ";", ",", ", "] {
+      var text = heading.replace("|", divider), read = List<Text>(), reported = List<Text>()
+      for at, record in records {
+        remark = record.plain_remark(divider)
+        has_two_readings =
+          divider.has(',') and remark.split(';').list().size == heading.split('|').list().size
+        if record.kbps is some(kbps) and not has_two_readings {
+          read.push(if is_ratings { "{kbps}=70" } else { "c{at}={kbps}" })
+        } else {
+          reported.push("?{text.lines().size + 1}")
+        }
+
+        row = pattern
+          .replace("|", divider)
+          .replace("#", "{at}")
+          .replace("$", record.kbps.map(it => "{it}") else "")
+        text.add("\n{row.replace("NOTE", record.quoted_note()).replace("REMARK", remark)}")
+      }
+
+      expect (if is_ratings { ratings(text) } else { callers(text) }) == (read + reported).join(" ")
+    }
   }
 }
