@@ -4,6 +4,7 @@ import ./pasted {
   Line, Title, Unit, columns_of, looks_like_speed, names_speed, needs_converting, numbered_lines,
   read_callers_speed, title_of, unit_in, without_blanks, words_of,
 }
+import ./quoting { divider_of, masked }
 
 // `text` is the line as it was divided. `cells` has just the columns that aren't blank.
 pub type Row {
@@ -115,7 +116,7 @@ fn is_full_heading(row: Row) -> Bool {
     and not row.cells.any(cell => looks_like_speed(cell))
 }
 
-fn has_tabs(lines: [Line]) -> Bool { lines.any(line => line.text.has('\t')) }
+fn has_tabs(lines: [Line]) -> Bool { lines.any(line => line.has_tabs()) }
 
 // Unless tabs divide some line, those around one such as "Ana, 450" are only a margin.
 fn text_to_divide(line: Line, is_tabbed: Bool) -> Text {
@@ -230,8 +231,9 @@ pub fn Heading.ends_with_speed(self) -> Bool { @speed_column == @titles.size - 1
 
 // Whether the line has a comma that can't be part of a number, as in "Ana,300" or "300,450,800".
 fn has_dividing_comma(line: Str, unit: Unit) -> Bool {
-  if line.has('\t') or line.has(';') or line.contains(", ") { return false }
-  line.words().any(word => word.has(',') and read_callers_speed(word, unit) is none)
+  outside = masked(line).utf8_lossy()
+  if divider_of(line) != ',' or outside.contains(", ") { return false }
+  outside.words().any(word => word.has(',') and read_callers_speed(word, unit) is none)
 }
 
 // Divides a line by what it alone shows, since a heading has to be read before its rows are.
@@ -241,10 +243,8 @@ fn divide_alone(line: Line, is_tabbed: Bool) -> Row {
 }
 
 fn divide(line: Line, text: Str, is_csv: Bool) -> Row {
-  commas_can_divide = not text.has('\t') and not text.has(';')
-
   // A comma with nothing after it isn't part of a number, so it begins a blank column.
-  var columns = if commas_can_divide and text.strip_suffix(",") is some(rest) {
+  var columns = if divider_of(text) == ',' and text.strip_suffix(",") is some(rest) {
     columns_of(rest, is_csv) + [""]
   } else {
     columns_of(text, is_csv)

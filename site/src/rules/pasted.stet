@@ -1,6 +1,6 @@
 // What the readers of pasted callers and pasted ratings have in common.
-import csv
 import unicode
+import ./quoting { cells_of, divider_of, ends_in_quotes, masked }
 
 // A line that couldn't be read. Lines are numbered from 1.
 pub data Problem { key line: Int, text: Text, reason: Text }
@@ -96,14 +96,13 @@ pub fn are_digits(text: Str) -> Bool {
 // Splits a line at its tabs, or else its semicolons, or else its commas. A comma that has no space
 // after it may be part of a number, so it only divides cells if `is_csv`.
 pub fn columns_of(line: Str, is_csv: Bool) -> List<Text> {
-  cells = if line.has('\t') {
-    csv_cells(line, '\t')
-  } else if line.has(';') {
-    csv_cells(line, ';')
-  } else if line.contains(", ") and not line.has('"') {
+  divider = divider_of(line)
+  cells = if divider != ',' or line.has('"') {
+    cells_of(line, divider)
+  } else if line.contains(", ") {
     line.split_text(", ").flat_map(cell => with_blanks_after(cell))
-  } else if is_csv or line.has('"') {
-    csv_cells(line, ',')
+  } else if is_csv {
+    cells_of(line, ',')
   } else {
     [Text(line)]
   }
@@ -124,36 +123,42 @@ fn with_blanks_after(cell: Str) -> List<Text> {
 
 pub fn without_blanks(columns: [Text]) -> List<Text> { columns.filter(cell => not cell.is_empty()) }
 
-// A stray quote is kept as it is.
-fn csv_cells(line: Str, separator: csv.Separator) -> List<Text> {
-  rows = csv.rows(line, separator) catch _ { return line.split(separator).map(cell => Text(cell)) }
-  rows.first() else []
-}
+// A row of the paste, which runs from line `number` to line `last`. Those only differ if a quoted
+// cell has line breaks. `text` is trimmed, and `with_end_tabs` keeps the tabs at its ends, which
+// may stand for blank cells.
+pub data Line { number: Int, last: Int, text: Text, with_end_tabs: Text }
 
-// `text` is trimmed. `with_end_tabs` keeps the tabs at its ends, which may stand for blank cells.
-pub data Line { number: Int, text: Text, with_end_tabs: Text }
+// Whether it has a tab that's neither quoted nor at one of its ends.
+pub fn Line.has_tabs(self) -> Bool { divider_of(@text) == '\t' }
 
-// The lines that have something on them, with their numbers.
+// The rows that have something in them, with their lines' numbers.
 pub fn numbered_lines(text: Str) -> List<Line> {
-  spec pasted = with_plain_breaks(text).lines()
+  spec pasted = lines_in(text)
   claim are_in_order(result)
   claim every line in result {
-    1 <= line.number <= pasted.size
+    1 <= line.number <= line.last <= pasted.size
       and not line.text.is_empty()
-      and line.text == unicode.trim(pasted[line.number - 1])
+      and line.text == unicode.trim(pasted[line.number - 1..line.last].join("\n"))
   }
 
   claim every at, line in pasted {
-    unicode.trim(line).is_empty() or any kept in result { kept.number == at + 1 }
+    unicode.trim(line).is_empty() or any kept in result { kept.number <= at + 1 <= kept.last }
   }
 
-  var lines = List<Line>()
-  for at, line in with_plain_breaks(text).lines() {
-    trimmed = unicode.trim(line)
-    if trimmed.is_empty() { continue }
-    (before, after) = line.cut_text(trimmed)
-    with_end_tabs = "{tabs_in(before)}{trimmed}{tabs_in(after else "")}"
-    lines.push(Line { number: at + 1, text: trimmed, with_end_tabs })
+  all = lines_in(text)
+  goes_on = ends_in_quotes(all)
+  var lines = List<Line>(), first = 0
+  for at in 0..all.size {
+    if goes_on[at] and at + 1 < all.size { continue }
+    row = all[first..at + 1].join("\n")
+    trimmed = unicode.trim(row)
+    if not trimmed.is_empty() {
+      (before, after) = row.cut_text(trimmed)
+      with_end_tabs = "{tabs_in(before)}{trimmed}{tabs_in(after else "")}"
+      lines.push(Line { number: first + 1, last: at + 1, text: trimmed, with_end_tabs })
+    }
+
+    first = at + 1
   }
 
   lines
@@ -161,12 +166,13 @@ pub fn numbered_lines(text: Str) -> List<Line> {
 
 pub spec fn are_in_order(lines: [Line]) -> Bool {
   every later in 0..lines.size {
-    every earlier in 0..later { lines[earlier].number < lines[later].number }
+    every earlier in 0..later { lines[earlier].last < lines[later].number }
   }
 }
 
-pub fn with_plain_breaks(text: Str) -> Text {
-  text.replace("\u{feff}", "").replace("\r\n", "\n").replace("\r", "\n")
+fn lines_in(text: Str) -> List<Text> {
+  plain = text.replace("\u{feff}", "").replace("\r\n", "\n").replace("\r", "\n")
+  plain.lines().map(line => Text(line))
 }
 
 fn tabs_in(margin: Str) -> Text { "\t".repeat(margin.bytes.count(byte => byte == '\t')) }

@@ -5,6 +5,7 @@ import ./pasted {
   Line, Problem, Unit, columns_of, is_heading, needs_converting, numbered_lines, read_scaled,
   read_speed, unit_in, without_blanks, words_of,
 }
+import ./quoting { masked }
 import ./setting { Format, FrameRate, PictureSize, Setting }
 import ./units { Rate, Score, max_rate, min_rate, rate_text, score_text }
 
@@ -88,9 +89,11 @@ data Row { cells: List<Text>, is_spaced: Bool }
 
 fn divide(line: Line) -> Row {
   // Unless tabs divide the line, those around it are only a margin.
-  cells = columns_of(if line.text.has('\t') { line.with_end_tabs } else { line.text }, true)
+  cells = columns_of(if line.has_tabs() { line.with_end_tabs } else { line.text }, true)
   if without_blanks(cells).size != 1 { return Row { cells, is_spaced: false } }
-  Row { cells: line.text.words().map(word => Text(word)), is_spaced: true }
+
+  // The words in a quoted cell aren't cells of their own.
+  Row { cells: masked(line.text).utf8_lossy().words().map(word => Text(word)), is_spaced: true }
 }
 
 fn Layout.of(heading: [Text]) -> Layout fails Refused {
