@@ -315,3 +315,12 @@ test "an address of two lines is part of its caller's row" {
   tab.click("Use 3 callers")
   expect verdict(tab) == "2 of 3 callers would get readable signing"
 }
+
+test "a row that commas or semicolons could divide is explained" {
+  tab = open_tab("/")
+  paste(tab, "Name,Speed (Mbps)\nAna,0.3\nCy;2\nDee;0,5")
+  expect tab.texts(css(".problems p")) == [
+    "Line 4, “Dee;0,5”, has two readings, as its semicolons could divide it too, "
+      + "so divide it by commas, and quote any cell that has either.",
+  ]
+}

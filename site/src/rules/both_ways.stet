@@ -97,12 +97,12 @@ pub fn listing_of(rows: [Row], heading: Heading, directions: Directions, chosen:
   listing
 }
 
-// A row's two speeds, if it's below a heading that has one column for each, and isn't wider than
-// it.
+// A row's two speeds, if it's below a heading that has one column for each, isn't wider than
+// it, and can only be divided one way.
 pub spec fn pair_in(row: Row, heading: Heading, chosen: Unit) -> Pair? {
   some(:found(down, up)) = heading.directions else return none
   fits = row.width() <= heading.titles.size or row.columns.size <= heading.columns.size
-  if not fits or row.line.number < heading.line.number { return none }
+  if not fits or row.line.has_two_dividers or row.line.number < heading.line.number { return none }
   some(Pair {
     download: try read_callers_speed(try row.columns.get(down.at), down.unit else chosen),
     upload: try read_callers_speed(try row.columns.get(up.at), up.unit else chosen),
@@ -169,6 +169,7 @@ fn outcome_of(row: Row, heading: Heading, directions: Directions, chosen: Unit) 
     :repeated => :unread(:repeated_direction)
     :unconverted => :unread(:unconverted)
     :found(down, up) => {
+      if row.line.has_two_dividers { return :unread(:two_dividers) }
       if row.width() > heading.titles.size and not heading.covers(row) {
         return :unread(:shifted_speeds)
       }

@@ -6,7 +6,7 @@ import ./grid { Directions, Grid, Heading, Row, body_of, heading_of }
 import ./headcount { Caller, Headcount, Mention, are_namesakes }
 import ./pasted {
   ChosenUnit, Line, Mark, Problem, Sign, Speed, Unit, are_digits, has_thousands, read_callers_speed,
-  read_scaled, read_speed, without_blanks,
+  read_scaled, read_speed, two_dividers_reason, without_blanks,
 }
 
 // The text is kept as it was pasted, so that it can be corrected later.
@@ -50,6 +50,7 @@ pub type Unread =
   | too_wide
   | unconverted
   | two_readings
+  | two_dividers
   | above_heading
   | undivided
   | no_download
@@ -67,6 +68,7 @@ table Unread.reason(self) -> Str {
   :too_wide           => "has more columns than the heading, so its name isn't clear"
   :unconverted        => "is under a heading in Gbps or bytes, so convert the speeds to kbps or Mbps"
   :two_readings       => "has a speed whose comma or point could mark thousands or decimals, so write it in whole kbps, as in “1250 kbps”"
+  :two_dividers       => two_dividers_reason
   :above_heading      => "is above the heading"
   :undivided          => "has nothing to divide it into the heading's columns"
   :no_download        => "has no download speed that can be read"
@@ -181,6 +183,11 @@ pub fn CallerList.listing(self) -> Listing {
   // No line above the heading is counted.
   claim if result.heading is some(heading) {
     every mention in result.mentions { mention.line >= heading.number }
+  }
+
+  // Nor is one that could be divided by either its commas or its semicolons.
+  claim every mention in result.mentions {
+    any line in body { line.number == mention.line and not line.has_two_dividers }
   }
 
   // No speed in Gbps or bytes is counted.
@@ -385,11 +392,12 @@ spec fn fits(row: Row, heading: Heading, unit: Unit) -> Bool {
   heading.speed_column is some(at) and (row.columns.get(at) else "") != ""
 }
 
-// What's in the speed's column, if the row has no more columns than the heading. Apart from its
-// names and ids, it has to have nothing after that, and no number before it.
+// What's in the speed's column, if the row has one reading, with no more columns than the heading.
+// Apart from its names and ids, it has to have nothing after that, and no number before it.
 spec fn clear_speed(row: Row, heading: Heading, unit: Unit) -> Speed? {
   speed_at = heading.speed_column else return none
   is_clear = heading.has_several_titles()
+    and not row.line.has_two_dividers
     and 1 < row.columns.size <= heading.columns.size
     and speed_at < row.columns.size
     and every at, cell in row.columns {
@@ -559,7 +567,10 @@ fn mentions_in(grid: Grid, row: Row, style: Style) -> List<Mention> fails Unread
     fits(row, heading, style.unit)
   }
 
-  claim if style.needs_converting or grid.is_above_heading(row) { fails }
+  claim if style.needs_converting or grid.is_above_heading(row) or row.line.has_two_dividers {
+    fails
+  }
+
   claim if not style.needs_heading
       and not style.needs_converting
       and not grid.is_above_heading(row)
@@ -579,6 +590,7 @@ fn mentions_in(grid: Grid, row: Row, style: Style) -> List<Mention> fails Unread
 
   if grid.is_above_heading(row) { fail Unread.above_heading }
   if style.needs_converting { fail Unread.unconverted }
+  if row.line.has_two_dividers { fail Unread.two_dividers }
   if style.needs_heading and is_pair(row) {
     fail if row.ends_blank() { Unread.no_speed } else { Unread.needs_heading }
   }

@@ -1,10 +1,9 @@
 // Divides pasted callers into rows and columns. Blank cells keep their places, since they show
 // which column a number is in.
 import ./pasted {
-  Line, Title, Unit, columns_of, looks_like_speed, names_speed, needs_converting, numbered_lines,
-  read_callers_speed, title_of, unit_in, without_blanks, words_of,
+  CommaHeading, Line, Title, Unit, columns_of, looks_like_speed, names_speed, needs_converting,
+  numbered_lines, read_callers_speed, title_of, unit_in, without_blanks, words_of,
 }
-import ./quoting { divider_of, masked }
 
 // `text` is the line as it was divided. `cells` has just the columns that aren't blank.
 pub type Row {
@@ -57,14 +56,14 @@ pub type Heading {
 pub data Grid { heading: Heading?, rows: List<Row>, width: Int }
 
 pub spec fn heading_of(text: Str) -> Line? {
-  lines = numbered_lines(text)
+  lines = lines_of(text)
   at = heading_position(lines) else return none
   some(lines[at])
 }
 
 // The lines that should each be counted or reported, which are all but a heading.
 pub spec fn body_of(text: Str) -> [Line] {
-  lines = numbered_lines(text)
+  lines = lines_of(text)
   at = heading_position(lines) else return lines
   lines[..at] + lines[at + 1..]
 }
@@ -74,7 +73,7 @@ pub fn Grid.of(text: Str) -> Grid {
   claim result.rows.size == body_of(text).size
   claim every at, row in result.rows { row.line == body_of(text)[at] }
 
-  lines = numbered_lines(text)
+  lines = lines_of(text)
   position = heading_position(lines)
 
   // The lines above the heading have no say in how the rest are divided.
@@ -84,13 +83,21 @@ pub fn Grid.of(text: Str) -> Grid {
 
   // "25,000,000" is too fast to be one speed, unless it's in bps.
   unit = if heading?.unit() == :bps { Unit.bps } else { Unit.kbps }
-  texts = lines.map(line => text_to_divide(line, is_tabbed))
-  is_csv = texts[top..].any(it => has_dividing_comma(it, unit))
-  var rows = List.filled_by(lines.size, at => divide(lines[at], texts[at], is_csv))
+  is_csv = lines[top..].any(line => has_dividing_comma(line, is_tabbed, unit))
+  var rows = lines.map(line => divide(line, is_tabbed, is_csv))
 
   width = rows[top..].map(row => row.width()).max() else 0
   if position is some(at) { _ = rows.remove(at) }
   Grid { heading, rows, width }
+}
+
+// The paste's rows. Those under a heading that commas divide are numbered with that in mind.
+fn lines_of(text: Str) -> List<Line> {
+  lines = numbered_lines(text)
+  at = heading_position(lines) else return lines
+  row = divide_alone(lines[at], has_tabs(lines[at..]))
+  heading = CommaHeading.of(row.line, row.text, row.columns) else return lines
+  numbered_lines(text, heading: heading)
 }
 
 const lines_searched_for_heading = 5
@@ -230,29 +237,32 @@ pub fn Heading.is_direction(self, at: Int) -> Bool {
 pub fn Heading.ends_with_speed(self) -> Bool { @speed_column == @titles.size - 1 }
 
 // Whether the line has a comma that can't be part of a number, as in "Ana,300" or "300,450,800".
-fn has_dividing_comma(line: Str, unit: Unit) -> Bool {
-  outside = masked(line).utf8_lossy()
-  if divider_of(line) != ',' or outside.contains(", ") { return false }
+fn has_dividing_comma(line: Line, is_tabbed: Bool, unit: Unit) -> Bool {
+  text = text_to_divide(line, is_tabbed)
+  if line.dividers.divider_of(text) != ',' or line.has_two_dividers { return false }
+  outside = line.dividers.masked(text).utf8_lossy()
+  if outside.contains(", ") { return false }
   outside.words().any(word => word.has(',') and read_callers_speed(word, unit) is none)
 }
 
 // Divides a line by what it alone shows, since a heading has to be read before its rows are.
 fn divide_alone(line: Line, is_tabbed: Bool) -> Row {
-  text = text_to_divide(line, is_tabbed)
-  divide(line, text, has_dividing_comma(text, :kbps))
+  divide(line, is_tabbed, has_dividing_comma(line, is_tabbed, :kbps))
 }
 
-fn divide(line: Line, text: Str, is_csv: Bool) -> Row {
+fn divide(line: Line, is_tabbed: Bool, is_csv: Bool) -> Row {
+  (text, dividers) = (text_to_divide(line, is_tabbed), line.dividers)
+
   // A comma with nothing after it isn't part of a number, so it begins a blank column.
-  var columns = if divider_of(text) == ',' and text.strip_suffix(",") is some(rest) {
-    columns_of(rest, is_csv) + [""]
+  var columns = if dividers.divider_of(text) == ',' and text.strip_suffix(",") is some(rest) {
+    columns_of(rest, is_csv, dividers) + [""]
   } else {
-    columns_of(text, is_csv)
+    columns_of(text, is_csv, dividers)
   }
 
   // If nothing else divides the line, the tabs at its ends do, as after an id with no speed.
   if columns.size == 1 and line.with_end_tabs != text {
-    columns = columns_of(line.with_end_tabs, is_csv)
+    columns = columns_of(line.with_end_tabs, is_csv, dividers)
   }
 
   Row { line, text, cells: without_blanks(columns), columns }

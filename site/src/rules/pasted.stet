@@ -1,6 +1,6 @@
 // What the readers of pasted callers and pasted ratings have in common.
 import unicode
-import ./quoting { cells_of, divider_of, ends_in_quotes, masked }
+import ./quoting { Dividers }
 
 // A line that couldn't be read. Lines are numbered from 1.
 pub data Problem { key line: Int, text: Text, reason: Text }
@@ -93,16 +93,16 @@ pub fn are_digits(text: Str) -> Bool {
   not text.is_empty() and text.bytes.all(byte => byte.is_digit())
 }
 
-// Splits a line at its tabs, or else its semicolons, or else its commas. A comma that has no space
-// after it may be part of a number, so it only divides cells if `is_csv`.
-pub fn columns_of(line: Str, is_csv: Bool) -> List<Text> {
-  divider = divider_of(line)
+// Splits a line at its tabs, its semicolons or its commas. A comma that has no space after it may
+// be part of a number, so it only divides cells if `is_csv`.
+pub fn columns_of(line: Str, is_csv: Bool, dividers: Dividers = :usual) -> List<Text> {
+  divider = dividers.divider_of(line)
   cells = if divider != ',' or line.has('"') {
-    cells_of(line, divider)
+    dividers.cells_of(line, divider)
   } else if line.contains(", ") {
     line.split_text(", ").flat_map(cell => with_blanks_after(cell))
   } else if is_csv {
-    cells_of(line, ',')
+    dividers.cells_of(line, ',')
   } else {
     [Text(line)]
   }
@@ -125,14 +125,45 @@ pub fn without_blanks(columns: [Text]) -> List<Text> { columns.filter(cell => no
 
 // A row of the paste, which runs from line `number` to line `last`. Those only differ if a quoted
 // cell has line breaks. `text` is trimmed, and `with_end_tabs` keeps the tabs at its ends, which
-// may stand for blank cells.
-pub data Line { number: Int, last: Int, text: Text, with_end_tabs: Text }
+// may stand for blank cells. It `has_two_dividers` if either commas or semicolons could divide it.
+pub data Line {
+  number: Int,
+  last: Size,
+  text: Text,
+  with_end_tabs: Text,
+  dividers: Dividers = :usual,
+  has_two_dividers: Bool = false,
+}
+
+pub const two_dividers_reason = "has two readings, as its semicolons could divide it too, "
+  + "so divide it by commas, and quote any cell that has either"
 
 // Whether it has a tab that's neither quoted nor at one of its ends.
-pub fn Line.has_tabs(self) -> Bool { divider_of(@text) == '\t' }
+pub fn Line.has_tabs(self) -> Bool { @dividers.divider_of(@text) == '\t' }
 
-// The rows that have something in them, with their lines' numbers.
-pub fn numbered_lines(text: Str) -> List<Line> {
+// A heading that commas divide, and that ends on line `last`. Any columns beyond its `width` are
+// blank.
+pub data CommaHeading { last: Size, width: Int, columns: Int }
+
+pub fn CommaHeading.of(line: Line, text: Str, columns: [Text]) -> CommaHeading? {
+  width = (try columns.find_last_where(cell => not cell.is_empty())) + 1
+  has_commas = line.dividers.divider_of(text) == ',' and line.dividers.masked(text).has(',')
+  if has_commas and width > 1 {
+    CommaHeading { last: line.last, width, columns: columns.size }
+  } else {
+    none
+  }
+}
+
+// Whether commas divide the row, and its semicolons would give it this heading's columns.
+fn CommaHeading.fits_semicolons(self, row: Str) -> Bool {
+  mask = Dividers.under_commas.masked(row)
+  mask.has(',') and not mask.has('\t') and @width <= mask.count(byte => byte == ';') + 1 <= @columns
+}
+
+// The rows that have something in them, with their lines' numbers. A heading can change where the
+// rows below it end, so once it's been found, they have to be numbered again.
+pub fn numbered_lines(text: Str, heading: CommaHeading? = none) -> List<Line> {
   spec pasted = lines_in(text)
   claim are_in_order(result)
   claim every line in result {
@@ -146,7 +177,9 @@ pub fn numbered_lines(text: Str) -> List<Line> {
   }
 
   all = lines_in(text)
-  goes_on = ends_in_quotes(all)
+  top = all.first_items(heading?.last else all.size).size
+  goes_on =
+    Dividers.usual.ends_in_quotes(all[..top]) + Dividers.under_commas.ends_in_quotes(all[top..])
   var lines = List<Line>(), first = 0
   for at in 0..all.size {
     if goes_on[at] and at + 1 < all.size { continue }
@@ -155,7 +188,14 @@ pub fn numbered_lines(text: Str) -> List<Line> {
     if not trimmed.is_empty() {
       (before, after) = row.cut_text(trimmed)
       with_end_tabs = "{tabs_in(before)}{trimmed}{tabs_in(after else "")}"
-      lines.push(Line { number: first + 1, last: at + 1, text: trimmed, with_end_tabs })
+      lines.push(Line {
+        number: first + 1,
+        last: at + 1,
+        text: trimmed,
+        with_end_tabs,
+        dividers: if first < top { :usual } else { :under_commas },
+        has_two_dividers: first >= top and heading is some(it) and it.fits_semicolons(trimmed),
+      })
     }
 
     first = at + 1

@@ -2,15 +2,19 @@
 // won't do, since each row may have a different divider, and a stray quote is kept as it is.
 import unicode
 
-// A row is divided by the first of these that it has outside quotes.
-const dividers = "\t;,"
+// A row is divided by the first in this order that it has outside quotes. Under a heading that
+// commas divide, a semicolon beside them is likelier to be part of a note.
+pub table Dividers | order: Str {
+  usual            | "\t;,"
+  under_commas     | "\t,;"
+}
 
 const spaces = ascii_set(" ")
 const margin = ascii_set(" \t")
 
 // The text with every byte of its quoted cells turned into a quote, so that the dividers and line
 // breaks that are left are real ones, and are where they were.
-pub fn masked(text: [u8]) -> List<u8> {
+pub fn Dividers.masked(self, text: [u8]) -> List<u8> {
   claim result.size == text.size
 
   var mask = text.list()
@@ -22,12 +26,12 @@ pub fn masked(text: [u8]) -> List<u8> {
     invariant 0 <= at and mask.size == text.size
 
     // Only the start of a cell can open a quote.
-    if quoted_size(text[at..]) is some(size) and ends_cell(text[at + size..], divider) {
+    if quoted_size(text[at..]) is some(size) and @ends_cell(text[at + size..], divider) {
       mask[at..at + size].fill('"')
       at += size
     }
 
-    end = at + (text[at..].find_where(byte => byte == '\n' or divides(byte, divider)) else break)
+    end = at + (text[at..].find_where(byte => byte == '\n' or @divides(byte, divider)) else break)
     divider = if text[end] == '\n' { none } else { text[end] }
     at = text.skip(end + 1, if divider is none { margin } else { spaces })
   }
@@ -36,9 +40,9 @@ pub fn masked(text: [u8]) -> List<u8> {
 }
 
 // Whether this byte ends a cell, in a row that has shown `divider` so far.
-fn divides(byte: u8, divider: u8?) -> Bool {
-  rank = dividers.bytes.find(byte) else return false
-  divider is not some(other) or not dividers.bytes[..rank].has(other)
+fn Dividers.divides(self, byte: u8, divider: u8?) -> Bool {
+  rank = @order.bytes.find(byte) else return false
+  divider is not some(other) or not @order.bytes[..rank].has(other)
 }
 
 // The size of the quoted text that this begins with, if it closes. A quote inside it is doubled.
@@ -57,17 +61,17 @@ fn quoted_size(text: [u8]) -> Size? {
 }
 
 // Whether what follows a closing quote is the end of its line, or the same divider as came before.
-fn ends_cell(rest: [u8], divider: u8?) -> Bool {
+fn Dividers.ends_cell(self, rest: [u8], divider: u8?) -> Bool {
   if rest.get(rest.skip(0, margin)) is none | some('\n') { return true }
   next = rest.get(rest.skip(0, spaces)) else return true
-  if divider is none { dividers.bytes.has(next) } else { next == divider }
+  if divider is none { @order.bytes.has(next) } else { next == divider }
 }
 
 // For each line, whether it ends inside a quoted cell.
-pub fn ends_in_quotes(lines: [Text]) -> List<Bool> {
+pub fn Dividers.ends_in_quotes(self, lines: [Text]) -> List<Bool> {
   claim result.size == lines.size
 
-  mask = masked(lines.join("\n"))
+  mask = @masked(lines.join("\n"))
   var ends = List<Bool>(), rest = mask[..]
   for line in lines {
     ends.push(rest.get(line.size) == '"')
@@ -78,15 +82,15 @@ pub fn ends_in_quotes(lines: [Text]) -> List<Bool> {
 }
 
 // What would divide the row, which is a comma if it has no other divider outside quotes.
-pub fn divider_of(row: Str) -> u8 {
-  mask = masked(row)
-  dividers.bytes.first_where(divider => mask.has(divider)) else ','
+pub fn Dividers.divider_of(self, row: Str) -> u8 {
+  mask = @masked(row)
+  @order.bytes.first_where(divider => mask.has(divider)) else ','
 }
 
 // Splits a row at each `divider` that's outside quotes, and takes the quotes off its cells.
-pub fn cells_of(row: Str, divider: u8) -> List<Text> {
+pub fn Dividers.cells_of(self, row: Str, divider: u8) -> List<Text> {
   var cells = List<Text>(), start = 0
-  for at, byte in masked(row) {
+  for at, byte in @masked(row) {
     invariant 0 <= start <= at
 
     if byte == divider {

@@ -49,10 +49,12 @@ test "a quote in the middle of a cell, or one that never closes, joins no lines"
     "Ana,\"wifi,100\nBo,\"\",3000\nCy,\"ok\",400",
     "Ana,\"wifi,100\nBo,ok,3000\nCy,7\" screen,400",
     "Ana\tsaid, \"hi\t100\nBo\tok\t3000\nCy\tbye\"\t400",
-    "Ana;said, \"hi;100\nBo;ok;3000\nCy;bye\";400",
   ] {
     expect callers("Name,Notes,Speed\n{rows}") == "Ana=100 Bo=3000 Cy=400"
   }
+
+  expect callers("Name;Notes;Speed\nAna;said, \"hi;100\nBo;ok;3000\nCy;bye\";400")
+    == "Ana=100 Bo=3000 Cy=400"
 }
 
 test "under a heading divided by commas, semicolons don't divide a row that has a comma" {

@@ -2,10 +2,9 @@
 // rating, in that order unless a heading gives another.
 import ./curve { Point }
 import ./pasted {
-  Line, Problem, Unit, columns_of, is_heading, needs_converting, numbered_lines, read_scaled,
-  read_speed, unit_in, without_blanks, words_of,
+  CommaHeading, Line, Problem, Unit, columns_of, is_heading, needs_converting, numbered_lines,
+  read_scaled, read_speed, two_dividers_reason, unit_in, without_blanks, words_of,
 }
-import ./quoting { masked }
 import ./setting { Format, FrameRate, PictureSize, Setting }
 import ./units { Rate, Score, max_rate, min_rate, rate_text, score_text }
 
@@ -47,10 +46,20 @@ data Layout {
 
 type Refused { reasons: List<Text> }
 
-type Unread = columns | too_wide | undivided | unconverted | size | fps | rate | score
+type Unread =
+  | two_dividers
+  | columns
+  | too_wide
+  | undivided
+  | unconverted
+  | size
+  | fps
+  | rate
+  | score
 
 fn Unread.reason(self) -> Text {
   match self {
+    :two_dividers => two_dividers_reason
     :columns => "needs four columns: size, frame rate, data rate and rating"
     :too_wide => "has more columns than the heading"
     :undivided => "needs commas or tabs to show which of the heading's columns it has"
@@ -63,17 +72,21 @@ fn Unread.reason(self) -> Text {
 }
 
 pub fn read_ratings(text: Str) -> Ratings {
-  var ratings = Ratings {}, layout = Layout { heading: none }
-  for at, line in numbered_lines(text) {
-    if at == 0 and (is_heading(line.text) or Column.score.is_named_by(line.text)) {
-      layout = Layout.of(divide(line).cells) catch refused {
-        return Ratings { refusals: refused.reasons }
-      }
+  lines = numbered_lines(text)
+  first = lines.first() else return Ratings {}
+  if not (is_heading(first.text) or Column.score.is_named_by(first.text)) {
+    return read_rows(lines, Layout { heading: none })
+  }
 
-      continue
-    }
+  heading = divide(first).cells
+  layout = Layout.of(heading) catch refused { return Ratings { refusals: refused.reasons } }
+  read_rows(numbered_lines(text, CommaHeading.of(first, first.text, heading))[1..], layout)
+}
 
-    (format, point) = read_row(divide(line), layout) catch unread {
+fn read_rows(lines: [Line], layout: Layout) -> Ratings {
+  var ratings = Ratings {}
+  for line in lines {
+    (format, point) = read_row(line, layout) catch unread {
       ratings.problems.push(Problem { line: line.number, text: line.text, reason: unread.reason() })
       continue
     }
@@ -89,11 +102,15 @@ data Row { cells: List<Text>, is_spaced: Bool }
 
 fn divide(line: Line) -> Row {
   // Unless tabs divide the line, those around it are only a margin.
-  cells = columns_of(if line.has_tabs() { line.with_end_tabs } else { line.text }, true)
+  cells =
+    columns_of(if line.has_tabs() { line.with_end_tabs } else { line.text }, true, line.dividers)
   if without_blanks(cells).size != 1 { return Row { cells, is_spaced: false } }
 
   // The words in a quoted cell aren't cells of their own.
-  Row { cells: masked(line.text).utf8_lossy().words().map(word => Text(word)), is_spaced: true }
+  Row {
+    cells: line.dividers.masked(line.text).utf8_lossy().words().map(word => Text(word)),
+    is_spaced: true,
+  }
 }
 
 fn Layout.of(heading: [Text]) -> Layout fails Refused {
@@ -124,9 +141,11 @@ fn Layout.cell(self, row: Row, column: Column) -> Text {
   row.cells.get(@places[Int(column)]) else ""
 }
 
-fn read_row(row: Row, layout: Layout) -> (Format, Point) fails Unread {
+fn read_row(line: Line, layout: Layout) -> (Format, Point) fails Unread {
   if layout.needs_converting { fail Unread.unconverted }
+  if line.has_two_dividers { fail Unread.two_dividers }
 
+  row = divide(line)
   width = (row.cells.find_last_where(cell => not cell.is_empty()) else -1) + 1
   if layout.heading is some(heading) {
     if width > heading.size { fail Unread.too_wide }
