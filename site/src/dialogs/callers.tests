@@ -222,6 +222,14 @@ test "each column that tells callers apart is named, if the heading has several 
   }
 }
 
+test "a surname tells callers with the same first name apart" {
+  tab = open_tab("/")
+  paste(tab, "First name,Surname,Speed\nAna,Lopez,100\nAna,Smith,3000\nAna,Chen,900\nBo,Lee,900")
+  expect tab.texts(css(".told-apart")) == ["First name and Surname tell callers apart."]
+  tab.click("Use 4 callers")
+  expect verdict(tab) == "3 of 4 callers would get readable signing"
+}
+
 test "with no name or id, the page says that every row is counted separately" {
   advice = "No column tells callers apart, so every row is counted separately. "
     + "A column headed “Name” or “ID” would have repeats counted once."

@@ -420,6 +420,19 @@ test "rows are repeats only if each of their names and ids matches" {
   expect read("Name,Speed,ID\nAna,450\nAna,300,") == ["Ana=300"]
 }
 
+test "a heading is a name or an id even with no space before that" {
+  for heading in ["Username", "CallerID", "UserId", "PhoneNumber"] {
+    expect read("{heading},Speed\nana,100\nana,900\nana,800") == ["ana=100"]
+  }
+
+  expect read("Name,Surname,Download,Upload\nAna,Li,900,100\nAna,Fox,900,800")
+    == ["Ana, Li=100", "Ana, Fox=800"]
+}
+
+test "a joined “ID” has to follow a small letter" {
+  expect read("Name,Paid,SSID,Speed\nAna,yes,home,100\nAna,no,work,900") == ["Ana=100"]
+}
+
 test "a wide row is reported if its name can't be told from another column" {
   for heading in ["Name, Date, Speed", "Date, Name, Speed", "Name, , Speed"] {
     expect problems("{heading}\nFox, Jo, 2027-01-04, 450\nBo, 2027-01-04, 300")
