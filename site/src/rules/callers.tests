@@ -757,6 +757,31 @@ fn capitalized(word: Str, capitals: [Bool]) -> Text {
     .join("")
 }
 
+// The next test draws a column's heading from two words, in any capitals, and sees what it does.
+const first_words: List<Text> = ["sur", "caller", "pa", "test"]
+const last_words: List<Text> = ["name", "number", "id", "date", "names", "idea"]
+
+test "a column tells callers apart just if its heading ends in a name, a number or an id" (
+  first_capitals: [Bool; 6],
+  last_capitals: [Bool; 6],
+) {
+  for first in first_words.map(word => capitalized(word, first_capitals)) {
+    for last in last_words.map(word => capitalized(word, last_capitals)) {
+      for gap in ["", " ", "_"] {
+        is_clear_id = gap != "" or (last is "ID" | "Id" and first.bytes.last() is some('a'..='z'))
+        is_label = match last.lower_ascii() {
+          "name" | "number" => true
+          "id" => is_clear_id
+          else => false
+        }
+
+        expect read("Name,{first}{gap}{last},Speed\nAna,a,900\nAna,b,300\nAna,a,100")
+          == if is_label { ["Ana, a=100", "Ana, b=300"] } else { ["Ana=100"] }
+      }
+    }
+  }
+}
+
 // A pair could also be one speed, with its thousands marked, only if both halves are this size.
 type Thousands = Int where 1 <= it <= 999
 type Hundreds = Int where 100 <= it <= 999
