@@ -264,16 +264,23 @@ pub fn needs_converting(heading: Str) -> Bool {
 // says who the caller is, and a hint such as "Connection" may be a speed or a kind of line.
 pub type Title = label | other | hint | speed
 
-const label_words: List<Text> = ["id", "name", "number"]
 const hint_words: List<Text> = ["connection", "rate"]
 const speed_words: List<Text> = ["speed", "speeds", "bandwidth", "bitrate", "download"]
 
 // The last word decides first, since a "Speed test ID" is an id.
 pub fn title_of(cell: Str) -> Title {
   words = words_of(cell)
-  if words is ["caller"] or label_words.has(words.last() else "") { return :label }
+  last = words.last() else ""
+  if words is ["caller"] or last == "id" or ends_in_joined_id(cell) { return :label }
+  if last.ends_with("name") or last.ends_with("number") { return :label }
   if words.any(word => speed_words.has(word)) or unit_in(cell) is not none { return :speed }
   if words.any(word => hint_words.has(word)) or needs_converting(cell) { :hint } else { :other }
+}
+
+// Only its capitals tell the "ID" of "CallerID" from the end of "Paid" or "SSID".
+fn ends_in_joined_id(cell: Str) -> Bool {
+  last = cell.bytes.find_last_where(byte => byte is 'a'..='z' | 'A'..='Z') else return false
+  cell.bytes[..last + 1] is [.., 'a'..='z', 'I', 'D' | 'd']
 }
 
 // Turns "Mb/s" into "mbps". As in `read_speed`, a capital B means bytes.
