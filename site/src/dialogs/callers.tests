@@ -279,6 +279,15 @@ test "speed tests are planned for at the slower of their two directions" {
     == ["Ana, 150 kbps, 88 kbps", "Cy, 400 kbps, 288 kbps", "Bo, 900 kbps, 688 kbps"]
 }
 
+test "a title above speed tests doesn't make their downloads into names" {
+  tab = open_tab("/")
+  paste(tab, "Speed tests\nDownload,Upload\n150,900\n3000,100\n1500,1200")
+  expect tab.texts(css(".heading")) == ["Line 2, “Download,Upload”, is taken as the heading."]
+  expect tab.texts(css(".problems p")) == ["Line 1, “Speed tests”, is above the heading."]
+  tab.click("Use 3 callers")
+  expect verdict(tab) == "1 of 3 callers would get readable signing"
+}
+
 test "each direction's unit is named, or can be chosen if the heading gives neither" {
   tab = open_project()
   paste(tab, "Upload (kbps),ID,Download (Mbps)\n300,1041,20")

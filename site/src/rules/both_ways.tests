@@ -116,6 +116,29 @@ test "titles, names, ids and repeats work as they do with one speed" {
   expect read("Download,Upload\n900,300\n200,800") == "Caller 1=300 Caller 2=200"
 }
 
+test "a heading with both directions needs no name or id to be found under a title" {
+  text = "Speed tests\nDownload,Upload\n150,900\n3000,100\n1500,1200"
+  expect read(text) == "Caller 1=150 Caller 2=100 Caller 3=1200"
+  expect problems(text) == ["1 is above the heading"]
+  expect read("P10 download,P10 upload\n150,900") == "Caller 1=150"
+}
+
+test "it has to be in the first five lines, with the words in different cells, and no speed" {
+  cases: List<(Text, Int?)> = [
+    ("a\n\nb\nc\nd\nDownload,Upload", 6),
+    ("a\nb\nc\nd\ne\nDownload,Upload", none),
+    ("2027\nDownload and upload,Ping", none),
+    ("2027\nDownload,Upload,2 Mbps\nUpload,Download\nDownload,Upload", 3),
+  ]
+
+  for (text, line) in cases { expect CallerList { text }.read().heading?.number == line }
+}
+
+test "any other heading of several columns comes first" {
+  expect CallerList { text: "Customer,Speed\nDownload,Upload" }.read().heading?.number == 1
+  expect CallerList { text: "2027\nDownload,Upload\nName,Speed" }.read().heading?.number == 3
+}
+
 // The next test draws a sheet of speed tests, and works out its callers from the numbers that were
 // drawn. Each cell is in kbps, with a mark that's decimal, unclear or neither.
 type Whole = Int where 1 <= it <= 999
