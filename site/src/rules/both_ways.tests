@@ -139,6 +139,38 @@ test "any other heading of several columns comes first" {
   expect CallerList { text: "2027\nDownload,Upload\nName,Speed" }.read().heading?.number == 3
 }
 
+table Title | line: Str {
+  speeds    | "Speed tests"
+  words     | "Download and upload"
+  dated     | "Callers, January 2027"
+  tabbed    | "Exported\t2027-01-09"
+  numbers   | "150,900"
+  quoted    | "\"Speeds, by day;\nall callers\""
+}
+
+type Titles = List<Title> where it.size <= 4
+type Other = name | date | ping
+
+test "whatever is above a sheet of speed tests, each row is counted at its slower speed" (
+  titles: Titles,
+  other: Other?,
+  places: [u8; 3],
+  speeds: List<(u16, u16)>,
+) {
+  order = [0, 1, 2].sorted_by(at => places[at]).filter(at => at < 2 or other is not none)
+  rows = speeds.map(((down, up)) => [Int(down), Int(up), 7].map(it => "{it}"))
+  for prefix in ["", "P10 "] {
+    heading: List<Text> = ["{prefix}Download", "{prefix}Upload", other?.name else ""]
+    for divider in ["\t", ";", ",", ", "] {
+      sheet = ([heading] + rows).map(cells => order.map(at => cells[at]).join(divider))
+      text = (titles.map(it => Text(it.line)) + sheet).join("\n")
+      reading = CallerList { text, merges_repeats: false }.read()
+      expect reading.callers.map(it => it.speed) == speeds.map(((down, up)) => Int(min(down, up)))
+      expect reading.problems.map(it => it.text) == titles.map(it => Text(it.line))
+    }
+  }
+}
+
 // The next test draws a sheet of speed tests, and works out its callers from the numbers that were
 // drawn. Each cell is in kbps, with a mark that's decimal, unclear or neither.
 type Whole = Int where 1 <= it <= 999
