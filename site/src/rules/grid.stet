@@ -112,6 +112,7 @@ fn heading_position(lines: [Line]) -> Size? {
   could_be_first = names_speed(first.line.text)
   if could_be_first and first.cells.size > 1 { return 0 }
   if rows.find_where(is_full_heading) is some(at) { return at }
+  if rows.find_where(heads_both_directions) is some(at) { return at }
   if could_be_first { 0 } else { none }
 }
 
@@ -120,6 +121,15 @@ fn is_full_heading(row: Row) -> Bool {
   titles = row.cells.map(cell => title_of(cell))
   titles.has(:label)
     and (titles.has(:speed) or titles.has(:hint))
+    and not row.cells.any(cell => looks_like_speed(cell))
+}
+
+// Whether the row has "download" in one column, "upload" in another, and no speed.
+fn heads_both_directions(row: Row) -> Bool {
+  words = row.cells.map(cell => words_of(cell))
+  words.any(it => it.has("download"))
+    and words.any(it => it.has("upload"))
+    and words.count(it => it.has("download") or it.has("upload")) > 1
     and not row.cells.any(cell => looks_like_speed(cell))
 }
 
