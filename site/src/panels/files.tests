@@ -1,6 +1,6 @@
 import csv
 import test_tabs { BrowserTab, css, open_tab }
-import ../driver { open_example_with, open_project, outcomes, set_aside, small_project }
+import ../driver { open_example_with, open_project, outcomes, set_aside, small_project, step_rates }
 import ../rules/callers { CallerList }
 
 with test_tabs
@@ -73,13 +73,43 @@ test "a saved project opens as it was, and clearing can be undone" {
   expect outcomes(tab) == "5 2 1"
 }
 
+fn is_asking(tab: BrowserTab) -> Bool { tab.is_visible("Replace this project?") }
+
+test "a project isn't cleared without asking, and can be saved to a file first" {
+  tab = open_tab("/")
+  tab.click("At most 2 steps")
+  pick(tab, "Start empty")
+  expect is_asking(tab) and tab.has_text(css("dialog"), "will be lost unless you save it to a file")
+  tab.click("Cancel")
+  expect tab.is_focused("Project")
+  tab.reload()
+  expect step_rates(tab).size == 2
+
+  pick(tab, "Start empty")
+  tab.click("Save it to a file")
+  expect is_asking(tab) and step_rates(tab).size == 2
+  tab.click("Replace it")
+  expect tab.is_visible("No callers yet")
+  tab.click("Undo")
+  expect step_rates(tab).size == 2 and tab.is_disabled("Undo")
+  tab.click("Redo")
+  open_file(tab, downloaded(tab))
+  expect not is_asking(tab) and step_rates(tab).size == 2
+
+  pick(tab, "Load the example")
+  tab.click("Replace it")
+  expect step_rates(tab).size == 5
+  pick(tab, "Start empty")
+  expect not is_asking(tab) and tab.is_visible("No callers yet")
+}
+
 test "a file that's damaged or breaks the rules is refused" {
   good = json.encode(small_project())
   for text in ["hello", good.replace(`"id":2`, `"id":1`), good.replace(`"steps":3`, `"steps":99`)] {
     tab = open_project()
     open_file(tab, text)
     expect tab.is_visible("team.json isn't a project that this page saved.")
-    expect outcomes(tab) == "5 2 1" and tab.is_disabled("Undo")
+    expect outcomes(tab) == "5 2 1" and tab.is_disabled("Undo") and not is_asking(tab)
   }
 }
 
