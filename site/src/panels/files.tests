@@ -1,7 +1,10 @@
 import csv
 import test_tabs { BrowserTab, css, open_tab }
-import ../driver { open_example_with, open_project, outcomes, set_aside, small_project, step_rates }
+import ../driver {
+  open_example_with, open_project, outcomes, saved_project, set_aside, small_project, step_rates,
+}
 import ../rules/callers { CallerList }
+import ../rules/planner { Limits }
 
 with test_tabs
 
@@ -101,6 +104,72 @@ test "a project isn't cleared without asking, and can be saved to a file first" 
   expect step_rates(tab).size == 5
   pick(tab, "Start empty")
   expect not is_asking(tab) and tab.is_visible("No callers yet")
+}
+
+// Two that can be had again from the menu, and some of our own that only just differ from those.
+fn projects() -> List<Project> {
+  empty = Project.empty()
+  [
+    empty,
+    example,
+    small_project(),
+    empty.with_limits(Limits { ..empty.limits, sound: 1 }),
+    Project { ..empty, callers: CallerList { text: "300" } },
+    example.with_pin_moved(500, 500),
+  ]
+}
+
+type Way = start_empty | load_example | open(Project)
+
+fn Way.replacement(self) -> Project {
+  match self {
+    :start_empty => Project.empty()
+    :load_example => example
+    :open(project) => project
+  }
+}
+
+fn Way.begin(self, tab: BrowserTab) {
+  match self {
+    :start_empty => pick(tab, "Start empty")
+    :load_example => pick(tab, "Load the example")
+    :open(project) => open_file(tab, json.encode(project))
+  }
+}
+
+test "however it's replaced, a project of our own stays saved until we agree to lose it" {
+  set_time_limit(120s)
+  at = each(0..6)
+  current = projects()[at]
+  tab = open_project(current)
+  for way in [Way.start_empty, :load_example, :open(example), :open(small_project())] {
+    is_changed = way.replacement() != current
+    way.begin(tab)
+    expect is_asking(tab) == (at >= 2 and is_changed)
+    if is_asking(tab) {
+      tab.press("escape")
+      way.begin(tab)
+      tab.click("Save it to a file")
+      expect json.decode<Project>(downloaded(tab)) == current
+      tab.click("Cancel")
+      way.begin(tab)
+      expect saved_project(tab) == current and tab.is_disabled("Undo")
+      tab.click("Replace it")
+    }
+
+    expect saved_project(tab) == way.replacement() and not is_asking(tab)
+    if is_changed { tab.click("Undo") }
+    expect saved_project(tab) == current and tab.is_disabled("Undo")
+  }
+}
+
+test "what's offered for saving has any change that another tab made while the page was asking" {
+  tab = open_project()
+  pick(tab, "Start empty")
+  other = open_tab("/")
+  other.click("At most 1 step")
+  tab.click("Save it to a file")
+  expect json.decode<Project>(downloaded(tab)).limits.steps == 1
 }
 
 test "a file that's damaged or breaks the rules is refused" {
