@@ -51,6 +51,7 @@ dialog.paste { width: min(40rem, 100vw - 2rem); max-width: none }
 .paste form > p { margin: 0 }
 .paste .problems p, .paste .refusal p, .paste .told-apart { overflow-wrap: anywhere }
 .paste .problems .others { max-height: 3lh; overflow-y: auto }
+.replace p { margin: 0; overflow-wrap: anywhere }
 
 @media (width < 62rem) {
   .bench { grid-template-columns: minmax(0, 1fr) }

@@ -68,10 +68,12 @@ test "a saved project opens as it was, and clearing can be undone" {
   tab = open_project()
   pick(tab, "Save to a file")
   pick(tab, "Start empty")
+  tab.click("Replace it")
   expect tab.is_visible("No callers yet")
   open_file(tab, downloaded(tab))
   expect outcomes(tab) == "5 2 1"
   pick(tab, "Load the example")
+  tab.click("Replace it")
   tab.click("Undo")
   expect outcomes(tab) == "5 2 1"
 }
@@ -192,8 +194,10 @@ test "a file opens with the most headroom and sound, and is refused with more, o
   }
 
   open_file(tab, with_reserve(good, "50", "256"))
+  tab.click("Replace it")
   expect tab.value("Headroom") == "50" and tab.value("Sound") == "256" and outcomes(tab) == "2 1 5"
   pick(tab, "Start empty")
+  tab.click("Replace it")
   expect tab.value("Headroom") == "0" and tab.value("Sound") == "0"
 }
 
@@ -209,5 +213,6 @@ test "the page says which of its data is made up" {
   tab.click("Use 1 caller")
   expect tab.texts(css(".example")) == ["Made-up ratings"]
   pick(tab, "Start empty")
+  tab.click("Replace it")
   expect tab.texts(css(".example")) == []
 }
