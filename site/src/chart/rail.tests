@@ -2,7 +2,7 @@ import json
 import test_tabs { BrowserTab, css }
 import ../driver {
   choose_setting, example_pinned, open_project, outcomes, point_at, saved_project, slide,
-  step_rates,
+  small_project, step_rates,
 }
 
 with test_tabs
@@ -98,4 +98,47 @@ test "a drag leaves alone a pin that another tab adds meanwhile" {
   point_at(tab, 400.0, 60.0, band: css(".rail"))
   tab.pointer_up()
   expect pins(tab) == [400, 2000]
+}
+
+// The next test draws pins close together, so that they pass one another and run out of steps.
+type Place = Int where 0 <= it <= 7
+data Pin { place: Place, choice: Choice? }
+type Choice = Int where 0 <= it <= 2
+type Pins = List<Pin> where it.size <= 3
+type FewSteps = Int where 1 <= it <= 3
+
+table Key   | name: Str {
+  left      | "left"
+  right     | "right"
+  far_left  | "shift+left"
+  far_right | "shift+right"
+  undo      | "ctrl+z"
+  redo      | "ctrl+shift+z"
+}
+
+test "whatever keys move a pin, the focus stays with it, and the other pins stay as they were" (
+  steps: FewSteps,
+  held: Pin,
+  others: Pins,
+  keys: [Key; 6],
+) {
+  set_time_limit(120s)
+  var project = small_project()
+  project.limits.steps = steps
+  for pin in others + [held] {
+    rate: Rate = 370 + 10 * pin.place
+    project = project.with_pin_moved(rate, rate).with_pin_setting(rate, pin.choice)
+  }
+
+  start: Rate = 370 + 10 * held.place
+  tab = open_project(project)
+  tab.focus(css(".tag[aria-valuenow='{start}']"))
+  for key in keys {
+    tab.press(key.name)
+    rate = Rate.of(tab.attribute(css(".tag:focus"), "aria-valuenow")?.to_int() else 0)
+      else panic("a tag has the focus")
+    now = saved_project(tab)
+    expect now.limits.pins.has(rate)
+    expect now.with_pin_moved(rate, none) == project.with_pin_moved(start, none)
+  }
 }
