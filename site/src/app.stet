@@ -3,6 +3,7 @@ import widgets/toasts
 import widgets/tooltips
 import ./chart/chart { Chart }
 import ./chart/drag
+import ./chart/tags
 import ./panels/limits { LimitsPanel }
 import ./panels/people { PeoplePanel }
 import ./panels/pins { PinNotice }
@@ -26,8 +27,8 @@ fn run(shortcut: Shortcut) {
   // In the middle of a drag, any of these only cancels it.
   if drag.is_active { return drag.abandon() }
   match shortcut {
-    :undo => workspace.step_back()
-    :redo => workspace.step_forward()
+    :undo => tags.keeping_focus(() => workspace.step_back())
+    :redo => tags.keeping_focus(() => workspace.step_forward())
     :abandon_drag => {}
   }
 }

@@ -1,8 +1,6 @@
 // A drag on the chart. Each move is worked out afresh from how things stood when it began, so a
 // handle that was pushed aside springs back, and a drag that's abandoned leaves no trace.
 import ../rules/curve { Curve, Point }
-import ../rules/planner { Limits }
-import ../rules/project { Project }
 import ../rules/setting { Setting }
 import ../rules/units { Rate }
 import ../state/results
@@ -10,8 +8,9 @@ import ../state/workspace
 import ./scale {
   landing_rate, rate_at, round_rate_at, score_at, score_change, stretch_by, x_of, y_of,
 }
+import ./tags
 
-pub type Grip = handle(Setting, Size) | curve(Setting) | step(Rate, Limits)
+pub type Grip = handle(Setting, Size) | curve(Setting) | step(Rate)
 
 data Drag { grip: Grip, pointer: Int, from_x: F64, from_y: F64, has_moved: Bool = false }
 
@@ -33,9 +32,7 @@ pub fn follow(event: PointerEvent) {
   if drag.pointer != event.id { return }
   (right, down) = (event.client_x - drag.from_x, event.client_y - drag.from_y)
   if not drag.has_moved and right.hypot(down) < slack { return }
-  workspace.preview(
-    moved(workspace.project, drag.grip, 100.0 * right / event.width, 100.0 * down / event.height)
-  )
+  move(drag.grip, 100.0 * right / event.width, 100.0 * down / event.height)
   @current = Drag { ..drag, has_moved: true }
 }
 
@@ -46,23 +43,33 @@ pub fn finish(event: PointerEvent) {
 }
 
 pub fn abandon() {
-  @current = none
   workspace.drop_preview()
+  if @current?.grip is some(:step(from)) { tags.focus(from) }
+  @current = none
 }
 
-fn moved(project: Project, grip: Grip, right: F64, down: F64) -> Project {
+fn move(grip: Grip, right: F64, down: F64) {
   match grip {
-    :handle(setting, at) =>
-      project.with_curve(setting.id, with_handle_moved(setting.curve, at, right, down))
+    :handle(setting, at) => reshape(setting, with_handle_moved(setting.curve, at, right, down))
     :curve(setting) =>
-      project.with_curve(setting.id, setting.curve.shifted(stretch_by(right), score_change(down)))
-    :step(from, limits) => {
-      to = landing_rate(from, round_rate_at(x_of(from) + right), results.lowest_rate, limits.pins)
-
-      // Another tab may have removed a setting since the drag began.
-      project.with_limits(limits.for_settings(project.settings)).with_pin_moved(from, to)
+      reshape(setting, setting.curve.shifted(stretch_by(right), score_change(down)))
+    :step(from) => {
+      // The saved project still has the pin at `from`, and has any change from another tab.
+      project = copy workspace.saved
+      to = landing_rate(
+        from,
+        round_rate_at(x_of(from) + right),
+        results.lowest_rate,
+        project.limits.pins,
+      )
+      workspace.preview(project.with_pin_moved(from, to))
+      tags.focus(to)
     }
   }
+}
+
+fn reshape(setting: Setting, curve: Curve) {
+  workspace.preview(workspace.project.with_curve(setting.id, curve))
 }
 
 fn with_handle_moved(take curve: Curve, at: Size, right: F64, down: F64) -> Curve {

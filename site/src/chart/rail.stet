@@ -1,11 +1,12 @@
 // The ladder's steps, as numbered tags between the curves and the callers. Moving one pins it.
+// A pin that has no step keeps a tag, so that it can still be moved.
 import icons { Icon }
-import ../rules/edge { Step }
 import ../rules/units { Rate, max_rate }
 import ../state/results
 import ../state/workspace
 import ./drag
 import ./scale { landing_rate, next_rate, x_of }
+import ./tags
 
 pub view Rail() {
   // The rail holds on to the pointer, since a tag may go while the steps are rearranged.
@@ -16,30 +17,38 @@ pub view Rail() {
     on.pointerup={drag.finish(event)}
     on.pointercancel={drag.abandon()}
   >
-    for at, step in results.ladder.steps key at { <Tag at={at} step={step}/> }
+    for at, rate in tags.rates key at { <Tag rate={rate}/> }
   </div>
 }
 
-view Tag(at: Size, step: Step) {
-  live is_pinned = results.limits.pins.has(step.rate)
+view Tag(rate: Rate) {
+  live at = results.ladder.steps.find_where(step => step.rate == rate)
+  live is_pinned = results.limits.pins.has(rate)
+  live state = if @at is none { ", pinned, no step" } else if @is_pinned { ", pinned" } else { "" }
 
   <span
-    id="step-{at}"
-    class="tag tone-{step.setting}"
+    id={if @at is some(it) { "step-{it}" } else { none }}
+    class={
+      if @at is some(it) { "tag tone-{results.ladder.steps[it].setting}" } else { "tag stepless" }
+    }
     role="slider"
     tabindex="0"
-    aria-label="Step {at + 1}"
-    aria-valuemin={results.lowest_rate}
+    aria-label={if @at is some(it) { "Step {it + 1}" } else { "Pin with no step" }}
+    aria-valuemin={min(rate, results.lowest_rate)}
     aria-valuemax={max_rate}
-    aria-valuenow={step.rate}
-    aria-valuetext="{results.video_text(step.rate)}{if @is_pinned { ", pinned" } else { "" }}"
-    style.left="{x_of(step.rate)}%"
-    on.pointerdown={drag.begin(:step(step.rate, results.limits), event)}
-    on.keydown={press(event, step.rate)}
+    aria-valuenow={rate}
+    aria-valuetext="{results.video_text(rate)}{@state}"
+    style.left="{x_of(rate)}%"
+    on.pointerdown={drag.begin(:step(rate), event)}
+    on.keydown={press(event, rate)}
   >
-    "{at + 1}"
-    if @is_pinned { <Icon name={icons.pin}/> }
-    <small aria-hidden="true">{step.rate.with_commas()}</small>
+    if @at is some(it) {
+      "{it + 1}"
+      if @is_pinned { <Icon name={icons.pin}/> }
+    } else {
+      "No step"
+    }
+    <small aria-hidden="true">{rate.with_commas()}</small>
   </span>
 }
 
@@ -56,9 +65,5 @@ fn press(event: KeyEvent, from: Rate) {
   project = copy workspace.project
   to = landing_rate(from, wanted, results.lowest_rate, project.limits.pins)
   workspace.change(project.with_pin_moved(from, to))
-
-  // The step may have a different number now.
-  if results.ladder.steps.find_where(step => step.rate == to) is some(at) {
-    Window.focus("step-{at}")
-  }
+  tags.focus(to)
 }

@@ -1,9 +1,11 @@
 import json
+import random
 import test_tabs { BrowserTab, css }
 import ../driver {
   choose_setting, example_pinned, open_project, outcomes, point_at, saved_project, slide,
   small_project, step_rates,
 }
+import ../rules/setting { SettingId }
 
 with test_tabs
 
@@ -100,41 +102,29 @@ test "a drag leaves alone a pin that another tab adds meanwhile" {
   expect pins(tab) == [400, 2000]
 }
 
-// The next test draws pins close together, so that they pass one another and run out of steps.
-type Place = Int where 0 <= it <= 7
-data Pin { place: Place, choice: Choice? }
-type Choice = Int where 0 <= it <= 2
-type Pins = List<Pin> where it.size <= 3
-type FewSteps = Int where 1 <= it <= 3
-
-table Key   | name: Str {
-  left      | "left"
-  right     | "right"
-  far_left  | "shift+left"
-  far_right | "shift+right"
-  undo      | "ctrl+z"
-  redo      | "ctrl+shift+z"
+test "a pin with no step fits a phone, even at the end of the chart" {
+  tab = open_project(example_pinned(1, [200, 8000]))
+  tab.resize(320, 640)
+  expect tab.is_visible("Pin with no step") and not tab.overflows_horizontally(css("html"))
 }
 
-test "whatever keys move a pin, the focus stays with it, and the other pins stay as they were" (
-  steps: FewSteps,
-  held: Pin,
-  others: Pins,
-  keys: [Key; 6],
-) {
-  set_time_limit(120s)
-  var project = small_project()
-  project.limits.steps = steps
-  for pin in others + [held] {
-    rate: Rate = 370 + 10 * pin.place
-    project = project.with_pin_moved(rate, rate).with_pin_setting(rate, pin.choice)
+const keys: List<Text> = ["left", "right", "shift+left", "shift+right", "ctrl+z", "ctrl+shift+z"]
+
+// The pins are drawn close together, so that they pass one another and run out of steps. They come
+// from a few seeds, since the usual number of generated inputs would open pages for two minutes.
+test "whatever keys move a pin, the focus stays with it, and the other pins stay as they were" {
+  var rng = random.new(u64(each(0..30))), project = small_project(), start: Rate = 400
+  project.limits.steps = 1 + rng.below(3)
+  for _ in 0..=rng.below(4) {
+    start = 370 + 10 * rng.below(8)
+    choice = SettingId.of(rng.below(4) - 1)
+    project = project.with_pin_moved(start, start).with_pin_setting(start, choice)
   }
 
-  start: Rate = 370 + 10 * held.place
   tab = open_project(project)
   tab.focus(css(".tag[aria-valuenow='{start}']"))
-  for key in keys {
-    tab.press(key.name)
+  for _ in 0..10 {
+    tab.press(keys[rng.below(keys.size)])
     rate = Rate.of(tab.attribute(css(".tag:focus"), "aria-valuenow")?.to_int() else 0)
       else panic("a tag has the focus")
     now = saved_project(tab)

@@ -53,6 +53,8 @@ pub fn next_rate(from: Rate, count: Int) -> Rate {
 pub fn landing_rate(from: Rate, wanted: Rate, lowest: Rate, pins: [Rate]) -> Rate {
   claim result == from or not pins.has(result)
 
+  // A pin with no step may already be below `lowest`, and a move to the left mustn't take it right.
+  if wanted <= from < lowest { return from }
   var rate = max(wanted, lowest)
   while rate != from and pins.has(rate) {
     next = next_rate(rate, if rate < from { -1 } else { 1 })

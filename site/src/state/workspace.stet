@@ -12,6 +12,7 @@ var history = History<Project>.new(max_steps: 100)
 // What's shown during a drag. It's saved as a single step when the drag ends.
 var draft: Project? = none
 
+pub live saved: Project = @store.value
 pub live project: Project = @draft else @store.value
 pub live is_save_damaged = @store.is_unreadable
 pub live can_undo = @history.can_undo()

@@ -1,0 +1,25 @@
+// Which rates have a tag on the rail, and keeping the focus with the one that's being moved. Tags
+// change places as the ladder is planned again, so the focus would otherwise pass to another.
+import ../rules/units { Rate }
+import ../state/results
+
+// Each step has a tag, and so does each pin that has no step.
+pub live rates: List<Rate> =
+  (results.ladder.steps.map(it => it.rate) + results.unkept_pins).sorted()
+
+pub fn focus(rate: Rate) {
+  if @rates.find(rate) is some(at) { Window.focus_match(".tag", at) }
+}
+
+// Runs an Undo or a Redo. If a tag has the focus, that goes to where its pin is now, or to the
+// nearest step if it's no longer pinned, and never to a pin that was there beside it.
+pub fn keeping_focus(change: fn()) {
+  held = Window.find(".tag:focus", "aria-valuenow").first()?.0.to_int() else return change()
+  others = results.limits.pins.filter(pin => pin != held)
+  change()
+
+  candidates = @rates.filter(rate => not others.has(rate))
+  if candidates.min_by(it => (not results.limits.pins.has(it), (it - held).abs())) is some(rate) {
+    focus(rate)
+  }
+}
