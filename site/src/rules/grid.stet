@@ -91,9 +91,10 @@ pub fn Grid.of(text: Str) -> Grid {
   Grid { heading, rows, width }
 }
 
-// The paste's rows. Those under a heading that commas divide are numbered with that in mind.
+// The paste's rows. If it has semicolons, what they do depends on the heading.
 fn lines_of(text: Str) -> List<Line> {
   lines = numbered_lines(text)
+  if not text.has(';') { return lines }
   at = heading_position(lines) else return lines
   row = divide_alone(lines[at], has_tabs(lines[at..]))
   heading = CommaHeading.of(row.line, row.text, row.columns) else return lines
@@ -250,7 +251,7 @@ pub fn Heading.ends_with_speed(self) -> Bool { @speed_column == @titles.size - 1
 fn has_dividing_comma(line: Line, is_tabbed: Bool, unit: Unit) -> Bool {
   text = text_to_divide(line, is_tabbed)
   if line.dividers.divider_of(text) != ',' or line.has_two_dividers { return false }
-  outside = line.dividers.masked(text).utf8_lossy()
+  outside = line.dividers.outside(text)
   if outside.contains(", ") { return false }
   outside.words().any(word => word.has(',') and read_callers_speed(word, unit) is none)
 }

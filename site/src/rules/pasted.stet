@@ -147,7 +147,7 @@ pub data CommaHeading { last: Size, width: Int, columns: Int }
 
 pub fn CommaHeading.of(line: Line, text: Str, columns: [Text]) -> CommaHeading? {
   width = (try columns.find_last_where(cell => not cell.is_empty())) + 1
-  has_commas = line.dividers.divider_of(text) == ',' and line.dividers.masked(text).has(',')
+  has_commas = line.dividers.divider_of(text) == ',' and line.dividers.outside(text).has(',')
   if has_commas and width > 1 {
     CommaHeading { last: line.last, width, columns: columns.size }
   } else {
@@ -157,8 +157,9 @@ pub fn CommaHeading.of(line: Line, text: Str, columns: [Text]) -> CommaHeading? 
 
 // Whether commas divide the row, and its semicolons would give it this heading's columns.
 fn CommaHeading.fits_semicolons(self, row: Str) -> Bool {
-  mask = Dividers.under_commas.masked(row)
-  mask.has(',') and not mask.has('\t') and @width <= mask.count(byte => byte == ';') + 1 <= @columns
+  outside = Dividers.under_commas.outside(row)
+  cells = outside.bytes.count(byte => byte == ';') + 1
+  outside.has(',') and not outside.has('\t') and @width <= cells <= @columns
 }
 
 // The rows that have something in them, with their lines' numbers. A heading can change where the

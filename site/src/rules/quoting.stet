@@ -14,14 +14,11 @@ const margin = ascii_set(" \t")
 
 // The text with every byte of its quoted cells turned into a quote, so that the dividers and line
 // breaks that are left are real ones, and are where they were.
-pub fn Dividers.masked(self, text: [u8]) -> List<u8> {
+fn Dividers.masked(self, text: [u8]) -> List<u8> {
   claim result.size == text.size
 
-  var mask = text.list()
-  if not text.has('"') { return mask }
-
   // `divider` is the row's, as far as it has shown one.
-  var at = text.skip(0, margin), divider: u8? = none
+  var mask = text.list(), at = text.skip(0, margin), divider: u8? = none
   while at < text.size {
     invariant 0 <= at and mask.size == text.size
 
@@ -67,10 +64,16 @@ fn Dividers.ends_cell(self, rest: [u8], divider: u8?) -> Bool {
   if divider is none { @order.bytes.has(next) } else { next == divider }
 }
 
+// The row as it is outside its quoted cells.
+pub fn Dividers.outside(self, row: Str) -> Text {
+  if row.has('"') { @masked(row).utf8_lossy() } else { row }
+}
+
 // For each line, whether it ends inside a quoted cell.
 pub fn Dividers.ends_in_quotes(self, lines: [Text]) -> List<Bool> {
   claim result.size == lines.size
 
+  if not lines.any(line => line.has('"')) { return List.filled(lines.size, false) }
   mask = @masked(lines.join("\n"))
   var ends = List<Bool>(), rest = mask[..]
   for line in lines {
@@ -82,13 +85,15 @@ pub fn Dividers.ends_in_quotes(self, lines: [Text]) -> List<Bool> {
 }
 
 // What would divide the row, which is a comma if it has no other divider outside quotes.
-pub fn Dividers.divider_of(self, row: Str) -> u8 {
-  mask = @masked(row)
-  @order.bytes.first_where(divider => mask.has(divider)) else ','
+pub fn Dividers.divider_of(self, row: Str) -> Ascii {
+  if not row.has('\t') and not row.has(';') { return ',' }
+  outside = @outside(row)
+  Ascii(@order.bytes.first_where(divider => outside.bytes.has(divider)) else ',')
 }
 
 // Splits a row at each `divider` that's outside quotes, and takes the quotes off its cells.
-pub fn Dividers.cells_of(self, row: Str, divider: u8) -> List<Text> {
+pub fn Dividers.cells_of(self, row: Str, divider: Ascii) -> List<Text> {
+  if not row.has('"') { return row.split(divider).map(cell => Text(cell)) }
   var cells = List<Text>(), start = 0
   for at, byte in @masked(row) {
     invariant 0 <= start <= at

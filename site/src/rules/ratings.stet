@@ -80,6 +80,7 @@ pub fn read_ratings(text: Str) -> Ratings {
 
   heading = divide(first).cells
   layout = Layout.of(heading) catch refused { return Ratings { refusals: refused.reasons } }
+  if not text.has(';') { return read_rows(lines[1..], layout) }
   read_rows(numbered_lines(text, CommaHeading.of(first, first.text, heading))[1..], layout)
 }
 
@@ -107,10 +108,7 @@ fn divide(line: Line) -> Row {
   if without_blanks(cells).size != 1 { return Row { cells, is_spaced: false } }
 
   // The words in a quoted cell aren't cells of their own.
-  Row {
-    cells: line.dividers.masked(line.text).utf8_lossy().words().map(word => Text(word)),
-    is_spaced: true,
-  }
+  Row { cells: line.dividers.outside(line.text).words().map(word => Text(word)), is_spaced: true }
 }
 
 fn Layout.of(heading: [Text]) -> Layout fails Refused {
