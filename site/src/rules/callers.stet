@@ -110,6 +110,7 @@ pub fn CallerList.read(self) -> Reading {
 
   // Anonymous callers are never repeats, so none of them is merged.
   prove if are_anonymous { repeats <= 0 }
+  prove if are_anonymous { callers.size == listed.mentions.size }
   Reading { callers, problems, repeats, heading, heading_unit, told_apart_by, directions }
 }
 
@@ -255,6 +256,17 @@ pub fn CallerList.listing(self) -> Listing {
     }
   }
 
+  // It and its name come from their own columns.
+  prove if grid.heading is some(heading) {
+    every at, outcome in outcomes {
+      if outcome is :read(found) {
+        is_from_its_column(speed_of(found[0]), grid.rows[at], heading, unit)
+          and is_named_by_its_columns(found[0], grid.rows[at], heading)
+          and (fits(grid.rows[at], heading, unit) or not heading.has_several_titles())
+      }
+    }
+  }
+
   var listing = Listing {
     heading: grid.heading?.line,
     heading_unit,
@@ -309,6 +321,18 @@ pub fn CallerList.listing(self) -> Listing {
     spec before = listing.mentions.size
     listing.mentions.append(mentions)
     prove listing.mentions[before].line == row.line.number
+  }
+
+  // Under a heading, each mention is the one that its own row gave.
+  prove if grid.heading is not none {
+    every mention in listing.mentions {
+      any outcome in outcomes { outcome is :read(found) and found[0] == mention }
+    }
+  }
+
+  // In Gbps or bytes, no row was read.
+  prove if style.needs_converting {
+    outcomes.all(it => it is :unread(_)) and listing.mentions.is_empty()
   }
 
   // So under a heading, `decimals` has just the counted lines that show each mark.
@@ -455,6 +479,9 @@ pub proof fn only_labels_match_rows(
     title != :label or any column in columns { column == at }
   }
 
+  prove every row in grid.rows { row.line.number != a.line or row == row_a }
+  prove every row in grid.rows { row.line.number != b.line or row == row_b }
+  prove is_named_by_its_columns(a, row_a, heading) and is_named_by_its_columns(b, row_b, heading)
   prove a.labels == columns.map(at => label_at(row_a, at))
   prove b.labels == columns.map(at => label_at(row_b, at))
   prove a.labels.size == columns.size and b.labels.size == columns.size

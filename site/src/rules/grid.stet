@@ -1,8 +1,8 @@
 // Divides pasted callers into rows and columns. Blank cells keep their places, since they show
 // which column a number is in.
 import ./pasted {
-  CommaHeading, Line, Title, Unit, columns_of, looks_like_speed, names_speed, needs_converting,
-  numbered_lines, read_callers_speed, title_of, unit_in, without_blanks, words_of,
+  CommaHeading, Line, Title, Unit, are_in_order, columns_of, looks_like_speed, names_speed,
+  needs_converting, numbered_lines, read_callers_speed, title_of, unit_in, without_blanks, words_of,
 }
 
 // `text` is the line as it was divided. `cells` has just the columns that aren't blank.
@@ -93,6 +93,8 @@ pub fn Grid.of(text: Str) -> Grid {
 
 // The paste's rows. If it has semicolons, what they do depends on the heading.
 fn lines_of(text: Str) -> List<Line> {
+  claim are_in_order(result)
+
   lines = numbered_lines(text)
   if not text.has(';') { return lines }
   at = heading_position(lines) else return lines

@@ -169,8 +169,8 @@ pub fn numbered_lines(text: Str, heading: CommaHeading? = none) -> List<Line> {
   claim are_in_order(result)
   claim every line in result {
     1 <= line.number <= line.last <= pasted.size
-      and not line.text.is_empty()
-      and line.text == unicode.trim(pasted[line.number - 1..line.last].join("\n"))
+      and not unicode.trim(pasted[line.number - 1]).is_empty()
+      and line.text == unicode.trim(joined(pasted[line.number - 1..line.last]))
   }
 
   claim every at, line in pasted {
@@ -181,35 +181,60 @@ pub fn numbered_lines(text: Str, heading: CommaHeading? = none) -> List<Line> {
   top = all.first_items(heading?.last else all.size).size
   goes_on =
     Dividers.usual.ends_in_quotes(all[..top]) + Dividers.under_commas.ends_in_quotes(all[top..])
+
+  // The row that's being gathered began at `first`.
   var lines = List<Line>(), first = 0
-  for at in 0..all.size {
-    if goes_on[at] and at + 1 < all.size { continue }
-    row = all[first..at + 1].join("\n")
-    trimmed = unicode.trim(row)
-    if not trimmed.is_empty() {
-      (before, after) = row.cut_text(trimmed)
-      with_end_tabs = "{tabs_in(before)}{trimmed}{tabs_in(after else "")}"
-      lines.push(Line {
-        number: first + 1,
-        last: at + 1,
-        text: trimmed,
-        with_end_tabs,
-        dividers: if first < top { :usual } else { :under_commas },
-        has_two_dividers: first >= top and heading is some(it) and it.fits_semicolons(trimmed),
-      })
+  for at, line in all {
+    invariant 0 <= first <= at
+    invariant first == at or (at < all.size and not unicode.trim(all[first]).is_empty())
+    invariant every kept in lines { kept.last <= first }
+    invariant every done in 0..first {
+      unicode.trim(all[done]).is_empty()
+        or any kept in lines { kept.number <= done + 1 <= kept.last }
     }
 
-    first = at + 1
+    if first == at and unicode.trim(line).is_empty() {
+      first = at + 1
+    } else if not goes_on[at] or at + 1 == all.size {
+      lines.push(
+        Line.of(
+          joined(all[first..at + 1]),
+          first + 1,
+          at + 1,
+          if first < top { none } else { heading },
+        )
+      )
+      first = at + 1
+    }
   }
 
   lines
 }
 
-pub spec fn are_in_order(lines: [Line]) -> Bool {
-  every later in 0..lines.size {
-    every earlier in 0..later { lines[earlier].last < lines[later].number }
+fn Line.of(row: Str, number: Int, last: Size, under: CommaHeading?) -> Line {
+  claim result.number == number and result.last == last and result.text == unicode.trim(row)
+
+  text = unicode.trim(row)
+  (before, after) = row.cut_text(text)
+  Line {
+    number,
+    last,
+    text,
+    with_end_tabs: "{tabs_in(before)}{text}{tabs_in(after else "")}",
+    dividers: if under is none { :usual } else { :under_commas },
+    has_two_dividers: under is some(heading) and heading.fits_semicolons(text),
   }
 }
+
+pub spec fn are_in_order(lines: [Line]) -> Bool {
+  every later in 0..lines.size {
+    every earlier in 0..later {
+      lines[earlier].number < lines[later].number and lines[earlier].last < lines[later].number
+    }
+  }
+}
+
+fn joined(lines: [Text]) -> Text { lines.join("\n") }
 
 fn lines_in(text: Str) -> List<Text> {
   plain = text.replace("\u{feff}", "").replace("\r\n", "\n").replace("\r", "\n")
