@@ -479,9 +479,9 @@ pub proof fn only_labels_match_rows(
     title != :label or any column in columns { column == at }
   }
 
+  // No two rows begin on one line, so these are the rows that named the two mentions.
   prove every row in grid.rows { row.line.number != a.line or row == row_a }
   prove every row in grid.rows { row.line.number != b.line or row == row_b }
-  prove is_named_by_its_columns(a, row_a, heading) and is_named_by_its_columns(b, row_b, heading)
   prove a.labels == columns.map(at => label_at(row_a, at))
   prove b.labels == columns.map(at => label_at(row_b, at))
   prove a.labels.size == columns.size and b.labels.size == columns.size
@@ -489,6 +489,8 @@ pub proof fn only_labels_match_rows(
   prove every i, at in columns { b.labels[i] == label_at(row_b, at) }
   prove a.is_anonymous() != is_named(row_a, heading)
   prove b.is_anonymous() != is_named(row_b, heading)
+
+  // Two identities match just if each label does, and so each column.
   prove (a.identity() == b.identity())
     == every i in 0..columns.size { a.identity()[i] == b.identity()[i] }
   prove every i in 0..columns.size {

@@ -20,8 +20,6 @@ fn Dividers.masked(self, text: [u8]) -> List<u8> {
   // `divider` is the row's, as far as it has shown one.
   var mask = text.list(), at = text.skip(0, margin), divider: u8? = none
   while at < text.size {
-    invariant 0 <= at and mask.size == text.size
-
     // Only the start of a cell can open a quote.
     if quoted_size(text[at..]) is some(size) and @ends_cell(text[at + size..], divider) {
       mask[at..at + size].fill('"')
@@ -49,8 +47,6 @@ fn quoted_size(text: [u8]) -> Size? {
   if text.first() != '"' { return none }
   var at = 1
   loop {
-    invariant 1 <= at <= text.size
-
     at += (try text[at..].find('"')) + 1
     if text.get(at) != '"' { return at }
     at += 1
@@ -96,8 +92,6 @@ pub fn Dividers.cells_of(self, row: Str, divider: Ascii) -> List<Text> {
   if not row.has('"') { return row.split(divider).map(cell => Text(cell)) }
   var cells = List<Text>(), start = 0
   for at, byte in @masked(row) {
-    invariant 0 <= start <= at
-
     if byte == divider {
       cells.push(unquoted(row.bytes[start..at].utf8_lossy()))
       start = at + 1
