@@ -1,5 +1,8 @@
 # Reviews
 
+Bugs 1 to 4 have since been fixed, and replacing a project now asks first (question 7). The owner accepted the
+other findings as they are, and README.md gives them as limits.
+
 ## 2027-01-09, at 35cf3d8
 
 In Chromium, I tried pins and their settings by keyboard, adding and removing settings, two tabs, full

@@ -80,6 +80,8 @@ pub fn read_ratings(text: Str) -> Ratings {
 
   heading = divide(first).cells
   layout = Layout.of(heading) catch refused { return Ratings { refusals: refused.reasons } }
+
+  // What the rows' semicolons do depends on the heading.
   if not text.has(';') { return read_rows(lines[1..], layout) }
   read_rows(numbered_lines(text, CommaHeading.of(first, first.text, heading))[1..], layout)
 }
