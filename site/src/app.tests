@@ -1,11 +1,33 @@
 import test_tabs { BrowserTab, css, open_tab }
-import ./driver { open_project, outcomes, set_aside, slide, small_project }
+import ./driver {
+  open_project, outcomes, paste_callers, paste_ratings, set_aside, slide, small_project, step_rates,
+}
 import ./rules/callers { CallerList }
 import ./rules/project { Project }
 
 with test_tabs
 
 test "the first visit shows an example" { expect open_tab("/").count(css(".curve")) == 5 }
+
+test "README.md's example goes from pasted ratings and callers to the ladder" {
+  tab = open_tab("/")
+  tab.click("Project")
+  tab.click("Start empty")
+  paste_ratings(tab, "240p, 15, 100, 40\n240p, 15, 1600, 80\n480p, 30, 200, 20\n480p, 30, 1600, 95")
+  tab.click("Use 4 ratings")
+  paste_callers(tab, "Name,Speed\nAna,60\nBo,400\nCy,800\nDee,2000")
+  tab.click("Use 4 callers")
+
+  expect tab.texts(css(".leaders li")).last() == "480p · 30 fps from 801 kbps"
+  expect step_rates(tab) == ["400 kbps", "800 kbps", "1,600 kbps"]
+  expect tab.texts(css(".step > p")) == ["240p · 15 fps", "240p · 15 fps", "480p · 30 fps"]
+  expect tab.texts(css(".step .score")) == ["60.0 unreadable", "70.0 readable", "95.0 readable"]
+  expect tab.texts(css(".verdict h2")) == ["2 of 4 callers would get readable signing"]
+  expect tab.texts(css("tbody td")).chunks(6).map(cells => cells.join(" | ")) == [
+    "Ana | 60 kbps | Unserved | – | – | 740 kbps",
+    "Bo | 400 kbps | Unreadable | 1: 240p · 15 fps | 60.0 | 400 kbps",
+  ]
+}
 
 test "the chart says where each allowed setting takes over" {
   tab = open_project()

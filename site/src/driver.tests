@@ -82,3 +82,14 @@ pub fn handles(tab: BrowserTab) -> List<(Int, Int)> {
 }
 
 pub fn step_rates(tab: BrowserTab) -> List<Text> { tab.texts(css(".step h3")) }
+
+// Each of these opens its dialog and fills it in, but doesn't use the paste yet.
+pub fn paste_callers(tab: BrowserTab, text: Str) {
+  tab.click("Paste callers")
+  tab.type("Callers", text)
+}
+
+pub fn paste_ratings(tab: BrowserTab, text: Str) {
+  tab.click("Paste ratings")
+  tab.type("Ratings", text)
+}

@@ -1,4 +1,4 @@
-import test_tabs { BrowserTab, css }
+import test_tabs { BrowserTab, css, open_tab }
 import ../driver {
   open_pinned_at_430, open_project, outcomes, point_at, set_aside, slide, small_project, step_rates,
 }
@@ -42,6 +42,19 @@ test "a pin that leaves callers out says so" {
   expect notice(tab) == "Your pins cost 1 caller a readable picture."
   tab.click("Unpin all")
   expect step_rates(tab) == ["400 kbps"] and notice(tab) == ""
+}
+
+test "a step that's moved off the first readable rate goes to the round rates beside it" {
+  tab = open_tab("/")
+  tab.click("At most 1 step")
+  expect step_rates(tab) == ["183 kbps"]
+  tab.press_in("Step 1", "left")
+  expect pins(tab) == [180] and outcomes(tab) == "0 208 32"
+  expect tab.texts(css(".step .score")) == ["69.8 unreadable"]
+  tab.press("right")
+  expect pins(tab) == [190] and outcomes(tab) == "206 0 34"
+  expect tab.texts(css(".step .score")) == ["70.4 readable"]
+  expect notice(tab) == "Your pins cost 1 caller a readable picture."
 }
 
 // The pin takes Bo's 40 points from a total of 95,040, among 1,001 callers.

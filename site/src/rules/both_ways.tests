@@ -106,6 +106,14 @@ test "a speed with two readings is settled only by a counted row's speed in the 
   }
 }
 
+test "one more row can settle an upload, though a download with the same mark can't" {
+  text = "Name,Download (Mbps),Upload (Mbps)\nAna,\"1,250\",5\nBo,\"0,750\",2\nCy,3,\"1,500\""
+  expect read(text) == "Ana=1250 Bo=750" and reported_lines(text) == [4]
+  expect problems(text)[0].contains("could mark thousands or decimals")
+  settled = "{text}\nDee,4,\"0,3\""
+  expect read(settled) == "Ana=1250 Bo=750 Cy=1500 Dee=300" and reported_lines(settled) == []
+}
+
 test "titles, names, ids and repeats work as they do with one speed" {
   text = "Tests in 2027\nName,Date,Download,Upload,ID\n"
     + "Ana,2027-01-04,900,300,7\nANA,2027-01-05,200,800,7\nAna,2027-01-05,900,800\n"
@@ -137,6 +145,15 @@ test "it has to be in the first five lines, with the words in different cells, a
 test "any other heading of several columns comes first" {
   expect CallerList { text: "Customer,Speed\nDownload,Upload" }.read().heading?.number == 1
   expect CallerList { text: "2027\nDownload,Upload\nName,Speed" }.read().heading?.number == 3
+}
+
+test "a title that passes for a heading of several columns hides the one below it" {
+  sheet = "Download,Upload\n300,900"
+  expect CallerList { text: "Speed tests, January\n{sheet}" }.read().heading?.number == 1
+  expect read("Speed tests, January\n{sheet}") == ""
+  expect reported_lines("Speed tests, January\n{sheet}") == [2, 3]
+  expect read("January, speed tests\n{sheet}") == "300=900"
+  expect reported_lines("January, speed tests\n{sheet}") == [2]
 }
 
 table Title | line: Str {

@@ -186,6 +186,19 @@ test "a heading is only looked for in five lines, and not under one of several c
   expect reported_lines("Callers, January 2027\nCustomer,Speed\nAna,450") == [1, 2]
 }
 
+test "a title, semicolons and a quoted line break are each dealt with in one paste" {
+  text =
+    "Exported 2027\nName,Notes,Speed\nAna,wifi; upstairs,100\nBo;x;0,5\nCy,\"a\nb\",400\nDee,ok,"
+  expect CallerList { text }.read().heading?.number == 2 and read(text) == ["Ana=100", "Cy=400"]
+  expect problems(text)
+    == ["1 is above the heading", "4 {two_dividers_reason}", "7 doesn't end with a speed"]
+}
+
+test "a second heading is reported, and its unit isn't used" {
+  text = "Name,Speed (Mbps)\nAna,2\nName,Speed (kbps)\nBo,90"
+  expect read(text) == ["Ana=2000", "Bo=90000"] and reported_lines(text) == [3]
+}
+
 test "a comma that may not divide the heading's columns is queried" {
   expect problems("ID, Speed\n1041,450\n1042, 90")
     == ["2 could be read two ways, so put a comma and a space after the name"]
@@ -366,6 +379,10 @@ test "a name of several cells is only blank if they're all withheld" {
     expect read("{heading}Unknown,N/A,450\nUnknown,N/A,300\nPrivate,Jo,200\nPrivate,Jo,100")
       == ["Caller 1=450", "Caller 2=300", "Private, Jo=100"]
   }
+}
+
+test "a dash and “Total” are names like any other" {
+  expect read("Name,Speed\n-,100\n-,900\nTotal,1000") == ["-=100", "Total=1000"]
 }
 
 test "a column that isn't a name or an id may say “Unknown”" {
