@@ -39,7 +39,7 @@ pub view CallersDialog(on.close) {
       </label>
       if @reading.heading is some(heading) {
         <p class="heading">
-          "Line {heading.number}, “{heading.text.first_bytes(40)}”, is taken as the heading."
+          "Line {heading.line}, “{heading.text.first_bytes(40)}”, is taken as the heading."
         </p>
       }
       if @reading.directions is not none {

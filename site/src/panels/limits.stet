@@ -2,7 +2,7 @@
 import ../rules/planner { Limits, StepCount, most_steps }
 import ../rules/reserve { Headroom, Sound, max_headroom, max_sound }
 import ../rules/setting { FrameRate }
-import ../rules/units { Line, rate_text, score_text }
+import ../rules/units { ReadableLine, rate_text, score_text }
 import ../state/results
 import ../state/workspace
 
@@ -32,7 +32,9 @@ pub view LimitsPanel() {
         max="100"
         value={Int(results.line) / 10}
         on.input={
-          if Line.of(value * 10) is some(line) { preview(Limits { ..results.limits, line }) }
+          if ReadableLine.of(value * 10) is some(line) {
+            preview(Limits { ..results.limits, line })
+          }
         }
         on.change={workspace.keep_preview()}
       />

@@ -6,7 +6,7 @@ import ./planner { has_the_right_setting, options, plan }
 import ./project { Project }
 import ./reserve { Reserve }
 import ./search { is_best_choice, is_choice }
-import ./units { Line }
+import ./units { ReadableLine }
 
 // `by_size` has the best ladder for each limit on steps, and `ladder` is the one for the team's.
 // Only `Answer.of` can make one.
@@ -115,7 +115,7 @@ pub proof fn setting_aside_helps_nobody(project: Project, connections: [Int]) {
   faster_is_no_worse(best, fast, fast, line)
 }
 
-proof fn faster_is_no_worse(ladder: Ladder, slow: [Int], fast: [Int], line: Line) {
+proof fn faster_is_no_worse(ladder: Ladder, slow: [Int], fast: [Int], line: ReadableLine) {
   require slow.size == fast.size and every at, speed in slow { speed <= fast[at] }
   claim slow.count(it => ladder.outcome_for(it, line) == :readable)
     <= readable_count(ladder.steps, fast, line)

@@ -12,19 +12,17 @@ pub data Pair { download: Speed, upload: Speed }
 pub fn listing_of(rows: [Row], heading: Heading, directions: Directions, chosen: Unit) -> Listing {
   proved require heading.directions == some(directions)
   proved require every later in 0..rows.size {
-    every earlier in 0..later { rows[earlier].line.number < rows[later].line.number }
+    every earlier in 0..later { rows[earlier].raw.line < rows[later].raw.line }
   }
 
   claim never panics
-  claim result.heading == some(heading.line)
+  claim result.heading == some(heading.raw)
   claim takes_the_slower(result, rows, heading, chosen)
   claim counts_just_the_clear(result, rows, heading, chosen)
-  claim every row in rows {
-    result.counts(row.line.number) != result.reports(row.line.number)
-  }
+  claim every row in rows { result.counts(row.raw.line) != result.reports(row.raw.line) }
 
   claim every problem in result.problems {
-    any row in rows { row.line.number == problem.line }
+    any row in rows { row.raw.line == problem.line }
   }
 
   claim every at in 1..result.problems.size {
@@ -37,7 +35,7 @@ pub fn listing_of(rows: [Row], heading: Heading, directions: Directions, chosen:
 
   claim every mention in result.mentions {
     mention.mark == :plain and is_anonymous_if_withheld(mention) and any row in rows {
-      row.line.number == mention.line and is_named_by_its_columns(mention, row, heading)
+      row.raw.line == mention.line and is_named_by_its_columns(mention, row, heading)
     }
   }
 
@@ -45,7 +43,7 @@ pub fn listing_of(rows: [Row], heading: Heading, directions: Directions, chosen:
   decimals = Decimals.shown_by(outcomes)
 
   var listing = Listing {
-    heading: heading.line,
+    heading: heading.raw,
     heading_unit: if directions is :found(download, _) { download.unit } else { none },
     told_apart_by: heading.label_headings(),
     directions,
@@ -54,20 +52,20 @@ pub fn listing_of(rows: [Row], heading: Heading, directions: Directions, chosen:
   for at, row in rows {
     // Each row so far is counted if it's accepted, and is otherwise reported.
     invariant every done in 0..at {
-      listing.counts(rows[done].line.number) == decimals.accept(outcomes[done])
-        and listing.reports(rows[done].line.number) != decimals.accept(outcomes[done])
+      listing.counts(rows[done].raw.line) == decimals.accept(outcomes[done])
+        and listing.reports(rows[done].raw.line) != decimals.accept(outcomes[done])
     }
 
     invariant every mention in listing.mentions {
-      any done in rows[..at] { done.line.number == mention.line }
+      any done in rows[..at] { done.raw.line == mention.line }
     }
 
     invariant takes_the_slower(listing, rows, heading, chosen)
 
-    prove every mention in listing.mentions { mention.line < row.line.number }
-    prove every problem in listing.problems { problem.line < row.line.number }
+    prove every mention in listing.mentions { mention.line < row.raw.line }
+    prove every problem in listing.problems { problem.line < row.raw.line }
     pair = settled(outcomes[at], decimals) catch unread {
-      listing.problems.push(unread.problem(row.line))
+      listing.problems.push(unread.problem(row.raw))
       continue
     }
 
@@ -75,21 +73,21 @@ pub fn listing_of(rows: [Row], heading: Heading, directions: Directions, chosen:
   }
 
   prove every at, row in rows {
-    listing.counts(row.line.number) == decimals.accept(outcomes[at])
+    listing.counts(row.raw.line) == decimals.accept(outcomes[at])
       and outcomes[at].pair() == pair_in(row, heading, chosen)
   }
 
   // So `decimals` has just the marks that a counted row shows in each column.
   prove every sign: Sign {
     decimals.download.settle(:unclear(sign)) == any at in 0..rows.size {
-      listing.counts(rows[at].line.number)
+      listing.counts(rows[at].raw.line)
         and pair_in(rows[at], heading, chosen)?.download.mark == :decimal(sign)
     }
   }
 
   prove every sign: Sign {
     decimals.upload.settle(:unclear(sign)) == any at in 0..rows.size {
-      listing.counts(rows[at].line.number)
+      listing.counts(rows[at].raw.line)
         and pair_in(rows[at], heading, chosen)?.upload.mark == :decimal(sign)
     }
   }
@@ -102,7 +100,7 @@ pub fn listing_of(rows: [Row], heading: Heading, directions: Directions, chosen:
 pub spec fn pair_in(row: Row, heading: Heading, chosen: Unit) -> Pair? {
   some(:found(down, up)) = heading.directions else return none
   fits = row.width() <= heading.titles.size or row.columns.size <= heading.columns.size
-  if not fits or row.line.has_two_dividers or row.line.number < heading.line.number { return none }
+  if not fits or row.raw.has_two_dividers or row.raw.line < heading.raw.line { return none }
   some(Pair {
     download: try read_callers_speed(try row.columns.get(down.at), down.unit else chosen),
     upload: try read_callers_speed(try row.columns.get(up.at), up.unit else chosen),
@@ -118,7 +116,7 @@ pub spec fn takes_the_slower(
 ) -> Bool {
   every mention in listing.mentions {
     any row in rows {
-      row.line.number == mention.line
+      row.raw.line == mention.line
         and pair_in(row, heading, chosen) is some(pair)
         and mention.speed <= pair.download.kbps
         and mention.speed <= pair.upload.kbps
@@ -135,17 +133,17 @@ pub spec fn counts_just_the_clear(
   chosen: Unit,
 ) -> Bool {
   every row in rows {
-    listing.counts(row.line.number)
+    listing.counts(row.raw.line)
       == (pair_in(row, heading, chosen) is some(pair)
         and (if pair.download.mark is :unclear(sign) {
           any other in rows {
-            listing.counts(other.line.number)
+            listing.counts(other.raw.line)
               and pair_in(other, heading, chosen)?.download.mark == :decimal(sign)
           }
         })
         and (if pair.upload.mark is :unclear(sign) {
           any other in rows {
-            listing.counts(other.line.number)
+            listing.counts(other.raw.line)
               and pair_in(other, heading, chosen)?.upload.mark == :decimal(sign)
           }
         }))
@@ -164,12 +162,12 @@ fn outcome_of(row: Row, heading: Heading, directions: Directions, chosen: Unit) 
   claim result.pair() == pair_in(row, heading, chosen)
   claim if result is :read(_) { row.columns.size > 1 }
 
-  if row.line.number < heading.line.number { return :unread(:above_heading) }
+  if row.raw.line < heading.raw.line { return :unread(:above_heading) }
   match directions {
     :repeated => :unread(:repeated_direction)
     :unconverted => :unread(:unconverted)
     :found(down, up) => {
-      if row.line.has_two_dividers { return :unread(:two_dividers) }
+      if row.raw.has_two_dividers { return :unread(:two_dividers) }
       if row.width() > heading.titles.size and not heading.covers(row) {
         return :unread(:shifted_speeds)
       }
@@ -273,10 +271,10 @@ fn settled(outcome: Outcome, decimals: Decimals) -> Pair fails Unread {
 
 fn mention_of(row: Row, heading: Heading, speed: Int) -> Mention {
   proved require heading.directions is not none and row.columns.size > 1
-  claim result.line == row.line.number and result.speed == speed and result.mark == :plain
+  claim result.line == row.raw.line and result.speed == speed and result.mark == :plain
   claim is_named_by_its_columns(result, row, heading) and is_anonymous_if_withheld(result)
 
-  line = row.line.number
+  line = row.raw.line
   if heading.label_columns is some(columns) and not columns.is_empty() {
     labels = columns.map(at => unless_withheld(row.columns.get(at) else ""))
     return Mention { line, name: name_from(labels), labels, speed }

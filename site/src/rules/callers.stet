@@ -5,8 +5,8 @@ import ./both_ways
 import ./grid { Directions, Grid, Heading, Row, body_of, heading_of }
 import ./headcount { Caller, Headcount, Mention, are_namesakes }
 import ./pasted {
-  ChosenUnit, Line, Mark, Problem, Sign, Speed, Unit, are_digits, has_thousands, read_callers_speed,
-  read_scaled, read_speed, two_dividers_reason, without_blanks,
+  ChosenUnit, RawRow, Mark, Problem, Sign, Speed, Unit, are_digits, has_thousands,
+  read_callers_speed, read_scaled, read_speed, two_dividers_reason, without_blanks,
 }
 
 // The text is kept as it was pasted, so that it can be corrected later.
@@ -24,7 +24,7 @@ pub data Reading {
   callers: List<Caller>,
   problems: List<Problem>,
   repeats: Int,
-  heading: Line?,
+  heading: RawRow?,
   heading_unit: Unit?,
   told_apart_by: List<Text>?,
   directions: Directions?,
@@ -34,7 +34,7 @@ pub data Reading {
 pub data Listing {
   mentions: List<Mention> = [],
   problems: List<Problem> = [],
-  heading: Line?,
+  heading: RawRow?,
   heading_unit: Unit?,
   told_apart_by: List<Text>?,
   directions: Directions? = none,
@@ -77,8 +77,8 @@ table Unread.reason(self) -> Str {
   :repeated_direction => "is under a heading with “download” or “upload” in several columns, so keep one of each"
 }
 
-pub fn Unread.problem(self, line: Line) -> Problem {
-  Problem { line: line.number, text: line.text, reason: @reason() }
+pub fn Unread.problem(self, raw: RawRow) -> Problem {
+  Problem { line: raw.line, text: raw.text, reason: @reason() }
 }
 
 pub fn CallerList.read(self) -> Reading {
@@ -133,13 +133,13 @@ pub fn CallerList.listing(self) -> Listing {
   claim result.heading == heading_of(@text)
 
   // Each row gives a speed or is reported, and never both. No other line does either.
-  claim every line in body { result.counts(line.number) != result.reports(line.number) }
+  claim every raw in body { result.counts(raw.line) != result.reports(raw.line) }
   claim every mention in result.mentions {
-    any line in body { line.number == mention.line }
+    any raw in body { raw.line == mention.line }
   }
 
   claim every problem in result.problems {
-    any line in body { line.number == problem.line }
+    any raw in body { raw.line == problem.line }
   }
 
   // No line is reported twice, and only one of bare speeds gives several callers.
@@ -161,7 +161,7 @@ pub fn CallerList.listing(self) -> Listing {
   claim if Grid.of(@text).one_way_heading() is some(heading) {
     every mention in result.mentions {
       any row in Grid.of(@text).rows {
-        row.line.number == mention.line
+        row.raw.line == mention.line
           and is_from_its_column(speed_of(mention), row, heading, result.heading_unit else @unit)
       }
     }
@@ -171,7 +171,7 @@ pub fn CallerList.listing(self) -> Listing {
   claim if Grid.of(@text).one_way_heading() is some(heading) and heading.has_several_titles() {
     every mention in result.mentions {
       any row in Grid.of(@text).rows {
-        row.line.number == mention.line and fits(row, heading, result.heading_unit else @unit)
+        row.raw.line == mention.line and fits(row, heading, result.heading_unit else @unit)
       }
     }
   }
@@ -183,12 +183,12 @@ pub fn CallerList.listing(self) -> Listing {
 
   // No line above the heading is counted.
   claim if result.heading is some(heading) {
-    every mention in result.mentions { mention.line >= heading.number }
+    every mention in result.mentions { mention.line >= heading.line }
   }
 
   // Nor is one that could be divided by either its commas or its semicolons.
   claim every mention in result.mentions {
-    any line in body { line.number == mention.line and not line.has_two_dividers }
+    any raw in body { raw.line == mention.line and not raw.has_two_dividers }
   }
 
   // No speed in Gbps or bytes is counted.
@@ -200,10 +200,10 @@ pub fn CallerList.listing(self) -> Listing {
   claim if Grid.of(@text).one_way_heading() is some(heading)
       and not heading.speed_needs_converting() {
     every row in Grid.of(@text).rows {
-      if row.line.number > heading.line.number
+      if row.raw.line > heading.raw.line
           and clear_speed(row, heading, result.heading_unit else @unit) is some(speed)
-          and result.settles(speed.mark, row.line.number) {
-        result.counts(row.line.number)
+          and result.settles(speed.mark, row.raw.line) {
+        result.counts(row.raw.line)
       }
     }
   }
@@ -212,7 +212,7 @@ pub fn CallerList.listing(self) -> Listing {
   claim if Grid.of(@text).heading is some(heading) {
     every mention in result.mentions {
       any row in Grid.of(@text).rows {
-        row.line.number == mention.line and is_named_by_its_columns(mention, row, heading)
+        row.raw.line == mention.line and is_named_by_its_columns(mention, row, heading)
       }
     }
   }
@@ -250,9 +250,7 @@ pub fn CallerList.listing(self) -> Listing {
   // Under a heading, each row that's read has one speed.
   prove if grid.heading is not none {
     every at, outcome in outcomes {
-      if outcome is :read(found) {
-        found.size == 1 and found[0].line == grid.rows[at].line.number
-      }
+      if outcome is :read(found) { found.size == 1 and found[0].line == grid.rows[at].raw.line }
     }
   }
 
@@ -268,27 +266,25 @@ pub fn CallerList.listing(self) -> Listing {
   }
 
   var listing = Listing {
-    heading: grid.heading?.line,
+    heading: grid.heading?.raw,
     heading_unit,
     told_apart_by: grid.heading?.label_headings(),
   }
 
   for at, row in grid.rows {
     // Every row so far is in one list or the other.
-    invariant every line in body[..at] {
-      listing.counts(line.number) or listing.reports(line.number)
-    }
+    invariant every raw in body[..at] { listing.counts(raw.line) or listing.reports(raw.line) }
 
     invariant every mention in listing.mentions {
       every problem in listing.problems { mention.line != problem.line }
     }
 
     invariant every mention in listing.mentions {
-      any line in body[..at] { line.number == mention.line }
+      any raw in body[..at] { raw.line == mention.line }
     }
 
     invariant every problem in listing.problems {
-      any line in body[..at] { line.number == problem.line }
+      any raw in body[..at] { raw.line == problem.line }
     }
 
     invariant every i in 1..listing.problems.size {
@@ -311,16 +307,16 @@ pub fn CallerList.listing(self) -> Listing {
         and any outcome in outcomes { outcome is :read(found) and found.has(mention) }
     }
 
-    prove every mention in listing.mentions { mention.line < row.line.number }
-    prove every problem in listing.problems { problem.line < row.line.number }
+    prove every mention in listing.mentions { mention.line < row.raw.line }
+    prove every problem in listing.problems { problem.line < row.raw.line }
     mentions = settled(outcomes[at], decimals) catch unread {
-      listing.problems.push(unread.problem(row.line))
+      listing.problems.push(unread.problem(row.raw))
       continue
     }
 
     spec before = listing.mentions.size
     listing.mentions.append(mentions)
-    prove listing.mentions[before].line == row.line.number
+    prove listing.mentions[before].line == row.raw.line
   }
 
   // Under a heading, each mention is the one that its own row gave.
@@ -361,7 +357,7 @@ pub fn CallerList.listing(self) -> Listing {
   // A clear row is read, so only its mark could keep it from being counted.
   prove if grid.heading is some(heading) and not heading.speed_needs_converting() {
     every at, row in grid.rows {
-      if row.line.number > heading.line.number and clear_speed(row, heading, unit) is some(speed) {
+      if row.raw.line > heading.raw.line and clear_speed(row, heading, unit) is some(speed) {
         outcomes[at] is :read(found) and found[0].mark == speed.mark
       }
     }
@@ -370,13 +366,13 @@ pub fn CallerList.listing(self) -> Listing {
   // And if its mark is settled, it's counted.
   prove if grid.heading is some(heading) and not heading.speed_needs_converting() {
     every at, row in grid.rows {
-      if row.line.number > heading.line.number
+      if row.raw.line > heading.raw.line
           and clear_speed(row, heading, unit) is some(speed)
-          and listing.settles(speed.mark, row.line.number) {
+          and listing.settles(speed.mark, row.raw.line) {
         outcomes[at] is :read(found)
           and decimals.settle(found[0])
           and listing.mentions.has(found[0])
-          and listing.counts(row.line.number)
+          and listing.counts(row.raw.line)
       }
     }
   }
@@ -421,7 +417,7 @@ spec fn fits(row: Row, heading: Heading, unit: Unit) -> Bool {
 spec fn clear_speed(row: Row, heading: Heading, unit: Unit) -> Speed? {
   speed_at = heading.speed_column else return none
   is_clear = heading.has_several_titles()
-    and not row.line.has_two_dividers
+    and not row.raw.has_two_dividers
     and 1 < row.columns.size <= heading.columns.size
     and speed_at < row.columns.size
     and every at, cell in row.columns {
@@ -480,8 +476,8 @@ pub proof fn only_labels_match_rows(
   }
 
   // No two rows begin on one line, so these are the rows that named the two mentions.
-  prove every row in grid.rows { row.line.number != a.line or row == row_a }
-  prove every row in grid.rows { row.line.number != b.line or row == row_b }
+  prove every row in grid.rows { row.raw.line != a.line or row == row_a }
+  prove every row in grid.rows { row.raw.line != b.line or row == row_b }
   prove a.labels == columns.map(at => label_at(row_a, at))
   prove b.labels == columns.map(at => label_at(row_b, at))
   prove a.labels.size == columns.size and b.labels.size == columns.size
@@ -505,7 +501,7 @@ pub proof fn only_labels_match_rows(
 
 // Whether this is the mention's row, and its columns line up with the heading's.
 spec fn comes_from(mention: Mention, row: Row, heading: Heading) -> Bool {
-  row.line.number == mention.line and row.columns.size > 1 and row.width() <= heading.titles.size
+  row.raw.line == mention.line and row.columns.size > 1 and row.width() <= heading.titles.size
 }
 
 // Whether neither row is unnamed, and they match in each column that's a name or an id.
@@ -579,7 +575,7 @@ fn mentions_in(grid: Grid, row: Row, style: Style) -> List<Mention> fails Unread
   proved require grid.heading?.directions is none
   claim if succeeds {
     result.size > 0 and every mention in result {
-      mention.line == row.line.number and (result.size == 1 or is_bare(mention))
+      mention.line == row.raw.line and (result.size == 1 or is_bare(mention))
     }
   }
 
@@ -596,7 +592,7 @@ fn mentions_in(grid: Grid, row: Row, style: Style) -> List<Mention> fails Unread
     fits(row, heading, style.unit)
   }
 
-  claim if style.needs_converting or grid.is_above_heading(row) or row.line.has_two_dividers {
+  claim if style.needs_converting or grid.is_above_heading(row) or row.raw.has_two_dividers {
     fails
   }
 
@@ -619,17 +615,17 @@ fn mentions_in(grid: Grid, row: Row, style: Style) -> List<Mention> fails Unread
 
   if grid.is_above_heading(row) { fail Unread.above_heading }
   if style.needs_converting { fail Unread.unconverted }
-  if row.line.has_two_dividers { fail Unread.two_dividers }
+  if row.raw.has_two_dividers { fail Unread.two_dividers }
   if style.needs_heading and is_pair(row) {
     fail if row.ends_blank() { Unread.no_speed } else { Unread.needs_heading }
   }
 
-  line = row.line.number
+  line = row.raw.line
   if style.is_list and speeds_in(row, style.unit) is some(speeds) and not speeds.is_empty() {
     return speeds.map(it => Mention { line, name: "", labels: [], speed: it.kbps, mark: it.mark })
   }
 
-  Entry { name, speed: Speed { kbps: speed, mark } } = take read_row(grid, row, style.unit)
+  NamedSpeed { name, speed: Speed { kbps: speed, mark } } = take read_row(grid, row, style.unit)
   if grid.heading is some(heading) and heading.label_columns is some(columns) {
     // Only a speed by itself, such as "780 kbps", needs no divider.
     if row.columns is [only] and read_callers_speed(only, style.unit) is none {
@@ -685,7 +681,7 @@ pub fn unless_withheld(name: Str) -> Text {
 // Whether the row is only digits and one comma, and hasn't been divided into two cells there.
 fn is_pair(row: Row) -> Bool {
   (before, some(after)) = row.text.cut(',') else return false
-  row.cells.size == 1 and are_digits("{before}{after}")
+  row.filled.size == 1 and are_digits("{before}{after}")
 }
 
 // "1043,90" may be an id and a speed, or a decimal. That casts doubt on a "101,450" beside it too.
@@ -710,7 +706,7 @@ fn is_list_of_speeds(rows: [Row], unit: Unit) -> Bool {
 
 fn speeds_in(row: Row, unit: Unit) -> List<Speed>? {
   var speeds = List<Speed>()
-  for cell in row.cells {
+  for cell in row.filled {
     if read_callers_speed(cell, unit) is some(speed) {
       speeds.push(speed)
     } else {
@@ -722,10 +718,10 @@ fn speeds_in(row: Row, unit: Unit) -> List<Speed>? {
 }
 
 // A row's speed, and the rest of it as a name.
-data Entry { name: Text, speed: Speed }
+data NamedSpeed { name: Text, speed: Speed }
 
 // Unless the heading says otherwise, the speed comes last, and whatever is before it is the name.
-fn read_row(grid: Grid, row: Row, unit: Unit) -> Entry fails Unread {
+fn read_row(grid: Grid, row: Row, unit: Unit) -> NamedSpeed fails Unread {
   claim if succeeds and grid.heading is some(heading) {
     is_from_its_column(result.speed, row, heading, unit)
   }
@@ -746,11 +742,11 @@ fn read_row(grid: Grid, row: Row, unit: Unit) -> Entry fails Unread {
 
   // A clear row that gets this far ends with its speed.
   prove if grid.heading is some(heading) and clear_speed(row, heading, unit) is not none {
-    heading.speed_column == row.width() - 1 and row.cells.last() == row.columns[row.width() - 1]
+    heading.speed_column == row.width() - 1 and row.filled.last() == row.columns[row.width() - 1]
   }
 
   if grid.lacks_speed(row) { fail Unread.no_speed }
-  cells = row.cells
+  cells = row.filled
   last = cells.last() else fail Unread.no_speed
   speed = read_callers_speed(last, unit) else {
     if cells.size > 1 { fail Unread.no_speed }
@@ -758,7 +754,7 @@ fn read_row(grid: Grid, row: Row, unit: Unit) -> Entry fails Unread {
   }
 
   if has_another_speed(grid, row, unit) { fail Unread.several_numbers }
-  Entry { name: cells[..cells.size - 1].join(", "), speed }
+  NamedSpeed { name: cells[..cells.size - 1].join(", "), speed }
 }
 
 // Whether a cell between the row's first and its last could be the speed too.
@@ -773,7 +769,7 @@ fn has_another_speed(grid: Grid, row: Row, unit: Unit) -> Bool {
 
 // Only a name or an id may follow the speed. Anything else could be the speed that was meant, or
 // the rest of one that a comma has cut in two.
-fn read_by_heading(heading: Heading, row: Row, unit: Unit) -> Entry fails Unread {
+fn read_by_heading(heading: Heading, row: Row, unit: Unit) -> NamedSpeed fails Unread {
   at = heading.speed_column else fail Unread.no_speed_column
   cell = row.columns.get(at) else fail Unread.no_speed_column
   speed = read_callers_speed(cell, unit) else fail Unread.no_speed_column
@@ -783,11 +779,11 @@ fn read_by_heading(heading: Heading, row: Row, unit: Unit) -> Entry fails Unread
     }
   }
 
-  Entry { name: name_from(row.columns[..at] + row.columns[at + 1..]), speed }
+  NamedSpeed { name: name_from(row.columns[..at] + row.columns[at + 1..]), speed }
 }
 
 // Reads a line that has only spaces between its parts, such as "Ana Lopez 1.5 Mbps".
-fn read_words(line: Str, unit: Unit) -> Entry fails Unread {
+fn read_words(line: Str, unit: Unit) -> NamedSpeed fails Unread {
   words = line.words().list()
   for at in max(words.size - 2, 0)..words.size {
     ending = words[at..].join(" ")
@@ -797,7 +793,7 @@ fn read_words(line: Str, unit: Unit) -> Entry fails Unread {
       if read_speed(words[before..at].join(" "), unit) is not none { fail Unread.several_numbers }
     }
 
-    return Entry { name: words[..at].join(" "), speed }
+    return NamedSpeed { name: words[..at].join(" "), speed }
   }
 
   fail Unread.no_speed

@@ -158,7 +158,7 @@ test "a heading is found under a title, which is reported" {
     text = "{title}\nSpeed,ID\n450,1041\n120,1042"
     expect read(text) == ["1041=450", "1042=120"]
     expect problems(text) == ["1 is above the heading"]
-    expect CallerList { text }.read().heading?.number == 2
+    expect CallerList { text }.read().heading?.line == 2
   }
 
   // A spreadsheet's title is one cell, even if it has a comma.
@@ -189,7 +189,7 @@ test "a heading is only looked for in five lines, and not under one of several c
 test "a title, semicolons and a quoted line break are each dealt with in one paste" {
   text =
     "Exported 2027\nName,Notes,Speed\nAna,wifi; upstairs,100\nBo;x;0,5\nCy,\"a\nb\",400\nDee,ok,"
-  expect CallerList { text }.read().heading?.number == 2 and read(text) == ["Ana=100", "Cy=400"]
+  expect CallerList { text }.read().heading?.line == 2 and read(text) == ["Ana=100", "Cy=400"]
   expect problems(text)
     == ["1 is above the heading", "4 {two_dividers_reason}", "7 doesn't end with a speed"]
 }

@@ -1,18 +1,18 @@
 // Divides pasted callers into rows and columns. Blank cells keep their places, since they show
 // which column a number is in.
 import ./pasted {
-  CommaHeading, Line, Title, Unit, are_in_order, columns_of, looks_like_speed, names_speed,
+  CommaHeading, RawRow, Title, Unit, are_in_order, columns_of, looks_like_speed, names_speed,
   needs_converting, numbered_lines, read_callers_speed, title_of, unit_in, without_blanks, words_of,
 }
 
-// `text` is the line as it was divided. `cells` has just the columns that aren't blank.
+// `text` is the line as it was divided. `filled` has just the columns that aren't blank.
 pub type Row {
-  pub readonly line: Line,
+  pub readonly raw: RawRow,
   pub readonly text: Text,
   pub readonly columns: List<Text>,
-  pub readonly cells: List<Text>,
+  pub readonly filled: List<Text>,
 }
-  claim @cells == @columns.filter(cell => not cell.is_empty())
+  claim @filled == @columns.filter(cell => not cell.is_empty())
 
 // What a heading with "download" in one column and "upload" in another says of them. It's
 // `repeated` if either word heads several, and `unconverted` if either is in Gbps or bytes.
@@ -24,7 +24,7 @@ pub data SpeedColumn { at: Size, unit: Unit? }
 // none for a heading such as "Connection speeds", which doesn't say what the columns are. With
 // `directions`, those are read in place of `speed_column`.
 pub type Heading {
-  pub readonly line: Line,
+  pub readonly raw: RawRow,
   pub readonly columns: List<Text>,
   pub readonly titles: List<Title>,
   pub readonly speed_column: Size?,
@@ -55,36 +55,36 @@ pub type Heading {
 // end that are blank or missing on every line from the heading down.
 pub data Grid { heading: Heading?, rows: List<Row>, width: Int }
 
-pub spec fn heading_of(text: Str) -> Line? {
-  lines = lines_of(text)
-  at = heading_position(lines) else return none
-  some(lines[at])
+pub spec fn heading_of(text: Str) -> RawRow? {
+  raws = lines_of(text)
+  at = heading_position(raws) else return none
+  some(raws[at])
 }
 
 // The lines that should each be counted or reported, which are all but a heading.
-pub spec fn body_of(text: Str) -> [Line] {
-  lines = lines_of(text)
-  at = heading_position(lines) else return lines
-  lines[..at] + lines[at + 1..]
+pub spec fn body_of(text: Str) -> [RawRow] {
+  raws = lines_of(text)
+  at = heading_position(raws) else return raws
+  raws[..at] + raws[at + 1..]
 }
 
 pub fn Grid.of(text: Str) -> Grid {
-  claim result.heading?.line == heading_of(text)
+  claim result.heading?.raw == heading_of(text)
   claim result.rows.size == body_of(text).size
-  claim every at, row in result.rows { row.line == body_of(text)[at] }
+  claim every at, row in result.rows { row.raw == body_of(text)[at] }
 
-  lines = lines_of(text)
-  position = heading_position(lines)
+  raws = lines_of(text)
+  position = heading_position(raws)
 
   // The lines above the heading have no say in how the rest are divided.
   top = position else 0
-  is_tabbed = has_tabs(lines[top..])
-  heading = position.map(at => Heading.of(divide_alone(lines[at], is_tabbed)))
+  is_tabbed = has_tabs(raws[top..])
+  heading = position.map(at => Heading.of(divide_alone(raws[at], is_tabbed)))
 
   // "25,000,000" is too fast to be one speed, unless it's in bps.
   unit = if heading?.unit() == :bps { Unit.bps } else { Unit.kbps }
-  is_csv = lines[top..].any(line => has_dividing_comma(line, is_tabbed, unit))
-  var rows = lines.map(line => divide(line, is_tabbed, is_csv))
+  is_csv = raws[top..].any(raw => has_dividing_comma(raw, is_tabbed, unit))
+  var rows = raws.map(raw => divide(raw, is_tabbed, is_csv))
 
   width = rows[top..].map(row => row.width()).max() else 0
   if position is some(at) { _ = rows.remove(at) }
@@ -92,28 +92,28 @@ pub fn Grid.of(text: Str) -> Grid {
 }
 
 // The paste's rows. If it has semicolons, what they do depends on the heading.
-fn lines_of(text: Str) -> List<Line> {
+fn lines_of(text: Str) -> List<RawRow> {
   claim are_in_order(result)
 
-  lines = numbered_lines(text)
-  if not text.has(';') { return lines }
-  at = heading_position(lines) else return lines
-  row = divide_alone(lines[at], has_tabs(lines[at..]))
-  heading = CommaHeading.of(row.line, row.text, row.columns) else return lines
+  raws = numbered_lines(text)
+  if not text.has(';') { return raws }
+  at = heading_position(raws) else return raws
+  row = divide_alone(raws[at], has_tabs(raws[at..]))
+  heading = CommaHeading.of(row.raw, row.text, row.columns) else return raws
   numbered_lines(text, heading: heading)
 }
 
 const lines_searched_for_heading = 5
 
 // A first line such as "Connection speeds" is only the heading if there's no fuller one below it.
-fn heading_position(lines: [Line]) -> Size? {
-  claim if result is some(at) { at < lines.size }
+fn heading_position(raws: [RawRow]) -> Size? {
+  claim if result is some(at) { at < raws.size }
 
-  is_tabbed = has_tabs(lines)
-  rows = lines[..min(lines.size, lines_searched_for_heading)].map(it => divide_alone(it, is_tabbed))
+  is_tabbed = has_tabs(raws)
+  rows = raws[..min(raws.size, lines_searched_for_heading)].map(it => divide_alone(it, is_tabbed))
   first = try rows.first()
-  could_be_first = names_speed(first.line.text)
-  if could_be_first and first.cells.size > 1 { return 0 }
+  could_be_first = names_speed(first.raw.text)
+  if could_be_first and first.filled.size > 1 { return 0 }
   if rows.find_where(is_full_heading) is some(at) { return at }
   if rows.find_where(heads_both_directions) is some(at) { return at }
   if could_be_first { 0 } else { none }
@@ -121,26 +121,26 @@ fn heading_position(lines: [Line]) -> Size? {
 
 // Whether the row heads a name or an id, and a speed, unlike "Withheld number, 450 kbps".
 fn is_full_heading(row: Row) -> Bool {
-  titles = row.cells.map(cell => title_of(cell))
+  titles = row.filled.map(cell => title_of(cell))
   titles.has(:label)
     and (titles.has(:speed) or titles.has(:hint))
-    and not row.cells.any(cell => looks_like_speed(cell))
+    and not row.filled.any(cell => looks_like_speed(cell))
 }
 
 // Whether the row has "download" in one column, "upload" in another, and no speed.
 fn heads_both_directions(row: Row) -> Bool {
-  words = row.cells.map(cell => words_of(cell))
+  words = row.filled.map(cell => words_of(cell))
   words.any(it => it.has("download"))
     and words.any(it => it.has("upload"))
     and words.count(it => it.has("download") or it.has("upload")) > 1
-    and not row.cells.any(cell => looks_like_speed(cell))
+    and not row.filled.any(cell => looks_like_speed(cell))
 }
 
-fn has_tabs(lines: [Line]) -> Bool { lines.any(line => line.has_tabs()) }
+fn has_tabs(raws: [RawRow]) -> Bool { raws.any(raw => raw.has_tabs()) }
 
 // Unless tabs divide some line, those around one such as "Ana, 450" are only a margin.
-fn text_to_divide(line: Line, is_tabbed: Bool) -> Text {
-  if is_tabbed { line.with_end_tabs } else { line.text }
+fn text_to_divide(raw: RawRow, is_tabbed: Bool) -> Text {
+  if is_tabbed { raw.with_end_tabs } else { raw.text }
 }
 
 fn Heading.of(row: Row) -> Heading {
@@ -149,11 +149,11 @@ fn Heading.of(row: Row) -> Heading {
 
   titles = row.columns[..row.width()].map(cell => title_of(cell))
   Heading {
-    line: row.line,
+    raw: row.raw,
     columns: row.columns,
     speed_column: likeliest_speed(titles),
-    label_columns: if row.cells.size > 1 { some(find_labels(titles)) } else { none },
-    directions: if row.cells.size > 1 { find_directions(row.columns, titles) } else { none },
+    label_columns: if row.filled.size > 1 { some(find_labels(titles)) } else { none },
+    directions: if row.filled.size > 1 { find_directions(row.columns, titles) } else { none },
     titles,
   }
 }
@@ -250,21 +250,21 @@ pub fn Heading.is_direction(self, at: Int) -> Bool {
 pub fn Heading.ends_with_speed(self) -> Bool { @speed_column == @titles.size - 1 }
 
 // Whether the line has a comma that can't be part of a number, as in "Ana,300" or "300,450,800".
-fn has_dividing_comma(line: Line, is_tabbed: Bool, unit: Unit) -> Bool {
-  text = text_to_divide(line, is_tabbed)
-  if line.dividers.divider_of(text) != ',' or line.has_two_dividers { return false }
-  outside = line.dividers.outside(text)
+fn has_dividing_comma(raw: RawRow, is_tabbed: Bool, unit: Unit) -> Bool {
+  text = text_to_divide(raw, is_tabbed)
+  if raw.dividers.divider_of(text) != ',' or raw.has_two_dividers { return false }
+  outside = raw.dividers.outside(text)
   if outside.contains(", ") { return false }
   outside.words().any(word => word.has(',') and read_callers_speed(word, unit) is none)
 }
 
 // Divides a line by what it alone shows, since a heading has to be read before its rows are.
-fn divide_alone(line: Line, is_tabbed: Bool) -> Row {
-  divide(line, is_tabbed, has_dividing_comma(line, is_tabbed, :kbps))
+fn divide_alone(raw: RawRow, is_tabbed: Bool) -> Row {
+  divide(raw, is_tabbed, has_dividing_comma(raw, is_tabbed, :kbps))
 }
 
-fn divide(line: Line, is_tabbed: Bool, is_csv: Bool) -> Row {
-  (text, dividers) = (text_to_divide(line, is_tabbed), line.dividers)
+fn divide(raw: RawRow, is_tabbed: Bool, is_csv: Bool) -> Row {
+  (text, dividers) = (text_to_divide(raw, is_tabbed), raw.dividers)
 
   // A comma with nothing after it isn't part of a number, so it begins a blank column.
   var columns = if dividers.divider_of(text) == ',' and text.strip_suffix(",") is some(rest) {
@@ -274,11 +274,11 @@ fn divide(line: Line, is_tabbed: Bool, is_csv: Bool) -> Row {
   }
 
   // If nothing else divides the line, the tabs at its ends do, as after an id with no speed.
-  if columns.size == 1 and line.with_end_tabs != text {
-    columns = columns_of(line.with_end_tabs, is_csv, dividers)
+  if columns.size == 1 and raw.with_end_tabs != text {
+    columns = columns_of(raw.with_end_tabs, is_csv, dividers)
   }
 
-  Row { line, text, cells: without_blanks(columns), columns }
+  Row { raw, text, filled: without_blanks(columns), columns }
 }
 
 // The number of columns up to the last that isn't blank.
@@ -297,7 +297,7 @@ pub spec fn Grid.one_way_heading(self) -> Heading? {
 }
 
 pub fn Grid.is_above_heading(self, row: Row) -> Bool {
-  @heading is some(heading) and row.line.number < heading.line.number
+  @heading is some(heading) and row.raw.line < heading.raw.line
 }
 
 // Whether the row's last cell is in a column before the speed's, as an id or an age would be.

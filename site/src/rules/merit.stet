@@ -1,10 +1,10 @@
 // What makes one ladder better than another.
 import ./edge { Step }
 import ./ladder { rises }
-import ./units { Line, Rate }
+import ./units { ReadableLine, Rate }
 
 // Who the ladder is for, what counts as readable, and the rates at which the team wants a step.
-pub data Goal { speeds: List<Int>, line: Line, pins: List<Rate> }
+pub data Goal { speeds: List<Int>, line: ReadableLine, pins: List<Rate> }
 
 // The pins that are kept, the callers who can read their picture, and all the callers' scores added
 // up. Merits are compared in that order, so no gain in sharpness is worth one caller's readability.
@@ -22,7 +22,7 @@ pub spec fn pins_kept(steps: [Step], pins: [Rate]) -> Int {
   steps.count(step => pins.has(step.rate))
 }
 
-pub spec fn readable_count(steps: [Step], speeds: [Int], line: Line) -> Int {
+pub spec fn readable_count(steps: [Step], speeds: [Int], line: ReadableLine) -> Int {
   speeds.count(speed => score_for(steps, speed) >= line)
 }
 
@@ -63,7 +63,7 @@ pub fn Goal.weigh(self, step: Step) -> Candidate {
 
 // The merit once this step is put on top of a ladder whose best score was `below`. Just the callers
 // who can reach the new step move up to it, and all of them come from the old top.
-pub fn Candidate.raise(self, merit: Merit, below: Int, line: Line) -> Merit {
+pub fn Candidate.raise(self, merit: Merit, below: Int, line: ReadableLine) -> Merit {
   (
     merit.0 + Int(@is_pinned),
     merit.1 + if below < line <= @step.score { @reach } else { 0 },
@@ -72,7 +72,7 @@ pub fn Candidate.raise(self, merit: Merit, below: Int, line: Line) -> Merit {
 }
 
 // This is why the search can use `raise` in place of counting.
-pub proof fn adding_a_step(steps: [Step], top: Step, speeds: [Int], line: Line) {
+pub proof fn adding_a_step(steps: [Step], top: Step, speeds: [Int], line: ReadableLine) {
   require every step in steps { step.rate < top.rate and step.score < top.score }
 
   spec below = steps.last()?.score else 0

@@ -123,12 +123,12 @@ fn with_blanks_after(cell: Str) -> List<Text> {
 
 pub fn without_blanks(columns: [Text]) -> List<Text> { columns.filter(cell => not cell.is_empty()) }
 
-// A row of the paste, which runs from line `number` to line `last`. Those only differ if a quoted
+// A row before it's divided, which runs from `line` to `last_line`. Those only differ if a quoted
 // cell has line breaks. `text` is trimmed, and `with_end_tabs` keeps the tabs at its ends, which
 // may stand for blank cells. It `has_two_dividers` if either commas or semicolons could divide it.
-pub data Line {
-  number: Int,
-  last: Size,
+pub data RawRow {
+  line: Int,
+  last_line: Size,
   text: Text,
   with_end_tabs: Text,
   dividers: Dividers = :usual,
@@ -139,17 +139,17 @@ pub const two_dividers_reason = "has two readings, as its semicolons could divid
   + "so divide it by commas, and quote any cell that has either"
 
 // Whether it has a tab that's neither quoted nor at one of its ends.
-pub fn Line.has_tabs(self) -> Bool { @dividers.divider_of(@text) == '\t' }
+pub fn RawRow.has_tabs(self) -> Bool { @dividers.divider_of(@text) == '\t' }
 
 // A heading that commas divide, and that ends on line `last`. Any columns beyond its `width` are
 // blank.
 pub data CommaHeading { last: Size, width: Int, columns: Int }
 
-pub fn CommaHeading.of(line: Line, text: Str, columns: [Text]) -> CommaHeading? {
+pub fn CommaHeading.of(raw: RawRow, text: Str, columns: [Text]) -> CommaHeading? {
   width = (try columns.find_last_where(cell => not cell.is_empty())) + 1
-  has_commas = line.dividers.divider_of(text) == ',' and line.dividers.outside(text).has(',')
+  has_commas = raw.dividers.divider_of(text) == ',' and raw.dividers.outside(text).has(',')
   if has_commas and width > 1 {
-    CommaHeading { last: line.last, width, columns: columns.size }
+    CommaHeading { last: raw.last_line, width, columns: columns.size }
   } else {
     none
   }
@@ -164,17 +164,17 @@ fn CommaHeading.fits_semicolons(self, row: Str) -> Bool {
 
 // The rows that have something in them, with their lines' numbers. A heading can change where the
 // rows below it end, so once it's been found, they have to be numbered again.
-pub fn numbered_lines(text: Str, heading: CommaHeading? = none) -> List<Line> {
+pub fn numbered_lines(text: Str, heading: CommaHeading? = none) -> List<RawRow> {
   spec pasted = lines_in(text)
   claim are_in_order(result)
-  claim every line in result {
-    1 <= line.number <= line.last <= pasted.size
-      and not unicode.trim(pasted[line.number - 1]).is_empty()
-      and line.text == unicode.trim(joined(pasted[line.number - 1..line.last]))
+  claim every raw in result {
+    1 <= raw.line <= raw.last_line <= pasted.size
+      and not unicode.trim(pasted[raw.line - 1]).is_empty()
+      and raw.text == unicode.trim(joined(pasted[raw.line - 1..raw.last_line]))
   }
 
   claim every at, line in pasted {
-    unicode.trim(line).is_empty() or any kept in result { kept.number <= at + 1 <= kept.last }
+    unicode.trim(line).is_empty() or any kept in result { kept.line <= at + 1 <= kept.last_line }
   }
 
   all = lines_in(text)
@@ -183,21 +183,21 @@ pub fn numbered_lines(text: Str, heading: CommaHeading? = none) -> List<Line> {
     Dividers.usual.ends_in_quotes(all[..top]) + Dividers.under_commas.ends_in_quotes(all[top..])
 
   // The row that's being gathered began at `first`.
-  var lines = List<Line>(), first = 0
+  var lines = List<RawRow>(), first = 0
   for at, line in all {
     invariant 0 <= first <= at
     invariant first == at or (at < all.size and not unicode.trim(all[first]).is_empty())
-    invariant every kept in lines { kept.last <= first }
+    invariant every kept in lines { kept.last_line <= first }
     invariant every done in 0..first {
       unicode.trim(all[done]).is_empty()
-        or any kept in lines { kept.number <= done + 1 <= kept.last }
+        or any kept in lines { kept.line <= done + 1 <= kept.last_line }
     }
 
     if first == at and unicode.trim(line).is_empty() {
       first = at + 1
     } else if not goes_on[at] or at + 1 == all.size {
       lines.push(
-        Line.of(
+        RawRow.of(
           joined(all[first..at + 1]),
           first + 1,
           at + 1,
@@ -211,14 +211,14 @@ pub fn numbered_lines(text: Str, heading: CommaHeading? = none) -> List<Line> {
   lines
 }
 
-fn Line.of(row: Str, number: Int, last: Size, under: CommaHeading?) -> Line {
-  claim result.number == number and result.last == last and result.text == unicode.trim(row)
+fn RawRow.of(row: Str, number: Int, last: Size, under: CommaHeading?) -> RawRow {
+  claim result.line == number and result.last_line == last and result.text == unicode.trim(row)
 
   text = unicode.trim(row)
   (before, after) = row.cut_text(text)
-  Line {
-    number,
-    last,
+  RawRow {
+    line: number,
+    last_line: last,
     text,
     with_end_tabs: "{tabs_in(before)}{text}{tabs_in(after else "")}",
     dividers: if under is none { :usual } else { :under_commas },
@@ -226,10 +226,10 @@ fn Line.of(row: Str, number: Int, last: Size, under: CommaHeading?) -> Line {
   }
 }
 
-pub spec fn are_in_order(lines: [Line]) -> Bool {
-  every later in 0..lines.size {
+pub spec fn are_in_order(raws: [RawRow]) -> Bool {
+  every later in 0..raws.size {
     every earlier in 0..later {
-      lines[earlier].number < lines[later].number and lines[earlier].last < lines[later].number
+      raws[earlier].line < raws[later].line and raws[earlier].last_line < raws[later].line
     }
   }
 }

@@ -6,7 +6,7 @@ import ./merit { Goal, merit_of, readable_count, score_for, total_score }
 import ./reserve { Headroom, Reserve, Sound }
 import ./search { best_ladders, is_best_choice, is_choice }
 import ./setting { FrameRate, Setting, SettingId }
-import ./units { Line, Rate, max_rate, min_rate }
+import ./units { ReadableLine, Rate, max_rate, min_rate }
 
 pub const most_steps = 8
 
@@ -17,7 +17,7 @@ pub type StepCount = Int where 1 <= it <= most_steps
 pub data Limits is Json {
   steps: StepCount,
   min_fps: FrameRate,
-  line: Line,
+  line: ReadableLine,
   pins: List<Rate> = [],
   headroom: Headroom = 0,
   sound: Sound = 0,
@@ -191,7 +191,7 @@ pub proof fn nobody_is_left_out_needlessly(
 }
 
 // A ladder can only be as good as the cheapest readable step by helping the very same callers.
-proof fn matches_the_cheapest_step(steps: [Step], first: Step, speeds: [Int], line: Line) {
+proof fn matches_the_cheapest_step(steps: [Step], first: Step, speeds: [Int], line: ReadableLine) {
   require first.score >= line
   require every step in steps {
     if step.score >= line { step.rate >= first.rate }

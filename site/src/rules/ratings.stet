@@ -2,7 +2,7 @@
 // rating, in that order unless a heading gives another.
 import ./curve { Point }
 import ./pasted {
-  CommaHeading, Line, Problem, Unit, columns_of, is_heading, needs_converting, numbered_lines,
+  CommaHeading, RawRow, Problem, Unit, columns_of, is_heading, needs_converting, numbered_lines,
   read_scaled, read_speed, two_dividers_reason, unit_in, without_blanks, words_of,
 }
 import ./setting { Format, FrameRate, PictureSize, Setting }
@@ -72,25 +72,25 @@ fn Unread.reason(self) -> Text {
 }
 
 pub fn read_ratings(text: Str) -> Ratings {
-  lines = numbered_lines(text)
-  first = lines.first() else return Ratings {}
+  raws = numbered_lines(text)
+  first = raws.first() else return Ratings {}
   if not (is_heading(first.text) or Column.score.is_named_by(first.text)) {
-    return read_rows(lines, Layout { heading: none })
+    return read_rows(raws, Layout { heading: none })
   }
 
-  heading = divide(first).cells
+  heading = divide(first).columns
   layout = Layout.of(heading) catch refused { return Ratings { refusals: refused.reasons } }
 
   // What the rows' semicolons do depends on the heading.
-  if not text.has(';') { return read_rows(lines[1..], layout) }
+  if not text.has(';') { return read_rows(raws[1..], layout) }
   read_rows(numbered_lines(text, CommaHeading.of(first, first.text, heading))[1..], layout)
 }
 
-fn read_rows(lines: [Line], layout: Layout) -> Ratings {
+fn read_rows(raws: [RawRow], layout: Layout) -> Ratings {
   var ratings = Ratings {}
-  for line in lines {
-    (format, point) = read_row(line, layout) catch unread {
-      ratings.problems.push(Problem { line: line.number, text: line.text, reason: unread.reason() })
+  for raw in raws {
+    (format, point) = read_row(raw, layout) catch unread {
+      ratings.problems.push(Problem { line: raw.line, text: raw.text, reason: unread.reason() })
       continue
     }
 
@@ -101,16 +101,15 @@ fn read_rows(lines: [Line], layout: Layout) -> Ratings {
 }
 
 // Blank cells keep their places, unless the row has only spaces between its cells.
-data Row { cells: List<Text>, is_spaced: Bool }
+data Row { columns: List<Text>, is_spaced: Bool }
 
-fn divide(line: Line) -> Row {
+fn divide(raw: RawRow) -> Row {
   // Unless tabs divide the line, those around it are only a margin.
-  cells =
-    columns_of(if line.has_tabs() { line.with_end_tabs } else { line.text }, true, line.dividers)
-  if without_blanks(cells).size != 1 { return Row { cells, is_spaced: false } }
+  cells = columns_of(if raw.has_tabs() { raw.with_end_tabs } else { raw.text }, true, raw.dividers)
+  if without_blanks(cells).size != 1 { return Row { columns: cells, is_spaced: false } }
 
   // The words in a quoted cell aren't cells of their own.
-  Row { cells: line.dividers.outside(line.text).words().map(word => Text(word)), is_spaced: true }
+  Row { columns: raw.dividers.outside(raw.text).words().map(word => Text(word)), is_spaced: true }
 }
 
 fn Layout.of(heading: [Text]) -> Layout fails Refused {
@@ -138,15 +137,15 @@ fn Layout.of(heading: [Text]) -> Layout fails Refused {
 }
 
 fn Layout.cell(self, row: Row, column: Column) -> Text {
-  row.cells.get(@places[Int(column)]) else ""
+  row.columns.get(@places[Int(column)]) else ""
 }
 
-fn read_row(line: Line, layout: Layout) -> (Format, Point) fails Unread {
+fn read_row(raw: RawRow, layout: Layout) -> (Format, Point) fails Unread {
   if layout.needs_converting { fail Unread.unconverted }
-  if line.has_two_dividers { fail Unread.two_dividers }
+  if raw.has_two_dividers { fail Unread.two_dividers }
 
-  row = divide(line)
-  width = (row.cells.find_last_where(cell => not cell.is_empty()) else -1) + 1
+  row = divide(raw)
+  width = (row.columns.find_last_where(cell => not cell.is_empty()) else -1) + 1
   if layout.heading is some(heading) {
     if width > heading.size { fail Unread.too_wide }
     if row.is_spaced and width < without_blanks(heading).size { fail Unread.undivided }

@@ -4,7 +4,7 @@ import ./edge { Step }
 import ./headcount { Caller }
 import ./ladder { Ladder, Outcome }
 import ./reserve { Reserve }
-import ./units { Line }
+import ./units { ReadableLine }
 
 // `id` is the caller's place in the pasted list. Steps are numbered from 1, and `short_by` is how
 // much faster the connection would have to be to reach a readable step.
@@ -21,11 +21,16 @@ pub data Entry {
 
 pub Entry is fields.Fields
 
-pub fn lowest_readable(ladder: Ladder, line: Line) -> Step? {
+pub fn lowest_readable(ladder: Ladder, line: ReadableLine) -> Step? {
   ladder.steps.first_where(step => step.score >= line)
 }
 
-pub fn roster(ladder: Ladder, callers: [Caller], line: Line, reserve: Reserve) -> List<Entry> {
+pub fn roster(
+  ladder: Ladder,
+  callers: [Caller],
+  line: ReadableLine,
+  reserve: Reserve,
+) -> List<Entry> {
   // Every caller is listed once, with the outcome that the totals give them.
   claim result.size == callers.size
   claim every at, entry in result {

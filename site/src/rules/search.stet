@@ -5,7 +5,7 @@
 import ./edge { Step }
 import ./ladder { rises }
 import ./merit { Candidate, Goal, Merit, adding_a_step, merit_of }
-import ./units { Line }
+import ./units { ReadableLine }
 
 // These steps make a ladder of at most `limit` of the options.
 pub spec fn is_choice(steps: [Step], options: [Step], limit: Int) -> Bool {
@@ -44,7 +44,7 @@ fn Draft.fits_under(self, step: Step) -> Bool {
   top.rate < step.rate and top.score < step.score
 }
 
-fn Draft.merit_with(self, top: Candidate, line: Line) -> Merit {
+fn Draft.merit_with(self, top: Candidate, line: ReadableLine) -> Merit {
   top.raise(@merit, @steps.last()?.score else 0, line)
 }
 

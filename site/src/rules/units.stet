@@ -11,7 +11,7 @@ pub type Rate = Int where min_rate <= it <= max_rate
 pub type Score = Int where 0 <= it <= max_score
 
 // The least score that counts as readable.
-pub type Line = Int where 1 <= it <= max_score
+pub type ReadableLine = Int where 1 <= it <= max_score
 
 pub fn rate_text(kbps: Int) -> Text { "{kbps.with_commas()} kbps" }
 
