@@ -118,7 +118,7 @@ test "whatever keys move a pin, the focus stays with it, and the other pins stay
   for _ in 0..=rng.below(4) {
     start = 370 + 10 * rng.below(8)
     choice = SettingId.of(rng.below(4) - 1)
-    project = project.with_pin_moved(start, start).with_pin_setting(start, choice)
+    project = project.with_pin(start).with_pin_setting(start, choice)
   }
 
   tab = open_project(project)
@@ -129,6 +129,6 @@ test "whatever keys move a pin, the focus stays with it, and the other pins stay
       else panic("a tag has the focus")
     now = saved_project(tab)
     expect now.limits.pins.has(rate)
-    expect now.with_pin_moved(rate, none) == project.with_pin_moved(start, none)
+    expect now.without_pin(rate) == project.without_pin(start)
   }
 }

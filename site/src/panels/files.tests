@@ -117,7 +117,7 @@ fn projects() -> List<Project> {
     small_project(),
     empty.with_limits(Limits { ..empty.limits, sound: 1 }),
     Project { ..empty, callers: CallerList { text: "300" } },
-    example.with_pin_moved(500, 500),
+    example.with_pin(500),
   ]
 }
 

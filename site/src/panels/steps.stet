@@ -66,8 +66,11 @@ view StepCard(at: Size, step: Step) {
   live is_pinned = results.limits.pins.has(step.rate)
 
   fn toggle_pin() {
-    rate = step.rate
-    workspace.change(workspace.project.with_pin_moved(rate, if @is_pinned { none } else { rate }))
+    if @is_pinned {
+      workspace.change(workspace.project.without_pin(step.rate))
+    } else {
+      workspace.change(workspace.project.with_pin(step.rate))
+    }
   }
 
   <li class="step">

@@ -1,7 +1,7 @@
 // The upper edge of the curves: the most readable setting that's allowed, at each data rate.
 import ./curve { heights_per_score }
 import ./setting { Format, FrameRate, Setting, SettingId }
-import ./units { Rate, Score, max_rate, min_rate }
+import ./units { Rate, ReadableLine, Score, max_rate, min_rate }
 
 // One setting, sent at one rate.
 pub data Step { key rate: Rate, score: Score, setting: SettingId, format: Format }
@@ -88,18 +88,27 @@ pub fn step_at(settings: [Setting], min_fps: FrameRate, rate: Rate) -> Step? {
   best
 }
 
-// The cheapest step that scores at least `line`.
-pub fn first_readable(settings: [Setting], min_fps: FrameRate, line: Score) -> Step? {
+pub fn first_readable(settings: [Setting], min_fps: FrameRate, line: ReadableLine) -> Step? {
+  first_scoring(settings, min_fps, line)
+}
+
+// The cheapest step that scores anything, whether or not it's readable.
+pub fn first_above_zero(settings: [Setting], min_fps: FrameRate) -> Step? {
+  first_scoring(settings, min_fps, 1)
+}
+
+// The cheapest step that scores at least `least`.
+fn first_scoring(settings: [Setting], min_fps: FrameRate, least: Score) -> Step? {
   claim if result is some(step) {
-    step.score >= line and step_at(settings, min_fps, step.rate) == result
+    step.score >= least and step_at(settings, min_fps, step.rate) == result
   }
 
   claim every rate in min_rate..(result?.rate else max_rate + 1) {
-    is_unbeaten(line - 1, rate, settings, min_fps)
+    is_unbeaten(least - 1, rate, settings, min_fps)
   }
 
   for rate in min_rate..max_rate + 1 {
-    if step_at(settings, min_fps, rate) is some(step) and step.score >= line { return step }
+    if step_at(settings, min_fps, rate) is some(step) and step.score >= least { return step }
   }
 
   none

@@ -46,3 +46,9 @@ test "a picture that's exactly on the line is readable" {
   expect first_readable(three_settings(), 15, 600)?.rate == 400
   expect first_readable(three_settings(), 15, 951) is none
 }
+
+test "the first step that scores anything needn't be readable, or be where its curve starts" {
+  settings = [setting_of(0, 240, 15, [(100, 0), (1600, 800)])]
+  expect first_above_zero(settings, 15) is some(Step { rate: 101, score: 2, .. })
+  expect first_above_zero(settings, 16) is none
+}

@@ -1,7 +1,7 @@
 // What makes one ladder better than another.
 import ./edge { Step }
 import ./ladder { rises }
-import ./units { ReadableLine, Rate }
+import ./units { Rate, ReadableLine }
 
 // Who the ladder is for, what counts as readable, and the rates at which the team wants a step.
 pub data Goal { speeds: List<Int>, line: ReadableLine, pins: List<Rate> }

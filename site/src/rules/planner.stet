@@ -1,12 +1,12 @@
 // Chooses a ladder from the curves, the callers and the team's limits.
 import json { Json }
-import ./edge { Step, first_readable, is_offered, is_unbeaten, step_at }
+import ./edge { Step, first_above_zero, first_readable, is_offered, is_unbeaten, step_at }
 import ./ladder { Ladder }
 import ./merit { Goal, merit_of, readable_count, score_for, total_score }
 import ./reserve { Headroom, Reserve, Sound }
 import ./search { best_ladders, is_best_choice, is_choice }
 import ./setting { FrameRate, Setting, SettingId }
-import ./units { ReadableLine, Rate, max_rate, min_rate }
+import ./units { Rate, ReadableLine, max_rate, min_rate }
 
 pub const most_steps = 8
 
@@ -89,7 +89,7 @@ pub fn options(settings: [Setting], limits: Limits) -> List<Step> {
   // No other rate is offered, so headroom and sound don't change the choice.
   claim every step in result { is_considered(step.rate, settings, limits) }
 
-  cheapest = first_readable(settings, limits.min_fps, 1)
+  cheapest = first_above_zero(settings, limits.min_fps)
   first = first_readable(settings, limits.min_fps, limits.line)
   var steps = List<Step>()
   for rate in min_rate..max_rate + 1 {
@@ -104,7 +104,7 @@ pub fn options(settings: [Setting], limits: Limits) -> List<Step> {
 spec fn is_considered(rate: Rate, settings: [Setting], limits: Limits) -> Bool {
   is_round(rate)
     or limits.pins.has(rate)
-    or first_readable(settings, limits.min_fps, 1)?.rate == rate
+    or first_above_zero(settings, limits.min_fps)?.rate == rate
     or first_readable(settings, limits.min_fps, limits.line)?.rate == rate
 }
 
@@ -227,7 +227,7 @@ pub proof fn nobody_is_unserved_needlessly(
   }
 
   spec goal = Goal { speeds, line: limits.line, pins: limits.pins }
-  if first_readable(settings, limits.min_fps, 1) is some(first) {
+  if first_above_zero(settings, limits.min_fps) is some(first) {
     prove every at, ladder in plan(settings, speeds, limits) {
       ladder.steps.size > at or any step in ladder.steps { step.rate <= speed }
     } by {

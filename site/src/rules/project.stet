@@ -160,30 +160,55 @@ fn sketch() -> Curve {
   ])
 }
 
-// Takes away the pin at `from` if there is one, and puts one at `to` if that's given.
-pub fn Project.with_pin_moved(self, from: Rate, to: Rate?) -> Project {
-  // Two pins at one rate would become one.
-  proved require if to is some(rate) { rate == from or not @limits.pins.has(rate) }
+// A new pin is on "Best".
+pub fn Project.with_pin(self, pin: Rate) -> Project {
   claim result.differs_only_in_pins(self)
   claim every rate: Rate {
-    result.limits.pins.has(rate) == (to == some(rate) or (rate != from and @limits.pins.has(rate)))
+    result.limits.pins.has(rate) == (rate == pin or @limits.pins.has(rate))
+  }
+
+  claim every rate: Rate { result.choice_at(rate) == @choice_at(rate) }
+
+  if @limits.pins.has(pin) { return self }
+  @with_limits(Limits { ..@limits, pins: (@limits.pins + [pin]).sorted() })
+}
+
+pub fn Project.without_pin(self, pin: Rate) -> Project {
+  claim result.differs_only_in_pins(self)
+  claim every rate: Rate {
+    result.limits.pins.has(rate) == (rate != pin and @limits.pins.has(rate))
+  }
+
+  // Its choice is forgotten, and the other pins keep theirs.
+  claim every rate: Rate {
+    result.choice_at(rate) == if rate == pin { none } else { @choice_at(rate) }
+  }
+
+  var pin_settings = @limits.pin_settings
+  pin_settings.swap_remove(pin)
+  pins = @limits.pins.filter(other => other != pin).sorted()
+  @with_limits(Limits { ..@limits, pins, pin_settings })
+}
+
+// Moving a step pins it, so there may be no pin at `from` yet.
+pub fn Project.with_pin_moved(self, from: Rate, to: Rate) -> Project {
+  // Two pins at one rate would become one.
+  proved require to == from or not @limits.pins.has(to)
+  claim result.differs_only_in_pins(self)
+  claim every rate: Rate {
+    result.limits.pins.has(rate) == (rate == to or (rate != from and @limits.pins.has(rate)))
   }
 
   // The choice goes with the pin, so a new pin has none. The other pins keep theirs.
   claim every rate: Rate {
     result.choice_at(rate)
-      == if to == rate { @choice_at(from) } else if rate == from { none } else { @choice_at(rate) }
+      == if rate == to { @choice_at(from) } else if rate == from { none } else { @choice_at(rate) }
   }
 
-  var pins = @limits.pins.filter(pin => pin != from and to != pin)
   var pin_settings = @limits.pin_settings
-  choice = pin_settings.swap_remove(from)
-  if to is some(pin) {
-    pins.push(pin)
-    if choice is some(id) { pin_settings[pin] = id }
-  }
-
-  @with_limits(Limits { ..@limits, pins: pins.sorted(), pin_settings })
+  if pin_settings.swap_remove(from) is some(id) { pin_settings[to] = id }
+  pins = (@limits.pins.filter(pin => pin != from) + [to]).sorted()
+  @with_limits(Limits { ..@limits, pins, pin_settings })
 }
 
 // Chooses the setting of the pin at this rate, or puts it back on "Best".

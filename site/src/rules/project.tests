@@ -31,10 +31,14 @@ test "a choice goes with its pin, past another or nowhere, and leaves nothing be
   expect pinned_project().with_pin_moved(400, 400) == pinned_project()
 }
 
+test "pinning a rate that's already pinned keeps its choice" {
+  expect pinned_project().with_pin(400) == pinned_project()
+}
+
 test "unpinning forgets the choice" {
-  again = pinned_project().with_pin_moved(400, none).with_pin_moved(400, 400)
+  again = pinned_project().without_pin(400).with_pin(400)
   expect pins_of(again) == [(400, 0), (800, 240), (1600, 0)]
-  expect pins_of(pinned_project().without_pins().with_pin_moved(800, 800)) == [(800, 0)]
+  expect pins_of(pinned_project().without_pins().with_pin(800)) == [(800, 0)]
 }
 
 test "a removed setting's choice doesn't pass to the next setting with its id" {
