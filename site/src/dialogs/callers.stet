@@ -1,8 +1,8 @@
 // Takes the callers' speeds, and shows how they were read before they're used.
 import widgets/dialog
-import ../rules/callers { CallerList, Reading }
+import ../rules/callers { CallerList, ChosenUnit, Reading }
 import ../rules/example
-import ../rules/pasted { ChosenUnit, Unit }
+import ../rules/paste/numbers { Unit }
 import ../rules/project { Project }
 import ../rules/units { min_rate, rate_text }
 import ../state/results

@@ -1,5 +1,5 @@
 // Lists the pasted lines that couldn't be read.
-import ../rules/pasted { Problem }
+import ../rules/paste/problem { Problem }
 
 const most_shown = 4
 

@@ -1,13 +1,16 @@
 // Reads the callers' connection speeds, as they're pasted from a spreadsheet, a log or a note.
 import json { Json }
 import unicode
-import ./both_ways
-import ./grid { Directions, Grid, Heading, Row, body_of, heading_of }
-import ./headcount { Caller, Headcount, Mention, are_namesakes }
-import ./pasted {
-  ChosenUnit, RawRow, Mark, Problem, Sign, Speed, Unit, are_digits, has_thousands,
-  read_callers_speed, read_scaled, read_speed, two_dividers_reason, without_blanks,
-}
+import ./callers/both_ways
+import ./callers/grid { Directions, Grid, Heading, Row, body_of, heading_of }
+import ./callers/headcount { Caller, Headcount, Mention, are_namesakes }
+import ./callers/marks { Mark, Speed, read_callers_speed }
+import ./paste/dividing { RawRow, without_blanks }
+import ./paste/numbers { Unit, are_digits, has_thousands, read_scaled, read_speed }
+import ./paste/problem { Problem, two_dividers_reason }
+
+// Only a heading can give bps.
+pub type ChosenUnit = Unit where it != :bps
 
 // The text is kept as it was pasted, so that it can be corrected later.
 pub data CallerList is Json {

@@ -1,4 +1,5 @@
-import ./pasted { numbered_lines, spellings }
+import ./paste/dividing { numbered_lines }
+import ./paste/numbers { spellings }
 
 fn read(text: Str) -> List<Text> {
   CallerList { text }.read().callers.map(caller => "{caller.name}={caller.speed}")

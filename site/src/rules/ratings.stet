@@ -1,10 +1,10 @@
 // Reads pasted viewer ratings. Each line has a picture size, a frame rate, a data rate and a
 // rating, in that order unless a heading gives another.
 import ./curve { Point }
-import ./pasted {
-  CommaHeading, RawRow, Problem, Unit, columns_of, is_heading, needs_converting, numbered_lines,
-  read_scaled, read_speed, two_dividers_reason, unit_in, without_blanks, words_of,
-}
+import ./paste/dividing { CommaHeading, RawRow, columns_of, numbered_lines, without_blanks }
+import ./paste/numbers { Unit, read_scaled, read_speed }
+import ./paste/problem { Problem, two_dividers_reason }
+import ./paste/words { names_a_column, needs_converting, unit_in, words_of }
 import ./setting { Format, FrameRate, PictureSize, Setting }
 import ./units { Rate, Score, max_rate, min_rate, rate_text, score_text }
 
@@ -74,7 +74,7 @@ fn Unread.reason(self) -> Text {
 pub fn read_ratings(text: Str) -> Ratings {
   raws = numbered_lines(text)
   first = raws.first() else return Ratings {}
-  if not (is_heading(first.text) or Column.score.is_named_by(first.text)) {
+  if not (names_a_column(first.text) or Column.score.is_named_by(first.text)) {
     return read_rows(raws, Layout { heading: none })
   }
 

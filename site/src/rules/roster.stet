@@ -1,7 +1,7 @@
 // What each caller would get, by name.
 import fields
 import ./edge { Step }
-import ./headcount { Caller }
+import ./callers/headcount { Caller }
 import ./ladder { Ladder, Outcome }
 import ./reserve { Reserve }
 import ./units { ReadableLine }

@@ -1,5 +1,4 @@
-import ./callers { CallerList }
-import ./pasted { ChosenUnit }
+import ../callers { CallerList, ChosenUnit }
 
 fn read(text: Str, unit: ChosenUnit = :kbps) -> Text {
   CallerList { text, unit }.read().callers.map(it => "{it.name}={it.speed}").join(" ")

@@ -1,8 +1,13 @@
 // Divides pasted callers into rows and columns. Blank cells keep their places, since they show
 // which column a number is in.
-import ./pasted {
-  CommaHeading, RawRow, Title, Unit, are_in_order, columns_of, looks_like_speed, names_speed,
-  needs_converting, numbered_lines, read_callers_speed, title_of, unit_in, without_blanks, words_of,
+import ../paste/dividing {
+  CommaHeading, RawRow, are_in_order, columns_of, numbered_lines, without_blanks,
+}
+import ../paste/numbers { Unit }
+import ../paste/words { needs_converting, unit_in, words_of }
+import ./marks { read_callers_speed }
+import ./titles {
+  Title, heads_both_directions, heads_name_and_speed, names_a_column_or_unit, title_of,
 }
 
 // `text` is the line as it was divided. `filled` has just the columns that aren't blank.
@@ -112,28 +117,11 @@ fn heading_position(raws: [RawRow]) -> Size? {
   is_tabbed = has_tabs(raws)
   rows = raws[..min(raws.size, lines_searched_for_heading)].map(it => divide_alone(it, is_tabbed))
   first = try rows.first()
-  could_be_first = names_speed(first.raw.text)
+  could_be_first = names_a_column_or_unit(first.raw.text)
   if could_be_first and first.filled.size > 1 { return 0 }
-  if rows.find_where(is_full_heading) is some(at) { return at }
-  if rows.find_where(heads_both_directions) is some(at) { return at }
+  if rows.find_where(row => heads_name_and_speed(row.filled)) is some(at) { return at }
+  if rows.find_where(row => heads_both_directions(row.filled)) is some(at) { return at }
   if could_be_first { 0 } else { none }
-}
-
-// Whether the row heads a name or an id, and a speed, unlike "Withheld number, 450 kbps".
-fn is_full_heading(row: Row) -> Bool {
-  titles = row.filled.map(cell => title_of(cell))
-  titles.has(:label)
-    and (titles.has(:speed) or titles.has(:hint))
-    and not row.filled.any(cell => looks_like_speed(cell))
-}
-
-// Whether the row has "download" in one column, "upload" in another, and no speed.
-fn heads_both_directions(row: Row) -> Bool {
-  words = row.filled.map(cell => words_of(cell))
-  words.any(it => it.has("download"))
-    and words.any(it => it.has("upload"))
-    and words.count(it => it.has("download") or it.has("upload")) > 1
-    and not row.filled.any(cell => looks_like_speed(cell))
 }
 
 fn has_tabs(raws: [RawRow]) -> Bool { raws.any(raw => raw.has_tabs()) }

@@ -10,22 +10,6 @@ test "a speed can be written in the usual ways" {
   expect read_speed("0", :kbps) == 0
 }
 
-test "any word that marks a column as the speed also marks its line as a heading" {
-  for word in speed_words + hint_words + spellings.map(it => it.0) {
-    if title_of(word) is :speed | :hint { expect names_speed("{word},ID") }
-  }
-}
-
-test "a blank cell keeps its place, with or without a space in it" (cells: List<(Bool, Bool)>) {
-  var line = "Ana, Li", expected: List<Text> = ["Ana", "Li"]
-  for (is_blank, has_space) in cells {
-    line.add(if not is_blank { ", 1,200" } else if has_space { ", " } else { "," })
-    expected.push(if is_blank { "" } else { "1,200" })
-  }
-
-  expect columns_of(line, false) == expected
-}
-
 test "anything else isn't a speed" {
   for text in [
     "",

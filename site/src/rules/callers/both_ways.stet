@@ -1,11 +1,12 @@
 // Reads callers under a heading with a download and an upload. Signing goes both ways, so a row's
 // connection is the slower of the two.
-import ./callers {
+import ../callers {
   Listing, Unread, is_anonymous_if_withheld, is_named_by_its_columns, name_from, unless_withheld,
 }
+import ../paste/numbers { Unit }
 import ./grid { Directions, Heading, Row, SpeedColumn }
 import ./headcount { Mention }
-import ./pasted { Mark, Sign, Speed, Unit, read_callers_speed }
+import ./marks { Mark, Sign, Speed, read_callers_speed }
 
 pub data Pair { download: Speed, upload: Speed }
 

@@ -1,7 +1,7 @@
 // Notes and addresses in both kinds of paste, whose punctuation mustn't be taken for dividers.
-import ./callers { CallerList }
-import ./ratings { read_ratings }
-import ./units { Rate }
+import ../callers { CallerList }
+import ../ratings { read_ratings }
+import ../units { Rate }
 
 // The callers, and then the number of each row that's reported.
 fn callers(text: Str) -> Text {

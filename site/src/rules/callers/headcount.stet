@@ -1,6 +1,6 @@
 // Turns the speeds that were pasted into callers, each of whom is counted once.
 import unicode
-import ./pasted { Mark }
+import ./marks { Mark }
 
 // A speed in kbps, with the line that gave it. `name` is what's shown, and is blank if the line has
 // none. `labels` are the cells that say who the caller is, such as a first name and a last name.
