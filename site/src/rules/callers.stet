@@ -2,10 +2,10 @@
 import json { Json }
 import unicode
 import ./callers/both_ways
-import ./callers/grid { Directions, Grid, Heading, Row, body_of, heading_of }
+import ./callers/grid { Directions, Grid, Heading, body_of, heading_of }
 import ./callers/headcount { Caller, Headcount, Mention, are_namesakes }
 import ./callers/marks { Mark, Speed, read_callers_speed }
-import ./paste/dividing { RawRow, without_blanks }
+import ./paste/dividing { RawRow, Row, without_blanks }
 import ./paste/numbers { Unit, are_digits, has_thousands, read_scaled, read_speed }
 import ./paste/problem { Problem, two_dividers_reason }
 

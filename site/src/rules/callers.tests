@@ -1,4 +1,4 @@
-import ./paste/dividing { numbered_lines }
+import ./paste/dividing { rows_of }
 import ./paste/numbers { spellings }
 
 fn read(text: Str) -> List<Text> {
@@ -527,7 +527,7 @@ test "with no heading, or only a title, all that's before the speed is the name"
 test "no line goes missing" (lines: List<Text>) {
   text = (["Ana, 300"] + lines).join("\n")
   reading = CallerList { text }.read()
-  rows = numbered_lines(text).filter(line => reading.heading != line)
+  rows = rows_of(text, _ => none).filter(raw => reading.heading != raw)
   expect reading.callers.size + reading.repeats + reading.problems.size == rows.size
 }
 

@@ -1,7 +1,7 @@
 // Reads pasted viewer ratings. Each line has a picture size, a frame rate, a data rate and a
 // rating, in that order unless a heading gives another.
 import ./curve { Point }
-import ./paste/dividing { CommaHeading, RawRow, columns_of, numbered_lines, without_blanks }
+import ./paste/dividing { RawRow, Row, rows_of }
 import ./paste/numbers { Unit, read_scaled, read_speed }
 import ./paste/problem { Problem, two_dividers_reason }
 import ./paste/words { names_a_column, needs_converting, unit_in, words_of }
@@ -39,7 +39,7 @@ fn Column.is_named_by(self, cell: Str) -> Bool {
 // `places` has the position of each of the four columns, in the order of `Column.all`.
 data Layout {
   places: List<Size> = [0, 1, 2, 3],
-  heading: List<Text>?,
+  heading: Row? = none,
   unit: Unit = :kbps,
   needs_converting: Bool = false,
 }
@@ -72,23 +72,16 @@ fn Unread.reason(self) -> Text {
 }
 
 pub fn read_ratings(text: Str) -> Ratings {
-  raws = numbered_lines(text)
-  first = raws.first() else return Ratings {}
-  if not (names_a_column(first.text) or Column.score.is_named_by(first.text)) {
-    return read_rows(raws, Layout { heading: none })
-  }
-
-  heading = divide(first).columns
-  layout = Layout.of(heading) catch refused { return Ratings { refusals: refused.reasons } }
-
-  // What the rows' semicolons do depends on the heading.
-  if not text.has(';') { return read_rows(raws[1..], layout) }
-  read_rows(numbered_lines(text, CommaHeading.of(first, first.text, heading))[1..], layout)
+  read_rows(text) catch refused { Ratings { refusals: refused.reasons } }
 }
 
-fn read_rows(raws: [RawRow], layout: Layout) -> Ratings {
+fn read_rows(text: Str) -> Ratings fails Refused {
+  raws = rows_of(text, found => Layout.of(found).heading)
+  layout = Layout.of(raws)
+  body = if layout.heading is none { raws[..] } else { raws[1..] }
+
   var ratings = Ratings {}
-  for raw in raws {
+  for raw in body {
     (format, point) = read_row(raw, layout) catch unread {
       ratings.problems.push(Problem { line: raw.line, text: raw.text, reason: unread.reason() })
       continue
@@ -100,25 +93,20 @@ fn read_rows(raws: [RawRow], layout: Layout) -> Ratings {
   ratings
 }
 
-// Blank cells keep their places, unless the row has only spaces between its cells.
-data Row { columns: List<Text>, is_spaced: Bool }
-
-fn divide(raw: RawRow) -> Row {
-  // Unless tabs divide the line, those around it are only a margin.
-  cells = columns_of(if raw.has_tabs() { raw.with_end_tabs } else { raw.text }, true, raw.dividers)
-  if without_blanks(cells).size != 1 { return Row { columns: cells, is_spaced: false } }
-
-  // The words in a quoted cell aren't cells of their own.
-  Row { columns: raw.dividers.outside(raw.text).words().map(word => Text(word)), is_spaced: true }
+// Only the first row can be the heading.
+fn Layout.of(raws: [RawRow]) -> Layout fails Refused {
+  first = raws.first() else return Layout {}
+  is_heading = names_a_column(first.text) or Column.score.is_named_by(first.text)
+  if is_heading { Layout.under(first.divide_by_anything()) } else { Layout {} }
 }
 
-fn Layout.of(heading: [Text]) -> Layout fails Refused {
+fn Layout.under(heading: Row) -> Layout fails Refused {
   var places = List<Size>(), reasons = List<Text>()
   for column in Column.all {
-    named = heading.filter(cell => column.is_named_by(cell))
+    named = heading.columns.filter(cell => column.is_named_by(cell))
     if named.size > 1 {
       reasons.push("More than one column is the {column.meaning}: “{named.join("”, “")}”.")
-    } else if heading.find_where(cell => column.is_named_by(cell)) is some(at)
+    } else if heading.columns.find_where(cell => column.is_named_by(cell)) is some(at)
         and not places.has(at) {
       places.push(at)
     } else {
@@ -127,7 +115,7 @@ fn Layout.of(heading: [Text]) -> Layout fails Refused {
   }
 
   if not reasons.is_empty() { fail Refused { reasons } }
-  rate = heading[places[Int(Column.rate)]]
+  rate = heading.columns[places[Int(Column.rate)]]
   Layout {
     places,
     heading,
@@ -144,11 +132,11 @@ fn read_row(raw: RawRow, layout: Layout) -> (Format, Point) fails Unread {
   if layout.needs_converting { fail Unread.unconverted }
   if raw.has_two_dividers { fail Unread.two_dividers }
 
-  row = divide(raw)
-  width = (row.columns.find_last_where(cell => not cell.is_empty()) else -1) + 1
+  row = raw.divide_by_anything()
+  width = row.width()
   if layout.heading is some(heading) {
-    if width > heading.size { fail Unread.too_wide }
-    if row.is_spaced and width < without_blanks(heading).size { fail Unread.undivided }
+    if width > heading.columns.size { fail Unread.too_wide }
+    if row.is_spaced and width < heading.filled.size { fail Unread.undivided }
   } else if width != Column.all.size {
     fail Unread.columns
   }

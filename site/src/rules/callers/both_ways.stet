@@ -3,8 +3,9 @@
 import ../callers {
   Listing, Unread, is_anonymous_if_withheld, is_named_by_its_columns, name_from, unless_withheld,
 }
+import ../paste/dividing { Row }
 import ../paste/numbers { Unit }
-import ./grid { Directions, Heading, Row, SpeedColumn }
+import ./grid { Directions, Heading, SpeedColumn }
 import ./headcount { Mention }
 import ./marks { Mark, Sign, Speed, read_callers_speed }
 

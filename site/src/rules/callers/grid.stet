@@ -1,23 +1,11 @@
-// Divides pasted callers into rows and columns. Blank cells keep their places, since they show
-// which column a number is in.
-import ../paste/dividing {
-  CommaHeading, RawRow, are_in_order, columns_of, numbered_lines, without_blanks,
-}
+// Finds the heading of pasted callers, and the rows around it.
+import ../paste/dividing { RawRow, Row, are_in_order, divide_together, has_tabs, rows_of }
 import ../paste/numbers { Unit }
 import ../paste/words { needs_converting, unit_in, words_of }
 import ./marks { read_callers_speed }
 import ./titles {
   Title, heads_both_directions, heads_name_and_speed, names_a_column_or_unit, title_of,
 }
-
-// `text` is the line as it was divided. `filled` has just the columns that aren't blank.
-pub type Row {
-  pub readonly raw: RawRow,
-  pub readonly text: Text,
-  pub readonly columns: List<Text>,
-  pub readonly filled: List<Text>,
-}
-  claim @filled == @columns.filter(cell => not cell.is_empty())
 
 // What a heading with "download" in one column and "upload" in another says of them. It's
 // `repeated` if either word heads several, and `unconverted` if either is in Gbps or bytes.
@@ -61,14 +49,14 @@ pub type Heading {
 pub data Grid { heading: Heading?, rows: List<Row>, width: Int }
 
 pub spec fn heading_of(text: Str) -> RawRow? {
-  raws = lines_of(text)
+  raws = raws_of(text)
   at = heading_position(raws) else return none
   some(raws[at])
 }
 
 // The lines that should each be counted or reported, which are all but a heading.
 pub spec fn body_of(text: Str) -> [RawRow] {
-  raws = lines_of(text)
+  raws = raws_of(text)
   at = heading_position(raws) else return raws
   raws[..at] + raws[at + 1..]
 }
@@ -78,35 +66,32 @@ pub fn Grid.of(text: Str) -> Grid {
   claim result.rows.size == body_of(text).size
   claim every at, row in result.rows { row.raw == body_of(text)[at] }
 
-  raws = lines_of(text)
+  raws = raws_of(text)
   position = heading_position(raws)
-
-  // The lines above the heading have no say in how the rest are divided.
-  top = position else 0
-  is_tabbed = has_tabs(raws[top..])
-  heading = position.map(at => Heading.of(divide_alone(raws[at], is_tabbed)))
+  heading = position.map(at => Heading.of(heading_row(raws, at)))
 
   // "25,000,000" is too fast to be one speed, unless it's in bps.
   unit = if heading?.unit() == :bps { Unit.bps } else { Unit.kbps }
-  is_csv = raws[top..].any(raw => has_dividing_comma(raw, is_tabbed, unit))
-  var rows = raws.map(raw => divide(raw, is_tabbed, is_csv))
+  top = position else 0
+  var rows = divide_together(raws, top, word => read_callers_speed(word, unit) is not none)
 
   width = rows[top..].map(row => row.width()).max() else 0
   if position is some(at) { _ = rows.remove(at) }
   Grid { heading, rows, width }
 }
 
-// The paste's rows. If it has semicolons, what they do depends on the heading.
-fn lines_of(text: Str) -> List<RawRow> {
+fn raws_of(text: Str) -> List<RawRow> {
   claim are_in_order(result)
 
-  raws = numbered_lines(text)
-  if not text.has(';') { return raws }
-  at = heading_position(raws) else return raws
-  row = divide_alone(raws[at], has_tabs(raws[at..]))
-  heading = CommaHeading.of(row.raw, row.text, row.columns) else return raws
-  numbered_lines(text, heading: heading)
+  rows_of(text, raws => heading_position(raws).map(at => heading_row(raws, at)))
 }
+
+// The rows above the heading have no say in how it's divided.
+fn heading_row(raws: [RawRow], at: Size) -> Row {
+  raws[at].divide_alone(has_tabs(raws[at..]), is_speed)
+}
+
+fn is_speed(word: Str) -> Bool { read_callers_speed(word, :kbps) is not none }
 
 const lines_searched_for_heading = 5
 
@@ -115,20 +100,15 @@ fn heading_position(raws: [RawRow]) -> Size? {
   claim if result is some(at) { at < raws.size }
 
   is_tabbed = has_tabs(raws)
-  rows = raws[..min(raws.size, lines_searched_for_heading)].map(it => divide_alone(it, is_tabbed))
+  rows = raws[..min(raws.size, lines_searched_for_heading)].map(
+    it => it.divide_alone(is_tabbed, is_speed)
+  )
   first = try rows.first()
   could_be_first = names_a_column_or_unit(first.raw.text)
   if could_be_first and first.filled.size > 1 { return 0 }
   if rows.find_where(row => heads_name_and_speed(row.filled)) is some(at) { return at }
   if rows.find_where(row => heads_both_directions(row.filled)) is some(at) { return at }
   if could_be_first { 0 } else { none }
-}
-
-fn has_tabs(raws: [RawRow]) -> Bool { raws.any(raw => raw.has_tabs()) }
-
-// Unless tabs divide some line, those around one such as "Ana, 450" are only a margin.
-fn text_to_divide(raw: RawRow, is_tabbed: Bool) -> Text {
-  if is_tabbed { raw.with_end_tabs } else { raw.text }
 }
 
 fn Heading.of(row: Row) -> Heading {
@@ -236,48 +216,6 @@ pub fn Heading.is_direction(self, at: Int) -> Bool {
 }
 
 pub fn Heading.ends_with_speed(self) -> Bool { @speed_column == @titles.size - 1 }
-
-// Whether the line has a comma that can't be part of a number, as in "Ana,300" or "300,450,800".
-fn has_dividing_comma(raw: RawRow, is_tabbed: Bool, unit: Unit) -> Bool {
-  text = text_to_divide(raw, is_tabbed)
-  if raw.dividers.divider_of(text) != ',' or raw.has_two_dividers { return false }
-  outside = raw.dividers.outside(text)
-  if outside.contains(", ") { return false }
-  outside.words().any(word => word.has(',') and read_callers_speed(word, unit) is none)
-}
-
-// Divides a line by what it alone shows, since a heading has to be read before its rows are.
-fn divide_alone(raw: RawRow, is_tabbed: Bool) -> Row {
-  divide(raw, is_tabbed, has_dividing_comma(raw, is_tabbed, :kbps))
-}
-
-fn divide(raw: RawRow, is_tabbed: Bool, is_csv: Bool) -> Row {
-  (text, dividers) = (text_to_divide(raw, is_tabbed), raw.dividers)
-
-  // A comma with nothing after it isn't part of a number, so it begins a blank column.
-  var columns = if dividers.divider_of(text) == ',' and text.strip_suffix(",") is some(rest) {
-    columns_of(rest, is_csv, dividers) + [""]
-  } else {
-    columns_of(text, is_csv, dividers)
-  }
-
-  // If nothing else divides the line, the tabs at its ends do, as after an id with no speed.
-  if columns.size == 1 and raw.with_end_tabs != text {
-    columns = columns_of(raw.with_end_tabs, is_csv, dividers)
-  }
-
-  Row { raw, text, filled: without_blanks(columns), columns }
-}
-
-// The number of columns up to the last that isn't blank.
-pub fn Row.width(self) -> Size {
-  claim result <= @columns.size and every cell in @columns[result..] { cell.is_empty() }
-  claim result == 0 or not @columns[result - 1].is_empty()
-
-  (@columns.find_last_where(cell => not cell.is_empty()) else -1) + 1
-}
-
-pub fn Row.ends_blank(self) -> Bool { @width() < @columns.size }
 
 // The heading, unless it has both directions.
 pub spec fn Grid.one_way_heading(self) -> Heading? {

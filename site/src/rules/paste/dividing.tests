@@ -5,5 +5,5 @@ test "a blank cell keeps its place, with or without a space in it" (cells: List<
     expected.push(if is_blank { "" } else { "1,200" })
   }
 
-  expect columns_of(line, false) == expected
+  expect columns_of(line, false, :usual) == expected
 }
