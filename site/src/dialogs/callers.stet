@@ -1,6 +1,7 @@
 // Takes the callers' speeds, and shows how they were read before they're used.
 import widgets/dialog
 import ../rules/callers { CallerList, ChosenUnit, Reading }
+import ../rules/callers/heading { Heading }
 import ../rules/example
 import ../rules/paste/numbers { Unit }
 import ../rules/project { Project }
@@ -37,21 +38,9 @@ pub view CallersDialog(on.close) {
           value={edit @list.text}
         ></textarea>
       </label>
-      if @reading.heading is some(heading) {
-        <p class="heading">
-          "Line {heading.line}, “{heading.text.first_bytes(40)}”, is taken as the heading."
-        </p>
-      }
-      if @reading.directions is not none {
-        <p class="directions">
-          "Each row's connection is the slower of its download and its upload."
-        </p>
-      }
-      if @reading.told_apart_by is some(columns) {
-        <p class="told-apart">{how_callers_are_told_apart(columns)}</p>
-      }
-      if @reading.heading_unit is some(unit) {
-        <p class="units">"The heading says that {units_of(@reading, unit)}."</p>
+      if @reading.heading is some(heading) { <HeadingNotes heading={heading}/> }
+      if @reading.heading is some(heading) and heading.stated_unit() is some(unit) {
+        <p class="units">"The heading says that {units_of(heading, unit)}."</p>
       } else {
         <label>
           "Speeds with no unit are in"
@@ -80,8 +69,20 @@ pub view CallersDialog(on.close) {
   </dialog.AlertDialog>
 }
 
-fn units_of(reading: Reading, unit: Unit) -> Text {
-  if reading.directions is some(:found(_, upload))
+view HeadingNotes(heading: Heading) {
+  <p class="heading">
+    "Line {heading.raw.line}, “{heading.raw.text.first_bytes(40)}”, is taken as the heading."
+  </p>
+  if heading.directions is not none {
+    <p class="directions">"Each row's connection is the slower of its download and its upload."</p>
+  }
+  if heading.label_headings() is some(columns) {
+    <p class="told-apart">{how_callers_are_told_apart(columns)}</p>
+  }
+}
+
+fn units_of(heading: Heading, unit: Unit) -> Text {
+  if heading.directions is some(:found(_, upload))
       and upload.unit is some(other)
       and other != unit {
     return "downloads are in {unit.label}, and uploads in {other.label}"

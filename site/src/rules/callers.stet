@@ -2,8 +2,9 @@
 import json { Json }
 import unicode
 import ./callers/both_ways
-import ./callers/grid { Directions, Grid, Heading, body_of, heading_of }
+import ./callers/grid { Grid, body_of, heading_of }
 import ./callers/headcount { Caller, Headcount, Mention, are_namesakes }
+import ./callers/heading { Heading }
 import ./callers/marks { Mark, Speed, read_callers_speed }
 import ./paste/dividing { RawRow, Row, without_blanks }
 import ./paste/numbers { Unit, are_digits, has_thousands, read_scaled, read_speed }
@@ -19,29 +20,11 @@ pub data CallerList is Json {
   merges_repeats: Bool = true,
 }
 
-// `repeats` counts the lines that name someone who has already been named. A heading's unit is
-// used in place of the one that the team chose. `told_apart_by` has the headings of the names and
-// ids, and is none unless there's a heading of several columns. With both `directions`,
-// `heading_unit` is the download's.
-pub data Reading {
-  callers: List<Caller>,
-  problems: List<Problem>,
-  repeats: Int,
-  heading: RawRow?,
-  heading_unit: Unit?,
-  told_apart_by: List<Text>?,
-  directions: Directions?,
-}
+// `repeats` counts the rows that name someone who has already been named.
+pub data Reading { heading: Heading?, callers: List<Caller>, problems: List<Problem>, repeats: Int }
 
 // What the rows say, before any repeats are merged.
-pub data Listing {
-  mentions: List<Mention> = [],
-  problems: List<Problem> = [],
-  heading: RawRow?,
-  heading_unit: Unit?,
-  told_apart_by: List<Text>?,
-  directions: Directions? = none,
-}
+pub data Listing { heading: Heading?, mentions: List<Mention> = [], problems: List<Problem> = [] }
 
 pub type Unread =
   | no_speed
@@ -87,7 +70,7 @@ pub fn Unread.problem(self, raw: RawRow) -> Problem {
 pub fn CallerList.read(self) -> Reading {
   spec listed = @listing()
   claim never panics
-  claim result.problems == listed.problems and result.heading == heading_of(@text)
+  claim result.problems == listed.problems and result.heading?.raw == heading_of(@text)
   claim any count: Headcount {
     count.callers == result.callers and count.counts_each_once(listed.mentions, @merges_repeats)
   }
@@ -99,7 +82,7 @@ pub fn CallerList.read(self) -> Reading {
     result.callers.size == listed.mentions.size
   }
 
-  Listing { mentions, problems, heading, heading_unit, told_apart_by, directions } = take @listing()
+  Listing { heading, mentions, problems } = take @listing()
   prove if Grid.of(@text).heading is some(it)
       and it.has_several_titles()
       and not it.titles.has(:label) {
@@ -114,7 +97,7 @@ pub fn CallerList.read(self) -> Reading {
   // Anonymous callers are never repeats, so none of them is merged.
   prove if are_anonymous { repeats <= 0 }
   prove if are_anonymous { callers.size == listed.mentions.size }
-  Reading { callers, problems, repeats, heading, heading_unit, told_apart_by, directions }
+  Reading { heading, callers, problems, repeats }
 }
 
 pub spec fn Listing.counts(self, line: Int) -> Bool {
@@ -133,7 +116,7 @@ spec fn Listing.settles(self, mark: Mark, line: Int) -> Bool {
 
 pub fn CallerList.listing(self) -> Listing {
   spec body = body_of(@text)
-  claim result.heading == heading_of(@text)
+  claim result.heading?.raw == heading_of(@text)
 
   // Each row gives a speed or is reported, and never both. No other line does either.
   claim every raw in body { result.counts(raw.line) != result.reports(raw.line) }
@@ -165,7 +148,12 @@ pub fn CallerList.listing(self) -> Listing {
     every mention in result.mentions {
       any row in Grid.of(@text).rows {
         row.raw.line == mention.line
-          and is_from_its_column(speed_of(mention), row, heading, result.heading_unit else @unit)
+          and is_from_its_column(
+            speed_of(mention),
+            row,
+            heading,
+            result.heading?.stated_unit() else @unit,
+          )
       }
     }
   }
@@ -174,7 +162,8 @@ pub fn CallerList.listing(self) -> Listing {
   claim if Grid.of(@text).one_way_heading() is some(heading) and heading.has_several_titles() {
     every mention in result.mentions {
       any row in Grid.of(@text).rows {
-        row.raw.line == mention.line and fits(row, heading, result.heading_unit else @unit)
+        row.raw.line == mention.line
+          and fits(row, heading, result.heading?.stated_unit() else @unit)
       }
     }
   }
@@ -186,7 +175,7 @@ pub fn CallerList.listing(self) -> Listing {
 
   // No line above the heading is counted.
   claim if result.heading is some(heading) {
-    every mention in result.mentions { mention.line >= heading.line }
+    every mention in result.mentions { mention.line >= heading.raw.line }
   }
 
   // Nor is one that could be divided by either its commas or its semicolons.
@@ -204,7 +193,7 @@ pub fn CallerList.listing(self) -> Listing {
       and not heading.speed_needs_converting() {
     every row in Grid.of(@text).rows {
       if row.raw.line > heading.raw.line
-          and clear_speed(row, heading, result.heading_unit else @unit) is some(speed)
+          and clear_speed(row, heading, result.heading?.stated_unit() else @unit) is some(speed)
           and result.settles(speed.mark, row.raw.line) {
         result.counts(row.raw.line)
       }
@@ -233,8 +222,7 @@ pub fn CallerList.listing(self) -> Listing {
     return both_ways.listing_of(grid.rows, heading, directions, @unit)
   }
 
-  heading_unit = grid.heading?.unit()
-  unit = heading_unit else @unit
+  unit = grid.heading?.stated_unit() else @unit
 
   is_table = grid.heading is not none or (grid.rows.size > 1 and @text.has('\t'))
   style = Style {
@@ -268,11 +256,7 @@ pub fn CallerList.listing(self) -> Listing {
     }
   }
 
-  var listing = Listing {
-    heading: grid.heading?.raw,
-    heading_unit,
-    told_apart_by: grid.heading?.label_headings(),
-  }
+  var listing = Listing { heading: copy grid.heading }
 
   for at, row in grid.rows {
     // Every row so far is in one list or the other.

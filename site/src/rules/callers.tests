@@ -159,7 +159,7 @@ test "a heading is found under a title, which is reported" {
     text = "{title}\nSpeed,ID\n450,1041\n120,1042"
     expect read(text) == ["1041=450", "1042=120"]
     expect problems(text) == ["1 is above the heading"]
-    expect CallerList { text }.read().heading?.line == 2
+    expect CallerList { text }.read().heading?.raw.line == 2
   }
 
   // A spreadsheet's title is one cell, even if it has a comma.
@@ -190,7 +190,7 @@ test "a heading is only looked for in five lines, and not under one of several c
 test "a title, semicolons and a quoted line break are each dealt with in one paste" {
   text =
     "Exported 2027\nName,Notes,Speed\nAna,wifi; upstairs,100\nBo;x;0,5\nCy,\"a\nb\",400\nDee,ok,"
-  expect CallerList { text }.read().heading?.line == 2 and read(text) == ["Ana=100", "Cy=400"]
+  expect CallerList { text }.read().heading?.raw.line == 2 and read(text) == ["Ana=100", "Cy=400"]
   expect problems(text)
     == ["1 is above the heading", "4 {two_dividers_reason}", "7 doesn't end with a speed"]
 }
@@ -277,7 +277,9 @@ test "a heading can give its unit as Mb/s or kb/s" {
 test "words that only end like a unit give a heading no unit" {
   for heading in ["Speed of climb/s", "Speed (Mb/session)", "Speed of orbit/s"] {
     reading = CallerList { text: "Name,{heading}\nAna,450" }.read()
-    expect reading.heading_unit is none and reading.callers.size == 1 and reading.problems == []
+    expect reading.heading?.stated_unit() is none
+      and reading.callers.size == 1
+      and reading.problems == []
   }
 }
 
@@ -314,7 +316,7 @@ test "another column's heading may be in Gbps or bytes" {
 
 test "a heading in bytes isn't taken for bits" {
   for heading in ["Speed (MBps)", "Speed (KBps)", "Speed (MB/s)", "Speed (kB/s)"] {
-    expect CallerList { text: "Name,{heading}\nAna,50" }.read().heading_unit is none
+    expect CallerList { text: "Name,{heading}\nAna,50" }.read().heading?.stated_unit() is none
   }
 }
 
@@ -527,7 +529,7 @@ test "with no heading, or only a title, all that's before the speed is the name"
 test "no line goes missing" (lines: List<Text>) {
   text = (["Ana, 300"] + lines).join("\n")
   reading = CallerList { text }.read()
-  rows = rows_of(text, _ => none).filter(raw => reading.heading != raw)
+  rows = rows_of(text, _ => none).filter(raw => reading.heading?.raw != raw)
   expect reading.callers.size + reading.repeats + reading.problems.size == rows.size
 }
 
@@ -928,7 +930,7 @@ test "however it's capitalized, a heading gives a unit just if it's one after a 
   for (spelling, unit) in spellings.filter(it => it.0.size > 1) {
     written = capitalized(spelling, capitals)
     is_unit = read("Ana, 12 {written}").size == 1
-    expect CallerList { text: "Name,Speed ({written})" }.read().heading_unit
+    expect CallerList { text: "Name,Speed ({written})" }.read().heading?.stated_unit()
       == if is_unit { some(unit) } else { none }
   }
 }

@@ -5,8 +5,8 @@ import ../callers {
 }
 import ../paste/dividing { Row }
 import ../paste/numbers { Unit }
-import ./grid { Directions, Heading, SpeedColumn }
 import ./headcount { Mention }
+import ./heading { Directions, Heading, SpeedColumn }
 import ./marks { Mark, Sign, Speed, read_callers_speed }
 
 pub data Pair { download: Speed, upload: Speed }
@@ -18,7 +18,7 @@ pub fn listing_of(rows: [Row], heading: Heading, directions: Directions, chosen:
   }
 
   claim never panics
-  claim result.heading == some(heading.raw)
+  claim result.heading == some(heading)
   claim takes_the_slower(result, rows, heading, chosen)
   claim counts_just_the_clear(result, rows, heading, chosen)
   claim every row in rows { result.counts(row.raw.line) != result.reports(row.raw.line) }
@@ -44,12 +44,7 @@ pub fn listing_of(rows: [Row], heading: Heading, directions: Directions, chosen:
   outcomes = rows.map(row => outcome_of(row, heading, directions, chosen))
   decimals = Decimals.shown_by(outcomes)
 
-  var listing = Listing {
-    heading: heading.raw,
-    heading_unit: if directions is :found(download, _) { download.unit } else { none },
-    told_apart_by: heading.label_headings(),
-    directions,
-  }
+  var listing = Listing { heading }
 
   for at, row in rows {
     // Each row so far is counted if it's accepted, and is otherwise reported.

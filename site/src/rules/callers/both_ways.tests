@@ -138,17 +138,17 @@ test "it has to be in the first five lines, with the words in different cells, a
     ("2027\nDownload,Upload,2 Mbps\nUpload,Download\nDownload,Upload", 3),
   ]
 
-  for (text, line) in cases { expect CallerList { text }.read().heading?.line == line }
+  for (text, line) in cases { expect CallerList { text }.read().heading?.raw.line == line }
 }
 
 test "any other heading of several columns comes first" {
-  expect CallerList { text: "Customer,Speed\nDownload,Upload" }.read().heading?.line == 1
-  expect CallerList { text: "2027\nDownload,Upload\nName,Speed" }.read().heading?.line == 3
+  expect CallerList { text: "Customer,Speed\nDownload,Upload" }.read().heading?.raw.line == 1
+  expect CallerList { text: "2027\nDownload,Upload\nName,Speed" }.read().heading?.raw.line == 3
 }
 
 test "a title that passes for a heading of several columns hides the one below it" {
   sheet = "Download,Upload\n300,900"
-  expect CallerList { text: "Speed tests, January\n{sheet}" }.read().heading?.line == 1
+  expect CallerList { text: "Speed tests, January\n{sheet}" }.read().heading?.raw.line == 1
   expect read("Speed tests, January\n{sheet}") == ""
   expect reported_lines("Speed tests, January\n{sheet}") == [2, 3]
   expect read("January, speed tests\n{sheet}") == "300=900"
