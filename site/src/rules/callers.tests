@@ -1,5 +1,6 @@
 import ./paste/dividing { rows_of }
 import ./paste/numbers { spellings }
+import ./paste/problem { two_dividers_reason }
 
 fn read(text: Str) -> List<Text> {
   CallerList { text }.read().callers.map(caller => "{caller.name}={caller.speed}")

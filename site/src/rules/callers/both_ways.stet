@@ -1,13 +1,13 @@
 // Reads callers under a heading with a download and an upload. Signing goes both ways, so a row's
 // connection is the slower of the two.
-import ../callers {
-  Listing, Unread, is_anonymous_if_withheld, is_named_by_its_columns, name_from, unless_withheld,
-}
+import ../callers { Listing }
 import ../paste/dividing { Row }
 import ../paste/numbers { Unit }
 import ./headcount { Mention }
 import ./heading { Directions, Heading, SpeedColumn }
+import ./identity { is_anonymous_if_withheld, is_named_by_its_columns, mention_of, name_from }
 import ./marks { Mark, Sign, Speed, read_callers_speed }
+import ./unread { Unread }
 
 pub data Pair { download: Speed, upload: Speed }
 
@@ -61,12 +61,12 @@ pub fn listing_of(rows: [Row], heading: Heading, directions: Directions, chosen:
 
     prove every mention in listing.mentions { mention.line < row.raw.line }
     prove every problem in listing.problems { problem.line < row.raw.line }
-    pair = settled(outcomes[at], decimals) catch unread {
+    mention = slower_of(settled(outcomes[at], decimals), row, heading) catch unread {
       listing.problems.push(unread.problem(row.raw))
       continue
     }
 
-    listing.mentions.push(mention_of(row, heading, min(pair.download.kbps, pair.upload.kbps)))
+    listing.mentions.push(mention)
   }
 
   prove every at, row in rows {
@@ -266,22 +266,16 @@ fn settled(outcome: Outcome, decimals: Decimals) -> Pair fails Unread {
   }
 }
 
-fn mention_of(row: Row, heading: Heading, speed: Int) -> Mention {
-  proved require heading.directions is not none and row.columns.size > 1
-  claim result.line == row.raw.line and result.speed == speed and result.mark == :plain
-  claim is_named_by_its_columns(result, row, heading) and is_anonymous_if_withheld(result)
+fn slower_of(pair: Pair, row: Row, heading: Heading) -> Mention fails Unread {
+  speed = Speed { kbps: min(pair.download.kbps, pair.upload.kbps), mark: :plain }
+  mention_of(row, heading, speed, () => name_from(other_columns(row, heading)))
+}
 
-  line = row.raw.line
-  if heading.label_columns is some(columns) and not columns.is_empty() {
-    labels = columns.map(at => unless_withheld(row.columns.get(at) else ""))
-    return Mention { line, name: name_from(labels), labels, speed }
-  }
-
-  // With no name or id to go by, the rest of the row is shown, but matches no other row.
-  var rest = List<Text>()
+fn other_columns(row: Row, heading: Heading) -> List<Text> {
+  var others = List<Text>()
   for at, cell in row.columns {
-    if not heading.is_direction(at) { rest.push(cell) }
+    if not heading.is_direction(at) { others.push(cell) }
   }
 
-  Mention { line, name: name_from(rest), labels: [], speed }
+  others
 }

@@ -1,6 +1,6 @@
 // Turns the speeds that were pasted into callers, each of whom is counted once.
 import unicode
-import ./marks { Mark }
+import ./marks { Mark, Speed }
 
 // A speed in kbps, with the line that gave it. `name` is what's shown, and is blank if the line has
 // none. `labels` are the cells that say who the caller is, such as a first name and a last name.
@@ -10,6 +10,11 @@ pub data Mention { line: Int, name: Text, labels: List<Text>, speed: Int, mark: 
 pub fn Mention.is_anonymous(self) -> Bool { @labels.all(label => label.is_empty()) }
 
 pub fn Mention.identity(self) -> List<Text> { @labels.map(label => unicode.name_key(label)) }
+
+pub spec fn Mention.as_written(self) -> Speed { Speed { kbps: @speed, mark: @mark } }
+
+// Whether it's one of a list of speeds, which has no names at all.
+pub spec fn Mention.is_bare(self) -> Bool { @name == "" and @labels.is_empty() }
 
 pub data Caller { name: Text, speed: Int }
 
