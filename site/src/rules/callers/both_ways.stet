@@ -1,95 +1,42 @@
 // Reads callers under a heading with a download and an upload. Signing goes both ways, so a row's
 // connection is the slower of the two.
-import ../callers { Listing }
 import ../paste/dividing { Row }
 import ../paste/numbers { Unit }
+import ./grid { Grid }
 import ./headcount { Mention }
 import ./heading { Directions, Heading, SpeedColumn }
-import ./identity { is_anonymous_if_withheld, is_named_by_its_columns, mention_of, name_from }
+import ./identity { mention_of, name_from }
+import ./listing { Finding, Listing }
 import ./marks { Mark, Sign, Speed, read_callers_speed }
-import ./unread { Unread }
 
 pub data Pair { download: Speed, upload: Speed }
 
-pub fn listing_of(rows: [Row], heading: Heading, directions: Directions, chosen: Unit) -> Listing {
-  proved require heading.directions == some(directions)
-  proved require every later in 0..rows.size {
-    every earlier in 0..later { rows[earlier].raw.line < rows[later].raw.line }
-  }
-
+pub fn listing_of(
+  take grid: Grid,
+  heading: Heading,
+  directions: Directions,
+  chosen: Unit,
+) -> Listing {
+  proved require grid.heading == some(heading) and heading.directions == some(directions)
   claim never panics
-  claim result.heading == some(heading)
-  claim takes_the_slower(result, rows, heading, chosen)
-  claim counts_just_the_clear(result, rows, heading, chosen)
-  claim every row in rows { result.counts(row.raw.line) != result.reports(row.raw.line) }
+  claim identical(result.grid, old grid)
+  claim takes_the_slower(result, heading, chosen)
+  claim counts_just_the_clear(result, heading, chosen)
 
-  claim every problem in result.problems {
-    any row in rows { row.raw.line == problem.line }
-  }
-
-  claim every at in 1..result.problems.size {
-    result.problems[at - 1].line < result.problems[at].line
-  }
-
+  // Each row gives one speed at most, and that has no mark left to settle.
   claim every at in 1..result.mentions.size {
     result.mentions[at - 1].line < result.mentions[at].line
   }
 
-  claim every mention in result.mentions {
-    mention.mark == :plain and is_anonymous_if_withheld(mention) and any row in rows {
-      row.raw.line == mention.line and is_named_by_its_columns(mention, row, heading)
-    }
-  }
+  claim every mention in result.mentions { mention.mark == :plain }
 
-  outcomes = rows.map(row => outcome_of(row, heading, directions, chosen))
-  decimals = Decimals.shown_by(outcomes)
+  pairs = grid.rows.map(row => read_pair(row, heading, directions, chosen))
+  decimals = DecimalColumns.shown_by(pairs)
+  settled = List.filled_by(pairs.size, at => {
+    slower_of(pairs[at].if_settled(pair => decimals.settle(pair)), grid.rows[at], heading)
+  })
 
-  var listing = Listing { heading }
-
-  for at, row in rows {
-    // Each row so far is counted if it's accepted, and is otherwise reported.
-    invariant every done in 0..at {
-      listing.counts(rows[done].raw.line) == decimals.accept(outcomes[done])
-        and listing.reports(rows[done].raw.line) != decimals.accept(outcomes[done])
-    }
-
-    invariant every mention in listing.mentions {
-      any done in rows[..at] { done.raw.line == mention.line }
-    }
-
-    invariant takes_the_slower(listing, rows, heading, chosen)
-
-    prove every mention in listing.mentions { mention.line < row.raw.line }
-    prove every problem in listing.problems { problem.line < row.raw.line }
-    mention = slower_of(settled(outcomes[at], decimals), row, heading) catch unread {
-      listing.problems.push(unread.problem(row.raw))
-      continue
-    }
-
-    listing.mentions.push(mention)
-  }
-
-  prove every at, row in rows {
-    listing.counts(row.raw.line) == decimals.accept(outcomes[at])
-      and outcomes[at].pair() == pair_in(row, heading, chosen)
-  }
-
-  // So `decimals` has just the marks that a counted row shows in each column.
-  prove every sign: Sign {
-    decimals.download.settle(:unclear(sign)) == any at in 0..rows.size {
-      listing.counts(rows[at].raw.line)
-        and pair_in(rows[at], heading, chosen)?.download.mark == :decimal(sign)
-    }
-  }
-
-  prove every sign: Sign {
-    decimals.upload.settle(:unclear(sign)) == any at in 0..rows.size {
-      listing.counts(rows[at].raw.line)
-        and pair_in(rows[at], heading, chosen)?.upload.mark == :decimal(sign)
-    }
-  }
-
-  listing
+  Listing.of(grid, settled)
 }
 
 // A row's two speeds, if it's below a heading that has one column for each, isn't wider than
@@ -105,14 +52,9 @@ pub spec fn pair_in(row: Row, heading: Heading, chosen: Unit) -> Pair? {
 }
 
 // Each speed is one of its own row's two, and is no faster than either.
-pub spec fn takes_the_slower(
-  listing: Listing,
-  rows: [Row],
-  heading: Heading,
-  chosen: Unit,
-) -> Bool {
+pub spec fn takes_the_slower(listing: Listing, heading: Heading, chosen: Unit) -> Bool {
   every mention in listing.mentions {
-    any row in rows {
+    any row in listing.grid.rows {
       row.raw.line == mention.line
         and pair_in(row, heading, chosen) is some(pair)
         and mention.speed <= pair.download.kbps
@@ -123,23 +65,18 @@ pub spec fn takes_the_slower(
 }
 
 // A row is counted just if it has both speeds, and a counted row settles each in its own column.
-pub spec fn counts_just_the_clear(
-  listing: Listing,
-  rows: [Row],
-  heading: Heading,
-  chosen: Unit,
-) -> Bool {
-  every row in rows {
+pub spec fn counts_just_the_clear(listing: Listing, heading: Heading, chosen: Unit) -> Bool {
+  every row in listing.grid.rows {
     listing.counts(row.raw.line)
       == (pair_in(row, heading, chosen) is some(pair)
         and (if pair.download.mark is :unclear(sign) {
-          any other in rows {
+          any other in listing.grid.rows {
             listing.counts(other.raw.line)
               and pair_in(other, heading, chosen)?.download.mark == :decimal(sign)
           }
         })
         and (if pair.upload.mark is :unclear(sign) {
-          any other in rows {
+          any other in listing.grid.rows {
             listing.counts(other.raw.line)
               and pair_in(other, heading, chosen)?.upload.mark == :decimal(sign)
           }
@@ -147,16 +84,13 @@ pub spec fn counts_just_the_clear(
   }
 }
 
-// What a row says by itself, before the other rows settle any mark that's unclear.
-type Outcome = read(Pair) | unread(Unread)
-
-spec fn Outcome.pair(self) -> Pair? {
-  if self is :read(pair) { some(pair) } else { none }
+spec fn pair_of(finding: Finding<Pair>) -> Pair? {
+  if finding is :read(pair) { some(pair) } else { none }
 }
 
-fn outcome_of(row: Row, heading: Heading, directions: Directions, chosen: Unit) -> Outcome {
+fn read_pair(row: Row, heading: Heading, directions: Directions, chosen: Unit) -> Finding<Pair> {
   proved require heading.directions == some(directions)
-  claim result.pair() == pair_in(row, heading, chosen)
+  claim pair_of(result) == pair_in(row, heading, chosen)
   claim if result is :read(_) { row.columns.size > 1 }
 
   if row.raw.line < heading.raw.line { return :unread(:above_heading) }
@@ -180,6 +114,34 @@ fn speed_in(row: Row, column: SpeedColumn, chosen: Unit) -> Speed? {
   read_callers_speed(try row.columns.get(column.at), column.unit else chosen)
 }
 
+fn slower_of(finding: Finding<Pair>, row: Row, heading: Heading) -> Finding<List<Mention>> {
+  match finding {
+    :unread(unread) => :unread(unread)
+    :read(pair) => {
+      speed = Speed { kbps: min(pair.download.kbps, pair.upload.kbps), mark: :plain }
+      mention = mention_of(
+        row,
+        heading,
+        speed,
+        () => name_from(other_columns(row, heading)),
+      ) catch unread {
+        return :unread(unread)
+      }
+
+      :read([mention])
+    }
+  }
+}
+
+fn other_columns(row: Row, heading: Heading) -> List<Text> {
+  var others = List<Text>()
+  for at, cell in row.columns {
+    if not heading.is_direction(at) { others.push(cell) }
+  }
+
+  others
+}
+
 // Which marks one column is known to use as decimal points.
 data Signs { comma: Bool = false, point: Bool = false }
 
@@ -193,59 +155,63 @@ fn Signs.settle(self, mark: Mark) -> Bool {
 
 spec fn Signs.unknown(self) -> Int { Int(not @comma) + Int(not @point) }
 
-data Decimals { download: Signs = Signs {}, upload: Signs = Signs {} }
+// A download's marks say nothing of an upload's, so each column has its own. No lines are kept, as
+// they are for one speed, since a row has just one speed in each column.
+data DecimalColumns { download: Signs = Signs {}, upload: Signs = Signs {} }
 
-fn Decimals.settle(self, pair: Pair) -> Bool {
+fn DecimalColumns.settle(self, pair: Pair) -> Bool {
   @download.settle(pair.download.mark) and @upload.settle(pair.upload.mark)
 }
 
-spec fn Decimals.accept(self, outcome: Outcome) -> Bool { outcome is :read(pair) and @settle(pair) }
+spec fn DecimalColumns.accept(self, finding: Finding<Pair>) -> Bool {
+  finding is :read(pair) and @settle(pair)
+}
 
 // A row that's settled in one column is counted, and may then settle others in the other column. So
 // this goes round until it learns nothing new, which is five times at most.
-fn Decimals.shown_by(outcomes: [Outcome]) -> Decimals {
+fn DecimalColumns.shown_by(findings: [Finding<Pair>]) -> DecimalColumns {
   claim terminates
   claim every sign: Sign {
-    result.download.settle(:unclear(sign)) == any outcome in outcomes {
-      result.accept(outcome) and outcome.pair()?.download.mark == :decimal(sign)
+    result.download.settle(:unclear(sign)) == any finding in findings {
+      result.accept(finding) and pair_of(finding)?.download.mark == :decimal(sign)
     }
   }
 
   claim every sign: Sign {
-    result.upload.settle(:unclear(sign)) == any outcome in outcomes {
-      result.accept(outcome) and outcome.pair()?.upload.mark == :decimal(sign)
+    result.upload.settle(:unclear(sign)) == any finding in findings {
+      result.accept(finding) and pair_of(finding)?.upload.mark == :decimal(sign)
     }
   }
 
-  var known = Decimals {}
+  var known = DecimalColumns {}
   loop {
     // What's known stays known, since the row that showed it is still counted.
     invariant every sign: Sign {
       if known.download.settle(:unclear(sign)) {
-        any outcome in outcomes {
-          known.accept(outcome) and outcome.pair()?.download.mark == :decimal(sign)
+        any finding in findings {
+          known.accept(finding) and pair_of(finding)?.download.mark == :decimal(sign)
         }
       }
     }
 
     invariant every sign: Sign {
       if known.upload.settle(:unclear(sign)) {
-        any outcome in outcomes {
-          known.accept(outcome) and outcome.pair()?.upload.mark == :decimal(sign)
+        any finding in findings {
+          known.accept(finding) and pair_of(finding)?.upload.mark == :decimal(sign)
         }
       }
     }
 
     decreases known.download.unknown() + known.upload.unknown()
 
-    shown = Decimals {
+    shown = DecimalColumns {
       download: Signs {
-        comma: known.counts_any(outcomes, it => it.download.mark == :decimal(:comma)),
-        point: known.counts_any(outcomes, it => it.download.mark == :decimal(:point)),
+        comma: known.counts_any(findings, it => it.download.mark == :decimal(:comma)),
+        point: known.counts_any(findings, it => it.download.mark == :decimal(:point)),
       },
       upload: Signs {
-        comma: known.counts_any(outcomes, it => it.upload.mark == :decimal(:comma)),
-        point: known.counts_any(outcomes, it => it.upload.mark == :decimal(:point)),
+        comma: known.counts_any(findings, it => it.upload.mark == :decimal(:comma)),
+        point: known.counts_any(findings, it => it.upload.mark == :decimal(:point)),
       },
     }
 
@@ -254,28 +220,6 @@ fn Decimals.shown_by(outcomes: [Outcome]) -> Decimals {
   }
 }
 
-fn Decimals.counts_any(self, outcomes: [Outcome], test: fn(Pair) -> Bool) -> Bool {
-  outcomes.any(outcome => outcome is :read(pair) and @settle(pair) and test(pair))
-}
-
-fn settled(outcome: Outcome, decimals: Decimals) -> Pair fails Unread {
-  match outcome {
-    :read(pair) if decimals.settle(pair) => pair
-    :read(_) => fail Unread.two_readings
-    :unread(unread) => fail unread
-  }
-}
-
-fn slower_of(pair: Pair, row: Row, heading: Heading) -> Mention fails Unread {
-  speed = Speed { kbps: min(pair.download.kbps, pair.upload.kbps), mark: :plain }
-  mention_of(row, heading, speed, () => name_from(other_columns(row, heading)))
-}
-
-fn other_columns(row: Row, heading: Heading) -> List<Text> {
-  var others = List<Text>()
-  for at, cell in row.columns {
-    if not heading.is_direction(at) { others.push(cell) }
-  }
-
-  others
+fn DecimalColumns.counts_any(self, findings: [Finding<Pair>], test: fn(Pair) -> Bool) -> Bool {
+  findings.any(finding => finding is :read(pair) and @settle(pair) and test(pair))
 }

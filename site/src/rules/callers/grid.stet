@@ -5,9 +5,17 @@ import ./heading { Heading }
 import ./marks { read_callers_speed }
 import ./titles { heads_both_directions, heads_name_and_speed, names_a_column_or_unit }
 
-// `rows` has every line but the heading, even those above it. `width` leaves out any columns at the
-// end that are blank or missing on every line from the heading down.
-pub data Grid { heading: Heading?, rows: List<Row>, width: Int }
+// `rows` has every row but the heading, even those above it. `width` leaves out any columns at the
+// end that are blank or missing on every row from the heading down.
+pub type Grid {
+  pub readonly heading: Heading?,
+  pub readonly rows: List<Row>,
+  width: Int,
+  has_any_tab: Bool,
+}
+  claim every later in 0..@rows.size {
+    every earlier in 0..later { @rows[earlier].raw.line < @rows[later].raw.line }
+  }
 
 pub spec fn heading_of(text: Str) -> RawRow? {
   raws = raws_of(text)
@@ -15,7 +23,7 @@ pub spec fn heading_of(text: Str) -> RawRow? {
   some(raws[at])
 }
 
-// The lines that should each be counted or reported, which are all but a heading.
+// The rows that should each be counted or reported, which are all but a heading.
 pub spec fn body_of(text: Str) -> [RawRow] {
   raws = raws_of(text)
   at = heading_position(raws) else return raws
@@ -38,7 +46,7 @@ pub fn Grid.of(text: Str) -> Grid {
 
   width = rows[top..].map(row => row.width()).max() else 0
   if position is some(at) { _ = rows.remove(at) }
-  Grid { heading, rows, width }
+  Grid { heading, rows, width, has_any_tab: text.has('\t') }
 }
 
 fn raws_of(text: Str) -> List<RawRow> {
@@ -76,6 +84,9 @@ fn heading_position(raws: [RawRow]) -> Size? {
 pub spec fn Grid.one_way_heading(self) -> Heading? {
   if @heading?.directions is none { @heading } else { none }
 }
+
+// Whether a heading, or tabs among several rows, show that this can't be a mere list of speeds.
+pub fn Grid.is_table(self) -> Bool { @heading is not none or (@rows.size > 1 and @has_any_tab) }
 
 pub fn Grid.is_above_heading(self, row: Row) -> Bool {
   @heading is some(heading) and row.raw.line < heading.raw.line

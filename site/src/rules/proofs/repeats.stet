@@ -11,7 +11,7 @@ pub proof fn only_labels_match_rows(
   row_b: Row,
   heading: Heading,
 ) {
-  spec grid = Grid.of(list.text)
+  spec grid = list.listing().grid
 
   require grid.heading == some(heading)
     and heading.has_several_titles()
