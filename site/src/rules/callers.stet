@@ -5,7 +5,7 @@ import ./callers/both_ways
 import ./callers/grid { Grid, body_of, heading_of }
 import ./callers/headcount { Caller, Headcount, Mention, are_namesakes }
 import ./callers/heading { Heading }
-import ./callers/identity { label_at }
+import ./callers/identity { is_rightly_named, label_at }
 import ./callers/listing { Listing }
 import ./callers/one_speed
 import ./paste/dividing { Row }
@@ -43,20 +43,8 @@ pub fn CallerList.read(self) -> Reading {
   }
 
   listing = @listing()
-  prove if listed.grid.heading is some(it)
-      and it.has_several_titles()
-      and not it.titles.has(:label) {
-    it.label_columns is some(columns)
-      and columns.is_empty()
-      and every mention in listing.mentions { mention.is_anonymous() }
-  }
-
-  spec are_anonymous = every mention in listing.mentions { mention.is_anonymous() }
+  proof only_labels_make_repeats(listing, @merges_repeats)
   Headcount { callers, repeats, .. } = take Headcount.of(listing.mentions, @merges_repeats)
-
-  // Anonymous callers are never repeats, so none of them is merged.
-  prove if are_anonymous { repeats <= 0 }
-  prove if are_anonymous { callers.size == listed.mentions.size }
   Reading { heading: listing.grid.heading, callers, problems: listing.problems, repeats }
 }
 
@@ -65,17 +53,25 @@ pub fn CallerList.read(self) -> Reading {
 fn CallerList.listing(self) -> Listing {
   spec body = body_of(@text)
   spec unit = result.grid.heading?.stated_unit() else @unit
+  claim never panics
+  claim terminates
   claim identical(result.grid, Grid.of(@text)) and result.grid.heading?.raw == heading_of(@text)
 
   // The rows that it accounts for are all those of the text, apart from the heading.
   claim result.grid.rows.size == body.size
     and every at, row in result.grid.rows { row.raw == body[at] }
 
+  // Only a row's names and ids say who its caller is, and a withheld one counts as blank.
+  claim result.names_each_rightly()
+
+  // With both directions, a row's connection is the slower, and only a clear row is counted.
   claim if result.grid.heading is some(heading) and heading.directions is not none {
     both_ways.takes_the_slower(result, heading, @unit)
       and both_ways.counts_just_the_clear(result, heading, @unit)
   }
 
+  // With one speed, it's from the speed's column, and a row that can only mean one thing is
+  // counted.
   claim if result.grid.one_way_heading() is some(heading) {
     one_speed.takes_the_speed_column(result, heading, unit)
       and one_speed.counts_just_what_fits(result, heading, unit)

@@ -5,9 +5,11 @@ import ../paste/numbers { Unit }
 import ./grid { Grid }
 import ./headcount { Mention }
 import ./heading { Directions, Heading, SpeedColumn }
-import ./identity { mention_of, name_from }
+import ./identity { is_rightly_named, mention_of, name_from }
 import ./listing { Finding, Listing }
 import ./marks { Mark, Sign, Speed, read_callers_speed }
+
+part proofs/both_ways
 
 pub data Pair { download: Speed, upload: Speed }
 
@@ -20,14 +22,11 @@ pub fn listing_of(
   proved require grid.heading == some(heading) and heading.directions == some(directions)
   claim never panics
   claim identical(result.grid, old grid)
+  claim result.names_each_rightly()
   claim takes_the_slower(result, heading, chosen)
   claim counts_just_the_clear(result, heading, chosen)
 
-  // Each row gives one speed at most, and that has no mark left to settle.
-  claim every at in 1..result.mentions.size {
-    result.mentions[at - 1].line < result.mentions[at].line
-  }
-
+  // The slower speed has no mark left to settle.
   claim every mention in result.mentions { mention.mark == :plain }
 
   pairs = grid.rows.map(row => read_pair(row, heading, directions, chosen))
@@ -36,7 +35,9 @@ pub fn listing_of(
     slower_of(pairs[at].if_settled(pair => decimals.settle(pair)), grid.rows[at], heading)
   })
 
-  Listing.of(grid, settled)
+  listing = Listing.of(grid, settled)
+  proof counts_the_settled_pairs(listing, heading, chosen, pairs, settled, decimals)
+  listing
 }
 
 // A row's two speeds, if it's below a heading that has one column for each, isn't wider than
@@ -115,6 +116,9 @@ fn speed_in(row: Row, column: SpeedColumn, chosen: Unit) -> Speed? {
 }
 
 fn slower_of(finding: Finding<Pair>, row: Row, heading: Heading) -> Finding<List<Mention>> {
+  proved require heading.directions is not none
+  claim gives_the_slower(result, pair_of(finding), row, heading)
+
   match finding {
     :unread(unread) => :unread(unread)
     :read(pair) => {

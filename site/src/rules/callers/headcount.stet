@@ -65,6 +65,7 @@ pub spec fn Headcount.counts_each_once(self, mentions: [Mention], merges: Bool) 
 // Someone who's named twice is counted once, at their slowest, if `merges`.
 pub fn Headcount.of(mentions: [Mention], merges: Bool) -> Headcount {
   claim result.counts_each_once(mentions, merges)
+  claim result.repeats >= 0
   claim if merges { result.callers.size + result.repeats == mentions.size }
   claim if not merges { result.callers.size == mentions.size }
 

@@ -28,9 +28,9 @@ pub type Listing {
   claim every problem in @problems {
     any row in @grid.rows { row.raw.line == problem.line }
   }
-  // No line is reported twice, and only one of bare speeds gives several callers.
+  // No line is reported twice, and only a list of bare speeds has several callers on one.
   claim every at in 1..@problems.size { @problems[at - 1].line < @problems[at].line }
-  claim every at in 1..@mentions.size { can_follow(@mentions[at - 1], @mentions[at]) }
+  claim every at in 1..@mentions.size { can_follow(@mentions[at - 1], @mentions[at], @grid) }
 
 pub spec fn Listing.counts(self, line: Int) -> Bool {
   any it in @mentions { it.line == line }
@@ -40,22 +40,31 @@ pub spec fn Listing.reports(self, line: Int) -> Bool {
   any it in @problems { it.line == line }
 }
 
+pub spec fn Listing.names_each_rightly(self) -> Bool {
+  every mention in @mentions {
+    any row in @grid.rows {
+      row.raw.line == mention.line and is_rightly_named(mention, row, @grid.heading)
+    }
+  }
+}
+
 // No row above the heading is counted, nor one that either commas or semicolons could divide.
 pub spec fn can_come_from(mention: Mention, row: Row, grid: Grid) -> Bool {
   mention.line == row.raw.line
     and (if grid.heading is some(heading) { mention.line >= heading.raw.line })
     and not row.raw.has_two_dividers
-    and is_rightly_named(mention, row, grid.heading)
 }
 
-spec fn can_follow(first: Mention, next: Mention) -> Bool {
-  first.line < next.line or (first.line == next.line and first.is_bare() and next.is_bare())
+spec fn can_follow(first: Mention, next: Mention, grid: Grid) -> Bool {
+  first.line < next.line
+    or (first.line == next.line and grid.heading is none and first.is_bare() and next.is_bare())
 }
 
 // What a reader has to prove of each row that it counts.
 pub spec fn are_mentions_of(found: [Mention], row: Row, grid: Grid) -> Bool {
   found.size > 0 and every mention in found {
-    can_come_from(mention, row, grid) and (found.size == 1 or mention.is_bare())
+    can_come_from(mention, row, grid)
+      and (found.size == 1 or (grid.heading is none and mention.is_bare()))
   }
 }
 
@@ -90,7 +99,7 @@ pub fn Listing.of(take grid: Grid, findings: [Finding<List<Mention>>]) -> Listin
     }
 
     invariant every i in 1..problems.size { problems[i - 1].line < problems[i].line }
-    invariant every i in 1..mentions.size { can_follow(mentions[i - 1], mentions[i]) }
+    invariant every i in 1..mentions.size { can_follow(mentions[i - 1], mentions[i], grid) }
 
     prove every mention in mentions { mention.line < row.raw.line }
     prove every problem in problems { problem.line < row.raw.line }

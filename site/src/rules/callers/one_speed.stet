@@ -7,7 +7,7 @@ import ../paste/numbers { Unit, are_digits, has_thousands }
 import ./grid { Grid }
 import ./headcount { Mention }
 import ./heading { Heading }
-import ./identity { mention_of }
+import ./identity { is_rightly_named, mention_of }
 import ./listing { Finding, Listing, are_mentions_of }
 import ./marks { Mark, Speed, read_callers_speed }
 import ./row_speed { NamedSpeed, clear_speed, find_speed, fits, is_from_its_column }
@@ -17,6 +17,7 @@ pub fn listing_of(take grid: Grid, chosen: Unit) -> Listing {
   spec unit = result.grid.heading?.stated_unit() else chosen
   proved require grid.heading?.directions is none
   claim identical(result.grid, old grid)
+  claim result.names_each_rightly()
   claim if result.grid.heading is some(heading) { takes_the_speed_column(result, heading, unit) }
   claim if result.grid.heading is some(heading) { counts_just_what_fits(result, heading, unit) }
   claim if result.grid.heading is some(heading) { counts_each_clear_row(result, heading, unit) }
@@ -28,7 +29,9 @@ pub fn listing_of(take grid: Grid, chosen: Unit) -> Listing {
   findings = grid.rows.map(row => finding_in(grid, row, style))
   decimals = DecimalLines.shown_by(findings)
   settled = findings.map(it => it.if_settled(found => found.all(one => decimals.settle(one))))
-  Listing.of(grid, settled)
+  listing = Listing.of(grid, settled)
+  proof settles_by_counted_lines(listing, findings, settled, decimals, style)
+  listing
 }
 
 // Each speed is from the speed's column of its own row.
@@ -82,6 +85,10 @@ fn finding_in(grid: Grid, row: Row, style: Style) -> Finding<List<Mention>> {
   proved require grid.heading?.directions is none
   proved require grid.heading is none or not (style.is_list or style.needs_heading)
   claim if result is :read(found) { are_mentions_of(found, row, grid) }
+  claim if result is :read(found) {
+    every mention in found { is_rightly_named(mention, row, grid.heading) }
+  }
+
   claim if grid.heading is some(heading) { is_read_by_heading(result, row, heading, style) }
 
   :read(mentions_in(grid, row, style) catch unread { return :unread(unread) })

@@ -1,8 +1,7 @@
 // Which rows of a paste are the same caller.
 part of callers
 
-// Under a heading with a name or an id, no other column says which rows are the same caller. The
-// steps match each of a mention's labels with its column.
+// Under a heading with a name or an id, no other column says which rows are the same caller.
 pub proof fn only_labels_match_rows(
   list: CallerList,
   a: Mention,
@@ -21,15 +20,31 @@ pub proof fn only_labels_match_rows(
 
   claim are_namesakes(a, b) == have_same_labels(row_a, row_b, heading)
 
+  // No two rows begin on one line, so these are the rows that named the two mentions.
+  prove every row in grid.rows { row.raw.line != a.line or row == row_a }
+  prove every row in grid.rows { row.raw.line != b.line or row == row_b }
+  rightly_named_rows_match(a, b, row_a, row_b, heading)
+}
+
+// The steps match each of a mention's labels with its column.
+proof fn rightly_named_rows_match(
+  a: Mention,
+  b: Mention,
+  row_a: Row,
+  row_b: Row,
+  heading: Heading,
+) {
+  require heading.has_several_titles() and heading.titles.has(:label)
+  require comes_from(a, row_a, heading) and is_rightly_named(a, row_a, heading)
+  require comes_from(b, row_b, heading) and is_rightly_named(b, row_b, heading)
+  claim are_namesakes(a, b) == have_same_labels(row_a, row_b, heading)
+
   spec columns = heading.label_columns else []
   prove columns.size > 0
   prove every at, title in heading.titles {
     title != :label or any column in columns { column == at }
   }
 
-  // No two rows begin on one line, so these are the rows that named the two mentions.
-  prove every row in grid.rows { row.raw.line != a.line or row == row_a }
-  prove every row in grid.rows { row.raw.line != b.line or row == row_b }
   prove a.labels == columns.map(at => label_at(row_a, at))
   prove b.labels == columns.map(at => label_at(row_b, at))
   prove a.labels.size == columns.size and b.labels.size == columns.size
@@ -65,4 +80,20 @@ spec fn have_same_labels(a: Row, b: Row, heading: Heading) -> Bool {
 
 spec fn is_named(row: Row, heading: Heading) -> Bool {
   any at, title in heading.titles { title == :label and label_at(row, at) != "" }
+}
+
+// With no name or id, every caller is anonymous, and so none is a repeat.
+proof fn only_labels_make_repeats(listing: Listing, merges: Bool) {
+  require listing.names_each_rightly()
+  claim if listing.grid.heading is some(heading)
+      and heading.has_several_titles()
+      and not heading.titles.has(:label) {
+    Headcount.of(listing.mentions, merges).callers.size == listing.mentions.size
+  }
+
+  heading = listing.grid.heading else return
+  if not heading.has_several_titles() or heading.titles.has(:label) { return }
+  prove heading.label_columns is some(columns) and columns.is_empty()
+  prove every mention in listing.mentions { mention.is_anonymous() }
+  prove Headcount.of(listing.mentions, merges).repeats <= 0
 }

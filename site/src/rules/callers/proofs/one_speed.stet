@@ -21,3 +21,73 @@ spec fn is_read_by_heading(
           finding is :read(found) and found[0].as_written() == speed
         }
 }
+
+// A row that settles another's mark has no unclear one itself, so it's counted.
+proof fn settles_by_counted_lines(
+  listing: Listing,
+  findings: [Finding<List<Mention>>],
+  settled: [Finding<List<Mention>>],
+  decimals: DecimalLines,
+  style: Style,
+) {
+  require listing.has_just(settled) and findings.size == settled.size
+  require decimals == DecimalLines.shown_by(findings)
+  require every at, finding in findings {
+    if finding is :read(found) and found.all(one => decimals.settle(one)) {
+      settled[at] == finding
+    } else {
+      settled[at] is :unread(_)
+    }
+  }
+
+  require if listing.grid.heading is some(heading) {
+    every at, row in listing.grid.rows { is_read_by_heading(findings[at], row, heading, style) }
+  }
+
+  claim if listing.grid.heading is not none {
+    every mention in listing.mentions { is_settled(mention.mark, mention.line, listing) }
+  }
+
+  claim if listing.grid.heading is some(heading) and not style.needs_converting {
+    counts_each_clear_row(listing, heading, style.unit)
+  }
+
+  heading = listing.grid.heading else return
+  prove every finding in findings {
+    if finding is :read(found) {
+      found.size == 1 and if decimals.settle(found[0]) { listing.mentions.has(found[0]) }
+    }
+  }
+
+  prove every mention in listing.mentions {
+    decimals.settle(mention)
+      and any finding in findings { finding is :read(found) and found[0] == mention }
+  }
+
+  // So `decimals` has just the counted lines that show each mark.
+  prove every line in decimals.commas {
+    any it in listing.mentions { it.line == line and it.mark == :decimal(:comma) }
+  }
+
+  prove every line in decimals.points {
+    any it in listing.mentions { it.line == line and it.mark == :decimal(:point) }
+  }
+
+  prove every it in listing.mentions { it.mark != :decimal(:comma) or decimals.commas.has(it.line) }
+  prove every it in listing.mentions { it.mark != :decimal(:point) or decimals.points.has(it.line) }
+  prove every finding in findings {
+    if finding is :read(found) and is_settled(found[0].mark, found[0].line, listing) {
+      decimals.settle(found[0])
+    }
+  }
+
+  // A clear row is read, so only its mark could keep it from being counted.
+  prove every at, row in listing.grid.rows {
+    if not style.needs_converting
+        and row.raw.line > heading.raw.line
+        and clear_speed(row, heading, style.unit) is some(speed)
+        and is_settled(speed.mark, row.raw.line, listing) {
+      findings[at] is :read(found) and decimals.settle(found[0]) and listing.counts(row.raw.line)
+    }
+  }
+}
