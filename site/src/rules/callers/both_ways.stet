@@ -29,14 +29,15 @@ pub fn listing_of(
   // The slower speed has no mark left to settle.
   claim every mention in result.mentions { mention.mark == :plain }
 
-  pairs = grid.rows.map(row => read_pair(row, heading, directions, chosen))
+  var pairs = grid.rows.map(row => read_pair(row, heading, directions, chosen))
   decimals = DecimalColumns.shown_by(pairs)
-  settled = List.filled_by(pairs.size, at => {
-    slower_of(pairs[at].if_settled(pair => decimals.settle(pair)), grid.rows[at], heading)
-  })
+  spec unsettled = pairs
+  for edit pair in pairs { pair.settle(it => decimals.settle(it)) }
+  findings = List.filled_by(pairs.size, at => slower_of(pairs[at], grid.rows[at], heading))
 
-  listing = Listing.of(grid, settled)
-  proof counts_the_settled_pairs(listing, heading, chosen, pairs, settled, decimals)
+  spec settled = findings
+  listing = Listing.of(grid, findings)
+  proof counts_the_settled_pairs(listing, heading, chosen, unsettled, settled, decimals)
   listing
 }
 

@@ -10,9 +10,10 @@ import ./unread { Unread }
 // What a reader makes of one row.
 pub type Finding<T> = read(T) | unread(Unread)
 
-// A row is read by itself first, and only then can the other rows settle its marks.
-pub fn Finding.if_settled(take self, is_settled: fn(T) -> Bool) -> Finding<T> {
-  if self is :read(found) and not is_settled(found) { :unread(:two_readings) } else { self }
+// A row is read by itself first, and only then can the other rows settle its marks. If they don't,
+// it has two readings.
+pub fn Finding.settle(edit self, is_settled: fn(T) -> Bool) {
+  if self is :read(found) and not is_settled(found) { self = :unread(:two_readings) }
 }
 
 pub type Listing {
@@ -69,29 +70,30 @@ pub spec fn are_mentions_of(found: [Mention], row: Row, grid: Grid) -> Bool {
 }
 
 // There's a finding for each of the grid's rows.
-pub fn Listing.of(take grid: Grid, findings: [Finding<List<Mention>>]) -> Listing {
+pub fn Listing.of(take grid: Grid, take findings: List<Finding<List<Mention>>>) -> Listing {
   proved require findings.size == grid.rows.size
   proved require every at, finding in findings {
     if finding is :read(found) { are_mentions_of(found, grid.rows[at], grid) }
   }
 
   claim identical(result.grid, old grid)
-  claim result.has_just(findings)
+  claim result.has_just(old findings)
 
+  spec all = findings
   var mentions = List<Mention>(), problems = List<Problem>()
-  for at, row in grid.rows {
+  for at, finding in take findings {
     invariant every mention in mentions {
-      any done in 0..at { findings[done] is :read(found) and found.has(mention) }
+      any done in 0..at { all[done] is :read(found) and found.has(mention) }
     }
 
     invariant every problem in problems {
       any done in 0..at {
-        findings[done] is :unread(_) and grid.rows[done].raw.line == problem.line
+        all[done] is :unread(_) and grid.rows[done].raw.line == problem.line
       }
     }
 
     invariant every done in 0..at {
-      if findings[done] is :read(found) {
+      if all[done] is :read(found) {
         every mention in found { mentions.has(mention) }
       } else {
         any problem in problems { problem.line == grid.rows[done].raw.line }
@@ -101,11 +103,12 @@ pub fn Listing.of(take grid: Grid, findings: [Finding<List<Mention>>]) -> Listin
     invariant every i in 1..problems.size { problems[i - 1].line < problems[i].line }
     invariant every i in 1..mentions.size { can_follow(mentions[i - 1], mentions[i], grid) }
 
-    prove every mention in mentions { mention.line < row.raw.line }
-    prove every problem in problems { problem.line < row.raw.line }
-    match findings[at] {
-      :read(found) => mentions.extend(found)
-      :unread(unread) => problems.push(unread.problem(row.raw))
+    raw = grid.rows[at].raw
+    prove every mention in mentions { mention.line < raw.line }
+    prove every problem in problems { problem.line < raw.line }
+    match take finding {
+      :read(found) => mentions.append(found)
+      :unread(unread) => problems.push(unread.problem(raw))
     }
   }
 

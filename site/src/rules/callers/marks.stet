@@ -1,4 +1,6 @@
-// A caller's speed, and whether its comma or point could be read two ways.
+// A caller's speed, and whether its comma or point could be read two ways. Only another row can
+// settle that, and the two readers differ on which: any other row with one speed, but with both
+// directions, only a row that's counted, and only in the same column.
 import ../paste/numbers { Unit, has_thousands, kbps_of, number_and_unit }
 
 // What a number shows of its comma or point. It's `decimal` where it can't mark thousands, as in

@@ -26,11 +26,16 @@ pub fn listing_of(take grid: Grid, chosen: Unit) -> Listing {
   }
 
   style = Style.of(grid, chosen)
-  findings = grid.rows.map(row => finding_in(grid, row, style))
+  var findings = grid.rows.map(row => finding_in(grid, row, style))
   decimals = DecimalLines.shown_by(findings)
-  settled = findings.map(it => it.if_settled(found => found.all(one => decimals.settle(one))))
-  listing = Listing.of(grid, settled)
-  proof settles_by_counted_lines(listing, findings, settled, decimals, style)
+  spec unsettled = findings
+  for edit finding in findings {
+    finding.settle(found => found.all(it => decimals.settle(it)))
+  }
+
+  spec settled = findings
+  listing = Listing.of(grid, findings)
+  proof settles_by_counted_lines(listing, unsettled, settled, decimals, style)
   listing
 }
 

@@ -125,16 +125,23 @@ fn RawRow.of(row: Str, line: Int, last_line: Size, under: CommaHeading?) -> RawR
   claim result.line == line and result.last_line == last_line and result.text == unicode.trim(row)
 
   text = unicode.trim(row)
-  (before, after) = row.cut_text(text)
   RawRow {
     line,
     last_line,
     text,
-    with_end_tabs: "{tabs_in(before)}{text}{tabs_in(after else "")}",
+    with_end_tabs: with_end_tabs(row, text),
     dividers: if under is none { :usual } else { :under_commas },
     has_two_dividers: under is some(heading) and heading.fits_semicolons(text),
   }
 }
+
+fn with_end_tabs(row: Str, trimmed: Str) -> Text {
+  if trimmed.size == row.size { return trimmed }
+  (before, after) = row.cut_text(trimmed)
+  "{tabs_in(before)}{trimmed}{tabs_in(after else "")}"
+}
+
+fn tabs_in(margin: Str) -> Text { "\t".repeat(margin.bytes.count(byte => byte == '\t')) }
 
 fn lines_in(text: Str) -> List<Text> {
   plain = text.replace("\u{feff}", "").replace("\r\n", "\n").replace("\r", "\n")
@@ -142,8 +149,6 @@ fn lines_in(text: Str) -> List<Text> {
 }
 
 fn joined(lines: [Text]) -> Text { lines.join("\n") }
-
-fn tabs_in(margin: Str) -> Text { "\t".repeat(margin.bytes.count(byte => byte == '\t')) }
 
 // From a row to its columns. A row of ratings always has several, so it's divided by what it alone
 // shows. A row of callers may be a single speed such as "1,200", so the rest of the paste has to
