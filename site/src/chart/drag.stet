@@ -3,11 +3,8 @@
 import ../rules/curve { Curve, Point }
 import ../rules/setting { Setting }
 import ../rules/units { Rate }
-import ../state/results
 import ../state/workspace
-import ./scale {
-  landing_rate, rate_at, round_rate_at, score_at, score_change, stretch_by, x_of, y_of,
-}
+import ./scale { rate_at, round_rate_at, score_at, score_change, stretch_by, x_of, y_of }
 import ./tags
 
 pub type Grip = handle(Setting, Size) | curve(Setting) | step(Rate)
@@ -55,15 +52,8 @@ fn move(grip: Grip, right: F64, down: F64) {
       reshape(setting, setting.curve.shifted(stretch_by(right), score_change(down)))
     :step(from) => {
       // The saved project still has the pin at `from`, and has any change from another tab.
-      project = copy workspace.saved
-      to = landing_rate(
-        from,
-        round_rate_at(x_of(from) + right),
-        results.lowest_rate,
-        project.limits.pins,
-      )
-      workspace.preview(project.with_pin_moved(from, to))
-      tags.focus(to)
+      wanted = round_rate_at(x_of(from) + right)
+      tags.move_pin(copy workspace.saved, from, wanted, moved => workspace.preview(moved))
     }
   }
 }

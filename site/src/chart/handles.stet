@@ -1,10 +1,12 @@
 // The handles of the chosen curve, which move by dragging or with the arrow keys.
 import ../rules/curve { Point }
+import ../rules/rates { next_rate }
 import ../rules/setting { Setting }
 import ../rules/units { max_score, rate_text, score_text }
 import ../state/editor
 import ./drag
-import ./scale { next_rate, x_of, y_of }
+import ./keys
+import ./scale { x_of, y_of }
 
 pub view Handles(setting: Setting) {
   for at, point in setting.curve.handles key at {
@@ -33,8 +35,8 @@ pub view Handles(setting: Setting) {
 }
 
 fn press(event: KeyEvent, at: Size, point: Point) {
-  if drag.is_active or event.ctrl or event.meta or event.alt { return }
-  stride = if event.shift { 5 } else { 1 }
+  if drag.is_active { return }
+  stride = keys.stride_of(event) else return
   match event.key {
     "ArrowLeft" => editor.move_handle(at, Point { ..point, rate: next_rate(point.rate, -stride) })
     "ArrowRight" => editor.move_handle(at, Point { ..point, rate: next_rate(point.rate, stride) })

@@ -3,7 +3,8 @@ import ../rules/edge { Step, step_at }
 import ../rules/units { Rate, rate_text, score_text }
 import ../state/results
 import ./drag
-import ./scale { next_rate, round_rate_at, x_of }
+import ./keys
+import ./scale { round_rate_at, x_of }
 
 var hovered: Rate? = none
 
@@ -18,14 +19,8 @@ pub live position: Rate = @hovered else results.lowest_rate
 pub fn show() { @hovered = @position }
 
 pub fn press(event: KeyEvent) {
-  if event.ctrl or event.meta or event.alt { return }
-  stride = if event.shift { 5 } else { 1 }
-  @hovered = match event.key {
-    "ArrowLeft" | "ArrowDown" => next_rate(@position, -stride)
-    "ArrowRight" | "ArrowUp" => next_rate(@position, stride)
-    else => return
-  }
-
+  rate = keys.rate_after(event, @position) else return
+  @hovered = rate
   event.prevent_default()
 }
 

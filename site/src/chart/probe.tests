@@ -41,3 +41,10 @@ test "once something is set aside, the readout gives the connection that a video
   figures = tab.texts(css(".readout dd"))
   expect figures[..2] == ["500 kbps", "needs 665 kbps"] and figures[4] == "91 of 240"
 }
+
+test "up and down move the readout as right and left do, and no arrow does with Ctrl or Alt" {
+  tab = open_project()
+  tab.focus("Connection speed to look at")
+  for name in ["shift+up", "down", "ctrl+right", "alt+up", "meta+left"] { tab.press(name) }
+  expect tab.attribute("Connection speed to look at", "aria-valuetext") == "140 kbps"
+}

@@ -5,7 +5,8 @@ import ../rules/units { Rate, max_rate }
 import ../state/results
 import ../state/workspace
 import ./drag
-import ./scale { landing_rate, next_rate, x_of }
+import ./keys
+import ./scale { x_of }
 import ./tags
 
 pub view Rail() {
@@ -53,17 +54,8 @@ view Tag(rate: Rate) {
 }
 
 fn press(event: KeyEvent, from: Rate) {
-  if drag.is_active or event.ctrl or event.meta or event.alt { return }
-  stride = if event.shift { 5 } else { 1 }
-  wanted = match event.key {
-    "ArrowLeft" | "ArrowDown" => next_rate(from, -stride)
-    "ArrowRight" | "ArrowUp" => next_rate(from, stride)
-    else => return
-  }
-
+  if drag.is_active { return }
+  wanted = keys.rate_after(event, from) else return
   event.prevent_default()
-  project = copy workspace.project
-  to = landing_rate(from, wanted, results.lowest_rate, project.limits.pins)
-  workspace.change(project.with_pin_moved(from, to))
-  tags.focus(to)
+  tags.move_pin(copy workspace.project, from, wanted, moved => workspace.change(moved))
 }

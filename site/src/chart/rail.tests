@@ -108,7 +108,9 @@ test "a pin with no step fits a phone, even at the end of the chart" {
   expect tab.is_visible("Pin with no step") and not tab.overflows_horizontally(css("html"))
 }
 
-const keys: List<Text> = ["left", "right", "shift+left", "shift+right", "ctrl+z", "ctrl+shift+z"]
+const key_names: List<Text> = [
+  "left", "right", "shift+left", "shift+right", "ctrl+z", "ctrl+shift+z",
+]
 
 // The pins are drawn close together, so that they pass one another and run out of steps. They come
 // from a few seeds, since the usual number of generated inputs would open pages for two minutes.
@@ -124,7 +126,7 @@ test "whatever keys move a pin, the focus stays with it, and the other pins stay
   tab = open_project(project)
   tab.focus(css(".tag[aria-valuenow='{start}']"))
   for _ in 0..10 {
-    tab.press(keys[rng.below(keys.size)])
+    tab.press(key_names[rng.below(key_names.size)])
     rate = Rate.of(tab.attribute(css(".tag:focus"), "aria-valuenow")?.to_int() else 0)
       else panic("a tag has the focus")
     now = saved_project(tab)

@@ -1,5 +1,7 @@
 // Which rates have a tag on the rail, and keeping the focus with the one that's being moved. Tags
 // change places as the ladder is planned again, so the focus would otherwise pass to another.
+import ../rules/project { Project }
+import ../rules/rates { landing_rate }
 import ../rules/units { Rate }
 import ../state/results
 
@@ -9,6 +11,14 @@ pub live rates: List<Rate> =
 
 pub fn focus(rate: Rate) {
   if @rates.find(rate) is some(at) { Window.focus_match(".tag", at) }
+}
+
+// Pins the step at `from` as near to `wanted` as it can go, and focuses its tag there. `show` gets
+// the project with the pin moved, to save or only to preview.
+pub fn move_pin(project: Project, from: Rate, wanted: Rate, show: fn(Project)) {
+  to = landing_rate(from, wanted, results.lowest_rate, project.limits.pins)
+  show(project.with_pin_moved(from, to))
+  focus(to)
 }
 
 // Runs an Undo or a Redo. If a tag has the focus, that goes to where its pin is now, or to the

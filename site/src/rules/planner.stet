@@ -3,6 +3,7 @@ import json { Json }
 import ./edge { Step, first_above_zero, first_readable, is_offered, is_unbeaten, step_at }
 import ./ladder { Ladder }
 import ./merit { Goal, merit_of, readable_count, score_for, total_score }
+import ./rates { is_round }
 import ./reserve { Headroom, Reserve, Sound }
 import ./search { best_ladders, is_best_choice, is_choice }
 import ./setting { FrameRate, Setting, SettingId }
@@ -69,11 +70,6 @@ pub fn option_at(settings: [Setting], limits: Limits, rate: Rate) -> Step? {
   }
 
   step_at(settings, limits.min_fps, rate)
-}
-
-// Steps go at rates that someone would type into an encoder, which have two significant digits.
-pub fn is_round(rate: Rate) -> Bool {
-  rate < 100 or (rate < 1000 and rate % 10 == 0) or rate % 100 == 0
 }
 
 // The steps to choose from. They include the exact rates at which the edge first scores anything

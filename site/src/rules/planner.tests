@@ -94,10 +94,3 @@ fn worth(steps: [Step], speeds: [Int]) -> (Int, Int) {
     speeds.map(speed => steps.filter(it => it.rate <= speed).map(it => Int(it.score)).max() else 0)
   (scores.count(score => score >= 600), scores.sum())
 }
-
-// The claims rely on `is_round`, so it's checked here against the digits themselves.
-test "a rate is round if it has only zeros after its second digit" {
-  for rate in min_rate..=max_rate {
-    expect is_round(rate) == "{rate}".bytes[2..].all(digit => digit == '0')
-  }
-}
