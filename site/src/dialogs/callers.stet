@@ -4,6 +4,7 @@ import ../rules/callers { CallerList, ChosenUnit, Reading }
 import ../rules/callers/heading { Heading }
 import ../rules/example
 import ../rules/paste/numbers { Unit }
+import ../rules/paste/problem { Problem }
 import ../rules/project { Project }
 import ../rules/units { min_rate, rate_text }
 import ../state/results
@@ -58,7 +59,7 @@ pub view CallersDialog(on.close) {
         </label>
       }
       <Summary reading={@reading}/>
-      <Problems problems={@reading.problems} numbers_all={true}/>
+      <Problems problems={@reading.problems} rest={LineNumbers}/>
       <footer>
         <button type="button" on.click={on.close()}>"Cancel"</button>
         <button class="primary" disabled={@reading.callers.is_empty()}>
@@ -112,4 +113,14 @@ view Summary(reading: Reading) {
   if reading.callers.count(caller => caller.speed < min_rate) * 2 > reading.callers.size {
     <p class="alert warning">"Most of these are too slow for any video. Are they in Mbps?"</p>
   }
+}
+
+// Each row that's left out may be a caller who goes uncounted, so every one is given by its number.
+// Ratings only shape a curve, so their dialog makes no such promise.
+view LineNumbers(problems: [Problem]) {
+  numbers = problems.map(problem => "{problem.line}")
+
+  <p class="others" tabindex="0">
+    "Also {if numbers.size == 1 { "line" } else { "lines" }} {numbers.join(", ")}."
+  </p>
 }

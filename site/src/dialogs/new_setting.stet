@@ -1,16 +1,8 @@
 // Adds a setting that has no ratings yet, to sketch a curve for.
 import widgets/dialog
-import ../rules/project { Refusal }
-import ../rules/setting { Format, FrameRate, PictureSize, max_settings }
+import ../rules/setting { Format, FrameRate, PictureSize }
 import ../state/editor
 import ../state/workspace
-
-pub fn explain(refusal: Refusal) -> Text {
-  match refusal {
-    :already_there => "That setting is already on the chart."
-    :too_many => "The chart has room for {max_settings} settings."
-  }
-}
 
 pub view NewSettingDialog(on.close) {
   var size: PictureSize? = none
@@ -21,7 +13,7 @@ pub view NewSettingDialog(on.close) {
     format = Format { size: @size else return, fps: @fps else return }
     var project = copy workspace.project
     id = project.add_setting(format, []) catch refusal {
-      @problem = explain(refusal)
+      @problem = refusal.reason()
       return
     }
 

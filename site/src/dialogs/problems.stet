@@ -1,23 +1,18 @@
 // Lists the pasted lines that couldn't be read.
 import ../rules/paste/problem { Problem }
 
-const most_shown = 4
+const most_explained = 4
 
-// The first few are explained. With `numbers_all`, the rest are given by their numbers.
-pub view Problems(problems: [Problem], numbers_all: Bool = false) {
+// Counts the problems, and explains the first few. `rest` is given any others, to say more of them.
+pub view Problems(problems: [Problem], rest: view([Problem]) = view(_) {}) {
   if problems.is_empty() { return }
   <div class="alert warning problems">
     <div>
       <b>"{problems.size.with_noun("line", "lines")} will be left out"</b>
-      for problem in problems[..min(problems.size, most_shown)] {
+      for problem in problems[..min(problems.size, most_explained)] {
         <p>"Line {problem.line}, “{problem.text.first_bytes(40)}”, {problem.reason}."</p>
       }
-      if numbers_all and problems.size > most_shown {
-        numbers = problems[most_shown..].map(problem => "{problem.line}")
-        <p class="others" tabindex="0">
-          "Also {if numbers.size == 1 { "line" } else { "lines" }} {numbers.join(", ")}."
-        </p>
-      }
+      if problems.size > most_explained { rest(problems[most_explained..]) }
     </div>
   </div>
 }

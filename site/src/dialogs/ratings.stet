@@ -5,7 +5,6 @@ import ../rules/project { loses_ratings }
 import ../rules/ratings { Ratings, ratings_text, read_ratings }
 import ../state/results
 import ../state/workspace
-import ./new_setting { explain }
 import ./problems { Problems }
 
 pub view RatingsDialog(on.close) {
@@ -22,7 +21,7 @@ pub view RatingsDialog(on.close) {
 
   fn use_ratings() {
     project = workspace.project.with_ratings(@ratings.by_format, @refits) catch refusal {
-      @problem = explain(refusal)
+      @problem = refusal.reason()
       return
     }
 

@@ -8,7 +8,6 @@ import widgets/toasts
 import ../dialogs/replace { ReplaceDialog }
 import ../rules/example { example }
 import ../rules/project { Project }
-import ../rules/roster { roster }
 import ../rules/sheets { callers_sheet, ladder_sheet }
 import ../state/results
 import ../state/workspace
@@ -38,14 +37,7 @@ pub view FileControls() {
     >
       "Download the ladder as CSV"
     </menus.MenuItem>
-    <menus.MenuItem
-      on.click={download(
-        "callers.csv",
-        callers_sheet(
-          roster(results.ladder, results.reading.callers, results.line, results.reserve)
-        ),
-      )}
-    >
+    <menus.MenuItem on.click={download("callers.csv", callers_sheet(results.entries))}>
       "Download the callers as CSV"
     </menus.MenuItem>
     <menus.MenuItem on.click={save()}>"Save to a file"</menus.MenuItem>

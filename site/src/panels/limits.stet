@@ -9,63 +9,59 @@ import ../state/workspace
 pub view LimitsPanel() {
   <section class="panel" aria-label="Limits">
     <StepChoice/>
-    <label>
-      <span>"Minimum frame rate" <output>"{results.min_fps} fps"</output></span>
-      <input
-        type="range"
-        aria-label="Minimum frame rate"
-        min="1"
-        max={max(60, results.min_fps)}
-        value={Int(results.min_fps)}
-        on.input={
-          if FrameRate.of(value) is some(min_fps) { preview(Limits { ..results.limits, min_fps }) }
-        }
-        on.change={workspace.keep_preview()}
-      />
-    </label>
-    <label>
-      <span>"Readable from" <output>"{score_text(results.line)} of 100"</output></span>
-      <input
-        type="range"
-        aria-label="Readable from"
-        min="1"
-        max="100"
-        value={Int(results.line) / 10}
-        on.input={
-          if ReadableLine.of(value * 10) is some(line) {
-            preview(Limits { ..results.limits, line })
-          }
-        }
-        on.change={workspace.keep_preview()}
-      />
-    </label>
-    <label>
-      <span>"Headroom" <output>"{results.limits.headroom}% of a connection"</output></span>
-      <input
-        type="range"
-        aria-label="Headroom"
-        min="0"
-        max={max_headroom}
-        value={Int(results.limits.headroom)}
-        on.input={
-          if Headroom.of(value) is some(headroom) { preview(Limits { ..results.limits, headroom }) }
-        }
-        on.change={workspace.keep_preview()}
-      />
-    </label>
-    <label>
-      <span>"Sound" <output>"{rate_text(results.limits.sound)} of a connection"</output></span>
-      <input
-        type="range"
-        aria-label="Sound"
-        min="0"
-        max={max_sound}
-        value={Int(results.limits.sound)}
-        on.input={if Sound.of(value) is some(sound) { preview(Limits { ..results.limits, sound }) }}
-        on.change={workspace.keep_preview()}
-      />
-    </label>
+    <Slider
+      label="Minimum frame rate"
+      reading="{results.min_fps} fps"
+      least={1}
+      most={max(60, results.min_fps)}
+      position={results.min_fps}
+      on.slide={
+        if FrameRate.of(value) is some(min_fps) { preview(Limits { ..results.limits, min_fps }) }
+      }
+    />
+    <Slider
+      label="Readable from"
+      reading="{score_text(results.line)} of 100"
+      least={1}
+      most={100}
+      position={results.line / 10}
+      on.slide={
+        if ReadableLine.of(value * 10) is some(line) { preview(Limits { ..results.limits, line }) }
+      }
+    />
+    <Slider
+      label="Headroom"
+      reading="{results.limits.headroom}% of a connection"
+      most={max_headroom}
+      position={results.limits.headroom}
+      on.slide={
+        if Headroom.of(value) is some(headroom) { preview(Limits { ..results.limits, headroom }) }
+      }
+    />
+    <Slider
+      label="Sound"
+      reading="{rate_text(results.limits.sound)} of a connection"
+      most={max_sound}
+      position={results.limits.sound}
+      on.slide={if Sound.of(value) is some(sound) { preview(Limits { ..results.limits, sound }) }}
+    />
   </section>
+}
+
+// What `on.slide` previews is saved as one change, when the slider is let go.
+view Slider(label: Str, reading: Str, least: Int = 0, most: Int, position: Int, on.slide: Int) {
+  <label>
+    <span>{label} <output>{reading}</output></span>
+    <input
+      type="range"
+      aria-label={label}
+      min={least}
+      max={most}
+      value={position}
+      on.input={on.slide(value)}
+      on.change={workspace.keep_preview()}
+    />
+  </label>
 }
 
 fn preview(limits: Limits) { workspace.preview(workspace.project.with_limits(limits)) }

@@ -2,7 +2,7 @@
 import extra/data_table { Query, column }
 import widgets/tabs
 import ../rules/edge { first_readable }
-import ../rules/roster { Entry, lowest_readable, roster }
+import ../rules/roster { Entry, lowest_readable }
 import ../rules/units { rate_text, score_text }
 import ../state/results
 
@@ -12,8 +12,7 @@ pub view PeoplePanel() {
   var group = Group.left_out
   var query = Query { page_size: 10 }
 
-  live everyone = roster(results.ladder, results.reading.callers, results.line, results.reserve)
-  live left_out = @everyone.filter(entry => entry.outcome != :readable)
+  live left_out = results.entries.filter(entry => entry.outcome != :readable)
   live columns = [
     column("name", "Caller"),
     column("connection", "Connection", numeric: true, searchable: false),
@@ -24,7 +23,7 @@ pub view PeoplePanel() {
     column("short_by", "Short of readable by", numeric: true, searchable: false),
   ].filter(it => it.field != "for_video" or results.has_reserve)
   live table = data_table.table(
-    if @group == :left_out { @left_out } else { @everyone },
+    if @group == :left_out { @left_out } else { results.entries },
     entry => "{entry.id}",
     @columns,
     @query,
@@ -50,7 +49,7 @@ pub view PeoplePanel() {
       view label(item) {
         match item {
           :left_out => "Left out ({@left_out.size.with_commas()})"
-          :everyone => "Everyone ({@everyone.size.with_commas()})"
+          :everyone => "Everyone ({results.entries.size.with_commas()})"
         }
       }
     </tabs.Tabs>
@@ -61,7 +60,11 @@ pub view PeoplePanel() {
         cards={false}
         class="pin-first"
         empty={
-          if @everyone.is_empty() { "No callers have been pasted." } else { "Nobody is left out." }
+          if results.entries.is_empty() {
+            "No callers have been pasted."
+          } else {
+            "Nobody is left out."
+          }
         }
       >
         view cell(entry, field) { <Cell entry={entry} field={field}/> }

@@ -87,6 +87,13 @@ pub fn Project.without_setting(self, id: SettingId) -> Project {
 
 pub type Refusal = already_there | too_many
 
+pub fn Refusal.reason(self) -> Text {
+  match self {
+    :already_there => "That setting is already on the chart."
+    :too_many => "The chart has room for {max_settings} settings."
+  }
+}
+
 // Adds a setting, in order of size and then frame rate, and returns its id.
 pub fn Project.add_setting(edit self, format: Format, ratings: List<Point>) -> SettingId {
   claim @differs_only_in_settings(old self)

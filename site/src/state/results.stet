@@ -1,6 +1,7 @@
 // What follows from the project. Each value is only worked out again when what it reads changes.
 import ../rules/answer { Answer }
 import ../rules/edge
+import ../rules/roster { roster }
 import ../rules/units { Rate, min_rate, rate_text }
 import ./workspace
 
@@ -34,6 +35,9 @@ pub live ladders = @answer.by_size
 pub live ladder = @answer.ladder
 pub live tally = @answer.tally
 pub live unkept_pins = @limits.pins.filter(pin => not @ladder.steps.any(it => it.rate == pin))
+
+// What each caller would get.
+pub live entries = roster(@ladder, @reading.callers, @line, @reserve)
 
 // A proof can't follow live values, so these are checked after each event of every page test.
 tested claim @ladder.steps.size <= workspace.project.limits.steps
