@@ -1,14 +1,7 @@
 import ./paste/dividing { rows_of }
+import ./paste/helpers { Divider, expect_callers, problems, read, reported_lines }
 import ./paste/numbers { spellings }
 import ./paste/problem { two_dividers_reason }
-
-fn read(text: Str) -> List<Text> {
-  CallerList { text }.read().callers.map(caller => "{caller.name}={caller.speed}")
-}
-
-fn problems(text: Str) -> List<Text> {
-  CallerList { text }.read().problems.map(problem => "{problem.line} {problem.reason}")
-}
 
 test "a name and a speed can be divided in any of the usual ways" {
   expect read(
@@ -63,9 +56,9 @@ test "a number after a speed and its unit isn't taken for the speed" {
 }
 
 test "a caller with a blank speed is reported, and their number isn't taken for it" {
-  for divider in ["\t", ",", ", ", ";"] {
+  for divider in Divider.all {
     for blank in ["1042\t", "1042"] {
-      text = "ID\tSpeed (kbps)\n1041\t450\n{blank}\n1043\t120".replace("\t", divider)
+      text = "ID\tSpeed (kbps)\n1041\t450\n{blank}\n1043\t120".replace("\t", divider.mark)
       expect read(text) == ["1041=450", "1043=120"]
       expect problems(text) == ["3 doesn't end with a speed"]
     }
@@ -124,7 +117,7 @@ test "a note in a column with no heading costs only its own row, and is never th
       "\t",
       divider.mark,
     )
-    expect read(text) == ["Ana=450", "Dee=800"] and reported_lines(text) == [3, 4]
+    expect_callers(text, ["Ana=450", "Dee=800"], reported: [3, 4])
   }
 }
 
@@ -134,7 +127,7 @@ test "no other number stands in for a speed that doesn't come last" {
     "Speed\tID\n1041", "Speed ID\n450\t1041", "Name\tConnection ID\nAna\t1041",
     "Connection ID\tAge\tResult\n1041\t67",
   ] {
-    expect read(text) == [] and reported_lines(text) == [2]
+    expect_callers(text, [], reported: [2])
   }
 }
 
@@ -176,7 +169,7 @@ test "a line with a speed in it isn't a heading" {
   expect read("Withheld number, 450 kbps\nBo, 300") == ["Withheld number=450", "Bo=300"]
   for speed in ["90000 bps", "1 Gbps", "2 MB/s", ">10 Mbps"] {
     text = "Withheld number, {speed}\nBo, 300"
-    expect read(text) == ["Bo=300"] and reported_lines(text) == [1]
+    expect_callers(text, ["Bo=300"], reported: [1])
   }
 }
 
@@ -198,7 +191,7 @@ test "a title, semicolons and a quoted line break are each dealt with in one pas
 
 test "a second heading is reported, and its unit isn't used" {
   text = "Name,Speed (Mbps)\nAna,2\nName,Speed (kbps)\nBo,90"
-  expect read(text) == ["Ana=2000", "Bo=90000"] and reported_lines(text) == [3]
+  expect_callers(text, ["Ana=2000", "Bo=90000"], reported: [3])
 }
 
 test "a comma that may not divide the heading's columns is queried" {
@@ -232,15 +225,11 @@ test "spare dividers and uneven lines lose no callers" {
   }
 }
 
-fn reported_lines(text: Str) -> List<Int> {
-  CallerList { text }.read().problems.map(problem => problem.line)
-}
-
 test "ids and speeds with only a comma between them need a heading" {
   for text in [
     "1041,450\n1042,1200\n1043,90", "101,450\n102,90\n103,1200", "1041,450\n1042,\n,120",
   ] {
-    expect read(text) == [] and reported_lines(text) == [1, 2, 3]
+    expect_callers(text, [], reported: [1, 2, 3])
   }
 
   expect read("1041,450") == [] and reported_lines("1041,450") == [1]
@@ -467,7 +456,7 @@ test "a wide row is reported if its name can't be told from another column" {
 test "under only names and a speed, all that's before a wide row's speed is its name" {
   expect read("Name, Speed\nFox, Jo, 450\nFox, Al, 300") == ["Fox, Jo=450", "Fox, Al=300"]
   text = "Name,Speed\nFox,Jo,450\n\"Fox, Jo\",300\nFox,,Jo,400\nFox,Jo,,200"
-  expect read(text) == ["Fox, Jo=200"] and reported_lines(text) == [4]
+  expect_callers(text, ["Fox, Jo=200"], reported: [4])
   expect read("ID,Name,Speed\n7,Fox,Jo,450\n7,Fox,Al,200\n7,\"Fox, Jo\",300")
     == ["7, Fox, Jo=300", "7, Fox, Al=200"]
 }
@@ -516,7 +505,7 @@ test "under a heading with no name or id, each row is a caller of its own" {
   expect read("Connection,Speed\n4G,450\n4G,300\nWi-Fi,1200") == ["4G=450", "4G=300", "Wi-Fi=1200"]
   expect read("Customer,Speed\nAna,450\nAna,300") == ["Ana=450", "Ana=300"]
   text = "Customer,Speed\nFox,Jo,450\nFox,Jo,300\nAna 200\nAna 100"
-  expect read(text) == ["Fox, Jo=450", "Fox, Jo=300"] and reported_lines(text) == [4, 5]
+  expect_callers(text, ["Fox, Jo=450", "Fox, Jo=300"], reported: [4, 5])
 }
 
 test "with no heading, or only a title, all that's before the speed is the name" {
@@ -535,13 +524,6 @@ test "no line goes missing" (lines: List<Text>) {
 }
 
 // The next test draws a table of callers, writes it out, and expects to get the same table back.
-table Divider | mark: Str {
-  tab         | "\t"
-  semicolon   | ";"
-  comma       | ","
-  comma_space | ", "
-}
-
 table Name | cell: Str {
   blank    | ""
   word     | "Ana"

@@ -1,4 +1,5 @@
 import ./curve { Curve }
+import ./paste/helpers { Divider, expect_ratings, ratings_in, reported_ratings }
 
 test "ratings are gathered by setting, however they're written" {
   ratings = read_ratings(
@@ -16,19 +17,6 @@ test "each bad line says which column is wrong" {
     == [Unread.columns, :size, :fps, :rate, :score].map(unread => unread.reason())
 }
 
-fn read(text: Str) -> List<Text> {
-  var ratings = List<Text>()
-  for format, points in read_ratings(text).by_format {
-    for it in points {
-      ratings.push("{format.size}p {format.fps} {it.rate} {score_text(it.score)}")
-    }
-  }
-
-  ratings
-}
-
-fn reported_lines(text: Str) -> List<Int> { read_ratings(text).problems.map(it => it.line) }
-
 test "the four columns are found by their headings, and others are ignored" {
   for (text, rating) in [
     ("Size,kbps,FPS,Rating\n360p,100,30,78", "360p 30 100 78.0"),
@@ -41,17 +29,17 @@ test "the four columns are found by their headings, and others are ignored" {
     ("Size,FPS,Mbps,Rating\n360p,25,400 kbps,78", "360p 25 400 78.0"),
     ("Size,FPS,Rate (bps),Rating\n360p,25,400000,78", "360p 25 400 78.0"),
   ] {
-    expect read(text) == [rating] and reported_lines(text) == []
+    expect_ratings(text, [rating])
   }
 }
 
 test "a viewer's number doesn't stand in for a blank rating" {
   headed = "Size,FPS,kbps,Rating,Viewer\n360p,25,400,78,7\n360p,25,400,,8"
-  expect read(headed) == ["360p 25 400 78.0"] and reported_lines(headed) == [3]
+  expect_ratings(headed, ["360p 25 400 78.0"], reported: [3])
   bare = "360p,25,400,,8\n360p,25,400,78"
-  expect read(bare) == ["360p 25 400 78.0"] and reported_lines(bare) == [1]
-  expect reported_lines("\t360\t25\t400\t78") == [1]
-  expect reported_lines("Size FPS kbps Rating Viewer\n360p 25 400 78 7\n360p 25 400 8") == [3]
+  expect_ratings(bare, ["360p 25 400 78.0"], reported: [1])
+  expect reported_ratings("\t360\t25\t400\t78") == [1]
+  expect reported_ratings("Size FPS kbps Rating Viewer\n360p 25 400 78 7\n360p 25 400 8") == [3]
 }
 
 test "a row that's wider than its heading is reported" {
@@ -62,7 +50,7 @@ test "a row that's wider than its heading is reported" {
 test "margins and spare dividers lose no ratings" {
   for heading in ["", "Size,FPS,kbps,Rating\n"] {
     for row in ["360p,25,400,78,,", "\t360p, 25, 400, 78\t", "360p\t25\t400\t78\t"] {
-      expect read("{heading}{row}") == ["360p 25 400 78.0"]
+      expect ratings_in("{heading}{row}") == ["360p 25 400 78.0"]
     }
   }
 }
@@ -73,7 +61,7 @@ test "data rates in Gbps or bytes are reported" {
 }
 
 test "a data rate's comma or point is read as usual, whatever the other rows have" {
-  expect reported_lines("Size;FPS;Mbps;Rating\n360p;25;1,250;78\n360p;25;0,750;70") == [2]
+  expect reported_ratings("Size;FPS;Mbps;Rating\n360p;25;1,250;78\n360p;25;0,750;70") == [2]
 }
 
 test "ratings read back as they were written" (format: Format, first: Point, others: List<Point>) {
@@ -93,8 +81,6 @@ table Header | first: Str | second: Str {
   viewer     | "Viewer"   | ""
 }
 
-const dividers: List<Text> = ["\t", ";", ",", ", "]
-
 test "each rating comes from the columns that its heading names, or its row is reported" (
   places: [u8; 5],
   is_reworded: [Bool; 5],
@@ -102,12 +88,12 @@ test "each rating comes from the columns that its heading names, or its row is r
 ) {
   order = Header.all.sorted_by(it => places[Int(it)])
   titles = order.map(it => Text(if is_reworded[Int(it)] { it.second } else { it.first }))
-  for divider in dividers {
-    var lines: List<Text> = [titles.join(divider)]
+  for divider in Divider.all {
+    var lines: List<Text> = [titles.join(divider.mark)]
     var expected = List<Text>(), reported = List<Int>()
     for row in rows {
       if row.all(value => value is none) { continue }
-      lines.push(order.map(it => row[Int(it)].map(value => "{value}") else "").join(divider))
+      lines.push(order.map(it => row[Int(it)].map(value => "{value}") else "").join(divider.mark))
       if row is [some(size), some(fps), some(rate), some(score), _] {
         expected.push("{size}p {fps} {rate} {score}.0")
       } else {
@@ -116,19 +102,19 @@ test "each rating comes from the columns that its heading names, or its row is r
     }
 
     text = lines.join("\n")
-    expect read(text).sorted() == expected.sorted() and reported_lines(text) == reported
+    expect ratings_in(text).sorted() == expected.sorted() and reported_ratings(text) == reported
   }
 }
 
 test "with no heading, a row is only a rating if it has just its first four cells" (
   row: [Value?; 6],
 ) {
-  for divider in dividers {
-    text = row.map(cell => cell.map(value => "{value}") else "").join(divider)
+  for divider in Divider.all {
+    text = row.map(cell => cell.map(value => "{value}") else "").join(divider.mark)
     if row is [some(size), some(fps), some(rate), some(score), none, none] {
-      expect read(text) == ["{size}p {fps} {rate} {score}.0"]
+      expect ratings_in(text) == ["{size}p {fps} {rate} {score}.0"]
     } else {
-      expect read(text) == []
+      expect ratings_in(text) == []
     }
   }
 }

@@ -1,45 +1,40 @@
 // Notes and addresses in both kinds of paste, whose punctuation mustn't be taken for dividers.
-import ../callers { CallerList }
-import ../ratings { read_ratings }
 import ../units { Rate }
-
-// The callers, and then the number of each row that's reported.
-fn callers(text: Str) -> Text {
-  reading = CallerList { text }.read()
-  found = reading.callers.map(it => "{it.name}={it.speed}")
-  (found + reading.problems.map(it => "?{it.line}")).join(" ")
-}
-
-fn ratings(text: Str) -> Text {
-  reading = read_ratings(text)
-  found = reading.by_format.values().flatten().map(it => "{it.rate}={it.score / 10}")
-  (found + reading.problems.map(it => "?{it.line}")).join(" ")
-}
+import ./helpers { Divider, expect_callers, expect_ratings }
 
 test "a quoted cell's dividers are text" {
-  expect callers("Name,Notes,Speed\nAna,\"wifi; upstairs\",300") == "Ana=300"
-  expect callers("Name,Notes,Speed\nAna,\"wifi\tupstairs\",300") == "Ana=300"
-  expect callers("Name, Notes, Speed\nAna, \"wifi, upstairs\", 300") == "Ana=300"
-  expect callers("Name,Screen,Notes,Speed\nAna,5\" wide,\"wifi, upstairs\",300") == "Ana=300"
-  expect callers("Name,Speed\n\"Jo \"\"Fox\"\"; Li\",300") == `Jo "Fox"; Li=300`
-  expect ratings("Size,FPS,kbps,Rating,Comment\n360p,25,200,30,\"blur; face ok\"") == "200=30"
+  expect_callers("Name,Notes,Speed\nAna,\"wifi; upstairs\",300", ["Ana=300"])
+  expect_callers("Name,Notes,Speed\nAna,\"wifi\tupstairs\",300", ["Ana=300"])
+  expect_callers("Name, Notes, Speed\nAna, \"wifi, upstairs\", 300", ["Ana=300"])
+  expect_callers("Name,Screen,Notes,Speed\nAna,5\" wide,\"wifi, upstairs\",300", ["Ana=300"])
+  expect_callers("Name,Speed\n\"Jo \"\"Fox\"\"; Li\",300", [`Jo "Fox"; Li=300`])
+  expect_ratings("Size,FPS,kbps,Rating,Comment\n360p,25,200,30,\"blur; face ok\"", [
+    "360p 25 200 30.0",
+  ])
 }
 
 test "a row that spans lines is one row, and is reported by its first line's number" {
-  for divider in [",", "\t", ";"] {
+  for divider in Divider.all {
     text =
       "Name|Address|Speed\nAna|\"1 High St\nLeeds, UK\"|100\nBo|\"9 Mill Rd\nLeeds, UK\"|3000\n"
         + "Cy|York|400\nDee|\"2 Park Rd\nHull\"|\nEd|York|"
     for line_break in ["\n", "\r\n", "\r"] {
-      expect callers(text.replace("|", divider).replace("\n", line_break))
-        == "Ana=100 Bo=3000 Cy=400 ?7 ?9"
+      expect_callers(
+        text.replace("|", divider.mark).replace("\n", line_break),
+        ["Ana=100", "Bo=3000", "Cy=400"],
+        reported: [7, 9],
+      )
     }
   }
 
   note = "\"Retested\nMonday,2800,950\nTuesday,2900,900\""
-  expect callers("Name,Download,Upload,Notes\nDee,3000,100,{note}") == "Dee=100"
-  expect callers("Name,\"Speed\n(Mbps)\"\nAna,0.3\nBo,") == "Ana=300 ?4"
-  expect ratings("Size,FPS,Comment,kbps,Rating\n360p,25,\"blurry\nhands\",200,30\nx") == "200=30 ?4"
+  expect_callers("Name,Download,Upload,Notes\nDee,3000,100,{note}", ["Dee=100"])
+  expect_callers("Name,\"Speed\n(Mbps)\"\nAna,0.3\nBo,", ["Ana=300"], reported: [4])
+  expect_ratings(
+    "Size,FPS,Comment,kbps,Rating\n360p,25,\"blurry\nhands\",200,30\nx",
+    ["360p 25 200 30.0"],
+    reported: [4],
+  )
 }
 
 test "a quote in the middle of a cell, or one that never closes, joins no lines" {
@@ -50,36 +45,39 @@ test "a quote in the middle of a cell, or one that never closes, joins no lines"
     "Ana,\"wifi,100\nBo,ok,3000\nCy,7\" screen,400",
     "Ana\tsaid, \"hi\t100\nBo\tok\t3000\nCy\tbye\"\t400",
   ] {
-    expect callers("Name,Notes,Speed\n{rows}") == "Ana=100 Bo=3000 Cy=400"
+    expect_callers("Name,Notes,Speed\n{rows}", ["Ana=100", "Bo=3000", "Cy=400"])
   }
 
-  expect callers("Name;Notes;Speed\nAna;said, \"hi;100\nBo;ok;3000\nCy;bye\";400")
-    == "Ana=100 Bo=3000 Cy=400"
+  expect_callers("Name;Notes;Speed\nAna;said, \"hi;100\nBo;ok;3000\nCy;bye\";400", [
+    "Ana=100", "Bo=3000", "Cy=400",
+  ])
 }
 
 test "under a heading divided by commas, semicolons don't divide a row that has a comma" {
   rows = "Bo,3000,100,wifi; upstairs\nCy,500,400,ok\nDee,3000,100,retested; 2800; 950"
-  expect callers("Name,Download,Upload,Notes\n{rows}") == "Bo=100 Cy=400 Dee=100"
-  expect callers("Name, Notes, Speed\nAna, wifi; upstairs, 1,200\nBo,a;b,90") == "Ana=1200 Bo=90"
-  expect ratings("Size,FPS,Comment,kbps,Rating\n360p,25,hands blur; face ok,400,70") == "400=70"
+  expect_callers("Name,Download,Upload,Notes\n{rows}", ["Bo=100", "Cy=400", "Dee=100"])
+  expect_callers("Name, Notes, Speed\nAna, wifi; upstairs, 1,200\nBo,a;b,90", ["Ana=1200", "Bo=90"])
+  expect_ratings("Size,FPS,Comment,kbps,Rating\n360p,25,hands blur; face ok,400,70", [
+    "360p 25 400 70.0",
+  ])
 
   // So a quote after one is in the middle of a cell, and a quote after a comma isn't.
   heading = "Name,Notes,Address,Speed"
-  expect callers("{heading}\nAna,wifi; \"up,York,100\nBo,7\",York,900") == "Ana=100 Bo=900"
-  expect callers("{heading}\nAna,wifi; up,\"1 High St\nLeeds\",100") == "Ana=100"
+  expect_callers("{heading}\nAna,wifi; \"up,York,100\nBo,7\",York,900", ["Ana=100", "Bo=900"])
+  expect_callers("{heading}\nAna,wifi; up,\"1 High St\nLeeds\",100", ["Ana=100"])
 }
 
 test "a row is reported if its semicolons would give it the heading's columns too" {
-  expect callers("Name,Speed (Mbps)\nAna,0.3\nCy;2\nDee;0,5") == "Ana=300 Cy=2000 ?4"
-  expect callers("Name,Speed (Mbps),\nDee;0,5\nEd;0,5;") == "?2 ?3"
-  expect callers("Name,Download,Upload,Notes\nDee,3000,100,was; 2800; 950; ok") == "?2"
-  expect ratings("Size,FPS,Mbps,Rating,Comment\n360p,25,0.2,30,a;b;c;d;e") == "?2"
+  expect_callers("Name,Speed (Mbps)\nAna,0.3\nCy;2\nDee;0,5", ["Ana=300", "Cy=2000"], reported: [4])
+  expect_callers("Name,Speed (Mbps),\nDee;0,5\nEd;0,5;", [], reported: [2, 3])
+  expect_callers("Name,Download,Upload,Notes\nDee,3000,100,was; 2800; 950; ok", [], reported: [2])
+  expect_ratings("Size,FPS,Mbps,Rating,Comment\n360p,25,0.2,30,a;b;c;d;e", [], reported: [2])
 }
 
 test "semicolons still divide a row with no comma outside quotes, or under any other heading" {
-  expect callers("Name,Speed (Mbps)\n\"Fox, Jo\";2\nDee;\"0,5\"") == "Fox, Jo=2000 Dee=500"
+  expect_callers("Name,Speed (Mbps)\n\"Fox, Jo\";2\nDee;\"0,5\"", ["Fox, Jo=2000", "Dee=500"])
   for heading in ["", "Name;Speed\n", "Name\tSpeed\n", "Connection speeds,\n"] {
-    expect callers("{heading}Dee;0,5 Mbps") == "Dee=500"
+    expect_callers("{heading}Dee;0,5 Mbps", ["Dee=500"])
   }
 }
 
@@ -133,26 +131,30 @@ test "whatever a sheet's notes say, each row gives its own numbers, or is report
 ) {
   for (heading, pattern) in sheets {
     is_ratings = heading.contains("Rating")
-    for divider in ["\t", ";", ",", ", "] {
-      var text = heading.replace("|", divider), read = List<Text>(), reported = List<Text>()
+    for divider in Divider.all {
+      var text = heading.replace("|", divider.mark), counted = List<Text>(), reported = List<Int>()
       for at, record in records {
-        remark = record.plain_remark(divider)
+        remark = record.plain_remark(divider.mark)
         has_two_readings =
-          divider.has(',') and remark.split(';').list().size == heading.split('|').list().size
+          divider.mark.has(',') and remark.split(';').list().size == heading.split('|').list().size
         if record.kbps is some(kbps) and not has_two_readings {
-          read.push(if is_ratings { "{kbps}=70" } else { "c{at}={kbps}" })
+          counted.push(if is_ratings { "360p 25 {kbps} 70.0" } else { "c{at}={kbps}" })
         } else {
-          reported.push("?{text.lines().size + 1}")
+          reported.push(text.lines().size + 1)
         }
 
         row = pattern
-          .replace("|", divider)
+          .replace("|", divider.mark)
           .replace("#", "{at}")
           .replace("$", record.kbps.map(it => "{it}") else "")
         text.add("\n{row.replace("NOTE", record.quoted_note()).replace("REMARK", remark)}")
       }
 
-      expect (if is_ratings { ratings(text) } else { callers(text) }) == (read + reported).join(" ")
+      if is_ratings {
+        expect_ratings(text, counted, reported: reported)
+      } else {
+        expect_callers(text, counted, reported: reported)
+      }
     }
   }
 }
