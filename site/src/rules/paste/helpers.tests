@@ -3,13 +3,6 @@ import ../callers { CallerList, ChosenUnit }
 import ../ratings { read_ratings }
 import ../units { score_text }
 
-pub table Divider | mark: Str {
-  tab             | "\t"
-  semicolon       | ";"
-  comma           | ","
-  comma_space     | ", "
-}
-
 // Each caller, as in "Ana=450".
 pub fn read(text: Str, unit: ChosenUnit = :kbps) -> List<Text> {
   CallerList { text, unit }.read().callers.map(caller => "{caller.name}={caller.speed}")
@@ -45,4 +38,43 @@ pub fn expect_callers(text: Str, callers: List<Text>, reported: List<Int> = []) 
 
 pub fn expect_ratings(text: Str, ratings: List<Text>, reported: List<Int> = []) {
   expect ratings_in(text) == ratings and reported_ratings(text) == reported
+}
+
+// What generated pastes are built from.
+
+pub table Divider | mark: Str {
+  tab             | "\t"
+  semicolon       | ";"
+  comma           | ","
+  comma_space     | ", "
+}
+
+pub type Kbps = Int where 0 <= it <= 50_000
+
+pub table Column | title: Str {
+  name           | "Name"
+  id             | "ID"
+  speed          | "Speed"
+}
+
+pub const column_orders: List<List<Column>> = [
+  [:speed, :id], [:speed, :name], [:id, :speed], [:speed, :name, :id], [:speed, :id, :name],
+  [:name, :speed, :id], [:id, :speed, :name], [:id, :name, :speed], [:name, :id, :speed],
+]
+
+pub table Cell | text: Str {
+  blank        | ""
+  word         | "Ana"
+  whole        | "450"
+  grouped      | "1,200"
+  doubtful     | "1.200"
+}
+
+pub fn capitalized(word: Str, capitals: [Bool]) -> Text {
+  List
+    .filled_by(word.size, at => {
+      letter = word[at..at + 1]
+      if capitals[at] { letter.upper_ascii() } else { Text(letter) }
+    })
+    .join("")
 }
