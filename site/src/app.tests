@@ -1,6 +1,7 @@
 import test_tabs { BrowserTab, css, open_tab }
 import ./driver {
-  open_project, outcomes, paste_callers, paste_ratings, set_aside, slide, small_project, step_rates,
+  open_project, outcomes, paste_callers, paste_ratings, pin_notice, set_aside, slide, small_project,
+  step_rates,
 }
 import ./rules/callers { CallerList }
 import ./rules/project { Project }
@@ -89,7 +90,7 @@ test "once something is set aside, each sentence says which kind of rate it give
   ]
 
   slide(tab, "Minimum frame rate", 30)
-  expect tab.texts(css(".pins p")) == ["Your pins cost nothing. No step fits at 100 kbps of video."]
+  expect pin_notice(tab) == "Your pins cost nothing. No step fits at 100 kbps of video."
   tab.click("Paste callers")
   expect tab.texts(css(".summary")) == [
     "The slowest is Ana with a connection of 60 kbps, "

@@ -47,6 +47,15 @@ pub fn choose_setting(tab: BrowserTab, rate: Str, setting: Str) {
   tab.type("Setting at {rate}", setting)
 }
 
+// The example, with its three steps pinned on 360p, 480p and 720p.
+pub fn open_with_three_choices() -> BrowserTab {
+  tab = open_project(example_pinned(3, [200, 500, 1200]))
+  choose_setting(tab, "200 kbps", "360p · 20 fps")
+  choose_setting(tab, "500 kbps", "480p · 30 fps")
+  choose_setting(tab, "1,200 kbps", "720p · 30 fps")
+  tab
+}
+
 // The callers who are readable, unreadable and unserved.
 pub fn outcomes(tab: BrowserTab) -> Text { tab.texts(css(".verdict li b")).join(" ") }
 
@@ -66,6 +75,17 @@ pub fn point_at(tab: BrowserTab, kbps: F64, score: F64, band: Str = css(".plot")
     box.width * (kbps / 25.0).log2() / (320.0).log2(),
     box.height * (1.0 - score / 100.0),
   )
+}
+
+pub fn point_at_rail(tab: BrowserTab, kbps: Int) {
+  point_at(tab, F64(kbps), 60.0, band: css(".rail"))
+}
+
+// Takes hold of the step's tag at one rate, and moves it to another without letting go.
+pub fn pick_up(tab: BrowserTab, from: Int, to: Int) {
+  point_at_rail(tab, from)
+  tab.pointer_down()
+  point_at_rail(tab, to)
 }
 
 pub fn saved_project(tab: BrowserTab) -> Project {
@@ -93,3 +113,13 @@ pub fn paste_ratings(tab: BrowserTab, text: Str) {
   tab.click("Paste ratings")
   tab.type("Ratings", text)
 }
+
+// The rates on the cards whose steps are shown as pinned.
+pub fn pinned_cards(tab: BrowserTab) -> List<Int> {
+  tab.texts(css(".step:has([aria-pressed=true]) h3")).filter_map(text => text.cut(' ').0.to_int())
+}
+
+pub fn saved_pins(tab: BrowserTab) -> List<Rate> { saved_project(tab).limits.pins }
+
+// What the page says of the pins, under the chart.
+pub fn pin_notice(tab: BrowserTab) -> Text { tab.texts(css(".pins p")).join("") }

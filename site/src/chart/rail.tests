@@ -1,15 +1,14 @@
+// Moving a step or a pin, by dragging its tag or with the keys.
 import json
 import random
-import test_tabs { BrowserTab, css }
+import test_tabs { BrowserTab, css, open_tab }
 import ../driver {
-  choose_setting, example_pinned, open_project, outcomes, point_at, saved_project, slide,
-  small_project, step_rates,
+  example_pinned, open_project, open_with_three_choices, outcomes, pick_up, pin_notice,
+  pinned_cards, point_at_rail, saved_pins, saved_project, slide, small_project, step_rates,
 }
 import ../rules/setting { SettingId }
 
 with test_tabs
-
-fn pins(tab: BrowserTab) -> List<Rate> { saved_project(tab).limits.pins }
 
 // What a screen reader says of the tag that has the focus.
 fn focused(tab: BrowserTab) -> Text {
@@ -17,20 +16,73 @@ fn focused(tab: BrowserTab) -> Text {
   "{name}: {tab.attribute(css(".tag:focus"), "aria-valuetext") else ""}"
 }
 
-fn open_with_three_choices() -> BrowserTab {
-  tab = open_project(example_pinned(3, [200, 500, 1200]))
-  choose_setting(tab, "200 kbps", "360p · 20 fps")
-  choose_setting(tab, "500 kbps", "480p · 30 fps")
-  choose_setting(tab, "1,200 kbps", "720p · 30 fps")
-  tab
+test "a step that's dragged is pinned, and the others are placed round it" {
+  tab = open_project()
+  pick_up(tab, 100, 400)
+  for kbps in [1600, 3000] { point_at_rail(tab, kbps) }
+  tab.pointer_up()
+  expect step_rates(tab) == ["100 kbps", "400 kbps", "3,000 kbps"]
+
+  // Gus drops from 95 to 60, so the total goes from 450 to 415.
+  expect pin_notice(tab)
+    == "Your pins keep the same callers readable, and lower the average from 56.3 to 51.9."
+  tab.click("Undo")
+  expect pin_notice(tab) == "" and tab.is_disabled("Undo")
+}
+
+test "a step can't be moved to where nothing can be sent" {
+  tab = open_project()
+  tab.press_in("Step 1", "shift+left")
+  expect step_rates(tab)[0] == "100 kbps" and pin_notice(tab) == "Your pins cost nothing."
+}
+
+test "a step that's moved off the first readable rate goes to the round rates beside it" {
+  tab = open_tab("/")
+  tab.click("At most 1 step")
+  expect step_rates(tab) == ["183 kbps"]
+  tab.press_in("Step 1", "left")
+  expect pinned_cards(tab) == [180] and outcomes(tab) == "0 208 32"
+  expect tab.texts(css(".step .score")) == ["69.8 unreadable"]
+  tab.press("right")
+  expect pinned_cards(tab) == [190] and outcomes(tab) == "206 0 34"
+  expect tab.texts(css(".step .score")) == ["70.4 readable"]
+  expect pin_notice(tab) == "Your pins cost 1 caller a readable picture."
+}
+
+test "the focus stays with a step whose number changes" {
+  tab = open_project()
+  tab.focus("Step 2")
+  tab.press("right")
+  expect step_rates(tab)[1..] == ["400 kbps", "410 kbps"] and tab.is_focused("Step 3")
+}
+
+test "a pinned step that's moved past another with the keys leaves it pinned" {
+  tab = open_project()
+  tab.click("Pin step 2")
+  tab.focus("Step 1")
+  for _ in 0..6 { tab.press("shift+right") }
+  expect pinned_cards(tab) == [400, 410]
+  tab.press("left")
+  expect pinned_cards(tab) == [390, 400]
+    and step_rates(tab)[1] == "390 kbps"
+    and tab.is_focused("Step 2")
+}
+
+test "a pinned step that's dropped on another goes beside it" {
+  tab = open_project()
+  tab.click("Pin step 2")
+  pick_up(tab, 100, 400)
+  tab.pointer_up()
+  expect pinned_cards(tab) == [400, 410]
 }
 
 test "the keys go on moving a pin that has lost its step, and can bring it back" {
   tab = open_with_three_choices()
   tab.focus("Step 3")
   for _ in 0..15 { tab.press("left") }
-  expect pins(tab) == [200, 500, 870] and step_rates(tab) == ["200 kbps", "210 kbps", "500 kbps"]
-  expect tab.has_text(css(".pins p"), "No step fits at 870 kbps.")
+  expect saved_pins(tab) == [200, 500, 870]
+    and step_rates(tab) == ["200 kbps", "210 kbps", "500 kbps"]
+  expect pin_notice(tab).contains("No step fits at 870 kbps.")
   expect focused(tab) == "Pin with no step: 870 kbps, pinned, no step"
   expect tab.has_text(css(".tag:focus"), "No step")
 
@@ -45,14 +97,8 @@ test "the keys add no pin when the one that they're moving loses its step" {
   tab = open_project(example_pinned(2, [5000, 6000]))
   tab.focus("Step 1")
   for _ in 0..3 { tab.press("shift+right") }
-  expect pins(tab) == [6000, 6600] and step_rates(tab) == ["183 kbps", "6,000 kbps"]
+  expect saved_pins(tab) == [6000, 6600] and step_rates(tab) == ["183 kbps", "6,000 kbps"]
   expect outcomes(tab).starts_with("207 ")
-}
-
-fn pick_up(tab: BrowserTab, from: Int, to: Int) {
-  point_at(tab, F64(from), 60.0, band: css(".rail"))
-  tab.pointer_down()
-  point_at(tab, F64(to), 60.0, band: css(".rail"))
 }
 
 test "a pin with no step can be dragged, and the keys then go on with it" {
@@ -69,16 +115,16 @@ test "a pin with no step can be dragged, and the keys then go on with it" {
   pick_up(tab, 700, 150)
   tab.pointer_up()
   tab.press("left")
-  expect pins(tab) == [140, 200, 500] and focused(tab) == "Step 1: 140 kbps, pinned"
+  expect saved_pins(tab) == [140, 200, 500] and focused(tab) == "Step 1: 140 kbps, pinned"
 }
 
 test "a pin that's below every allowed curve stays for the left arrow, and goes to them for the right" {
   tab = open_project(example_pinned(2, [100]))
   slide(tab, "Minimum frame rate", 30)
   tab.press_in("Pin with no step", "left")
-  expect pins(tab) == [100]
+  expect saved_pins(tab) == [100]
   tab.press("right")
-  expect pins(tab) == [160] and focused(tab) == "Step 1: 160 kbps, pinned"
+  expect saved_pins(tab) == [160] and focused(tab) == "Step 1: 160 kbps, pinned"
 }
 
 test "the focus goes back with a step whose first move is undone" {
@@ -88,7 +134,7 @@ test "the focus goes back with a step whose first move is undone" {
   pick_up(tab, 100, 800)
   tab.pointer_up()
   tab.press("ctrl+z")
-  expect pins(tab) == [400] and not focused(tab).contains("pinned")
+  expect saved_pins(tab) == [400] and not focused(tab).contains("pinned")
   tab.press("ctrl+shift+z")
   expect focused(tab).ends_with("800 kbps, pinned")
 }
@@ -97,9 +143,9 @@ test "a drag leaves alone a pin that another tab adds meanwhile" {
   tab = open_project(example_pinned(3, [200]))
   pick_up(tab, 200, 300)
   tab.store(:local, "project", json.encode(example_pinned(3, [200, 2000])))
-  point_at(tab, 400.0, 60.0, band: css(".rail"))
+  point_at_rail(tab, 400)
   tab.pointer_up()
-  expect pins(tab) == [400, 2000]
+  expect saved_pins(tab) == [400, 2000]
 }
 
 test "a pin with no step fits a phone, even at the end of the chart" {

@@ -1,14 +1,12 @@
 import json
 import test_tabs { BrowserTab, css, open_tab }
 import ../driver {
-  choose_setting, example_pinned, open_project, outcomes, point_at, saved_project, set_aside, slide,
-  step_rates,
+  choose_setting, example_pinned, open_project, open_with_three_choices, outcomes, pick_up,
+  pin_notice, point_at_rail, saved_project, set_aside, slide, step_rates,
 }
 import ../rules/curve { Point }
 
 with test_tabs
-
-fn notice(tab: BrowserTab) -> Text { tab.texts(css(".pins p")).join("") }
 
 fn choices(tab: BrowserTab) -> List<Text> { tab.texts(css(".pin-setting option:checked")) }
 
@@ -41,7 +39,7 @@ fn expect_480p_on_top(tab: BrowserTab) {
   expect formats(tab)[4] == "480p · 30 fps" and scores(tab)[4] == "91.6"
   expect step_rates(tab) == ["83 kbps", "183 kbps", "430 kbps", "860 kbps", "1,700 kbps"]
   expect outcomes(tab) == "207 26 7"
-  expect notice(tab)
+  expect pin_notice(tab)
     == "Your pins keep the same callers readable, and lower the average from 79.1 to 78.3."
   expect tab.texts(css(".settings small"))[3..] == ["steps 4, 5", "no step"]
   expect tab.texts(css(".leaders li")).last() == "720p · 30 fps from 1,300 kbps"
@@ -54,7 +52,7 @@ test "only a pinned step has a choice, which offers Best and every setting" {
   expect tab.texts(css(".step .pin-setting option"))
     == ["Best", "180p · 10 fps", "240p · 15 fps", "360p · 20 fps", "480p · 30 fps", "720p · 30 fps"]
   expect_best_on_top(tab)
-  expect notice(tab) == "Your pins cost nothing."
+  expect pin_notice(tab) == "Your pins cost nothing."
 }
 
 test "a step follows its choice, which is undone in one step, and kept after a reload" {
@@ -86,23 +84,20 @@ test "the cost of pins includes the choice" {
   tab = open_project(example_pinned(1, [430]))
   choose_setting(tab, "430 kbps", "480p · 30 fps")
   expect scores(tab) == ["71.0"] and outcomes(tab) == "171 0 69"
-  expect notice(tab) == "Your pins cost 36 callers a readable picture."
+  expect pin_notice(tab) == "Your pins cost 36 callers a readable picture."
   choose_setting(tab, "430 kbps", "720p · 30 fps")
   expect scores(tab) == ["36.1"] and outcomes(tab) == "0 171 69"
-  expect notice(tab) == "Your pins cost 207 callers a readable picture."
+  expect pin_notice(tab) == "Your pins cost 207 callers a readable picture."
 }
 
 test "a whole ladder can be entered, and headroom and sound are judged with its choices" {
-  tab = open_project(example_pinned(3, [200, 500, 1200]))
-  choose_setting(tab, "200 kbps", "360p · 20 fps")
-  choose_setting(tab, "500 kbps", "480p · 30 fps")
-  choose_setting(tab, "1,200 kbps", "720p · 30 fps")
+  tab = open_with_three_choices()
   expect scores(tab) == ["58.6", "77.7", "89.5"] and callers(tab) == ["42", "69", "95"]
   expect outcomes(tab) == "164 42 34" and tab.texts(css(".average"))[2] == "68.0"
-  expect notice(tab) == "Your pins cost 43 callers a readable picture."
+  expect pin_notice(tab) == "Your pins cost 43 callers a readable picture."
   set_aside(tab, 20, 32)
   expect outcomes(tab) == "149 44 47"
-  expect notice(tab) == "Your pins cost 46 callers a readable picture."
+  expect pin_notice(tab) == "Your pins cost 46 callers a readable picture."
   expect tab.texts(css(".reserve-cost"))
     == ["15 more callers would be readable with nothing set aside for headroom or sound."]
   tab.click("Project")
@@ -187,7 +182,7 @@ test "a pin that its choice leaves with no step says so, and can be chosen for a
   // A pin on Best is only reported under the chart, as ever.
   choose_setting(tab, "860 kbps", "Best")
   tab.click("At most 1 step")
-  expect notice(tab).ends_with("No step fits at 860 kbps.") and tab.count(css(".unkept")) == 0
+  expect pin_notice(tab).ends_with("No step fits at 860 kbps.") and tab.count(css(".unkept")) == 0
 }
 
 test "the arrow keys go through every setting, though the pin changes cards or has none" {
@@ -252,17 +247,11 @@ test "the chart's steps and the callers follow a choice, and the upper edge does
   expect tab.downloads()[0].text().lines()[4] == "Dee,400,Unreadable,1,45.0,400"
 }
 
-fn pick_up_the_step(tab: BrowserTab) {
-  point_at(tab, 400.0, 60.0, band: css(".rail"))
-  tab.pointer_down()
-  point_at(tab, 100.0, 60.0, band: css(".rail"))
-}
-
 test "a choice is dragged with its pin, even through rates where it can't be sent" {
   tab = open_with_480p_at_400()
-  pick_up_the_step(tab)
+  pick_up(tab, 400, 100)
   expect formats(tab) == ["240p · 15 fps"] and choices(tab) == ["480p · 30 fps"]
-  point_at(tab, 1600.0, 60.0, band: css(".rail"))
+  point_at_rail(tab, 1600)
   tab.pointer_up()
   expect scores(tab) == ["95.0"] and choices(tab) == ["480p · 30 fps"]
   expect saved_project(tab).limits.pin_settings.keys() == [1600]
@@ -270,9 +259,9 @@ test "a choice is dragged with its pin, even through rates where it can't be sen
 
 test "a drag doesn't bring back a choice whose setting another tab has removed" {
   tab = open_with_480p_at_400()
-  pick_up_the_step(tab)
+  pick_up(tab, 400, 100)
   tab.store(:local, "project", json.encode(saved_project(tab).without_setting(2)))
-  point_at(tab, 1600.0, 60.0, band: css(".rail"))
+  point_at_rail(tab, 1600)
   tab.pointer_up()
   expect scores(tab) == ["80.0"] and choices(tab) == ["Best"]
 }
