@@ -8,10 +8,11 @@ import ./heading { Directions, Heading, SpeedColumn }
 import ./identity { is_rightly_named, mention_of, name_from }
 import ./listing { Finding, Listing }
 import ./marks { Mark, Sign, Speed, read_callers_speed }
+import ./unread { Unread }
 
 part proofs/both_ways
 
-pub data Pair { download: Speed, upload: Speed }
+data Pair { download: Speed, upload: Speed }
 
 pub fn listing_of(
   take grid: Grid,
@@ -32,8 +33,8 @@ pub fn listing_of(
   var pairs = grid.rows.map(row => read_pair(row, heading, directions, chosen))
   decimals = DecimalColumns.shown_by(pairs)
   spec unsettled = pairs
-  for edit pair in pairs { pair.settle(it => decimals.settle(it)) }
-  findings = List.filled_by(pairs.size, at => slower_of(pairs[at], grid.rows[at], heading))
+  for edit pair in pairs { pair.report_unless(it => decimals.settle(it)) }
+  findings = List.filled_by(pairs.size, at => as_mentions(pairs[at], grid.rows[at], heading))
 
   spec settled = findings
   listing = Listing.of(grid, findings)
@@ -43,7 +44,7 @@ pub fn listing_of(
 
 // A row's two speeds, if it's below a heading that has one column for each, isn't wider than
 // it, and can only be divided one way.
-pub spec fn pair_in(row: Row, heading: Heading, chosen: Unit) -> Pair? {
+spec fn pair_in(row: Row, heading: Heading, chosen: Unit) -> Pair? {
   some(:found(down, up)) = heading.directions else return none
   fits = row.width() <= heading.titles.size or row.columns.size <= heading.columns.size
   if not fits or row.raw.has_two_dividers or row.raw.line < heading.raw.line { return none }
@@ -116,26 +117,19 @@ fn speed_in(row: Row, column: SpeedColumn, chosen: Unit) -> Speed? {
   read_callers_speed(try row.columns.get(column.at), column.unit else chosen)
 }
 
-fn slower_of(finding: Finding<Pair>, row: Row, heading: Heading) -> Finding<List<Mention>> {
+fn as_mentions(finding: Finding<Pair>, row: Row, heading: Heading) -> Finding<List<Mention>> {
   proved require heading.directions is not none
   claim gives_the_slower(result, pair_of(finding), row, heading)
 
   match finding {
     :unread(unread) => :unread(unread)
-    :read(pair) => {
-      speed = Speed { kbps: min(pair.download.kbps, pair.upload.kbps), mark: :plain }
-      mention = mention_of(
-        row,
-        heading,
-        speed,
-        () => name_from(other_columns(row, heading)),
-      ) catch unread {
-        return :unread(unread)
-      }
-
-      :read([mention])
-    }
+    :read(pair) => :read([slower_of(pair, row, heading) catch unread { return :unread(unread) }])
   }
+}
+
+fn slower_of(pair: Pair, row: Row, heading: Heading) -> Mention fails Unread {
+  speed = Speed { kbps: min(pair.download.kbps, pair.upload.kbps), mark: :plain }
+  mention_of(row, heading, speed, () => name_from(other_columns(row, heading)))
 }
 
 fn other_columns(row: Row, heading: Heading) -> List<Text> {

@@ -77,12 +77,12 @@ pub spec fn is_rightly_named(mention: Mention, row: Row, heading: Heading?) -> B
     and is_anonymous_if_withheld(mention)
 }
 
-pub spec fn is_anonymous_if_withheld(mention: Mention) -> Bool {
+spec fn is_anonymous_if_withheld(mention: Mention) -> Bool {
   mention.is_anonymous() == mention.labels.all(label => label == "" or is_withheld(label))
 }
 
 // Under a heading of one speed, a wider row is only counted if it has no column but names and that.
-pub spec fn is_named_by_its_columns(mention: Mention, row: Row, heading: Heading) -> Bool {
+spec fn is_named_by_its_columns(mention: Mention, row: Row, heading: Heading) -> Bool {
   columns = heading.label_columns else return true
   if columns.is_empty() { return mention.labels.is_empty() }
   mention.name == name_from(mention.labels)

@@ -12,7 +12,7 @@ pub type Finding<T> = read(T) | unread(Unread)
 
 // A row is read by itself first, and only then can the other rows settle its marks. If they don't,
 // it has two readings.
-pub fn Finding.settle(edit self, is_settled: fn(T) -> Bool) {
+pub fn Finding.report_unless(edit self, is_settled: fn(T) -> Bool) {
   if self is :read(found) and not is_settled(found) { self = :unread(:two_readings) }
 }
 
@@ -50,7 +50,7 @@ pub spec fn Listing.names_each_rightly(self) -> Bool {
 }
 
 // No row above the heading is counted, nor one that either commas or semicolons could divide.
-pub spec fn can_come_from(mention: Mention, row: Row, grid: Grid) -> Bool {
+spec fn can_come_from(mention: Mention, row: Row, grid: Grid) -> Bool {
   mention.line == row.raw.line
     and (if grid.heading is some(heading) { mention.line >= heading.raw.line })
     and not row.raw.has_two_dividers

@@ -1,7 +1,4 @@
 // Reads callers whose rows have one speed each, or who are only a list of speeds.
-
-part proofs/one_speed
-
 import ../paste/dividing { Row }
 import ../paste/numbers { Unit, are_digits, has_thousands }
 import ./grid { Grid }
@@ -12,6 +9,8 @@ import ./listing { Finding, Listing, are_mentions_of }
 import ./marks { Mark, Speed, read_callers_speed }
 import ./row_speed { NamedSpeed, clear_speed, find_speed, fits, is_from_its_column }
 import ./unread { Unread }
+
+part proofs/one_speed
 
 pub fn listing_of(take grid: Grid, chosen: Unit) -> Listing {
   spec unit = result.grid.heading?.stated_unit() else chosen
@@ -30,7 +29,7 @@ pub fn listing_of(take grid: Grid, chosen: Unit) -> Listing {
   decimals = DecimalLines.shown_by(findings)
   spec unsettled = findings
   for edit finding in findings {
-    finding.settle(found => found.all(it => decimals.settle(it)))
+    finding.report_unless(found => found.all(it => decimals.settle(it)))
   }
 
   spec settled = findings
