@@ -254,8 +254,10 @@ proof fn a_spare_step_is_used(
     spec rival = [first] + steps[from..]
     prove is_choice(rival, choices, limit)
 
-    // Nobody is worse off on the rival, and this caller is better off.
+    // Nobody is worse off on the rival.
     prove every other in goal.speeds { score_for(steps, other) <= score_for(rival, other) }
+
+    // And this caller is better off.
     prove score_for(steps, speed) < score_for(rival, speed)
     prove readable_count(steps, goal.speeds, goal.line)
       <= readable_count(rival, goal.speeds, goal.line)

@@ -40,7 +40,6 @@ proof fn rightly_named_rows_match(
   claim are_namesakes(a, b) == have_same_labels(row_a, row_b, heading)
 
   spec columns = heading.label_columns else []
-  prove columns.size > 0
   prove every at, title in heading.titles {
     title != :label or any column in columns { column == at }
   }
@@ -82,7 +81,7 @@ spec fn is_named(row: Row, heading: Heading) -> Bool {
   any at, title in heading.titles { title == :label and label_at(row, at) != "" }
 }
 
-// With no name or id, every caller is anonymous, and so none is a repeat.
+// Under several columns, none of which is a name or an id, nobody is merged as a repeat.
 proof fn only_labels_make_repeats(listing: Listing, merges: Bool) {
   require listing.names_each_rightly()
   claim if listing.grid.heading is some(heading)
@@ -93,7 +92,7 @@ proof fn only_labels_make_repeats(listing: Listing, merges: Bool) {
 
   heading = listing.grid.heading else return
   if not heading.has_several_titles() or heading.titles.has(:label) { return }
-  prove heading.label_columns is some(columns) and columns.is_empty()
+
+  // With no name or id to go by, every caller is anonymous.
   prove every mention in listing.mentions { mention.is_anonymous() }
-  prove Headcount.of(listing.mentions, merges).repeats <= 0
 }

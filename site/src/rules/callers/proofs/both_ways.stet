@@ -43,10 +43,6 @@ proof fn counts_the_settled_pairs(
   claim counts_just_the_clear(listing, heading, chosen)
   claim every mention in listing.mentions { mention.mark == :plain }
 
-  prove every mention in listing.mentions {
-    any at in 0..rows.size { settled[at] is :read(found) and found[0] == mention }
-  }
-
   prove every at, row in rows { listing.counts(row.raw.line) == decimals.accept(pairs[at]) }
 
   // So `decimals` has just the marks that a counted row shows in each column.
