@@ -34,6 +34,7 @@ pub fn listing_of(take grid: Grid, chosen: Unit) -> Listing {
 
   spec settled = findings
   listing = Listing.of(grid, findings)
+  proof keeps_what_each_row_gave(listing, settled, style)
   proof settles_by_counted_lines(listing, unsettled, settled, decimals, style)
   listing
 }

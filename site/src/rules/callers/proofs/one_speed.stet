@@ -22,6 +22,34 @@ spec fn is_read_by_heading(
         }
 }
 
+proof fn keeps_what_each_row_gave(
+  listing: Listing,
+  findings: [Finding<List<Mention>>],
+  style: Style,
+) {
+  require listing.has_just(findings)
+  require every at, row in listing.grid.rows {
+    if findings[at] is :read(found) {
+      every mention in found {
+        mention.line == row.raw.line and is_rightly_named(mention, row, listing.grid.heading)
+      }
+    }
+  }
+
+  require if listing.grid.heading is some(heading) {
+    style.needs_converting == heading.speed_needs_converting()
+      and every at, row in listing.grid.rows {
+        findings[at] is :unread(_) or is_read_by_heading(findings[at], row, heading, style)
+      }
+  }
+
+  claim listing.names_each_rightly()
+  claim if listing.grid.heading is some(heading) {
+    takes_the_speed_column(listing, heading, style.unit)
+      and counts_just_what_fits(listing, heading, style.unit)
+  }
+}
+
 // A row that settles another's mark has no unclear one itself, so it's counted.
 proof fn settles_by_counted_lines(
   listing: Listing,
